@@ -1,0 +1,55 @@
+// All that the foreman has decided. The routes and the loading are worked out from this and are
+// never stored, so bringing back a Job brings them back with it.
+import json { Json }
+import unicode
+import ./geometry { Rect }
+import ./lifting { Limits }
+import ./loading { Rack }
+import ./pane { Pane }
+import ./parts { Part }
+
+pub const floor_names: List<Text> = ["Ground floor", "First floor", "Second floor", "Third floor"]
+
+pub type Meters = Int where 5 <= it <= 100, "Give 5 to 100 m."
+pub type FloorCount = Int where 1 <= it <= 4
+pub type SideRoom = Int where 150 <= it <= 600, "Give 150 to 600 mm."
+pub type LiftRoom = Int where 0 <= it <= 1000, "Give 0 to 1000 mm."
+
+pub data Clearance is Json {
+  // The room for hands and shoulders, on each side of the glass and beyond each end.
+  beside: SideRoom = 250,
+  // What a carry adds to the pane's height, under it and over it together.
+  above: LiftRoom = 300,
+}
+
+pub data Job is Json {
+  name: Text = "New job",
+  width_m: Meters = 36,
+  depth_m: Meters = 22,
+  floor_count: FloorCount = 1,
+  parts: List<Part> = [],
+  // These are in fitting order.
+  panes: List<Pane> = [],
+  limits: Limits = Limits {},
+  clearance: Clearance = Clearance {},
+}
+
+pub fn Job.sheet(self) -> Rect {
+  Rect { left: 0, top: 0, right: @width_m * 1000, bottom: @depth_m * 1000 }
+}
+
+pub fn Job.part(self, id: Int) -> Part? { @parts.first_where(part => part.id == id) }
+
+pub fn Job.racks(self) -> List<Rack> {
+  @parts.filter_map(part => if part.shape is :rack(rack) { some(rack) } else { none })
+}
+
+pub fn Job.rack_part(self, letter: Str) -> Part? {
+  @parts.first_where(part => part.shape is :rack(rack) and rack.letter == letter)
+}
+
+pub fn Job.opening_part(self, number: Str) -> Part? {
+  @parts.first_where(part => part.shape is :opening(own) and is_same_name(own, number))
+}
+
+pub fn is_same_name(a: Str, b: Str) -> Bool { unicode.lower(a) == unicode.lower(b) }
