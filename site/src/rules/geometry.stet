@@ -7,6 +7,9 @@ pub const grid = 250
 // This is ten times the largest sheet. Having a range keeps a page's arithmetic quick.
 pub type Mm = Int where -1_000_000 <= it <= 1_000_000
 
+// A position that's within half of that range can have any size added to it.
+pub fn is_near_sheet(position: Mm) -> Bool { -500_000 <= position <= 500_000 }
+
 pub data Point is Json { x: Mm, y: Mm }
 pub data Rect { left: Mm, top: Mm, right: Mm, bottom: Mm }
 

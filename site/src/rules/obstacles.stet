@@ -1,5 +1,5 @@
 // Turns the drawing into the rectangles that a carried pane has to miss.
-import ./geometry { Rect }
+import ./geometry { Rect, is_near_sheet }
 import ./job { Job }
 import ./outside
 import ./parts { Part, Stairs, wall_thickness }
@@ -12,6 +12,10 @@ pub data Obstacle {
   // The tallest load that passes under it, which is 0 if it's solid.
   headroom: Int = 0,
 }
+  where is_near_sheet(rect.left)
+    and is_near_sheet(rect.top)
+    and is_near_sheet(rect.right)
+    and is_near_sheet(rect.bottom)
 
 pub fn obstacles_of(job: Job) -> List<Obstacle> {
   var found = job.parts.flat_map(part => obstacles_of_part(job, part))
