@@ -1,0 +1,135 @@
+// Routes a load from a rack to an opening, or works out what stops it.
+import ./clearance { Course, Load, Pose, Route, heading_along }
+import ./ends { lift_off, set_downs }
+import ./finder { Finder }
+import ./job { Job }
+import ./obstacles { Obstacle, obstacles_of }
+import ./parts { Part }
+
+pub type Cause =
+  | rack_in_the_way(Part)
+  | too_low(Part)
+  | too_tight
+  | no_room_at_rack
+  // The rack overlaps this part, or else it's off the floor.
+  | rack_fouled(Part?)
+  | no_way
+
+// `way` is where the load would have gone, and `stop` is where it can get no further.
+pub data Blockage { cause: Cause, stop: Pose, way: List<Pose> = [] }
+pub type Verdict = clear(Route) | blocked(Blockage)
+
+// There's a finder for each list of parts that has been imagined away, to see what's to blame.
+pub type Router { job: Job, course: Course, finders: Map<List<Int>, Finder> = Map() }
+
+data Trip { load: Load, start: Pose, ends: List<Pose> }
+
+pub fn Router.new(take job: Job) -> Router {
+  flights = job.parts.filter(part => part.shape is :stairs(_)).map(part => {
+    Pose { floor: part.floor, at: part.at, heading: heading_along(part.facing) }
+  })
+
+  Router { course: Course { obstacles: obstacles_of(job), flights }, job }
+}
+
+pub fn Router.route(edit self, load: Load, rack: Part, opening: Part) -> Route? {
+  if @fouling(rack) is not none or @is_penned_in(rack, load) { return none }
+  @route_without([], Trip { load, start: lift_off(rack, load), ends: set_downs(opening, load) })
+}
+
+pub fn Router.verdict(edit self, load: Load, rack: Part, opening: Part) -> Verdict {
+  if @route(load, rack, opening) is some(route) { return :clear(route) }
+  trip = Trip { load, start: lift_off(rack, load), ends: set_downs(opening, load) }
+  if @fouling(rack) is some(obstacle) {
+    return :blocked(Blockage { cause: :rack_fouled(@part_of(obstacle)), stop: trip.start })
+  }
+
+  if @is_penned_in(rack, load) {
+    return :blocked(Blockage { cause: :no_room_at_rack, stop: trip.start })
+  }
+
+  racks = @job.parts.filter(part => part.shape is :rack(_)).map(part => part.id)
+  everything = @job.parts.map(part => part.id)
+  :blocked(@blame(racks, trip) else @blame(everything, trip) else @find_jam(everything, trip))
+}
+
+fn Router.part_of(self, obstacle: Obstacle) -> Part? { @job.part(try obstacle.part) }
+
+// A rack may stand in a doorway, but not in anything else.
+fn Router.fouling(self, rack: Part) -> Obstacle? {
+  footprint = rack.footprint()
+  @course.obstacles.first_where(it => {
+    it.floor == rack.floor
+      and it.part != rack.id
+      and it.rect.overlaps(footprint)
+      and @part_of(it)?.shape is not some(:door(_))
+  })
+}
+
+// Whether something stands between the rack and the place where a carry starts.
+fn Router.is_penned_in(self, rack: Part, load: Load) -> Bool {
+  start = lift_off(rack, load)
+  others = @course.obstacles.filter(it => it.part != rack.id)
+  Load { ..load, beside: 0 }.first_hit(Pose { ..start, at: rack.at }, start, others) is not none
+}
+
+// To imagine a part away is to take out a rack, or the head of a door or of stairs. Walls stay.
+fn Router.is_removed(self, obstacle: Obstacle, ids: [Int]) -> Bool {
+  obstacle.part is some(id)
+    and ids.has(id)
+    and (obstacle.headroom > 0 or @job.part(id)?.shape is some(:rack(_)))
+}
+
+fn Router.route_without(edit self, ids: List<Int>, trip: Trip) -> Route? {
+  if not @finders.has(ids) {
+    obstacles = @course.obstacles.filter(it => not @is_removed(it, ids))
+    @finders[ids] = Finder(Course { obstacles, flights: @course.flights })
+  }
+
+  @finders[ids].route(@job, trip.load, trip.start, trip.ends)
+}
+
+// If the load gets through without these parts, this says which of them stops it. Its way may
+// cross several that it could have gone round, so one that stops it single-handed comes first.
+fn Router.blame(edit self, ids: List<Int>, trip: Trip) -> Blockage? {
+  route = try @route_without(ids, trip)
+  hits = @hits(trip.load, route)
+  if hits.size > 1 {
+    for id, _ in hits {
+      if @route_without([id], trip) is some(other) { return @first_blockage(trip.load, other) }
+    }
+  }
+
+  @first_blockage(trip.load, route)
+}
+
+// The parts that the load would run into on this route, each with its pose just before it does.
+fn Router.hits(self, load: Load, route: Route) -> Map<Int, Pose> {
+  var found = Map<Int, Pose>()
+  for at, to in route.poses {
+    from = route.poses[max(at - 1, 0)]
+    id = load.first_hit(from, to, @course.obstacles)?.part else continue
+    if not found.has(id) { found[id] = from }
+  }
+
+  found
+}
+
+fn Router.first_blockage(self, load: Load, route: Route) -> Blockage? {
+  hits = @hits(load, route)
+  part = try @job.part(try hits.keys().first())
+  cause: Cause = if part.shape is :rack(_) { :rack_in_the_way(part) } else { :too_low(part) }
+  Blockage { cause, stop: hits[part.id], way: route.poses }
+}
+
+// The walls themselves stop the load. This follows someone who walks there empty-handed, to see
+// how far along their way it can be brought.
+fn Router.find_jam(edit self, ids: List<Int>, trip: Trip) -> Blockage {
+  walker = Load { length: 0, height: 1, beside: 150 }
+  walk = @route_without(ids, Trip { ..trip, load: walker, ends: [trip.ends[0]] })
+  way = walk?.poses else [trip.start]
+  match @finders[ids].furthest(@job, trip.load, trip.start, way) {
+    some(stop) => Blockage { cause: if walk is none { :no_way } else { :too_tight }, stop, way }
+    none => Blockage { cause: :no_room_at_rack, stop: trip.start }
+  }
+}
