@@ -13,6 +13,7 @@ pub const rack_id = 6
 // goes straight north from y = 12,250 to y = 1,500.
 pub fn hut() -> Job {
   var job = Job { name: "Hut", width_m: 20, depth_m: 15 }
+  job.clearance.beside = 250
   put_box(edit job, 0, 1000, 1000, 11_000, 9000)
   put(edit job, 0, 5000, 9000, :north, :door(Door { number: "D1" }))
   put(edit job, 0, 5000, 1000, :south, :opening("1"))

@@ -12,12 +12,14 @@ pub const floor_names: List<Text> = ["Ground floor", "First floor", "Second floo
 
 pub type Meters = Int where 5 <= it <= 100, "Give 5 to 100 m."
 pub type FloorCount = Int where 1 <= it <= 4
-pub type SideRoom = Int where 150 <= it <= 600, "Give 150 to 600 mm."
+
+// The search relies on this being at least half of the grid.
+pub type SideRoom = Int where 125 <= it <= 600, "Give 125 to 600 mm."
 pub type LiftRoom = Int where 0 <= it <= 1000, "Give 0 to 1000 mm."
 
 pub data Clearance is Json {
   // The room for hands and shoulders, on each side of the glass and beyond each end.
-  beside: SideRoom = 250,
+  beside: SideRoom = 150,
   // What a carry adds to the pane's height, under it and over it together.
   above: LiftRoom = 300,
 }
@@ -53,3 +55,16 @@ pub fn Job.opening_part(self, number: Str) -> Part? {
 }
 
 pub fn is_same_name(a: Str, b: Str) -> Bool { unicode.lower(a) == unicode.lower(b) }
+
+pub fn Job.has_number(self, number: Str) -> Bool {
+  @parts.any(part => part.number() is some(own) and is_same_name(own, number))
+}
+
+pub fn Job.next_number(self, prefix: Str, first: Int) -> Text {
+  var number = first
+  while @has_number("{prefix}{number}") { number += 1 }
+  "{prefix}{number}"
+}
+
+// Openings count from 1 on the ground floor, from 101 on the first, and so on.
+pub fn Job.next_opening_number(self, floor: Int) -> Text { @next_number("", floor * 100 + 1) }

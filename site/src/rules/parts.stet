@@ -78,3 +78,14 @@ pub fn Part.is_set_in(self, wall: Part) -> Bool {
     and wall.facing.is_east_west() != @facing.is_east_west()
     and Rect.between(wall.at, wall.end()).holds(@at)
 }
+
+// What a door, a flight, an opening or a rack is known by.
+pub fn Part.number(self) -> Text? {
+  match @shape {
+    :door(door) => door.number
+    :stairs(stairs) => stairs.number
+    :opening(number) => number
+    :rack(rack) => rack.letter
+    :wall(_) | :room(_) => none
+  }
+}

@@ -20,7 +20,7 @@ pub data Blockage { cause: Cause, stop: Pose, way: List<Pose> = [] }
 pub type Verdict = clear(Route) | blocked(Blockage)
 
 // There's a finder for each list of parts that has been imagined away, to see what's to blame.
-pub type Router { job: Job, course: Course, finders: Map<List<Int>, Finder> = Map() }
+pub type Router { job: Job, pub readonly course: Course, finders: Map<List<Int>, Finder> = Map() }
 
 data Trip { load: Load, start: Pose, ends: List<Pose> }
 
@@ -125,7 +125,7 @@ fn Router.first_blockage(self, load: Load, route: Route) -> Blockage? {
 // The walls themselves stop the load. This follows someone who walks there empty-handed, to see
 // how far along their way it can be brought.
 fn Router.find_jam(edit self, ids: List<Int>, trip: Trip) -> Blockage {
-  walker = Load { length: 0, height: 1, beside: 150 }
+  walker = Load { length: 0, height: 1, beside: 125 }
   walk = @route_without(ids, Trip { ..trip, load: walker, ends: [trip.ends[0]] })
   way = walk?.poses else [trip.start]
   match @finders[ids].furthest(@job, trip.load, trip.start, way) {

@@ -1,0 +1,96 @@
+// Everything that follows from a job: the loading, and each pane's carry.
+import ./clearance { Load, Pose, Route }
+import ./job { Job }
+import ./lifting { Crew }
+import ./loading { Loading, Refusal }
+import ./obstacles { Obstacle }
+import ./pane { Pane }
+import ./pinches { Pinch, pinches_along, walk_dm }
+import ./router { Blockage, Router }
+
+pub data Walk { route: Route, distance_dm: Int }
+pub type Outcome = clear(Walk) | blocked(Blockage) | no_opening | unplaced(Refusal)
+pub data Carry { turn: Int, pane: Pane, load: Load, crew: Crew, outcome: Outcome }
+
+// It has the job that it was made from, so that a sheet can't mix one job with another's routes.
+pub type Plan {
+  pub readonly job: Job,
+  pub readonly loading: Loading,
+  pub readonly carries: List<Carry>,
+  obstacles: List<Obstacle>,
+}
+
+pub fn Plan.new(job: Job) -> Plan {
+  loaded = loading.load(job.panes, job.racks())
+  var router = Router(job), carries = List<Carry>()
+  for turn, pane in job.panes {
+    outcome: Outcome = match loaded.unplaced.first_where(it => it.turn == turn) {
+      some(unplaced) => :unplaced(unplaced.reason)
+      none => route_pane(edit router, job, pane)
+    }
+
+    crew = job.limits.crew_for(pane, has_stairs(job, pane, outcome))
+    carries.push(Carry { turn, pane, load: Load.of(pane, job.clearance), crew, outcome })
+  }
+
+  Plan { job, loading: loaded, carries, obstacles: router.course.obstacles }
+}
+
+fn route_pane(edit router: Router, job: Job, pane: Pane) -> Outcome {
+  rack = job.rack_part(pane.rack else "") else panic("a loaded pane has a rack")
+  opening = job.opening_part(pane.opening) else return :no_opening
+  match router.verdict(Load.of(pane, job.clearance), rack, opening) {
+    :clear(route) => :clear(Walk { distance_dm: walk_dm(route.poses), route })
+    :blocked(blockage) => :blocked(blockage)
+  }
+}
+
+// A pane that has no rack yet is taken to start on the ground.
+fn has_stairs(job: Job, pane: Pane, outcome: Outcome) -> Bool {
+  start = job.rack_part(pane.rack else "")?.floor else 0
+  if outcome is :clear(walk) { return walk.route.poses.any(pose => pose.floor != start) }
+  job.opening_part(pane.opening) is some(opening) and opening.floor != start
+}
+
+pub fn Carry.distance_dm(self) -> Int? {
+  if @outcome is :clear(walk) { walk.distance_dm } else { none }
+}
+
+pub fn Carry.is_blocked(self) -> Bool { @outcome is :blocked(_) | :no_opening }
+
+// The route if it's clear, or else the way that the pane would have gone.
+pub fn Carry.poses(self) -> List<Pose> {
+  match @outcome {
+    :clear(walk) => walk.route.poses
+    :blocked(blockage) => blockage.way
+    else => []
+  }
+}
+
+pub fn Plan.carry(self, mark: Str) -> Carry? { @carries.first_where(it => it.pane.mark == mark) }
+
+pub fn Plan.pinches(self, carry: Carry) -> List<Pinch> {
+  :clear(walk) = carry.outcome else return []
+  pinches_along(@job, @obstacles, carry.load, walk.route.poses)
+}
+
+pub fn total_dm(carries: [Carry]) -> Int { carries.sum(carry => carry.distance_dm() else 0) }
+
+// What a change has done to the carries. The walking compares only those that were clear both
+// before and after, so that blocking a route doesn't count as a saving.
+pub data Effect { now_blocked: List<Text> = [], now_clear: List<Text> = [], extra_dm: Int = 0 }
+
+pub fn Plan.effect_since(self, before: Plan) -> Effect {
+  var effect = Effect {}
+  for carry in @carries {
+    was = before.carries.first_where(it => it.pane.mark == carry.pane.mark) else continue
+    match (was.distance_dm(), carry.distance_dm()) {
+      (some(old_dm), some(new_dm)) => effect.extra_dm += new_dm - old_dm
+      (some(_), none) if carry.is_blocked() => effect.now_blocked.push(carry.pane.mark)
+      (none, some(_)) if was.is_blocked() => effect.now_clear.push(carry.pane.mark)
+      else => {}
+    }
+  }
+
+  effect
+}
