@@ -1,0 +1,107 @@
+// One floor, as an architect would draw it. These go in an <svg> whose unit is a millimeter.
+import markup
+import ../rules/geometry { Point, Rect }
+import ../rules/job { Job }
+import ../rules/loading { Rack }
+import ../rules/obstacles { wall_pieces }
+import ../rules/outside
+import ../rules/parts { Door, Part, Stairs, rack_depth }
+
+// Each area begins at a corner, and goes round the other three.
+pub fn outline_of(areas: [Rect]) -> Text {
+  areas.map(it => "M{it.left} {it.top}H{it.right}V{it.bottom}H{it.left}Z").join("")
+}
+
+// What's drawn inside this transform has the part at its origin, facing along x.
+fn placed(part: Part) -> Text {
+  "translate({part.at.x} {part.at.y}) rotate({Int(part.facing) * 90})"
+}
+
+// `children` are drawn on the floor, under the racks and the numbers.
+pub view FloorDrawing(job: Job, floor: Int, children: view()) {
+  live here = job.parts.filter(part => part.is_on(floor))
+  live walls = @here.filter(part => part.shape is :wall(_)).flat_map(wall => wall_pieces(job, wall))
+
+  <path class="indoors" d={outline_of([job.sheet()])}/>
+  <path class="outdoors" d={outline_of(outside.areas(job, floor))}/>
+  if floor > 0 {
+    below = job.parts.filter(part => part.floor == floor - 1 and part.shape is :wall(_) | :rack(_))
+    <path class="below" d={outline_of(below.map(part => part.footprint()))}/>
+  }
+  <path class="walls" d={outline_of(@walls)}/>
+  for part in @here {
+    <g class="symbol" transform={placed(part)}>
+      match part.shape {
+        :door(door) => <DoorSymbol door={door}/>
+        :stairs(stairs) => <StairsSymbol stairs={stairs}/>
+        :opening(_) => <path class="window" d="M-75 -600H75V600H-75ZM0 -600V600"/>
+        else => {}
+      }
+    </g>
+  }
+  children()
+  for part in @here { <Tag part={part}/> }
+  <ScaleBar at={Point { x: 700, y: job.sheet().bottom - 600 }}/>
+}
+
+const widest_leaf = 1200
+
+view DoorSymbol(door: Door) {
+  half = door.width / 2
+
+  if door.width > widest_leaf {
+    <path d="M0 {-half}h{half}A{half} {half} 0 0 1 0 0A{half} {half} 0 0 1 {half} {half}H0"/>
+  } else {
+    <path d="M0 {-half}h{door.width}A{door.width} {door.width} 0 0 1 0 {half}"/>
+  }
+}
+
+view StairsSymbol(stairs: Stairs) {
+  (end, side) = (stairs.length / 2, stairs.width / 2)
+  treads = List.filled_by(stairs.length / 300 + 1, step => "M{step * 300 - end} {-side}V{side}")
+
+  <path d={treads.join("")}/>
+  <path class="string" d="M{-end} {-side - 75}H{end}M{-end} {side + 75}H{end}"/>
+  <path class="arrow" d="M400 0H{end - 200}m-300 -200l300 200l-300 200"/>
+}
+
+pub fn bubble_of(opening: Part) -> Point { opening.at.toward(opening.facing, -700) }
+
+view Tag(part: Part) {
+  match part.shape {
+    :wall(_) => {}
+    :door(door) => {
+      at = part.at.toward(part.facing, 480).toward(part.facing.turned(), -door.width / 2 - 480)
+      <text class="note" x={at.x} y={at.y}>{door.number}</text>
+    }
+    :stairs(stairs) => <text class="note" x={part.at.x} y={part.at.y}>{stairs.number}</text>
+    :room(name) => <text class="room" x={part.at.x} y={part.at.y}>{name}</text>
+    :opening(number) => {
+      at = bubble_of(part)
+      <g class="opening">
+        <circle cx={at.x} cy={at.y} r="470"/><text x={at.x} y={at.y}>{number}</text>
+      </g>
+    }
+    :rack(rack) => <RackSymbol part={part} rack={rack}/>
+  }
+}
+
+// The point is on the side that the panes come off.
+view RackSymbol(part: Part, rack: Rack) {
+  (front, end) = (rack_depth / 2, rack.length / 2)
+
+  <g class="rack" data-rack={markup.attribute_text(rack.letter)}>
+    <path
+      transform={placed(part)}
+      d="M{-front} {-end}H{front}V-200l170 200l-170 200V{end}H{-front}Z"
+    />
+    <text x={part.at.x} y={part.at.y}>{rack.letter}</text>
+  </g>
+}
+
+view ScaleBar(at: Point) {
+  <g class="scale" transform="translate({at.x} {at.y})">
+    <path d="M0 -150V0H3000V-150M1000 0V-100M2000 0V-100"/>
+    <text class="note" x="3550" y="-80">"3 m"</text>
+  </g>
+}
