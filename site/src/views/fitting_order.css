@@ -1,0 +1,35 @@
+.order {
+  display: flex;
+  flex-direction: column;
+  gap: 0.4rem;
+  min-height: 0;
+}
+
+.order :global(ul) { gap: 0; margin: 0; padding: 0; overflow-y: auto; border-block: 1px solid var(--border); }
+
+.order :global(li) {
+  gap: 0;
+  min-height: 0;
+  padding: 0;
+  border: 0;
+  border-bottom: 1px solid var(--border);
+  border-radius: 0;
+}
+
+.order :global(li:has([aria-pressed="true"])) {
+  background: color-mix(in srgb, var(--glass) 14%, var(--paper));
+}
+
+.pane {
+  display: grid;
+  grid-template-columns: 1fr 1fr 6rem 5.2rem;
+  gap: 0.4rem;
+  width: 100%;
+  padding: 0.25rem 0.5rem 0.25rem 0.2rem;
+  font-size: 0.82rem;
+  text-align: start;
+}
+
+.pane > * { overflow: hidden; text-overflow: ellipsis; white-space: nowrap; }
+.walk { text-align: end; }
+.walk:is(.danger, .warning) { font-weight: 600; }

@@ -1,0 +1,19 @@
+.planner {
+  display: grid;
+  grid-template-columns: minmax(0, 1fr) 23rem;
+  gap: 1.25rem;
+  align-items: start;
+}
+
+.floor { display: grid; grid-template-columns: minmax(0, 1fr); gap: 0.5rem; }
+.toolbar { display: flex; flex-wrap: wrap; gap: 0.5rem; justify-content: space-between; }
+
+aside {
+  display: grid;
+  grid-template: max(11rem, 100dvh - 38rem) auto / minmax(0, 1fr);
+  gap: 0.75rem;
+}
+
+@media (width < 62rem) {
+  .planner { grid-template-columns: minmax(0, 1fr); }
+}

@@ -1,0 +1,24 @@
+// What the page tests share.
+import json
+import test_tabs { BrowserTab, css, open_blank_tab }
+import ./rules/hut { glass }
+import ./rules/job { Job }
+
+pub fn open_with(job: Job) -> BrowserTab {
+  tab = open_blank_tab()
+  tab.store(:local, "job", json.encode(job))
+  tab.visit("/")
+  tab
+}
+
+// The panes weigh 50, 12.5 and 25 kg. Each walks 10.75 m, which shows as 10.8.
+pub fn hut_job() -> Job {
+  Job {
+    ..hut.hut(),
+    panes: [glass("P1", 2000, 1000), glass("P2", 500, 1000), glass("P3", 1000, 1000)],
+  }
+}
+
+pub fn walks(tab: BrowserTab) -> List<Text> { tab.texts(css(".order .walk")) }
+
+pub fn trace_line(tab: BrowserTab) -> Text? { tab.attribute(css("#board .trace"), "d") }
