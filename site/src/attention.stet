@@ -5,15 +5,18 @@ import ./rules/plan { Carry }
 
 var chosen_floor = 0
 var chosen_mark: Text = "P10"
+var chosen_step: Int? = none
 
 pub live floor = min(@chosen_floor, desk.open_job.floor_count - 1)
 pub live carry: Carry? = desk.open_plan.carry(@chosen_mark)
 pub live pinches = if @carry is some(carry) { desk.open_plan.pinches(carry) } else { [] }
 pub live tightest = @pinches.min_by(pinch => pinch.spare())
 
+pub live step = @chosen_step else @tightest?.step else 0
+
 // Where the chosen pane's outline is drawn.
 pub live outline: Pose? = match @carry?.outcome {
-  some(:clear(walk)) => walk.route.poses.get(@tightest?.step else 0)
+  some(:clear(walk)) => walk.route.poses.get(@step)
   some(:blocked(blockage)) => blockage.stop
   else => none
 }
@@ -22,5 +25,22 @@ pub fn show_floor(level: Int) { @chosen_floor = level }
 
 pub fn choose_pane(mark: Str) {
   @chosen_mark = mark
+  @chosen_step = none
+  follow_outline()
+}
+
+pub fn walk_to(new_step: Int) {
+  @chosen_step = new_step
+  follow_outline()
+}
+
+fn follow_outline() {
   if @outline is some(pose) { show_floor(pose.floor) }
+}
+
+// A step along one route means nothing on another.
+task return_to_tightest {
+  restart on @carry
+
+  @chosen_step = none
 }

@@ -1,8 +1,16 @@
 // How figures and findings are put into words, so that the screen and the sheets agree.
+import ./rules/job { Job }
+import ./rules/lifting { Crew }
+import ./rules/loading { Refusal }
 import ./rules/pane { Pane }
+import ./rules/pinches { Pinch, Place, nearest_passage }
 import ./rules/plan { Carry }
+import ./rules/router { Blockage }
 
 pub fn meters(dm: Int) -> Text { "{tenths(dm)} m" }
+
+// A weight is rounded up, so that one that's over a limit never looks as if it's on it.
+pub fn kilograms(grams: Int) -> Text { "{tenths(grams.ceil_div(100))} kg" }
 
 fn tenths(count: Int) -> Text { "{(count / 10).with_commas()}.{count % 10}" }
 
@@ -15,5 +23,71 @@ pub fn walk(carry: Carry) -> Text {
     :blocked(_) => "Blocked"
     :no_opening => "No opening"
     :unplaced(_) => "Unplaced"
+  }
+}
+
+// It has no zeros at the end of its fraction, as in "6.4" or "10".
+pub fn thickness(pane: Pane) -> Text {
+  "{pane.thickness}".strip_suffix(".00")
+    else "{pane.thickness}".strip_suffix("0")
+    else "{pane.thickness}"
+}
+
+pub fn full_size(pane: Pane) -> Text { "{size(pane)} × {thickness(pane)}" }
+
+pub fn lift(crew: Crew) -> Text {
+  match crew {
+    :people(count) => count.with_noun("person", "people")
+    :lifting_gear => "Lifting gear"
+  }
+}
+
+pub fn place_name(place: Place) -> Text {
+  match place {
+    :through(part) => part.title()
+    :turn(some(part)) => "Turn by {part.number() else ""}"
+    :turn(none) => "Turn"
+  }
+}
+
+pub fn room_at(pinch: Pinch) -> Text {
+  overhead = if pinch.spare_above is some(spare) { " and {spare} mm overhead" } else { "" }
+  "{place_name(pinch.place)}, with {pinch.spare_beside} mm to spare{overhead}."
+}
+
+// A sentence on why the pane has no clear route, or none if it has one.
+pub fn problem(job: Job, carry: Carry) -> Text? {
+  match carry.outcome {
+    :clear(_) => none
+    :blocked(blockage) => why_blocked(job, carry, blockage)
+    :no_opening => "Opening {carry.pane.opening} isn't on the drawing."
+    :unplaced(reason) => why_unplaced(reason, carry.pane.rack)
+  }
+}
+
+fn why_unplaced(reason: Refusal, rack: Text?) -> Text {
+  letter = rack else return "It hasn't been given a rack."
+  match reason {
+    :no_rack => "Rack {letter} isn't on the drawing."
+    :too_long => "It's longer than Rack {letter}."
+    :no_slot => "Rack {letter} is full."
+    :too_heavy => "It would overload Rack {letter}."
+  }
+}
+
+fn why_blocked(job: Job, carry: Carry, blockage: Blockage) -> Text {
+  rack = "Rack {carry.pane.rack else ""}"
+  match blockage.cause {
+    :rack_in_the_way(part) => "{part.title()} is in the way."
+    :too_low(part) => "There's too little headroom at {part.title()}."
+    :too_tight => match nearest_passage(job, blockage.stop) {
+      some(part) => "No way was found round the turn by {part.title()}."
+      none => "No way was found round the walls."
+    }
+    :no_room_at_rack => "There's no room to lift it off the front of {rack}."
+    :rack_fouled(some(part)) =>
+      "{rack} overlaps {if part.shape is :wall(_) { "a wall" } else { part.title() }}."
+    :rack_fouled(none) => "{rack} has no floor under it."
+    :no_way => "No door or stairs lead from {rack} to opening {carry.pane.opening}."
   }
 }

@@ -35,13 +35,12 @@ pub fn Pinch.spare(self) -> Int { min(@spare_beside, @spare_above else @spare_be
 
 // They're in the order that they're met, and each is at its own tightest step.
 pub fn pinches_along(job: Job, obstacles: [Obstacle], load: Load, poses: [Pose]) -> List<Pinch> {
-  passages = job.parts.filter(part => part.shape is :door(_) | :stairs(_))
-  used = passages.filter(part => is_walked_through(part, poses))
+  used = job.parts.filter(part => is_passage(part) and is_walked_through(part, poses))
   var found = List<Pinch>()
   for step, pose in poses {
     var places = used.filter(part => is_inside(load, pose, part)).map(part => Place.through(part))
     if places.is_empty() and is_cornering(poses, step) {
-      places.push(:turn(nearest(passages, pose)))
+      places.push(:turn(nearest_passage(job, pose)))
     }
 
     for place in places {
@@ -109,10 +108,11 @@ fn is_cornering(poses: [Pose], step: Int) -> Bool {
     })
 }
 
-fn nearest(parts: [Part], pose: Pose) -> Part? {
-  parts
-    .filter(part => part.is_on(pose.floor))
-    .min_by(part => part.footprint().distance_to(pose.at).ordered_bits())
+fn is_passage(part: Part) -> Bool { part.shape is :door(_) | :stairs(_) }
+
+pub fn nearest_passage(job: Job, pose: Pose) -> Part? {
+  passages = job.parts.filter(part => is_passage(part) and part.is_on(pose.floor))
+  passages.min_by(part => part.footprint().distance_to(pose.at).to_int_clamped())
 }
 
 fn headroom(obstacles: [Obstacle], part: Part) -> Int? {

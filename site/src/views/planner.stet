@@ -3,6 +3,7 @@ import ../attention
 import ../desk
 import ../rules/job { floor_names }
 import ./board { Board }
+import ./carry_card { CarryCard }
 import ./fitting_order { FittingOrder }
 
 pub view Planner() {
@@ -15,6 +16,7 @@ pub view Planner() {
     </div>
     <aside>
       <FittingOrder/>
+      <CarryCard/>
     </aside>
   </div>
 }

@@ -1,0 +1,52 @@
+import test_tabs { css }
+import ../rules/hut { glass }
+import ../rules/job { Job }
+import ../rules/pane { Pane }
+import ../visits { hut_job, open_with, walks }
+
+with test_tabs
+
+test "the card gives the weight, the crew, the walk and the tightest place" {
+  tab = open_with(hut_job())
+  expect tab.is_visible("Choose a pane to trace its carry.")
+  tab.click("Trace P1")
+  expect tab.is_visible("2000 × 1000 × 10 mm")
+  expect tab.texts(css(".carry .figure")) == ["50.0 kg", "3 people", "10.8 m"]
+  expect tab.texts(css(".finding"))
+    == ["Tightest: Door D1, with 200 mm to spare and 750 mm overhead."]
+  tab.click("Trace P2")
+  expect tab.texts(css(".carry .figure")) == ["12.5 kg", "1 person", "10.8 m"]
+}
+
+test "headroom can be what's tightest, and the slider walks the pane upstairs" {
+  tab = open_with(Job { ..hut.tall_hut(), panes: [glass("P1", 1200, 1200, opening: "2")] })
+  tab.click("Trace P1")
+  expect tab.texts(css(".pinches button")) == ["Door D1 +200", "Stairs S1 +100"]
+  expect tab.attribute(css(".close-up .outline"), "transform") == "translate(5000 6500) rotate(90)"
+  tab.type("Walk the route", tab.attribute("Walk the route", "max") else "")
+  expect tab.attribute("First floor", "aria-pressed") == "true"
+  expect tab.attribute(css("#board .outline"), "transform") == "translate(5000 1500) rotate(0)"
+}
+
+test "a pane with no clear route says why" {
+  panes: List<Pane> = [
+    glass("P1", 1800, 1751),
+    glass("P2", 500, 500, opening: "9"),
+    glass("P3", 2600, 500),
+    Pane { ..glass("P4", 500, 500), rack: none },
+  ]
+
+  tab = open_with(Job { ..hut.hut(), panes })
+  expect walks(tab) == ["Blocked", "No opening", "Unplaced", "Unplaced"]
+  findings = panes.flat_map(pane => {
+    tab.click("Trace {pane.mark}")
+    tab.texts(css(".finding"))
+  })
+
+  expect findings == [
+    "There's too little headroom at Door D1.",
+    "Opening 9 isn't on the drawing.",
+    "It's longer than Rack A.",
+    "It hasn't been given a rack.",
+  ]
+}
