@@ -1,7 +1,7 @@
 // For one size of load, the headings at which it can stand and turn on each point of the grid.
 // This only guides the search. It's `clearance.check` that decides whether a route is clear.
 import ./clearance { Course, Heading, Load, Pose, headings }
-import ./geometry { Point, Rect, grid }
+import ./geometry { Mm, Point, Rect, grid }
 import ./job { Job }
 
 // A set of headings has a bit for each.
@@ -13,11 +13,22 @@ pub fn only(heading: Heading) -> Headings { u16(1) << heading }
 // closed cells, so an open cell always has eight neighbors.
 pub type Cell = Int where -1_000_000 <= it <= 1_000_000
 
+// A step costs this much more if it doesn't have this much room to spare. So a route keeps to the
+// middle of a corridor, and is only tight where it has to be.
+pub data Margin { spare: Mm, cost: u8 }
+
+pub const margins: List<Margin> = [
+  Margin { spare: 110, cost: 160 },
+  Margin { spare: 240, cost: 60 },
+]
+
 pub type Field {
   sheet: Rect,
   pub readonly row_size: Cell,
   pub readonly floor_size: Cell,
   pub readonly stands: List<Headings>,
+  // For each of `margins`, the headings at which it stands with that much to spare.
+  roomy: List<List<Headings>>,
   // The headings from which the load's ends can swing to the next one.
   swings: List<Headings>,
   // The headings at which it can go up a flight of stairs.
@@ -49,7 +60,15 @@ fn Field.open(job: Job) -> Field {
     }
   }
 
-  Field { sheet, row_size, floor_size: row_size * rows, stands, swings: stands, climbs: closed }
+  Field {
+    sheet,
+    row_size,
+    floor_size: row_size * rows,
+    stands,
+    roomy: List.filled(margins.size, stands),
+    swings: stands,
+    climbs: closed,
+  }
 }
 
 fn Field.close_round(edit self, floor: Int, rect: Rect, load: Load) {
@@ -60,6 +79,9 @@ fn Field.close_round(edit self, floor: Int, rect: Rect, load: Load) {
     layer.close(edit @stands, heading, rect, middle.minus(tip), tip)
     layer.close(edit @swings, heading, rect, tip, next)
     layer.close(edit @swings, heading, rect, middle.minus(tip), middle.minus(next))
+    for at, margin in margins {
+      layer.close(edit @roomy[at], heading, rect.grown(margin.spare), middle.minus(tip), tip)
+    }
   }
 }
 
@@ -123,4 +145,19 @@ pub fn Field.moves(self, from: Cell, to: Cell) -> Headings {
   if second - first == @floor_size { return at_both_ends & @climbs[first] }
   if second - first == 1 or second - first == @row_size { return at_both_ends }
   at_both_ends & @stands[first + @row_size] & @stands[second - @row_size]
+}
+
+// What it costs to be on this cell, at the roomiest of these headings.
+pub fn Field.squeeze(self, cell: Cell, choices: Headings) -> u16 {
+  var cost: u16 = 0
+  for at, margin in margins {
+    if @roomy[at][cell] & choices == 0 { cost += margin.cost }
+  }
+
+  cost
+}
+
+// The number of headings that are tight or closed on this cell.
+pub fn Field.crowding(self, cell: Cell) -> Int {
+  headings - @roomy[margins.size - 1][cell].count_ones()
 }

@@ -8,12 +8,6 @@ import ./parts { Part }
 // A flight counts for this much more than its length on the plan.
 pub const climb_mm = 3000
 
-// A turn this near to either end is part of lifting the pane off or setting it down.
-const handling_mm = 1000.0
-
-// Turns that are nearer together than this are one corner.
-const corner_mm = 2000.0
-
 // In tenths of a meter, as the page shows it, so that its totals add up.
 pub fn walk_dm(poses: [Pose]) -> Int {
   var total = 0.0
@@ -25,7 +19,7 @@ pub fn walk_dm(poses: [Pose]) -> Int {
   (total / 100.0).round().to_int_clamped()
 }
 
-// A turn is named for the nearest door or stairs, if the floor has any.
+// A turn is known by the nearest door or stairs, if the floor has any.
 pub type Place = through(Part) | turn(Part?)
 
 // The spare room is in millimeters, over and above the load's own clearance.
@@ -39,7 +33,7 @@ pub fn pinches_along(job: Job, obstacles: [Obstacle], load: Load, poses: [Pose])
   var found = List<Pinch>()
   for step, pose in poses {
     var places = used.filter(part => is_inside(load, pose, part)).map(part => Place.through(part))
-    if places.is_empty() and is_cornering(poses, step) {
+    if places.is_empty() and is_cornering(load, poses, step) {
       places.push(:turn(nearest_passage(job, pose)))
     }
 
@@ -58,32 +52,19 @@ pub fn pinches_along(job: Job, obstacles: [Obstacle], load: Load, poses: [Pose])
     }
   }
 
-  found
+  found.sorted_by(pinch => pinch.step)
 }
 
 // Adds a pinch, unless it's at a place that's listed already. Then the tighter of the two stays,
 // or the one that's further in if they're equally tight.
 fn note(edit found: List<Pinch>, take pinch: Pinch, poses: [Pose]) {
-  for edit earlier in found {
-    (was, now) = (poses[earlier.step], poses[pinch.step])
-    var is_further_in = false
-    match (earlier.place, pinch.place) {
-      (:turn(_), :turn(_))
-        if was.floor == now.floor and was.at.distance_to(now.at) < corner_mm => {}
-      (:through(a), :through(b)) if a.id == b.id =>
-        is_further_in = now.at.distance_to(a.at) < was.at.distance_to(a.at)
-      else => continue
-    }
+  at = found.find_where(it => it.place == pinch.place) else return found.push(pinch)
+  if rank(pinch, poses) < rank(found[at], poses) { found[at] = pinch }
+}
 
-    if pinch.spare_beside < earlier.spare_beside
-        or (pinch.spare_beside == earlier.spare_beside and is_further_in) {
-      earlier = pinch
-    }
-
-    return
-  }
-
-  found.push(pinch)
+fn rank(pinch: Pinch, poses: [Pose]) -> (Int, Int) {
+  :through(part) = pinch.place else return (pinch.spare_beside, 0)
+  (pinch.spare_beside, poses[pinch.step].at.distance_to(part.at).to_int_clamped())
 }
 
 fn is_walked_through(part: Part, poses: [Pose]) -> Bool {
@@ -100,7 +81,9 @@ fn is_inside(load: Load, pose: Pose, part: Part) -> Bool {
   not front.misses(doorway) or not back.misses(doorway)
 }
 
-fn is_cornering(poses: [Pose], step: Int) -> Bool {
+// A turn that's just clear of either end is part of lifting the pane off or setting it down.
+fn is_cornering(load: Load, poses: [Pose], step: Int) -> Bool {
+  handling_mm = F64(load.length / 2 + 500)
   step > 0
     and poses[step].heading != poses[step - 1].heading
     and [poses[0], poses[poses.size - 1]].all(end => {

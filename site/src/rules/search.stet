@@ -1,6 +1,6 @@
 // Dijkstra's search for the cells that a load can be carried through. It follows all the headings
 // at once, as a set, and goes only as far as it's asked to, so that one search serves many panes.
-import ./clearance { Pose, headings }
+import ./clearance { Pose }
 import ./field { Cell, Field, Headings, only }
 
 type Cost = Int where 0 <= it <= 1_000_000_000
@@ -77,9 +77,8 @@ fn Search.offer(edit self, field: Field, from: Visit, stride: Cell, step_cost: C
   arrivals = from.arrivals & field.moves(from.cell, cell) & ~@reached[cell]
   if arrivals == 0 { return }
 
-  // A cell costs more the fewer ways the load can stand on it, which keeps a route off the walls.
-  crowding = headings - field.stands[cell].count_ones()
-  cost = from.cost + step_cost + 2 * crowding + (if stride == from.stride { 0 } else { bend_cost })
+  crowding = 3 * field.crowding(cell) + field.squeeze(cell, arrivals)
+  cost = from.cost + step_cost + crowding + (if stride == from.stride { 0 } else { bend_cost })
   @waiting.push(Visit { cell, arrivals, cost, previous: i32(@visits.size - 1), stride }, is_cheaper)
 }
 

@@ -1,12 +1,12 @@
 // Chooses the pane's heading all along a path. Carriers would rather walk it end first, turn it
 // as little as they can, and keep its ends away from the walls.
 import ./clearance { Heading, Pose, headings }
-import ./field { Cell, Field, Headings, only }
+import ./field { Cell, Field, only }
 
 type Effort = F64
 
 const turn_effort = 1.5
-const tightness_effort = 3.0
+const squeeze_effort = 0.1
 
 // The search has found that the load can follow `cells`, from heading `first` to heading `last`.
 pub fn steer(field: Field, cells: [Cell], first: Heading, last: Heading) -> List<Pose> {
@@ -30,7 +30,7 @@ fn best_turns(field: Field, cells: [Cell], last: Heading) -> List<List<Turn>> {
   efforts[last] = 0.0
   for at in reverse 0..cells.size {
     if cells.get(at + 1) is some(next) { add_step(edit efforts, field, cells[at], next) }
-    turns.push(choose_turns(edit efforts, field.turns(cells[at])))
+    turns.push(choose_turns(edit efforts, field, cells[at]))
   }
 
   turns.reverse()
@@ -38,13 +38,13 @@ fn best_turns(field: Field, cells: [Cell], last: Heading) -> List<List<Turn>> {
 }
 
 fn add_step(edit efforts: List<Effort>, field: Field, from: Cell, to: Cell) {
-  (allowed, turns) = (field.moves(from, to), field.turns(from))
-  has_play = turns & turns.rotate_left(1)
+  allowed = field.moves(from, to)
   course = heading_of_step(field, (to - from).abs())
   for heading in 0..headings {
     skew = (heading - (course else heading)).abs()
     efforts[heading] += F64(min(skew, headings - skew))
-    if has_play & only(heading) == 0 { efforts[heading] += tightness_effort }
+    squeeze = field.squeeze(from, only(heading)) + field.squeeze(to, only(heading))
+    efforts[heading] += F64(squeeze) * squeeze_effort
     if allowed & only(heading) == 0 { efforts[heading] = F64.infinity() }
   }
 }
@@ -60,15 +60,20 @@ type Turn = Int where -1 <= it <= 1
 
 // Lowers each heading's effort to that of turning to a better one. Two laps each way are enough
 // for a saving to spread right round.
-fn choose_turns(edit efforts: List<Effort>, allowed: Headings) -> List<Turn> {
+fn choose_turns(edit efforts: List<Effort>, field: Field, cell: Cell) -> List<Turn> {
+  allowed = field.turns(cell)
+  turning_to = List.filled_by(
+    headings,
+    heading => turn_effort + F64(field.squeeze(cell, only(heading))) * squeeze_effort,
+  )
   var turns: List<Turn> = List.filled(headings, 0)
   for step in 0..4 * headings {
     is_clockwise = step >= 2 * headings
     low = if is_clockwise { headings - 1 - step % headings } else { step % headings }
     high = (low + 1) % headings
     (from, to) = if is_clockwise { (low, high) } else { (high, low) }
-    if allowed & only(low) != 0 and efforts[to] + turn_effort < efforts[from] {
-      efforts[from] = efforts[to] + turn_effort
+    if allowed & only(low) != 0 and efforts[to] + turning_to[to] < efforts[from] {
+      efforts[from] = efforts[to] + turning_to[to]
       turns[from] = if is_clockwise { 1 } else { -1 }
     }
   }

@@ -16,6 +16,7 @@ text { text-anchor: middle; dominant-baseline: central; user-select: none; }
   font-size: 380px;
 }
 
+.on-treads { stroke: var(--paper); stroke-width: 160; paint-order: stroke; }
 .room { font-size: 420px; letter-spacing: 40px; text-transform: uppercase; }
 
 .opening circle { fill: var(--paper); stroke: var(--ink); stroke-width: 30; }

@@ -22,12 +22,16 @@ pub view FloorDrawing(job: Job, floor: Int, children: view()) {
   live here = job.parts.filter(part => part.is_on(floor))
   live walls = @here.filter(part => part.shape is :wall(_)).flat_map(wall => wall_pieces(job, wall))
 
-  <path class="indoors" d={outline_of([job.sheet()])}/>
-  <path class="outdoors" d={outline_of(outside.areas(job, floor))}/>
+  <path class="outdoors" d={outline_of([job.sheet()])}/>
   if floor > 0 {
     below = job.parts.filter(part => part.floor == floor - 1 and part.shape is :wall(_) | :rack(_))
     <path class="below" d={outline_of(below.map(part => part.footprint()))}/>
   }
+  <path
+    class="indoors"
+    fill-rule="evenodd"
+    d={outline_of([job.sheet()]) + outline_of(outside.areas(job, floor))}
+  />
   <path class="walls" d={outline_of(@walls)}/>
   for part in @here {
     <g class="symbol" transform={placed(part)}>
@@ -74,7 +78,9 @@ view Tag(part: Part) {
       at = part.at.toward(part.facing, 480).toward(part.facing.turned(), -door.width / 2 - 480)
       <text class="note" x={at.x} y={at.y}>{door.number}</text>
     }
-    :stairs(stairs) => <text class="note" x={part.at.x} y={part.at.y}>{stairs.number}</text>
+    :stairs(stairs) => <text class="note on-treads" x={part.at.x} y={part.at.y}>
+      {stairs.number}
+    </text>
     :room(name) => <text class="room" x={part.at.x} y={part.at.y}>{name}</text>
     :opening(number) => {
       at = bubble_of(part)
