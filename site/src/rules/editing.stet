@@ -1,0 +1,176 @@
+// The changes that can be made to a drawing. Points come from the pointer, so they may be anywhere.
+import ./geometry { Facing, Point, Rect }
+import ./job { FloorCount, Job, is_same_name }
+import ./job_file { fits }
+import ./loading { Rack }
+import ./parts { Door, Part, Shape, Stairs }
+
+// How far from a wall a door or an opening can be put down, and still go into it.
+const wall_reach = 900.0
+
+fn grid_point(job: Job, point: Point) -> Point { job.sheet().nearest_to(point).snapped() }
+
+fn next_id(job: Job) -> Int { (job.parts.map(part => part.id).max() else -1) + 1 }
+
+fn replace_part(edit job: Job, take part: Part) {
+  if job.parts.find_where(it => it.id == part.id) is some(at) { job.parts[at] = part }
+}
+
+pub type Kind = door | opening | stairs | room | rack
+
+// Returns the new part's id, or none if it needs a wall and there's none near.
+pub fn add_part(edit job: Job, kind: Kind, floor: Int, point: Point) -> Int? {
+  var part = Part {
+    id: next_id(job),
+    floor,
+    at: grid_point(job, point),
+    facing: :north,
+    shape: new_shape(job, kind, floor),
+  }
+
+  if part.needs_wall() { part = try set_in_wall(job, part, point) }
+  if not fits(job, part) { return none }
+  job.parts.push(part)
+  part.id
+}
+
+fn new_shape(job: Job, kind: Kind, floor: Int) -> Shape {
+  match kind {
+    :door => :door(Door { number: job.next_number("D", 1) })
+    :opening => :opening(job.next_opening_number(floor))
+    :stairs => :stairs(Stairs { number: job.next_number("S", 1) })
+    :room => :room("Room")
+    :rack => :rack(Rack { letter: next_letter(job) })
+  }
+}
+
+fn next_letter(job: Job) -> Text {
+  for letter in "ABCDEFGHJKLMNPQRSTUVWXYZ".chars {
+    if not job.has_number("{letter}") { return "{letter}" }
+  }
+
+  job.next_number("R", 1)
+}
+
+// Puts the part in the nearest wall, facing the side that the point is on. Two can't share a spot.
+fn set_in_wall(job: Job, part: Part, point: Point) -> Part? {
+  walls = job.parts.filter(it => it.floor == part.floor and it.shape is :wall(_))
+  wall = try walls.min_by(it => it.footprint().distance_to(point).to_int_clamped())
+  at = Rect.between(wall.at, wall.end()).nearest_to(point.snapped())
+  if wall.footprint().distance_to(point) > wall_reach { return none }
+  if job.parts.any(it => it.id != part.id and it.is_set_in(wall) and it.at == at) { return none }
+  side = wall.facing.turned()
+  is_on_that_side = (point.x - at.x) * side.dx + (point.y - at.y) * side.dy >= 0
+  Part { ..part, at, facing: if is_on_that_side { side } else { side.opposite() } }
+}
+
+pub fn move_part(edit job: Job, id: Int, offset: Point) {
+  part = job.part(id) else return
+  to = part.at.plus(offset)
+  if part.shape is :wall(_) { return move_wall(edit job, part, grid_point(job, to)) }
+  if not part.needs_wall() {
+    return replace_part(edit job, Part { ..part, at: grid_point(job, to) })
+  }
+
+  moved = set_in_wall(job, part, to) else return
+  keeps_facing = moved.facing.is_east_west() == part.facing.is_east_west()
+  replace_part(edit job, if keeps_facing { Part { ..moved, facing: part.facing } } else { moved })
+}
+
+// A wall moves sideways. It takes along its doors and openings, and the ends of walls that meet it.
+fn move_wall(edit job: Job, wall: Part, to: Point) {
+  wanted = to.minus(wall.at)
+  shift = if wall.facing.is_east_west() {
+    Point { ..wanted, x: 0 }
+  } else {
+    Point { ..wanted, y: 0 }
+  }
+
+  line = Rect.between(wall.at, wall.end())
+  for edit part in job.parts {
+    if part.id == wall.id or part.is_set_in(wall) {
+      part.at = part.at.plus(shift)
+    } else if part.shape is :wall(_)
+        and part.floor == wall.floor
+        and part.facing.is_east_west() != wall.facing.is_east_west() {
+      [from, end] = [part.at, part.end()].map(it => if line.holds(it) {
+        it.plus(shift)
+      } else {
+        it
+      }) else continue
+
+      if wall_between(part.id, part.floor, from, end) is some(stretched) { part = stretched }
+    }
+  }
+}
+
+// Walls are square to the sheet, so this one runs whichever way `to` mostly lies.
+fn wall_between(id: Int, floor: Int, from: Point, to: Point) -> Part? {
+  Point { x, y } = to.minus(from)
+  facing = try Facing.all.max_by(it => it.dx * x + it.dy * y)
+  if from == to { return none }
+  Part { id, floor, at: from, facing, shape: :wall(max(x.abs(), y.abs())) }
+}
+
+pub fn add_wall(edit job: Job, floor: Int, from: Point, to: Point) {
+  job.parts.push(
+    wall_between(next_id(job), floor, grid_point(job, from), grid_point(job, to)) else return
+  )
+}
+
+// Moves the end of the wall that isn't at `fixed`, along the wall's own line.
+pub fn stretch_wall(edit job: Job, id: Int, fixed: Point, to: Point) {
+  wall = job.part(id) else return
+  end = if wall.facing.is_east_west() {
+    Point { ..to, y: fixed.y }
+  } else {
+    Point { ..to, x: fixed.x }
+  }
+
+  replace_part(edit job, wall_between(id, wall.floor, fixed, grid_point(job, end)) else return)
+}
+
+// What's set in a wall can only face its other side.
+pub fn turn_part(edit job: Job, id: Int) {
+  part = job.part(id) else return
+  if part.shape is :wall(_) | :room(_) { return }
+  facing = if part.needs_wall() { part.facing.opposite() } else { part.facing.turned() }
+  replace_part(edit job, Part { ..part, facing })
+}
+
+// A renumbered opening keeps its panes.
+pub fn reshape_part(edit job: Job, id: Int, take shape: Shape) {
+  part = job.part(id) else return
+  if part.shape is :opening(was) and shape is :opening(now) {
+    for edit pane in job.panes {
+      if is_same_name(pane.opening, was) { pane.opening = now }
+    }
+  }
+
+  replace_part(edit job, Part { ..part, shape })
+}
+
+// A wall's doors and openings go with it. A rack's panes stay, and are unplaced.
+pub fn remove_part(edit job: Job, id: Int) {
+  part = job.part(id) else return
+  job.parts.retain(it => it.id != id and not it.is_set_in(part))
+  :rack(rack) = part.shape else return
+  for edit pane in job.panes {
+    if pane.rack == rack.letter { pane.rack = none }
+  }
+}
+
+// The new floor starts with the walls of the one below.
+pub fn add_floor(edit job: Job) {
+  floor = job.floor_count
+  job.floor_count = FloorCount.of(floor + 1) else return
+  for wall in job.parts.filter(it => it.floor == floor - 1 and it.shape is :wall(_)) {
+    job.parts.push(Part { ..wall, id: next_id(job), floor })
+  }
+}
+
+pub fn remove_top_floor(edit job: Job) {
+  top = FloorCount.of(job.floor_count - 1) else return
+  for part in job.parts.filter(it => it.is_on(top)) { remove_part(edit job, part.id) }
+  job.floor_count = top
+}

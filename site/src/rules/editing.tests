@@ -1,0 +1,71 @@
+import ./hut { door_id, glass, opening_id, rack_id }
+import ./job_file { is_sound }
+import ./plan { Plan }
+
+fn at(x: Int, y: Int) -> Point { Point { x, y } }
+
+test "an opening goes into the nearest wall, and faces the side that was clicked" {
+  var job = hut.hut()
+  id = add_part(edit job, :opening, 0, at(10_700, 4090)) else panic("there's a wall")
+  expect job.part(id)
+    == Part { id, floor: 0, at: at(11_000, 4000), facing: :west, shape: :opening("2") }
+  expect add_part(edit job, :opening, 0, at(10_700, 4090)) is none
+  expect add_part(edit job, :door, 0, at(5000, 5000)) is none
+}
+
+test "a wall takes its door along, and the room stays closed" {
+  var job = hut.hut()
+  move_part(edit job, 1, at(700, 1010))
+  expect job.parts[1].at == at(1000, 10_000) and job.parts[door_id].at == at(5000, 10_000)
+  expect job.parts[2].end() == at(1000, 10_000) and job.parts[3].end() == at(11_000, 10_000)
+  expect job.parts[opening_id].at == at(5000, 1000)
+}
+
+test "panes outlast their rack, and follow their opening's number" {
+  var job = Job { ..hut.hut(), panes: [glass("P1", 500, 500)] }
+  remove_part(edit job, rack_id)
+  reshape_part(edit job, opening_id, :opening("W4"))
+  expect job.panes[0].rack is none and job.panes[0].opening == "W4"
+}
+
+test "removing a floor takes the stairs up to it" {
+  var job = hut.tall_hut()
+  remove_top_floor(edit job)
+  expect job == hut.hut()
+}
+
+type Tenths = Int where -20 <= it <= 220
+data Spot { x: Tenths, y: Tenths }
+
+type Edit =
+  | add(Kind, u8, Spot)
+  | draw(u8, Spot, Spot)
+  | move(u8, Spot)
+  | turn(u8)
+  | remove(u8)
+  | higher
+  | lower
+
+fn Spot.point(self) -> Point { at(@x * 100, @y * 100) }
+
+test "whatever is drawn can be saved, read back and planned" (edits: List<Edit>) {
+  set_time_limit(120s)
+  var job = Job { ..hut.tall_hut(), panes: [glass("P1", 1500, 900, opening: "2")] }
+  for change in edits {
+    match change {
+      :add(kind, floor, spot) =>
+        _ = add_part(edit job, kind, Int(floor) % job.floor_count, spot.point())
+      :draw(floor, from, to) =>
+        add_wall(edit job, Int(floor) % job.floor_count, from.point(), to.point())
+      :move(id, spot) => move_part(edit job, id % 16, spot.point().minus(at(10_000, 10_000)))
+      :turn(id) => turn_part(edit job, id % 16)
+      :remove(id) => remove_part(edit job, id % 16)
+      :higher => add_floor(edit job)
+      :lower => remove_top_floor(edit job)
+    }
+
+    expect is_sound(job)
+  }
+
+  expect Plan(job).carries.size == 1
+}
