@@ -1,8 +1,27 @@
 // A planner for where racks of glass stand, how each pane is carried, and how the racks are loaded.
+import widgets/shortcuts
+import ./commands
+import ./desk
 import ./views/planner { Planner }
+import ./views/title_bar { TitleBar, UndoButtons }
+
+var keys = shortcuts.Listener()
 
 view Page() {
-  <main>
-    <Planner/>
-  </main>
+  <div
+    on.keydown={if @keys.press(event, commands.anywhere) is some(action) { commands.run(action) }}
+  >
+    <main>
+      <TitleBar/>
+      if desk.is_unreadable {
+        <p class="alert warning">
+          "The job that was saved here couldn't be read, so this is the sample."
+        </p>
+      }
+      <div class="bar">
+        <div class="actions"><UndoButtons/></div>
+      </div>
+      <Planner/>
+    </main>
+  </div>
 }

@@ -1,13 +1,16 @@
 // What the person is looking at. None of this is saved, or undone.
 import ./desk
 import ./rules/clearance { Pose }
+import ./rules/job { is_same_name }
 import ./rules/plan { Carry }
 
 var chosen_floor = 0
 var chosen_mark: Text = "P10"
+var chosen_part: Int? = none
 var chosen_step: Int? = none
 
 pub live floor = min(@chosen_floor, desk.open_job.floor_count - 1)
+pub live part = desk.open_job.parts.first_where(it => it.id == @chosen_part and it.is_on(@floor))
 pub live carry: Carry? = desk.open_plan.carry(@chosen_mark)
 pub live pinches = if @carry is some(carry) { desk.open_plan.pinches(carry) } else { [] }
 pub live tightest = @pinches.min_by(pinch => pinch.spare())
@@ -28,6 +31,15 @@ pub fn choose_pane(mark: Str) {
   @chosen_step = none
   follow_outline()
 }
+
+// An opening may take several panes, so each press on it goes on to the next.
+pub fn choose_next_pane_for(opening: Str) {
+  marks = desk.open_job.panes.filter(it => is_same_name(it.opening, opening)).map(it => it.mark)
+  if marks.is_empty() { return }
+  @chosen_mark = marks[((marks.find(@chosen_mark) else -1) + 1) % marks.size]
+}
+
+pub fn choose_part(id: Int?) { @chosen_part = id }
 
 pub fn walk_to(new_step: Int) {
   @chosen_step = new_step

@@ -1,10 +1,72 @@
-// The job that's open, and its plan.
+// The job that's open, its plan, and its history. The plan is worked out from the job alone, so
+// Undo can't bring back a rack's position without its routes and its loading order.
 import storage
+import extra/undo { History }
+import ./rules/job { Job }
 import ./rules/job_file { read_job }
-import ./rules/plan { Plan }
+import ./rules/plan { Effect, Plan }
 import ./rules/school { sample_school }
 
-live saved = storage.slot("job", sample_school(), from_text: read_job)
+live saved =
+  storage.slot("job", sample_school(), from_text: read_job, on.outside_change: forget_history())
 
-pub live open_job = @saved.value
-pub live open_plan = Plan(@saved.value)
+live saved_plan = Plan(@saved.value)
+var history = History<Job>.new(max_steps: 200)
+var last_effect = Effect {}
+
+// A drag shows its result as a draft, which is neither saved nor a step until it's let go.
+var draft: Job? = none
+var draft_plan: Plan? = none
+
+pub live saved_job = @saved.value
+pub live open_job = @draft else @saved.value
+pub live open_plan = @draft_plan else @saved_plan
+pub live effect = @draft_plan?.effect_since(@saved_plan) else @last_effect
+pub live can_undo = @history.can_undo()
+pub live can_redo = @history.can_redo()
+pub live is_unreadable = @saved.is_unreadable
+
+// Routing takes longer than a frame, so it waits for the pointer to pause.
+task plan_draft {
+  restart on @draft
+
+  await sleep(90ms)
+  @draft_plan = @draft.map(it => Plan(it))
+}
+
+pub fn show_draft(take next: Job) { @draft = next }
+
+pub fn drop_draft() { (@draft, @draft_plan) = (none, none) }
+
+// Makes a change as one step for Undo.
+pub fn change(make_change: fn(edit Job)) {
+  var next = copy @saved.value
+  @history.change(edit next, make_change)
+  keep(next)
+}
+
+pub fn step_back() {
+  var next = copy @saved.value
+  @history.undo(edit next)
+  keep(next)
+}
+
+pub fn step_forward() {
+  var next = copy @saved.value
+  @history.redo(edit next)
+  keep(next)
+}
+
+fn keep(next: Job) {
+  drop_draft()
+  if next == @saved.value { return }
+  before = @saved_plan
+  @saved.set(next)
+  @last_effect = @saved_plan.effect_since(before)
+}
+
+// Another tab has changed the job, and an Undo here would erase that.
+fn forget_history() {
+  @history.clear()
+  @last_effect = Effect {}
+}

@@ -22,3 +22,23 @@ pub fn hut_job() -> Job {
 pub fn walks(tab: BrowserTab) -> List<Text> { tab.texts(css(".order .walk")) }
 
 pub fn trace_line(tab: BrowserTab) -> Text? { tab.attribute(css("#board .trace"), "d") }
+
+pub fn totals(tab: BrowserTab) -> Text { tab.texts(css(".totals dd")).join(", ") }
+
+pub fn effect(tab: BrowserTab) -> Text { tab.texts(css(".effect b")).join(" ") }
+
+pub fn point(tab: BrowserTab, x: Int, y: Int) { tab.point_at(css("#board"), F64(x), F64(y)) }
+
+// Drags from one point of the floor to another, and doesn't let go.
+pub fn pull(tab: BrowserTab, from: (Int, Int), to: (Int, Int)) {
+  point(tab, from.0, from.1)
+  tab.pointer_down()
+  point(tab, to.0, to.1)
+}
+
+pub fn drag(tab: BrowserTab, from: (Int, Int), to: (Int, Int)) {
+  pull(tab, from, to)
+  tab.pointer_up()
+}
+
+pub fn click_at(tab: BrowserTab, x: Int, y: Int) { drag(tab, (x, y), (x, y)) }

@@ -1,27 +1,74 @@
 // The floor that's being worked on.
+import extra/zoomable { Zoomable }
+import widgets/shortcuts
 import ../attention
+import ../commands
 import ../desk
+import ../hand
+import ../rules/geometry { Point, Rect }
 import ../rules/job { floor_names }
-import ./drawing { FloorDrawing }
+import ../rules/parts { Part }
+import ./drawing { FloorDrawing, outline_of }
 import ./routes { AllRoutes, PaneOutline, Trace }
 
+fn point_under(event: PointerEvent, sheet: Rect) -> Point {
+  scale = F64(sheet.right) / event.width
+  Point {
+    x: (event.x * scale).round().to_int_clamped(0, sheet.right),
+    y: (event.y * scale).round().to_int_clamped(0, sheet.bottom),
+  }
+}
+
+// A press or a key that means nothing to the drawing goes on to the frame, which pans and zooms.
 pub view Board() {
+  var keys = shortcuts.Listener()
   live sheet = desk.open_job.sheet()
 
-  <svg
-    id="board"
-    viewBox="0 0 {@sheet.right} {@sheet.bottom}"
-    role="img"
-    aria-label="{floor_names[attention.floor]} plan"
-  >
-    <FloorDrawing job={desk.open_job} floor={attention.floor}>
-      <AllRoutes carries={desk.open_plan.carries} floor={attention.floor}/>
-      if attention.carry is some(carry) {
-        <Trace carry={carry} floor={attention.floor}/>
-        if attention.outline is some(pose) and pose.floor == attention.floor {
-          <PaneOutline load={carry.load} pose={pose} is_stopped={carry.is_blocked()}/>
-        }
-      }
-    </FloorDrawing>
-  </svg>
+  fn press(event: PointerEvent) {
+    if event.button != 0 or not hand.press(event.id, point_under(event, @sheet)) { return }
+    event.stop_propagation()
+    Window.focus("board")
+  }
+
+  fn use_key(event: KeyEvent) {
+    if attention.part is none { return }
+    commands.run(@keys.press(event, commands.on_the_drawing) else return)
+    event.stop_propagation()
+  }
+
+  <div class="board" style.--shape="{F64(@sheet.right) / F64(@sheet.bottom)}">
+    <Zoomable label="Drawing">
+      <svg
+        id="board"
+        viewBox="0 0 {@sheet.right} {@sheet.bottom}"
+        role="img"
+        aria-label="{floor_names[attention.floor]} plan"
+        tabindex="-1"
+        on.pointerdown={press(event)}
+        on.pointermove={hand.drag(event.id, point_under(event, @sheet))}
+        on.pointerup={hand.release(event.id, point_under(event, @sheet))}
+        on.pointercancel={hand.cancel()}
+        on.keydown={use_key(event)}
+      >
+        <FloorDrawing job={desk.open_job} floor={attention.floor}>
+          <AllRoutes carries={desk.open_plan.carries} floor={attention.floor}/>
+          <ChosenCarry/>
+        </FloorDrawing>
+        if attention.part is some(part) { <Selection part={part}/> }
+      </svg>
+    </Zoomable>
+  </div>
+}
+
+view ChosenCarry() {
+  carry = attention.carry else return
+
+  <Trace carry={carry} floor={attention.floor}/>
+  if attention.outline is some(pose) and pose.floor == attention.floor {
+    <PaneOutline load={carry.load} pose={pose} is_stopped={carry.is_blocked()}/>
+  }
+}
+
+view Selection(part: Part) {
+  <path class="selection" d={outline_of([part.footprint().grown(220)])}/>
 }

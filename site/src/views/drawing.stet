@@ -1,5 +1,6 @@
 // One floor, as an architect would draw it. These go in an <svg> whose unit is a millimeter.
 import markup
+import ../picking { bubble_of }
 import ../rules/geometry { Point, Rect }
 import ../rules/job { Job }
 import ../rules/loading { Rack }
@@ -22,16 +23,16 @@ pub view FloorDrawing(job: Job, floor: Int, children: view()) {
   live here = job.parts.filter(part => part.is_on(floor))
   live walls = @here.filter(part => part.shape is :wall(_)).flat_map(wall => wall_pieces(job, wall))
 
+  // Finding the outdoors is slow, so it follows the walls alone, and not a rack that's dragged.
+  live shell = Job { ..job, parts: @here.filter(part => part.shape is :wall(_)), panes: [] }
+  live outdoors = outline_of(outside.areas(@shell, floor))
+
   <path class="outdoors" d={outline_of([job.sheet()])}/>
   if floor > 0 {
     below = job.parts.filter(part => part.floor == floor - 1 and part.shape is :wall(_) | :rack(_))
     <path class="below" d={outline_of(below.map(part => part.footprint()))}/>
   }
-  <path
-    class="indoors"
-    fill-rule="evenodd"
-    d={outline_of([job.sheet()]) + outline_of(outside.areas(job, floor))}
-  />
+  <path class="indoors" fill-rule="evenodd" d={outline_of([job.sheet()]) + @outdoors}/>
   <path class="walls" d={outline_of(@walls)}/>
   for part in @here {
     <g class="symbol" transform={placed(part)}>
@@ -68,8 +69,6 @@ view StairsSymbol(stairs: Stairs) {
   <path class="string" d="M{-end} {-side - 75}H{end}M{-end} {side + 75}H{end}"/>
   <path class="arrow" d="M400 0H{end - 200}m-300 -200l300 200l-300 200"/>
 }
-
-pub fn bubble_of(opening: Part) -> Point { opening.at.toward(opening.facing, -700) }
 
 view Tag(part: Part) {
   match part.shape {

@@ -17,3 +17,5 @@ aside {
 @media (width < 62rem) {
   .planner { grid-template-columns: minmax(0, 1fr); }
 }
+
+.effect { margin: 0; }

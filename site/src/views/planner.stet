@@ -2,6 +2,7 @@
 import ../attention
 import ../desk
 import ../rules/job { floor_names }
+import ../wording
 import ./board { Board }
 import ./carry_card { CarryCard }
 import ./fitting_order { FittingOrder }
@@ -13,6 +14,7 @@ pub view Planner() {
         <FloorChooser/>
       </div>
       <Board/>
+      <EffectLine/>
     </div>
     <aside>
       <FittingOrder/>
@@ -29,4 +31,23 @@ view FloorChooser() {
       </button>
     }
   </div>
+}
+
+// What the drag that's under way, or else the latest change, has done to the routes.
+view EffectLine() {
+  effect = desk.effect
+
+  <p class="effect" role="status">
+    if not effect.now_blocked.is_empty() {
+      <b class="danger">"Now blocked: {effect.now_blocked.join(", ")}. "</b>
+    }
+    if not effect.now_clear.is_empty() {
+      <b class="success">"Now clear: {effect.now_clear.join(", ")}. "</b>
+    }
+    if effect.extra_dm != 0 {
+      <b>
+        "{wording.meters(effect.extra_dm.abs())} {if effect.extra_dm > 0 { "more" } else { "less" }} carrying."
+      </b>
+    }
+  </p>
 }

@@ -1,0 +1,13 @@
+main { max-width: 110rem; margin: auto; padding: 0 min(1.25rem, 3vw) 1rem; }
+
+.bar {
+  display: flex;
+  flex-wrap: wrap;
+  gap: 0.25rem 1rem;
+  align-items: center;
+  justify-content: space-between;
+  margin-bottom: 0.6rem;
+  border-bottom: 1px solid var(--border);
+}
+
+.actions { display: flex; gap: 0.25rem; padding-block: 0.25rem; }
