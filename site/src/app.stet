@@ -1,5 +1,6 @@
 // A planner for where racks of glass stand, how each pane is carried, and how the racks are loaded.
 import widgets/shortcuts
+import widgets/toasts
 import ./commands
 import ./desk
 import ./views/planner { Planner }
@@ -23,5 +24,6 @@ view Page() {
       </div>
       <Planner/>
     </main>
+    <toasts.ToastList/>
   </div>
 }

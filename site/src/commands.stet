@@ -11,7 +11,7 @@ pub type Action = undo | redo | let_go | turn | remove | nudge(Facing)
 pub const anywhere: List<Command<Action>> = [
   Command { id: :undo, label: "Undo", keys: "mod+z" },
   Command { id: :redo, label: "Redo", keys: "mod+shift+z" },
-  Command { id: :let_go, label: "Cancel a drag, or deselect", keys: "escape" },
+  Command { id: :let_go, label: "Cancel a drag, or put the tool down", keys: "escape" },
 ]
 
 pub const on_the_drawing: List<Command<Action>> = [
@@ -30,7 +30,7 @@ pub fn run(action: Action) {
   match action {
     :undo => desk.step_back()
     :redo => desk.step_forward()
-    :let_go => attention.choose_part(none)
+    :let_go => hand.pick_up(:plan)
     :turn => desk.change(job => editing.turn_part(edit job, id else return))
     :remove => desk.change(job => editing.remove_part(edit job, id else return))
     :nudge(way) => desk.change(

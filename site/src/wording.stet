@@ -4,7 +4,7 @@ import ./rules/lifting { Crew }
 import ./rules/loading { Refusal }
 import ./rules/pane { Pane }
 import ./rules/pinches { Pinch, Place, nearest_passage }
-import ./rules/plan { Carry }
+import ./rules/plan { Carry, LoadedRack }
 import ./rules/router { Blockage }
 
 pub fn meters(dm: Int) -> Text { "{tenths(dm)} m" }
@@ -40,6 +40,11 @@ pub fn lift(crew: Crew) -> Text {
     :people(count) => count.with_noun("person", "people")
     :lifting_gear => "Lifting gear"
   }
+}
+
+pub fn holding(loaded: LoadedRack) -> Text {
+  grams = loaded.carries.sum(carry => carry.pane.grams())
+  "{loaded.carries.size} of {loaded.rack.slots.with_noun("pane")}, {kilograms(grams)}"
 }
 
 pub fn place_name(place: Place) -> Text {

@@ -2,7 +2,8 @@
 import ./clearance { Load, Pose, Route }
 import ./job { Job }
 import ./lifting { Crew }
-import ./loading { Loading, Refusal }
+import ./loading { Loading, Rack, Refusal }
+import ./parts { Part }
 import ./obstacles { Obstacle }
 import ./pane { Pane }
 import ./pinches { Pinch, pinches_along, walk_dm }
@@ -72,6 +73,20 @@ pub fn Plan.carry(self, mark: Str) -> Carry? { @carries.first_where(it => it.pan
 pub fn Plan.pinches(self, carry: Carry) -> List<Pinch> {
   :clear(walk) = carry.outcome else return []
   pinches_along(@job, @obstacles, carry.load, walk.route.poses)
+}
+
+// Its carries are in the order that the supplier loads them, from the back to the front.
+pub data LoadedRack { part: Part, rack: Rack, carries: List<Carry> }
+
+pub fn Plan.racks(self) -> List<LoadedRack> {
+  var found = List<LoadedRack>()
+  for part in @job.parts {
+    :rack(rack) = part.shape else continue
+    turns = @loading.supplier_order(found.size)
+    found.push(LoadedRack { part, rack, carries: turns.map(turn => @carries[turn]) })
+  }
+
+  found
 }
 
 pub fn total_dm(carries: [Carry]) -> Int { carries.sum(carry => carry.distance_dm() else 0) }

@@ -44,6 +44,7 @@ pub view Board() {
         role="img"
         aria-label="{floor_names[attention.floor]} plan"
         tabindex="-1"
+        class.is-drawing={hand.tool is not :plan | :adjust}
         on.pointerdown={press(event)}
         on.pointermove={hand.drag(event.id, point_under(event, @sheet))}
         on.pointerup={hand.release(event.id, point_under(event, @sheet))}
@@ -51,10 +52,11 @@ pub view Board() {
         on.keydown={use_key(event)}
       >
         <FloorDrawing job={desk.open_job} floor={attention.floor}>
+          if hand.tool != :plan { <MeterGrid sheet={@sheet}/> }
           <AllRoutes carries={desk.open_plan.carries} floor={attention.floor}/>
           <ChosenCarry/>
         </FloorDrawing>
-        if attention.part is some(part) { <Selection part={part}/> }
+        if (hand.new_wall else attention.part) is some(part) { <Selection part={part}/> }
       </svg>
     </Zoomable>
   </div>
@@ -69,6 +71,25 @@ view ChosenCarry() {
   }
 }
 
+view MeterGrid(sheet: Rect) {
+  across = List.filled_by(sheet.bottom / 1000, meter => "M0 {meter * 1000}H{sheet.right}")
+  down = List.filled_by(sheet.right / 1000, meter => "M{meter * 1000} 0V{sheet.bottom}")
+
+  <path class="grid" d={(across + down).join("")}/>
+}
+
 view Selection(part: Part) {
   <path class="selection" d={outline_of([part.footprint().grown(220)])}/>
+  if part.shape is :wall(length) {
+    for end in [part.at, part.end()] key (end.x, end.y) {
+      <circle class="handle" cx={end.x} cy={end.y} r="220"/>
+    }
+    <text
+      class="length"
+      x={(part.at.x + part.end().x) / 2 + 350}
+      y={(part.at.y + part.end().y) / 2 - 400}
+    >
+      "{length} mm"
+    </text>
+  }
 }

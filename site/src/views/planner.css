@@ -6,7 +6,11 @@
 }
 
 .floor { display: grid; grid-template-columns: minmax(0, 1fr); gap: 0.5rem; }
-.toolbar { display: flex; flex-wrap: wrap; gap: 0.5rem; justify-content: space-between; }
+.toolbar { display: flex; flex-wrap: wrap; gap: 0.5rem; }
+.toolbar > :first-child { margin-inline-end: auto; }
+
+.remarks { display: flex; flex-wrap: wrap; gap: 0 1rem; justify-content: space-between; }
+.remarks p { margin: 0; }
 
 aside {
   display: grid;
@@ -17,5 +21,3 @@ aside {
 @media (width < 62rem) {
   .planner { grid-template-columns: minmax(0, 1fr); }
 }
-
-.effect { margin: 0; }

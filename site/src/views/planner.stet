@@ -1,6 +1,9 @@
 // The main screen: a floor on one side, and the panes on the other.
 import ../attention
 import ../desk
+import ../hand { Tool }
+import ./inspector { Inspector }
+import ./rack_totals { RackTotals }
 import ../rules/job { floor_names }
 import ../wording
 import ./board { Board }
@@ -12,9 +15,16 @@ pub view Planner() {
     <div class="floor">
       <div class="toolbar">
         <FloorChooser/>
+        <Tools label="Racks" tools={Tool.all[..2]}/>
+        <Tools label="Building" tools={Tool.all[2..]}/>
       </div>
       <Board/>
-      <EffectLine/>
+      <div class="remarks">
+        <p class="muted">{hand.hint_for(hand.tool)}</p>
+        <EffectLine/>
+      </div>
+      if attention.part is some(part) { <Inspector key={part.id} part={part}/> }
+      <RackTotals/>
     </div>
     <aside>
       <FittingOrder/>
@@ -29,6 +39,14 @@ view FloorChooser() {
       <button aria-pressed={level == attention.floor} on.click={attention.show_floor(level)}>
         {floor_names[level]}
       </button>
+    }
+  </div>
+}
+
+view Tools(label: Str, tools: [Tool]) {
+  <div class="segmented" role="group" aria-label={label}>
+    for tool in tools {
+      <button aria-pressed={tool == hand.tool} on.click={hand.pick_up(tool)}>{tool.label}</button>
     }
   </div>
 }

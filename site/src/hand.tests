@@ -1,0 +1,46 @@
+import test_tabs { css }
+import ./rules/hut { glass }
+import ./visits { click_at, hut_job, open_with, point, walks }
+
+with test_tabs
+
+test "a building can be drawn from nothing" {
+  tab = open_with(Job { width_m: 20, depth_m: 15, panes: [glass("P1", 2000, 1000)] })
+  tab.click("Wall")
+  corners = [(1000, 1000), (11_000, 1000), (11_000, 9000), (1000, 9000)]
+  for at in 0..4 { visits.drag(tab, corners[at], corners[(at + 1) % 4]) }
+  tab.click("Add rack")
+  click_at(tab, 5000, 13_000)
+  expect walks(tab) == ["No opening"]
+  tab.click("Opening")
+  click_at(tab, 5000, 1300)
+  tab.click("Trace P1")
+  expect tab.is_visible("No door or stairs lead from Rack A to opening 1.")
+  tab.click("Door")
+  click_at(tab, 5000, 8800)
+  expect walks(tab) == ["11.3 m"]
+  expect tab.texts(css(".racks button")) == ["Rack A 11.3 m carried 1 of 12 panes, 50.0 kg"]
+}
+
+test "the building only moves with Adjust, where a wall can be stretched too" {
+  tab = open_with(hut_job())
+  visits.drag(tab, (8000, 1000), (8000, 2000))
+  expect tab.is_disabled("Undo")
+  tab.click("Adjust")
+  visits.drag(tab, (8000, 1000), (8000, 2000))
+  expect walks(tab) == ["9.8 m", "9.8 m", "9.8 m"]
+  visits.drag(tab, (11_000, 2000), (13_000, 2500))
+  expect tab.texts(css("#board .length")) == ["12000 mm"]
+}
+
+test "what can't be placed says why, and a double click adds one door" {
+  tab = open_with(hut_job())
+  tab.click("Stairs")
+  click_at(tab, 8000, 5000)
+  expect tab.is_visible("Stairs need a floor above. Add one from the Job menu.")
+  tab.click("Door")
+  point(tab, 8000, 8800)
+  tab.double_click(css("#board"))
+  expect tab.is_visible("That has to go in a free part of a wall.")
+  expect tab.texts(css("#board .note")) == ["D1", "D2", "3 m"] and tab.is_disabled("Zoom out")
+}

@@ -1,0 +1,38 @@
+import test_tabs { css }
+import ../visits { click_at, hut_job, open_with, walks }
+
+with test_tabs
+
+test "a size that's left half entered goes to its own door, and not to the next thing pressed" {
+  tab = open_with(hut_job())
+  tab.click("Adjust")
+  click_at(tab, 5000, 9000)
+  tab.type("Clear height, mm", "1200")
+  click_at(tab, 5000, 13_000)
+  expect walks(tab) == ["Blocked", "10.8 m", "Blocked"]
+  expect tab.value("Length, mm") == "2500"
+}
+
+test "a rack's limits unplace what doesn't fit, and nonsense is turned down" {
+  tab = open_with(hut_job())
+  tab.click(css(".racks button"))
+  tab.type("Safe load, kg", "70")
+  tab.press("enter")
+  expect walks(tab) == ["10.8 m", "10.8 m", "Unplaced"]
+  tab.type("Length, mm", "1500")
+  tab.type("Most panes", each("0", "many", ""))
+  tab.press("tab")
+  expect walks(tab) == ["Unplaced", "10.8 m", "10.8 m"] and tab.value("Most panes") == "12"
+}
+
+test "an opening can be renumbered, but not to a number that's taken" {
+  tab = open_with(hut_job())
+  tab.click("Adjust")
+  click_at(tab, 5000, 1000)
+  tab.type("Number", "d1")
+  tab.press("enter")
+  expect tab.is_visible("Door D1 is already on the drawing.") and tab.value("Number") == "1"
+  tab.type("Number", " W7")
+  tab.click("Trace P1")
+  expect tab.is_visible("P1 to opening W7") and walks(tab)[0] == "10.8 m"
+}
