@@ -6,8 +6,10 @@ pub const longest_edge = 5000
 
 pub type Edge = Int where shortest_edge <= it <= longest_edge, "Give 100 to 5000 mm."
 
+pub type Hundredths = Decimal(2)
+
 // The thickness of the glass alone. For a sealed unit, that's its leaves added together.
-pub type Thickness = Decimal(2) where 2 <= it <= 80, "Give 2 to 80 mm."
+pub type Thickness = Hundredths where 2 <= it <= 80, "Give 2 to 80 mm."
 
 pub data Pane is Json {
   key mark: Text,

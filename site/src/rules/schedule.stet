@@ -1,0 +1,129 @@
+// Reads a pane schedule that's pasted from a spreadsheet, a CSV file or a message.
+import csv
+import unicode
+import ./job { Job, is_same_name }
+import ./pane { Edge, Hundredths, Pane, Thickness, longest_edge, shortest_edge }
+
+pub data Mistake { line: Int, message: Text }
+pub data Schedule { panes: List<Pane> = [], mistakes: List<Mistake> = [] }
+
+// Without headings, the columns are in this order.
+type Column = mark | opening | width | height | thickness | rack | quantity
+
+table column_named(word: Str) -> Column? {
+  "mark" or "pane" or "ref" or "item" or "id" => :mark
+  "opening" or "window"                       => :opening
+  "width" or "w"                              => :width
+  "height" or "h"                             => :height
+  "thickness" or "thick" or "t"               => :thickness
+  "rack" or "stillage"                        => :rack
+  "quantity" or "qty" or "count" or "pcs"     => :quantity
+  else                                        => none
+}
+
+const most_of_one_mark = 100
+
+data Unreadable { message: Text }
+
+// The panes are read as additions to the job, so they can't reuse its marks.
+pub fn read_schedule(text: Str, job: Job) -> Schedule {
+  var found = Schedule {}, columns: List<Column?> = Column.all.map(it => some(it))
+  for at, line in text.lines() {
+    {
+      cells = cells_of(line)
+      if cells.all(cell => cell.is_empty()) { continue }
+      if headings_in(cells) is some(headings) {
+        columns = headings
+        continue
+      }
+
+      panes = read_row(Row { cells, columns }, job)
+      for pane in panes {
+        if has_mark(job.panes, pane.mark) or has_mark(found.panes, pane.mark) {
+          fail Unreadable { message: "There's already a pane {pane.mark}." }
+        }
+      }
+
+      found.panes.append(panes)
+    } catch problem {
+      found.mistakes.push(Mistake { line: at + 1, message: problem.message })
+    }
+  }
+
+  found
+}
+
+fn has_mark(panes: [Pane], mark: Str) -> Bool { panes.any(it => is_same_name(it.mark, mark)) }
+
+fn cells_of(line: Str) -> List<Text> {
+  separators: List<csv.Separator> = ['\t', ';', ',']
+  separator =
+    separators.first_where(it => line.has(it)) else return line.words().list().map(it => Text(it))
+  rows = csv.rows(line, separator) catch _ {
+    fail Unreadable { message: "A quotation mark is out of place." }
+  }
+
+  rows.flat_map(row => row.map(cell => Text(unicode.trim(cell))))
+}
+
+// A heading such as "Pane width (mm)" goes by the last of its words that names a column, though
+// "Opening ref" is still the opening.
+fn headings_in(cells: [Text]) -> List<Column?>? {
+  headings = cells.map(cell => {
+    words = cell.lower_ascii().replace("(", " ").replace(".", " ")
+    named = words.words().list().filter_map(word => column_named(word))
+    named.last_where(it => it != :mark) else named.first()
+  })
+
+  if headings.has(some(:width)) and headings.has(some(:height)) { headings } else { none }
+}
+
+data Row { cells: List<Text>, columns: [Column?] }
+
+fn Row.cell(self, column: Column) -> Text {
+  @cells.get(@columns.find(some(column)) else return "") else ""
+}
+
+fn Row.required(self, column: Column) -> Text {
+  if @cell(column).is_empty() { fail Unreadable { message: "It has no {column.name}." } }
+  @cell(column)
+}
+
+fn Row.complaint(self, column: Column, wanted: Str) -> Unreadable {
+  Unreadable { message: "The {column.name} is “{@cell(column)}”, and should be {wanted}." }
+}
+
+fn Row.edge(self, column: Column) -> Edge {
+  if @required(column).to_int() is some(number) and Edge.of(number) is some(edge) { return edge }
+  fail @complaint(column, "a whole number from {shortest_edge} to {longest_edge} mm")
+}
+
+fn Row.thickness(self) -> Thickness {
+  number = Hundredths.read(@required(:thickness).replace(",", "."))
+  if number is some(given) and Thickness.of(given) is some(thickness) { return thickness }
+  fail @complaint(:thickness, "the glass alone, from 2 to 80 mm")
+}
+
+fn read_row(row: Row, job: Job) -> List<Pane> {
+  pane = Pane {
+    mark: row.required(:mark),
+    opening: row.required(:opening),
+    width: row.edge(:width),
+    height: row.edge(:height),
+    thickness: row.thickness(),
+    rack: read_rack(row.cell(:rack), job),
+  }
+
+  if row.cell(:quantity) is "" | "1" { return [pane] }
+  if row.cell(:quantity).to_int() is some(count) and 1 <= count <= most_of_one_mark {
+    return List.filled_by(count, at => Pane { ..pane, mark: "{pane.mark}/{at + 1}" })
+  }
+
+  fail row.complaint(:quantity, "from 1 to {most_of_one_mark}")
+}
+
+// The rack may be one that's still to be drawn.
+fn read_rack(letter: Str, job: Job) -> Text? {
+  if letter.is_empty() { return none }
+  job.racks().first_where(it => is_same_name(it.letter, letter))?.letter else letter.upper_ascii()
+}
