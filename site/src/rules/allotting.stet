@@ -14,22 +14,20 @@ pub fn place_unplaced(edit job: Job) {
   var router = Router(job), stacks = copy loaded.stacks
   for unplaced in loaded.unplaced {
     pane = job.panes[unplaced.turn]
+    opening = job.opening_part(pane.opening) else continue
     var offers = List<(Int, Int)>()
     for at, rack in racks {
       if rack.refusal(stacks[at], job.panes, pane) is not none { continue }
-      distance = distance_dm(edit router, job, pane, rack.letter) else continue
-      offers.push((distance, at))
+      start = job.rack_part(rack.letter) else panic("the racks come from the drawing")
+      if router.route(Load.of(pane, job.clearance), start, opening) is some(route) {
+        offers.push((walk_dm(route.poses), at))
+      }
     }
 
     (_, nearest) = offers.min() else continue
     stacks[nearest].push(unplaced.turn)
     job.panes[unplaced.turn].rack = racks[nearest].letter
   }
-}
-
-fn distance_dm(edit router: Router, job: Job, pane: Pane, letter: Str) -> Int? {
-  (rack, opening) = (try job.rack_part(letter), try job.opening_part(pane.opening))
-  walk_dm((try router.route(Load.of(pane, job.clearance), rack, opening)).poses)
 }
 
 // Chooses every pane's rack afresh. One that no rack can serve is left unplaced.

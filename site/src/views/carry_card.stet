@@ -5,6 +5,7 @@ import ../rules/clearance { Pose }
 import ../rules/plan { Carry }
 import ../wording
 import ./drawing { FloorDrawing }
+import ./rack_choice { RackChoice }
 import ./routes { PaneOutline, Trace }
 
 pub view CarryCard() {
@@ -24,7 +25,7 @@ view Card(carry: Carry) {
       <span class="muted">"{wording.full_size(pane)} mm"</span>
     </header>
     <dl>
-      <div><dt class="caption">"Rack"</dt><dd>{pane.rack else "None"}</dd></div>
+      <div><dt class="caption">"Rack"</dt><dd><RackChoice pane={pane}/></dd></div>
       <div>
         <dt class="caption">"Weight"</dt><dd class="figure">{wording.kilograms(pane.grams())}</dd>
       </div>

@@ -5,6 +5,8 @@
   min-height: 0;
 }
 
+header { display: flex; align-items: center; justify-content: space-between; min-height: 1.5rem; }
+
 .order :global(ul) { gap: 0; margin: 0; padding: 0; overflow-y: auto; border-block: 1px solid var(--border); }
 
 .order :global(li) {

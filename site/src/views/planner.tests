@@ -21,3 +21,20 @@ test "a carry upstairs is drawn in two parts, which meet on the stairs" {
   tab.click("First floor")
   expect trace_line(tab) == "M5000 6500L5000 1500"
 }
+
+test "a pane can be taken off its rack, and placed again" {
+  tab = open_with(hut_job())
+  tab.click("Trace P2")
+  tab.type("Rack for P2", "None")
+  expect walks(tab) == ["10.8 m", "Unplaced", "10.8 m"]
+  tab.click("Place unplaced panes")
+  expect walks(tab) == ["10.8 m", "10.8 m", "10.8 m"] and tab.value("Rack for P2") == "A"
+}
+
+test "the fitting order can be changed" {
+  tab = open_with(hut_job())
+  tab.press_in("Move P1", "space")
+  tab.press("down")
+  tab.press("space")
+  expect tab.texts(css(".order b")) == ["P2", "P1", "P3"]
+}

@@ -1,0 +1,37 @@
+// The changes to the schedule that several screens offer.
+import extra/sortable { Move }
+import widgets/toasts
+import ./desk
+import ./rules/allotting
+
+pub fn set_rack(mark: Str, rack: Text?) {
+  desk.change(job => {
+    if edit job.panes.first_where(it => it.mark == mark) is some(pane) { pane.rack = rack }
+  })
+}
+
+pub fn reorder(move: Move<Text>) {
+  desk.change(job => move.apply(edit job.panes, pane => pane.mark))
+}
+
+pub fn place_unplaced() {
+  desk.change(allotting.place_unplaced)
+  report_placing()
+}
+
+pub fn place_all() {
+  desk.change(allotting.place_all)
+  report_placing()
+}
+
+fn report_placing() {
+  left = desk.open_plan.loading.unplaced.size
+  if left == 0 {
+    return toasts.show("Every pane is on a rack.", kind: :success)
+  }
+
+  toasts.show(
+    "{left.with_noun("pane")} still unplaced: no rack has both room and a clear route.",
+    kind: :warning,
+  )
+}
