@@ -11,3 +11,6 @@ main { max-width: 110rem; margin: auto; padding: 0 min(1.25rem, 3vw) 1rem; }
 }
 
 .actions { display: flex; gap: 0.25rem; padding-block: 0.25rem; }
+
+.bar :global([role="tablist"]) { align-self: end; border: 0; box-shadow: none; }
+main :global([role="tabpanel"]) { margin: 0; padding: 0; }

@@ -1,6 +1,10 @@
 // A planner for where racks of glass stand, how each pane is carried, and how the racks are loaded.
 import widgets/shortcuts
+import widgets/tabs
 import widgets/toasts
+import ./attention { Screen }
+import ./hand
+import ./views/schedule_screen { ScheduleScreen }
 import ./commands
 import ./desk
 import ./views/planner { Planner }
@@ -20,9 +24,26 @@ view Page() {
         </p>
       }
       <div class="bar">
+        <tabs.Tabs
+          id="screens"
+          aria-label="Screens"
+          items={Screen.all}
+          selected={attention.screen}
+          on.select={
+            hand.cancel()
+            attention.show_screen(value)
+          }
+        >
+          view label(screen) { {screen.label} }
+        </tabs.Tabs>
         <div class="actions"><UndoButtons/></div>
       </div>
-      <Planner/>
+      <tabs.Panel id="screens">
+        match attention.screen {
+          :planner => <Planner/>
+          :schedule => <ScheduleScreen/>
+        }
+      </tabs.Panel>
     </main>
     <toasts.ToastList/>
   </div>

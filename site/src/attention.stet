@@ -4,6 +4,12 @@ import ./rules/clearance { Pose }
 import ./rules/job { is_same_name }
 import ./rules/plan { Carry }
 
+pub table Screen | label: Str {
+  planner        | "Plan"
+  schedule       | "Schedule"
+}
+
+pub var screen = Screen.planner
 var chosen_floor = 0
 var chosen_mark: Text = "P10"
 var chosen_part: Int? = none
@@ -22,6 +28,13 @@ pub live outline: Pose? = match @carry?.outcome {
   some(:clear(walk)) => walk.route.poses.get(@step)
   some(:blocked(blockage)) => blockage.stop
   else => none
+}
+
+pub fn show_screen(chosen: Screen) { @screen = chosen }
+
+pub fn show_carry(mark: Str) {
+  show_screen(:planner)
+  choose_pane(mark)
 }
 
 pub fn show_floor(level: Int) { @chosen_floor = level }

@@ -1,0 +1,49 @@
+// Changes or removes one pane.
+import unicode
+import widgets/dialog
+import ../desk
+import ../rules/pane { Pane }
+
+pub view PaneDialog(pane: Pane, turn: Int, on.close) {
+  var draft = pane
+  var place = turn + 1
+
+  fn save() {
+    (entered, wanted) = (@draft, @place)
+    desk.change(job => {
+      was = job.panes.remove(job.panes.find_where(it => it.mark == entered.mark) else return)
+      changed = Pane { ..entered, opening: unicode.trim(entered.opening), rack: was.rack }
+      job.panes.insert(wanted.clamp(1, job.panes.size + 1) - 1, changed)
+    })
+
+    on.close()
+  }
+
+  fn remove() {
+    on.close()
+    desk.change(job => job.panes.retain(it => it.mark != pane.mark))
+  }
+
+  <dialog.Dialog aria-label="Pane {pane.mark}" on.close={on.close()}>
+    <form on.submit={save()}>
+      <h2>"Pane {pane.mark}"</h2>
+      <label>"Opening number" <input value={edit @draft.opening}/></label>
+      <div class="columns" style.--column-width="6rem" style.--gap="0.75rem">
+        <label>"Width, mm" <input inputmode="numeric" required value={edit @draft.width}/></label>
+        <label>"Height, mm" <input inputmode="numeric" required value={edit @draft.height}/></label>
+        <label>
+          "Glass, mm" <input inputmode="decimal" required value={edit @draft.thickness}/>
+        </label>
+      </div>
+      <label>
+        "Place in the fitting order"
+        <input type="number" required min="1" max={desk.open_job.panes.size} value={edit @place}/>
+      </label>
+      <footer>
+        <button type="button" class="ghost danger" on.click={remove()}>"Remove pane"</button>
+        <button type="button" on.click={on.close()}>"Cancel"</button>
+        <button class="primary" disabled={@draft.opening.is_blank()}>"Save"</button>
+      </footer>
+    </form>
+  </dialog.Dialog>
+}

@@ -1,0 +1,62 @@
+// Takes a pasted schedule. Nothing goes in until every line reads, so no pane is left out unseen.
+import widgets/dialog
+import widgets/toasts
+import ../desk
+import ../rules/allotting
+import ../rules/job { Job }
+import ../rules/schedule { read_schedule }
+
+pub view PasteDialog(on.close) {
+  var text = ""
+  var replaces = true
+  var finds_racks = true
+  live kept = if @replaces { [] } else { desk.open_job.panes }
+  live found = read_schedule(@text, Job { ..desk.open_job, panes: @kept })
+  live is_ready = @found.mistakes.is_empty() and not @found.panes.is_empty()
+
+  fn accept() {
+    (panes, count, should_place) = (@kept + @found.panes, @found.panes.size, @finds_racks)
+    desk.change(job => {
+      job.panes = panes
+      if should_place { allotting.place_unplaced(edit job) }
+    })
+
+    toasts.show("Took {count.with_noun("pane")}.", kind: :success)
+    on.close()
+  }
+
+  <dialog.AlertDialog class="paste" aria-label="New schedule" on.close={on.close()}>
+    <form on.submit={if @is_ready { accept() }}>
+      <h2>"Paste a pane schedule"</h2>
+      <label>
+        "One pane on each line, in fitting order"
+        <textarea
+          autofocus
+          spellcheck="false"
+          placeholder="P01, 101, 1800, 1200, 6.4, A"
+          value={edit @text}
+        ></textarea>
+      </label>
+      <small class="muted">
+        "The columns are mark, opening, width, height, thickness, and if you like, rack and quantity. "
+        "With a line of headings they can be in any order. Sizes are in millimeters. "
+        "For a sealed unit, give the thickness of the glass alone, so 4/16/4 is 8."
+      </small>
+      <ul class="mistakes danger" aria-live="polite">
+        for mistake in @found.mistakes key mistake.line {
+          <li>"Line {mistake.line}: {mistake.message}"</li>
+        }
+      </ul>
+      <label><input type="checkbox" checked={edit @replaces}/>"Replace the present schedule"</label>
+      <label>
+        <input type="checkbox" checked={edit @finds_racks}/>"Put unplaced panes on the nearest rack"
+      </label>
+      <footer>
+        <button type="button" on.click={on.close()}>"Cancel"</button>
+        <button class="primary" disabled={not @is_ready}>
+          "Take {@found.panes.size.with_noun("pane")}"
+        </button>
+      </footer>
+    </form>
+  </dialog.AlertDialog>
+}

@@ -1,0 +1,64 @@
+import test_tabs { BrowserTab, css }
+import ../visits { hut_job, open_with, totals }
+
+with test_tabs
+
+fn open_schedule() -> BrowserTab {
+  tab = open_with(hut_job())
+  tab.click("Schedule")
+  tab
+}
+
+fn column_of(tab: BrowserTab, number: Int) -> List<Text> {
+  tab.texts(css("tbody tr > :nth-child({number})"))
+}
+
+test "a pasted schedule replaces the old one, in one step" {
+  tab = open_schedule()
+  tab.click("Paste a schedule")
+  tab.paste(
+    css("textarea"),
+    "Mark\tOpening\tWidth\tHeight\tThickness\nG1\t1\t1600\t500\t6.4\nG2\t7\t400\t500\t4",
+  )
+  tab.click("Take 2 panes")
+  expect column_of(tab, 4) == ["1600 × 500 × 6.4", "400 × 500 × 4"]
+  expect column_of(tab, 5) == ["12.8 kg", "2.0 kg"]
+  expect column_of(tab, 6) == ["2 people", "1 person"]
+  expect column_of(tab, 8) == ["10.8 m", "–"]
+  expect totals(tab) == "2, 1, 0, 1, 10.8 m"
+  tab.click("Undo")
+  expect column_of(tab, 2) == ["P1", "P2", "P3"] and tab.is_disabled("Undo")
+}
+
+test "a schedule with a bad line isn't taken until that's mended" {
+  tab = open_schedule()
+  tab.click("Paste a schedule")
+  expect tab.is_disabled("Take 0 panes")
+  tab.click("Replace the present schedule")
+  tab.click("Put unplaced panes on the nearest rack")
+  tab.type(css("textarea"), "P4 1 500 500 4\nP3 1 500 500 4")
+  expect tab.is_visible("Line 2: There's already a pane P3.") and tab.is_disabled("Take 1 pane")
+  tab.type(css("textarea"), "P4 1 500 500 4")
+  tab.click("Take 1 pane")
+  expect totals(tab) == "4, 3, 0, 1, 32.4 m"
+  tab.click("Use the nearest racks")
+  expect totals(tab) == "4, 4, 0, 0, 43.2 m"
+}
+
+test "a pane can be changed or removed, and a form that's abandoned changes nothing" {
+  tab = open_schedule()
+  tab.click("Change P3")
+  tab.type("Width, mm", "300")
+  tab.click("Cancel")
+  tab.click("Change P3")
+  expect tab.value("Width, mm") == "1000"
+  tab.type("Height, mm", "800")
+  tab.type("Place in the fitting order", "1")
+  tab.click("Save")
+  tab.click("Change P1")
+  tab.click("Remove pane")
+  expect column_of(tab, 2) == ["P3", "P2"] and column_of(tab, 5) == ["20.0 kg", "12.5 kg"]
+  tab.click("Undo")
+  tab.click("P1")
+  expect tab.is_visible("P1 to opening 1")
+}
