@@ -27,3 +27,20 @@
   letter-spacing: 0.07em;
   text-transform: uppercase;
 }
+
+.sheet-tools {
+  display: flex;
+  flex-wrap: wrap;
+  gap: 0.5rem;
+  align-items: center;
+  max-width: 56rem;
+  margin: auto;
+}
+
+.sheet-tools p { flex: 1 1 20rem; margin: 0; }
+
+@page { margin: 12mm; }
+
+@media print {
+  .sheet-tools { display: none; }
+}

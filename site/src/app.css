@@ -14,3 +14,9 @@ main { max-width: 110rem; margin: auto; padding: 0 min(1.25rem, 3vw) 1rem; }
 
 .bar :global([role="tablist"]) { align-self: end; border: 0; box-shadow: none; }
 main :global([role="tabpanel"]) { margin: 0; padding: 0; }
+
+/* A sheet has a title block of its own. */
+@media print {
+  main { padding: 0; }
+  .bar, main:has(:global(.sheet)) > :global(header) { display: none; }
+}

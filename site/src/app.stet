@@ -7,6 +7,8 @@ import ./hand
 import ./views/schedule_screen { ScheduleScreen }
 import ./commands
 import ./desk
+import ./views/floor_sheets { FloorSheets }
+import ./views/loading_sheets { LoadingSheets }
 import ./views/planner { Planner }
 import ./views/title_bar { TitleBar, UndoButtons }
 
@@ -42,6 +44,8 @@ view Page() {
         match attention.screen {
           :planner => <Planner/>
           :schedule => <ScheduleScreen/>
+          :loading => <LoadingSheets/>
+          :floors => <FloorSheets/>
         }
       </tabs.Panel>
     </main>

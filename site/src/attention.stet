@@ -7,6 +7,8 @@ import ./rules/plan { Carry }
 pub table Screen | label: Str {
   planner        | "Plan"
   schedule       | "Schedule"
+  loading        | "Loading sheets"
+  floors         | "Floor sheets"
 }
 
 pub var screen = Screen.planner

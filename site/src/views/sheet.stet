@@ -1,0 +1,71 @@
+// A sheet of paper with a title block, and the table of panes that goes on one.
+import fields
+import extra/data_table { Column, Query }
+import ../desk
+import ../rules/plan { Carry }
+import ../wording
+
+pub view Sheet(kind: Str, title: Str, summary: Str, children: view()) {
+  <article class="sheet light" aria-label={title}>
+    <header>
+      <div><p class="caption">{kind}</p><h2>{title}</h2></div>
+      <div><p class="caption">"Job"</p><p>{desk.open_job.name}</p></div>
+      <div><p class="caption">"In all"</p><p class="summary">{summary}</p></div>
+    </header>
+    children()
+  </article>
+}
+
+pub data Entry {
+  number: Int,
+  turn: Int,
+  mark: Text,
+  opening: Text,
+  size: Text,
+  weight: Text,
+  lift: Text,
+  rack: Text,
+  walk: Text,
+  remark: Text,
+}
+
+pub Entry is fields.Fields
+
+pub fn entries_of(carries: [Carry], remark: fn(Carry) -> Text) -> List<Entry> {
+  List.filled_by(carries.size, at => {
+    carry = carries[at]
+    Entry {
+      number: at + 1,
+      turn: carry.turn + 1,
+      mark: carry.pane.mark,
+      opening: carry.pane.opening,
+      size: wording.full_size(carry.pane),
+      weight: wording.kilograms(carry.pane.grams()),
+      lift: wording.lift(carry.crew),
+      rack: if carry.outcome is :unplaced(_) { "–" } else { carry.pane.rack else "–" },
+      walk: wording.walk(carry),
+      remark: remark(carry),
+    }
+  })
+}
+
+pub fn problem_of(carry: Carry) -> Text { wording.problem(desk.open_plan.job, carry) else "" }
+
+// A sheet's order is an instruction, so its columns can't be sorted.
+pub fn fixed(field: Str, label: Str) -> Column {
+  data_table.column(
+    field,
+    label,
+    sortable: false,
+    numeric: field is "weight" | "walk",
+    cell_class: if field == "remark" { "wrap" } else { none },
+  )
+}
+
+pub view Entries(label: Str, entries: List<Entry>, columns: List<Column>) {
+  // Paper can't be paged through, so every row goes on the table's one page.
+  live table =
+    data_table.table(entries, it => it.mark, columns, Query { page_size: max(entries.size, 1) })
+
+  <data_table.Table table={@table} label={label} empty="No panes." cards={false}/>
+}

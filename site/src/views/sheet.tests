@@ -1,0 +1,62 @@
+import test_tabs { BrowserTab, css }
+import ../rules/hut { glass }
+import ../rules/job { Job }
+import ../rules/loading { Rack }
+import ../rules/pane { Pane }
+import ../rules/sketch { put }
+import ../visits { hut_job, open_with }
+
+with test_tabs
+
+fn rows(tab: BrowserTab, title: Str) -> List<Text> {
+  tab.texts(css("article[aria-label='{title}'] tbody tr"))
+}
+
+test "every pane is on one loading sheet, with the first to be fitted at the front" {
+  var job = hut_job()
+  put(edit job, 0, 15_000, 13_000, :north, :rack(Rack { letter: "B" }))
+  job.panes[1].rack = "B"
+  job.panes.push(glass("P4", 3000, 1000))
+  tab = open_with(job)
+  tab.click("Loading sheets")
+  expect rows(tab, "Rack A")
+    == ["1 P3 1000 × 1000 × 10 25.0 kg 1 3", "2 P1 2000 × 1000 × 10 50.0 kg 1 1"]
+  expect rows(tab, "Rack B") == ["1 P2 500 × 1000 × 10 12.5 kg 1 2"]
+  expect rows(tab, "Unplaced panes") == ["P4 3000 × 1000 × 10 75.0 kg It's longer than Rack A."]
+  expect tab.texts(css("figure li")) == ["1. P3", "2. P1", "1. P2"]
+  expect tab.texts(css(".summary"))[0] == "2 of 12 panes, 75.0 kg of 600 kg"
+}
+
+test "Undo brings back the loading order" {
+  tab = open_with(hut_job())
+  tab.press_in("Move P1", "space")
+  tab.press("down")
+  tab.press("space")
+  tab.click("Loading sheets")
+  expect tab.texts(css("figure li")) == ["1. P3", "2. P1", "3. P2"]
+  tab.click("Undo")
+  expect tab.texts(css("figure li")) == ["1. P3", "2. P2", "3. P1"]
+}
+
+test "a floor's sheet has its own panes, and prints without the controls" {
+  panes: List<Pane> = [glass("P1", 1200, 1200, opening: "2"), glass("P2", 500, 500, opening: "9")]
+  tab = open_with(Job { ..hut.tall_hut(), panes })
+  tab.click("Floor sheets")
+  expect tab.is_visible("Print") and tab.is_visible(css("h1"))
+  tab.set_printing(true)
+  expect not tab.is_visible("Print") and not tab.is_visible(css("h1"))
+  expect rows(tab, "First floor") == [
+    "1 P1 2 1200 × 1200 × 10 36.0 kg 3 people A 13.8 m Stairs S1, with 350 mm to spare and 100 mm overhead.",
+  ]
+  expect tab.texts(css(".summary"))
+    == ["0 panes, 0.0 m of carrying", "1 pane, 13.8 m of carrying", "1 pane"]
+}
+
+test "a long list is all on its sheet" {
+  tab = open_with(Job {
+    panes: List.filled_by(260, at => Pane { ..glass("P{at}", 500, 500), rack: none }),
+  })
+
+  tab.click("Loading sheets")
+  expect rows(tab, "Unplaced panes").size == 260
+}
