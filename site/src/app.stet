@@ -9,6 +9,8 @@ import ./commands
 import ./desk
 import ./views/floor_sheets { FloorSheets }
 import ./views/loading_sheets { LoadingSheets }
+import ./views/job_menu { JobMenu }
+import ./views/settings_screen { SettingsScreen }
 import ./views/planner { Planner }
 import ./views/title_bar { TitleBar, UndoButtons }
 
@@ -38,7 +40,7 @@ view Page() {
         >
           view label(screen) { {screen.label} }
         </tabs.Tabs>
-        <div class="actions"><UndoButtons/></div>
+        <div class="actions"><UndoButtons/><JobMenu/></div>
       </div>
       <tabs.Panel id="screens">
         match attention.screen {
@@ -46,6 +48,7 @@ view Page() {
           :schedule => <ScheduleScreen/>
           :loading => <LoadingSheets/>
           :floors => <FloorSheets/>
+          :settings => <SettingsScreen/>
         }
       </tabs.Panel>
     </main>

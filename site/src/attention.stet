@@ -9,6 +9,7 @@ pub table Screen | label: Str {
   schedule       | "Schedule"
   loading        | "Loading sheets"
   floors         | "Floor sheets"
+  settings       | "Settings"
 }
 
 pub var screen = Screen.planner

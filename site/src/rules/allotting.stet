@@ -19,6 +19,8 @@ pub fn place_unplaced(edit job: Job) {
     for at, rack in racks {
       if rack.refusal(stacks[at], job.panes, pane) is not none { continue }
       start = job.rack_part(rack.letter) else panic("the racks come from the drawing")
+
+      // allow(lost-edit): The router only changes its own store of searches.
       if router.route(Load.of(pane, job.clearance), start, opening) is some(route) {
         offers.push((walk_dm(route.poses), at))
       }
