@@ -12,7 +12,7 @@ main { max-width: 110rem; margin: auto; padding: 0 min(1.25rem, 3vw) 1rem; }
 
 .actions { display: flex; gap: 0.25rem; padding-block: 0.25rem; }
 
-.bar :global([role="tablist"]) { align-self: end; border: 0; box-shadow: none; }
+.bar :global([role="tablist"]) { align-self: end; border: 0; box-shadow: none; gap: min(1.25rem, 2.4vw); }
 main :global([role="tabpanel"]) { margin: 0; padding: 0; }
 
 /* A sheet has a title block of its own. */

@@ -1,4 +1,5 @@
-import test_tabs { css, open_tab }
+import test_tabs { css, open_blank_tab, open_tab }
+import ./visits { hut_job, open_with }
 
 with test_tabs
 
@@ -9,4 +10,28 @@ test "each floor of the sample school has its own openings and racks" {
   tab.click("First floor")
   expect tab.texts(css("#board .opening")).join(" ") == "101 102 103 104 105 106 107 108 109"
   expect tab.count(css("#board .rack")) == 0
+}
+
+test "every screen fits a phone" {
+  set_time_limit(120s)
+  tab = open_tab("/")
+  tab.resize(390, 800)
+  for screen in Screen.all {
+    tab.click(screen.label)
+    expect not tab.overflows_horizontally(css("html"))
+  }
+}
+
+test "a saved job that can't be read gives way to the sample, and the page says so" {
+  tab = open_blank_tab()
+  tab.store(:local, "job", `{"parts": [], "floor_count": 9}`)
+  tab.visit("/")
+  expect tab.is_visible("The job that was saved here couldn't be read, so this is the sample.")
+}
+
+test "nothing that's pressed or typed breaks the page" {
+  set_time_limit(120s)
+  tab = open_with(hut_job())
+  tab.run_random_steps(80)
+  expect tab.count(css("h1")) == 1
 }

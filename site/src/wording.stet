@@ -56,8 +56,8 @@ pub fn place_name(place: Place) -> Text {
 }
 
 pub fn room_at(pinch: Pinch) -> Text {
-  overhead = if pinch.spare_above is some(spare) { " and {spare} mm overhead" } else { "" }
-  "{place_name(pinch.place)}, with {pinch.spare_beside} mm to spare{overhead}."
+  side = if pinch.spare() < pinch.spare_beside { " overhead" } else { "" }
+  "{place_name(pinch.place)}, with {pinch.spare()} mm to spare{side}."
 }
 
 // A sentence on why the pane has no clear route, or none if it has one.
@@ -65,8 +65,10 @@ pub fn problem(job: Job, carry: Carry) -> Text? {
   match carry.outcome {
     :clear(_) => none
     :blocked(blockage) => why_blocked(job, carry, blockage)
-    :no_opening => "Opening {carry.pane.opening} isn't on the drawing."
-    :unplaced(reason) => why_unplaced(reason, carry.pane.rack)
+    :unplaced(reason)
+      if carry.pane.rack is not none or job.opening_part(carry.pane.opening) is not none =>
+        why_unplaced(reason, carry.pane.rack)
+    :unplaced(_) | :no_opening => "Opening {carry.pane.opening} isn't on the drawing."
   }
 }
 
@@ -86,13 +88,15 @@ fn why_blocked(job: Job, carry: Carry, blockage: Blockage) -> Text {
     :rack_in_the_way(part) => "{part.title()} is in the way."
     :too_low(part) => "There's too little headroom at {part.title()}."
     :too_tight => match nearest_passage(job, blockage.stop) {
-      some(part) => "No way was found round the turn by {part.title()}."
-      none => "No way was found round the walls."
+      some(part) => "It's too tight near {part.title()}."
+      none => "It's too tight between the walls."
     }
     :no_room_at_rack => "There's no room to lift it off the front of {rack}."
     :rack_fouled(some(part)) =>
       "{rack} overlaps {if part.shape is :wall(_) { "a wall" } else { part.title() }}."
     :rack_fouled(none) => "{rack} has no floor under it."
+    :no_way if job.opening_part(carry.pane.opening)?.floor != 0 =>
+      "No door or stairs lead there from {rack}, or that floor's outer walls have a gap."
     :no_way => "No door or stairs lead from {rack} to opening {carry.pane.opening}."
   }
 }

@@ -10,3 +10,8 @@
 .handle { fill: var(--paper); stroke: var(--glass); stroke-width: 60; cursor: move; }
 .length { fill: var(--glass); font-size: 480px; font-weight: 600; user-select: none; }
 .grid { stroke: var(--pencil); stroke-width: 15; opacity: 0.3; }
+
+/* On a small drawing, the zoom buttons would cover a rack. */
+@media (width < 62rem) {
+  .board > :global(*) { padding-bottom: 2.75rem; }
+}

@@ -22,3 +22,4 @@ dd { margin: 0; line-height: 1.9rem; }
 input { width: 100%; min-height: 0; margin: 0; }
 .pinches { display: flex; flex-wrap: wrap; gap: 0.25rem; }
 .pinches button { font-weight: 400; }
+.pinches [aria-pressed="true"] { box-shadow: inset 0 0 0 1px var(--glass); }

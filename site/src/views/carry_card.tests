@@ -12,8 +12,7 @@ test "the card gives the weight, the crew, the walk and the tightest place" {
   tab.click("Trace P1")
   expect tab.is_visible("2000 × 1000 × 10 mm")
   expect tab.texts(css(".carry .figure")) == ["50.0 kg", "3 people", "10.8 m"]
-  expect tab.texts(css(".finding"))
-    == ["Tightest: Door D1, with 200 mm to spare and 750 mm overhead."]
+  expect tab.texts(css(".finding")) == ["Tightest: Door D1, with 200 mm to spare."]
   tab.click("Trace P2")
   expect tab.texts(css(".carry .figure")) == ["12.5 kg", "1 person", "10.8 m"]
 }

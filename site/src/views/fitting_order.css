@@ -10,6 +10,9 @@ header { display: flex; align-items: center; justify-content: space-between; min
 .order :global(ul) { gap: 0; margin: 0; padding: 0; overflow-y: auto; border-block: 1px solid var(--border); }
 
 .order :global(li) {
+  display: flex;
+  flex: none;
+  align-items: center;
   gap: 0;
   min-height: 0;
   padding: 0;
@@ -22,11 +25,14 @@ header { display: flex; align-items: center; justify-content: space-between; min
   background: color-mix(in srgb, var(--glass) 14%, var(--paper));
 }
 
+.order :global(li > button) { min-height: 0; max-height: 1.75rem; }
+
 .pane {
   display: grid;
   grid-template-columns: 1fr 1fr 6rem 5.2rem;
   gap: 0.4rem;
-  width: 100%;
+  flex: 1;
+  min-width: 0;
   padding: 0.25rem 0.5rem 0.25rem 0.2rem;
   font-size: 0.82rem;
   text-align: start;

@@ -14,7 +14,7 @@
 
 aside {
   display: grid;
-  grid-template: max(11rem, 100dvh - 38rem) auto / minmax(0, 1fr);
+  grid-template: max(13rem, 100dvh - 34.5rem) auto / minmax(0, 1fr);
   gap: 0.75rem;
 }
 

@@ -25,6 +25,7 @@ test "a pasted schedule replaces the old one, in one step" {
   expect column_of(tab, 5) == ["12.8 kg", "2.0 kg"]
   expect column_of(tab, 6) == ["2 people", "1 person"]
   expect column_of(tab, 8) == ["10.8 m", "–"]
+  expect column_of(tab, 9) == ["Clear", "Unplaced. Opening 7 isn't on the drawing."]
   expect totals(tab) == "2, 1, 0, 1, 10.8 m"
   tab.click("Undo")
   expect column_of(tab, 2) == ["P1", "P2", "P3"] and tab.is_disabled("Undo")

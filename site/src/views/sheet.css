@@ -14,7 +14,8 @@ header p { margin: 0; }
 h2 { margin: 0; font-size: 1.1rem; }
 
 .sheet :global(table) { font-size: 0.8rem; }
-.sheet :global(:is(td, th)) { height: auto; padding: 0.22rem 0.45rem; }
+.sheet :global(:is(td, th)) { height: auto; padding: 0.22rem 0.45rem; font-size: inherit; }
+.sheet :global(td:not(.wrap)) { white-space: nowrap; }
 
 @media print {
   .sheet { max-width: none; margin: 0; padding: 0; border: 0; }

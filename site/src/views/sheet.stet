@@ -1,16 +1,22 @@
 // A sheet of paper with a title block, and the table of panes that goes on one.
 import fields
+import locale
 import extra/data_table { Column, Query }
 import ../desk
 import ../rules/plan { Carry }
 import ../wording
 
 pub view Sheet(kind: Str, title: Str, summary: Str, children: view()) {
+  var today = locale.local_date(Clock.now())
+
   <article class="sheet light" aria-label={title}>
     <header>
       <div><p class="caption">{kind}</p><h2>{title}</h2></div>
       <div><p class="caption">"Job"</p><p>{desk.open_job.name}</p></div>
       <div><p class="caption">"In all"</p><p class="summary">{summary}</p></div>
+      if @today is some(day) {
+        <div><p class="caption">"Date"</p><p>{locale.date(day)}</p></div>
+      }
     </header>
     children()
   </article>

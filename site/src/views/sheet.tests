@@ -46,7 +46,7 @@ test "a floor's sheet has its own panes, and prints without the controls" {
   tab.set_printing(true)
   expect not tab.is_visible("Print") and not tab.is_visible(css("h1"))
   expect rows(tab, "First floor") == [
-    "1 P1 2 1200 × 1200 × 10 36.0 kg 3 people A 13.8 m Stairs S1, with 350 mm to spare and 100 mm overhead.",
+    "1 P1 2 1200 × 1200 × 10 36.0 kg 3 people A 13.8 m Stairs S1, with 100 mm to spare overhead.",
   ]
   expect tab.texts(css(".summary"))
     == ["0 panes, 0.0 m of carrying", "1 pane, 13.8 m of carrying", "1 pane"]
