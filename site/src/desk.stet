@@ -26,11 +26,12 @@ pub live can_undo = @history.can_undo()
 pub live can_redo = @history.can_redo()
 pub live is_unreadable = @saved.is_unreadable
 
-// Routing takes longer than a frame, so it waits for the pointer to pause.
+// Routing takes longer than a frame, so it waits for the pointer to pause. A larger job would hold
+// up the drag for longer, so it waits for a longer pause.
 task plan_draft {
   restart on @draft
 
-  await sleep(90ms)
+  await sleep(60ms + 3ms * @open_job.panes.size)
   @draft_plan = @draft.map(it => Plan(it))
 }
 

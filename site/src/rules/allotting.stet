@@ -4,32 +4,42 @@ import ./job { Job }
 import ./loading { load }
 import ./pane { Pane }
 import ./pinches { walk_dm }
-import ./router { Router }
+import ./router { Router, by_length }
 
 // Each goes on the rack with the shortest clear carry, of those that have room for it. A pane that
 // no rack can serve stays unplaced, and none that's on a rack already is moved or pushed off.
 pub fn place_unplaced(edit job: Job) {
   racks = job.racks()
   loaded = load(job.panes, racks)
-  var router = Router(job), stacks = copy loaded.stacks
-  for unplaced in loaded.unplaced {
-    pane = job.panes[unplaced.turn]
-    opening = job.opening_part(pane.opening) else continue
-    var offers = List<(Int, Int)>()
-    for at, rack in racks {
-      if rack.refusal(stacks[at], job.panes, pane) is not none { continue }
-      start = job.rack_part(rack.letter) else panic("the racks come from the drawing")
+  var router = Router(job), choices = Map<Int, List<Int>>()
+  for turn in by_length(job.panes) {
+    if not loaded.unplaced.any(it => it.turn == turn) { continue }
 
-      // allow(lost-edit): The router only changes its own store of searches.
-      if router.route(Load.of(pane, job.clearance), start, opening) is some(route) {
-        offers.push((walk_dm(route.poses), at))
-      }
-    }
-
-    (_, nearest) = offers.min() else continue
-    stacks[nearest].push(unplaced.turn)
-    job.panes[unplaced.turn].rack = racks[nearest].letter
+    // allow(lost-edit): The router only changes its own store of searches.
+    choices[turn] = racks_by_distance(edit router, job, job.panes[turn])
   }
+
+  var stacks = copy loaded.stacks
+  for turn in choices.keys().sorted() {
+    pane = job.panes[turn]
+    nearest = choices[turn].first_where(
+      at => racks[at].refusal(stacks[at], job.panes, pane) is none
+    ) else continue
+    stacks[nearest].push(turn)
+    job.panes[turn].rack = racks[nearest].letter
+  }
+}
+
+// The positions of the racks from which the pane has a clear route, with the nearest first.
+fn racks_by_distance(edit router: Router, job: Job, pane: Pane) -> List<Int> {
+  opening = job.opening_part(pane.opening) else return []
+  var offers = List<(Int, Int)>()
+  for at, rack in job.parts.filter(part => part.shape is :rack(_)) {
+    route = router.route(Load.of(pane, job.clearance), rack, opening) else continue
+    offers.push((walk_dm(route.poses), at))
+  }
+
+  offers.sorted().map(((_, at)) => at)
 }
 
 // Chooses every pane's rack afresh. One that no rack can serve is left unplaced.

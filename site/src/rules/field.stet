@@ -54,9 +54,11 @@ fn Field.open(job: Job) -> Field {
   (row_size, rows) = (sheet.right / grid + 3, sheet.bottom / grid + 3)
   closed = List.filled(row_size * rows * job.floor_count, u16(0))
   var stands = copy closed
-  for row in 0..rows * job.floor_count {
-    if 0 < row % rows < rows - 1 {
-      stands[row * row_size + 1..(row + 1) * row_size - 1].fill(0xffff)
+  area = working_area(job)
+  for floor in 0..job.floor_count {
+    for row in area.top / grid..=area.bottom / grid {
+      start = (floor * rows + row + 1) * row_size + 1
+      stands[start + area.left / grid..start + area.right / grid + 1].fill(0xffff)
     }
   }
 
@@ -69,6 +71,20 @@ fn Field.open(job: Job) -> Field {
     swings: stands,
     climbs: closed,
   }
+}
+
+// Even the longest pane can turn this far from the building, so there's no need to search further.
+const furthest_detour = 4000
+
+fn working_area(job: Job) -> Rect {
+  var area = job.parts.first()?.footprint() else job.sheet()
+  for part in job.parts { area = area.joined(part.footprint()) }
+  Rect { left, top, right, bottom } = area.grown(furthest_detour)
+  sheet = job.sheet()
+  Rect.between(
+    sheet.nearest_to(Point { x: left, y: top }),
+    sheet.nearest_to(Point { x: right, y: bottom }),
+  )
 }
 
 fn Field.close_round(edit self, floor: Int, rect: Rect, load: Load) {

@@ -66,6 +66,16 @@ pub fn Rect.grown(self, margin: Mm) -> Rect {
   }
 }
 
+// The smallest rectangle that holds both.
+pub fn Rect.joined(self, other: Rect) -> Rect {
+  Rect {
+    left: min(@left, other.left),
+    top: min(@top, other.top),
+    right: max(@right, other.right),
+    bottom: max(@bottom, other.bottom),
+  }
+}
+
 // Two that only touch don't overlap.
 pub fn Rect.overlaps(self, other: Rect) -> Bool {
   @left < other.right and other.left < @right and @top < other.bottom and other.top < @bottom

@@ -7,7 +7,7 @@ import ./parts { Part }
 import ./obstacles { Obstacle }
 import ./pane { Pane }
 import ./pinches { Pinch, pinches_along, walk_dm }
-import ./router { Blockage, Router }
+import ./router { Blockage, Router, by_length }
 
 pub data Walk { route: Route, distance_dm: Int }
 pub type Outcome = clear(Walk) | blocked(Blockage) | no_opening | unplaced(Refusal)
@@ -23,16 +23,19 @@ pub type Plan {
 
 pub fn Plan.new(job: Job) -> Plan {
   loaded = loading.load(job.panes, job.racks())
-  var router = Router(job), carries = List<Carry>()
-  for turn, pane in job.panes {
-    outcome: Outcome = match loaded.unplaced.first_where(it => it.turn == turn) {
+  var router = Router(job), outcomes = List.filled(job.panes.size, Outcome.no_opening)
+  for turn in by_length(job.panes) {
+    outcomes[turn] = match loaded.unplaced.first_where(it => it.turn == turn) {
       some(unplaced) => :unplaced(unplaced.reason)
-      none => route_pane(edit router, job, pane)
+      none => route_pane(edit router, job, job.panes[turn])
     }
-
-    crew = job.limits.crew_for(pane, has_stairs(job, pane, outcome))
-    carries.push(Carry { turn, pane, load: Load.of(pane, job.clearance), crew, outcome })
   }
+
+  carries = List.filled_by(job.panes.size, turn => {
+    (pane, outcome) = (job.panes[turn], outcomes[turn])
+    crew = job.limits.crew_for(pane, has_stairs(job, pane, outcome))
+    Carry { turn, pane, load: Load.of(pane, job.clearance), crew, outcome }
+  })
 
   Plan { job, loading: loaded, carries, obstacles: router.course.obstacles }
 }

@@ -58,3 +58,10 @@ fn points_of_glass(from: Pose, to: Pose, length: Int) -> List<Point> {
     }
   })
 }
+
+test "the largest sheet, with the most floors, gives the same walks" {
+  set_time_limit(120s)
+  large = Plan(Job { ..sample_school(), width_m: 100, depth_m: 100, floor_count: 4 })
+  expect large.carries.map(it => it.distance_dm())
+    == Plan(sample_school()).carries.map(it => it.distance_dm())
+}

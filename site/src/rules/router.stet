@@ -4,6 +4,7 @@ import ./ends { lift_off, set_downs }
 import ./finder { Finder }
 import ./job { Job }
 import ./obstacles { Obstacle, obstacles_of }
+import ./pane { Pane }
 import ./parts { Part }
 
 pub type Cause =
@@ -19,8 +20,20 @@ pub type Cause =
 pub data Blockage { cause: Cause, stop: Pose, way: List<Pose> = [] }
 pub type Verdict = clear(Route) | blocked(Blockage)
 
-// There's a finder for each list of parts that has been imagined away, to see what's to blame.
-pub type Router { job: Job, pub readonly course: Course, finders: Map<List<Int>, Finder> = Map() }
+// Searches take a lot of memory, so a router keeps only those for the latest length of load. Give
+// it the panes in the order of `by_length`.
+pub type Router {
+  job: Job,
+  pub readonly course: Course,
+  // There's one for each list of parts that has been imagined away, to see what's to blame.
+  finders: Map<List<Int>, Finder> = Map(),
+  latest_length: Int = 0,
+}
+
+// The panes' turns, from the shortest pane to the longest.
+pub fn by_length(panes: [Pane]) -> List<Int> {
+  List.filled_by(panes.size, turn => Int(turn)).sorted_by(turn => panes[turn].long_edge())
+}
 
 data Trip { load: Load, start: Pose, ends: List<Pose> }
 
@@ -33,6 +46,7 @@ pub fn Router.new(take job: Job) -> Router {
 }
 
 pub fn Router.route(edit self, load: Load, rack: Part, opening: Part) -> Route? {
+  if load.length != @latest_length { (@finders, @latest_length) = (Map(), load.length) }
   if @fouling(rack) is not none or @is_penned_in(rack, load) { return none }
   @route_without([], Trip { load, start: lift_off(rack, load), ends: set_downs(opening, load) })
 }
@@ -49,8 +63,9 @@ pub fn Router.verdict(edit self, load: Load, rack: Part, opening: Part) -> Verdi
   }
 
   racks = @job.parts.filter(part => part.shape is :rack(_)).map(part => part.id)
-  everything = @job.parts.map(part => part.id)
-  :blocked(@blame(racks, trip) else @blame(everything, trip) else @find_jam(everything, trip))
+  too_low = @course.obstacles.filter(it => 0 < it.headroom < load.height).filter_map(it => it.part)
+  both = racks + too_low
+  :blocked(@blame(racks, trip) else @blame(both, trip) else @find_jam(both, trip))
 }
 
 fn Router.part_of(self, obstacle: Obstacle) -> Part? { @job.part(try obstacle.part) }
