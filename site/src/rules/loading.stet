@@ -42,6 +42,15 @@ spec fn holds_safely(rack: Rack, stack: [Int], panes: [Pane]) -> Bool {
     }
 }
 
+// The pane has no rack, or its rack couldn't take it as well as those that it has.
+spec fn cannot_go_on(pane: Pane, racks: [Rack], stacks: [List<Int>], panes: [Pane]) -> Bool {
+  at = racks.find_where(rack => pane.rack == rack.letter) else return true
+  stack = stacks.get(at) else return false
+  pane.long_edge() > racks[at].length
+    or stack.size >= racks[at].slots
+    or stack.sum(turn => grams_at(panes, turn)) + pane.grams() > racks[at].safe_load_kg * 1000
+}
+
 fn grams_at(panes: [Pane], turn: Int) -> Int {
   if panes.get(turn) is some(pane) { pane.grams() } else { 0 }
 }
@@ -62,6 +71,9 @@ pub fn load(panes: [Pane], racks: [Rack]) -> Loading {
   claim every turn in 0..panes.size { times_listed(result.stacks, result.unplaced, turn) == 1 }
   claim result.stacks.size == racks.size
   claim every at in 0..racks.size { holds_safely(racks[at], result.stacks[at], panes) }
+  claim every left in result.unplaced {
+    0 <= left.turn < panes.size and cannot_go_on(panes[left.turn], racks, result.stacks, panes)
+  }
 
   var stacks = List.filled(racks.size, List<Int>()), unplaced = List<Unplaced>()
   for turn, pane in panes {
@@ -72,6 +84,9 @@ pub fn load(panes: [Pane], racks: [Rack]) -> Loading {
 
     invariant every stack in stacks { is_in_fitting_order(stack) and stack.all(it => it < turn) }
     invariant every at in 0..racks.size { holds_safely(racks[at], stacks[at], panes) }
+    invariant every left in unplaced {
+      0 <= left.turn < panes.size and cannot_go_on(panes[left.turn], racks, stacks, panes)
+    }
 
     if racks.find_where(rack => pane.rack == rack.letter) is some(at) {
       match racks[at].refusal(stacks[at], panes, pane) {

@@ -23,7 +23,7 @@ pub data Pane is Json {
 
 // A pane is racked and carried upright on its long edge, so this is its length on the plan.
 pub fn Pane.long_edge(self) -> Edge {
-  claim result >= @width and result >= @height
+  claim result >= @width and result >= @height and (result == @width or result == @height)
 
   max(@width, @height)
 }

@@ -20,6 +20,10 @@ pub type Plan {
   pub readonly carries: List<Carry>,
   obstacles: List<Obstacle>,
 }
+  claim @carries.size == @job.panes.size
+  claim every turn in 0..@carries.size {
+    @carries[turn].turn == turn and @carries[turn].pane == @job.panes[turn]
+  }
 
 pub fn Plan.new(job: Job) -> Plan {
   loaded = loading.load(job.panes, job.racks())
@@ -81,7 +85,16 @@ pub fn Plan.pinches(self, carry: Carry) -> List<Pinch> {
 // Its carries are in the order that the supplier loads them, from the back to the front.
 pub data LoadedRack { part: Part, rack: Rack, carries: List<Carry> }
 
+spec fn buries_none(carries: [Carry]) -> Bool {
+  every cover in 0..carries.size {
+    every covered in 0..cover { carries[cover].turn < carries[covered].turn }
+  }
+}
+
 pub fn Plan.racks(self) -> List<LoadedRack> {
+  // On the supplier's sheet, no pane is covered by one that's fitted after it.
+  claim every loaded in result { buries_none(loaded.carries) }
+
   var found = List<LoadedRack>()
   for part in @job.parts {
     :rack(rack) = part.shape else continue
