@@ -17,6 +17,7 @@ pub const anywhere: List<Command<Action>> = [
 pub const on_the_drawing: List<Command<Action>> = [
   Command { id: :turn, label: "Turn the selected item", keys: "r" },
   Command { id: :remove, label: "Remove it", keys: "delete" },
+  Command { id: :remove, label: "Remove it, without a Delete key", keys: "backspace" },
   Command { id: :nudge(:west), label: "Move it left", keys: "left" },
   Command { id: :nudge(:east), label: "Move it right", keys: "right" },
   Command { id: :nudge(:north), label: "Move it up", keys: "up" },

@@ -3,7 +3,7 @@
 import storage
 import extra/undo { History }
 import ./rules/job { Job }
-import ./rules/job_file { read_job }
+import ./rules/job_file { is_sound, read_job }
 import ./rules/plan { Effect, Plan }
 import ./rules/school { sample_school }
 
@@ -61,6 +61,9 @@ pub fn step_forward() {
 fn keep(next: Job) {
   drop_draft()
   if next == @saved.value { return }
+
+  // Saving a job that couldn't be read back would lose all of it.
+  if not is_sound(next) { panic("a change left the job unsound") }
   before = @saved_plan
   @saved.set(next)
   @last_effect = @saved_plan.effect_since(before)

@@ -51,30 +51,30 @@ pub fn pick_up(chosen: Tool) {
 }
 
 // Returns false if the press means nothing here.
-pub fn press(pointer: Int, point: Point) -> Bool {
+pub fn press(pointer: Int, point: Point, reach: F64) -> Bool {
   if @is_busy { return true }
   here = desk.saved_job.parts.filter(part => {
     part.is_on(attention.floor) and (@tool != :plan or part.shape is :rack(_) | :opening(_))
   })
 
-  pressed = part_at(here, point)
+  pressed = part_at(here, point, reach)
   if @tool == :plan and pressed?.shape is some(:opening(number)) {
     attention.choose_next_pane_for(number)
     return true
   }
 
-  @gesture = take_hold(pressed?.id, point)
+  @gesture = take_hold(pressed?.id, point, reach)
     .map(grip => Gesture { pointer, grip, floor: attention.floor, from: point })
   drag(pointer, point)
   @is_busy
 }
 
-fn take_hold(pressed: Int?, point: Point) -> Grip? {
+fn take_hold(pressed: Int?, point: Point, reach: F64) -> Grip? {
   if @tool.adds is some(kind) { return :adding(kind) }
   if @tool == :wall { return :walling }
   if attention.part is some(wall) and wall.shape is :wall(_) {
     for (end, other) in [(wall.at, wall.end()), (wall.end(), wall.at)] {
-      if end.distance_to(point) <= picking.reach { return :stretching(wall.id, other) }
+      if end.distance_to(point) <= reach { return :stretching(wall.id, other) }
     }
   }
 

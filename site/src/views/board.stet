@@ -5,6 +5,7 @@ import ../attention
 import ../commands
 import ../desk
 import ../hand
+import ../picking { reach_at }
 import ../rules/geometry { Point, Rect }
 import ../rules/job { floor_names }
 import ../rules/parts { Part }
@@ -25,7 +26,8 @@ pub view Board() {
   live sheet = desk.open_job.sheet()
 
   fn press(event: PointerEvent) {
-    if event.button != 0 or not hand.press(event.id, point_under(event, @sheet)) { return }
+    reach = reach_at(F64(@sheet.right) / event.width, event.touch)
+    if event.button != 0 or not hand.press(event.id, point_under(event, @sheet), reach) { return }
     event.stop_propagation()
     Window.focus("board")
   }

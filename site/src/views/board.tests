@@ -68,7 +68,7 @@ test "the keys nudge, turn and remove a rack, and a plain click is no step" {
   tab.press("down")
   tab.press("r")
   expect tab.attribute(css("#board .rack path"), "transform") == "translate(5000 13250) rotate(0)"
-  tab.press("delete")
+  tab.press(each("delete", "backspace"))
   expect totals(tab) == "3, 0, 0, 3, 0.0 m"
 }
 
@@ -97,4 +97,13 @@ test "Undo can't erase what another tab has done" {
   drag(tab, (5000, 13_000), (5000, 14_000))
   drag(open_tab("/"), (5000, 14_000), (5000, 13_500))
   expect totals(tab) == "3, 3, 0, 0, 33.9 m" and tab.is_disabled("Undo")
+}
+
+test "on a phone, a finger that just misses a rack still takes it" {
+  tab = open_with(hut_job())
+  tab.resize(390, 800)
+  tab.finger_down(css("#board"), 5000.0, 12_100.0)
+  tab.finger_move(css("#board"), 5000.0, 13_100.0)
+  tab.finger_up()
+  expect totals(tab) == "3, 3, 0, 0, 35.4 m"
 }
