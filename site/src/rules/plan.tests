@@ -65,3 +65,12 @@ test "the largest sheet, with the most floors, gives the same walks" {
   expect large.carries.map(it => it.distance_dm())
     == Plan(sample_school()).carries.map(it => it.distance_dm())
 }
+
+test "in an alcove, a long pane is set down end on, and a short one alongside" {
+  var job = Job { ..hut.hut(), panes: [glass("P1", 2000, 500), glass("P2", 500, 500)] }
+  for x in [4250, 5750] { put(edit job, 0, x, 1000, :south, :wall(2000)) }
+  expect Plan(job).carries.filter_map(it => it.poses().last()) == [
+    Pose { floor: 0, at: Point { x: 5000, y: 2500 }, heading: 8 },
+    Pose { floor: 0, at: Point { x: 5000, y: 1500 }, heading: 0 },
+  ]
+}

@@ -107,3 +107,13 @@ test "on a phone, a finger that just misses a rack still takes it" {
   tab.finger_up()
   expect totals(tab) == "3, 3, 0, 0, 35.4 m"
 }
+
+test "each rack has its own total, which falls as it's brought nearer" {
+  tab = open_with(with_spare_rack())
+  drag(tab, (5000, 13_000), (5000, 12_500))
+  expect effect(tab) == "1.5 m less carrying."
+  expect tab.texts(css(".racks button")) == [
+    "Rack A 30.9 m carried 3 of 12 panes, 87.5 kg",
+    "Rack B 0.0 m carried 0 of 12 panes, 0.0 kg",
+  ]
+}

@@ -1,4 +1,6 @@
 import test_tabs { css }
+import ../rules/hut
+import ../rules/job { Job }
 import ../visits { click_at, hut_job, open_with, walks }
 
 with test_tabs
@@ -35,4 +37,17 @@ test "an opening can be renumbered, but not to a number that's taken" {
   tab.type("Number", " W7")
   tab.click("Trace P1")
   expect tab.is_visible("P1 to opening W7") and walks(tab)[0] == "10.8 m"
+}
+
+test "a flight that's made too low, too short or too narrow blocks the pane" {
+  var job = Job { ..hut.tall_hut(), panes: [hut.glass("P1", 1600, 1000, opening: "2")] }
+  job.clearance.beside = 300
+  tab = open_with(job)
+  tab.click("Adjust")
+  click_at(tab, 5000, 6500)
+  expect walks(tab) == ["13.8 m"]
+  (field, size) = each(("Headroom, mm", "1620"), ("Length, mm", "2200"), ("Clear width, mm", "590"))
+  tab.type(field, size)
+  tab.press("enter")
+  expect walks(tab) == ["Blocked"]
 }

@@ -60,3 +60,22 @@ test "a long list is all on its sheet" {
   tab.click("Loading sheets")
   expect rows(tab, "Unplaced panes").size == 260
 }
+
+test "a rack's picture has each pane's long edge to scale, and a blocked pane is noted" {
+  tab = open_with(Job { ..hut.hut(), panes: [glass("P1", 501, 1000), glass("P2", 2000, 2000)] })
+  tab.click("Loading sheets")
+  full = tab.bounding_box(css("figure .back")).width
+  expect tab.bounding_boxes(css("figure li")).map(it => (it.width / full).to_fixed(2))
+    == ["0.80", "0.40"]
+  expect rows(tab, "Rack A")
+    == ["1 P2 2000 × 2000 × 10 100.0 kg 1 2 No clear route yet", "2 P1 501 × 1000 × 10 12.6 kg 1 1"]
+}
+
+test "a floor's sheet also draws the carries that only pass through it" {
+  tab = open_with(Job { ..hut.tall_hut(), panes: [glass("P1", 1000, 1000, opening: "2")] })
+  tab.click("Floor sheets")
+  lines = ["Ground floor", "First floor"].map(
+    it => tab.attribute(css("[aria-label='{it}'] .faint"), "d") else ""
+  )
+  expect lines == ["M5000 12250L5000 6500", "M5000 6500L5000 1500"]
+}
