@@ -92,21 +92,9 @@ proof fn stays_before(
     total = wa + wb + wc + wd
     x = wa * a.x + wb * b.x + wc * c.x + wd * d.x
     y = wa * a.y + wb * b.y + wc * c.y + wd * d.y
-    begins = min(dx * rect.left, dx * rect.right) + min(dy * rect.top, dy * rect.bottom)
-    weighs_no_more(wa, dx * a.x + dy * a.y, begins)
-    weighs_no_more(wb, dx * b.x + dy * b.y, begins)
-    weighs_no_more(wc, dx * c.x + dy * c.y, begins)
-    weighs_no_more(wd, dx * d.x + dy * d.y, begins)
-    prove dx * x + dy * y <= total * begins
     is_past_near_side(dx, x, total, rect.left, rect.right)
     is_past_near_side(dy, y, total, rect.top, rect.bottom)
-    prove dx * x + dy * y > total * begins
   }
-}
-
-proof fn weighs_no_more(weight: Size, less: Int, more: Int) {
-  require less <= more
-  claim weight * less <= weight * more
 }
 
 proof fn is_past_near_side(direction: Int, sum: Int, total: Int, low: Int, high: Int) {
