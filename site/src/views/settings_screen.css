@@ -10,7 +10,8 @@ section { display: grid; gap: 0.6rem; }
 h2 { margin: 0; padding-bottom: 0.3rem; border-bottom: 1px solid var(--ink); font-size: 1.05rem; }
 p { margin: 0; }
 
-label { display: grid; grid-template-columns: 1fr 6rem; align-items: center; font-weight: 400; }
-label.long { grid-template-columns: 1fr 15rem; }
+label { display: flex; align-items: center; justify-content: space-between; font-weight: 400; }
+input { width: 6rem; }
+.long input { width: 15rem; }
 
 .crews { margin: 0; padding: 0.5rem 0.75rem; background: var(--yard); list-style: none; }
