@@ -1,8 +1,8 @@
-import test_tabs { css }
+import test_tabs { BrowserTab, css, open_tab }
 import ../rules/hut { glass }
 import ../rules/job { Job }
 import ../rules/pane { Pane }
-import ../visits { hut_job, open_with, walks }
+import ../visits { drag, hut_job, open_with, walks }
 
 with test_tabs
 
@@ -48,4 +48,51 @@ test "a pane with no clear route says why" {
     "It's longer than Rack A.",
     "It hasn't been given a rack.",
   ]
+}
+
+fn change_height(tab: BrowserTab, mark: Str, height: Int) {
+  tab.click("Schedule")
+  tab.click("Change {mark}")
+  tab.type("Height, mm", "{height}")
+  tab.click("Save")
+  tab.click(mark)
+}
+
+// Door D1 is at (17750, 16000), and the pane is 1800 long.
+test "a pane that's too tall for the doors is stopped at a door, and not at a rack" {
+  set_time_limit(120s)
+  tab = open_tab("/")
+  change_height(tab, "P01", 1800)
+  expect tab.texts(css(".finding")) == ["There's too little headroom at Door D1."]
+  expect tab.attribute(css("#board .outline"), "transform") == "translate(17750 17250) rotate(90)"
+  tab.click("Floor sheets")
+  expect tab.attribute(css("[aria-label='Ground floor'] .stop"), "transform")
+    == "translate(17750 17250)"
+  tab.click("Undo")
+  tab.click("Plan")
+  expect walks(tab)[0] == "43.8 m"
+}
+
+test "a rack across the stairs is blamed only while the stairs would take the pane" {
+  set_time_limit(120s)
+  tab = open_tab("/")
+  drag(tab, (29_500, 19_500), (17_750, 8500))
+  tab.click("Trace P01")
+  expect tab.texts(css(".finding")) == ["Rack C is in the way."]
+  change_height(tab, "P01", 1700)
+  expect tab.texts(css(".finding")) == ["There's too little headroom at Stairs S1."]
+}
+
+test "a pasted pane that's too tall isn't blamed on a rack that it would pass" {
+  set_time_limit(120s)
+  tab = open_tab("/")
+  tab.click("Schedule")
+  tab.click("Paste a schedule")
+  tab.paste(css("textarea"), "T1, 1, 1800, 1800, 4, C")
+  tab.click("Take 1 pane")
+  tab.click("T1")
+
+  // Every door but D4 is 2050 mm high, and these are the ones on the ways to opening 1.
+  findings = [1, 2, 3, 5, 6].map(number => "There's too little headroom at Door D{number}.")
+  expect findings.has(tab.texts(css(".finding"))[0])
 }
