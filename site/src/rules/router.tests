@@ -1,3 +1,5 @@
+import random
+import ./buildings { random_job }
 import ./geometry { Point }
 import ./hut { door_id, rack_id }
 import ./loading { Rack }
@@ -78,4 +80,79 @@ test "no pane is passed over the side of the stairs" {
   job.parts[job.parts.size - 1].shape =
     :stairs(parts.Stairs { number: "S1", width: 1600, length: 3000 })
   expect try_carry(job, opening: "2") == "no room at the rack"
+}
+
+test "a low door that can be walked round isn't blamed for the two that can't" {
+  var job = hut.tall_hut()
+  put(edit job, 0, 9000, 9000, :north, :door(Door { number: "D2", width: 1800, height: 2400 }))
+  put(edit job, 1, 1000, 2500, :east, :wall(10_000))
+  put(edit job, 1, 5000, 2500, :north, :door(Door { number: "D3", width: 1800 }))
+  expect try_carry(job, length: 500, height: 2100, opening: "2") == "Stairs S1 too low"
+}
+
+// Whether a random job's pane gets through once these racks are taken away, and these doors and
+// flights are raised. It changes the drawing itself, and asks the router nothing.
+fn is_clear_without(job: Job, hindrances: [Part]) -> Bool {
+  var eased = copy job
+  eased.parts.retain(part => not (part.shape is :rack(_) and hindrances.has(part)))
+  for edit part in eased.parts {
+    if not hindrances.has(part) { continue }
+    if edit part.shape is :door(door) { door.height = 6000 }
+    if edit part.shape is :stairs(stairs) { stairs.headroom = 6000 }
+  }
+
+  (load, rack, opening) = errand_of(job)
+  var finder = Finder(Router(eased).course)
+  finder.route(job, load, lift_off(rack, load), set_downs(opening, load)) is not none
+}
+
+fn errand_of(job: Job) -> (Load, Part, Part) {
+  rack = job.rack_part("A") else panic("a random job has it")
+  opening = job.opening_part("1") else panic("a random job has it")
+  (Load.of(job.panes[0], job.clearance), rack, opening)
+}
+
+// Whether dealing with `part` clears the pane, once `gone` and some of `others` are dealt with.
+fn makes_the_difference(job: Job, part: Part, gone: [Part], others: [Part]) -> Bool {
+  if is_clear_without(job, gone) { return false }
+  if is_clear_without(job, gone + [part]) { return true }
+  for at, other in others {
+    if other != part and makes_the_difference(job, part, gone + [other], others[at + 1..]) {
+      return true
+    }
+  }
+
+  false
+}
+
+// Whether the load, with its side room, is within one step of the part.
+fn is_stopped_at(part: Part, load: Load, stop: Pose) -> Bool {
+  within_a_step = Obstacle { floor: stop.floor, rect: part.footprint().grown(250) }
+  part.is_on(stop.floor) and load.first_hit(stop, stop, [within_a_step]) is not none
+}
+
+test "in any building, what's blamed is what stops the pane, and it's drawn there" (seed: u64) {
+  set_time_limit(120s)
+  var rng = random.new(seed)
+  for _ in 0..8 {
+    job = random_job(edit rng)
+    (load, rack, opening) = errand_of(job)
+    var router = Router(job)
+    :blocked(blockage) = router.verdict(load, rack, opening) else continue
+    racks = job.parts.filter(part => part.shape is :rack(_))
+    passages = job.parts.filter(part => part.shape is :door(_) | :stairs(_))
+    match blockage.cause {
+      :rack_in_the_way(part) => {
+        expect is_clear_without(job, racks)
+        expect makes_the_difference(job, part, [], racks)
+        expect is_stopped_at(part, load, blockage.stop)
+      }
+      :too_low(part) => {
+        expect makes_the_difference(job, part, racks, passages)
+        expect is_stopped_at(part, load, blockage.stop)
+      }
+      :too_tight | :no_way => expect not is_clear_without(job, racks + passages)
+      :no_room_at_rack | :rack_fouled(_) => {}
+    }
+  }
 }
