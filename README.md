@@ -47,6 +47,12 @@ area clear of an obstacle, no point of that area is inside it. These are only te
 - that the search finds a route where there is one
 - the distances, the tightest place, and what's blamed for a blocked route
 
+**No rack is said to be in the way of a pane that the building would stop anyway.** A rack is named
+only if the pane would have a clear route with no rack in its path. Otherwise the page names the part
+of the building that stops it, and draws the pane there. If several racks, or several low doors and
+flights, stop it together, the first that it can't get round is named. That's tested in random
+buildings, and not proved.
+
 **A crew is the smallest that keeps everyone within the lifting limits,** and lifting gear is called
 for only if no crew will do. That's proved, as is a pane's weight. Whether a route has stairs is
 only tested.

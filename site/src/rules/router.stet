@@ -64,8 +64,13 @@ pub fn Router.verdict(edit self, load: Load, rack: Part, opening: Part) -> Verdi
 
   racks = @job.parts.filter(part => part.shape is :rack(_)).map(part => part.id)
   too_low = @course.obstacles.filter(it => 0 < it.headroom < load.height).filter_map(it => it.part)
-  both = racks + too_low
-  :blocked(@blame(racks, trip) else @blame(both, trip) else @find_jam(both, trip))
+
+  // If it's still blocked with every rack gone, only the building can be to blame.
+  :blocked(
+    @blame(racks, trip)
+      else @blame(too_low, trip, gone: racks)
+      else @find_jam(racks + too_low, trip)
+  )
 }
 
 fn Router.part_of(self, obstacle: Obstacle) -> Part? { @job.part(try obstacle.part) }
@@ -104,34 +109,40 @@ fn Router.route_without(edit self, ids: List<Int>, trip: Trip) -> Route? {
   @finders[ids].route(@job, trip.load, trip.start, trip.ends)
 }
 
-// If the load gets through without these parts, this says which of them stops it. Its way may
-// cross several that it could have gone round, so one that stops it single-handed comes first.
-fn Router.blame(edit self, ids: List<Int>, trip: Trip) -> Blockage? {
-  route = try @route_without(ids, trip)
-  hits = @hits(trip.load, route)
+// With the parts in `gone` imagined away, this says which of the suspects stops the load, if it gets
+// through without them. Its way may cross several that it could have gone round. So one that stops
+// it single-handed comes first, and otherwise the first that it can't get round.
+fn Router.blame(edit self, suspects: [Int], trip: Trip, gone: [Int] = []) -> Blockage? {
+  route = try @route_without(gone + suspects, trip)
+  hits = @hits(suspects, trip.load, route).keys()
   if hits.size > 1 {
-    for id, _ in hits {
-      if @route_without([id], trip) is some(other) { return @first_blockage(trip.load, other) }
+    for id in hits {
+      other = @route_without(gone + [id], trip) else continue
+      return @first_blockage(suspects, trip.load, other)
     }
+
+    if @blame(hits[1..], trip, gone) is some(later) { return later }
   }
 
-  @first_blockage(trip.load, route)
+  @first_blockage(suspects, trip.load, route)
 }
 
-// The parts that the load would run into on this route, each with its pose just before it does.
-fn Router.hits(self, load: Load, route: Route) -> Map<Int, Pose> {
-  var found = Map<Int, Pose>()
+// The suspects that the load would run into on this route, each with its pose just before it does.
+fn Router.hits(self, suspects: [Int], load: Load, route: Route) -> Map<Int, Pose> {
+  var found = Map<Int, Pose>(), unmet = @course.obstacles.filter(it => @is_removed(it, suspects))
   for at, to in route.poses {
     from = route.poses[max(at - 1, 0)]
-    id = load.first_hit(from, to, @course.obstacles)?.part else continue
-    if not found.has(id) { found[id] = from }
+    while load.first_hit(from, to, unmet)?.part is some(id) {
+      found[id] = from
+      unmet.retain(it => it.part != id)
+    }
   }
 
   found
 }
 
-fn Router.first_blockage(self, load: Load, route: Route) -> Blockage? {
-  hits = @hits(load, route)
+fn Router.first_blockage(self, suspects: [Int], load: Load, route: Route) -> Blockage? {
+  hits = @hits(suspects, load, route)
   part = try @job.part(try hits.keys().first())
   cause: Cause = if part.shape is :rack(_) { :rack_in_the_way(part) } else { :too_low(part) }
   Blockage { cause, stop: hits[part.id], way: route.poses }

@@ -58,16 +58,17 @@ fn change_height(tab: BrowserTab, mark: Str, height: Int) {
   tab.click(mark)
 }
 
-// Door D1 is at (17750, 16000), and the pane is 1800 long.
+// Door D1 is at (17750, 16000). The pane comes in aslant, and stops with its end at (17750, 16250).
 test "a pane that's too tall for the doors is stopped at a door, and not at a rack" {
   set_time_limit(120s)
   tab = open_tab("/")
   change_height(tab, "P01", 1800)
   expect tab.texts(css(".finding")) == ["There's too little headroom at Door D1."]
-  expect tab.attribute(css("#board .outline"), "transform") == "translate(17750 17250) rotate(90)"
+  expect tab.attribute(css("#board .outline"), "transform")
+    == "translate(18500 16750) rotate(33.75)"
   tab.click("Floor sheets")
   expect tab.attribute(css("[aria-label='Ground floor'] .stop"), "transform")
-    == "translate(17750 17250)"
+    == "translate(18500 16750)"
   tab.click("Undo")
   tab.click("Plan")
   expect walks(tab)[0] == "43.8 m"
