@@ -1,4 +1,4 @@
-import test_tabs { BrowserTab, css }
+import test_tabs { BrowserTab, css, open_tab }
 import ../visits { hut_job, open_with, totals }
 
 with test_tabs
@@ -62,4 +62,45 @@ test "a pane can be changed or removed, and a form that's abandoned changes noth
   tab.click("Undo")
   tab.click("P1")
   expect tab.is_visible("P1 to opening 1")
+}
+
+fn paste_into_sample(text: Str) -> BrowserTab {
+  tab = open_tab("/")
+  tab.click("Schedule")
+  tab.click("Paste a schedule")
+  tab.paste(css("textarea"), text)
+  tab
+}
+
+test "a schedule with the opening's size beside the glass's is refused until one goes" {
+  tab = paste_into_sample(
+    "Mark,Opening,Opening width,Opening height,Glass width,Glass height,Thickness\nW1,1,1300,1500,1150,1400,6"
+  )
+  expect tab.texts(css(".mistakes li")) == [
+    "Line 1: “Opening width” and “Glass width” could each be the width. Rename or remove one.",
+    "Line 1: “Opening height” and “Glass height” could each be the height. Rename or remove one.",
+  ]
+  expect tab.is_disabled("Take 0 panes")
+  tab.click("Cancel")
+  expect column_of(tab, 2).size == 22 and tab.is_disabled("Undo")
+  tab.click("Paste a schedule")
+  tab.paste(css("textarea"), "Mark,Opening,Glass width,Glass height,Thickness\nW1,1,1150,1400,6")
+  tab.click("Take 1 pane")
+  expect [2, 4, 5].flat_map(it => column_of(tab, it)) == ["W1", "1150 × 1400 × 6", "24.2 kg"]
+}
+
+test "a colon doesn't hide the quantity" {
+  tab = paste_into_sample("Mark,Opening,Width,Height,Thickness,Qty:\nW1,1,1150,1400,6,4")
+  expect tab.count(css(".unread")) == 0
+  tab.click("Take 4 panes")
+  expect column_of(tab, 2) == ["W1/1", "W1/2", "W1/3", "W1/4"]
+}
+
+test "the headings that aren't read are listed before the panes are taken" {
+  tab = paste_into_sample(
+    "Mark,Room,Opening,Width,Height,Thickness,No. off\nW1,Class 1,1,1150,1400,6,4"
+  )
+  expect tab.texts(css(".unread")) == ["Columns not read: “Room”, “No. off”."]
+  tab.click("Take 1 pane")
+  expect column_of(tab, 2) == ["W1"]
 }
