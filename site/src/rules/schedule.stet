@@ -5,7 +5,9 @@ import ./job { Job, is_same_name }
 import ./pane { Edge, Hundredths, Pane, Thickness, longest_edge, shortest_edge }
 
 pub data Mistake { line: Int, message: Text }
-pub data Schedule { panes: List<Pane> = [], mistakes: List<Mistake> = [] }
+
+// `unread` has the headings of the columns that were left out.
+pub data Schedule { panes: List<Pane> = [], mistakes: List<Mistake> = [], unread: List<Text> = [] }
 
 // Without headings, the columns are in this order.
 type Column = mark | opening | width | height | thickness | rack | quantity

@@ -1,3 +1,4 @@
+import random { Rng }
 import ./hut { glass }
 
 test "a line reads the same, whatever divides its cells" {
@@ -34,4 +35,75 @@ test "each bad line is reported by its number" {
 test "a line is never dropped in silence" (rest: Text) {
   found = read_schedule("P1,1,{rest}", Job {})
   expect found.panes.size + found.mistakes.size > 0
+}
+
+// A heading, the column that it could be, and a cell to go under it.
+data Sample { heading: Text, column: Column?, cell: Text }
+
+const samples: List<Sample> = [
+  samples_of(:mark, ["Mark", "Pane ref", "ID"], "W", 1),
+  samples_of(:opening, ["Opening", "Window type", "Opening ref"], "", 1),
+  samples_of(:width, ["W", "Glass width", "Opening width", "Width of opening"], "", 1100),
+  samples_of(:height, ["H", "Height mm", "Window height", "Pane height"], "", 1400),
+  samples_of(:thickness, ["Thickness", "Unit thickness", "Glass thickness"], "", 4),
+  samples_of(:rack, ["Rack", "Stillage ID"], "R", 1),
+  samples_of(:quantity, ["Qty", "Pane count", "Quantity per opening"], "", 2),
+  samples_of(none, ["Room", "No. off", "Notes", "U-value W/m²K", "Don't order", "#"], "", 7),
+].flat_map(it => it)
+
+fn samples_of(column: Column?, headings: [Str], prefix: Str, first: Int) -> List<Sample> {
+  List.filled_by(headings.size, at => {
+    Sample { heading: headings[at], column, cell: "{prefix}{first + at}" }
+  })
+}
+
+// They have each column that a pane needs and a few more, in any order and with any punctuation.
+fn random_columns(edit rng: Rng) -> List<Sample> {
+  var chosen = rng.sample(samples, rng.below(3))
+  chosen.append(rng.sample(samples.filter(it => it.column is none), rng.below(3)))
+  for column in Column.all {
+    if column is :rack | :quantity and rng.chance(0.5) { continue }
+    chosen.append(rng.sample(samples.filter(it => it.column == column), 1))
+  }
+
+  marks = [("", ""), ("", ":"), ("(", ")"), ("[", "]"), ("*", "?"), ("‘", "’"), ("-", "…")]
+  for edit sample in chosen {
+    (before, after) = marks[rng.below(marks.size)]
+    sample.heading = sample.heading.words().list().map(it => "{before}{it}{after}").join(" ")
+  }
+
+  rng.shuffle(edit chosen)
+  chosen
+}
+
+test "each headed column is read, listed as not read, or the reason for a refusal" (seed: u64) {
+  var rng = random.new(seed)
+  chosen = random_columns(edit rng)
+  separator = [",", ";", "\t"][rng.below(3)]
+  lines = [chosen.map(it => it.heading), chosen.map(it => it.cell)]
+  found = read_schedule(lines.map(it => it.join(separator)).join("\n"), Job {})
+
+  var has_rivals = false
+  for sample in chosen {
+    is_rival = sample.column is not none and chosen.count(it => it.column == sample.column) > 1
+    expect found.mistakes.any(it => it.message.contains("“{sample.heading}”")) == is_rival
+    expect found.unread.has(sample.heading) == (sample.column is none)
+    has_rivals = has_rivals or is_rival
+  }
+
+  expect found.panes.is_empty() == has_rivals and found.mistakes.is_empty() != has_rivals
+  pane = found.panes.first() else return
+  for sample in chosen {
+    taken: Text = match sample.column else continue {
+      :mark => pane.mark.cut('/').0
+      :opening => pane.opening
+      :width => "{pane.width}"
+      :height => "{pane.height}"
+      :thickness => "{pane.thickness.units / 100}"
+      :rack => pane.rack else ""
+      :quantity => "{found.panes.size}"
+    }
+
+    expect taken == sample.cell
+  }
 }
