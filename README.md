@@ -26,6 +26,29 @@ It opens on a two-story school, where one pane is too long for the landing and o
 - **Job** adds floors, saves and opens files, and starts afresh. Undo goes back 200 changes, and is
   cleared by a reload or by a change in another tab.
 
+## Pasting a schedule
+
+Without a line of headings, the columns are in the order below. With one, they can be in any order.
+A heading is known if it has one of these words, in capitals or not, and whatever punctuation is
+round it. So "Qty:" and "Glass width (mm)" are both known.
+
+| Column | Words |
+|-|-|
+| Mark | mark, pane, ref, item, id |
+| Opening | opening, window |
+| Width | width, w |
+| Height | height, h |
+| Thickness | thickness, thick, t |
+| Rack, if you like | rack, stillage |
+| Quantity, if you like | quantity, qty, count, pcs |
+
+- A heading with several of those words goes by the last that names a size or a quantity, or else
+  by the last that names an opening or a rack. So "Opening width" is a width, and "Opening ref" is
+  the opening. A single letter doesn't count where it's joined to others, as in "W/m²K".
+- If two headings could each be the same column, the paste is refused until one is renamed or
+  removed.
+- A column whose heading isn't known is left out, and the page lists it before the panes are taken.
+
 ## The rules that it keeps
 
 **Every pane is on exactly one rack, or is listed as unplaced.** That's proved of the loading. It's
@@ -56,6 +79,9 @@ buildings, and not proved.
 **A crew is the smallest that keeps everyone within the lifting limits,** and lifting gear is called
 for only if no crew will do. That's proved, as is a pane's weight. Whether a route has stairs is
 only tested.
+
+**Each headed column of a pasted schedule is read, listed as not read, or the reason for a refusal.**
+That's tested with random headings, and not proved.
 
 **Undo restores positions, routes and loading order together.** Only the job is stored, and the
 routes and the loading are worked out from it. That's tested, and not proved.

@@ -30,15 +30,21 @@ data Unreadable { message: Text }
 // The panes are read as additions to the job, so they can't reuse its marks.
 pub fn read_schedule(text: Str, job: Job) -> Schedule {
   var found = Schedule {}, columns: List<Column?> = Column.all.map(it => some(it))
+  var are_headings_refused = false
   for at, line in text.lines() {
     {
       cells = cells_of(line)
       if cells.all(cell => cell.is_empty()) { continue }
-      if headings_in(cells) is some(headings) {
-        columns = headings
+      if headings_in(Row { cells, columns }) is some(headings) {
+        columns = headings.map(it => it.column)
+        objections = Column.all.filter_map(column => objection_to(headings, column))
+        are_headings_refused = not objections.is_empty()
+        found.mistakes.append(objections.map(message => Mistake { line: at + 1, message }))
+        found.list_unread(headings)
         continue
       }
 
+      if are_headings_refused { continue }
       panes = read_row(Row { cells, columns }, job)
       for pane in panes {
         if has_mark(job.panes, pane.mark) or has_mark(found.panes, pane.mark) {
@@ -68,16 +74,53 @@ fn cells_of(line: Str) -> List<Text> {
   rows.flat_map(row => row.map(cell => Text(unicode.trim(cell))))
 }
 
-// A heading such as "Pane width (mm)" goes by the last of its words that names a column, though
-// "Opening ref" is still the opening.
-fn headings_in(cells: [Text]) -> List<Column?>? {
-  headings = cells.map(cell => {
-    words = cell.lower_ascii().replace("(", " ").replace(".", " ")
-    named = words.words().list().filter_map(word => column_named(word))
-    named.last_where(it => it != :mark) else named.first()
-  })
+data Heading { text: Text, column: Column? }
 
-  if headings.has(some(:width)) and headings.has(some(:height)) { headings } else { none }
+// A line with sizes is a pane, even if its mark is "P1 (W)" and its rack is H. Headings that lack
+// the width or the height are still found, so that the refusal can say what's missing.
+fn headings_in(row: Row) -> List<Heading>? {
+  if row.cell(:width).to_int() is not none and row.cell(:height).to_int() is not none { return none }
+  headings = row.cells.map(text => Heading { text, column: column_of(text) })
+  known = headings.filter_map(it => it.column)
+  has_figures = row.cells.any(cell => cell.bytes.first() is some('0'..='9'))
+  has_sizes = known.has(:width) and known.has(:height)
+  if has_sizes or (known.size > 1 and not has_figures) { headings } else { none }
+}
+
+// If a heading's words name several columns, a size or a quantity comes first and the mark last. So
+// "Width (opening)" is a width, and "Opening ref" is the opening.
+fn column_of(heading: Str) -> Column? {
+  named = words_of(heading).filter_map(word => column_named(word))
+  named.last_where(it => it is :width | :height | :thickness | :quantity)
+    else named.last_where(it => it != :mark)
+    else named.first()
+}
+
+// Punctuation is dropped. A letter that it joins to others, as in "W/m²K" or "don't", is no word.
+fn words_of(heading: Str) -> List<Text> {
+  spaced = heading.lower_ascii().replace("(", " ").replace(".", " ")
+  unicode.words(spaced).flat_map(run => {
+    pieces = unicode.split_where(run, c => not unicode.is_letter(c) and not unicode.is_digit(c))
+    words = pieces.filter(it => it is not "" | "mm")
+    words.filter(it => it.size > 1 or words.size == 1).map(it => Text(it))
+  })
+}
+
+fn objection_to(headings: [Heading], column: Column) -> Text? {
+  quoted = headings.filter(it => it.column == column).map(it => "“{it.text}”")
+  match quoted.size {
+    0 if column is :width | :height => "None of the headings is the {column.name}."
+    0 | 1 => none
+    else => "{quoted.join(" and ")} could each be the {column.name}. Rename or remove one."
+  }
+}
+
+fn Schedule.list_unread(edit self, headings: [Heading]) {
+  for heading in headings {
+    if heading.column is none and not heading.text.is_empty() and not @unread.has(heading.text) {
+      @unread.push(heading.text)
+    }
+  }
 }
 
 data Row { cells: List<Text>, columns: [Column?] }

@@ -37,6 +37,38 @@ test "a line is never dropped in silence" (rest: Text) {
   expect found.panes.size + found.mistakes.size > 0
 }
 
+fn messages(text: Str) -> List<Text> { read_schedule(text, Job {}).mistakes.map(it => it.message) }
+
+test "two headings that could be the same column are both quoted" {
+  expect messages("Mark,Window type,Opening,W,H,Unit thickness,Glass thickness\nW1,A,1,900,900,24,8") == [
+    "“Window type” and “Opening” could each be the opening. Rename or remove one.",
+    "“Unit thickness” and “Glass thickness” could each be the thickness. Rename or remove one.",
+  ]
+}
+
+test "punctuation and a unit don't hide a heading" {
+  heading = each("Width/mm", "W[mm]", "Glass(W)", "glass_width", "\u{feff}Width", "Glass\u{a0}W.")
+  expect column_of(heading) == :width
+}
+
+test "headings with no height are refused, and the one that wasn't known is listed" {
+  text = "Mark,Opening,Width,Length,Thickness\nW1,1,900,1200,6"
+  expect messages(text) == ["None of the headings is the height."]
+  expect read_schedule(text, Job {}).unread == ["Length"]
+}
+
+test "each line of headings adds those that aren't read, once each" {
+  text = "Mark,Opening,W,H,T,Room,,1st fix\nP1,1,900,900,4\nMark,Opening,W,H,T,Room,Tint\nP2,1,900,900,4"
+  found = read_schedule(text, Job {})
+  expect found.unread == ["Room", "1st fix", "Tint"] and found.panes.size == 2
+}
+
+test "a pane whose names look like headings is still a pane" {
+  mark = each("W.1", "W-1", "P1 (W)")
+  expect read_schedule("{mark},1,900,1200,6,H", Job {}).panes.map(it => it.mark) == [mark]
+  expect messages("Pane 1,Window 3,900mm,1200mm,6mm")[0].starts_with("The width is “900mm”")
+}
+
 // A heading, the column that it could be, and a cell to go under it.
 data Sample { heading: Text, column: Column?, cell: Text }
 

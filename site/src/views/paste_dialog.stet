@@ -43,10 +43,17 @@ pub view PasteDialog(on.close) {
         "For a sealed unit, give the thickness of the glass alone, so 4/16/4 is 8."
       </small>
       <ul class="mistakes danger" aria-live="polite">
-        for mistake in @found.mistakes key mistake.line {
+        for at, mistake in @found.mistakes key at {
           <li>"Line {mistake.line}: {mistake.message}"</li>
         }
       </ul>
+      <div aria-live="polite">
+        if not @found.unread.is_empty() {
+          <p class="unread alert warning">
+            "Columns not read: {@found.unread.map(it => "“{it}”").join(", ")}."
+          </p>
+        }
+      </div>
       <label><input type="checkbox" checked={edit @replaces}/>"Replace the present schedule"</label>
       <label>
         <input type="checkbox" checked={edit @finds_racks}/>"Put unplaced panes on the nearest rack"
