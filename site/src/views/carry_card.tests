@@ -1,7 +1,10 @@
 import test_tabs { BrowserTab, css, open_tab }
-import ../rules/hut { glass }
-import ../rules/job { Job }
+import ../rules/hut { door_id, glass }
+import ../rules/job { Clearance, Job }
+import ../rules/loading { Rack }
 import ../rules/pane { Pane }
+import ../rules/parts { Door }
+import ../rules/sketch { put }
 import ../visits { drag, hut_job, open_with, walks }
 
 with test_tabs
@@ -96,4 +99,55 @@ test "a pasted pane that's too tall isn't blamed on a rack that it would pass" {
   // Every door but D4 is 2050 mm high, and these are the ones on the ways to opening 1.
   findings = [1, 2, 3, 5, 6].map(number => "There's too little headroom at Door D{number}.")
   expect findings.has(tab.texts(css(".finding"))[0])
+}
+
+fn wide_door_job() -> Job {
+  pane = Pane { ..glass("P1", 1800, 1200), thickness: 6 }
+  var job = Job { ..hut.hut(), clearance: Clearance {}, panes: [pane] }
+  job.parts[door_id].shape = :door(Door { number: "D1", width: 1800, height: 2400 })
+  job
+}
+
+fn expect_tightest(job: Job, place: Str, outline: Str, buttons: List<Text>) {
+  tab = open_with(job)
+  tab.click("Trace P1")
+  expect walks(tab) == ["11.3 m"]
+  expect tab.texts(css(".finding")) == ["Tightest: {place}"]
+  expect tab.texts(css(".pinches button")) == buttons
+  expect tab.attribute(css("#board .outline"), "transform") == outline
+  for button in buttons { tab.click(button) }
+  expect tab.attribute(css("#board .outline"), "transform") == outline
+  tab.click("Floor sheets")
+  expect tab.texts(css("tbody tr > :last-child")) == [place]
+}
+
+test "a wide door is the tightest place, since lifting off and setting down don't count" {
+  expect_tightest(
+    wide_door_job(),
+    "Door D1, with 750 mm to spare.",
+    "translate(5000 9000) rotate(90)",
+    ["Door D1 +750"],
+  )
+}
+
+test "a gap with no door in it can be the tightest place" {
+  var job = wide_door_job()
+  put(edit job, 0, 1000, 5000, :east, :wall(3500))
+  put(edit job, 0, 5500, 5000, :east, :wall(5500))
+  expect_tightest(
+    job,
+    "Gap by the wall 4.0 m north of D1, with 275 mm to spare.",
+    "translate(5000 5000) rotate(90)",
+    ["Door D1 +750", "Gap by the wall +275"],
+  )
+}
+
+test "a rack that the pane squeezes past is named" {
+  var job = wide_door_job()
+  put(edit job, 0, 1000, 5000, :east, :wall(3500))
+  put(edit job, 0, 8250, 5000, :east, :wall(2750))
+  put(edit job, 0, 6750, 5000, :south, :rack(Rack { letter: "B", length: 2700 }))
+  expect_tightest(job, "Gap by Rack B, with 250 mm to spare.", "translate(5000 5250) rotate(90)", [
+    "Door D1 +750", "Gap by Rack B +250",
+  ])
 }
