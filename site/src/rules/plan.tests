@@ -1,3 +1,6 @@
+import random
+import ../wording
+import ./buildings { random_job }
 import ./geometry { Point }
 import ./hut { glass, rack_id }
 import ./loading { Rack }
@@ -73,4 +76,95 @@ test "in an alcove, a long pane is set down end on, and a short one alongside" {
     Pose { floor: 0, at: Point { x: 5000, y: 2500 }, heading: 8 },
     Pose { floor: 0, at: Point { x: 5000, y: 1500 }, heading: 0 },
   ]
+}
+
+// The room that the real glass has to spare at an obstacle, in the move to this step. It shares no
+// measuring with the code. It places the glass by trigonometry, nine times in the move, and tries a
+// point every 25 mm. Headroom counts once the glass is within `under` of what's overhead.
+fn sampled_spare(carry: Carry, step: Int, obstacle: Obstacle, under: Int) -> F64 {
+  :clear(walk) = carry.outcome else panic("only a clear route is measured")
+  (from, to) = (walk.route.poses[max(step - 1, 0)], walk.route.poses[step])
+  (half, turn) = (carry.load.length / 2, (to.heading - from.heading + 24) % 16 - 8)
+  var least = F64.infinity()
+  if obstacle.floor != to.floor or obstacle.rect.distance_to(to.at) > F64(half + 1600) {
+    return least
+  }
+
+  for eighth in 0..=8 {
+    share = F64(eighth) / 8.0
+    angle = ((F64(from.heading) + F64(turn) * share) * 11.25).to_radians()
+    (dx, dy) = (angle.cos(), angle.sin())
+    x = F64(from.at.x) + F64(to.at.x - from.at.x) * share
+    y = F64(from.at.y) + F64(to.at.y - from.at.y) * share
+    for along in -half..=half by 25 {
+      point = Point {
+        x: (x + F64(along) * dx).round().to_int_clamped(),
+        y: (y + F64(along) * dy).round().to_int_clamped(),
+      }
+
+      if obstacle.headroom < carry.load.height {
+        least = min(least, obstacle.rect.distance_to(point) - F64(carry.load.beside))
+      } else if obstacle.rect.grown(under).holds(point) {
+        least = min(least, F64(obstacle.headroom - carry.load.height))
+      }
+    }
+  }
+
+  least
+}
+
+// The samples are rounded to the millimeter.
+const rounding_mm = 2
+
+// The code's pane is 0.6% too long, and the nearest point can fall between two samples.
+const caution_mm = 15
+
+fn expect_true_tightest(plan: Plan, carry: Carry) {
+  (poses, beside) = (carry.poses(), carry.load.beside)
+  tightest = plan.pinches(carry).min_by(it => it.spare()) else panic("it goes through a door")
+  figure = tightest.spare()
+
+  // It has that much room all the way from lifting off to setting down, as README.md gives those.
+  first = poses.find_where(it => is_out_of_reach(carry, it, poses[0])) else poses.size
+  last = poses.find_last_where(it => is_out_of_reach(carry, it, poses[poses.size - 1])) else 0
+  for step in first + 1..=last {
+    for obstacle in plan.obstacles {
+      expect sampled_spare(carry, step, obstacle, beside - rounding_mm) >= F64(figure - rounding_mm)
+    }
+  }
+
+  // It really is that tight at the outline, and if only racks make it so, one of them is named.
+  moves = [tightest.step, min(tightest.step + 1, poses.size - 1)]
+  causes = plan.obstacles.filter(obstacle => {
+    moves.any(
+      it => sampled_spare(carry, it, obstacle, beside + caution_mm) <= F64(figure + caution_mm)
+    )
+  })
+
+  expect not causes.is_empty()
+  racks = causes.filter_map(it => plan.job.part(try it.part)).filter(it => it.shape is :rack(_))
+  names_a_rack = racks.any(rack => wording.room_at(tightest).contains(rack.title()))
+  expect names_a_rack or racks.size < causes.size
+  expect names_a_rack == wording.room_at(tightest).contains("Rack")
+}
+
+fn is_out_of_reach(carry: Carry, pose: Pose, end: Pose) -> Bool {
+  pose.floor != end.floor or pose.at.distance_to(end.at) > F64(carry.load.length / 2 + 750)
+}
+
+test "in any building, the tightest place has the least room on the route" (seed: u64) {
+  set_time_limit(120s)
+  var rng = random.new(seed)
+  for _ in 0..4 {
+    plan = Plan(random_job(edit rng))
+    if plan.carries[0].outcome is :clear(_) { expect_true_tightest(plan, plan.carries[0]) }
+  }
+}
+
+test "in the sample, each tightest place has the least room on its route" {
+  set_time_limit(120s)
+  plan = Plan(sample_school())
+  for carry in plan.carries {
+    if carry.outcome is :clear(_) { expect_true_tightest(plan, carry) }
+  }
 }
