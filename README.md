@@ -76,6 +76,9 @@ of the building that stops it, and draws the pane there. If several racks, or se
 flights, stop it together, the first that it can't get round is named. That's tested in random
 buildings, and not proved.
 
+**Between lifting off and setting down, a clear route never has less room than its tightest place.**
+That's tested against a slow model, in the sample and in random buildings, and not proved.
+
 **A crew is the smallest that keeps everyone within the lifting limits,** and lifting gear is called
 for only if no crew will do. That's proved, as is a pane's weight. Whether a route has stairs is
 only tested.
@@ -99,6 +102,16 @@ routes and the loading are worked out from it. That's tested, and not proved.
   would get through. At the sample's classroom doors it passes 2.2 m, where a 50 mm grid passed 2.7 m.
 - A route prefers room to spare over the very shortest line. Distances are one way, and the spare
   room is that of the route as it's drawn.
+- The tightest place is wherever the route has the least room to spare, beside or overhead, even
+  partway through a step. Headroom counts once the pane or its side room is under a door or a flight.
+- Every door, flight and turn has a button. Any other place is a gap, which is given only if it's
+  tighter than all of those. A gap is known by the rack that it's beside, or else by how far the
+  pane's middle is from the nearest door, flight or opening. North is up the sheet. A rack that makes
+  a door, a flight or a turn tight is named with it.
+- Lifting off and setting down don't count. Lifting off lasts until a step has taken the pane's
+  middle more than half its length plus 750 mm from where the route starts, which is 1.65 m for a
+  pane of 1.8 m. Setting down reaches as far back from where it ends. Within those, a door or a
+  flight that's gone through still counts, and so does a turn beyond half the length plus 500 mm.
 
 Each change plans the whole job again. That took about 0.15 s for the sample, 0.9 s for 132 panes of
 19 widths, and 2.3 s for those on the largest sheet, which is 100 m square.

@@ -1,9 +1,9 @@
 // How figures and findings are put into words, so that the screen and the sheets agree.
-import ./rules/job { Job }
+import ./rules/job { Job, floor_names }
 import ./rules/lifting { Crew }
 import ./rules/loading { Refusal }
 import ./rules/pane { Pane }
-import ./rules/pinches { Pinch, Place, nearest_passage }
+import ./rules/pinches { Bearing, Pinch, Place, nearest_passage }
 import ./rules/plan { Carry, LoadedRack }
 import ./rules/router { Blockage }
 
@@ -52,12 +52,42 @@ pub fn place_name(place: Place) -> Text {
     :through(part) => part.title()
     :turn(some(part)) => "Turn by {part.number() else ""}"
     :turn(none) => "Turn"
+    :gap(some(part), _) if part.shape is :wall(_) => "Gap by the wall"
+    :gap(some(part), _) => "Gap by {part.title()}"
+    :gap(none, _) => "Gap by the edge of the floor"
   }
 }
 
 pub fn room_at(pinch: Pinch) -> Text {
-  side = if pinch.spare() < pinch.spare_beside { " overhead" } else { "" }
-  "{place_name(pinch.place)}, with {pinch.spare()} mm to spare{side}."
+  is_overhead = pinch.spare() < pinch.spare_beside
+  detail = match pinch.place {
+    :gap(some(part), _) if part.shape is :rack(_) => ""
+    :gap(some(part), bearing) if part.shape is not :wall(_) => ", {whereabouts(bearing)}"
+    :gap(_, bearing) => " {whereabouts(bearing)}"
+    _ if not is_overhead and pinch.rack is some(rack) => ", beside {rack.title()}"
+    else => ""
+  }
+
+  side = if is_overhead { " overhead" } else { "" }
+  "{place_name(pinch.place)}{detail}, with {pinch.spare()} mm to spare{side}."
+}
+
+// As in "4.0 m north and 0.5 m east of D1". Stairs are on two floors, so that says which.
+fn whereabouts(bearing: Bearing) -> Text {
+  number = bearing.landmark.number() else ""
+  landmark = match bearing.landmark.shape {
+    :opening(_) => "opening {number}"
+    :stairs(_) => "the middle of {number} on the {floor_names[bearing.floor].lower_ascii()}"
+    else => number
+  }
+
+  legs = [leg(bearing.offset.y, "north", "south"), leg(bearing.offset.x, "west", "east")].filter_map(it => it)
+  if legs.is_empty() { "at {landmark}" } else { "{legs.join(" and ")} of {landmark}" }
+}
+
+fn leg(mm: Int, back: Str, forth: Str) -> Text? {
+  if mm == 0 { return none }
+  "{meters((mm.abs() + 50) / 100)} {if mm < 0 { back } else { forth }}"
 }
 
 // A sentence on why the pane has no clear route, or none if it has one.

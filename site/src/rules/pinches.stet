@@ -1,9 +1,11 @@
-// Measures a clear route: how long it is, and how much room is left at each door, flight and turn.
+// Measures a clear route: how long it is, and how much room is left at each door, flight and turn,
+// and at any other place that's tighter than all of those.
 import ./clearance { Load, Pose }
-import ./geometry { Point, Rect }
+import ./geometry { Point }
 import ./job { Job }
 import ./obstacles { Obstacle }
 import ./parts { Part }
+import ./room { Room, rooms_along }
 
 // A flight counts for this much more than its length on the plan.
 pub const climb_mm = 3000
@@ -19,40 +21,143 @@ pub fn walk_dm(poses: [Pose]) -> Int {
   (total / 100.0).round().to_int_clamped()
 }
 
-// A turn is known by the nearest door or stairs, if the floor has any.
-pub type Place = through(Part) | turn(Part?)
+// A turn is known by the nearest door or stairs, if the floor has any. A gap is anywhere else, and
+// is known by the part that it's beside, unless that's the drop from an upper floor.
+pub type Place = through(Part) | turn(Part?) | gap(Part?, Bearing)
+
+// Where the pane's middle is, from the middle of the nearest door, flight or opening on its floor.
+pub data Bearing { floor: Int, landmark: Part, offset: Point }
 
 // The spare room is in millimeters, over and above the load's own clearance.
-pub data Pinch { place: Place, step: Int, spare_beside: Int, spare_above: Int? }
+pub data Pinch {
+  place: Place,
+  step: Int,
+  spare_beside: Int,
+  spare_above: Int?,
+  // The rack that's nearer here than any part of the building, if one is.
+  rack: Part?,
+}
 
 pub fn Pinch.spare(self) -> Int { min(@spare_beside, @spare_above else @spare_beside) }
 
+// Lifting off and setting down reach this far, plus half of the pane's length, from the ends of the
+// route. By then its rack and its opening's wall leave more room than a double door does.
+const handling_reach_mm = 750
+
+// A turn counts from a little nearer.
+const turning_reach_mm = 500
+
+// A route, with the room that the building and the racks each leave at every step of it.
+type Survey {
+  job: read Job,
+  obstacles: [Obstacle],
+  load: Load,
+  poses: [Pose],
+  to_building: List<Room>,
+  to_racks: List<Room>,
+}
+
 // They're in the order that they're met, and each is at its own tightest step.
 pub fn pinches_along(job: Job, obstacles: [Obstacle], load: Load, poses: [Pose]) -> List<Pinch> {
-  used = job.parts.filter(part => is_passage(part) and is_walked_through(part, poses))
-  var found = List<Pinch>()
-  for step, pose in poses {
-    var places = used.filter(part => is_inside(load, pose, part)).map(part => Place.through(part))
-    if places.is_empty() and is_cornering(load, poses, step) {
-      places.push(:turn(nearest_passage(job, pose)))
-    }
-
-    for place in places {
-      spare_above = if place is :through(part) {
-        headroom(obstacles, part).map(it => it - load.height)
-      } else {
-        none
-      }
-
-      note(
-        edit found,
-        Pinch { place, step, spare_beside: spare(obstacles, load, pose), spare_above },
-        poses,
-      )
-    }
+  racks = job.parts.filter(part => part.shape is :rack(_)).map(part => some(part.id))
+  solid = obstacles.filter(it => it.headroom < load.height)
+  survey = Survey {
+    job,
+    obstacles,
+    load,
+    poses,
+    to_building: rooms_along(solid.filter(it => not racks.has(it.part)), load, poses),
+    to_racks: rooms_along(solid.filter(it => racks.has(it.part)), load, poses),
   }
 
+  var found = survey.doors_and_turns()
+  least = found.map(pinch => pinch.spare()).min() else Int.max_value()
+  if survey.tightest_below(least) is some(pinch) { found.push(pinch) }
   found.sorted_by(pinch => pinch.step)
+}
+
+fn Survey.doors_and_turns(self) -> List<Pinch> {
+  used = @job.parts.filter(part => is_passage(part) and is_walked_through(part, @poses))
+  turns = @steps_beyond(turning_reach_mm).filter(it => @poses[it].heading != @poses[it - 1].heading)
+  var found = List<Pinch>()
+  for step, pose in @poses {
+    var places = used.filter(part => is_inside(@load, pose, part)).map(part => Place.through(part))
+    if places.is_empty() and turns.has(step) { places.push(:turn(nearest_passage(@job, pose))) }
+    for place in places { note(edit found, @measure(place, step), @poses) }
+  }
+
+  found
+}
+
+// The tightest place between lifting off and setting down, if it has less than `limit` to spare.
+// That's the narrowest gap, or else a door or a flight that the pane only reaches under.
+fn Survey.tightest_below(self, limit: Int) -> Pinch? {
+  steps = @steps_beyond(handling_reach_mm)
+  heads = @obstacles.filter(it => 0 <= it.headroom - @load.height < limit)
+  var found = heads.filter_map(head => @pinch_under(head, steps))
+  found.push(try @narrowest_gap(steps))
+  found.filter(pinch => pinch.spare() < limit).min_by(pinch => pinch.spare())
+}
+
+fn Survey.pinch_under(self, head: Obstacle, steps: [Int]) -> Pinch? {
+  lowered = [Obstacle { ..head, headroom: 0 }]
+  under = steps.filter(it => @load.first_hit(@poses[it - 1], @poses[it], lowered) is not none)
+  step = try under.min_by(it => @middle_to(head, it))
+  @measure(:through(try @part_of(head)), step)
+}
+
+// Of the steps that are equally narrow, this takes the one where the pane is furthest into the gap.
+fn Survey.narrowest_gap(self, steps: [Int]) -> Pinch? {
+  least = try steps.map(it => @room_at(it).distance).min()
+  narrowest = steps.filter(it => @room_at(it).distance == least)
+  obstacle = try @room_at(narrowest[0]).obstacle
+  beside_it = narrowest.filter(it => @room_at(it).obstacle == obstacle)
+  step = try beside_it.min_by(it => @middle_to(obstacle, it))
+  @measure(:gap(@part_of(obstacle), bearing_of(@job, @poses[step])), step)
+}
+
+fn Survey.measure(self, place: Place, step: Int) -> Pinch {
+  above = if place is :through(part) { headroom(@obstacles, part) } else { none }
+  is_by_rack = @to_racks[step].distance < @to_building[step].distance
+  Pinch {
+    place,
+    step,
+    spare_beside: @room_at(step).distance - @load.beside,
+    spare_above: above.map(it => it - @load.height),
+    rack: if is_by_rack and @to_racks[step].obstacle is some(rack) { @part_of(rack) } else { none },
+  }
+}
+
+// A gap that's as near to a rack as to a wall is known by the rack, which can be moved.
+fn Survey.room_at(self, step: Int) -> Room {
+  (rack, building) = (@to_racks[step], @to_building[step])
+  if rack.distance <= building.distance { rack } else { building }
+}
+
+fn Survey.part_of(self, obstacle: Obstacle) -> Part? { @job.part(try obstacle.part) }
+
+fn Survey.middle_to(self, obstacle: Obstacle, step: Int) -> Int {
+  obstacle.rect.distance_to(@poses[step].at).to_int_clamped()
+}
+
+// The steps from the first that's beyond this reach of the start, to the last that's beyond it of
+// the end. So one still counts if it only passes near an end, as on the far side of a wall.
+fn Survey.steps_beyond(self, reach_mm: Int) -> List<Int> {
+  (start, end, limit) = (@poses[0], @poses[@poses.size - 1], @load.length / 2 + reach_mm)
+  first = @poses.find_where(pose => are_apart(pose, start, limit)) else return []
+  last = @poses.find_last_where(pose => are_apart(pose, end, limit)) else return []
+  List.filled_by(max(last + 1 - first, 0), at => first + at)
+}
+
+fn are_apart(a: Pose, b: Pose, limit: Int) -> Bool {
+  a.floor != b.floor or a.at.distance_to(b.at) > F64(limit)
+}
+
+fn bearing_of(job: Job, pose: Pose) -> Bearing {
+  landmarks = job.parts.filter(part => is_passage(part) or part.shape is :opening(_))
+  landmark =
+    nearest_of(landmarks, pose) else panic("each floor of a route has its stairs or its opening")
+  Bearing { floor: pose.floor, landmark, offset: pose.at.minus(landmark.at) }
 }
 
 // Adds a pinch, unless it's at a place that's listed already. Then the tighter of the two stays,
@@ -81,54 +186,17 @@ fn is_inside(load: Load, pose: Pose, part: Part) -> Bool {
   not front.misses(doorway) or not back.misses(doorway)
 }
 
-// A turn that's just clear of either end is part of lifting the pane off or setting it down.
-fn is_cornering(load: Load, poses: [Pose], step: Int) -> Bool {
-  handling_mm = F64(load.length / 2 + 500)
-  step > 0
-    and poses[step].heading != poses[step - 1].heading
-    and [poses[0], poses[poses.size - 1]].all(end => {
-      end.floor != poses[step].floor or end.at.distance_to(poses[step].at) > handling_mm
-    })
-}
-
 fn is_passage(part: Part) -> Bool { part.shape is :door(_) | :stairs(_) }
 
 pub fn nearest_passage(job: Job, pose: Pose) -> Part? {
-  passages = job.parts.filter(part => is_passage(part) and part.is_on(pose.floor))
-  passages.min_by(part => part.footprint().distance_to(pose.at).to_int_clamped())
+  nearest_of(job.parts.filter(is_passage), pose)
+}
+
+fn nearest_of(parts: [Part], pose: Pose) -> Part? {
+  on_floor = parts.filter(part => part.is_on(pose.floor))
+  on_floor.min_by(part => part.footprint().distance_to(pose.at).to_int_clamped())
 }
 
 fn headroom(obstacles: [Obstacle], part: Part) -> Int? {
   obstacles.first_where(it => it.part == part.id and it.headroom > 0)?.headroom
-}
-
-// How much nearer the glass could be to the nearest thing, and still have its side room.
-fn spare(obstacles: [Obstacle], load: Load, pose: Pose) -> Int {
-  tip = load.tip(pose.heading)
-  (a, b) = (pose.at.minus(tip), pose.at.plus(tip))
-  var least = F64.infinity()
-  for obstacle in obstacles {
-    if obstacle.floor != pose.floor or load.height <= obstacle.headroom { continue }
-    if obstacle.rect.distance_to(pose.at) > least + F64(load.length) { continue }
-    least = min(least, gap(a, b, obstacle.rect))
-  }
-
-  least.floor().to_int_clamped(0, 100_000) - load.beside
-}
-
-// A line and a rectangle that don't cross are nearest at an end of one, or a corner of the other.
-fn gap(a: Point, b: Point, rect: Rect) -> F64 {
-  var least = min(rect.distance_to(a), rect.distance_to(b))
-  for x in [rect.left, rect.right] {
-    for y in [rect.top, rect.bottom] { least = min(least, distance_to_line(Point { x, y }, a, b)) }
-  }
-
-  least
-}
-
-fn distance_to_line(point: Point, a: Point, b: Point) -> F64 {
-  (dx, dy) = (F64(b.x - a.x), F64(b.y - a.y))
-  (px, py) = (F64(point.x - a.x), F64(point.y - a.y))
-  along = ((px * dx + py * dy) / (dx * dx + dy * dy)).clamp(0.0, 1.0)
-  (px - along * dx).hypot(py - along * dy)
 }

@@ -1,4 +1,8 @@
+import ../wording
+import ./clearance { Heading }
+import ./geometry { Facing }
 import ./hut { door_id, rack_id }
+import ./loading { Rack }
 import ./obstacles { obstacles_of }
 import ./parts { Door }
 import ./router { Router }
@@ -17,6 +21,7 @@ fn summary(job: Job, opening: Str) -> List<Text> {
   pinches_along(job, obstacles_of(job), load, poses).map(pinch => match pinch.place {
     :through(part) => "{part.title()} at {poses[pinch.step].at.y}: {pinch.spare_beside}, {pinch.spare_above else -1}"
     :turn(_) => "turn"
+    :gap(_, _) => "gap"
   })
 }
 
@@ -40,7 +45,64 @@ test "a corner is a pinch, but a door that's only passed by isn't" {
   expect found[0].starts_with("Door D1") and found.size > 1 and found[1..].all(it => it == "turn")
 }
 
-test "the gap to a corner is measured square to the glass" {
-  corner = Rect { left: 0, top: 500, right: 0, bottom: 900 }
-  expect gap(Point { x: -300, y: -400 }, Point { x: 600, y: 800 }, corner).is_near(300.0, 0.001)
+fn tightest(job: Job, poses: [Pose]) -> Text? {
+  pinches_along(job, obstacles_of(job), load, poses).min_by(it => it.spare()).map(wording.room_at)
+}
+
+fn straight(
+  x: Int,
+  y: Int,
+  facing: Facing,
+  mm: Int,
+  heading: Heading,
+  floor: Int = 0,
+) -> List<Pose> {
+  List.filled_by(mm / 250 + 1, step => {
+    Pose { floor, at: Point { x, y }.toward(facing, 250 * step), heading }
+  })
+}
+
+// The hut's door leaves 200 mm, and so does a rack that ends 450 mm from the route.
+test "a door is named on a tie, and a gap once it's a millimeter tighter" {
+  (length, expected) =
+    each((2600, "Door D1, with 200 mm to spare."), (2602, "Gap by Rack B, with 199 mm to spare."))
+  var job = hut.hut()
+  put(edit job, 0, 6750, 5000, :south, :rack(Rack { letter: "B", length }))
+  expect tightest(job, route_to(hut.hut(), "1")) == expected
+}
+
+test "a rack that narrows a doorway is named with the door" {
+  var job = hut.hut()
+  put(edit job, 0, 6750, 9000, :south, :rack(Rack { letter: "B", length: 2800 }))
+  expect tightest(job, route_to(hut.hut(), "1")) == "Door D1, beside Rack B, with 100 mm to spare."
+}
+
+test "headroom counts at a door that the pane only reaches into" {
+  var job = hut.hut()
+  job.parts[door_id].shape = :door(Door { number: "D1", height: 1530 })
+  poses = straight(5000, 4000, :south, 4000, 8) + straight(5000, 7750, :north, 3750, 8)
+  expect tightest(job, poses) == "Door D1, with 30 mm to spare overhead."
+}
+
+// The carry ends at y = 1500, so setting down reaches to 3250. At 3500, the pane's end is at 2494.
+test "a gap counts until the pane is being set down" {
+  (y, expected) = each(
+    (2500, "Gap by the wall 2.5 m south of opening 1, with 175 mm to spare."),
+    (2250, "Door D1, with 200 mm to spare."),
+  )
+  var job = hut.hut()
+  put(edit job, 0, 1000, y, :east, :wall(3500))
+  expect tightest(job, straight(5000, 11_250, :north, 9750, 8)) == expected
+}
+
+test "a carry that's all lifting off and setting down has no tightest place" {
+  expect tightest(hut.hut(), straight(5000, 5000, :north, 3500, 0)) is none
+}
+
+// The side of the flight is at x = 5750.
+test "a gap by the stairs says which floor it's on" {
+  poses =
+    straight(9000, 6000, :west, 2750, 8, floor: 1) + straight(6250, 5750, :north, 2750, 8, floor: 1)
+  expect tightest(hut.tall_hut(), poses)
+    == "Gap by Stairs S1, 0.5 m north and 1.3 m east of the middle of S1 on the first floor, with 250 mm to spare."
 }

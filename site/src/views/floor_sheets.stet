@@ -51,7 +51,7 @@ view FloorSheet(job: Job, floor: Int) {
     </svg>
     <p class="notes">
       "A solid line is a clear carry. A dashed one is blocked at its stop sign. "
-      "Panes come off the pointed side of a rack."
+      "Panes come off the pointed side of a rack. North is up the sheet."
     </p>
     <Carries label="{floor_names[floor]} panes" carries={@carries}/>
     <p class="notes basis">
