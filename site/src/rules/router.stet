@@ -109,22 +109,22 @@ fn Router.route_without(edit self, ids: List<Int>, trip: Trip) -> Route? {
   @finders[ids].route(@job, trip.load, trip.start, trip.ends)
 }
 
-// With the parts in `gone` imagined away, this says which of the suspects stops the load, if it gets
-// through without them. Its way may cross several that it could have gone round. So one that stops
-// it single-handed comes first, and otherwise the first that it can't get round.
+// With the parts in `gone` imagined away, this says which of the suspects stops the load, if it
+// gets through without them. Its way may cross several that it could have gone round. So the first
+// is blamed only if it stops the load single-handed, or if dealing with the rest wouldn't be
+// enough.
 fn Router.blame(edit self, suspects: [Int], trip: Trip, gone: [Int] = []) -> Blockage? {
   route = try @route_without(gone + suspects, trip)
-  hits = @hits(suspects, trip.load, route).keys()
-  if hits.size > 1 {
-    for id in hits {
-      other = @route_without(gone + [id], trip) else continue
-      return @first_blockage(suspects, trip.load, other)
-    }
-
-    if @blame(hits[1..], trip, gone) is some(later) { return later }
+  hits = @hits(suspects, trip.load, route)
+  ids = hits.keys()
+  if ids.size > 1 {
+    narrower = @blame(ids[..1], trip, gone) else @blame(ids[1..], trip, gone)
+    if narrower is not none { return narrower }
   }
 
-  @first_blockage(suspects, trip.load, route)
+  part = try @job.part(try ids.first())
+  cause: Cause = if part.shape is :rack(_) { :rack_in_the_way(part) } else { :too_low(part) }
+  Blockage { cause, stop: hits[part.id], way: route.poses }
 }
 
 // The suspects that the load would run into on this route, each with its pose just before it does.
@@ -139,13 +139,6 @@ fn Router.hits(self, suspects: [Int], load: Load, route: Route) -> Map<Int, Pose
   }
 
   found
-}
-
-fn Router.first_blockage(self, suspects: [Int], load: Load, route: Route) -> Blockage? {
-  hits = @hits(suspects, load, route)
-  part = try @job.part(try hits.keys().first())
-  cause: Cause = if part.shape is :rack(_) { :rack_in_the_way(part) } else { :too_low(part) }
-  Blockage { cause, stop: hits[part.id], way: route.poses }
 }
 
 // The walls themselves stop the load. This follows someone who walks there empty-handed, to see
