@@ -81,7 +81,10 @@ fn whereabouts(bearing: Bearing) -> Text {
     else => number
   }
 
-  legs = [leg(bearing.offset.y, "north", "south"), leg(bearing.offset.x, "west", "east")].filter_map(it => it)
+  legs = [
+    leg(bearing.offset.y, "north", "south"),
+    leg(bearing.offset.x, "west", "east"),
+  ].filter_map(it => it)
   if legs.is_empty() { "at {landmark}" } else { "{legs.join(" and ")} of {landmark}" }
 }
 

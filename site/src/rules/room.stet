@@ -9,8 +9,8 @@ const far = 200_000
 // The glass comes this near to an obstacle, or else there's none on its floor.
 pub data Room { distance: Mm = far, obstacle: Obstacle? = none }
 
-// The least room at each step. A move can be tighter partway than at either of its ends, as when the
-// pane swings past a corner, and that counts for the tighter end.
+// The least room at each step. A move can be tighter partway than at either of its ends, as when
+// the pane swings past a corner, and that counts for the tighter end.
 pub fn rooms_along(obstacles: [Obstacle], load: Load, poses: [Pose]) -> List<Room> {
   standing = poses.map(pose => {
     tip = load.tip(pose.heading)

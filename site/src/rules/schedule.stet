@@ -79,7 +79,10 @@ data Heading { text: Text, column: Column? }
 // A line with sizes is a pane, even if its mark is "P1 (W)" and its rack is H. Headings that lack
 // the width or the height are still found, so that the refusal can say what's missing.
 fn headings_in(row: Row) -> List<Heading>? {
-  if row.cell(:width).to_int() is not none and row.cell(:height).to_int() is not none { return none }
+  if row.cell(:width).to_int() is not none and row.cell(:height).to_int() is not none {
+    return none
+  }
+
   headings = row.cells.map(text => Heading { text, column: column_of(text) })
   known = headings.filter_map(it => it.column)
   has_figures = row.cells.any(cell => cell.bytes.first() is some('0'..='9'))

@@ -40,10 +40,13 @@ test "a line is never dropped in silence" (rest: Text) {
 fn messages(text: Str) -> List<Text> { read_schedule(text, Job {}).mistakes.map(it => it.message) }
 
 test "two headings that could be the same column are both quoted" {
-  expect messages("Mark,Window type,Opening,W,H,Unit thickness,Glass thickness\nW1,A,1,900,900,24,8") == [
-    "“Window type” and “Opening” could each be the opening. Rename or remove one.",
-    "“Unit thickness” and “Glass thickness” could each be the thickness. Rename or remove one.",
-  ]
+  expect messages(
+    "Mark,Window type,Opening,W,H,Unit thickness,Glass thickness\nW1,A,1,900,900,24,8"
+  )
+    == [
+      "“Window type” and “Opening” could each be the opening. Rename or remove one.",
+      "“Unit thickness” and “Glass thickness” could each be the thickness. Rename or remove one.",
+    ]
 }
 
 test "punctuation and a unit don't hide a heading" {
@@ -58,7 +61,8 @@ test "headings with no height are refused, and the one that wasn't known is list
 }
 
 test "each line of headings adds those that aren't read, once each" {
-  text = "Mark,Opening,W,H,T,Room,,1st fix\nP1,1,900,900,4\nMark,Opening,W,H,T,Room,Tint\nP2,1,900,900,4"
+  text =
+    "Mark,Opening,W,H,T,Room,,1st fix\nP1,1,900,900,4\nMark,Opening,W,H,T,Room,Tint\nP2,1,900,900,4"
   found = read_schedule(text, Job {})
   expect found.unread == ["Room", "1st fix", "Tint"] and found.panes.size == 2
 }
