@@ -50,6 +50,9 @@ pub fn Job.rack_part(self, letter: Str) -> Part? {
   @parts.first_where(part => part.shape is :rack(rack) and rack.letter == letter)
 }
 
+// The rack that the pane is meant for.
+pub fn Job.rack_for(self, pane: Pane) -> Part? { @rack_part(try pane.rack) }
+
 pub fn Job.opening_part(self, number: Str) -> Part? {
   @parts.first_where(part => part.shape is :opening(own) and is_same_name(own, number))
 }

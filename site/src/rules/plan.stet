@@ -24,11 +24,41 @@ pub type Plan {
   claim every turn in 0..@carries.size {
     @carries[turn].turn == turn and @carries[turn].pane == @job.panes[turn]
   }
+  // So all that `load` claims is true of this job's panes and racks.
+  claim @loading == loading.load(@job.panes, @job.racks())
+  claim every carry in @carries { agrees_with_loading(carry.outcome, carry.turn, @loading) }
+  claim every carry in @carries { has_its_crew(carry, @job) }
+
+// The page lists the unplaced panes from the carries, and counts them from the loading.
+spec fn agrees_with_loading(outcome: Outcome, turn: Int, loaded: Loading) -> Bool {
+  match outcome {
+    :unplaced(reason) => loaded.unplaced.any(it => it.turn == turn and it.reason == reason)
+    else => loaded.unplaced.all(it => it.turn != turn)
+  }
+}
+
+// So all that `crew_for` claims is true of this pane, by this job's limits.
+spec fn has_its_crew(carry: Carry, job: Job) -> Bool {
+  carry.crew == job.limits.crew_for(carry.pane, changes_floors(carry, job))
+}
+
+spec fn changes_floors(carry: Carry, job: Job) -> Bool {
+  start = job.rack_for(carry.pane)?.floor else 0
+  if carry.outcome is :clear(walk) {
+    return any pose in walk.route.poses { pose.floor != start }
+  }
+
+  job.opening_part(carry.pane.opening) is some(opening) and opening.floor != start
+}
 
 pub fn Plan.new(job: Job) -> Plan {
   loaded = loading.load(job.panes, job.racks())
   var router = Router(job), outcomes = List.filled(job.panes.size, Outcome.no_opening)
-  for turn in by_length(job.panes) {
+  order = by_length(job.panes)
+  for at, turn in order {
+    invariant outcomes.size == job.panes.size
+    invariant every done in order[..at] { agrees_with_loading(outcomes[done], done, loaded) }
+
     outcomes[turn] = match loaded.unplaced.first_where(it => it.turn == turn) {
       some(unplaced) => :unplaced(unplaced.reason)
       none => route_pane(edit router, job, job.panes[turn])
@@ -45,7 +75,9 @@ pub fn Plan.new(job: Job) -> Plan {
 }
 
 fn route_pane(edit router: Router, job: Job, pane: Pane) -> Outcome {
-  rack = job.rack_part(pane.rack else "") else panic("a loaded pane has a rack")
+  claim result is not :unplaced(_)
+
+  rack = job.rack_for(pane) else panic("a loaded pane has a rack")
   opening = job.opening_part(pane.opening) else return :no_opening
   match router.verdict(Load.of(pane, job.clearance), rack, opening) {
     :clear(route) => :clear(Walk { distance_dm: walk_dm(route.poses), route })
@@ -55,7 +87,7 @@ fn route_pane(edit router: Router, job: Job, pane: Pane) -> Outcome {
 
 // A pane that has no rack yet is taken to start on the ground.
 fn has_stairs(job: Job, pane: Pane, outcome: Outcome) -> Bool {
-  start = job.rack_part(pane.rack else "")?.floor else 0
+  start = job.rack_for(pane)?.floor else 0
   if outcome is :clear(walk) { return walk.route.poses.any(pose => pose.floor != start) }
   job.opening_part(pane.opening) is some(opening) and opening.floor != start
 }

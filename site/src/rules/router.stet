@@ -32,6 +32,9 @@ pub type Router {
 
 // The panes' turns, from the shortest pane to the longest.
 pub fn by_length(panes: [Pane]) -> List<Int> {
+  claim every turn in result { 0 <= turn < panes.size }
+  claim every turn in 0..panes.size { result.has(turn) }
+
   List.filled_by(panes.size, turn => Int(turn)).sorted_by(turn => panes[turn].long_edge())
 }
 
