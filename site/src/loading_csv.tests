@@ -1,9 +1,44 @@
 import ./rules/hut { glass }
 import ./rules/job { Job }
+import ./rules/loading { Rack }
 import ./rules/pane { Pane }
+import ./rules/sketch { put }
 
 test "the file has each rack in loading order, and then the unplaced panes" {
   panes: List<Pane> = [glass("P1", 900, 500), glass("P2", 3000, 500), glass("P3", 400, 600)]
   expect loading_csv(Plan(Job { ..hut.hut(), panes })).lines()[1..]
     == ["A,1,P3,1,400,600,10", "A,2,P1,1,900,500,10", "Unplaced,,P2,1,3000,500,10"]
+}
+
+// There's no rack d.
+type Letter = a | b | c | d
+
+test "racks that are loaded from the file give the fitter each pane in its turn" (
+  letters: List<Letter?>,
+) {
+  var job = Job {}
+  for at, letter in ["c", "a", "b"] {
+    put(edit job, 0, 3000, 2000 * at, :north, :room("Yard"))
+    put(edit job, 0, 3000, 2000 * at, :north, :rack(Rack { letter, slots: at + 2 }))
+  }
+
+  for turn, letter in letters {
+    job.panes.push(Pane { ..glass("P{turn}", 500, 500), rack: letter.map(it => "{it.name}") })
+  }
+
+  var stacks = Map<Text, List<Text>>(), unplaced = List<Text>()
+  file = loading_csv(Plan(job))
+  for line in file.lines()[1..] {
+    [rack, _, mark, ..] = line.split(',').list() else panic("a row has seven columns")
+    if rack == "Unplaced" { unplaced.push(mark) } else { stacks.get_or_insert(rack, []).push(mark) }
+  }
+
+  for pane in job.panes {
+    match unplaced.find(pane.mark) {
+      some(at) => _ = unplaced.remove(at)
+      none => expect stacks.get_or_insert(pane.rack else "", []).pop() == pane.mark
+    }
+  }
+
+  expect unplaced.is_empty() and stacks.all((_, stack) => stack.is_empty())
 }

@@ -28,8 +28,12 @@ spec fn is_in_fitting_order(stack: [Int]) -> Bool {
   }
 }
 
+pub spec fn times_stacked(stacks: [List<Int>], turn: Int) -> Int {
+  stacks.sum(stack => stack.count(it => it == turn))
+}
+
 spec fn times_listed(stacks: [List<Int>], unplaced: [Unplaced], turn: Int) -> Int {
-  stacks.sum(stack => stack.count(it => it == turn)) + unplaced.count(it => it.turn == turn)
+  times_stacked(stacks, turn) + unplaced.count(it => it.turn == turn)
 }
 
 spec fn holds_safely(rack: Rack, stack: [Int], panes: [Pane]) -> Bool {

@@ -2,7 +2,7 @@
 import ./clearance { Load, Pose, Route }
 import ./job { Job }
 import ./lifting { Crew }
-import ./loading { Loading, Rack, Refusal }
+import ./loading { Loading, Rack, Refusal, times_stacked }
 import ./parts { Part }
 import ./obstacles { Obstacle }
 import ./pane { Pane }
@@ -123,18 +123,58 @@ spec fn buries_none(carries: [Carry]) -> Bool {
   }
 }
 
+spec fn has_its_own_panes(loaded: LoadedRack, carries: [Carry]) -> Bool {
+  loaded.part.shape == :rack(loaded.rack) and every carry in loaded.carries {
+    carries.get(carry.turn) == carry and carry.pane.rack == loaded.rack.letter
+  }
+}
+
+spec fn times_on_sheets(sheets: [LoadedRack], turn: Int) -> Int {
+  sheets.sum(loaded => loaded.carries.count(it => it.turn == turn))
+}
+
 pub fn Plan.racks(self) -> List<LoadedRack> {
   // On the supplier's sheet, no pane is covered by one that's fitted after it.
   claim every loaded in result { buries_none(loaded.carries) }
 
+  // Each of the job's racks has a sheet, which has only that rack's panes.
+  claim result.map(it => it.part) == @job.parts.filter(it => it.shape is :rack(_))
+  claim every loaded in result { has_its_own_panes(loaded, @carries) }
+
+  // A pane is on the sheets once, unless it's unplaced.
+  claim every carry in @carries {
+    times_on_sheets(result, carry.turn) == (if carry.outcome is :unplaced(_) { 0 } else { 1 })
+  }
+
   var found = List<LoadedRack>()
-  for part in @job.parts {
+  for at, part in @job.parts {
+    invariant found.map(it => it.rack) == Job { ..@job, parts: @job.parts[..at] }.racks()
+    invariant found.size <= @loading.stacks.size
+    invariant every loaded in found { has_its_own_panes(loaded, @carries) }
+    invariant every turn in 0..@carries.size {
+      times_on_sheets(found, turn) == times_stacked(@loading.stacks[..found.size], turn)
+    }
+
     :rack(rack) = part.shape else continue
-    turns = @loading.supplier_order(found.size)
-    found.push(LoadedRack { part, rack, carries: turns.map(turn => @carries[turn]) })
+    prove @job.racks().get(found.size) == rack
+    found.push(LoadedRack { part, rack, carries: @supplier_order(found.size) })
   }
 
   found
+}
+
+fn Plan.supplier_order(self, at: Size) -> List<Carry> {
+  proved require at < @loading.stacks.size
+  claim buries_none(result)
+  claim every carry in result {
+    @carries.get(carry.turn) == carry and carry.pane.rack == @job.racks()[at].letter
+  }
+
+  claim every turn in 0..@carries.size {
+    result.count(it => it.turn == turn) == @loading.stacks[at].count(it => it == turn)
+  }
+
+  @loading.supplier_order(at).map(turn => @carries[turn])
 }
 
 pub fn total_dm(carries: [Carry]) -> Int { carries.sum(carry => carry.distance_dm() else 0) }
