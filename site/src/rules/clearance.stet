@@ -74,7 +74,7 @@ pub fn Load.sweeps(self, from: Pose, to: Pose) -> (Sweep, Sweep) {
 }
 
 // In this step, the load goes under the obstacle or keeps its distance.
-spec fn passes(load: Load, from: Pose, to: Pose, obstacle: Obstacle) -> Bool {
+pub spec fn passes(load: Load, from: Pose, to: Pose, obstacle: Obstacle) -> Bool {
   (front, back) = load.sweeps(from, to)
   too_near = obstacle.rect.grown(load.beside)
   (obstacle.floor != from.floor and obstacle.floor != to.floor)
@@ -110,20 +110,25 @@ fn Course.allows_step(self, from: Pose, to: Pose) -> Bool {
   }
 }
 
-// A route that's clear. Only `check` can make one.
+pub spec fn joins(poses: [Pose], start: Pose, ends: [Pose]) -> Bool {
+  poses.size > 0 and poses[0] == start and ends.has(poses[poses.size - 1])
+}
+
+// The first step is from the first pose to itself, so a pane that never moves is checked too.
+pub spec fn Course.is_clear(self, load: Load, poses: [Pose]) -> Bool {
+  every at in 0..poses.size {
+    @allows_step(poses[max(at - 1, 0)], poses[at])
+      and every obstacle in @obstacles { passes(load, poses[max(at - 1, 0)], poses[at], obstacle) }
+  }
+}
+
+// A route that's clear in some course. Only `check` can make one, and a Plan claims that each of
+// its own is clear in its job's course.
 pub type Route { pub readonly poses: List<Pose> }
   claim @poses.size > 0
 
-// The first step is from the first pose to itself, so a pane that never moves is checked too.
 pub fn check(course: Course, load: Load, poses: [Pose], start: Pose, ends: [Pose]) -> Route? {
-  spec is_whole = poses.size > 0 and poses[0] == start and ends.has(poses[poses.size - 1])
-  spec is_clear = every at in 0..poses.size {
-    course.allows_step(poses[max(at - 1, 0)], poses[at]) and every obstacle in course.obstacles {
-      passes(load, poses[max(at - 1, 0)], poses[at], obstacle)
-    }
-  }
-
-  claim (result is not none) == (is_whole and is_clear)
+  claim (result is not none) == (joins(poses, start, ends) and course.is_clear(load, poses))
   claim if result is some(route) { route.poses == poses }
 
   if poses.first() != start or not ends.has(try poses.last()) { return none }

@@ -1,13 +1,38 @@
 // Where a carry begins and ends.
-import ./clearance { Load, Pose, heading_along }
+import ./clearance { Load, Pose, heading_along, headings }
 import ./geometry { grid }
 import ./parts { Part, rack_depth, wall_thickness }
 
+// The pane's middle is straight in front of the part's, at this distance or less than a step more.
+spec fn is_in_front(pose: Pose, part: Part, distance: Int) -> Bool {
+  pose.floor == part.floor
+    and part.aside(pose.at) == 0
+    and distance <= part.ahead(pose.at) < distance + grid
+}
+
+spec fn is_alongside(pose: Pose, part: Part) -> Bool {
+  pose.heading == (if part.facing is :north | :south { 0 } else { headings / 2 })
+}
+
+spec fn is_end_on(pose: Pose, part: Part) -> Bool {
+  pose.heading == (if part.facing is :east | :west { 0 } else { headings / 2 })
+}
+
 // A pane comes straight off the front of its rack, to the first point that gives it its side room.
-pub fn lift_off(rack: Part, load: Load) -> Pose { alongside(rack, rack_depth / 2 + load.beside) }
+pub fn lift_off(rack: Part, load: Load) -> Pose {
+  claim is_in_front(result, rack, rack_depth / 2 + load.beside) and is_alongside(result, rack)
+
+  alongside(rack, rack_depth / 2 + load.beside)
+}
 
 // It's set down alongside its opening, or else end on to it if there's no room for that.
 pub fn set_downs(opening: Part, load: Load) -> List<Pose> {
+  spec nearest = wall_thickness / 2 + load.beside
+  claim every pose in result {
+    (is_alongside(pose, opening) and is_in_front(pose, opening, nearest))
+      or (is_end_on(pose, opening) and is_in_front(pose, opening, nearest + load.tip(0).x))
+  }
+
   gap = wall_thickness / 2 + load.beside
   end_on = Pose {
     ..alongside(opening, gap + load.tip(0).x),

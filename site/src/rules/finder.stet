@@ -1,5 +1,5 @@
 // Finds clear routes through one course. The search proposes each one, and the check decides.
-import ./clearance { Course, Load, Pose, Route }
+import ./clearance { Course, Load, Pose, Route, joins }
 import ./field { Field }
 import ./job { Job }
 import ./search { Search }
@@ -15,6 +15,11 @@ pub fn Finder.new(take course: Course) -> Finder { Finder { course } }
 
 // A route to the first of `ends` that the load can get to.
 pub fn Finder.route(edit self, job: Job, load: Load, start: Pose, ends: [Pose]) -> Route? {
+  claim @course == old @course
+  claim if result is some(route) {
+    joins(route.poses, start, ends) and @course.is_clear(load, route.poses)
+  }
+
   key = @prepare(job, load, start)
   for end in ends {
     edit explored = @explored[key]

@@ -51,9 +51,19 @@ pub fn Job.rack_part(self, letter: Str) -> Part? {
 }
 
 // The rack that the pane is meant for.
-pub fn Job.rack_for(self, pane: Pane) -> Part? { @rack_part(try pane.rack) }
+pub fn Job.rack_for(self, pane: Pane) -> Part? {
+  claim if result is some(part) {
+    @parts.has(part) and part.shape is :rack(rack) and pane.rack == rack.letter
+  }
+
+  @rack_part(try pane.rack)
+}
 
 pub fn Job.opening_part(self, number: Str) -> Part? {
+  claim if result is some(part) {
+    @parts.has(part) and part.shape is :opening(own) and is_same_name(own, number)
+  }
+
   @parts.first_where(part => part.shape is :opening(own) and is_same_name(own, number))
 }
 

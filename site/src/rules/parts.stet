@@ -64,6 +64,15 @@ pub fn Part.footprint(self) -> Rect {
   }
 }
 
+// How far a point is in front of the part's own point, and how far to either side of it.
+pub spec fn Part.ahead(self, point: Point) -> Int {
+  (point.x - @at.x) * @facing.dx + (point.y - @at.y) * @facing.dy
+}
+
+pub spec fn Part.aside(self, point: Point) -> Int {
+  ((point.x - @at.x) * @facing.dy - (point.y - @at.y) * @facing.dx).abs()
+}
+
 // Stairs are on both of the floors that they join.
 pub fn Part.is_on(self, floor: Int) -> Bool {
   floor == @floor or (@shape is :stairs(_) and floor == @floor + 1)

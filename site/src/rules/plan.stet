@@ -1,13 +1,12 @@
 // Everything that follows from a job: the loading, and each pane's carry.
-import ./clearance { Load, Pose, Route }
+import ./clearance { Course, Load, Pose, Route }
 import ./job { Job }
 import ./lifting { Crew }
 import ./loading { Loading, Rack, Refusal, times_stacked }
 import ./parts { Part }
-import ./obstacles { Obstacle }
 import ./pane { Pane }
 import ./pinches { Pinch, pinches_along, walk_dm }
-import ./router { Blockage, Router, by_length }
+import ./router { Blockage, Router, Trip, by_length, course_of }
 
 pub data Walk { route: Route, distance_dm: Int }
 pub type Outcome = clear(Walk) | blocked(Blockage) | no_opening | unplaced(Refusal)
@@ -18,7 +17,7 @@ pub type Plan {
   pub readonly job: Job,
   pub readonly loading: Loading,
   pub readonly carries: List<Carry>,
-  obstacles: List<Obstacle>,
+  course: Course,
 }
   claim @carries.size == @job.panes.size
   claim every turn in 0..@carries.size {
@@ -28,6 +27,25 @@ pub type Plan {
   claim @loading == loading.load(@job.panes, @job.racks())
   claim every carry in @carries { agrees_with_loading(carry.outcome, carry.turn, @loading) }
   claim every carry in @carries { has_its_crew(carry, @job) }
+  claim every carry in @carries { carry.load == Load.of(carry.pane, @job.clearance) }
+  // A clear carry is clear of the job's own obstacles, with none of them imagined away.
+  claim @course == course_of(@job)
+  claim every carry in @carries { is_true(carry.outcome, carry.pane, @job, @course) }
+
+// The trip that a pane has to make, at its own size, from its own rack to its own opening.
+fn trip_of(pane: Pane, job: Job) -> Trip? {
+  Trip(Load.of(pane, job.clearance), try job.rack_for(pane), try job.opening_part(pane.opening))
+}
+
+spec fn is_true(outcome: Outcome, pane: Pane, job: Job, course: Course) -> Bool {
+  match outcome {
+    :clear(walk) => trip_of(pane, job) is some(trip)
+      and trip.is_clear(course, walk.route.poses)
+      and walk.distance_dm == walk_dm(walk.route.poses)
+    :no_opening => job.opening_part(pane.opening) is none
+    :blocked(_) | :unplaced(_) => true
+  }
+}
 
 // The page lists the unplaced panes from the carries, and counts them from the loading.
 spec fn agrees_with_loading(outcome: Outcome, turn: Int, loaded: Loading) -> Bool {
@@ -54,10 +72,13 @@ spec fn changes_floors(carry: Carry, job: Job) -> Bool {
 pub fn Plan.new(job: Job) -> Plan {
   loaded = loading.load(job.panes, job.racks())
   var router = Router(job), outcomes = List.filled(job.panes.size, Outcome.no_opening)
+  spec course = router.course
   order = by_length(job.panes)
   for at, turn in order {
     invariant outcomes.size == job.panes.size
     invariant every done in order[..at] { agrees_with_loading(outcomes[done], done, loaded) }
+    invariant router.course == course
+    invariant every done in order[..at] { is_true(outcomes[done], job.panes[done], job, course) }
 
     outcomes[turn] = match loaded.unplaced.first_where(it => it.turn == turn) {
       some(unplaced) => :unplaced(unplaced.reason)
@@ -71,11 +92,12 @@ pub fn Plan.new(job: Job) -> Plan {
     Carry { turn, pane, load: Load.of(pane, job.clearance), crew, outcome }
   })
 
-  Plan { job, loading: loaded, carries, obstacles: router.course.obstacles }
+  Plan { job, loading: loaded, carries, course: router.course }
 }
 
 fn route_pane(edit router: Router, job: Job, pane: Pane) -> Outcome {
-  claim result is not :unplaced(_)
+  claim router.course == old router.course
+  claim result is not :unplaced(_) and is_true(result, pane, job, router.course)
 
   rack = job.rack_for(pane) else panic("a loaded pane has a rack")
   opening = job.opening_part(pane.opening) else return :no_opening
@@ -111,7 +133,7 @@ pub fn Plan.carry(self, mark: Str) -> Carry? { @carries.first_where(it => it.pan
 
 pub fn Plan.pinches(self, carry: Carry) -> List<Pinch> {
   :clear(walk) = carry.outcome else return []
-  pinches_along(@job, @obstacles, carry.load, walk.route.poses)
+  pinches_along(@job, @course.obstacles, carry.load, walk.route.poses)
 }
 
 // Its carries are in the order that the supplier loads them, from the back to the front.

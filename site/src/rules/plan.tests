@@ -6,6 +6,7 @@ import ./hut { glass, rack_id }
 import ./loading { Rack }
 import ./school { sample_school }
 import ./sketch { put }
+import ./obstacles { Obstacle }
 
 test "the sample has one blocked pane and one unplaced, and the rest are clear" {
   plan = Plan(sample_school())
@@ -35,6 +36,23 @@ test "a change's effect is the extra walking, and the routes that it blocks or c
   expect start.effect_since(Plan(job)) == Effect { now_clear: ["P1", "P2"] }
 }
 
+// Panes of one length share their searches, and a blocked one has racks and heads imagined away.
+test "in any building, a pane's carry is the same as if it were planned alone" (seed: u64) {
+  set_time_limit(120s)
+  var rng = random.new(seed)
+  var job = random_job(edit rng)
+  put(edit job, 0, 1000, 9000, :east, :opening("2"))
+  job.panes = List.filled_by(6, turn => {
+    (width, height) = (1900 + 50 * rng.below(3), [900, 1700, 1800][rng.below(3)])
+    pane = glass("P{turn}", width, height, opening: "{1 + rng.below(2)}")
+    Pane { ..pane, rack: if rng.chance(0.7) { "A" } else { "B" } }
+  })
+
+  for carry in Plan(job).carries {
+    expect Plan(Job { ..job, panes: [carry.pane] }).carries == [Carry { ..carry, turn: 0 }]
+  }
+}
+
 // This shares nothing with the check but the obstacles. It places the real glass by trigonometry.
 test "all along the sample's routes, the glass has its side room" {
   plan = Plan(sample_school())
@@ -42,7 +60,7 @@ test "all along the sample's routes, the glass has its side room" {
   poses = carry.poses()
   expect poses.size > 20
   for step in 1..poses.size {
-    solid = plan.obstacles.filter(it => it.floor == poses[step].floor and it.headroom == 0)
+    solid = plan.course.obstacles.filter(it => it.floor == poses[step].floor and it.headroom == 0)
     for point in points_of_glass(poses[step - 1], poses[step], carry.pane.long_edge()) {
       expect solid.all(it => it.rect.distance_to(point) >= 149.0)
     }
@@ -128,14 +146,14 @@ fn expect_true_tightest(plan: Plan, carry: Carry) {
   first = poses.find_where(it => is_out_of_reach(carry, it, poses[0])) else poses.size
   last = poses.find_last_where(it => is_out_of_reach(carry, it, poses[poses.size - 1])) else 0
   for step in first + 1..=last {
-    for obstacle in plan.obstacles {
+    for obstacle in plan.course.obstacles {
       expect sampled_spare(carry, step, obstacle, beside - rounding_mm) >= F64(figure - rounding_mm)
     }
   }
 
   // It really is that tight at the outline, and if only racks make it so, one of them is named.
   moves = [tightest.step, min(tightest.step + 1, poses.size - 1)]
-  causes = plan.obstacles.filter(obstacle => {
+  causes = plan.course.obstacles.filter(obstacle => {
     moves.any(
       it => sampled_spare(carry, it, obstacle, beside + caution_mm) <= F64(figure + caution_mm)
     )

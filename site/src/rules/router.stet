@@ -1,5 +1,5 @@
 // Routes a load from a rack to an opening, or works out what stops it.
-import ./clearance { Course, Load, Pose, Route, heading_along }
+import ./clearance { Course, Load, Pose, Route, heading_along, joins, passes }
 import ./ends { lift_off, set_downs }
 import ./finder { Finder }
 import ./job { Job }
@@ -25,10 +25,12 @@ pub type Verdict = clear(Route) | blocked(Blockage)
 pub type Router {
   job: Job,
   pub readonly course: Course,
+  real: Finder,
   // There's one for each list of parts that has been imagined away, to see what's to blame.
-  finders: Map<List<Int>, Finder> = Map(),
+  imagined: Map<List<Int>, Finder> = Map(),
   latest_length: Int = 0,
 }
+  claim @course == course_of(@job) and @real.course == @course
 
 // The panes' turns, from the shortest pane to the longest.
 pub fn by_length(panes: [Pane]) -> List<Int> {
@@ -38,30 +40,64 @@ pub fn by_length(panes: [Pane]) -> List<Int> {
   List.filled_by(panes.size, turn => Int(turn)).sorted_by(turn => panes[turn].long_edge())
 }
 
-data Trip { load: Load, start: Pose, ends: List<Pose> }
+pub type Trip { load: Load, rack_id: Int, on_rack: Pose, start: Pose, ends: List<Pose> }
+
+pub fn Trip.new(load: Load, rack: Part, opening: Part) -> Trip {
+  claim result.load == load and result.rack_id == rack.id
+  claim result.start == lift_off(rack, load) and result.ends == set_downs(opening, load)
+  claim result.on_rack == Pose { ..result.start, at: rack.at }
+
+  start = lift_off(rack, load)
+  on_rack = Pose { ..start, at: rack.at }
+  Trip { load, rack_id: rack.id, on_rack, start, ends: set_downs(opening, load) }
+}
+
+// The load comes off its rack, for which it needs no side room, and is clear from there to the end.
+pub spec fn Trip.is_clear(self, course: Course, poses: [Pose]) -> Bool {
+  joins(poses, @start, @ends)
+    and course.is_clear(@load, poses)
+    and every obstacle in course.obstacles {
+      obstacle.part == @rack_id or passes(Load { ..@load, beside: 0 }, @on_rack, @start, obstacle)
+    }
+}
 
 pub fn Router.new(take job: Job) -> Router {
+  course = course_of(job)
+  Router { job, real: Finder(course), course }
+}
+
+pub fn course_of(job: Job) -> Course {
   flights = job.parts.filter(part => part.shape is :stairs(_)).map(part => {
     Pose { floor: part.floor, at: part.at, heading: heading_along(part.facing) }
   })
 
-  Router { course: Course { obstacles: obstacles_of(job), flights }, job }
+  Course { obstacles: obstacles_of(job), flights }
 }
 
 pub fn Router.route(edit self, load: Load, rack: Part, opening: Part) -> Route? {
-  if load.length != @latest_length { (@finders, @latest_length) = (Map(), load.length) }
-  if @fouling(rack) is not none or @is_penned_in(rack, load) { return none }
-  @route_without([], Trip { load, start: lift_off(rack, load), ends: set_downs(opening, load) })
+  claim @course == old @course
+  claim if result is some(route) { Trip(load, rack, opening).is_clear(@course, route.poses) }
+
+  if load.length != @latest_length {
+    (@real, @imagined, @latest_length) = (Finder(@course), Map(), load.length)
+  }
+
+  trip = Trip(load, rack, opening)
+  if @fouling(rack) is not none or @is_penned_in(trip) { return none }
+  @real.route(@job, load, trip.start, trip.ends)
 }
 
 pub fn Router.verdict(edit self, load: Load, rack: Part, opening: Part) -> Verdict {
+  claim @course == old @course
+  claim if result is :clear(route) { Trip(load, rack, opening).is_clear(@course, route.poses) }
+
   if @route(load, rack, opening) is some(route) { return :clear(route) }
-  trip = Trip { load, start: lift_off(rack, load), ends: set_downs(opening, load) }
+  trip = Trip(load, rack, opening)
   if @fouling(rack) is some(obstacle) {
     return :blocked(Blockage { cause: :rack_fouled(@part_of(obstacle)), stop: trip.start })
   }
 
-  if @is_penned_in(rack, load) {
+  if @is_penned_in(trip) {
     return :blocked(Blockage { cause: :no_room_at_rack, stop: trip.start })
   }
 
@@ -90,10 +126,9 @@ fn Router.fouling(self, rack: Part) -> Obstacle? {
 }
 
 // Whether something stands between the rack and the place where a carry starts.
-fn Router.is_penned_in(self, rack: Part, load: Load) -> Bool {
-  start = lift_off(rack, load)
-  others = @course.obstacles.filter(it => it.part != rack.id)
-  Load { ..load, beside: 0 }.first_hit(Pose { ..start, at: rack.at }, start, others) is not none
+fn Router.is_penned_in(self, trip: Trip) -> Bool {
+  others = @course.obstacles.filter(it => it.part != trip.rack_id)
+  Load { ..trip.load, beside: 0 }.first_hit(trip.on_rack, trip.start, others) is not none
 }
 
 // To imagine a part away is to take out a rack, or the head of a door or of stairs. Walls stay.
@@ -103,13 +138,14 @@ fn Router.is_removed(self, obstacle: Obstacle, ids: [Int]) -> Bool {
     and (obstacle.headroom > 0 or @job.part(id)?.shape is some(:rack(_)))
 }
 
-fn Router.route_without(edit self, ids: List<Int>, trip: Trip) -> Route? {
-  if not @finders.has(ids) {
+// The way that the load would go without those parts. It isn't clear, so it isn't given as a Route.
+fn Router.way_without(edit self, ids: List<Int>, trip: Trip) -> List<Pose>? {
+  if not @imagined.has(ids) {
     obstacles = @course.obstacles.filter(it => not @is_removed(it, ids))
-    @finders[ids] = Finder(Course { obstacles, flights: @course.flights })
+    @imagined[ids] = Finder(Course { obstacles, flights: @course.flights })
   }
 
-  @finders[ids].route(@job, trip.load, trip.start, trip.ends)
+  @imagined[ids].route(@job, trip.load, trip.start, trip.ends)?.poses
 }
 
 // With the parts in `gone` imagined away, this says which of the suspects stops the load, if it
@@ -117,8 +153,10 @@ fn Router.route_without(edit self, ids: List<Int>, trip: Trip) -> Route? {
 // is blamed only if it stops the load single-handed, or if dealing with the rest wouldn't be
 // enough.
 fn Router.blame(edit self, suspects: [Int], trip: Trip, gone: [Int] = []) -> Blockage? {
-  route = try @route_without(gone + suspects, trip)
-  hits = @hits(suspects, trip.load, route)
+  claim @course == old @course
+
+  way = try @way_without(gone + suspects, trip)
+  hits = @hits(suspects, trip.load, way)
   ids = hits.keys()
   if ids.size > 1 {
     narrower = @blame(ids[..1], trip, gone) else @blame(ids[1..], trip, gone)
@@ -127,14 +165,14 @@ fn Router.blame(edit self, suspects: [Int], trip: Trip, gone: [Int] = []) -> Blo
 
   part = try @job.part(try ids.first())
   cause: Cause = if part.shape is :rack(_) { :rack_in_the_way(part) } else { :too_low(part) }
-  Blockage { cause, stop: hits[part.id], way: route.poses }
+  Blockage { cause, stop: hits[part.id], way }
 }
 
-// The suspects that the load would run into on this route, each with its pose just before it does.
-fn Router.hits(self, suspects: [Int], load: Load, route: Route) -> Map<Int, Pose> {
+// The suspects that the load would run into on this way, each with its pose just before it does.
+fn Router.hits(self, suspects: [Int], load: Load, way: [Pose]) -> Map<Int, Pose> {
   var found = Map<Int, Pose>(), unmet = @course.obstacles.filter(it => @is_removed(it, suspects))
-  for at, to in route.poses {
-    from = route.poses[max(at - 1, 0)]
+  for at, to in way {
+    from = way[max(at - 1, 0)]
     while load.first_hit(from, to, unmet)?.part is some(id) {
       found[id] = from
       unmet.retain(it => it.part != id)
@@ -148,9 +186,9 @@ fn Router.hits(self, suspects: [Int], load: Load, route: Route) -> Map<Int, Pose
 // how far along their way it can be brought.
 fn Router.find_jam(edit self, ids: List<Int>, trip: Trip) -> Blockage {
   walker = Load { length: 0, height: 1, beside: 125 }
-  walk = @route_without(ids, Trip { ..trip, load: walker, ends: [trip.ends[0]] })
-  way = walk?.poses else [trip.start]
-  match @finders[ids].furthest(@job, trip.load, trip.start, way) {
+  walk = @way_without(ids, Trip { ..trip, load: walker, ends: [trip.ends[0]] })
+  way = walk else [trip.start]
+  match @imagined[ids].furthest(@job, trip.load, trip.start, way) {
     some(stop) => Blockage { cause: if walk is none { :no_way } else { :too_tight }, stop, way }
     none => Blockage { cause: :no_room_at_rack, stop: trip.start }
   }

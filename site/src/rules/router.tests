@@ -102,7 +102,7 @@ fn is_clear_without(job: Job, hindrances: [Part]) -> Bool {
   }
 
   (load, rack, opening) = errand_of(job)
-  var finder = Finder(Router(eased).course)
+  var finder = Finder(course_of(eased))
   finder.route(job, load, lift_off(rack, load), set_downs(opening, load)) is not none
 }
 
