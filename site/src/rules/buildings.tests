@@ -4,8 +4,9 @@ import ./geometry { Facing, grid }
 import ./hut { glass }
 import ./job { Job }
 import ./loading { Rack }
-import ./parts { Door, Stairs }
+import ./parts { Door, Shape, Stairs }
 import ./sketch { put, put_box }
+import ./slow_obstacles { point_from }
 
 // Its one pane goes from Rack A in the yard, across a front room, to opening 1. That's in the back
 // room, or else upstairs.
@@ -59,4 +60,56 @@ fn put_cross_wall(edit job: Job, edit rng: Rng) {
   put(edit job, 0, 1000, 7000, :east, :wall(x - 1000))
   put(edit job, 0, x + gap, 7000, :east, :wall(11_000 - x - gap))
   if gap == 0 { put_door(edit job, edit rng, x, 7000) }
+}
+
+// A drawing with no sense to it. Its parts face every way, have odd sizes, overlap one another and
+// reach the edge of the sheet. Its one pane goes from Rack A to opening 1, on any two floors.
+pub fn random_jumble(edit rng: Rng) -> Job {
+  var job = Job { width_m: 12, depth_m: 12, floor_count: 1 + rng.below(3) }
+  job.clearance.beside = 125 + rng.below(150)
+  job.panes.push(glass("P1", 300 + rng.below(2000), 300 + rng.below(1500)))
+  for floor in 0..job.floor_count {
+    (near, far) = (on_grid(edit rng, 0, 500), on_grid(edit rng, 11_500, 12_000))
+    if rng.chance(0.9) { put_box(edit job, floor, near, near, far, far) }
+    for _ in 0..rng.below(5) { put_any_wall(edit job, edit rng, floor) }
+    if floor == 0 { continue }
+    put_anywhere(edit job, edit rng, floor - 1, :stairs(Stairs {
+      number: "S{floor}",
+      width: 900 + rng.below(1200),
+      length: 2000 + rng.below(3000),
+      headroom: 2000 + rng.below(1000),
+    }))
+  }
+
+  for wall in job.parts.filter(it => it.shape is :wall(_)) {
+    :wall(length) = wall.shape else continue
+    for _ in 0..rng.below(4) {
+      at = point_from(wall, on_grid(edit rng, 0, length))
+      facing = if rng.chance(0.5) { wall.facing.turned() } else { wall.facing.turned().opposite() }
+      (width, height) = (500 + rng.below(1500), 1500 + rng.below(1000))
+      door = Door { number: job.next_number("D", 1), width, height }
+      put(edit job, wall.floor, at.x, at.y, facing, :door(door))
+    }
+  }
+
+  for letter in ["A", "B"] {
+    rack = Rack { letter, length: 2300 + rng.below(1000) }
+    put_anywhere(edit job, edit rng, rng.below(job.floor_count), :rack(rack))
+  }
+
+  put_anywhere(edit job, edit rng, rng.below(job.floor_count), :opening("1"))
+  job
+}
+
+fn put_anywhere(edit job: Job, edit rng: Rng, floor: Int, take shape: Shape) {
+  (x, y) = (on_grid(edit rng, 2000, 10_000), on_grid(edit rng, 2000, 10_000))
+  put(edit job, floor, x, y, Facing.all[rng.below(4)], shape)
+}
+
+fn put_any_wall(edit job: Job, edit rng: Rng, floor: Int) {
+  (x, y) = (on_grid(edit rng, 250, 11_750), on_grid(edit rng, 250, 11_750))
+  facing = Facing.all[rng.below(4)]
+  to_edge = [12_000 - x, 12_000 - y, x, y][Int(facing)]
+  length = if rng.chance(0.5) { to_edge } else { on_grid(edit rng, 250, to_edge) }
+  put(edit job, floor, x, y, facing, :wall(length))
 }

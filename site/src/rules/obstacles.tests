@@ -1,5 +1,9 @@
+import random
+import ./buildings { random_jumble }
 import ./parts { Door }
+import ./school { sample_school }
 import ./sketch { put, put_box }
+import ./slow_obstacles { slow_obstacles_of }
 
 fn summary(job: Job, floor: Int) -> List<Text> {
   obstacles_of(job).filter(it => it.floor == floor and it.part is not none).map(it => {
@@ -44,4 +48,49 @@ test "upstairs, all that the walls don't enclose is a drop" {
   expect drop_in_square_meters(job) == 80 - 12
   job.parts.remove(1)
   expect drop_in_square_meters(job) == 80
+}
+
+// The two may divide a part up differently. So this rules the floor along every edge that either
+// has, and compares each patch.
+fn expect_same_as_model(job: Job) {
+  (real, slow) = (obstacles_of(job), slow_obstacles_of(job))
+  for kind in Set.of((real + slow).map(kind_of)) {
+    found = real.filter(it => kind_of(it) == kind).map(it => it.rect)
+    wanted = slow.filter(it => kind_of(it) == kind).map(it => it.rect)
+    patches = patches_of(found + wanted)
+    expect patches.filter(patch => found.any(it => it.overlaps(patch)))
+      == patches.filter(patch => wanted.any(it => it.overlaps(patch)))
+  }
+}
+
+fn kind_of(obstacle: Obstacle) -> (Int, Int, Int) {
+  (obstacle.floor, obstacle.part else -1, obstacle.headroom)
+}
+
+fn patches_of(rects: [Rect]) -> List<Rect> {
+  xs = Set.of(rects.flat_map(it => [it.left, it.right])).keys().sorted()
+  ys = Set.of(rects.flat_map(it => [it.top, it.bottom])).keys().sorted()
+  var patches = List<Rect>()
+  for row in 1..ys.size {
+    for column in 1..xs.size {
+      patches.push(Rect {
+        left: xs[column - 1],
+        top: ys[row - 1],
+        right: xs[column],
+        bottom: ys[row],
+      })
+    }
+  }
+
+  patches
+}
+
+test "the sample's obstacles are the slow model's, to the millimeter" {
+  expect_same_as_model(sample_school())
+}
+
+test "any drawing's obstacles are the slow model's, to the millimeter" (seed: u64) {
+  set_time_limit(120s)
+  var rng = random.new(seed)
+  expect_same_as_model(random_jumble(edit rng))
 }

@@ -1,11 +1,12 @@
 import random
 import ../wording
-import ./buildings { random_job }
+import ./buildings { random_job, random_jumble }
 import ./geometry { Point }
 import ./hut { glass, rack_id }
 import ./loading { Rack }
 import ./school { sample_school }
 import ./sketch { put }
+import ./slow_obstacles { slow_obstacles_of }
 import ./obstacles { Obstacle }
 
 test "the sample has one blocked pane and one unplaced, and the rest are clear" {
@@ -53,14 +54,14 @@ test "in any building, a pane's carry is the same as if it were planned alone" (
   }
 }
 
-// This shares nothing with the check but the obstacles. It places the real glass by trigonometry.
+// This shares nothing with the check. It places the real glass by trigonometry.
 test "all along the sample's routes, the glass has its side room" {
   plan = Plan(sample_school())
   carry = plan.carries[each(0, 7, 9, 18)]
-  poses = carry.poses()
+  (poses, obstacles) = (carry.poses(), slow_obstacles_of(plan.job))
   expect poses.size > 20
   for step in 1..poses.size {
-    solid = plan.course.obstacles.filter(it => it.floor == poses[step].floor and it.headroom == 0)
+    solid = obstacles.filter(it => it.floor == poses[step].floor and it.headroom == 0)
     for point in points_of_glass(poses[step - 1], poses[step], carry.pane.long_edge()) {
       expect solid.all(it => it.rect.distance_to(point) >= 149.0)
     }
@@ -137,7 +138,7 @@ const rounding_mm = 2
 // The code's pane is 0.6% too long, and the nearest point can fall between two samples.
 const caution_mm = 15
 
-fn expect_true_tightest(plan: Plan, carry: Carry) {
+fn expect_true_tightest(plan: Plan, carry: Carry, obstacles: [Obstacle]) {
   (poses, beside) = (carry.poses(), carry.load.beside)
   tightest = plan.pinches(carry).min_by(it => it.spare()) else panic("it goes through a door")
   figure = tightest.spare()
@@ -146,14 +147,14 @@ fn expect_true_tightest(plan: Plan, carry: Carry) {
   first = poses.find_where(it => is_out_of_reach(carry, it, poses[0])) else poses.size
   last = poses.find_last_where(it => is_out_of_reach(carry, it, poses[poses.size - 1])) else 0
   for step in first + 1..=last {
-    for obstacle in plan.course.obstacles {
+    for obstacle in obstacles {
       expect sampled_spare(carry, step, obstacle, beside - rounding_mm) >= F64(figure - rounding_mm)
     }
   }
 
   // It really is that tight at the outline, and if only racks make it so, one of them is named.
   moves = [tightest.step, min(tightest.step + 1, poses.size - 1)]
-  causes = plan.course.obstacles.filter(obstacle => {
+  causes = obstacles.filter(obstacle => {
     moves.any(
       it => sampled_spare(carry, it, obstacle, beside + caution_mm) <= F64(figure + caution_mm)
     )
@@ -175,14 +176,42 @@ test "in any building, the tightest place has the least room on the route" (seed
   var rng = random.new(seed)
   for _ in 0..4 {
     plan = Plan(random_job(edit rng))
-    if plan.carries[0].outcome is :clear(_) { expect_true_tightest(plan, plan.carries[0]) }
+    if plan.carries[0].outcome is :clear(_) {
+      expect_true_tightest(plan, plan.carries[0], slow_obstacles_of(plan.job))
+    }
   }
 }
 
 test "in the sample, each tightest place has the least room on its route" {
   set_time_limit(120s)
   plan = Plan(sample_school())
+  obstacles = slow_obstacles_of(plan.job)
   for carry in plan.carries {
-    if carry.outcome is :clear(_) { expect_true_tightest(plan, carry) }
+    if carry.outcome is :clear(_) { expect_true_tightest(plan, carry, obstacles) }
+  }
+}
+
+// The real glass keeps its room from all that's drawn, and changes floors only along a flight.
+fn expect_really_clear(job: Job, carry: Carry, obstacles: [Obstacle]) {
+  poses = carry.poses()
+  for step, to in poses {
+    too_near = obstacles.filter(it => sampled_spare(carry, step, it, 0) < F64(-rounding_mm))
+    expect too_near.is_empty()
+    from = poses[max(step - 1, 0)]
+    expect from.floor == to.floor or job.parts.any(part => {
+      part.shape is :stairs(_)
+        and part.floor == min(from.floor, to.floor)
+        and part.at == to.at
+        and to.heading == (if part.facing is :east | :west { 0 } else { 8 })
+    })
+  }
+}
+
+test "in any drawing, the glass on a clear route passes all that's drawn" (seed: u64) {
+  set_time_limit(120s)
+  var rng = random.new(seed)
+  for job in [random_job(edit rng), random_jumble(edit rng)] {
+    carry = Plan(job).carries[0]
+    if carry.outcome is :clear(_) { expect_really_clear(job, carry, slow_obstacles_of(job)) }
   }
 }
