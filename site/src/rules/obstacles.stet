@@ -20,7 +20,8 @@ pub data Obstacle {
 pub fn obstacles_of(job: Job) -> List<Obstacle> {
   var found = job.parts.flat_map(part => obstacles_of_part(job, part))
   for floor in 1..job.floor_count {
-    found.append(outside.areas(job, floor).map(rect => Obstacle { floor, rect }))
+    drop = outside.areas(job, floor) + outside.beyond_sheet(job)
+    found.append(drop.map(rect => Obstacle { floor, rect }))
   }
 
   found

@@ -37,8 +37,8 @@ test "stairs are open at the foot below and at the head above" {
 }
 
 fn drop_in_square_meters(job: Job) -> Int {
-  obstacles_of(job).filter(it => it.part is none).sum(it => it.rect.width() * it.rect.height())
-    / 1_000_000
+  on_sheet = obstacles_of(job).filter(it => it.part is none and it.rect.overlaps(job.sheet()))
+  on_sheet.sum(it => it.rect.width() * it.rect.height()) / 1_000_000
 }
 
 test "upstairs, all that the walls don't enclose is a drop" {

@@ -29,6 +29,13 @@ pub fn areas(job: Job, floor: Int) -> List<Rect> {
   found
 }
 
+// A strip all round the sheet, which is what lies outside a door that's at its very edge.
+pub fn beyond_sheet(job: Job) -> List<Rect> {
+  sheet = job.sheet()
+  wider = Rect { ..sheet, left: sheet.left - grid, right: sheet.right + grid }
+  Facing.all.map(side => (if side.is_east_west() { sheet } else { wider }).border(side, grid))
+}
+
 // The flood goes in half steps, so that it meets the walls, which are on the grid's lines, as well
 // as the middles of its squares. It starts in a border just beyond the sheet.
 const half = grid / 2

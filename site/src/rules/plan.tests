@@ -4,8 +4,9 @@ import ./buildings { random_job, random_jumble }
 import ./geometry { Point }
 import ./hut { glass, rack_id }
 import ./loading { Rack }
+import ./parts { Door, Stairs }
 import ./school { sample_school }
-import ./sketch { put }
+import ./sketch { put, put_box }
 import ./slow_obstacles { slow_obstacles_of }
 import ./obstacles { Obstacle }
 
@@ -214,4 +215,17 @@ test "in any drawing, the glass on a clear route passes all that's drawn" (seed:
     carry = Plan(job).carries[0]
     if carry.outcome is :clear(_) { expect_really_clear(job, carry, slow_obstacles_of(job)) }
   }
+}
+
+// The head of the stairs faces a door in the outer wall, across a landing that's a meter deep.
+test "a pane isn't turned out of an upstairs door, even at the edge of the sheet" {
+  top = each(0, 1000)
+  var job = Job { floor_count: 2, panes: [glass("P1", 2400, 1000), glass("P2", 600, 600)] }
+  put_box(edit job, 1, 1000, top, 11_000, top + 8000)
+  put(edit job, 1, 5000, top, :north, :door(Door { number: "D1", width: 2400 }))
+  put(edit job, 1, 9000, top + 8000, :north, :opening("1"))
+  put(edit job, 0, 5000, top + 2500, :north, :stairs(Stairs { number: "S1", length: 3000 }))
+  put(edit job, 0, 5000, top + 12_000, :north, :rack(Rack { letter: "A" }))
+  expect Plan(job).carries.map(it => wording.problem(job, it) else "Clear")
+    == ["It's too tight near Stairs S1.", "Clear"]
 }

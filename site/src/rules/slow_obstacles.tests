@@ -82,7 +82,7 @@ fn stairwell(part: Part, stairs: Stairs) -> List<Obstacle> {
   found
 }
 
-// The squares that can be reached from beyond the sheet without crossing a wall, in rows.
+// The squares just beyond the sheet, and all that can be reached from them without crossing a wall.
 fn thin_air(job: Job, floor: Int) -> List<Obstacle> {
   (columns, rows) = (job.width_m * 4, job.depth_m * 4)
   var walled = Set<Point>(), outside = Set<(Int, Int)>(), waiting: List<(Int, Int)> = [(-1, -1)]
@@ -105,11 +105,11 @@ fn thin_air(job: Job, floor: Int) -> List<Obstacle> {
   }
 
   var found = List<Obstacle>()
-  for row in 0..rows {
-    for column in 0..columns {
+  for row in -1..=rows {
+    for column in -1..=columns {
       if not outside.has((column, row)) { continue }
       (left, top) = (column * 250, row * 250)
-      if column > 0 and outside.has((column - 1, row)) {
+      if outside.has((column - 1, row)) {
         found[found.size - 1].rect.right += 250
       } else {
         found.push(Obstacle {
