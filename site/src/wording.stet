@@ -129,7 +129,18 @@ fn why_blocked(job: Job, carry: Carry, blockage: Blockage) -> Text {
       "{rack} overlaps {if part.shape is :wall(_) { "a wall" } else { part.title() }}."
     :rack_fouled(none) => "{rack} has no floor under it."
     :no_way if job.opening_part(carry.pane.opening)?.floor != 0 =>
-      "No door or stairs lead there from {rack}, or that floor's outer walls have a gap."
-    :no_way => "No door or stairs lead from {rack} to opening {carry.pane.opening}."
+      "No door or stairs lead there from {rack}, or that floor's outer walls have a gap.{overlap_note(job)}"
+    :no_way => "No door or stairs lead from {rack} to opening {carry.pane.opening}.{overlap_note(job)}"
   }
+}
+
+// Such flights look like a way up on the drawing.
+fn overlap_note(job: Job) -> Text {
+  for upper in job.parts {
+    lower = job.parts.first_where(part => upper.is_over_well_of(part)) else continue
+    numbers = [lower, upper].filter_map(part => part.number())
+    return " Flights are closed where they overlap, as {numbers.join(" and ")} do."
+  }
+
+  ""
 }

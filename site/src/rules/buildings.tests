@@ -113,3 +113,15 @@ fn put_any_wall(edit job: Job, edit rng: Rng, floor: Int) {
   length = if rng.chance(0.5) { to_edge } else { on_grid(edit rng, 250, to_edge) }
   put(edit job, floor, x, y, facing, :wall(length))
 }
+
+// Three floors, with a pane for the top one. The first flight goes north, with its middle at
+// (6000, 6000), and the second is wherever it's put.
+pub fn tower(x: Int, y: Int, facing: Facing) -> Job {
+  var job = Job { width_m: 12, depth_m: 12, floor_count: 3, panes: [glass("P1", 1200, 900)] }
+  for floor in 1..3 { put_box(edit job, floor, 500, 500, 11_500, 11_500) }
+  put(edit job, 0, 6000, 6000, :north, :stairs(Stairs { number: "S1", length: 3000 }))
+  put(edit job, 1, x, y, facing, :stairs(Stairs { number: "S2", length: 3000 }))
+  put(edit job, 2, 6000, 500, :south, :opening("1"))
+  put(edit job, 0, 6000, 11_000, :north, :rack(Rack { letter: "A" }))
+  job
+}

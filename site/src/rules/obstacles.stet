@@ -32,7 +32,7 @@ fn obstacles_of_part(job: Job, part: Part) -> List<Obstacle> {
   match part.shape {
     :wall(_) => wall_pieces(job, part).map(rect => Obstacle { ..whole, rect })
     :door(door) => [Obstacle { ..whole, headroom: door.height }]
-    :stairs(stairs) => stair_obstacles(part, stairs)
+    :stairs(stairs) => stair_obstacles(part, stairs) + wells_under(job, part)
     :rack(_) => [whole]
     :opening(_) | :room(_) => []
   }
@@ -76,4 +76,14 @@ fn stair_obstacles(part: Part, stairs: Stairs) -> List<Obstacle> {
   }
 
   found
+}
+
+// Two flights that overlap on a floor are at different heights there. If that weren't closed, a
+// pane could go from halfway up one to halfway up the other, and miss out the landing.
+fn wells_under(job: Job, flight: Part) -> List<Obstacle> {
+  job.parts.filter(part => flight.is_over_well_of(part)).map(lower => Obstacle {
+    floor: flight.floor,
+    rect: lower.footprint().shared_with(flight.footprint()),
+    part: flight.id,
+  })
 }

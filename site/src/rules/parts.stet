@@ -78,6 +78,14 @@ pub fn Part.is_on(self, floor: Int) -> Bool {
   floor == @floor or (@shape is :stairs(_) and floor == @floor + 1)
 }
 
+// Whether this is a flight that's drawn over one from the floor below.
+pub fn Part.is_over_well_of(self, lower: Part) -> Bool {
+  @shape is :stairs(_)
+    and lower.shape is :stairs(_)
+    and lower.floor + 1 == @floor
+    and lower.footprint().overlaps(@footprint())
+}
+
 pub fn Part.needs_wall(self) -> Bool { @shape is :door(_) | :opening(_) }
 
 pub fn Part.is_set_in(self, wall: Part) -> Bool {

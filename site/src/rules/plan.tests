@@ -1,7 +1,7 @@
 import random
 import ../wording
-import ./buildings { random_job, random_jumble }
-import ./geometry { Point }
+import ./buildings { random_job, random_jumble, tower }
+import ./geometry { Facing, Point }
 import ./hut { glass, rack_id }
 import ./loading { Rack }
 import ./parts { Door, Stairs }
@@ -228,4 +228,24 @@ test "a pane isn't turned out of an upstairs door, even at the edge of the sheet
   put(edit job, 0, 5000, top + 12_000, :north, :rack(Rack { letter: "A" }))
   expect Plan(job).carries.map(it => wording.problem(job, it) else "Clear")
     == ["It's too tight near Stairs S1.", "Clear"]
+}
+
+test "a flight is closed by one that's drawn over it, but not by one beside it" {
+  stacked = tower(6000, 6000, each(:north, :south))
+  expect wording.problem(stacked, Plan(stacked).carries[0])
+    == "No door or stairs lead there from Rack A, or that floor's outer walls have a gap. "
+      + "Flights are closed where they overlap, as S1 and S2 do."
+  expect Plan(tower(7000, 6000, :south)).carries[0].outcome is :clear(_)
+}
+
+test "wherever the second flight is, a pane comes to the head of the first" (seed: u64) {
+  set_time_limit(120s)
+  var rng = random.new(seed)
+  (x, y) = (6000 + 250 * (rng.below(13) - 6), 6000 + 250 * (rng.below(25) - 12))
+  job = tower(x, y, Facing.all[rng.below(4)])
+  carry = Plan(job).carries[0]
+  if carry.outcome is :clear(walk) {
+    expect walk.route.poses.any(it => it.floor == 1 and it.at.y <= 4500)
+    expect_really_clear(job, carry, slow_obstacles_of(job))
+  }
 }

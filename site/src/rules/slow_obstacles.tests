@@ -12,7 +12,7 @@ pub fn slow_obstacles_of(job: Job) -> List<Obstacle> {
       :wall(length) => found.append(masonry(job, part, length))
       :door(door) =>
         found.push(Obstacle { ..slab(part, -75, 75, door.width), headroom: door.height })
-      :stairs(stairs) => found.append(stairwell(part, stairs))
+      :stairs(stairs) => found.append(stairwell(part, stairs) + overlaps(job, part, stairs))
       :rack(rack) => found.push(slab(part, -300, 300, rack.length))
       :opening(_) | :room(_) => {}
     }
@@ -77,6 +77,20 @@ fn stairwell(part: Part, stairs: Stairs) -> List<Obstacle> {
     })
 
     for aside in [side, -side] { found.push(slab(level, -end, end, 150, aside)) }
+  }
+
+  found
+}
+
+// What a flight shares with each one that comes up from the floor below.
+fn overlaps(job: Job, part: Part, stairs: Stairs) -> List<Obstacle> {
+  flight = slab(part, -stairs.length / 2, stairs.length / 2, stairs.width)
+  var found = List<Obstacle>()
+  for lower in job.parts.filter(it => it.floor == part.floor - 1) {
+    :stairs(well) = lower.shape else continue
+    a = flight.rect.nearest_to(point_from(lower, -well.length / 2, -well.width / 2))
+    b = flight.rect.nearest_to(point_from(lower, well.length / 2, well.width / 2))
+    if a.x != b.x and a.y != b.y { found.push(Obstacle { ..flight, rect: Rect.between(a, b) }) }
   }
 
   found
