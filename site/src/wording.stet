@@ -128,9 +128,9 @@ fn why_blocked(job: Job, carry: Carry, blockage: Blockage) -> Text {
     :rack_fouled(some(part)) =>
       "{rack} overlaps {if part.shape is :wall(_) { "a wall" } else { part.title() }}."
     :rack_fouled(none) => "{rack} has no floor under it."
-    :no_way if job.opening_part(carry.pane.opening)?.floor != 0 =>
-      "No door or stairs lead there from {rack}, or that floor's outer walls have a gap.{overlap_note(job)}"
-    :no_way => "No door or stairs lead from {rack} to opening {carry.pane.opening}.{overlap_note(job)}"
+    :no_way if job.opening_part(carry.pane.opening)?.floor != 0 => "No door or stairs lead there from {rack}, or that floor's outer walls have a gap.{overlap_note(job)}"
+    :no_way =>
+      "No door or stairs lead from {rack} to opening {carry.pane.opening}.{overlap_note(job)}"
   }
 }
 

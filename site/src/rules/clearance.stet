@@ -99,7 +99,28 @@ pub fn Load.first_hit(self, from: Pose, to: Pose, obstacles: [Obstacle]) -> Obst
 // What a carry goes through. Each flight is the pose of a pane halfway up it, on the lower floor.
 pub data Course { obstacles: List<Obstacle>, flights: List<Pose> }
 
+spec fn is_slide(from: Pose, to: Pose) -> Bool {
+  to == Pose { ..from, at: to.at }
+    and -grid <= to.at.x - from.at.x <= grid
+    and -grid <= to.at.y - from.at.y <= grid
+}
+
+spec fn is_turn(from: Pose, to: Pose) -> Bool {
+  to == Pose { ..from, heading: (from.heading + 1) % headings }
+    or from == Pose { ..to, heading: (to.heading + 1) % headings }
+}
+
+spec fn is_climb(from: Pose, to: Pose, flights: [Pose]) -> Bool {
+  flights.has(from)
+    and to.floor == from.floor + 1
+    and to.at == from.at
+    and to.heading == from.heading
+}
+
 fn Course.allows_step(self, from: Pose, to: Pose) -> Bool {
+  spec changes_floors = is_climb(from, to, @flights) or is_climb(to, from, @flights)
+  claim result == (is_slide(from, to) or is_turn(from, to) or changes_floors)
+
   if from.floor != to.floor {
     (lower, upper) = if from.floor < to.floor { (from, to) } else { (to, from) }
     @flights.has(lower) and upper == Pose { ..lower, floor: lower.floor + 1 }

@@ -14,7 +14,7 @@ spec fn is_alongside(pose: Pose, part: Part) -> Bool {
   pose.heading == (if part.facing is :north | :south { 0 } else { headings / 2 })
 }
 
-spec fn is_end_on(pose: Pose, part: Part) -> Bool {
+pub spec fn is_end_on(pose: Pose, part: Part) -> Bool {
   pose.heading == (if part.facing is :east | :west { 0 } else { headings / 2 })
 }
 
@@ -28,10 +28,9 @@ pub fn lift_off(rack: Part, load: Load) -> Pose {
 // It's set down alongside its opening, or else end on to it if there's no room for that.
 pub fn set_downs(opening: Part, load: Load) -> List<Pose> {
   spec nearest = wall_thickness / 2 + load.beside
-  claim every pose in result {
-    (is_alongside(pose, opening) and is_in_front(pose, opening, nearest))
-      or (is_end_on(pose, opening) and is_in_front(pose, opening, nearest + load.tip(0).x))
-  }
+  claim result.size == 2
+  claim is_alongside(result[0], opening) and is_in_front(result[0], opening, nearest)
+  claim is_end_on(result[1], opening) and is_in_front(result[1], opening, nearest + load.tip(0).x)
 
   gap = wall_thickness / 2 + load.beside
   end_on = Pose {

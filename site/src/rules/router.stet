@@ -1,6 +1,6 @@
 // Routes a load from a rack to an opening, or works out what stops it.
 import ./clearance { Course, Load, Pose, Route, heading_along, joins, passes }
-import ./ends { lift_off, set_downs }
+import ./ends { is_end_on, lift_off, set_downs }
 import ./finder { Finder }
 import ./job { Job }
 import ./obstacles { Obstacle, obstacles_of }
@@ -66,7 +66,19 @@ pub fn Router.new(take job: Job) -> Router {
   Router { job, real: Finder(course), course }
 }
 
+spec fn is_halfway_up(pose: Pose, part: Part) -> Bool {
+  part.shape is :stairs(_)
+    and pose.floor == part.floor
+    and pose.at == part.at
+    and is_end_on(pose, part)
+}
+
 pub fn course_of(job: Job) -> Course {
+  claim result.obstacles == obstacles_of(job)
+  claim every flight in result.flights {
+    any part in job.parts { is_halfway_up(flight, part) }
+  }
+
   flights = job.parts.filter(part => part.shape is :stairs(_)).map(part => {
     Pose { floor: part.floor, at: part.at, heading: heading_along(part.facing) }
   })
