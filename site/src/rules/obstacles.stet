@@ -1,5 +1,6 @@
 // Turns the drawing into the rectangles that a carried pane has to miss.
-import ./geometry { Rect, is_near_sheet }
+import ./fabric { is_doorway, is_in_the_way, is_masonry }
+import ./geometry { Point, Rect, is_near_sheet }
 import ./job { Job }
 import ./outside
 import ./parts { Part, Stairs, wall_thickness }
@@ -17,7 +18,26 @@ pub data Obstacle {
     and is_near_sheet(rect.right)
     and is_near_sheet(rect.bottom)
 
+pub spec fn Obstacle.stops(self, floor: Int, point: Point, height: Int) -> Bool {
+  @floor == floor and @rect.holds(point) and height > @headroom
+}
+
+// Wherever the part is in the way of a load, one of the obstacles is.
+pub spec fn stand_for(obstacles: [Obstacle], job: Job, part: Part) -> Bool {
+  every floor: Int {
+    every point: Point {
+      every height: Int {
+        if height > 0 and is_in_the_way(job, part, floor, point, height) {
+          any obstacle in obstacles { obstacle.stops(floor, point, height) }
+        }
+      }
+    }
+  }
+}
+
 pub fn obstacles_of(job: Job) -> List<Obstacle> {
+  claim every part in job.parts { stand_for(result, job, part) }
+
   var found = job.parts.flat_map(part => obstacles_of_part(job, part))
   for floor in 1..job.floor_count {
     drop = outside.areas(job, floor) + outside.beyond_sheet(job)
@@ -28,6 +48,8 @@ pub fn obstacles_of(job: Job) -> List<Obstacle> {
 }
 
 fn obstacles_of_part(job: Job, part: Part) -> List<Obstacle> {
+  claim stand_for(result, job, part)
+
   whole = Obstacle { floor: part.floor, rect: part.footprint(), part: part.id }
   match part.shape {
     :wall(_) => wall_pieces(job, part).map(rect => Obstacle { ..whole, rect })
@@ -40,17 +62,72 @@ fn obstacles_of_part(job: Job, part: Part) -> List<Obstacle> {
 
 // What's left of a wall between its doorways.
 pub fn wall_pieces(job: Job, wall: Part) -> List<Rect> {
+  claim every point: Point {
+    if is_masonry(job.parts, wall, point) {
+      any piece in result { piece.holds(point) }
+    }
+  }
+
   var pieces: List<Rect> = [wall.footprint()]
-  for part in job.parts {
+  for at, part in job.parts {
+    invariant every piece in pieces { is_part_of(piece, wall.footprint()) }
+    invariant every point: Point {
+      if is_masonry(job.parts[..at], wall, point) {
+        any piece in pieces { piece.holds(point) }
+      }
+    }
+
     if part.shape is not :door(_) or part.floor != wall.floor { continue }
     if part.facing.is_east_west() == wall.facing.is_east_west() { continue }
-    pieces = pieces.flat_map(piece => cut(piece, part.footprint(), wall.facing.is_east_west()))
+    (gap, runs_east_west) = (part.footprint(), wall.facing.is_east_west())
+    prove every point: Point {
+      if wall.shape is :wall(_)
+          and wall.footprint().overlaps(gap)
+          and is_level_with(gap, point, runs_east_west) {
+        is_doorway(part, wall, point)
+      }
+    }
+
+    pieces = cut_all(pieces, gap, runs_east_west)
   }
 
   pieces
 }
 
+spec fn is_part_of(piece: Rect, whole: Rect) -> Bool {
+  whole.left <= piece.left < piece.right <= whole.right
+    and whole.top <= piece.top < piece.bottom <= whole.bottom
+}
+
+spec fn is_level_with(gap: Rect, point: Point, runs_east_west: Bool) -> Bool {
+  if runs_east_west { gap.left <= point.x <= gap.right } else { gap.top <= point.y <= gap.bottom }
+}
+
+fn cut_all(pieces: [Rect], gap: Rect, runs_east_west: Bool) -> List<Rect> {
+  require every piece in pieces { piece.left < piece.right and piece.top < piece.bottom }
+  claim every side in result {
+    any piece in pieces { is_part_of(side, piece) }
+  }
+
+  claim every piece in pieces { keeps_the_rest(result, piece, gap, runs_east_west) }
+
+  pieces.flat_map(piece => cut(piece, gap, runs_east_west))
+}
+
+spec fn keeps_the_rest(sides: [Rect], piece: Rect, gap: Rect, runs_east_west: Bool) -> Bool {
+  every point: Point {
+    if piece.holds(point)
+        and not (piece.overlaps(gap) and is_level_with(gap, point, runs_east_west)) {
+      any side in sides { side.holds(point) }
+    }
+  }
+}
+
 fn cut(piece: Rect, gap: Rect, runs_east_west: Bool) -> List<Rect> {
+  require piece.left < piece.right and piece.top < piece.bottom
+  claim every side in result { is_part_of(side, piece) }
+  claim keeps_the_rest(result, piece, gap, runs_east_west)
+
   if not piece.overlaps(gap) { return [piece] }
   sides = if runs_east_west {
     [Rect { ..piece, right: gap.left }, Rect { ..piece, left: gap.right }]

@@ -4,6 +4,7 @@ import ./job { Job }
 import ./lifting { Crew }
 import ./loading { Loading, Rack, Refusal, times_stacked }
 import ./parts { Part }
+import ./obstacles { stand_for }
 import ./pane { Pane }
 import ./pinches { Pinch, pinches_along, walk_dm }
 import ./router { Blockage, Router, Trip, by_length, course_of }
@@ -17,7 +18,7 @@ pub type Plan {
   pub readonly job: Job,
   pub readonly loading: Loading,
   pub readonly carries: List<Carry>,
-  course: Course,
+  pub readonly course: Course,
 }
   claim @carries.size == @job.panes.size
   claim every turn in 0..@carries.size {
@@ -30,6 +31,7 @@ pub type Plan {
   claim every carry in @carries { carry.load == Load.of(carry.pane, @job.clearance) }
   // A clear carry is clear of the job's own obstacles, with none of them imagined away.
   claim @course == course_of(@job)
+  claim every part in @job.parts { stand_for(@course.obstacles, @job, part) }
   claim every carry in @carries { is_true(carry.outcome, carry.pane, @job, @course) }
 
 // The trip that a pane has to make, at its own size, from its own rack to its own opening.
