@@ -42,3 +42,9 @@ pub fn drag(tab: BrowserTab, from: (Int, Int), to: (Int, Int)) {
 }
 
 pub fn click_at(tab: BrowserTab, x: Int, y: Int) { drag(tab, (x, y), (x, y)) }
+
+// Chooses from the Job menu.
+pub fn choose(tab: BrowserTab, item: Str) {
+  tab.click("Job")
+  tab.click(item)
+}

@@ -1,12 +1,7 @@
-import test_tabs { BrowserTab, css }
-import ../visits { hut_job, open_with, totals }
+import test_tabs { css }
+import ../visits { choose, hut_job, open_with, totals }
 
 with test_tabs
-
-fn choose(tab: BrowserTab, item: Str) {
-  tab.click("Job")
-  tab.click(item)
-}
 
 test "a job that's saved to a file can be opened again, and another file can't" {
   tab = open_with(hut_job())

@@ -1,0 +1,188 @@
+// Makes each kind of change that the page offers, through its own controls, to something picked at
+// random. A change does nothing if the job has nothing for it to work on.
+import json
+import random { Rng }
+import test_tabs { BrowserTab, css }
+import ./hand { Tool }
+import ./rules/geometry { Point }
+import ./rules/job { Job, floor_names }
+import ./rules/parts { Part }
+import ./visits { choose, click_at, drag, hut_job }
+
+pub table Change  | needs_layout: Bool {
+  move_rack       | true
+  move_other_part | true
+  stretch_wall    | true
+  draw_wall       | true
+  add_rack        | true
+  add_door        | true
+  add_opening     | true
+  add_stairs      | true
+  add_name        | true
+  turn_part       | true
+  reshape_part    | true
+  remove_part     | true
+  open_file       | true
+  reorder_panes   | true
+  nudge_rack      | false
+  turn_rack       | false
+  limit_rack      | false
+  choose_rack     | false
+  place_unplaced  | false
+  place_all       | false
+  change_pane     | false
+  remove_pane     | false
+  paste_panes     | false
+  set_limit       | false
+  set_clearance   | false
+  rename_job      | false
+  resize_sheet    | false
+  add_floor       | false
+  remove_floor    | false
+  start_blank     | false
+  load_sample     | false
+}
+
+// This starts on the Plan screen, where `job` is what the page has open.
+pub fn make_change(tab: BrowserTab, change: Change, job: Job, edit rng: Rng) {
+  walls = job.parts.filter(it => it.shape is :wall(_))
+  match change {
+    :move_rack | :move_other_part => {
+      choices = job.parts.filter(it => (it.shape is :rack(_)) == (change == :move_rack))
+      part = rng.choice(choices) else return
+      pick_up(tab, if change == :move_rack { :plan } else { :adjust }, part.floor)
+      drag_away(tab, middle_of(part), edit rng)
+    }
+    :stretch_wall => {
+      wall = rng.choice(walls) else return
+      select(tab, wall)
+      drag_away(tab, wall.end(), edit rng)
+    }
+    :draw_wall => {
+      pick_up(tab, :wall, rng.below(job.floor_count))
+      drag_away(tab, Point { x: rng.between(2000, 10_000), y: rng.between(2000, 8000) }, edit rng)
+    }
+    :add_rack | :add_stairs | :add_name => {
+      pick_up(tab, tool_for(change), 0)
+      click_at(tab, rng.between(2000, 18_000), rng.between(2000, 12_000))
+    }
+    :add_door | :add_opening => {
+      wall = rng.choice(walls) else return
+      pick_up(tab, tool_for(change), wall.floor)
+      click_at(tab, middle_of(wall).x, middle_of(wall).y)
+    }
+    :remove_part => {
+      select(tab, rng.choice(job.parts) else return)
+      tab.press("delete")
+    }
+    :nudge_rack | :turn_rack | :limit_rack => change_rack(tab, change, job, edit rng)
+    :turn_part | :reshape_part => {
+      select(tab, rng.choice(job.parts.filter(it => it.shape is not :wall(_))) else return)
+      if change == :turn_part { return tab.press("r") }
+      field = css(".inspector label:first-of-type input")
+      if tab.count(field) == 1 { enter(tab, field, rng.between(1000, 2000)) }
+    }
+    :choose_rack | :reorder_panes | :change_pane | :remove_pane =>
+      change_pane(tab, change, job, edit rng)
+    :place_unplaced => if tab.is_visible("Place unplaced panes") {
+      tab.click("Place unplaced panes")
+    }
+    :place_all => {
+      tab.click("Schedule")
+      if not job.panes.is_empty() { tab.click("Use the nearest racks") }
+    }
+    :paste_panes => paste_panes(tab, edit rng)
+    :set_limit => set(tab, "Each person in a team, kg", rng.between(5, 19))
+    :set_clearance => set(tab, "Room all round the glass, mm", rng.between(125, 500))
+    :rename_job => set(tab, "Job name", rng.below(1000))
+    :resize_sheet => set(tab, "Drawing width, m", rng.between(21, 30))
+    :add_floor => if job.floor_count < floor_names.size { choose(tab, "Add a floor") }
+    :remove_floor => if job.floor_count > 1 { choose(tab, "Remove the top floor") }
+    :start_blank => choose(tab, "Start a blank job")
+    :load_sample => choose(tab, "Load the sample school")
+    :open_file => {
+      tab.add_file("hut.json", "application/json", json.encode(hut_job()).bytes)
+      choose(tab, "Open a file…")
+      tab.drop_files(css(".drop-zone"), ["hut.json"])
+    }
+  }
+}
+
+table tool_for(change: Change) -> Tool {
+  :add_rack    => :rack
+  :add_door    => :door
+  :add_opening => :opening
+  :add_stairs  => :stairs
+  else         => :room
+}
+
+fn middle_of(part: Part) -> Point {
+  Point { x: (part.at.x + part.end().x) / 2, y: (part.at.y + part.end().y) / 2 }
+}
+
+pub fn pick_up(tab: BrowserTab, tool: Tool, floor: Int) {
+  tab.click(floor_names[floor])
+  tab.click(tool.label)
+}
+
+fn select(tab: BrowserTab, part: Part) {
+  pick_up(tab, :adjust, part.floor)
+  click_at(tab, middle_of(part).x, middle_of(part).y)
+}
+
+fn drag_away(tab: BrowserTab, from: Point, edit rng: Rng) {
+  shifts = [-750, -500, 500, 750]
+  drag(tab, (from.x, from.y), (from.x + shifts[rng.below(4)], from.y + shifts[rng.below(4)]))
+}
+
+fn set(tab: BrowserTab, field: Str, value: Int) {
+  tab.click("Settings")
+  enter(tab, field, value)
+}
+
+fn enter(tab: BrowserTab, field: Str, value: Int) {
+  tab.type(field, "{value}")
+  tab.press("enter")
+}
+
+fn change_rack(tab: BrowserTab, change: Change, job: Job, edit rng: Rng) {
+  if job.racks().is_empty() { return }
+  tab.click(css(".racks button:nth-child({rng.between(1, job.racks().size)})"))
+  match change {
+    :nudge_rack => tab.press(["left", "right", "up", "down"][rng.below(4)])
+    :turn_rack => tab.click("Turn")
+    else => enter(tab, "Most panes", rng.between(1, 3))
+  }
+}
+
+fn change_pane(tab: BrowserTab, change: Change, job: Job, edit rng: Rng) {
+  pane = rng.choice(job.panes) else return
+  if change == :reorder_panes {
+    tab.press_in("Move {pane.mark}", "space")
+    tab.press(if pane == job.panes[0] { "down" } else { "up" })
+    return tab.press("space")
+  }
+
+  if change == :choose_rack {
+    choices = job.racks().map(it => it.letter) + ["None"]
+    other = rng.choice(choices.filter(it => it != (pane.rack else "None"))) else return
+    tab.click("Trace {pane.mark}")
+    return tab.type("Rack for {pane.mark}", other)
+  }
+
+  tab.click("Schedule")
+  tab.click("Change {pane.mark}")
+  if change == :remove_pane { return tab.click("Remove pane") }
+  tab.type("Width, mm", "{rng.between(300, 2800)}")
+  tab.type("Place in the fitting order", "{rng.between(1, job.panes.size)}")
+  tab.click("Save")
+}
+
+fn paste_panes(tab: BrowserTab, edit rng: Rng) {
+  tab.click("Schedule")
+  tab.click("Paste a schedule")
+  if rng.chance(0.7) { tab.click("Replace the present schedule") }
+  batch = rng.below(1_000_000)
+  tab.type(css("textarea"), "G{batch} 1 900 700 6\nH{batch} 2 1400 600 6")
+  tab.click("Take 2 panes")
+}

@@ -1,0 +1,185 @@
+import random { Rng }
+import test_tabs { BrowserTab, css, wait }
+import ./changes { Change, make_change, pick_up }
+import ./rules/hut { glass }
+import ./rules/job { floor_names }
+import ./rules/loading { Rack }
+import ./rules/pane { Pane }
+import ./rules/sketch { put }
+import ./views/routes { line_of }
+import ./visits { open_with, pull }
+import ./wording
+
+with test_tabs
+
+// It has something for every kind of change to work on. Rack B is further off than Rack A.
+fn busy_job() -> Job {
+  var job = hut.tall_hut()
+  put(edit job, 0, 15_000, 12_000, :north, :rack(Rack { letter: "B" }))
+  job.panes = [
+    glass("P1", 1500, 1000, opening: "2"),
+    Pane { ..glass("P2", 500, 1000), rack: "B" },
+    glass("P3", 1000, 1000),
+    Pane { ..glass("P4", 600, 600, opening: "2"), rack: none },
+  ]
+
+  job
+}
+
+fn stored_job(tab: BrowserTab) -> Job {
+  read_job(tab.stored(:local, "job") else "") else panic("the page saves only what it can read")
+}
+
+// The positions, the routes and the loading order on the sheets are all this job's. They're
+// compared with a plan that's made afresh, outside the page.
+fn expect_shown(tab: BrowserTab, job: Job) {
+  expect stored_job(tab) == job
+  fresh = Plan(job)
+  tab.click("Floor sheets")
+  for floor in 0..job.floor_count {
+    sheet = "article[aria-label='{floor_names[floor]}']"
+    clear = fresh.carries.filter(it => it.outcome is :clear(_))
+    expect tab.attribute(css("{sheet} .faint"), "d")
+      == clear.map(it => line_of(it.poses(), floor)).join("")
+    for part in job.parts {
+      if part.floor == floor and part.shape is :rack(rack) {
+        expect tab.attribute(css("{sheet} [data-rack={rack.letter}] path"), "transform")
+          == "translate({part.at.x} {part.at.y}) rotate({Int(part.facing) * 90})"
+      }
+    }
+  }
+
+  tab.click("Loading sheets")
+  expect tab.count(css("figure")) == job.racks().size
+  for loaded in fresh.racks() {
+    expect tab.texts(css("article[aria-label='{loaded.part.title()}'] tbody tr > :nth-child(2)"))
+      == loaded.carries.map(it => it.pane.mark)
+  }
+
+  tab.click("Plan")
+  expect visits.walks(tab) == fresh.carries.map(wording.walk)
+}
+
+// The model of Undo: every version of the job in a plain list, and which of them is open.
+type Versions { jobs: List<Job>, at: Int = 0 }
+
+fn Versions.expect_open(self, tab: BrowserTab) {
+  expect_shown(tab, @jobs[@at])
+  expect tab.is_disabled("Undo") == (@at == 0)
+  expect tab.is_disabled("Redo") == (@at == @jobs.size - 1)
+}
+
+// A change is one step, unless it leaves the job as it was.
+fn Versions.change(edit self, tab: BrowserTab, kind: Change, edit rng: Rng) -> Bool {
+  make_change(tab, kind, @jobs[@at], edit rng)
+  changed = stored_job(tab)
+  is_a_step = changed != @jobs[@at]
+  if is_a_step {
+    @at += 1
+    @jobs.truncate(@at)
+    @jobs.push(changed)
+  }
+
+  @expect_open(tab)
+  is_a_step
+}
+
+fn Versions.go_to(edit self, tab: BrowserTab, wanted: Int) {
+  while @at != wanted {
+    tab.click(if wanted < @at { "Undo" } else { "Redo" })
+    @at += (wanted - @at).sign()
+    @expect_open(tab)
+  }
+}
+
+// Holds a rack somewhere else until its routes are drawn, and then thinks better of it.
+fn abandon_a_drag(tab: BrowserTab, job: Job, edit rng: Rng) {
+  rack = rng.choice(job.parts.filter(it => it.shape is :rack(_))) else return
+  pick_up(tab, :plan, rack.floor)
+  pull(tab, (rack.at.x, rack.at.y), (5000, 8500))
+  wait(200ms)
+  tab.press(if rng.chance(0.5) { "escape" } else { "ctrl+z" })
+  tab.pointer_up()
+}
+
+// Sometimes goes back and forward a little. Opening another job is always taken back, so that the
+// rest of the run has the busy one to work on.
+fn Versions.wander(edit self, tab: BrowserTab, after: Change, edit rng: Rng) {
+  if after is :start_blank | :load_sample | :open_file {
+    @go_to(tab, max(@at - 1, 0))
+  } else if rng.chance(0.3) {
+    @go_to(tab, max(@at - rng.between(1, 2), 0))
+    @go_to(tab, min(@at + rng.below(2), @jobs.size - 1))
+  }
+}
+
+// A run takes seconds, so these have a few fixed seeds, in place of hundreds of generated ones.
+test "random runs of changes can be undone and redone" {
+  set_time_limit(10m)
+  var rng = random.new(each(1..=8)), versions = Versions { jobs: [busy_job()] }
+  tab = open_with(busy_job())
+  kinds = Change.all.filter(it => not it.needs_layout)
+  for _ in 0..12 {
+    kind = kinds[rng.below(kinds.size)]
+    _ = versions.change(tab, kind, edit rng)
+    versions.wander(tab, kind, edit rng)
+  }
+
+  versions.go_to(tab, 0)
+  versions.go_to(tab, versions.jobs.size - 1)
+}
+
+// This one has the changes that need a pointer too, so it runs in Chromium.
+test "a long run with every kind of change can be undone and redone" {
+  set_time_limit(10m)
+  var rng = random.new(1), kinds: List<Change> = copy Change.all
+  var versions = Versions { jobs: [busy_job()] }
+  tab = open_with(busy_job())
+  rng.shuffle(edit kinds)
+  for kind in kinds {
+    // If the run has left it nothing to work on, it's tried on an earlier job.
+    while not versions.change(tab, kind, edit rng) {
+      if versions.at == 0 { panic("{kind.name} changed nothing") }
+      versions.go_to(tab, versions.at - 1)
+    }
+
+    if kind is :move_rack | :reorder_panes {
+      abandon_a_drag(tab, versions.jobs[versions.at], edit rng)
+      versions.expect_open(tab)
+    }
+
+    versions.wander(tab, kind, edit rng)
+  }
+
+  expect versions.jobs.size > 10
+  versions.go_to(tab, 0)
+  versions.go_to(tab, versions.jobs.size - 1)
+}
+
+test "Undo goes back 200 changes, and a reload clears it" {
+  set_time_limit(120s)
+  tab = open_with(Job {})
+  tab.click("Settings")
+  for count in 1..=201 {
+    tab.type("Job name", "Version {count}")
+    tab.press("enter")
+  }
+
+  for _ in 0..200 { tab.click("Undo") }
+  expect tab.texts(css("h1")) == ["Version 1"] and tab.is_disabled("Undo")
+  tab.click("Redo")
+  tab.reload()
+  expect tab.texts(css("h1")) == ["Version 2"]
+    and tab.is_disabled("Undo")
+    and tab.is_disabled("Redo")
+}
+
+test "when the browser can't save, Undo still brings back the position and the route together" {
+  tab = open_with(visits.hut_job())
+  tab.set_storage_full(true)
+  tab.click(css(".racks button"))
+  tab.press("down")
+  expect visits.walks(tab) == ["11.0 m", "11.0 m", "11.0 m"]
+  tab.click("Undo")
+  expect_shown(tab, visits.hut_job())
+}
