@@ -31,7 +31,7 @@ pub spec fn is_masonry(parts: [Part], wall: Part, point: Point) -> Bool {
     and every part in parts { not is_doorway(part, wall, point) }
 }
 
-pub spec fn is_doorway(part: Part, wall: Part, point: Point) -> Bool {
+spec fn is_doorway(part: Part, wall: Part, point: Point) -> Bool {
   part.shape is :door(door)
     and part.floor == wall.floor
     and (part.facing is :east | :west) != (wall.facing is :east | :west)

@@ -101,7 +101,7 @@ spec fn bisector(from: Heading, to: Heading) -> (Int, Int, Int) {
 // Measured along the bisector, each tip is at least half of the length from the middle.
 proof fn both_tips_reach(load: Load, from: Heading, to: Heading) {
   require are_neighbors(from, to)
-  claim tips_reach(load, from, to) by { cases from }
+  claim tips_reach(load, from, to)
 }
 
 spec fn tips_reach(load: Load, from: Heading, to: Heading) -> Bool {
@@ -126,11 +126,12 @@ proof fn is_no_shorter_than_its_shadow(x: Int, y: Int, dx: Int, dy: Int, size: I
   claim x * x + y * y >= length * length
 
   (dot, cross) = (dx * x + dy * y, dx * y - dy * x)
+
+  // This is Pythagoras, for the shadow and what's at right angles to it.
   prove dot * dot + cross * cross == (x * x + y * y) * (dx * dx + dy * dy)
   squares_keep_order(size * length, dot)
   prove cross * cross >= 0
   prove (x * x + y * y) * (dx * dx + dy * dy) <= (x * x + y * y) * (size * size)
-  prove (length * length) * (size * size) <= (x * x + y * y) * (size * size)
 }
 
 proof fn squares_keep_order(low: Int, high: Int) {

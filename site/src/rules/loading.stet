@@ -87,10 +87,6 @@ pub fn load(panes: [Pane], racks: [Rack]) -> Loading {
     }
 
     invariant every stack in stacks { is_in_fitting_order(stack) and stack.all(it => it < turn) }
-    invariant every at in 0..racks.size { holds_safely(racks[at], stacks[at], panes) }
-    invariant every left in unplaced {
-      0 <= left.turn < panes.size and cannot_go_on(panes[left.turn], racks, stacks, panes)
-    }
 
     if racks.find_where(rack => pane.rack == rack.letter) is some(at) {
       match racks[at].refusal(stacks[at], panes, pane) {

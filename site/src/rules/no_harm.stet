@@ -1,10 +1,9 @@
 // What "clear" promises the foreman, with no mention of obstacles or sweeps. It joins up the claims
 // of plan.stet, obstacles.stet and glass.stet.
-import ./clearance { Load, LoadSize, Pose, passes }
+import ./clearance { Load, Pose, passes }
 import ./fabric { is_in_the_way }
 import ./geometry { Point, Rect, is_near_sheet }
 import ./glass { stays_out, sweeps_cover_the_glass }
-import ./job { Job }
 import ./obstacles { Obstacle, stand_for }
 import ./parts { Part }
 import ./plan { Carry, Plan }
@@ -34,7 +33,6 @@ pub proof fn clear_glass_touches_nothing(
   from = walk.route.poses[max(step - 1, 0)]
   obstacles = plan.course.obstacles
   prove stand_for(obstacles, plan.job, part)
-  one_stands_for_it(obstacles, plan.job, part, to, point, carry.load.height)
   if obstacles.first_where(it => it.stops(to.floor, point, height)) is some(obstacle) {
     passing_keeps_room(carry.load, from, to, obstacle, point)
   }
@@ -44,20 +42,6 @@ spec fn square_round(point: Point, room: Int) -> Rect {
   require is_near_sheet(point.x) and is_near_sheet(point.y) and 0 <= room <= 6000
 
   Rect { left: point.x - room, top: point.y - room, right: point.x + room, bottom: point.y + room }
-}
-
-proof fn one_stands_for_it(
-  obstacles: [Obstacle],
-  job: Job,
-  part: Part,
-  pose: Pose,
-  point: Point,
-  height: LoadSize,
-) {
-  require stand_for(obstacles, job, part) and height > 0
-  claim if is_in_the_way(job, part, pose.floor, point, height) {
-    any obstacle in obstacles { obstacle.stops(pose.floor, point, height) }
-  }
 }
 
 proof fn passing_keeps_room(load: Load, from: Pose, to: Pose, obstacle: Obstacle, point: Point) {

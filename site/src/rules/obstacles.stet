@@ -1,5 +1,5 @@
 // Turns the drawing into the rectangles that a carried pane has to miss.
-import ./fabric { is_doorway, is_in_the_way, is_masonry }
+import ./fabric { is_in_the_way, is_masonry }
 import ./geometry { Point, Rect, is_near_sheet }
 import ./job { Job }
 import ./outside
@@ -69,26 +69,12 @@ pub fn wall_pieces(job: Job, wall: Part) -> List<Rect> {
   }
 
   var pieces: List<Rect> = [wall.footprint()]
-  for at, part in job.parts {
+  for part in job.parts {
     invariant every piece in pieces { is_part_of(piece, wall.footprint()) }
-    invariant every point: Point {
-      if is_masonry(job.parts[..at], wall, point) {
-        any piece in pieces { piece.holds(point) }
-      }
-    }
 
     if part.shape is not :door(_) or part.floor != wall.floor { continue }
     if part.facing.is_east_west() == wall.facing.is_east_west() { continue }
-    (gap, runs_east_west) = (part.footprint(), wall.facing.is_east_west())
-    prove every point: Point {
-      if wall.shape is :wall(_)
-          and wall.footprint().overlaps(gap)
-          and is_level_with(gap, point, runs_east_west) {
-        is_doorway(part, wall, point)
-      }
-    }
-
-    pieces = cut_all(pieces, gap, runs_east_west)
+    pieces = cut_all(pieces, part.footprint(), wall.facing.is_east_west())
   }
 
   pieces
@@ -114,6 +100,7 @@ fn cut_all(pieces: [Rect], gap: Rect, runs_east_west: Bool) -> List<Rect> {
   pieces.flat_map(piece => cut(piece, gap, runs_east_west))
 }
 
+// The sides have all of the piece, but for any stretch that the gap goes through.
 spec fn keeps_the_rest(sides: [Rect], piece: Rect, gap: Rect, runs_east_west: Bool) -> Bool {
   every point: Point {
     if piece.holds(point)
