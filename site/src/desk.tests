@@ -30,23 +30,22 @@ fn stored_job(tab: BrowserTab) -> Job {
   read_job(tab.stored(:local, "job") else "") else panic("the page saves only what it can read")
 }
 
-// The positions, the routes and the loading order on the sheets are all this job's. They're
+// The positions, the routes and the loading order that the page shows are all this job's. They're
 // compared with a plan that's made afresh, outside the page.
 fn expect_shown(tab: BrowserTab, job: Job) {
   expect stored_job(tab) == job
   fresh = Plan(job)
+
+  // Changing screens drops a draft, and would hide one that was left behind. So this looks first.
+  if tab.count(css("#board")) == 0 { tab.click("Plan") }
+  shown = floor_names.find_where(it => tab.name_of(css("#board")) == "{it} plan")
+  expect_drawn(tab, "#board", fresh, shown else panic("the drawing is named for its floor"))
+  expect tab.texts(css(".order b")) == job.panes.map(it => it.mark)
+  expect visits.walks(tab) == fresh.carries.map(wording.walk)
+
   tab.click("Floor sheets")
   for floor in 0..job.floor_count {
-    sheet = "article[aria-label='{floor_names[floor]}']"
-    clear = fresh.carries.filter(it => it.outcome is :clear(_))
-    expect tab.attribute(css("{sheet} .faint"), "d")
-      == clear.map(it => line_of(it.poses(), floor)).join("")
-    for part in job.parts {
-      if part.floor == floor and part.shape is :rack(rack) {
-        expect tab.attribute(css("{sheet} [data-rack={rack.letter}] path"), "transform")
-          == "translate({part.at.x} {part.at.y}) rotate({Int(part.facing) * 90})"
-      }
-    }
+    expect_drawn(tab, "article[aria-label='{floor_names[floor]}']", fresh, floor)
   }
 
   tab.click("Loading sheets")
@@ -57,7 +56,18 @@ fn expect_shown(tab: BrowserTab, job: Job) {
   }
 
   tab.click("Plan")
-  expect visits.walks(tab) == fresh.carries.map(wording.walk)
+}
+
+fn expect_drawn(tab: BrowserTab, drawing: Str, fresh: Plan, floor: Int) {
+  clear = fresh.carries.filter(it => it.outcome is :clear(_))
+  expect tab.attribute(css("{drawing} .faint"), "d")
+    == clear.map(it => line_of(it.poses(), floor)).join("")
+  for part in fresh.job.parts {
+    if part.floor == floor and part.shape is :rack(rack) {
+      expect tab.attribute(css("{drawing} [data-rack={rack.letter}] path"), "transform")
+        == "translate({part.at.x} {part.at.y}) rotate({Int(part.facing) * 90})"
+    }
+  }
 }
 
 // The model of Undo: every version of the job in a plain list, and which of them is open.
