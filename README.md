@@ -10,6 +10,13 @@ experimental, and it has been tried only in Chromium.
     stet test           # runs the tests, some of which need Chromium
     stet release        # writes the site to site/dist
 
+## An open question
+
+Should one flight be allowed straight over another, as in a stair tower? A floor here has only one
+level, so it can't tell the flight that arrives from the one that leaves, and couldn't check the
+walk round between them. To be safe, flights are closed where they overlap, and the page says so.
+Draw them side by side.
+
 ## Using it
 
 It opens on a two-story school, where one pane is too long for the landing and one has no rack.
@@ -51,23 +58,39 @@ round it. So "Qty:" and "Glass width (mm)" are both known.
 
 ## The rules that it keeps
 
-**Every pane is on exactly one rack, or is listed as unplaced.** That's proved of the loading. It's
-also proved that no rack gets a pane that's too long for it, too many panes or too much weight, and
-that a pane is unplaced only if it has no rack or its rack can't take it. Showing those lists on the
-page is only tested.
+The proofs are about the plan that the page draws from, for any job that's planned without a panic.
+What the screens, the sheets and the CSV then show is only tested.
+
+**Every pane is on exactly one rack, or is listed as unplaced.** That's proved of each plan, for its
+own job's panes and racks. It's proved that each rack has one list for the supplier, that a loaded
+pane is on its own rack's list once and on no other, and that an unplaced pane is on none. It's also
+proved that no rack gets a pane that's too long for it, too many panes or too much weight, and that
+a pane is unplaced only if it has no rack or its rack can't take it. Which reason is given, and the
+choice of the nearest racks, are only tested.
 
 **No pane is buried behind one that's fitted later.** That's proved of each rack's stack, and of the
-list that the supplier's sheet is drawn from. The sheet and the CSV themselves are only tested.
+supplier's lists.
 
 **A route is clear only if the pane passes every door and corner.** A search proposes each route,
-and it's checked every time. The check is the only way to make a clear route. It's proved to accept
-just those that go from the given start to a given end in small steps, each of which goes under or
-stays clear of every obstacle that it was given. It's also proved that when it finds a step's swept
-area clear of an obstacle, no point of that area is inside it. These are only tested:
+and it's checked every time, by a check that's proved to accept just the clear ones. These are
+proved of each carry that a plan calls clear:
 
-- turning the drawing into obstacles, and choosing where a carry starts and ends
-- that the swept area covers the real glass, and the rule for which steps are allowed
-- that the search finds a route where there is one
+- It starts in front of the pane's own rack, and ends in front of its own opening.
+- Each step slides at most one square of the grid, turns one heading on the spot, or goes up or
+  down one floor in the middle of one of the job's flights.
+- All through each step, the pane keeps the job's side room from every wall, jamb, rack and side of
+  a flight on the drawing, and from every door or flight that's too low for it. Nothing has been
+  imagined away. That's to within a millimeter, for a line that's never shorter than the glass.
+- No other obstacle is between the rack and the start. The pane has no side room there.
+
+A planner that called everything blocked would keep those claims too. These are only tested:
+
+- that the search finds a route where there is one, whatever other panes the job has
+- that no obstacle is invented, where an upper floor ends, and that flights are closed where they
+  overlap. The obstacles are compared with a slow model that reads only the drawing, in the sample
+  and in random drawings.
+- that each heading points at its true angle. Real glass is placed by trigonometry all along random
+  routes, and measured against that slow model.
 - the distances, the tightest place, and what's blamed for a blocked route
 
 **No rack is said to be in the way of a pane that the building would stop anyway.** A rack is named
@@ -80,14 +103,18 @@ buildings, and not proved.
 That's tested against a slow model, in the sample and in random buildings, and not proved.
 
 **A crew is the smallest that keeps everyone within the lifting limits,** and lifting gear is called
-for only if no crew will do. That's proved, as is a pane's weight. Whether a route has stairs is
-only tested.
+for only if no crew will do. That's proved of each carry, for its own pane and its job's limits, as
+is a pane's weight. The limits for stairs are proved to apply just when a clear route changes
+floors. A pane with no clear route goes by the floors of its rack and its opening.
 
 **Each headed column of a pasted schedule is read, listed as not read, or the reason for a refusal.**
 That's tested with random headings, and not proved.
 
 **Undo restores positions, routes and loading order together.** Only the job is stored, and the
-routes and the loading are worked out from it. That's tested, and not proved.
+routes and the loading are worked out from it. That's tested, and not proved. The tests make random
+runs of changes with the page's own controls, and take them back and forward. After each step, they
+compare the saved job with a plain list of versions, and the racks, routes and loading order on show
+with a fresh plan. There are eight short runs, and one long one that has every kind of change.
 
 ## The clearance model
 
@@ -119,9 +146,11 @@ Each change plans the whole job again. That took about 0.15 s for the sample, 0.
 ## The code
 
 site/src/rules/ has the rules, with no state or views. Start at plan.stet, which puts them together,
-and at loading.stet and clearance.stet for the claims. In site/src/, desk.stet holds the job and its
-history, attention.stet what's chosen, and hand.stet the tool and the drag. The screens are in
-site/src/views/.
+and at loading.stet and clearance.stet for the claims. no_harm.stet states what "clear" promises, in
+the terms of fabric.stet and glass.stet, and those three hold only specs and proofs. In site/src/,
+desk.stet holds the job and its history, attention.stet what's chosen, and hand.stet the tool and
+the drag. The screens are in site/src/views/. Add any new kind of change to changes.tests, so that
+the tests of Undo make it.
 
 The page uses Stet's look, data_table, sortable, zoomable, undo, uploads, icons, dialog, toasts,
 tabs, menus and shortcuts. It leaves out extra/panes, since the drawing sizes itself to the window
