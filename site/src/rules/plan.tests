@@ -249,3 +249,13 @@ test "wherever the second flight is, a pane comes to the head of the first" (see
     expect_really_clear(job, carry, slow_obstacles_of(job))
   }
 }
+
+// The pane weighs 25 kg, which one person may lift on the level, but not on stairs.
+test "a pane for a window beside the flight has the crew for stairs" {
+  var job = Job { ..hut.tall_hut(), panes: [glass("P1", 1000, 1000, opening: "3")] }
+  put(edit job, 0, 4250, 5000, :south, :wall(3000))
+  put(edit job, 0, 4250, 6250, :east, :opening("3"))
+  carry = Plan(job).carries[0]
+  expect carry.outcome is :clear(_) and carry.poses().all(it => it.floor == 0)
+  expect carry.crew == :people(2)
+}
