@@ -1,5 +1,6 @@
 // Everything that follows from a job: the loading, and each pane's carry.
 import ./clearance { Course, Load, Pose, Route }
+import ./fabric { is_on_flight }
 import ./job { Job }
 import ./lifting { Crew }
 import ./loading { Loading, Rack, Refusal, times_stacked }
@@ -59,13 +60,15 @@ spec fn agrees_with_loading(outcome: Outcome, turn: Int, loaded: Loading) -> Boo
 
 // So all that `crew_for` claims is true of this pane, by this job's limits.
 spec fn has_its_crew(carry: Carry, job: Job) -> Bool {
-  carry.crew == job.limits.crew_for(carry.pane, changes_floors(carry, job))
+  carry.crew == job.limits.crew_for(carry.pane, uses_stairs(carry, job))
 }
 
-spec fn changes_floors(carry: Carry, job: Job) -> Bool {
+spec fn uses_stairs(carry: Carry, job: Job) -> Bool {
   start = job.rack_for(carry.pane)?.floor else 0
   if carry.outcome is :clear(walk) {
-    return any pose in walk.route.poses { pose.floor != start }
+    return any pose in walk.route.poses {
+      pose.floor != start or any part in job.parts { is_on_flight(part, pose.floor, pose.at) }
+    }
   }
 
   job.opening_part(carry.pane.opening) is some(opening) and opening.floor != start
