@@ -105,7 +105,8 @@ That's tested against a slow model, in the sample and in random buildings, and n
 **A crew is the smallest that keeps everyone within the lifting limits,** and lifting gear is called
 for only if no crew will do. That's proved of each carry, for its own pane and its job's limits, as
 is a pane's weight. The limits for stairs are proved to apply just when a clear route changes
-floors. A pane with no clear route goes by the floors of its rack and its opening.
+floors, or takes the pane's middle onto a flight. A pane with no clear route goes by the floors of
+its rack and its opening.
 
 **Each headed column of a pasted schedule is read, listed as not read, or the reason for a refusal.**
 That's tested with random headings, and not proved.

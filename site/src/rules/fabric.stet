@@ -22,11 +22,12 @@ spec fn is_within(part: Part, point: Point, width: Int, depth: Int) -> Bool {
   part.aside(point) <= width / 2 and part.ahead(point).abs() <= depth / 2
 }
 
-// The part is a flight, and the point is on it, on either of the floors that it joins.
+// The part is a flight, and the point is inside its edges, on either floor that it joins.
 pub spec fn is_on_flight(part: Part, floor: Int, point: Point) -> Bool {
   part.shape is :stairs(stairs)
     and (floor == part.floor or floor == part.floor + 1)
-    and is_within(part, point, stairs.width, stairs.length)
+    and part.aside(point) < stairs.width / 2
+    and part.ahead(point).abs() < stairs.length / 2
 }
 
 // The point is in the wall, and none of these parts is a door through it there.

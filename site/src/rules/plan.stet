@@ -1,6 +1,7 @@
 // Everything that follows from a job: the loading, and each pane's carry.
 import ./clearance { Course, Load, Pose, Route }
 import ./fabric { is_on_flight }
+import ./geometry { Rect }
 import ./job { Job }
 import ./lifting { Crew }
 import ./loading { Loading, Rack, Refusal, times_stacked }
@@ -115,8 +116,20 @@ fn route_pane(edit router: Router, job: Job, pane: Pane) -> Outcome {
 // A pane that has no rack yet is taken to start on the ground.
 fn has_stairs(job: Job, pane: Pane, outcome: Outcome) -> Bool {
   start = job.rack_for(pane)?.floor else 0
-  if outcome is :clear(walk) { return walk.route.poses.any(pose => pose.floor != start) }
+  if outcome is :clear(walk) {
+    return walk.route.poses.any(pose => pose.floor != start or is_on_stairs(job, pose))
+  }
+
   job.opening_part(pane.opening) is some(opening) and opening.floor != start
+}
+
+fn is_on_stairs(job: Job, pose: Pose) -> Bool {
+  claim result == (any part in job.parts { is_on_flight(part, pose.floor, pose.at) })
+
+  middle = Rect.between(pose.at, pose.at)
+  job.parts.any(part => {
+    part.shape is :stairs(_) and part.is_on(pose.floor) and part.footprint().overlaps(middle)
+  })
 }
 
 pub fn Carry.distance_dm(self) -> Int? {
