@@ -259,3 +259,10 @@ test "a pane for a window beside the flight has the crew for stairs" {
   expect carry.outcome is :clear(_) and carry.poses().all(it => it.floor == 0)
   expect carry.crew == :people(2)
 }
+
+test "a rack across the flight is in the way, whichever floor it was put on" {
+  (floor, y) = each((0, 5250), (1, 7750))
+  var job = Job { ..hut.tall_hut(), panes: [glass("P1", 600, 600, opening: "2")] }
+  put(edit job, floor, 5000, y, :north, :rack(Rack { letter: "B" }))
+  expect wording.problem(job, Plan(job).carries[0]) == "Rack B is in the way."
+}
