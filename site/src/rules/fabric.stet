@@ -11,7 +11,8 @@ pub spec fn is_in_the_way(job: Job, part: Part, floor: Int, point: Point, height
     :door(door) => floor == part.floor
       and height > door.height
       and is_within(part, point, door.width, wall_thickness)
-    :rack(rack) => floor == part.floor and is_within(part, point, rack.length, rack_depth)
+    :rack(rack) => is_same_place(job.parts, point, part.floor, floor)
+      and is_within(part, point, rack.length, rack_depth)
     :stairs(stairs) => (floor == part.floor or floor == part.floor + 1)
       and hems_in_flight(part, stairs, floor, point, height)
     :opening(_) | :room(_) => false
@@ -28,6 +29,13 @@ pub spec fn is_on_flight(part: Part, floor: Int, point: Point) -> Bool {
     and (floor == part.floor or floor == part.floor + 1)
     and part.aside(point) < stairs.width / 2
     and part.ahead(point).abs() < stairs.length / 2
+}
+
+// A flight is drawn on two floors, so what stands on it is in the way on both.
+spec fn is_same_place(parts: [Part], point: Point, floor: Int, other: Int) -> Bool {
+  floor == other or any part in parts {
+    is_on_flight(part, floor, point) and is_on_flight(part, other, point)
+  }
 }
 
 // The point is in the wall, and none of these parts is a door through it there.

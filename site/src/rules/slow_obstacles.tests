@@ -13,7 +13,10 @@ pub fn slow_obstacles_of(job: Job) -> List<Obstacle> {
       :door(door) =>
         found.push(Obstacle { ..slab(part, -75, 75, door.width), headroom: door.height })
       :stairs(stairs) => found.append(stairwell(part, stairs) + overlaps(job, part, stairs))
-      :rack(rack) => found.push(slab(part, -300, 300, rack.length))
+      :rack(rack) => {
+        stand = slab(part, -300, 300, rack.length)
+        found.append([stand] + seen_from_other_floors(job, stand))
+      }
       :opening(_) | :room(_) => {}
     }
   }
@@ -91,6 +94,20 @@ fn overlaps(job: Job, part: Part, stairs: Stairs) -> List<Obstacle> {
     a = flight.rect.nearest_to(point_from(lower, -well.length / 2, -well.width / 2))
     b = flight.rect.nearest_to(point_from(lower, well.length / 2, well.width / 2))
     if a.x != b.x and a.y != b.y { found.push(Obstacle { ..flight, rect: Rect.between(a, b) }) }
+  }
+
+  found
+}
+
+// As much of a rack as is on a flight, for the floor at that flight's other end.
+fn seen_from_other_floors(job: Job, rack: Obstacle) -> List<Obstacle> {
+  var found = List<Obstacle>()
+  for flight in job.parts.filter(it => rack.floor - it.floor is 0 | 1) {
+    :stairs(stairs) = flight.shape else continue
+    a = rack.rect.nearest_to(point_from(flight, -stairs.length / 2, -stairs.width / 2))
+    b = rack.rect.nearest_to(point_from(flight, stairs.length / 2, stairs.width / 2))
+    floor = if flight.floor == rack.floor { rack.floor + 1 } else { rack.floor - 1 }
+    if a.x != b.x and a.y != b.y { found.push(Obstacle { ..rack, floor, rect: Rect.between(a, b) }) }
   }
 
   found
