@@ -125,7 +125,8 @@ with a fresh plan. There are eight short runs, and one long one that has every k
 - Walls are 150 mm thick, square to the sheet, and on a 250 mm grid. Doors are wedged open, and
   their leaves take no room. Upstairs, only what the walls enclose is floor.
 - Stairs are straight flights. A pane has to fit on the flight as it would if level, and needs a
-  quarter more height there. Each flight adds 3 m to the walk.
+  quarter more height there. Each flight adds 3 m to the walk. A rack on a flight is in the way,
+  whichever of its two floors it was put on.
 - The search moves 250 mm or turns 11¼° at a time, so it can call a pane blocked that careful hands
   would get through. At the sample's classroom doors it passes 2.2 m, where a 50 mm grid passed 2.7 m.
 - A route prefers room to spare over the very shortest line. Distances are one way, and the spare

@@ -55,7 +55,7 @@ fn obstacles_of_part(job: Job, part: Part) -> List<Obstacle> {
     :wall(_) => wall_pieces(job, part).map(rect => Obstacle { ..whole, rect })
     :door(door) => [Obstacle { ..whole, headroom: door.height }]
     :stairs(stairs) => stair_obstacles(part, stairs) + wells_under(job, part)
-    :rack(_) => [whole]
+    :rack(_) => [whole] + across_flights(job, part)
     :opening(_) | :room(_) => []
   }
 }
@@ -149,5 +149,20 @@ fn wells_under(job: Job, flight: Part) -> List<Obstacle> {
     floor: flight.floor,
     rect: lower.footprint().shared_with(flight.footprint()),
     part: flight.id,
+  })
+}
+
+// A route changes floors halfway up, so a rack on a flight has to stop it on the other floor too.
+fn across_flights(job: Job, rack: Part) -> List<Obstacle> {
+  flights = job.parts.filter(part => {
+    part.shape is :stairs(_)
+      and part.is_on(rack.floor)
+      and part.footprint().overlaps(rack.footprint())
+  })
+
+  flights.map(flight => Obstacle {
+    floor: if flight.floor == rack.floor { flight.floor + 1 } else { flight.floor },
+    rect: flight.footprint().shared_with(rack.footprint()),
+    part: rack.id,
   })
 }

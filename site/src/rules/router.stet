@@ -177,7 +177,11 @@ fn Router.blame(edit self, suspects: [Int], trip: Trip, gone: [Int] = []) -> Blo
 
   part = try @job.part(try ids.first())
   cause: Cause = if part.shape is :rack(_) { :rack_in_the_way(part) } else { :too_low(part) }
-  Blockage { cause, stop: hits[part.id], way }
+
+  // A rack on a flight may be met from the other floor. The load is shown where the rack is drawn.
+  met = hits[part.id]
+  stop = if part.is_on(met.floor) { met } else { Pose { ..met, floor: part.floor } }
+  Blockage { cause, stop, way }
 }
 
 // The suspects that the load would run into on this way, each with its pose just before it does.

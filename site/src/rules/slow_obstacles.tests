@@ -107,7 +107,9 @@ fn seen_from_other_floors(job: Job, rack: Obstacle) -> List<Obstacle> {
     a = rack.rect.nearest_to(point_from(flight, -stairs.length / 2, -stairs.width / 2))
     b = rack.rect.nearest_to(point_from(flight, stairs.length / 2, stairs.width / 2))
     floor = if flight.floor == rack.floor { rack.floor + 1 } else { rack.floor - 1 }
-    if a.x != b.x and a.y != b.y { found.push(Obstacle { ..rack, floor, rect: Rect.between(a, b) }) }
+    if a.x != b.x and a.y != b.y {
+      found.push(Obstacle { ..rack, floor, rect: Rect.between(a, b) })
+    }
   }
 
   found
