@@ -266,3 +266,17 @@ test "a rack across the flight is in the way, whichever floor it was put on" {
   put(edit job, floor, 5000, y, :north, :rack(Rack { letter: "B" }))
   expect wording.problem(job, Plan(job).carries[0]) == "Rack B is in the way."
 }
+
+// The pane needs 1000 mm, and each door gives 900.
+test "a door is no wider for a gap in the wall beside it, or for a door that overlaps it" {
+  var job = Job { ..hut.hut(), panes: [glass("P1", 1000, 1000)] }
+  job.clearance.beside = 500
+  if each(true, false) {
+    job.parts[1].shape = :wall(4000)
+    put(edit job, 0, 6000, 9000, :east, :wall(5000))
+  } else {
+    put(edit job, 0, 5500, 9000, :north, :door(Door { number: "D2" }))
+  }
+
+  expect Plan(job).carries[0].is_blocked()
+}
