@@ -2,15 +2,13 @@
 // to cover them all. None of this is built into the page.
 import ./geometry { Point }
 import ./job { Job }
-import ./parts { Part, Stairs, rack_depth, wall_thickness }
+import ./parts { Door, Part, Stairs, rack_depth, wall_thickness }
 
 // At this point, the part stops a load of this height.
 pub spec fn is_in_the_way(job: Job, part: Part, floor: Int, point: Point, height: Int) -> Bool {
   match part.shape {
     :wall(_) => floor == part.floor and is_masonry(job.parts, part, point)
-    :door(door) => floor == part.floor
-      and height > door.height
-      and is_within(part, point, door.width, wall_thickness)
+    :door(door) => floor == part.floor and frames_doorway(part, door, point, height)
     :rack(rack) => is_same_place(job.parts, point, part.floor, floor)
       and is_within(part, point, rack.length, rack_depth)
     :stairs(stairs) => (floor == part.floor or floor == part.floor + 1)
@@ -53,6 +51,12 @@ spec fn is_doorway(part: Part, wall: Part, point: Point) -> Bool {
     and (part.facing is :east | :west) != (wall.facing is :east | :west)
     and wall.aside(part.at) < wall_thickness
     and part.aside(point) <= door.width / 2
+}
+
+// A door has a head, and a jamb on each side, whether or not there's any wall there.
+spec fn frames_doorway(part: Part, door: Door, point: Point, height: Int) -> Bool {
+  is_within(part, point, door.width, wall_thickness)
+    and (height > door.height or part.aside(point) == door.width / 2)
 }
 
 // A flight has a wall along each side. Another closes its head on the lower floor, and its foot on

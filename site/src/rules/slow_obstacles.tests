@@ -3,15 +3,14 @@
 import ./geometry { Point, Rect }
 import ./job { Job }
 import ./obstacles { Obstacle }
-import ./parts { Part, Stairs }
+import ./parts { Door, Part, Stairs }
 
 pub fn slow_obstacles_of(job: Job) -> List<Obstacle> {
   var found = List<Obstacle>()
   for part in job.parts {
     match part.shape {
       :wall(length) => found.append(masonry(job, part, length))
-      :door(door) =>
-        found.push(Obstacle { ..slab(part, -75, 75, door.width), headroom: door.height })
+      :door(door) => found.append(frame(part, door))
       :stairs(stairs) => found.append(stairwell(part, stairs) + overlaps(job, part, stairs))
       :rack(rack) => {
         stand = slab(part, -300, 300, rack.length)
@@ -60,6 +59,17 @@ fn masonry(job: Job, wall: Part, length: Int) -> List<Obstacle> {
 
     if start < along { found.push(slab(wall, start, along, 150)) }
     start = along + 1
+  }
+
+  found
+}
+
+fn frame(part: Part, door: Door) -> List<Obstacle> {
+  (whole, side) = (slab(part, -75, 75, door.width), door.width / 2)
+  var found: List<Obstacle> = [Obstacle { ..whole, headroom: door.height }]
+  for aside in [-side - 1, side] {
+    rect = Rect.between(point_from(part, -75, aside), point_from(part, 75, aside + 1))
+    found.push(Obstacle { ..whole, rect })
   }
 
   found
