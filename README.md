@@ -123,7 +123,8 @@ with a fresh plan. There are eight short runs, and one long one that has every k
   distance from walls, jambs, stairs and racks, and needs a set extra height under a door. That
   distance is all the room that's allowed for the carriers, or for lifting gear.
 - Walls are 150 mm thick, square to the sheet, and on a 250 mm grid. Doors are wedged open, and
-  their leaves take no room. Upstairs, only what the walls enclose is floor.
+  their leaves take no room. A door has both its jambs, even where there's no wall beside it, so two
+  that overlap narrow each other. Upstairs, only what the walls enclose is floor.
 - Stairs are straight flights. A pane has to fit on the flight as it would if level, and needs a
   quarter more height there. Each flight adds 3 m to the walk. A rack on a flight is in the way,
   whichever of its two floors it was put on.

@@ -3,6 +3,7 @@
 import ./clearance { Course, Heading, Load, Pose, headings }
 import ./geometry { Mm, Point, Rect, grid }
 import ./job { Job }
+import ./obstacles { Obstacle }
 
 // A set of headings has a bit for each.
 pub type Headings = u16
@@ -36,9 +37,13 @@ pub type Field {
 }
 
 pub fn Field.new(job: Job, course: Course, load: Load) -> Field {
-  var field = Field.open(job)
+  var field = Field.open(job), closed = List<Obstacle>()
   for obstacle in course.obstacles {
     if load.height <= obstacle.headroom { continue }
+
+    // Most jambs are inside a wall, and closing round them again would be slow.
+    if closed.any(it => it.floor == obstacle.floor and it.rect.covers(obstacle.rect)) { continue }
+    closed.push(obstacle)
     field.close_round(obstacle.floor, obstacle.rect.grown(load.beside), load)
   }
 

@@ -1,5 +1,3 @@
-import ./obstacles { Obstacle }
-
 type Position = Int where 0 <= it <= 5000
 type Extent = Int where 150 <= it <= 2000
 type Hundreds = Int where 1 <= it <= 40

@@ -81,6 +81,10 @@ pub fn Rect.overlaps(self, other: Rect) -> Bool {
   @left < other.right and other.left < @right and @top < other.bottom and other.top < @bottom
 }
 
+pub fn Rect.covers(self, other: Rect) -> Bool {
+  @left <= other.left and other.right <= @right and @top <= other.top and other.bottom <= @bottom
+}
+
 // The part that two overlapping rectangles share.
 pub fn Rect.shared_with(self, other: Rect) -> Rect {
   Rect {

@@ -5,6 +5,8 @@ import ./job { Job }
 import ./outside
 import ./parts { Part, Stairs, wall_thickness }
 
+const jamb_thickness = 1
+
 pub data Obstacle {
   floor: Int,
   rect: Rect,
@@ -53,7 +55,15 @@ fn obstacles_of_part(job: Job, part: Part) -> List<Obstacle> {
   whole = Obstacle { floor: part.floor, rect: part.footprint(), part: part.id }
   match part.shape {
     :wall(_) => wall_pieces(job, part).map(rect => Obstacle { ..whole, rect })
-    :door(door) => [Obstacle { ..whole, headroom: door.height }]
+    :door(door) => [
+      Obstacle { ..whole, headroom: door.height },
+      // These keep a door to its clear width, even where there's no wall beside it.
+      Obstacle { ..whole, rect: whole.rect.border(part.facing.turned(), jamb_thickness) },
+      Obstacle {
+        ..whole,
+        rect: whole.rect.border(part.facing.turned().opposite(), jamb_thickness),
+      },
+    ]
     :stairs(stairs) => stair_obstacles(part, stairs) + wells_under(job, part)
     :rack(_) => [whole] + across_flights(job, part)
     :opening(_) | :room(_) => []

@@ -22,6 +22,8 @@ test "a door cuts its own wall, but not one that meets it or one upstairs" {
     "2450,925 to 5075,1075 under 0",
     "2175,925 to 2325,2075 under 0",
     "1550,925 to 2450,1075 under 2050",
+    "2450,925 to 2451,1075 under 0",
+    "1549,925 to 1550,1075 under 0",
   ]
   expect summary(job, 1) == ["925,925 to 5075,1075 under 0"]
 }
