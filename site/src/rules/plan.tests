@@ -280,3 +280,17 @@ test "a door is no wider for a gap in the wall beside it, or for a door that ove
 
   expect Plan(job).carries[0].is_blocked()
 }
+
+test "a long pane gets past a slim post between two doors" {
+  var job = Job { width_m: 20, depth_m: 15, panes: [glass("P1", 5000, 900)] }
+  job.clearance.beside = 125
+  put_box(edit job, 0, 1000, 1000, 11_000, 9000)
+  width = each(1490, 1500)
+  for x in [4250, 5750] {
+    put(edit job, 0, x, 9000, :north, :door(Door { number: "D{x}", width }))
+  }
+
+  put(edit job, 0, 5000, 1000, :south, :opening("1"))
+  put(edit job, 0, 7750, 11_750, :north, :rack(Rack { letter: "A", length: 5000 }))
+  expect wording.problem(job, Plan(job).carries[0]) is none
+}
