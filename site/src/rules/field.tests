@@ -1,6 +1,6 @@
 type Position = Int where 0 <= it <= 5000
-type Extent = Int where 150 <= it <= 2000
-type Hundreds = Int where 1 <= it <= 40
+type Extent = Int where 1 <= it <= 2000
+type Hundreds = Int where 1 <= it <= 50
 
 test "the field agrees with the proved check about every slide and turn" (
   x: Position,
@@ -11,11 +11,22 @@ test "the field agrees with the proved check about every slide and turn" (
   heading: Heading,
 ) {
   load = Load { length: length * 100, height: 1000, beside: 150 }
-  obstacle = Obstacle {
-    floor: 0,
-    rect: Rect { left: x, top: y, right: x + width, bottom: y + depth },
-  }
+  expect_agreement(load, Rect { left: x, top: y, right: x + width, bottom: y + depth }, heading)
+}
 
+test "the longest pane can't slide or swing over a lone jamb" (
+  x: Position,
+  y: Position,
+  heading: Heading,
+) {
+  load = Load { length: 5000, height: 1000, beside: 125 }
+  for (width, depth) in [(1, 150), (150, 1)] {
+    expect_agreement(load, Rect { left: x, top: y, right: x + width, bottom: y + depth }, heading)
+  }
+}
+
+fn expect_agreement(load: Load, rect: Rect, heading: Heading) {
+  obstacle = Obstacle { floor: 0, rect }
   field = Field(Job { width_m: 5, depth_m: 5 }, Course { obstacles: [obstacle], flights: [] }, load)
   for row in 2..21 {
     for cell in row * field.row_size + 2..(row + 1) * field.row_size - 2 {
