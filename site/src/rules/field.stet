@@ -100,6 +100,13 @@ fn Field.close_round(edit self, floor: Int, rect: Rect, load: Load) {
     layer.close(edit @stands, heading, rect, middle.minus(tip), tip)
     layer.close(edit @swings, heading, rect, tip, next)
     layer.close(edit @swings, heading, rect, middle.minus(tip), middle.minus(next))
+
+    // A slim post can fit between two headings of a long pane, but not into half of that space.
+    if tip.distance_to(next) > F64(min(rect.width(), rect.height())) {
+      halfway = Point { x: (tip.x + next.x) / 2, y: (tip.y + next.y) / 2 }
+      layer.close(edit @swings, heading, rect, middle.minus(halfway), halfway)
+    }
+
     for at, margin in margins {
       layer.close(edit @roomy[at], heading, rect.grown(margin.spare), middle.minus(tip), tip)
     }
