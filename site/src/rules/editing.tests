@@ -1,6 +1,7 @@
 import ./hut { door_id, glass, opening_id, rack_id }
 import ./job_file { is_sound }
 import ./plan { Plan }
+import ./sketch { put }
 
 fn at(x: Int, y: Int) -> Point { Point { x, y } }
 
@@ -19,6 +20,37 @@ test "a wall takes its door along, and the room stays closed" {
   expect job.parts[1].at == at(1000, 10_000) and job.parts[door_id].at == at(5000, 10_000)
   expect job.parts[2].end() == at(1000, 10_000) and job.parts[3].end() == at(11_000, 10_000)
   expect job.parts[opening_id].at == at(5000, 1000)
+}
+
+// The pane is too tall for the hut's door.
+test "a room isn't made so small that an opening is left out in the yard" {
+  var job = Job { ..hut.hut(), panes: [glass("P1", 2400, 2400, opening: "2")] }
+  put(edit job, 0, 11_000, 8000, :west, :opening("2"))
+  move_part(edit job, 1, at(0, -3000))
+  expect Plan(job).carries[0].is_blocked()
+  expect job.parts[1].at == at(1000, 8000)
+}
+
+test "a wall is shortened only as far as its door" {
+  var job = hut.hut()
+  stretch_wall(edit job, 1, at(1000, 9000), at(3000, 9000))
+  expect job.parts[1].end() == job.parts[door_id].at
+}
+
+test "removing a wall that was drawn over another leaves that one's opening" {
+  var job = hut.hut()
+  add_wall(edit job, 0, at(3000, 1000), at(7000, 1000))
+  remove_part(edit job, job.parts.size - 1)
+  expect job == hut.hut()
+}
+
+test "an opening that's nudged past a partition is still glazed from the same side" {
+  var job = Job {}
+  put(edit job, 0, 5000, 1000, :south, :wall(4000))
+  put(edit job, 0, 1000, 5000, :east, :wall(8000))
+  put(edit job, 0, 4750, 5000, :north, :opening("1"))
+  for _ in 0..2 { move_part(edit job, 2, at(250, 0)) }
+  expect job.parts[2].at == at(5250, 5000) and job.parts[2].facing == :north
 }
 
 test "panes outlast their rack, and follow their opening's number" {
