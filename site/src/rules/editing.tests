@@ -1,3 +1,4 @@
+import random { Rng }
 import ./hut { door_id, glass, opening_id, rack_id }
 import ./job_file { is_sound }
 import ./plan { Plan }
@@ -101,3 +102,38 @@ test "whatever is drawn can be saved, read back and planned" (edits: List<Edit>)
 
   expect Plan(job).carries.size == 1
 }
+
+// The walls are drawn close together, so that they often meet, cross and lie over one another.
+test "doors and openings stay in a wall, and go only with their last one" (seed: u64) {
+  var rng = random.new(seed), job = Job { width_m: 5, depth_m: 5 }
+  for _ in 0..60 {
+    add_wall(edit job, 0, random_point(edit rng), random_point(edit rng))
+    _ = add_part(
+      edit job,
+      if rng.chance(0.5) { :door } else { :opening },
+      0,
+      random_point(edit rng),
+    )
+    before = copy job.parts
+    part = rng.choice(before) else continue
+    to = random_point(edit rng)
+    match rng.below(3) {
+      0 => remove_part(edit job, part.id)
+      1 if part.shape is :wall(_) => stretch_wall(edit job, part.id, part.at, to)
+      else => move_part(edit job, part.id, to.minus(part.at))
+    }
+
+    for was in before.filter(it => it.needs_wall()) {
+      match job.part(was.id) {
+        none => expect was == part or not job.parts.any(wall => was.is_set_in(wall))
+        some(now) => {
+          expect job.parts.any(wall => now.is_set_in(wall))
+          slid = Part { ..was, at: now.at }
+          expect now == slid or not job.parts.any(wall => slid.is_set_in(wall))
+        }
+      }
+    }
+  }
+}
+
+fn random_point(edit rng: Rng) -> Point { at(500 * rng.below(11), 500 * rng.below(11)) }
