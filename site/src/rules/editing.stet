@@ -1,5 +1,5 @@
 // The changes that can be made to a drawing. Points come from the pointer, so they may be anywhere.
-import ./geometry { Facing, Point, Rect }
+import ./geometry { Facing, Point, Rect, grid }
 import ./job { FloorCount, Job, is_same_name }
 import ./job_file { fits }
 import ./loading { Rack }
@@ -55,7 +55,12 @@ fn next_letter(job: Job) -> Text {
 // Puts the part in the nearest wall, facing the side that the point is on. Two can't share a spot.
 fn set_in_wall(job: Job, part: Part, point: Point) -> Part? {
   walls = job.parts.filter(it => it.floor == part.floor and it.shape is :wall(_))
-  wall = try walls.min_by(it => it.footprint().distance_to(point).to_int_clamped())
+  wall = try walls.min_by(it => {
+    // Where two walls meet, it goes in the one that doesn't turn it.
+    would_turn = it.facing.is_east_west() == part.facing.is_east_west()
+    (it.footprint().distance_to(point).to_int_clamped(), would_turn)
+  })
+
   at = Rect.between(wall.at, wall.end()).nearest_to(point.snapped())
   if wall.footprint().distance_to(point) > wall_reach { return none }
   if job.parts.any(it => it.id != part.id and it.is_set_in(wall) and it.at == at) { return none }
@@ -79,13 +84,36 @@ pub fn move_part(edit job: Job, id: Int, offset: Point) {
 
 // A wall moves sideways. It takes along its doors and openings, and the ends of walls that meet it.
 fn move_wall(edit job: Job, wall: Part, to: Point) {
-  wanted = to.minus(wall.at)
-  shift = if wall.facing.is_east_west() {
-    Point { ..wanted, x: 0 }
+  wanted = if wall.facing.is_east_west() {
+    Point { ..wall.at, y: to.y }
   } else {
-    Point { ..wanted, y: 0 }
+    Point { ..wall.at, x: to.x }
   }
 
+  pull(edit job, wall.at, wanted, (tried, at) => shift_wall(edit tried, wall, at.minus(wall.at)))
+}
+
+// Makes the change with `to`, or else with the nearest point on the way back to `from` that leaves
+// no door or opening without its wall. Both are on one line of the grid.
+fn pull(edit job: Job, from: Point, to: Point, make_change: fn(edit Job, Point)) {
+  held = Set.of(job.parts.filter(part => is_in_a_wall(job, part)).map(part => part.id))
+  step_back = Point { x: (from.x - to.x).sign() * grid, y: (from.y - to.y).sign() * grid }
+  var point = to
+  while point != from {
+    var tried = copy job
+    make_change(edit tried, point)
+    if tried.parts.all(part => not held.has(part.id) or is_in_a_wall(tried, part)) {
+      job = tried
+      return
+    }
+
+    point = point.plus(step_back)
+  }
+}
+
+fn is_in_a_wall(job: Job, part: Part) -> Bool { job.parts.any(wall => part.is_set_in(wall)) }
+
+fn shift_wall(edit job: Job, wall: Part, shift: Point) {
   line = Rect.between(wall.at, wall.end())
   for edit part in job.parts {
     if part.id == wall.id or part.is_set_in(wall) {
@@ -127,7 +155,10 @@ pub fn stretch_wall(edit job: Job, id: Int, fixed: Point, to: Point) {
     Point { ..to, x: fixed.x }
   }
 
-  replace_part(edit job, wall_between(id, wall.floor, fixed, grid_point(job, end)) else return)
+  loose = if wall.at == fixed { wall.end() } else { wall.at }
+  pull(edit job, loose, grid_point(job, end), (tried, at) => {
+    replace_part(edit tried, wall_between(id, wall.floor, fixed, at) else return)
+  })
 }
 
 // What's set in a wall can only face its other side.
@@ -150,10 +181,12 @@ pub fn reshape_part(edit job: Job, id: Int, take shape: Shape) {
   replace_part(edit job, Part { ..part, shape })
 }
 
-// A wall's doors and openings go with it. A rack's panes stay, and are unplaced.
+// A wall's doors and openings go with it, unless another wall has them too. A rack's panes stay,
+// and are unplaced.
 pub fn remove_part(edit job: Job, id: Int) {
   part = job.part(id) else return
-  job.parts.retain(it => it.id != id and not it.is_set_in(part))
+  job.parts.retain(it => it.id != id)
+  job.parts = job.parts.filter(it => not it.is_set_in(part) or is_in_a_wall(job, it))
   :rack(rack) = part.shape else return
   for edit pane in job.panes {
     if pane.rack == rack.letter { pane.rack = none }
