@@ -44,3 +44,11 @@ test "what can't be placed says why, and a double click adds one door" {
   expect tab.is_visible("That has to go in a free part of a wall.")
   expect tab.texts(css("#board .note")) == ["D1", "D2", "3 m"] and tab.is_disabled("Zoom out")
 }
+
+test "a click near the end of the selected wall doesn't shorten it" {
+  tab = open_with(hut_job())
+  tab.click("Adjust")
+  click_at(tab, 8000, 1000)
+  click_at(tab, 10_650, 1000)
+  expect tab.texts(css("#board .length")) == ["10000 mm"]
+}
