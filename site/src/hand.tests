@@ -1,3 +1,4 @@
+import random
 import test_tabs { css }
 import ./rules/hut { glass }
 import ./visits { click_at, hut_job, open_with, point, walks }
@@ -51,4 +52,18 @@ test "a click near the end of the selected wall doesn't shorten it" {
   click_at(tab, 8000, 1000)
   click_at(tab, 10_650, 1000)
   expect tab.texts(css("#board .length")) == ["10000 mm"]
+}
+
+test "clicks with Adjust change nothing, on or near any part" {
+  set_time_limit(5m)
+  job = hut.tall_hut()
+  tab = open_with(job)
+  tab.click("Adjust")
+  var rng = random.new(1)
+  for part in job.parts.filter(it => it.floor == 0) {
+    for _ in 0..3 {
+      click_at(tab, part.end().x + rng.between(-300, 300), part.end().y + rng.between(-300, 300))
+      expect tab.count(css(".inspector")) == 1 and tab.is_disabled("Undo")
+    }
+  }
 }
