@@ -29,7 +29,12 @@ pub table hint_for(tool: Tool) -> Str {
   :room    => "Press where the room's name goes."
 }
 
-type Grip = moving(id: Int) | stretching(id: Int, fixed: Point) | walling | adding(Kind)
+type Grip =
+  | moving(id: Int)
+  | stretching(id: Int, fixed: Point, loose: Point)
+  | walling
+  | adding(Kind)
+
 data Gesture { pointer: Int, grip: Grip, floor: Int, from: Point }
 
 pub var tool = Tool.plan
@@ -74,7 +79,7 @@ fn take_hold(pressed: Int?, point: Point, reach: F64) -> Grip? {
   if @tool == :wall { return :walling }
   if attention.part is some(wall) and wall.shape is :wall(_) {
     for (end, other) in [(wall.at, wall.end()), (wall.end(), wall.at)] {
-      if end.distance_to(point) <= reach { return :stretching(wall.id, other) }
+      if end.distance_to(point) <= reach { return :stretching(wall.id, other, end) }
     }
   }
 
@@ -119,8 +124,8 @@ fn Gesture.apply(self, edit job: Job, to: Point) -> Int? {
       editing.move_part(edit job, id, to.minus(@from))
       id
     }
-    :stretching(id, fixed) => {
-      editing.stretch_wall(edit job, id, fixed, to)
+    :stretching(id, fixed, loose) => {
+      editing.stretch_wall(edit job, id, fixed, loose.plus(to.minus(@from)))
       id
     }
     :walling => {
