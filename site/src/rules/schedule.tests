@@ -73,6 +73,23 @@ test "a pane whose names look like headings is still a pane" {
   expect messages("Pane 1,Window 3,900mm,1200mm,6mm")[0].starts_with("The width is “900mm”")
 }
 
+test "sizes that are headed as centimeters aren't taken for millimeters" {
+  expect messages("Mark,Opening,Width (cm),Height in mm,Thickness\nP1,1,180,1200,8")
+    == ["“Width (cm)” isn't in millimeters. Convert that column, and rename it."]
+}
+
+test "a pane whose sizes are labeled isn't taken for headings" {
+  expect messages("P1,1,900,1200,6\nP2,2,900 W,1200 H,6")
+    == ["The width is “900 W”, and should be a whole number from 100 to 5000 mm."]
+}
+
+test "a cell with no heading isn't dropped in silence" {
+  expect read_schedule("Mark,Opening,W,H,T,\nP1,1,900,1200,6,4", Job {}).unread == ["Column 6"]
+  expect read_schedule("P1,1,900,1200,6,A,1,tinted", Job {}).unread == ["Column 8"]
+  expect messages("Mark,Opening,W,H,T\nP1,1,900,1200,6,8")
+    == ["It has more cells than there are headings."]
+}
+
 // A heading, the column that it could be, and a cell to go under it.
 data Sample { heading: Text, column: Column?, cell: Text }
 
