@@ -160,3 +160,21 @@ test "each headed column is read, listed as not read, or the reason for a refusa
     expect taken == sample.cell
   }
 }
+
+test "however a line is written, its panes are read rightly or the page says why not" {
+  (unit, mm_each) =
+    each(("", 1), (" (mm)", 1), (" in mm", 1), ("/cm", 10), (" (in)", 25), (" inches", 25))
+  (width, height) = (3000 / mm_each, 2500 / mm_each)
+  sizes = each("{width},{height}", "{width} W,{height} H", "w {width},h {height}")
+  (thickness, last_heading) = (each("6.8", "6,8", "6.8 thick"), each(",Qty", ",", ""))
+  headings = "Mark,Opening,Width{unit},Height{unit},Thickness{last_heading}"
+  cells = "{sizes},{thickness},{each("4", "4 pcs")}"
+  found = read_schedule("{headings}\nPane 2,Window 2,{cells}", Job {})
+
+  is_plain = mm_each == 1 and cells == "3000,2500,6.8,4" and last_heading == ",Qty"
+  expect (found.mistakes.is_empty() and found.unread.is_empty()) == is_plain
+  if is_plain {
+    expect found.panes.size == 4
+    expect found.panes.all(it => it.width == 3000 and it.height == 2500 and it.thickness == 6.8)
+  }
+}
