@@ -56,6 +56,9 @@ round it. So "Qty:" and "Glass width (mm)" are both known.
 - If two headings could each be the same column, the paste is refused until one is renamed or
   removed.
 - A column whose heading isn't known is left out, and the page lists it before the panes are taken.
+  One with no heading is listed by its number.
+- A line with more cells than there are headings is refused, and so is a size that's headed as
+  centimeters or inches.
 
 ## The rules that it keeps
 

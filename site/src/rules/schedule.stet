@@ -30,21 +30,28 @@ data Unreadable { message: Text }
 // The panes are read as additions to the job, so they can't reuse its marks.
 pub fn read_schedule(text: Str, job: Job) -> Schedule {
   var found = Schedule {}, columns: List<Column?> = Column.all.map(it => some(it))
-  var are_headings_refused = false
+  var headings = List<Heading>(), are_headings_refused = false
   for at, line in text.lines() {
     {
       cells = cells_of(line)
       if cells.all(cell => cell.is_empty()) { continue }
-      if headings_in(Row { cells, columns }) is some(headings) {
+      if headings_in(Row { cells, columns }) is some(given) {
+        headings = given
         columns = headings.map(it => it.column)
         objections = Column.all.filter_map(column => objection_to(headings, column))
         are_headings_refused = not objections.is_empty()
         found.mistakes.append(objections.map(message => Mistake { line: at + 1, message }))
-        found.list_unread(headings)
+        for heading in headings {
+          if heading.column is none and not heading.text.is_empty() {
+            found.list_unread(heading.text)
+          }
+        }
+
         continue
       }
 
       if are_headings_refused { continue }
+      found.account_for_unheaded(cells, headings)
       panes = read_row(Row { cells, columns }, job)
       for pane in panes {
         if has_mark(job.panes, pane.mark) or has_mark(found.panes, pane.mark) {
@@ -84,10 +91,16 @@ fn headings_in(row: Row) -> List<Heading>? {
   }
 
   headings = row.cells.map(text => Heading { text, column: column_of(text) })
+  if headings.any(is_labeled_size) { return none }
   known = headings.filter_map(it => it.column)
   has_figures = row.cells.any(cell => cell.bytes.first() is some('0'..='9'))
   has_sizes = known.has(:width) and known.has(:height)
   if has_sizes or (known.size > 1 and not has_figures) { headings } else { none }
+}
+
+// As in "900 W". A heading may have one digit, as in "Width 1".
+fn is_labeled_size(cell: Heading) -> Bool {
+  cell.column is some(:width | :height) and cell.text.bytes.count(it => it.is_digit()) > 1
 }
 
 // If a heading's words name several columns, a size or a quantity comes first and the mark last. So
@@ -113,16 +126,36 @@ fn objection_to(headings: [Heading], column: Column) -> Text? {
   quoted = headings.filter(it => it.column == column).map(it => "“{it.text}”")
   match quoted.size {
     0 if column is :width | :height => "None of the headings is the {column.name}."
+    1 if column is :width | :height | :thickness and names_another_unit(quoted[0]) =>
+      "{quoted[0]} isn't in millimeters. Convert that column, and rename it."
     0 | 1 => none
     else => "{quoted.join(" and ")} could each be the {column.name}. Rename or remove one."
   }
 }
 
-fn Schedule.list_unread(edit self, headings: [Heading]) {
-  for heading in headings {
-    if heading.column is none and not heading.text.is_empty() and not @unread.has(heading.text) {
-      @unread.push(heading.text)
+// Sizes in meters or feet need no such test, since they're too small to pass for millimeters.
+fn names_another_unit(heading: Str) -> Bool {
+  lower = heading.lower_ascii()
+  words = unicode.split_where(lower, c => not unicode.is_letter(c)).filter(it => not it.is_empty())
+  words.last() == "in"
+    or words.any(it => it is "cm" | "inch" | "inches" or it.starts_with("centimet"))
+}
+
+fn Schedule.list_unread(edit self, heading: Str) {
+  if not @unread.has(heading) { @unread.push(heading) }
+}
+
+// A line that outruns its headings has probably had a cell split in two, as at a decimal comma.
+fn Schedule.account_for_unheaded(edit self, cells: [Text], headings: [Heading]) {
+  for at, cell in cells {
+    if cell.is_empty() { continue }
+    is_unheaded = match headings.get(at) {
+      some(heading) => heading.text.is_empty()
+      none if headings.is_empty() => at >= Column.all.size
+      none => fail Unreadable { message: "It has more cells than there are headings." }
     }
+
+    if is_unheaded { @list_unread("Column {at + 1}") }
   }
 }
 
