@@ -90,6 +90,23 @@ test "a cell with no heading isn't dropped in silence" {
     == ["It has more cells than there are headings."]
 }
 
+test "a wrapped heading, an inch mark or a semicolon in a note doesn't stop the paste" {
+  text = each(
+    "Mark\tOpening\t\"Width\n(mm)\"\tH\tT\nP1\t1\t900\t1200\t10",
+    "Mark\tOpening\tW\tH\tT\tNotes\nP1\t1\t900\t1200\t10\t1/4\" bead",
+    "Mark,Opening,W,H,T,Notes\nP1,1,900,1200,10,toughened; clear",
+    "Mark, Opening, W, H, T, Notes\nP1, 1, 900, 1200, 10, \"low, left\"",
+  )
+
+  found = read_schedule(text, Job {})
+  expect found.mistakes.is_empty()
+    and found.panes == [Pane { ..glass("P1", 900, 1200), rack: none }]
+}
+
+test "ditto marks can't hide a pane inside a note" {
+  expect not messages("P1\t1\t900\t900\t4\t\t\t\"\nP2\t2\t900\t900\t4\t\t\t\"").is_empty()
+}
+
 // A heading, the column that it could be, and a cell to go under it.
 data Sample { heading: Text, column: Column?, cell: Text }
 
