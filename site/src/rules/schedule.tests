@@ -195,3 +195,21 @@ test "however a line is written, its panes are read rightly or the page says why
     expect found.panes.all(it => it.width == 3000 and it.height == 2500 and it.thickness == 6.8)
   }
 }
+
+test "a spreadsheet's notes change neither its panes nor the numbers of its lines" (seed: u64) {
+  var rng = random.new(seed)
+  separators: List<csv.Separator> = ['\t', ';', ',']
+  var out = csv.Writer.for_programs(separators[rng.below(3)])
+  headings = ["Pane ref", "Notes", "Opening ref", "Width (mm)", "Height (mm)", "Glass thickness"]
+  out.write_row(headings.map(it => it.replace(" ", if rng.chance(0.3) { "\n" } else { " " })))
+  for mark in ["P1", "P2"] {
+    scraps = if rng.chance(0.5) { ["low", "\"", ",", ";"] } else { ["low", "\"", " ", "\n"] }
+    note = List.filled_by(rng.below(4), _ => scraps[rng.below(4)]).join("")
+    out.write_row([mark, note, "1", "900", "1200", "10"])
+  }
+
+  text = out.take_text() + "P3"
+  found = read_schedule(text, Job {})
+  expect found.panes == ["P1", "P2"].map(mark => Pane { ..glass(mark, 900, 1200), rack: none })
+  expect found.mistakes == [Mistake { line: text.lines().size, message: "It has no opening." }]
+}
