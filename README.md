@@ -59,6 +59,8 @@ round it. So "Qty:" and "Glass width (mm)" are both known.
   One with no heading is listed by its number.
 - A line with more cells than there are headings is refused, and so is a size that's headed as
   centimeters or inches.
+- A quoted cell may run over several lines, but not if it has the separator in it too, since that
+  could hide a pane.
 
 ## The rules that it keeps
 

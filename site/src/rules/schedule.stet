@@ -31,16 +31,16 @@ data Unreadable { message: Text }
 pub fn read_schedule(text: Str, job: Job) -> Schedule {
   var found = Schedule {}, columns: List<Column?> = Column.all.map(it => some(it))
   var headings = List<Heading>(), are_headings_refused = false
-  for at, line in text.lines() {
+  for record in records_of(text) {
     {
-      cells = cells_of(line)
+      cells = record.cells else fail Unreadable { message: "A quotation mark is out of place." }
       if cells.all(cell => cell.is_empty()) { continue }
       if headings_in(Row { cells, columns }) is some(given) {
         headings = given
         columns = headings.map(it => it.column)
         objections = Column.all.filter_map(column => objection_to(headings, column))
         are_headings_refused = not objections.is_empty()
-        found.mistakes.append(objections.map(message => Mistake { line: at + 1, message }))
+        found.mistakes.append(objections.map(message => Mistake { line: record.line, message }))
         for heading in headings {
           if heading.column is none and not heading.text.is_empty() {
             found.list_unread(heading.text)
@@ -61,7 +61,7 @@ pub fn read_schedule(text: Str, job: Job) -> Schedule {
 
       found.panes.append(panes)
     } catch problem {
-      found.mistakes.push(Mistake { line: at + 1, message: problem.message })
+      found.mistakes.push(Mistake { line: record.line, message: problem.message })
     }
   }
 
@@ -70,15 +70,50 @@ pub fn read_schedule(text: Str, job: Job) -> Schedule {
 
 fn has_mark(panes: [Pane], mark: Str) -> Bool { panes.any(it => is_same_name(it.mark, mark)) }
 
-fn cells_of(line: Str) -> List<Text> {
-  separators: List<csv.Separator> = ['\t', ';', ',']
-  separator =
-    separators.first_where(it => line.has(it)) else return line.words().list().map(it => Text(it))
-  rows = csv.rows(line, separator) catch _ {
-    fail Unreadable { message: "A quotation mark is out of place." }
+// A row of the paste, and the line that it starts on. It has no cells if its quotes make no sense.
+data Record { line: Int, cells: List<Text>? }
+
+const most_lines_in_a_record = 20
+
+// A row goes on to the next line if a quoted cell does.
+fn records_of(text: Str) -> List<Record> {
+  lines = text.lines()
+  var records = List<Record>(), start = 0
+  while start < lines.size {
+    var record = Record { line: start + 1, cells: none }, next = start + 1
+    for end in start + 1..=min(start + most_lines_in_a_record, lines.size) {
+      cells = cells_of(lines[start..end].join("\n")) else continue
+      (record.cells, next) = (cells, end)
+      break
+    }
+
+    records.push(record)
+    start = next
   }
 
-  rows.flat_map(row => row.map(cell => Text(unicode.trim(cell))))
+  records
+}
+
+const leniency = csv.Leniency { quotes: :allow_bare, trim_around_quotes: true }
+
+fn cells_of(row: Str) -> List<Text>? {
+  separator = separator_of(row) else return row.words().list().map(it => Text(it))
+  rows = csv.rows(csv.repair(row, separator, leniency), separator) catch _ { return none }
+  [cells] = rows else return none
+
+  // Two ditto marks would pair up as quotes, and hide the panes between them in such a cell.
+  if cells.any(cell => cell.has('\n') and cell.has(separator)) { return none }
+  cells.map(cell => unicode.trim(cell).replace("\n", " "))
+}
+
+// A pane has five cells, so a row with commas and fewer than four semicolons has those in a note.
+fn separator_of(row: Str) -> csv.Separator? {
+  if row.has('\t') { return '\t' }
+  if row.has(',') and row.bytes.count(it => it == ';') < 4 { return ',' }
+  if row.has(';') { return ';' }
+
+  // This is the first line of a wrapped cell, for which any separator will do.
+  if row.starts_with("\"") and row.bytes.count(it => it == '"') % 2 == 1 { ',' } else { none }
 }
 
 data Heading { text: Text, column: Column? }
