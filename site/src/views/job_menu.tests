@@ -36,3 +36,11 @@ test "undoing the floor that's on show goes back to the one below" {
   tab.click("Undo")
   expect tab.name_of(css("#board")) == "Ground floor plan"
 }
+
+test "a look at the sample, and then a reload, doesn't lose the job" {
+  tab = open_with(hut_job())
+  choose(tab, "Load the sample school")
+  tab.reload()
+  choose(tab, "Reopen Hut, with 3 panes")
+  expect totals(tab) == "3, 3, 0, 0, 32.4 m"
+}
