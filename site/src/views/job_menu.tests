@@ -1,4 +1,6 @@
-import test_tabs { css }
+import random
+import test_tabs { css, open_tab }
+import ../changes { make_change }
 import ../visits { choose, hut_job, open_with, totals }
 
 with test_tabs
@@ -43,4 +45,31 @@ test "a look at the sample, and then a reload, doesn't lose the job" {
   tab.reload()
   choose(tab, "Reopen Hut, with 3 panes")
   expect totals(tab) == "3, 3, 0, 0, 32.4 m"
+}
+
+test "however a job is replaced, and in whichever tab, it can be reopened as it was" {
+  set_time_limit(5m)
+  mine = Job { ..hut_job(), name: "Mine" }
+  tab = open_with(mine)
+  other = open_tab("/")
+  var rng = random.new(1)
+  make_change(other, each(:start_blank, :load_sample, :open_file), mine, edit rng)
+  choose(other, "Start a blank job")
+  other.close()
+  choose(tab, "Reopen Mine, with 3 panes")
+  expect read_job(tab.stored(:local, "job") else "") == mine
+}
+
+test "the ten latest jobs are kept, and an untouched blank one isn't among them" {
+  set_time_limit(120s)
+  tab = open_with(Job {})
+  for count in 1..=11 {
+    tab.click("Settings")
+    tab.type("Job name", "J{count}")
+    for _ in 0..2 { choose(tab, "Start a blank job") }
+  }
+
+  tab.click("Job")
+  expect tab.texts(css("[role=menuitem]")).filter(it => it.starts_with("Reopen"))
+    == List.filled_by(10, at => "Reopen J{11 - at}, with 0 panes")
 }
