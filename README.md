@@ -31,8 +31,9 @@ It opens on a two-story school, where one pane is too long for the landing and o
 - **Loading sheets** and **Floor sheets** are for printing. The loading order also downloads as CSV.
 - **Settings** has the lifting limits and the clearances. The ones that it starts with are examples,
   and not a safety standard.
-- **Job** adds floors, saves and opens files, and starts afresh. Undo goes back 200 changes, and is
-  cleared by a reload or by a change in another tab.
+- **Job** adds floors, saves and opens files, and starts afresh. It can reopen the last ten jobs
+  that another took the place of. Undo goes back 200 changes, and is cleared by a reload or by a
+  change in another tab.
 
 ## Pasting a schedule
 

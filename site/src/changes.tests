@@ -2,7 +2,7 @@
 // random. A change does nothing if the job has nothing for it to work on.
 import json
 import random { Rng }
-import test_tabs { BrowserTab, css }
+import test_tabs { BrowserTab, css, wait }
 import ./hand { Tool }
 import ./rules/geometry { Point }
 import ./rules/job { Job, floor_names }
@@ -41,6 +41,7 @@ pub table Change  | needs_layout: Bool {
   remove_floor    | false
   start_blank     | false
   load_sample     | false
+  reopen          | false
 }
 
 // This starts on the Plan screen, where `job` is what the page has open.
@@ -100,6 +101,10 @@ pub fn make_change(tab: BrowserTab, change: Change, job: Job, edit rng: Rng) {
     :remove_floor => if job.floor_count > 1 { choose(tab, "Remove the top floor") }
     :start_blank => choose(tab, "Start a blank job")
     :load_sample => choose(tab, "Load the sample school")
+    :reopen => if job != hut_job() {
+      tab.store(:local, "replaced jobs", "[{json.encode(hut_job())}]")
+      choose(tab, "Reopen Hut, with 3 panes")
+    }
     :open_file => {
       tab.add_file("hut.json", "application/json", json.encode(hut_job()).bytes)
       choose(tab, "Open a file…")
@@ -170,6 +175,8 @@ fn change_pane(tab: BrowserTab, change: Change, job: Job, edit rng: Rng) {
     return tab.type("Rack for {pane.mark}", other)
   }
 
+  // An earlier change's toast may cover the button for this long.
+  wait(6s)
   tab.click("Schedule")
   tab.click("Change {pane.mark}")
   if change == :remove_pane { return tab.click("Remove pane") }

@@ -1,5 +1,6 @@
 // The job that's open, its plan, and its history. The plan is worked out from the job alone, so
 // Undo can't bring back a rack's position without its routes and its loading order.
+import json
 import storage
 import extra/undo { History }
 import ./rules/job { Job }
@@ -9,6 +10,11 @@ import ./rules/school { sample_school }
 
 live saved =
   storage.slot("job", sample_school(), from_text: read_job, on.outside_change: forget_history())
+
+// The jobs that another has taken the place of, with the latest first. Undo doesn't outlast the
+// tab.
+live replaced = storage.slot("replaced jobs", List<Job>(), from_text: read_jobs)
+const most_replaced = 10
 
 live saved_plan = Plan(@saved.value)
 var history = History<Job>.new(max_steps: 200)
@@ -24,6 +30,7 @@ pub live open_plan = @draft_plan else @saved_plan
 pub live effect = @draft_plan?.effect_since(@saved_plan) else @last_effect
 pub live can_undo = @history.can_undo()
 pub live can_redo = @history.can_redo()
+pub live earlier_jobs = @replaced.value.filter(it => it != @saved.value)
 pub live is_unreadable = @saved.is_unreadable
 
 // Routing takes longer than a frame, so it waits for the pointer to pause. A larger job would hold
@@ -45,6 +52,21 @@ pub fn change(make_change: fn(edit Job)) {
   @history.change(edit next, make_change)
   keep(next)
 }
+
+pub fn replace_job(next: Job) {
+  leaving = @saved.value
+  if leaving != Job {} and leaving != sample_school() {
+    @replaced.change(jobs => {
+      jobs.retain(it => it != leaving)
+      jobs.insert(0, leaving)
+      jobs.truncate(most_replaced)
+    })
+  }
+
+  change(it => it = next)
+}
+
+fn read_jobs(text: Str) -> List<Job>? { json.try_decode<List<Job>>(text)?.filter(is_sound) }
 
 pub fn step_back() {
   var next = copy @saved.value

@@ -115,7 +115,7 @@ fn abandon_a_drag(tab: BrowserTab, job: Job, edit rng: Rng) {
 // Sometimes goes back and forward a little. Opening another job is always taken back, so that the
 // rest of the run has the busy one to work on.
 fn Versions.wander(edit self, tab: BrowserTab, after: Change, edit rng: Rng) {
-  if after is :start_blank | :load_sample | :open_file {
+  if after is :start_blank | :load_sample | :reopen | :open_file {
     @go_to(tab, max(@at - 1, 0))
   } else if rng.chance(0.3) {
     @go_to(tab, max(@at - rng.between(1, 2), 0))

@@ -40,6 +40,11 @@ pub view JobMenu() {
     <MenuItem on.click={@is_opening = true}>"Open a file…"</MenuItem>
     <MenuItem on.click={start(Job {})}>"Start a blank job"</MenuItem>
     <MenuItem on.click={start(sample_school())}>"Load the sample school"</MenuItem>
+    for at, earlier in desk.earlier_jobs key at {
+      <MenuItem on.click={start(earlier)}>
+        "Reopen {earlier.name}, with {earlier.panes.size.with_noun("pane")}"
+      </MenuItem>
+    }
     <hr/>
     <MenuItem on.click={@shows_keys = true}>"Keyboard shortcuts"</MenuItem>
   </Menu>
@@ -59,7 +64,7 @@ fn add_floor() {
 }
 
 fn start(next: Job) {
-  desk.change(it => it = next)
+  desk.replace_job(next)
   hand.pick_up(if next.parts.is_empty() { :wall } else { :plan })
   attention.show_screen(:planner)
   attention.show_floor(0)

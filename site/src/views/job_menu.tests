@@ -53,7 +53,7 @@ test "however a job is replaced, and in whichever tab, it can be reopened as it 
   tab = open_with(mine)
   other = open_tab("/")
   var rng = random.new(1)
-  make_change(other, each(:start_blank, :load_sample, :open_file), mine, edit rng)
+  make_change(other, each(:start_blank, :load_sample, :reopen, :open_file), mine, edit rng)
   choose(other, "Start a blank job")
   other.close()
   choose(tab, "Reopen Mine, with 3 panes")
