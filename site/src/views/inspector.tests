@@ -51,3 +51,13 @@ test "a flight that's made too low, too short or too narrow blocks the pane" {
   tab.press("enter")
   expect walks(tab) == ["Blocked"]
 }
+
+test "a size that's been typed isn't lost to a tap on the bare drawing" {
+  tab = open_with(hut_job())
+  tab.click("Adjust")
+  click_at(tab, 5000, 9000)
+  tab.type("Clear height, mm", "1200")
+  tab.finger_down(css("#board"), 15_000.0, 5000.0)
+  tab.finger_up()
+  expect walks(tab) == ["Blocked", "10.8 m", "Blocked"]
+}
