@@ -1,6 +1,7 @@
 import test_tabs { css }
 import ../rules/hut
 import ../rules/job { Job }
+import ../rules/job_file { read_job }
 import ../visits { click_at, hut_job, open_with, walks }
 
 with test_tabs
@@ -60,4 +61,23 @@ test "a size that's been typed isn't lost to a tap on the bare drawing" {
   tab.finger_down(css("#board"), 15_000.0, 5000.0)
   tab.finger_up()
   expect walks(tab) == ["Blocked", "10.8 m", "Blocked"]
+}
+
+test "a typed size goes to its own door, whatever is pressed next, by mouse or by finger" {
+  set_time_limit(5m)
+  tab = open_with(hut_job())
+  tab.click("Adjust")
+  click_at(tab, 5000, 9000)
+  tab.type("Clear height, mm", "1200")
+  (x, y) = each((15_000, 5000), (5000, 13_000), (8000, 1000), (5000, 9000))
+  if each(true, false) {
+    click_at(tab, x, y)
+  } else {
+    tab.finger_down(css("#board"), F64(x), F64(y))
+    tab.finger_up()
+  }
+
+  var wanted = hut_job()
+  wanted.parts[hut.door_id].shape = :door(Door { number: "D1", height: 1200 })
+  expect read_job(tab.stored(:local, "job") else "") == wanted
 }
