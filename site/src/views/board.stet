@@ -26,10 +26,10 @@ pub view Board() {
   live sheet = desk.open_job.sheet()
 
   fn press(event: PointerEvent) {
+    Window.focus("board")
     reach = reach_at(F64(@sheet.right) / event.width, event.touch)
     if event.button != 0 or not hand.press(event.id, point_under(event, @sheet), reach) { return }
     event.stop_propagation()
-    Window.focus("board")
   }
 
   fn use_key(event: KeyEvent) {

@@ -11,6 +11,18 @@ import ./carry_card { CarryCard }
 import ./fitting_order { FittingOrder }
 
 pub view Planner() {
+  var inspected_id = attention.part?.id
+  live inspected = desk.open_job.parts.first_where(it => it.id == @inspected_id)
+
+  // A field that's removed with the focus in it loses what was typed. So the inspector follows the
+  // selection a moment later, once the focus has gone to the drawing.
+  task follow_selection {
+    restart on attention.part?.id
+
+    await next_draw()
+    @inspected_id = attention.part?.id
+  }
+
   <div class="planner">
     <div class="floor">
       <div class="toolbar">
@@ -23,7 +35,7 @@ pub view Planner() {
         <p class="muted">{hand.hint_for(hand.tool)}</p>
         <EffectLine/>
       </div>
-      if attention.part is some(part) { <Inspector key={part.id} part={part}/> }
+      if @inspected is some(part) { <Inspector key={part.id} part={part}/> }
       <RackTotals/>
     </div>
     <aside>
