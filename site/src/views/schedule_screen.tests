@@ -104,3 +104,12 @@ test "the headings that aren't read are listed before the panes are taken" {
   tab.click("Take 1 pane")
   expect column_of(tab, 2) == ["W1"]
 }
+
+test "Escape doesn't lose a schedule that's being corrected" {
+  tab = open_schedule()
+  tab.click("Paste a schedule")
+  tab.type(css("textarea"), "G1 1 900 700 6")
+  tab.press("escape")
+  tab.click("Paste a schedule")
+  expect tab.value(css("textarea")) == "G1 1 900 700 6"
+}
