@@ -113,3 +113,16 @@ test "Escape doesn't lose a schedule that's being corrected" {
   tab.click("Paste a schedule")
   expect tab.value(css("textarea")) == "G1 1 900 700 6"
 }
+
+test "a paste and its choices are kept, across screens too, until it's taken or canceled" {
+  tab = open_schedule()
+  tab.click("Paste a schedule")
+  tab.type(css("textarea"), "G1 1 900 700 6")
+  tab.click("Replace the present schedule")
+  way_out = each("escape", "Cancel", "Take 1 pane")
+  is_kept = way_out == "escape"
+  if is_kept { tab.press(way_out) } else { tab.click(way_out) }
+  for button in ["Plan", "Schedule", "Paste a schedule"] { tab.click(button) }
+  expect tab.value(css("textarea")) == (if is_kept { "G1 1 900 700 6" } else { "" })
+  expect tab.is_checked("Replace the present schedule") != is_kept
+}
