@@ -6,10 +6,12 @@ import ../rules/allotting
 import ../rules/job { Job }
 import ../rules/schedule { read_schedule }
 
+// These outlast the dialog, so that a stray Escape doesn't lose a schedule that's being corrected.
+var text = ""
+var replaces = true
+var finds_racks = true
+
 pub view PasteDialog(on.close) {
-  var text = ""
-  var replaces = true
-  var finds_racks = true
   live kept = if @replaces { [] } else { desk.open_job.panes }
   live found = read_schedule(@text, Job { ..desk.open_job, panes: @kept })
   live is_ready = @found.mistakes.is_empty() and not @found.panes.is_empty()
@@ -22,6 +24,11 @@ pub view PasteDialog(on.close) {
     })
 
     toasts.show("Took {count.with_noun("pane")}.", kind: :success)
+    finish()
+  }
+
+  fn finish() {
+    (@text, @replaces, @finds_racks) = ("", true, true)
     on.close()
   }
 
@@ -59,7 +66,7 @@ pub view PasteDialog(on.close) {
         <input type="checkbox" checked={edit @finds_racks}/>"Put unplaced panes on the nearest rack"
       </label>
       <footer>
-        <button type="button" on.click={on.close()}>"Cancel"</button>
+        <button type="button" on.click={finish()}>"Cancel"</button>
         <button class="primary" disabled={not @is_ready}>
           "Take {@found.panes.size.with_noun("pane")}"
         </button>
