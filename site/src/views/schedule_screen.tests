@@ -126,3 +126,23 @@ test "a paste and its choices are kept, across screens too, until it's taken or 
   expect tab.value(css("textarea")) == (if is_kept { "G1 1 900 700 6" } else { "" })
   expect tab.is_checked("Replace the present schedule") != is_kept
 }
+
+// Both tabs have the dialog for P1 open.
+fn open_twice() -> (BrowserTab, BrowserTab) {
+  (tab, other) = (open_schedule(), open_tab("/"))
+  other.click("Schedule")
+  for either in [tab, other] { either.click("Change P1") }
+  (tab, other)
+}
+
+fn save(tab: BrowserTab, field: Str, value: Str) {
+  tab.type(field, value)
+  tab.click("Save")
+}
+
+test "saving a pane's height doesn't put back a width that another tab has corrected" {
+  (tab, other) = open_twice()
+  save(other, "Width, mm", "1234")
+  save(tab, "Height, mm", "777")
+  expect tab.is_visible("1234 × 777 × 10")
+}
