@@ -146,3 +146,21 @@ test "saving a pane's height doesn't put back a width that another tab has corre
   save(tab, "Height, mm", "777")
   expect tab.is_visible("1234 × 777 × 10")
 }
+
+test "two tabs that change different things about a pane both have their way" {
+  set_time_limit(5m)
+  entries = [
+    ("Opening number", "7"),
+    ("Width, mm", "1234"),
+    ("Height, mm", "777"),
+    ("Glass, mm", "8.25"),
+    ("Place in the fitting order", "3"),
+  ]
+  first = each(0..5)
+  (theirs, ours) = (entries[first], entries[(first + 1) % 5])
+  (tab, other) = open_twice()
+  save(other, theirs.0, theirs.1)
+  save(tab, ours.0, ours.1)
+  other.click("Change P1")
+  expect other.value(theirs.0) == theirs.1 and other.value(ours.0) == ours.1
+}
