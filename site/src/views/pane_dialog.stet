@@ -4,16 +4,29 @@ import widgets/dialog
 import ../desk
 import ../rules/pane { Pane }
 
+// Another tab may have changed the pane since the dialog opened, so only what was altered counts.
+fn latest<T: Equal + Copy>(opened: T, entered: T, saved: T) -> T {
+  if entered == opened { saved } else { entered }
+}
+
 pub view PaneDialog(pane: Pane, turn: Int, on.close) {
+  var opened = pane
+  var opened_place = turn + 1
   var draft = pane
   var place = turn + 1
 
   fn save() {
-    (entered, wanted) = (@draft, @place)
     desk.change(job => {
-      was = job.panes.remove(job.panes.find_where(it => it.mark == entered.mark) else return)
-      changed = Pane { ..entered, opening: unicode.trim(entered.opening), rack: was.rack }
-      job.panes.insert(wanted.clamp(1, job.panes.size + 1) - 1, changed)
+      at = job.panes.find_where(it => it.mark == pane.mark) else return
+      saved = job.panes.remove(at)
+      wanted = latest(@opened_place, @place, at + 1)
+      job.panes.insert(wanted.clamp(1, job.panes.size + 1) - 1, Pane {
+        ..saved,
+        opening: latest(@opened.opening, Text(unicode.trim(@draft.opening)), saved.opening),
+        width: latest(@opened.width, @draft.width, saved.width),
+        height: latest(@opened.height, @draft.height, saved.height),
+        thickness: latest(@opened.thickness, @draft.thickness, saved.thickness),
+      })
     })
 
     on.close()
