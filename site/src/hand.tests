@@ -1,5 +1,5 @@
 import random
-import test_tabs { css }
+import test_tabs { BrowserTab, css }
 import ./rules/hut { glass }
 import ./visits { click_at, hut_job, open_with, point, walks }
 
@@ -66,4 +66,27 @@ test "clicks with Adjust change nothing, on or near any part" {
       expect tab.count(css(".inspector")) == 1 and tab.is_disabled("Undo")
     }
   }
+}
+
+// The crosshair starts in the middle of the hut's sheet.
+const first_aim = (10_000, 7500)
+
+fn aim(tab: BrowserTab, from: (Int, Int), to: (Int, Int)) {
+  for (mm, back, forth) in [(to.0 - from.0, "left", "right"), (to.1 - from.1, "up", "down")] {
+    arrow = if mm < 0 { back } else { forth }
+    for _ in 0..mm.abs() / 2000 { tab.press("shift+{arrow}") }
+    for _ in 0..mm.abs() % 2000 / 250 { tab.press(arrow) }
+  }
+}
+
+test "a door's size can be read and changed with only the keys" {
+  tab = open_with(hut_job())
+  tab.press_in("Adjust", "enter")
+  tab.press_in("Point with the keys", "enter")
+  aim(tab, first_aim, (5000, 9000))
+  tab.press("enter")
+  expect tab.value("Clear height, mm") == "2050"
+  tab.type("Clear height, mm", "1200")
+  tab.press("enter")
+  expect walks(tab) == ["Blocked", "10.8 m", "Blocked"]
 }
