@@ -90,3 +90,37 @@ test "a door's size can be read and changed with only the keys" {
   tab.press("enter")
   expect walks(tab) == ["Blocked", "10.8 m", "Blocked"]
 }
+
+test "whatever a tool does by mouse, it does by the keys" {
+  set_time_limit(5m)
+  chosen = Tool.all[each(0..Tool.all.size)]
+  tab = open_with(hut.tall_hut())
+
+  // These take the rack, a wall, and then that wall's end.
+  strokes = [
+    ((5000, 13_000), (7000, 12_000)), ((8000, 9000), (8000, 8750)),
+    ((11_000, 8750), (11_500, 8750)),
+  ]
+
+  for (from, to) in strokes {
+    if from == strokes[0].0 or chosen != :adjust { tab.click(chosen.label) }
+    visits.drag(tab, from, to)
+  }
+
+  by_mouse = tab.stored(:local, "job")
+  while not tab.is_disabled("Undo") { tab.click("Undo") }
+  expect tab.stored(:local, "job") != by_mouse
+
+  var aimed = first_aim
+  for (from, to) in strokes {
+    if from == strokes[0].0 or chosen != :adjust { tab.press_in(chosen.label, "enter") }
+    tab.press_in("Point with the keys", "enter")
+    for target in [from, to] {
+      aim(tab, aimed, target)
+      aimed = target
+      tab.press("enter")
+    }
+  }
+
+  expect tab.stored(:local, "job") == by_mouse
+}
