@@ -25,7 +25,8 @@ It opens on a two-story school, where one pane is too long for the landing and o
   the walking. Choose a pane to see its route, its crew, and its outline at the tightest place, and
   use the slider to walk it there. Drag the handles in the list to change the fitting order. The
   other tools draw and adjust walls, doors, openings and stairs. A wall can't be shortened past a
-  door or an opening that's in it, so move or remove that first.
+  door or an opening that's in it, so move or remove that first. Without a mouse, "Point with the
+  keys" gives a crosshair that works every tool.
 - **Schedule.** Paste panes from a spreadsheet, change them, and choose their racks or have the
   nearest ones chosen.
 - **Loading sheets** and **Floor sheets** are for printing. The loading order also downloads as CSV.

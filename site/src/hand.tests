@@ -1,5 +1,5 @@
 import random
-import test_tabs { BrowserTab, css }
+import test_tabs { BrowserTab, css, wait }
 import ./rules/hut { glass }
 import ./visits { click_at, hut_job, open_with, point, walks }
 
@@ -123,4 +123,17 @@ test "whatever a tool does by mouse, it does by the keys" {
   }
 
   expect tab.stored(:local, "job") == by_mouse
+}
+
+test "a drag by the keys is dropped by Escape or by leaving the drawing" {
+  tab = open_with(hut_job())
+  tab.press_in("Point with the keys", "enter")
+  aim(tab, first_aim, (5000, 13_000))
+  for key in ["enter", "down"] { tab.press(key) }
+  wait(200ms)
+  expect walks(tab)[0] == "11.0 m"
+  way_out = each("escape", "tab")
+  tab.press(way_out)
+  expect walks(tab)[0] == "10.8 m" and tab.is_disabled("Undo")
+  expect tab.count(css(".crosshair")) == (if way_out == "escape" { 1 } else { 0 })
 }

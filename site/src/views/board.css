@@ -9,6 +9,7 @@
 .selection { fill: none; stroke: var(--glass); stroke-width: 45; stroke-dasharray: 140 100; }
 .handle { fill: var(--paper); stroke: var(--glass); stroke-width: 60; cursor: move; }
 .length { fill: var(--glass); font-size: 480px; font-weight: 600; user-select: none; }
+.crosshair { stroke: var(--glass); stroke-width: 1.5px; vector-effect: non-scaling-stroke; }
 .grid { stroke: var(--pencil); stroke-width: 15; opacity: 0.3; }
 
 /* On a small drawing, the zoom buttons would cover a rack. */

@@ -1,8 +1,9 @@
 // The floor that's being worked on.
-import extra/zoomable { Zoomable }
+import extra/zoomable { Zoom, Zoomable }
 import widgets/shortcuts
 import ../attention
 import ../commands
+import ../crosshair
 import ../desk
 import ../hand
 import ../picking { reach_at }
@@ -23,23 +24,38 @@ fn point_under(event: PointerEvent, sheet: Rect) -> Point {
 // A press or a key that means nothing to the drawing goes on to the frame, which pans and zooms.
 pub view Board() {
   var keys = shortcuts.Listener()
+  var zoom = Zoom.new()
   live sheet = desk.open_job.sheet()
+
+  task keep_crosshair_in_view {
+    run while crosshair.is_shown
+    restart on crosshair.at
+
+    Point { x, y } = crosshair.at
+    @zoom = Zoom.new(@zoom.scale, F64(x) / F64(@sheet.right), F64(y) / F64(@sheet.bottom))
+  }
 
   fn press(event: PointerEvent) {
     Window.focus("board")
+    crosshair.put_away()
     reach = reach_at(F64(@sheet.right) / event.width, event.touch)
     if event.button != 0 or not hand.press(event.id, point_under(event, @sheet), reach) { return }
     event.stop_propagation()
   }
 
   fn use_key(event: KeyEvent) {
+    if crosshair.is_shown and @keys.press(event, crosshair.commands) is some(action) {
+      event.stop_propagation()
+      return crosshair.run(action)
+    }
+
     if attention.part is none { return }
     commands.run(@keys.press(event, commands.on_the_drawing) else return)
     event.stop_propagation()
   }
 
   <div class="board" style.--shape="{F64(@sheet.right) / F64(@sheet.bottom)}">
-    <Zoomable label="Drawing">
+    <Zoomable label="Drawing" zoom={edit @zoom}>
       <svg
         id="board"
         viewBox="0 0 {@sheet.right} {@sheet.bottom}"
@@ -52,6 +68,7 @@ pub view Board() {
         on.pointerup={hand.release(event.id, point_under(event, @sheet))}
         on.pointercancel={hand.cancel()}
         on.keydown={use_key(event)}
+        on.blur={crosshair.put_away()}
       >
         <FloorDrawing job={desk.open_job} floor={attention.floor}>
           if hand.tool != :plan { <MeterGrid sheet={@sheet}/> }
@@ -59,6 +76,10 @@ pub view Board() {
           <ChosenCarry/>
         </FloorDrawing>
         if (hand.new_wall else attention.part) is some(part) { <Selection part={part}/> }
+        if crosshair.is_shown {
+          Point { x, y } = crosshair.at
+          <path class="crosshair" d="M0 {y}H{@sheet.right}M{x} 0V{@sheet.bottom}"/>
+        }
       </svg>
     </Zoomable>
   </div>

@@ -1,5 +1,6 @@
 // The main screen: a floor on one side, and the panes on the other.
 import ../attention
+import ../crosshair
 import ../desk
 import ../hand { Tool }
 import ./inspector { Inspector }
@@ -32,7 +33,7 @@ pub view Planner() {
       </div>
       <Board/>
       <div class="remarks">
-        <p class="muted">{hand.hint_for(hand.tool)}</p>
+        <Hint/>
         <EffectLine/>
       </div>
       if @inspected is some(part) { <Inspector key={part.id} part={part}/> }
@@ -61,6 +62,18 @@ view Tools(label: Str, tools: [Tool]) {
       <button aria-pressed={tool == hand.tool} on.click={hand.pick_up(tool)}>{tool.label}</button>
     }
   </div>
+}
+
+view Hint() {
+  fn point_with_keys() {
+    crosshair.show()
+    Window.focus("board")
+  }
+
+  <p class="muted">
+    if crosshair.is_shown { "{crosshair.hint} " } else { "{hand.hint_for(hand.tool)} " }
+    <button class="link" on.click={point_with_keys()}>"Point with the keys"</button>
+  </p>
 }
 
 // What the drag that's under way, or else the latest change, has done to the routes.
