@@ -19,8 +19,7 @@ pub const commands: List<Command<Action>> = [
   Command { id: :stride(:south), label: "Far down", keys: "shift+down" },
 ]
 
-pub const hint =
-  "The arrows move the crosshair, and further with Shift. Enter takes hold, and then lets go. Escape stops."
+pub const hint = "The arrows move the crosshair, and further with Shift. Enter takes hold, and then lets go. Escape stops."
 
 const stride_mm = 2000
 

@@ -56,12 +56,22 @@ pub fn Job.rack_for(self, pane: Pane) -> Part? {
     @parts.has(part) and part.shape is :rack(rack) and pane.rack == rack.letter
   }
 
+  claim if result is none {
+    every rack in @racks() { pane.rack != rack.letter }
+  }
+
   @rack_part(try pane.rack)
 }
 
 pub fn Job.opening_part(self, number: Str) -> Part? {
   claim if result is some(part) {
     @parts.has(part) and part.shape is :opening(own) and is_same_name(own, number)
+  }
+
+  claim if result is none {
+    every part in @parts {
+      not (part.shape is :opening(own) and is_same_name(own, number))
+    }
   }
 
   @parts.first_where(part => part.shape is :opening(own) and is_same_name(own, number))

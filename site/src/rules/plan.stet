@@ -76,6 +76,8 @@ spec fn uses_stairs(carry: Carry, job: Job) -> Bool {
 }
 
 pub fn Plan.new(job: Job) -> Plan {
+  claim result.job == job
+
   loaded = loading.load(job.panes, job.racks())
   var router = Router(job), outcomes = List.filled(job.panes.size, Outcome.no_opening)
   spec course = router.course
