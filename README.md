@@ -10,12 +10,28 @@ experimental, and it has been tried only in Chromium.
     stet test           # runs the tests, some of which need Chromium
     stet release        # writes the site to site/dist
 
-## An open question
+## Open questions
 
-Should one flight be allowed straight over another, as in a stair tower? A floor here has only one
-level, so it can't tell the flight that arrives from the one that leaves, and couldn't check the
-walk round between them. To be safe, flights are closed where they overlap, and the page says so.
-Draw them side by side.
+The first four can each call a carry clear that couldn't be made, or make it look easier than it is.
+
+1. **Should a wall across the far half of a flight stop a pane?** A route changes floors halfway up,
+   so a short pane passes a lower floor's wall near the head, or an upper floor's near the foot.
+   That's right for a cupboard under the stairs, and wrong for a wall of full height. Closing both
+   would be safe, and would block the cupboard's stairs too.
+2. **Does lifting gear need limits of its own?** It has only a person's room, so a pane of 240 kg is
+   clear through a 500 mm door and up the stairs. It could have a width, and be kept off stairs.
+3. **Should a gap near the rack or the opening count as the tightest place?** It doesn't, so a route
+   with 5 mm to spare a meter from its opening is given as 480 mm. Nor does a pane get its side room
+   as it comes off its rack. Counting all but the pane's own rack and wall would show these.
+4. **Is a courtyard floor, upstairs?** All that the walls enclose is, so a pane can cross one that
+   has an upstairs door onto it. A tool to mark a void would stop that.
+5. **Should one flight be allowed straight over another,** as in a stair tower? A floor here has only
+   one level, so it couldn't check the walk round between them. To be safe, flights are closed where
+   they overlap, and the page says so. Draw them side by side.
+6. **Should "Opening width" or "Unit thickness" be taken for the glass's,** when there's no other?
+   They are, so the supplier could be sent the size of the hole. They could be refused.
+7. **Must the job outlast a browser's crash?** One that's killed can lose the last minute's changes.
+   Stet's `:unsent` storage would keep them, but the jobs that are saved would have to be moved.
 
 ## Using it
 
@@ -87,8 +103,9 @@ proved of each carry that a plan calls clear:
 - Each step slides at most one square of the grid, turns one heading on the spot, or goes up or
   down one floor in the middle of one of the job's flights.
 - All through each step, the pane keeps the job's side room from every wall, jamb, rack and side of
-  a flight on the drawing, and from every door or flight that's too low for it. Nothing has been
-  imagined away. That's to within a millimeter, for a line that's never shorter than the glass.
+  a flight on the floor that it's on, and from every door or flight that's too low for it. A rack
+  on a flight counts on both floors. Nothing has been imagined away. That's to within a millimeter,
+  for a line that's never shorter than the glass.
 - No other obstacle is between the rack and the start. The pane has no side room there.
 
 A planner that called everything blocked would keep those claims too. These are only tested:
@@ -142,7 +159,8 @@ with a fresh plan. There are eight short runs, and one long one that has every k
   room is that of the route as it's drawn.
 - The tightest place is wherever the route has the least room to spare, beside or overhead, even
   partway through a step. Headroom counts once the pane or its side room is under a door or a flight.
-- Every door, flight and turn has a button. Any other place is a gap, which is given only if it's
+- Every door and flight on a route has a button. A turn is known by the nearest door or flight, and
+  the tightest turn by each has a button too. Any other place is a gap, which is given only if it's
   tighter than all of those. A gap is known by the rack that it's beside, or else by how far the
   pane's middle is from the nearest door, flight or opening. North is up the sheet. A rack that makes
   a door, a flight or a turn tight is named with it.
@@ -159,9 +177,9 @@ Each change plans the whole job again. That took about 0.15 s for the sample, 0.
 site/src/rules/ has the rules, with no state or views. Start at plan.stet, which puts them together,
 and at loading.stet and clearance.stet for the claims. no_harm.stet states what "clear" promises, in
 the terms of fabric.stet and glass.stet, and those three hold only specs and proofs. In site/src/,
-desk.stet holds the job and its history, attention.stet what's chosen, and hand.stet the tool and
-the drag. The screens are in site/src/views/. Add any new kind of change to changes.tests, so that
-the tests of Undo make it.
+desk.stet holds the job and its history, attention.stet what's chosen, hand.stet the tool and the
+drag, and crosshair.stet the keys' pointer. The screens are in site/src/views/. Add any new kind of
+change to changes.tests, so that the tests of Undo make it.
 
 The page uses Stet's look, data_table, sortable, zoomable, undo, uploads, icons, dialog, toasts,
 tabs, menus and shortcuts. It leaves out extra/panes, since the drawing sizes itself to the window
