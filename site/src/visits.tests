@@ -48,3 +48,25 @@ pub fn choose(tab: BrowserTab, item: Str) {
   tab.click("Job")
   tab.click(item)
 }
+
+// Changes a pane's glass on the Schedule screen, and goes on to its carry.
+pub fn resize_pane(tab: BrowserTab, mark: Str, width: Int, height: Int, thickness: Int) {
+  tab.click("Schedule")
+  tab.click("Change {mark}")
+  for (field, mm) in [("Width, mm", width), ("Height, mm", height), ("Glass, mm", thickness)] {
+    tab.type(field, "{mm}")
+  }
+
+  tab.click("Save")
+  tab.click(mark)
+}
+
+// The chosen pane's weight, crew and walk.
+pub fn figures(tab: BrowserTab) -> List<Text> { tab.texts(css(".carry .figure")) }
+
+// Changes one of the settings.
+pub fn enter(tab: BrowserTab, field: Str, text: Str) {
+  tab.click("Settings")
+  tab.type(field, text)
+  tab.press("enter")
+}

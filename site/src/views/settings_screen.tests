@@ -1,14 +1,8 @@
-import test_tabs { BrowserTab, css }
+import test_tabs { css, open_tab }
 import ../rules/hut
-import ../visits { hut_job, open_with, totals }
+import ../visits { enter, figures, hut_job, open_with, resize_pane, totals }
 
 with test_tabs
-
-fn enter(tab: BrowserTab, field: Str, text: Str) {
-  tab.click("Settings")
-  tab.type(field, text)
-  tab.press("enter")
-}
 
 test "the lifting limits set the crews" {
   tab = open_with(hut_job())
@@ -44,4 +38,21 @@ test "the drawing can't be made too small for what's on it" {
   enter(tab, "Drawing width, m", "12")
   tab.click("Plan")
   expect tab.attribute(css("#board"), "viewBox") == "0 0 12000 15000"
+}
+
+// Four people may lift 80 kg on the level and 64 kg on stairs, where five may lift 80.
+test "a pane that's too heavy for the largest team on stairs stays on its own floor" {
+  set_time_limit(120s)
+  tab = open_tab("/")
+  resize_pane(tab, "P10", 1800, 1300, 12)
+  expect figures(tab) == ["70.2 kg", "4 people", "29.6 m"]
+  resize_pane(tab, "P01", 1800, 1300, 12)
+  expect figures(tab) == ["70.2 kg", "Lifting gear", "Blocked"]
+  expect tab.texts(css(".finding")) == ["It's too heavy for any crew on stairs."]
+  tab.click("Loading sheets")
+  expect tab.texts(css("article[aria-label='Rack B'] tbody tr")).last()
+    == "9 P01 1800 × 1300 × 12 70.2 kg 101 1 No clear route yet"
+  enter(tab, "Largest team", "5")
+  tab.click("Plan")
+  expect figures(tab) == ["70.2 kg", "5 people", "43.8 m"]
 }
