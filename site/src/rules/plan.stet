@@ -30,6 +30,7 @@ pub type Plan {
   claim @loading == loading.load(@job.panes, @job.racks())
   claim every carry in @carries { agrees_with_loading(carry.outcome, carry.turn, @loading) }
   claim every carry in @carries { has_its_crew(carry, @job) }
+  claim every carry in @carries { keeps_gear_off_stairs(carry, @job) }
   claim every carry in @carries { carry.load == Load.of(carry.pane, @job.clearance) }
   // A clear carry is clear of the job's own obstacles, with none of them imagined away.
   claim @course == course_of(@job)
@@ -62,6 +63,10 @@ spec fn agrees_with_loading(outcome: Outcome, turn: Int, loaded: Loading) -> Boo
 // So all that `crew_for` claims is true of this pane, by this job's limits.
 spec fn has_its_crew(carry: Carry, job: Job) -> Bool {
   carry.crew == job.limits.crew_for(carry.pane, uses_stairs(carry, job))
+}
+
+spec fn keeps_gear_off_stairs(carry: Carry, job: Job) -> Bool {
+  if carry.outcome is :clear(_) and uses_stairs(carry, job) { carry.crew is :people(_) }
 }
 
 spec fn uses_stairs(carry: Carry, job: Job) -> Bool {

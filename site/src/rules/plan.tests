@@ -294,3 +294,73 @@ test "a long pane gets past a slim post between two doors" {
   put(edit job, 0, 7750, 11_750, :north, :rack(Rack { letter: "A", length: 5000 }))
   expect wording.problem(job, Plan(job).carries[0]) is none
 }
+
+// It weighs 75 kg, which four people may lift on the level, and no crew may on stairs.
+fn heavy_glass(width: Int = 1000, opening: Str = "1") -> Pane {
+  Pane { ..glass("Heavy", width, 1_000_000 / width, opening), thickness: 30 }
+}
+
+const too_heavy = "It's too heavy for any crew on stairs."
+
+// A wall cuts off opening 1, so the way there is up S1 and down S2.
+fn bridged_hut() -> Job {
+  var job = Job { ..hut.tall_hut(), panes: [glass("Light", 1000, 1000), heavy_glass()] }
+  put(edit job, 0, 1000, 5000, :east, :wall(10_000))
+  put(edit job, 0, 7500, 2500, :east, :stairs(Stairs { number: "S2", length: 3000 }))
+  job
+}
+
+// The other way in is by a door in the east wall, round the end of a long fence.
+fn with_side_door(take job: Job) -> Job {
+  put(edit job, 0, 11_000, 4000, :west, :door(Door { number: "D2", width: 1400 }))
+  put(edit job, 0, 11_000, 9000, :east, :wall(7500))
+  job
+}
+
+test "a pane that's too heavy for stairs goes the long way round, with the crew for the level" {
+  [light, heavy] = Plan(with_side_door(bridged_hut())).carries else panic("it has two panes")
+  expect light.poses().any(it => it.floor == 1)
+  expect heavy.outcome is :clear(_) and heavy.poses().all(it => it.floor == 0)
+  expect heavy.crew == :people(4)
+}
+
+test "if only stairs lead there, a heavy pane is stopped at the foot of them" {
+  job = bridged_hut()
+  [light, heavy] = Plan(job).carries else panic("it has two panes")
+  expect light.outcome is :clear(_) and wording.problem(job, heavy) == too_heavy
+  expect heavy.outcome is :blocked(blockage) and blockage.stop.at == Point { x: 5000, y: 8000 }
+}
+
+test "a rack isn't blamed for shutting stairs that the pane is too heavy for" {
+  var job = bridged_hut()
+  job.panes.push(Pane { ..heavy_glass(opening: "2"), mark: "Upstairs" })
+  put(edit job, 0, 5000, 8500, :north, :rack(Rack { letter: "B" }))
+  expect Plan(job).carries.map(it => wording.problem(job, it) else "Clear")
+    == ["Rack B is in the way.", too_heavy, too_heavy]
+}
+
+test "a heavy pane isn't taken onto a flight, even for a window beside it" {
+  var job = Job { ..hut.tall_hut(), panes: [heavy_glass(opening: "3")] }
+  put(edit job, 0, 4250, 5000, :south, :wall(3000))
+  put(edit job, 0, 4250, 6250, :east, :opening("3"))
+  expect wording.problem(job, Plan(job).carries[0]) == too_heavy
+}
+
+test "in any drawing, a heavy pane goes as a light one does, unless that's by stairs" (seed: u64) {
+  set_time_limit(120s)
+  var rng = random.new(seed)
+  var job = random_jumble(edit rng)
+  pane = heavy_glass(rng.between(1000, 2300))
+  job.panes = [Pane { ..pane, mark: "Light", thickness: 4 }, pane]
+  [light, heavy] = Plan(job).carries else panic("it has two panes")
+  if job.rack_for(pane)?.floor != job.opening_part("1")?.floor {
+    expect wording.problem(job, heavy) == too_heavy
+  } else if light.is_blocked() {
+    expect heavy.is_blocked()
+  } else if not has_stairs(job, pane, light.outcome) {
+    expect heavy.outcome == light.outcome and heavy.crew == :people(4)
+  } else {
+    expect heavy.crew == :people(4)
+    expect heavy.outcome is :clear(_) or wording.problem(job, heavy) == too_heavy
+  }
+}
