@@ -133,6 +133,11 @@ is a pane's weight. The limits for stairs are proved to apply just when a clear 
 floors, or takes the pane's middle onto a flight. A pane with no clear route goes by the floors of
 its rack and its opening.
 
+**No carry is clear if it needs lifting gear on stairs.** That's proved. A pane that no crew may take
+on stairs goes by a route without them, with the crew or the gear for the level. It's blocked as too
+heavy if its opening is on another floor than its rack, or if only stairs lead there or would give it
+a clear route. Finding the level route, and giving that reason, are only tested.
+
 **Each headed column of a pasted schedule is read, listed as not read, or the reason for a refusal.**
 That's tested with random headings, and not proved.
 

@@ -124,6 +124,7 @@ fn why_blocked(job: Job, carry: Carry, blockage: Blockage) -> Text {
       some(part) => "It's too tight near {part.title()}."
       none => "It's too tight between the walls."
     }
+    :too_heavy_for_stairs => "It's too heavy for any crew on stairs."
     :no_room_at_rack => "There's no room to lift it off the front of {rack}."
     :rack_fouled(some(part)) =>
       "{rack} overlaps {if part.shape is :wall(_) { "a wall" } else { part.title() }}."

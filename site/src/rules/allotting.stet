@@ -35,7 +35,7 @@ fn racks_by_distance(edit router: Router, job: Job, pane: Pane) -> List<Int> {
   opening = job.opening_part(pane.opening) else return []
   var offers = List<(Int, Int)>()
   for at, rack in job.parts.filter(part => part.shape is :rack(_)) {
-    route = router.route(Load.of(pane, job.clearance), rack, opening) else continue
+    route = router.route(Load.of(pane, job), rack, opening) else continue
     offers.push((walk_dm(route.poses), at))
   }
 

@@ -4,6 +4,7 @@ import ./geometry { Facing, grid }
 import ./hut { glass }
 import ./job { Job }
 import ./loading { Rack }
+import ./pane { Thickness }
 import ./parts { Door, Shape, Stairs }
 import ./sketch { put, put_box }
 import ./slow_obstacles { point_from }
@@ -14,6 +15,7 @@ pub fn random_job(edit rng: Rng) -> Job {
   var job = Job { width_m: 12, depth_m: 18, floor_count: 1 + rng.below(2) }
   job.clearance.beside = 125 + 25 * rng.below(4)
   job.panes.push(glass("P1", 1500 + 50 * rng.below(16), [900, 1550, 1700, 1800][rng.below(4)]))
+  job.panes[0].thickness = any_thickness(edit rng)
   for floor in 0..job.floor_count { put_box(edit job, floor, 1000, 1000, 11_000, 11_000) }
   for x in [on_grid(edit rng, 2000, 5000), on_grid(edit rng, 7000, 10_000)] {
     put_door(edit job, edit rng, x, 11_000)
@@ -44,6 +46,13 @@ pub fn random_job(edit rng: Rng) -> Job {
   job
 }
 
+// At 6 mm, even the largest of these panes may go on stairs. The others can be too heavy for that,
+// or for any crew at all.
+pub fn any_thickness(edit rng: Rng) -> Thickness {
+  choices: List<Thickness> = [6, 6, 6, 6, 10, 20]
+  choices[rng.below(choices.size)]
+}
+
 fn on_grid(edit rng: Rng, low: Int, high: Int) -> Int {
   low + grid * rng.below((high - low) / grid + 1)
 }
@@ -68,6 +77,7 @@ pub fn random_jumble(edit rng: Rng) -> Job {
   var job = Job { width_m: 12, depth_m: 12, floor_count: 1 + rng.below(3) }
   job.clearance.beside = 125 + rng.below(150)
   job.panes.push(glass("P1", 300 + rng.below(2000), 300 + rng.below(1500)))
+  job.panes[0].thickness = any_thickness(edit rng)
   for floor in 0..job.floor_count {
     (near, far) = (on_grid(edit rng, 0, 500), on_grid(edit rng, 11_500, 12_000))
     if rng.chance(0.9) { put_box(edit job, floor, near, near, far, far) }

@@ -2,10 +2,12 @@
 //
 // A pane is carried upright on its long edge, so on the plan it's a line. It slides from one point
 // of the grid to the next, turns about its middle, and changes floors halfway up a flight.
-import ./geometry { Facing, Point, grid, is_near_sheet }
-import ./job { Clearance }
+import ./fabric { is_on_flight }
+import ./geometry { Facing, Point, Rect, grid, is_near_sheet }
+import ./job { Job }
 import ./obstacles { Obstacle }
 import ./pane { Pane }
+import ./parts { Part }
 import ./sweep { Sweep }
 
 // Half a turn brings a pane back to how it was, so the headings share 180 degrees.
@@ -22,19 +24,21 @@ pub fn heading_along(facing: Facing) -> Heading {
 
 pub type LoadSize = Int where 0 <= it <= 6000
 
-// The space that a pane needs while it's being carried.
-pub data Load { length: LoadSize, height: LoadSize, beside: LoadSize }
+// The space that a pane needs while it's being carried, and whether any crew may take it on stairs.
+pub data Load { length: LoadSize, height: LoadSize, beside: LoadSize, may_use_stairs: Bool = true }
 
 // The length is rounded up, so that panes of nearly the same size can share a search.
-pub fn Load.of(pane: Pane, clearance: Clearance) -> Load {
+pub fn Load.of(pane: Pane, job: Job) -> Load {
   claim 0 <= result.length - max(pane.width, pane.height) < 100
-  claim result.height == min(pane.width, pane.height) + clearance.above
-  claim result.beside == clearance.beside
+  claim result.height == min(pane.width, pane.height) + job.clearance.above
+  claim result.beside == job.clearance.beside
+  claim result.may_use_stairs == (job.limits.crew_for(pane, true) is :people(_))
 
   Load {
     length: pane.long_edge().round_up(100),
-    height: pane.short_edge() + clearance.above,
-    beside: clearance.beside,
+    height: pane.short_edge() + job.clearance.above,
+    beside: job.clearance.beside,
+    may_use_stairs: job.limits.crew_for(pane, true) != :lifting_gear,
   }
 }
 
@@ -96,8 +100,23 @@ pub fn Load.first_hit(self, from: Pose, to: Pose, obstacles: [Obstacle]) -> Obst
   none
 }
 
-// What a carry goes through. Each flight is the pose of a pane halfway up it, on the lower floor.
-pub data Course { obstacles: List<Obstacle>, flights: List<Pose> }
+// What a carry goes through. Each flight is the pose of a pane halfway up it, on the lower floor,
+// and `stairs` has them as they're drawn.
+pub data Course { obstacles: List<Obstacle>, flights: List<Pose>, stairs: List<Part> = [] }
+
+// A pane is on stairs once its middle is on a flight.
+pub fn Course.is_on_stairs(self, pose: Pose) -> Bool {
+  claim result == (any part in @stairs { is_on_flight(part, pose.floor, pose.at) })
+
+  middle = Rect.between(pose.at, pose.at)
+  @stairs.any(part => {
+    part.shape is :stairs(_) and part.is_on(pose.floor) and part.footprint().overlaps(middle)
+  })
+}
+
+spec fn Course.is_on_the_level(self, pose: Pose, floor: Int) -> Bool {
+  pose.floor == floor and every part in @stairs { not is_on_flight(part, floor, pose.at) }
+}
 
 spec fn is_slide(from: Pose, to: Pose) -> Bool {
   to == Pose { ..from, at: to.at }
@@ -139,6 +158,7 @@ pub spec fn joins(poses: [Pose], start: Pose, ends: [Pose]) -> Bool {
 pub spec fn Course.is_clear(self, load: Load, poses: [Pose]) -> Bool {
   every at in 0..poses.size {
     @allows_step(poses[max(at - 1, 0)], poses[at])
+      and (load.may_use_stairs or @is_on_the_level(poses[at], poses[0].floor))
       and every obstacle in @obstacles { passes(load, poses[max(at - 1, 0)], poses[at], obstacle) }
   }
 }
@@ -156,6 +176,10 @@ pub fn check(course: Course, load: Load, poses: [Pose], start: Pose, ends: [Pose
   for at, to in poses {
     from = poses[max(at - 1, 0)]
     if not course.allows_step(from, to) { return none }
+    if not load.may_use_stairs and (to.floor != start.floor or course.is_on_stairs(to)) {
+      return none
+    }
+
     if load.first_hit(from, to, course.obstacles) is not none { return none }
   }
 

@@ -51,6 +51,12 @@ pub fn Field.new(job: Job, course: Course, load: Load) -> Field {
     if field.cell_of(flight) is some(cell) { field.climbs[cell] |= only(flight.heading) }
   }
 
+  if not load.may_use_stairs {
+    for part in course.stairs {
+      for floor in [part.floor, part.floor + 1] { field.keep_middle_off(floor, part.footprint()) }
+    }
+  }
+
   field
 }
 
@@ -92,9 +98,16 @@ fn working_area(job: Job) -> Rect {
   )
 }
 
+// A load's lines are drawn from its middle.
+const middle = Point { x: 0, y: 0 }
+
+fn Field.keep_middle_off(edit self, floor: Int, rect: Rect) {
+  layer = @layer(floor)
+  for heading in 0..headings { layer.close(edit @stands, heading, rect, middle, middle) }
+}
+
 fn Field.close_round(edit self, floor: Int, rect: Rect, load: Load) {
-  layer = Layer { sheet: @sheet, origin: floor * @floor_size + @row_size + 1, row_size: @row_size }
-  middle = Point { x: 0, y: 0 }
+  layer = @layer(floor)
   for heading in 0..headings {
     (tip, next) = (load.tip(heading), load.tip_after(heading, (heading + 1) % headings))
     layer.close(edit @stands, heading, rect, middle.minus(tip), tip)
@@ -115,6 +128,10 @@ fn Field.close_round(edit self, floor: Int, rect: Rect, load: Load) {
 
 // Where one floor's cells are.
 data Layer { sheet: Rect, origin: Cell, row_size: Cell }
+
+fn Field.layer(self, floor: Int) -> Layer {
+  Layer { sheet: @sheet, origin: floor * @floor_size + @row_size + 1, row_size: @row_size }
+}
 
 // Takes the heading from each cell where the line from `a` to `b`, drawn from there, enters `rect`.
 fn Layer.close(self, edit cells: List<Headings>, heading: Heading, rect: Rect, a: Point, b: Point) {

@@ -5,8 +5,8 @@ import ./job { Job }
 import ./search { Search }
 import ./steering { steer }
 
-// Loads share a field if they have the same outline, and as many things are too low for them.
-data FieldKey { length: Int, beside: Int, too_low: Int }
+// Loads share a field if they have the same outline, and the same things are closed to them.
+data FieldKey { length: Int, beside: Int, too_low: Int, may_use_stairs: Bool }
 type Explored { field: Field, searches: Map<Pose, Search> = Map() }
 
 pub type Finder { pub readonly course: Course, explored: Map<FieldKey, Explored> = Map() }
@@ -20,12 +20,21 @@ pub fn Finder.route(edit self, job: Job, load: Load, start: Pose, ends: [Pose]) 
     joins(route.poses, start, ends) and @course.is_clear(load, route.poses)
   }
 
+  // A heavy load shares the light ones' search, and needs its own only if that takes it on stairs.
+  usual = try @propose(job, Load { ..load, may_use_stairs: true }, start, ends)
+  if clearance.check(@course, load, usual, start, ends) is some(route) { return route }
+  detour = try @propose(job, load, start, ends)
+  clearance.check(@course, load, detour, start, ends)
+}
+
+fn Finder.propose(edit self, job: Job, load: Load, start: Pose, ends: [Pose]) -> List<Pose>? {
+  claim @course == old @course
+
   key = @prepare(job, load, start)
   for end in ends {
     edit explored = @explored[key]
     cells = explored.searches[start].cells_to(explored.field, end) else continue
-    poses = steer(explored.field, cells, start.heading, end.heading)
-    return clearance.check(@course, load, poses, start, ends)
+    return steer(explored.field, cells, start.heading, end.heading)
   }
 
   none
@@ -51,7 +60,13 @@ pub fn Finder.furthest(edit self, job: Job, load: Load, start: Pose, places: [Po
 
 fn Finder.prepare(edit self, job: Job, load: Load, start: Pose) -> FieldKey {
   too_low = @course.obstacles.count(obstacle => obstacle.headroom < load.height)
-  key = FieldKey { length: load.length, beside: load.beside, too_low }
+  key = FieldKey {
+    length: load.length,
+    beside: load.beside,
+    too_low,
+    may_use_stairs: load.may_use_stairs,
+  }
+
   if not @explored.has(key) {
     @explored[key] = Explored { field: Field(job, @course, load) }
   }

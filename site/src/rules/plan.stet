@@ -1,7 +1,6 @@
 // Everything that follows from a job: the loading, and each pane's carry.
 import ./clearance { Course, Load, Pose, Route }
 import ./fabric { is_on_flight }
-import ./geometry { Rect }
 import ./job { Job }
 import ./lifting { Crew }
 import ./loading { Loading, Rack, Refusal, times_stacked }
@@ -31,7 +30,7 @@ pub type Plan {
   claim every carry in @carries { agrees_with_loading(carry.outcome, carry.turn, @loading) }
   claim every carry in @carries { has_its_crew(carry, @job) }
   claim every carry in @carries { keeps_gear_off_stairs(carry, @job) }
-  claim every carry in @carries { carry.load == Load.of(carry.pane, @job.clearance) }
+  claim every carry in @carries { carry.load == Load.of(carry.pane, @job) }
   // A clear carry is clear of the job's own obstacles, with none of them imagined away.
   claim @course == course_of(@job)
   claim every part in @job.parts { stand_for(@course.obstacles, @job, part) }
@@ -39,13 +38,14 @@ pub type Plan {
 
 // The trip that a pane has to make, at its own size, from its own rack to its own opening.
 fn trip_of(pane: Pane, job: Job) -> Trip? {
-  Trip(Load.of(pane, job.clearance), try job.rack_for(pane), try job.opening_part(pane.opening))
+  Trip(Load.of(pane, job), try job.rack_for(pane), try job.opening_part(pane.opening))
 }
 
 spec fn is_true(outcome: Outcome, pane: Pane, job: Job, course: Course) -> Bool {
   match outcome {
     :clear(walk) => trip_of(pane, job) is some(trip)
       and trip.is_clear(course, walk.route.poses)
+      and (job.limits.crew_for(pane, true) is :people(_) or not takes_stairs(walk, pane, job))
       and walk.distance_dm == walk_dm(walk.route.poses)
     :no_opening => job.opening_part(pane.opening) is none
     :blocked(_) | :unplaced(_) => true
@@ -70,14 +70,16 @@ spec fn keeps_gear_off_stairs(carry: Carry, job: Job) -> Bool {
 }
 
 spec fn uses_stairs(carry: Carry, job: Job) -> Bool {
+  if carry.outcome is :clear(walk) { return takes_stairs(walk, carry.pane, job) }
   start = job.rack_for(carry.pane)?.floor else 0
-  if carry.outcome is :clear(walk) {
-    return any pose in walk.route.poses {
-      pose.floor != start or any part in job.parts { is_on_flight(part, pose.floor, pose.at) }
-    }
-  }
-
   job.opening_part(carry.pane.opening) is some(opening) and opening.floor != start
+}
+
+spec fn takes_stairs(walk: Walk, pane: Pane, job: Job) -> Bool {
+  start = job.rack_for(pane)?.floor else 0
+  any pose in walk.route.poses {
+    pose.floor != start or any part in job.parts { is_on_flight(part, pose.floor, pose.at) }
+  }
 }
 
 pub fn Plan.new(job: Job) -> Plan {
@@ -101,42 +103,34 @@ pub fn Plan.new(job: Job) -> Plan {
 
   carries = List.filled_by(job.panes.size, turn => {
     (pane, outcome) = (job.panes[turn], outcomes[turn])
-    crew = job.limits.crew_for(pane, has_stairs(job, pane, outcome))
-    Carry { turn, pane, load: Load.of(pane, job.clearance), crew, outcome }
+    crew = job.limits.crew_for(pane, has_stairs(job, router.course, pane, outcome))
+    Carry { turn, pane, load: Load.of(pane, job), crew, outcome }
   })
 
   Plan { job, loading: loaded, carries, course: router.course }
 }
 
 fn route_pane(edit router: Router, job: Job, pane: Pane) -> Outcome {
+  proved require router.course.stairs == job.parts.filter(part => part.shape is :stairs(_))
   claim router.course == old router.course
   claim result is not :unplaced(_) and is_true(result, pane, job, router.course)
 
   rack = job.rack_for(pane) else panic("a loaded pane has a rack")
   opening = job.opening_part(pane.opening) else return :no_opening
-  match router.verdict(Load.of(pane, job.clearance), rack, opening) {
+  match router.verdict(Load.of(pane, job), rack, opening) {
     :clear(route) => :clear(Walk { distance_dm: walk_dm(route.poses), route })
     :blocked(blockage) => :blocked(blockage)
   }
 }
 
 // A pane that has no rack yet is taken to start on the ground.
-fn has_stairs(job: Job, pane: Pane, outcome: Outcome) -> Bool {
+fn has_stairs(job: Job, course: Course, pane: Pane, outcome: Outcome) -> Bool {
   start = job.rack_for(pane)?.floor else 0
   if outcome is :clear(walk) {
-    return walk.route.poses.any(pose => pose.floor != start or is_on_stairs(job, pose))
+    return walk.route.poses.any(pose => pose.floor != start or course.is_on_stairs(pose))
   }
 
   job.opening_part(pane.opening) is some(opening) and opening.floor != start
-}
-
-fn is_on_stairs(job: Job, pose: Pose) -> Bool {
-  claim result == (any part in job.parts { is_on_flight(part, pose.floor, pose.at) })
-
-  middle = Rect.between(pose.at, pose.at)
-  job.parts.any(part => {
-    part.shape is :stairs(_) and part.is_on(pose.floor) and part.footprint().overlaps(middle)
-  })
 }
 
 pub fn Carry.distance_dm(self) -> Int? {

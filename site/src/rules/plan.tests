@@ -1,6 +1,6 @@
 import random
 import ../wording
-import ./buildings { random_job, random_jumble, tower }
+import ./buildings { any_thickness, random_job, random_jumble, tower }
 import ./geometry { Facing, Point }
 import ./hut { glass, rack_id }
 import ./loading { Rack }
@@ -47,7 +47,11 @@ test "in any building, a pane's carry is the same as if it were planned alone" (
   job.panes = List.filled_by(6, turn => {
     (width, height) = (1900 + 50 * rng.below(3), [900, 1700, 1800][rng.below(3)])
     pane = glass("P{turn}", width, height, opening: "{1 + rng.below(2)}")
-    Pane { ..pane, rack: if rng.chance(0.7) { "A" } else { "B" } }
+    Pane {
+      ..pane,
+      thickness: any_thickness(edit rng),
+      rack: if rng.chance(0.7) { "A" } else { "B" },
+    }
   })
 
   for carry in Plan(job).carries {
@@ -311,9 +315,9 @@ fn bridged_hut() -> Job {
 }
 
 // The other way in is by a door in the east wall, round the end of a long fence.
-fn with_side_door(take job: Job) -> Job {
+fn with_side_door(take job: Job, fence_mm: Int = 7500) -> Job {
   put(edit job, 0, 11_000, 4000, :west, :door(Door { number: "D2", width: 1400 }))
-  put(edit job, 0, 11_000, 9000, :east, :wall(7500))
+  put(edit job, 0, 11_000, 9000, :east, :wall(fence_mm))
   job
 }
 
@@ -349,7 +353,8 @@ test "a heavy pane isn't taken onto a flight, even for a window beside it" {
 test "in any drawing, a heavy pane goes as a light one does, unless that's by stairs" (seed: u64) {
   set_time_limit(120s)
   var rng = random.new(seed)
-  var job = random_jumble(edit rng)
+  bridged = with_side_door(bridged_hut(), fence_mm: 1000 * rng.between(1, 9))
+  var job = if rng.chance(0.8) { random_jumble(edit rng) } else { bridged }
   pane = heavy_glass(rng.between(1000, 2300))
   job.panes = [Pane { ..pane, mark: "Light", thickness: 4 }, pane]
   [light, heavy] = Plan(job).carries else panic("it has two panes")
@@ -357,7 +362,7 @@ test "in any drawing, a heavy pane goes as a light one does, unless that's by st
     expect wording.problem(job, heavy) == too_heavy
   } else if light.is_blocked() {
     expect heavy.is_blocked()
-  } else if not has_stairs(job, pane, light.outcome) {
+  } else if not has_stairs(job, course_of(job), pane, light.outcome) {
     expect heavy.outcome == light.outcome and heavy.crew == :people(4)
   } else {
     expect heavy.crew == :people(4)

@@ -11,6 +11,7 @@ pub type Cause =
   | rack_in_the_way(Part)
   | too_low(Part)
   | too_tight
+  | too_heavy_for_stairs
   | no_room_at_rack
   // The rack overlaps this part, or else it's off the floor.
   | rack_fouled(Part?)
@@ -79,11 +80,14 @@ pub fn course_of(job: Job) -> Course {
     any part in job.parts { is_halfway_up(flight, part) }
   }
 
-  flights = job.parts.filter(part => part.shape is :stairs(_)).map(part => {
+  claim result.stairs == job.parts.filter(part => part.shape is :stairs(_))
+
+  stairs = job.parts.filter(part => part.shape is :stairs(_))
+  flights = stairs.map(part => {
     Pose { floor: part.floor, at: part.at, heading: heading_along(part.facing) }
   })
 
-  Course { obstacles: obstacles_of(job), flights }
+  Course { obstacles: obstacles_of(job), flights, stairs }
 }
 
 pub fn Router.route(edit self, load: Load, rack: Part, opening: Part) -> Route? {
@@ -105,6 +109,15 @@ pub fn Router.verdict(edit self, load: Load, rack: Part, opening: Part) -> Verdi
 
   if @route(load, rack, opening) is some(route) { return :clear(route) }
   trip = Trip(load, rack, opening)
+  if not load.may_use_stairs {
+    way = @route(Load { ..load, may_use_stairs: true }, rack, opening)?.poses else []
+    if rack.floor != opening.floor or not way.is_empty() {
+      foot = way.find_where(pose => @course.is_on_stairs(pose)) else 0
+      stop = way[..foot].last() else trip.start
+      return :blocked(Blockage { cause: :too_heavy_for_stairs, stop, way })
+    }
+  }
+
   if @fouling(rack) is some(obstacle) {
     return :blocked(Blockage { cause: :rack_fouled(@part_of(obstacle)), stop: trip.start })
   }
@@ -154,7 +167,7 @@ fn Router.is_removed(self, obstacle: Obstacle, ids: [Int]) -> Bool {
 fn Router.way_without(edit self, ids: List<Int>, trip: Trip) -> List<Pose>? {
   if not @imagined.has(ids) {
     obstacles = @course.obstacles.filter(it => not @is_removed(it, ids))
-    @imagined[ids] = Finder(Course { obstacles, flights: @course.flights })
+    @imagined[ids] = Finder(Course { ..@course, obstacles })
   }
 
   @imagined[ids].route(@job, trip.load, trip.start, trip.ends)?.poses
@@ -199,13 +212,21 @@ fn Router.hits(self, suspects: [Int], load: Load, way: [Pose]) -> Map<Int, Pose>
 }
 
 // The walls themselves stop the load. This follows someone who walks there empty-handed, to see
-// how far along their way it can be brought.
+// how far along their way it can be brought. They take stairs that it may not only if they have to.
 fn Router.find_jam(edit self, ids: List<Int>, trip: Trip) -> Blockage {
-  walker = Load { length: 0, height: 1, beside: 125 }
-  walk = @way_without(ids, Trip { ..trip, load: walker, ends: [trip.ends[0]] })
-  way = walk else [trip.start]
+  walker = Load { ..trip.load, length: 0, height: 1, beside: 125 }
+  on_foot = Trip { ..trip, load: walker, ends: [trip.ends[0]] }
+  by_stairs = Trip { ..on_foot, load: Load { ..walker, may_use_stairs: true } }
+  (cause, way): (Cause, List<Pose>) = if @way_without(ids, on_foot) is some(walk) {
+    (:too_tight, walk)
+  } else if @way_without(ids, by_stairs) is some(walk) {
+    (:too_heavy_for_stairs, walk)
+  } else {
+    (:no_way, [trip.start])
+  }
+
   match @imagined[ids].furthest(@job, trip.load, trip.start, way) {
-    some(stop) => Blockage { cause: if walk is none { :no_way } else { :too_tight }, stop, way }
+    some(stop) => Blockage { cause, stop, way }
     none => Blockage { cause: :no_room_at_rack, stop: trip.start }
   }
 }

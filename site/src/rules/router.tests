@@ -15,6 +15,7 @@ fn try_carry(job: Job, length: Int = 2000, height: Int = 1500, opening: Str = "1
       :rack_in_the_way(part) => "{part.title()} in the way"
       :too_low(part) => "{part.title()} too low"
       :too_tight => "too tight at y = {blockage.stop.at.y}"
+      :too_heavy_for_stairs => "too heavy"
       :no_room_at_rack => "no room at the rack"
       :rack_fouled(part) => "fouls {part?.title() else "the drop"}"
       :no_way => "no way"
@@ -109,7 +110,7 @@ fn is_clear_without(job: Job, hindrances: [Part]) -> Bool {
 fn errand_of(job: Job) -> (Load, Part, Part) {
   rack = job.rack_part("A") else panic("a random job has it")
   opening = job.opening_part("1") else panic("a random job has it")
-  (Load.of(job.panes[0], job.clearance), rack, opening)
+  (Load.of(job.panes[0], job), rack, opening)
 }
 
 // Whether dealing with `part` clears the pane, once `gone` and some of `others` are dealt with.
@@ -152,6 +153,7 @@ test "in any building, what's blamed is what stops the pane, and it's drawn ther
         expect is_stopped_at(part, load, blockage.stop)
       }
       :too_tight | :no_way => expect not is_clear_without(job, racks + passages)
+      :too_heavy_for_stairs => expect job.panes[0].grams() > 64_000 and job.floor_count == 2
       :no_room_at_rack | :rack_fouled(_) => {}
     }
   }

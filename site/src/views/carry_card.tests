@@ -65,7 +65,7 @@ fn change_height(tab: BrowserTab, mark: Str, height: Int) {
 test "a pane that's too tall for the doors is stopped at a door, and not at a rack" {
   set_time_limit(120s)
   tab = open_tab("/")
-  change_height(tab, "P01", 1800)
+  change_height(tab, "P01", 1760)
   expect tab.texts(css(".finding")) == ["There's too little headroom at Door D1."]
   expect tab.attribute(css("#board .outline"), "transform")
     == "translate(18500 16750) rotate(33.75)"
