@@ -1,5 +1,6 @@
 import test_tabs { css, open_tab }
 import ../rules/hut
+import ../rules/school { sample_school }
 import ../visits { enter, figures, hut_job, open_with, resize_pane, totals }
 
 with test_tabs
@@ -55,4 +56,25 @@ test "a pane that's too heavy for the largest team on stairs stays on its own fl
   enter(tab, "Largest team", "5")
   tab.click("Plan")
   expect figures(tab) == ["70.2 kg", "5 people", "43.8 m"]
+}
+
+const gear_room = "Room all round with lifting gear, mm"
+
+test "lifting gear needs its own room, and Undo brings that back with the block" {
+  set_time_limit(120s)
+  var job = sample_school()
+  for edit part in job.parts {
+    if edit part.shape is :door(door) and door.number is "D4" | "D5" { door.width = 500 }
+  }
+
+  tab = open_with(job)
+  resize_pane(tab, "P19", 2000, 1200, 40)
+  expect figures(tab) == ["240.0 kg", "Lifting gear", "Blocked"]
+  enter(tab, gear_room, "150")
+  tab.click("Plan")
+  expect figures(tab) == ["240.0 kg", "Lifting gear", "16.8 m"]
+  tab.click("Undo")
+  expect figures(tab) == ["240.0 kg", "Lifting gear", "Blocked"]
+  tab.click("Settings")
+  expect tab.value(gear_room) == "300"
 }
