@@ -14,6 +14,7 @@ import ./slow_obstacles { point_from }
 pub fn random_job(edit rng: Rng) -> Job {
   var job = Job { width_m: 12, depth_m: 18, floor_count: 1 + rng.below(2) }
   job.clearance.beside = 125 + 25 * rng.below(4)
+  job.clearance.beside_gear = 125 + 50 * rng.below(5)
   job.panes.push(glass("P1", 1500 + 50 * rng.below(16), [900, 1550, 1700, 1800][rng.below(4)]))
   job.panes[0].thickness = any_thickness(edit rng)
   for floor in 0..job.floor_count { put_box(edit job, floor, 1000, 1000, 11_000, 11_000) }
@@ -76,6 +77,7 @@ fn put_cross_wall(edit job: Job, edit rng: Rng) {
 pub fn random_jumble(edit rng: Rng) -> Job {
   var job = Job { width_m: 12, depth_m: 12, floor_count: 1 + rng.below(3) }
   job.clearance.beside = 125 + rng.below(150)
+  job.clearance.beside_gear = 125 + rng.below(300)
   job.panes.push(glass("P1", 300 + rng.below(2000), 300 + rng.below(1500)))
   job.panes[0].thickness = any_thickness(edit rng)
   for floor in 0..job.floor_count {

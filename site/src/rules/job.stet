@@ -22,6 +22,8 @@ pub data Clearance is Json {
   beside: SideRoom = 150,
   // What a carry adds to the pane's height, under it and over it together.
   above: LiftRoom = 300,
+  // A pane that needs lifting gear keeps this much room all round, if it's more than `beside`.
+  beside_gear: SideRoom = 300,
 }
 
 pub data Job is Json {

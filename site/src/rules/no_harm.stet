@@ -8,8 +8,8 @@ import ./obstacles { Obstacle, stand_for }
 import ./parts { Part }
 import ./plan { Carry, Plan }
 
-// At no time in a clear carry does the glass come nearer than the job's side room to a wall, a
-// jamb, a rack or the side of a flight, or to a door or a flight that's too low for it.
+// At no time in a clear carry does the glass come nearer than the room for its crew or its gear to
+// a wall, a jamb, a rack or the side of a flight, or to a door or a flight that's too low for it.
 pub proof fn clear_glass_touches_nothing(
   plan: Plan,
   carry: Carry,
@@ -24,7 +24,7 @@ pub proof fn clear_glass_touches_nothing(
   claim if carry.outcome is :clear(walk) and walk.route.poses.get(step) is some(to) {
     from = walk.route.poses[max(step - 1, 0)]
     if is_in_the_way(plan.job, part, to.floor, point, height) {
-      stays_out(carry.load, from, to, square_round(point, plan.job.clearance.beside))
+      stays_out(carry.load, from, to, square_round(point, carry.room_needed(plan.job)))
     }
   }
 

@@ -30,6 +30,7 @@ pub type Plan {
   claim every carry in @carries { agrees_with_loading(carry.outcome, carry.turn, @loading) }
   claim every carry in @carries { has_its_crew(carry, @job) }
   claim every carry in @carries { keeps_gear_off_stairs(carry, @job) }
+  claim every carry in @carries { has_its_room(carry, @job) }
   claim every carry in @carries { carry.load == Load.of(carry.pane, @job) }
   // A clear carry is clear of the job's own obstacles, with none of them imagined away.
   claim @course == course_of(@job)
@@ -67,6 +68,18 @@ spec fn has_its_crew(carry: Carry, job: Job) -> Bool {
 
 spec fn keeps_gear_off_stairs(carry: Carry, job: Job) -> Bool {
   if carry.outcome is :clear(_) and uses_stairs(carry, job) { carry.crew is :people(_) }
+}
+
+// The side room that's owed to whatever the page says will lift the pane.
+pub spec fn Carry.room_needed(self, job: Job) -> Int {
+  match @crew {
+    :people(_) => job.clearance.beside
+    :lifting_gear => max(job.clearance.beside, job.clearance.beside_gear)
+  }
+}
+
+spec fn has_its_room(carry: Carry, job: Job) -> Bool {
+  if carry.outcome is :clear(_) { carry.load.beside == carry.room_needed(job) }
 }
 
 spec fn uses_stairs(carry: Carry, job: Job) -> Bool {

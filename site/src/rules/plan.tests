@@ -199,6 +199,8 @@ test "in the sample, each tightest place has the least room on its route" {
 // The real glass keeps its room from all that's drawn, and changes floors only along a flight.
 fn expect_really_clear(job: Job, carry: Carry, obstacles: [Obstacle]) {
   poses = carry.poses()
+  gear = if carry.crew == :lifting_gear { job.clearance.beside_gear } else { 0 }
+  expect carry.load.beside == max(job.clearance.beside, gear)
   for step, to in poses {
     too_near = obstacles.filter(it => sampled_spare(carry, step, it, 0) < F64(-rounding_mm))
     expect too_near.is_empty()
