@@ -106,6 +106,7 @@ proved of each carry that a plan calls clear:
   a flight on the floor that it's on, and from every door or flight that's too low for it. A rack
   on a flight counts on both floors. Nothing has been imagined away. That's to within a millimeter,
   for a line that's never shorter than the glass.
+- If it's to be lifted by gear, it keeps the gear's room in the same way, where that's larger.
 - No other obstacle is between the rack and the start. The pane has no side room there.
 
 A planner that called everything blocked would keep those claims too. These are only tested:
@@ -151,7 +152,9 @@ with a fresh plan. There are eight short runs, and one long one that has every k
 
 - A pane is carried upright on its long edge, with its length rounded up to 100 mm. It keeps a set
   distance from walls, jambs, stairs and racks, and needs a set extra height under a door. That
-  distance is all the room that's allowed for the carriers, or for lifting gear.
+  distance is all the room that's allowed for the carriers. A pane that needs lifting gear even on
+  the level keeps the gear's room, if that's larger, and its spare room is measured from that. The
+  gear's room starts at 300 mm, and so it does in a job that was saved without one.
 - Walls are 150 mm thick, square to the sheet, and on a 250 mm grid. Doors are wedged open, and
   their leaves take no room. A door has both its jambs, even where there's no wall beside it, so two
   that overlap narrow each other. Upstairs, only what the walls enclose is floor.

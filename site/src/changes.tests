@@ -35,6 +35,7 @@ pub table Change  | needs_layout: Bool {
   paste_panes     | false
   set_limit       | false
   set_clearance   | false
+  set_gear_room   | false
   rename_job      | false
   resize_sheet    | false
   add_floor       | false
@@ -95,6 +96,7 @@ pub fn make_change(tab: BrowserTab, change: Change, job: Job, edit rng: Rng) {
     :paste_panes => paste_panes(tab, edit rng)
     :set_limit => set(tab, "Each person in a team, kg", rng.between(5, 19))
     :set_clearance => set(tab, "Room all round the glass, mm", rng.between(125, 500))
+    :set_gear_room => set(tab, "Room all round with lifting gear, mm", rng.between(125, 600))
     :rename_job => set(tab, "Job name", rng.below(1000))
     :resize_sheet => set(tab, "Drawing width, m", rng.between(21, 30))
     :add_floor => if job.floor_count < floor_names.size { choose(tab, "Add a floor") }

@@ -31,13 +31,19 @@ pub data Load { length: LoadSize, height: LoadSize, beside: LoadSize, may_use_st
 pub fn Load.of(pane: Pane, job: Job) -> Load {
   claim 0 <= result.length - max(pane.width, pane.height) < 100
   claim result.height == min(pane.width, pane.height) + job.clearance.above
-  claim result.beside == job.clearance.beside
-  claim result.may_use_stairs == (job.limits.crew_for(pane, true) is :people(_))
+  claim result.beside == match job.limits.crew_for(pane, false) {
+    :people(_) => job.clearance.beside
+    :lifting_gear => max(job.clearance.beside, job.clearance.beside_gear)
+  }
 
+  claim result.may_use_stairs == (job.limits.crew_for(pane, true) is :people(_))
+  claim if result.may_use_stairs { job.limits.crew_for(pane, false) is :people(_) }
+
+  needs_gear = job.limits.crew_for(pane, false) == :lifting_gear
   Load {
     length: pane.long_edge().round_up(100),
     height: pane.short_edge() + job.clearance.above,
-    beside: job.clearance.beside,
+    beside: max(job.clearance.beside, if needs_gear { job.clearance.beside_gear } else { 0 }),
     may_use_stairs: job.limits.crew_for(pane, true) != :lifting_gear,
   }
 }

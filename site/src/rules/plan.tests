@@ -17,6 +17,19 @@ test "the sample has one blocked pane and one unplaced, and the rest are clear" 
   expect plan.carries.count(it => it.outcome is :clear(_)) == 20
 }
 
+test "the sample's crews and walks, of which only P19's has the gear's room" {
+  carries = Plan(sample_school()).carries
+  expect carries.map(it => if it.crew is :people(count) { count } else { 0 })
+    == [3, 3, 3, 3, 1, 1, 4, 2, 3, 3, 3, 3, 3, 3, 2, 1, 1, 1, 0, 4, 4, 4]
+  expect carries.map(it => it.distance_dm() else 0) == [
+    438, 425, 368, 355, 339, 343, 0, 361, 431, 296, 284, 226, 214, 235, 234, 0, 283, 295, 165, 153,
+    113, 75,
+  ]
+
+  expect carries.filter(it => it.load.beside != 150).map(it => "{it.pane.mark} {it.load.beside}")
+    == ["P19 300"]
+}
+
 test "the same pane takes a second person if its route has stairs" {
   panes: List<Pane> = [
     glass("P1", 1000, 1000),
@@ -53,6 +66,11 @@ test "in any building, a pane's carry is the same as if it were planned alone" (
       rack: if rng.chance(0.7) { "A" } else { "B" },
     }
   })
+
+  // Six thick panes would overload an ordinary rack, which one alone doesn't.
+  for edit part in job.parts {
+    if edit part.shape is :rack(rack) { rack.safe_load_kg = 5000 }
+  }
 
   for carry in Plan(job).carries {
     expect Plan(Job { ..job, panes: [carry.pane] }).carries == [Carry { ..carry, turn: 0 }]

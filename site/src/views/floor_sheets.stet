@@ -55,7 +55,8 @@ view FloorSheet(job: Job, floor: Int) {
     </p>
     <Carries label="{floor_names[floor]} panes" carries={@carries}/>
     <p class="notes basis">
-      "Panes go upright on their long edge, with {job.clearance.beside} mm all round and "
+      "Panes go upright on their long edge, with {job.clearance.beside} mm all round, or "
+      "{max(job.clearance.beside, job.clearance.beside_gear)} mm with lifting gear, and "
       "{job.clearance.above} mm of extra height. Spare room is on top of that. Lifts allow "
       "{job.limits.alone_kg} kg alone or {job.limits.each_in_team_kg} kg each in a team, and "
       "{job.limits.on_stairs_percent}% of that with stairs. Check tight places on site."

@@ -67,7 +67,8 @@ view Lifting(limits: Limits) {
       }
     </ul>
     <p class="muted">
-      "Anything heavier needs lifting gear. Glass weighs 2.5 kg a square meter for each millimeter. "
+      "Anything heavier needs lifting gear, which can't go on stairs. "
+      "Glass weighs 2.5 kg a square meter for each millimeter. "
       "The limits that you start with are only examples, so set them from your own risk assessment."
     </p>
   </section>
@@ -87,6 +88,14 @@ view Clearances() {
       />
     </label>
     <label>
+      "Room all round with lifting gear, mm"
+      <input
+        inputmode="numeric"
+        value={clearance.beside_gear}
+        on.change={desk.change(it => it.clearance.beside_gear = value)}
+      />
+    </label>
+    <label>
       "Extra height when carried, mm"
       <input
         inputmode="numeric"
@@ -96,7 +105,8 @@ view Clearances() {
     </label>
     <p class="muted">
       "A pane is carried upright on its long edge. A route is clear only if the pane keeps this room from "
-      "every wall, jamb, stair and rack, all through each step and turn. Doors are taken to be wedged open."
+      "every wall, jamb, stair and rack, all through each step and turn. Doors are taken to be wedged open. "
+      "A pane that needs lifting gear keeps the larger of the two rooms."
     </p>
     <p class="muted">
       "On stairs it needs a quarter more height, and has to fit on the flight. Each flight adds "

@@ -1,4 +1,5 @@
-import test_tabs { css, open_tab }
+import json
+import test_tabs { css, open_blank_tab, open_tab }
 import ../rules/hut
 import ../rules/school { sample_school }
 import ../visits { enter, figures, hut_job, open_with, resize_pane, totals }
@@ -77,4 +78,31 @@ test "lifting gear needs its own room, and Undo brings that back with the block"
   expect figures(tab) == ["240.0 kg", "Lifting gear", "Blocked"]
   tab.click("Settings")
   expect tab.value(gear_room) == "300"
+}
+
+// The hut's door is 900 mm wide, and its ordinary room is 250.
+test "a pane on lifting gear keeps the larger of the two rooms, and its spare is on top of that" {
+  (entered, kept) = each((125, 250), (400, 400))
+  tab = open_with(Job { ..hut_job(), panes: [hut.glass("P1", 2400, 1400)] })
+  enter(tab, gear_room, "{entered}")
+  tab.click("Floor sheets")
+  expect tab.texts(css("tbody tr > :last-child")) == ["Door D1, with {450 - kept} mm to spare."]
+  expect tab.has_text(css(".basis"), "250 mm all round, or {kept} mm with lifting gear")
+}
+
+test "the gear's room is from 125 to 600 mm" {
+  (entered, is_taken) = each((124, false), (125, true), (600, true), (601, false))
+  tab = open_with(hut_job())
+  enter(tab, gear_room, "{entered}")
+  expect tab.is_disabled("Undo") != is_taken
+}
+
+test "a job that was saved with no room for lifting gear opens with 300 mm" {
+  saved = json.encode(hut_job()).replace(`,"beside_gear":300`, "")
+  expect not saved.contains("gear")
+  tab = open_blank_tab()
+  tab.store(:local, "job", saved)
+  tab.visit("/")
+  tab.click("Settings")
+  expect tab.value("Job name") == "Hut" and tab.value(gear_room) == "300"
 }
