@@ -1,4 +1,5 @@
 import test_tabs { BrowserTab, css, open_tab }
+import ../rules/school { sample_school }
 import ../visits { hut_job, open_with, totals }
 
 with test_tabs
@@ -163,4 +164,21 @@ test "two tabs that change different things about a pane both have their way" {
   save(tab, ours.0, ours.1)
   other.click("Change P1")
   expect other.value(theirs.0) == theirs.1 and other.value(ours.0) == ours.1
+}
+
+// P07 has no clear route from any rack, and P19 to P22 are too long for Rack A.
+test "using the nearest racks leaves no pane of the sample unplaced" {
+  set_time_limit(120s)
+  var job = sample_school()
+  slots = each(6, 4)
+  for edit part in job.parts {
+    if edit part.shape is :rack(rack) and rack.letter == "C" { rack.slots = slots }
+  }
+
+  tab = open_with(job)
+  tab.click("Schedule")
+  tab.click("Use the nearest racks")
+  expect tab.value("Rack for P07") == "B" and column_of(tab, 9)[6].starts_with("Blocked.")
+  expect ["A", "B", "C"].has(tab.value("Rack for P16"))
+  expect totals(tab).starts_with("22, 21, 1, 0,") and tab.is_visible("Every pane is on a rack.")
 }
