@@ -1,5 +1,7 @@
+import random { Rng }
 import ./hut { glass }
 import ./loading { Rack }
+import ./plan { Plan }
 import ./sketch { put }
 
 // Rack B is indoors, so it's the nearer one.
@@ -43,4 +45,75 @@ test "no pane loses its place to one that was unplaced" (choices: List<(Bool, Bo
   place_unplaced(edit job)
   after = load(job.panes, job.racks())
   expect before.stacks[1].all(turn => after.stacks[1].has(turn))
+}
+
+// Three small racks, indoors or out, and a few panes. Some are too long for a rack, some are too
+// tall for the door, and some have no opening.
+fn crowded_job(edit rng: Rng) -> Job {
+  var job = hut.hut()
+  _ = job.parts.remove(hut.rack_id)
+  spots = rng.sample([(5000, 13_000), (9000, 12_000), (15_000, 13_000), (8000, 4000)], 3)
+  for at, (x, y) in spots {
+    put(edit job, 0, x, y, :north, :rack(Rack {
+      letter: ["A", "B", "C"][at],
+      length: [1500, 2500, 2500][rng.below(3)],
+      slots: rng.between(1, 3),
+      safe_load_kg: [60, 100, 600][rng.below(3)],
+    }))
+  }
+
+  job.panes = List.filled_by(rng.between(2, 6), turn => {
+    (width, height) = [(1400, 500), (1400, 1200), (2000, 900), (2000, 1800)][rng.below(4)]
+    pane = glass("P{turn}", width, height, opening: if rng.chance(0.9) { "1" } else { "9" })
+    Pane { ..pane, rack: if rng.chance(0.9) { ["A", "B", "C"][rng.below(3)] } else { none } }
+  })
+
+  job
+}
+
+// A slow model, from README.md's words. A pane's wishes are the racks that it has a clear route
+// from, with the nearest first, and then to stay as it was, whether that's loaded or unplaced.
+fn wishes_of(job: Job, turn: Int) -> List<Text?> {
+  pane = job.panes[turn]
+  offers = job.racks().filter_map(rack => {
+    alone = Plan(Job { ..job, panes: [Pane { ..pane, rack: rack.letter }] })
+    (try alone.carries[0].distance_dm(), rack.letter)
+  })
+
+  was_loaded = load(job.panes, job.racks()).unplaced.all(it => it.turn != turn)
+  offers.sorted().map(((_, letter)) => some(letter)) + [if was_loaded { pane.rack } else { none }]
+}
+
+// Of all the ways to grant each pane a wish, this is the best for the panes that are fitted first.
+fn best_allotment(job: Job, wishes: [List<Text?>], settled: List<Pane>) -> List<Pane>? {
+  if load(settled, job.racks()).unplaced.any(it => it.reason != :no_rack) { return none }
+  for rack in wishes.get(settled.size) else return settled {
+    found = best_allotment(job, wishes, settled + [Pane { ..job.panes[settled.size], rack }])
+    if found is not none { return found }
+  }
+
+  none
+}
+
+test "each pane gets the nearest rack that leaves a place for all that had one" (seed: u64) {
+  set_time_limit(120s)
+  var rng = random.new(seed)
+  var job = crowded_job(edit rng)
+  wishes = List.filled_by(job.panes.size, turn => wishes_of(job, turn))
+  expected = best_allotment(job, wishes, [])
+  place_all(edit job)
+  expect job.panes.map(it => it.rack) == expected?.map(it => it.rack)
+}
+
+test "choosing racks unloads no pane, and blocks none that was clear" (seed: u64, is_afresh: Bool) {
+  set_time_limit(120s)
+  var rng = random.new(seed)
+  var job = crowded_job(edit rng)
+  before = Plan(job)
+  if is_afresh { place_all(edit job) } else { place_unplaced(edit job) }
+  for turn, carry in Plan(job).carries {
+    was = before.carries[turn].outcome
+    expect was is :unplaced(_) or carry.outcome is not :unplaced(_)
+    expect was is not :clear(_) or carry.outcome is :clear(_)
+  }
 }
