@@ -80,6 +80,17 @@ round it. So "Qty:" and "Glass width (mm)" are both known.
 - A quoted cell may run over several lines, but not if it has the separator in it too, since that
   could hide a pane.
 
+## Choosing racks
+
+"Place unplaced panes" moves nothing that's loaded. "Use the nearest racks" chooses afresh:
+
+- In fitting order, each pane goes to the nearest rack that has room and a clear route, so far as
+  that leaves a place for every later pane that was loaded. Those may have to change racks for it.
+- A loaded pane that can't have such a rack keeps its own, even though it's blocked there. An
+  unplaced one is left with no rack.
+- The search for the later panes' places gives up after 500 dead ends. So where many racks are nearly
+  full, a pane may go further than it strictly had to, or stay unplaced if it was.
+
 ## The rules that it keeps
 
 The proofs are about the plan that the page draws from, for any job that's planned without a panic.
@@ -89,8 +100,13 @@ What the screens, the sheets and the CSV then show is only tested.
 own job's panes and racks. It's proved that each rack has one list for the supplier, that a loaded
 pane is on its own rack's list once and on no other, and that an unplaced pane is on none. It's also
 proved that no rack gets a pane that's too long for it, too many panes or too much weight, and that
-a pane is unplaced only if it has no rack or its rack can't take it. Which reason is given, and the
-choice of the nearest racks, are only tested.
+a pane is unplaced only if it has no rack or its rack can't take it. Which reason is given is only
+tested.
+
+**Choosing racks for you never unloads a pane.** That's checked on every call, by a check that's
+proved to let through only a choice that changes nothing but racks and keeps every loaded pane
+loaded. That the choice passes it, and is the one below, is only tested, against a slow model that
+tries every way of loading a small job.
 
 **No pane is buried behind one that's fitted later.** That's proved of each rack's stack, and of the
 supplier's lists.
