@@ -389,3 +389,17 @@ test "in any drawing, a heavy pane goes as a light one does, unless that's by st
     expect heavy.outcome is :clear(_) or wording.problem(job, heavy) == too_heavy
   }
 }
+
+test "in the sample, the panes for the classrooms are tightest at their doors" {
+  plan = Plan(sample_school())
+  found = plan.carries[..18].map(carry => {
+    pinch = plan.pinches(carry).min_by(it => it.spare()) else return "None"
+    "{wording.place_name(pinch.place)} {pinch.spare()}"
+  })
+
+  expect found == [
+    "Turn by D12 22", "Turn by D12 22", "Turn by D16 22", "Turn by D16 22", "Turn by D14 66",
+    "Turn by D17 66", "None", "Door D16 123", "Turn by D12 22", "Turn by D6 22", "Turn by D6 22",
+    "Door D7 46", "Door D7 46", "Turn by D8 22", "Door D11 98", "None", "Door D9 98", "Door D9 98",
+  ]
+}

@@ -4,6 +4,7 @@ import ../rules/job { Clearance, Job }
 import ../rules/loading { Rack }
 import ../rules/pane { Pane }
 import ../rules/parts { Door }
+import ../rules/school { sample_school }
 import ../rules/sketch { put }
 import ../visits { drag, hut_job, open_with, walks }
 
@@ -150,4 +151,33 @@ test "a rack that the pane squeezes past is named" {
   expect_tightest(job, "Gap by Rack B, with 250 mm to spare.", "translate(5000 5250) rotate(90)", [
     "Door D1 +750", "Gap by Rack B +250",
   ])
+}
+
+// The chosen pane's tightest place, and the millimeters that it has to spare.
+fn tightest(tab: BrowserTab) -> (Text, Int) {
+  finding = tab.texts(css(".finding"))[0]
+  (place, some(spare)) = finding.cut_text(", with ") else panic("the pane is clear")
+  (place, spare.cut(' ').0.to_int() else panic("it starts with a figure"))
+}
+
+test "a pane that swings past the wall as it's lifted off is tightest there" {
+  set_time_limit(120s)
+  tab = open_tab("/")
+  for mark in ["P20", "P21", "P22"] {
+    tab.click("Trace {mark}")
+    (place, spare) = tightest(tab)
+    expect place.starts_with("Tightest: Gap by ") and place.contains("D4") and 100 < spare <= 135
+    expect tab.texts(css(".pinches button")).has("Door D4 +391")
+  }
+}
+
+// The walls are 350 mm apart, and the pane needs 300.
+test "a gap on the last meter to the opening is the tightest place" {
+  set_time_limit(120s)
+  var job = sample_school()
+  for y in [12_750, 13_250] { put(edit job, 0, 32_000, y, :east, :wall(1000)) }
+  tab = open_with(job)
+  tab.click("Trace P22")
+  (place, spare) = tightest(tab)
+  expect place.starts_with("Tightest: Gap by the wall") and spare == 25
 }
