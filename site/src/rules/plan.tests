@@ -7,7 +7,7 @@ import ./loading { Rack }
 import ./parts { Door, Stairs }
 import ./school { sample_school }
 import ./sketch { put, put_box }
-import ./slow_obstacles { slow_obstacles_of }
+import ./slow_obstacles { point_from, slow_obstacles_of }
 import ./obstacles { Obstacle }
 
 test "the sample has one blocked pane and one unplaced, and the rest are clear" {
@@ -161,26 +161,32 @@ const rounding_mm = 2
 // The code's pane is 0.6% too long, and the nearest point can fall between two samples.
 const caution_mm = 15
 
+// The samples don't look far enough to check more room than this.
+const roomiest_mm = 1000
+
 fn expect_true_tightest(plan: Plan, carry: Carry, obstacles: [Obstacle]) {
   (poses, beside) = (carry.poses(), carry.load.beside)
-  tightest = plan.pinches(carry).min_by(it => it.spare()) else panic("it goes through a door")
-  figure = tightest.spare()
+  found = plan.pinches(carry).min_by(it => it.spare())
+  figure = min(found?.spare() else roomiest_mm, roomiest_mm)
 
-  // It has that much room all the way from lifting off to setting down, as README.md gives those.
-  first = poses.find_where(it => is_out_of_reach(carry, it, poses[0])) else poses.size
-  last = poses.find_last_where(it => is_out_of_reach(carry, it, poses[poses.size - 1])) else 0
-  for step in first + 1..=last {
-    for obstacle in obstacles {
+  // It has that much room from end to end, but for README.md's two exceptions.
+  for obstacle in obstacles {
+    (first, last) = steps_that_count(plan.job, carry, obstacle)
+    for step in first + 1..=last {
       expect sampled_spare(carry, step, obstacle, beside - rounding_mm) >= F64(figure - rounding_mm)
     }
   }
 
   // It really is that tight at the outline, and if only racks make it so, one of them is named.
+  tightest = found else return
+  if figure == roomiest_mm { return }
   moves = [tightest.step, min(tightest.step + 1, poses.size - 1)]
   causes = obstacles.filter(obstacle => {
-    moves.any(
-      it => sampled_spare(carry, it, obstacle, beside + caution_mm) <= F64(figure + caution_mm)
-    )
+    (first, last) = steps_that_count(plan.job, carry, obstacle)
+    (tightest.place is not :gap(_, _) or first <= tightest.step <= last)
+      and moves.any(
+        it => sampled_spare(carry, it, obstacle, beside + caution_mm) <= F64(figure + caution_mm)
+      )
   })
 
   expect not causes.is_empty()
@@ -190,6 +196,31 @@ fn expect_true_tightest(plan: Plan, carry: Carry, obstacles: [Obstacle]) {
   expect names_a_rack == wording.room_at(tightest).contains("Rack")
 }
 
+// Its own rack counts once it's lifted off. What comes no further than the face of its opening's
+// wall counts until it's being set down. Anything else counts all the way.
+fn steps_that_count(job: Job, carry: Carry, obstacle: Obstacle) -> (Int, Int) {
+  poses = carry.poses()
+  opening = job.opening_part(carry.pane.opening) else panic("a clear carry has one")
+  face = point_from(opening, 75)
+  is_behind = obstacle.floor == opening.floor and match opening.facing {
+    :east => obstacle.rect.right <= face.x
+    :west => obstacle.rect.left >= face.x
+    :south => obstacle.rect.bottom <= face.y
+    :north => obstacle.rect.top >= face.y
+  }
+
+  var first = 0, last = poses.size - 1
+  if obstacle.part == job.rack_for(carry.pane)?.id {
+    first = poses.find_where(it => is_out_of_reach(carry, it, poses[0])) else poses.size
+  }
+
+  if is_behind {
+    last = poses.find_last_where(it => is_out_of_reach(carry, it, poses[poses.size - 1])) else -1
+  }
+
+  (first, last)
+}
+
 fn is_out_of_reach(carry: Carry, pose: Pose, end: Pose) -> Bool {
   pose.floor != end.floor or pose.at.distance_to(end.at) > F64(carry.load.length / 2 + 750)
 }
@@ -197,8 +228,8 @@ fn is_out_of_reach(carry: Carry, pose: Pose, end: Pose) -> Bool {
 test "in any building, the tightest place has the least room on the route" (seed: u64) {
   set_time_limit(120s)
   var rng = random.new(seed)
-  for _ in 0..4 {
-    plan = Plan(random_job(edit rng))
+  for round in 0..6 {
+    plan = Plan(if round < 4 { random_job(edit rng) } else { random_jumble(edit rng) })
     if plan.carries[0].outcome is :clear(_) {
       expect_true_tightest(plan, plan.carries[0], slow_obstacles_of(plan.job))
     }
