@@ -141,8 +141,9 @@ of the building that stops it, and draws the pane there. If several racks, or se
 flights, stop it together, the first that it can't get round is named. That's tested in random
 buildings, and not proved.
 
-**Between lifting off and setting down, a clear route never has less room than its tightest place.**
-That's tested against a slow model, in the sample and in random buildings, and not proved.
+**From end to end, a clear route never has less room than its tightest place,** but for its own rack
+as it's lifted off, and its opening's wall and what's behind that as it's set down. That's tested
+against a slow model, in the sample and in random buildings, and not proved.
 
 **A crew is the smallest that keeps everyone within the lifting limits,** and lifting gear is called
 for only if no crew will do. That's proved of each carry, for its own pane and its job's limits, as
@@ -188,10 +189,13 @@ with a fresh plan. There are eight short runs, and one long one that has every k
   tighter than all of those. A gap is known by the rack that it's beside, or else by how far the
   pane's middle is from the nearest door, flight or opening. North is up the sheet. A rack that makes
   a door, a flight or a turn tight is named with it.
-- Lifting off and setting down don't count. Lifting off lasts until a step has taken the pane's
-  middle more than half its length plus 750 mm from where the route starts, which is 1.65 m for a
-  pane of 1.8 m. Setting down reaches as far back from where it ends. Within those, a door or a
-  flight that's gone through still counts, and so does a turn beyond half the length plus 500 mm.
+- Gaps count along the whole route, with two exceptions. While a pane is lifted off, its own rack
+  doesn't count. While it's set down, nothing counts that's flush with the face of its opening's
+  wall, or wholly behind it. The route starts once the pane is off its rack and has its side room.
+- Lifting off lasts until a step has taken the pane's middle more than half its length plus 750 mm
+  from where the route starts, which is 1.65 m for a pane of 1.8 m. Setting down reaches as far back
+  from where it ends. A door or a flight that's gone through has no exceptions, and nor has a turn.
+  One within half the length plus 500 mm of either end is measured as a gap, and not as a turn.
 
 Each change plans the whole job again. That took about 0.15 s for the sample, 0.9 s for 132 panes of
 19 widths, and 2.3 s for those on the largest sheet, which is 100 m square.

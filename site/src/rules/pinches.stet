@@ -1,10 +1,10 @@
 // Measures a clear route: how long it is, and how much room is left at each door, flight and turn,
 // and at any other place that's tighter than all of those.
 import ./clearance { Load, Pose }
-import ./geometry { Point }
+import ./geometry { Point, Rect }
 import ./job { Job }
 import ./obstacles { Obstacle }
-import ./parts { Part }
+import ./parts { Part, wall_thickness }
 import ./room { Room, rooms_along }
 
 // A flight counts for this much more than its length on the plan.
@@ -47,6 +47,23 @@ const handling_reach_mm = 750
 // A turn counts from a little nearer.
 const turning_reach_mm = 500
 
+// The pane is being lifted off before step `first`, and set down after step `last`.
+data Handling { rack: Part, opening: Part, first: Int, last: Int }
+
+// A pane has to be close to its own rack and its opening's wall, so those make no gap at its ends.
+fn Handling.counts(self, obstacle: Obstacle, step: Int) -> Bool {
+  if step < @first and obstacle.part == @rack.id { return false }
+  step <= @last or stands_out(obstacle.rect, @opening)
+}
+
+// Whether any of the rectangle is in front of the face of the opening's wall.
+fn stands_out(rect: Rect, opening: Part) -> Bool {
+  face = opening.at.toward(opening.facing, wall_thickness / 2)
+  (dx, dy) = (opening.facing.dx, opening.facing.dy)
+  max(dx * rect.left, dx * rect.right) + max(dy * rect.top, dy * rect.bottom)
+    > dx * face.x + dy * face.y
+}
+
 // A route, with the room that the building and the racks each leave at every step of it.
 type Survey {
   job: read Job,
@@ -57,51 +74,72 @@ type Survey {
   to_racks: List<Room>,
 }
 
-// They're in the order that they're met, and each is at its own tightest step.
-pub fn pinches_along(job: Job, obstacles: [Obstacle], load: Load, poses: [Pose]) -> List<Pinch> {
+fn Survey.new(
+  job: Job,
+  obstacles: [Obstacle],
+  load: Load,
+  poses: [Pose],
+  counts_at: fn(Obstacle, Int) -> Bool,
+) -> Survey {
   racks = job.parts.filter(part => part.shape is :rack(_)).map(part => some(part.id))
   solid = obstacles.filter(it => it.headroom < load.height)
-  survey = Survey {
+  Survey {
     job,
     obstacles,
     load,
     poses,
-    to_building: rooms_along(solid.filter(it => not racks.has(it.part)), load, poses),
-    to_racks: rooms_along(solid.filter(it => racks.has(it.part)), load, poses),
+    to_building: rooms_along(solid.filter(it => not racks.has(it.part)), load, poses, counts_at),
+    to_racks: rooms_along(solid.filter(it => racks.has(it.part)), load, poses, counts_at),
   }
+}
 
-  var found = survey.doors_and_turns()
+// They're in the order that they're met, and each is at its own tightest step.
+pub fn pinches_along(
+  job: Job,
+  obstacles: [Obstacle],
+  load: Load,
+  poses: [Pose],
+  rack: Part,
+  opening: Part,
+) -> List<Pinch> {
+  var found = Survey(job, obstacles, load, poses, (_, _) => true).doors_and_turns()
   least = found.map(pinch => pinch.spare()).min() else Int.max_value()
-  if survey.tightest_below(least) is some(pinch) { found.push(pinch) }
+  (first, last) = steps_beyond(load, poses, handling_reach_mm)
+  handling = Handling { rack, opening, first, last }
+  gaps = Survey(job, obstacles, load, poses, (obstacle, step) => handling.counts(obstacle, step))
+  if gaps.tightest_below(least, handling) is some(pinch) { found.push(pinch) }
   found.sorted_by(pinch => pinch.step)
 }
 
 fn Survey.doors_and_turns(self) -> List<Pinch> {
   used = @job.parts.filter(part => is_passage(part) and is_walked_through(part, @poses))
-  turns = @steps_beyond(turning_reach_mm).filter(it => @poses[it].heading != @poses[it - 1].heading)
+  (first, last) = steps_beyond(@load, @poses, turning_reach_mm)
   var found = List<Pinch>()
   for step, pose in @poses {
     var places = used.filter(part => is_inside(@load, pose, part)).map(part => Place.through(part))
-    if places.is_empty() and turns.has(step) { places.push(:turn(nearest_passage(@job, pose))) }
+    is_turn = first <= step <= last and pose.heading != @poses[step - 1].heading
+    if places.is_empty() and is_turn { places.push(:turn(nearest_passage(@job, pose))) }
     for place in places { note(edit found, @measure(place, step), @poses) }
   }
 
   found
 }
 
-// The tightest place between lifting off and setting down, if it has less than `limit` to spare.
-// That's the narrowest gap, or else a door or a flight that the pane only reaches under.
-fn Survey.tightest_below(self, limit: Int) -> Pinch? {
-  steps = @steps_beyond(handling_reach_mm)
+// The tightest place on the route, if it has less than `limit` to spare. That's the narrowest gap,
+// or else a door or a flight that the pane only reaches under.
+fn Survey.tightest_below(self, limit: Int, handling: Handling) -> Pinch? {
+  steps = List.filled_by(@poses.size, step => Int(step))
   heads = @obstacles.filter(it => 0 <= it.headroom - @load.height < limit)
-  var found = heads.filter_map(head => @pinch_under(head, steps))
+  var found =
+    heads.filter_map(head => @pinch_under(head, steps.filter(it => handling.counts(head, it))))
   found.push(try @narrowest_gap(steps))
   found.filter(pinch => pinch.spare() < limit).min_by(pinch => pinch.spare())
 }
 
 fn Survey.pinch_under(self, head: Obstacle, steps: [Int]) -> Pinch? {
   lowered = [Obstacle { ..head, headroom: 0 }]
-  under = steps.filter(it => @load.first_hit(@poses[it - 1], @poses[it], lowered) is not none)
+  under =
+    steps.filter(it => @load.first_hit(@poses[max(it - 1, 0)], @poses[it], lowered) is not none)
   step = try under.min_by(it => @middle_to(head, it))
   @measure(:through(try @part_of(head)), step)
 }
@@ -140,13 +178,14 @@ fn Survey.middle_to(self, obstacle: Obstacle, step: Int) -> Int {
   obstacle.rect.distance_to(@poses[step].at).to_int_clamped()
 }
 
-// The steps from the first that's beyond this reach of the start, to the last that's beyond it of
-// the end. So one still counts if it only passes near an end, as on the far side of a wall.
-fn Survey.steps_beyond(self, reach_mm: Int) -> List<Int> {
-  (start, end, limit) = (@poses[0], @poses[@poses.size - 1], @load.length / 2 + reach_mm)
-  first = @poses.find_where(pose => are_apart(pose, start, limit)) else return []
-  last = @poses.find_last_where(pose => are_apart(pose, end, limit)) else return []
-  List.filled_by(max(last + 1 - first, 0), at => first + at)
+// The first step that's beyond this reach of the start, and the last that's beyond it of the end.
+// So one between them isn't at an end if it only passes near one, as on the far side of a wall.
+fn steps_beyond(load: Load, poses: [Pose], reach_mm: Int) -> (Int, Int) {
+  (start, end, limit) = (poses[0], poses[poses.size - 1], load.length / 2 + reach_mm)
+  (
+    poses.find_where(pose => are_apart(pose, start, limit)) else poses.size,
+    poses.find_last_where(pose => are_apart(pose, end, limit)) else -1,
+  )
 }
 
 fn are_apart(a: Pose, b: Pose, limit: Int) -> Bool {

@@ -165,7 +165,9 @@ pub fn Plan.carry(self, mark: Str) -> Carry? { @carries.first_where(it => it.pan
 
 pub fn Plan.pinches(self, carry: Carry) -> List<Pinch> {
   :clear(walk) = carry.outcome else return []
-  pinches_along(@job, @course.obstacles, carry.load, walk.route.poses)
+  rack = @job.rack_for(carry.pane) else panic("a clear carry has a rack")
+  opening = @job.opening_part(carry.pane.opening) else panic("a clear carry has an opening")
+  pinches_along(@job, @course.obstacles, carry.load, walk.route.poses, rack, opening)
 }
 
 // Its carries are in the order that the supplier loads them, from the back to the front.

@@ -10,11 +10,18 @@ const far = 200_000
 pub data Room { distance: Mm = far, obstacle: Obstacle? = none }
 
 // The least room at each step. A move can be tighter partway than at either of its ends, as when
-// the pane swings past a corner, and that counts for the tighter end.
-pub fn rooms_along(obstacles: [Obstacle], load: Load, poses: [Pose]) -> List<Room> {
-  standing = poses.map(pose => {
-    tip = load.tip(pose.heading)
-    Room {}.narrowed(obstacles, pose.floor, pose.at.minus(tip), pose.at.plus(tip))
+// the pane swings past a corner, and that counts for the tighter end. An obstacle counts in a move
+// if it does at both of those steps.
+pub fn rooms_along(
+  obstacles: [Obstacle],
+  load: Load,
+  poses: [Pose],
+  counts_at: fn(Obstacle, Int) -> Bool,
+) -> List<Room> {
+  standing = List.filled_by(poses.size, step => {
+    (pose, tip) = (poses[step], load.tip(poses[step].heading))
+    (a, b) = (pose.at.minus(tip), pose.at.plus(tip))
+    Room {}.narrowed(obstacles, pose.floor, a, b, it => counts_at(it, step))
   })
 
   var rooms = copy standing
@@ -26,7 +33,9 @@ pub fn rooms_along(obstacles: [Obstacle], load: Load, poses: [Pose]) -> List<Roo
     // The rest of the swept area's edge is what the pane's two ends follow.
     (front, back) = load.sweeps(from, to)
     for sweep in [front, back] {
-      rooms[tighter] = rooms[tighter].narrowed(obstacles, to.floor, sweep.b, sweep.c)
+      rooms[tighter] = rooms[tighter].narrowed(obstacles, to.floor, sweep.b, sweep.c, it => {
+        counts_at(it, step - 1) and counts_at(it, step)
+      })
     }
   }
 
@@ -34,10 +43,11 @@ pub fn rooms_along(obstacles: [Obstacle], load: Load, poses: [Pose]) -> List<Roo
 }
 
 // The room that's left if the glass also covers the line from `a` to `b`.
-fn Room.narrowed(self, obstacles: [Obstacle], floor: Int, a: Point, b: Point) -> Room {
+fn Room.narrowed(self, obstacles: [Obstacle], floor: Int, a: Point, b: Point, counts: fn(Obstacle) -> Bool) -> Room {
   var least = self, within = Rect.between(a, b).grown(@distance)
   for obstacle in obstacles {
     if obstacle.floor != floor or not obstacle.rect.overlaps(within) { continue }
+    if not counts(obstacle) { continue }
     distance = gap(a, b, obstacle.rect).floor().to_int_clamped(0, far)
     if distance < least.distance {
       (least, within) = (Room { distance, obstacle }, Rect.between(a, b).grown(distance))

@@ -122,7 +122,7 @@ fn expect_tightest(job: Job, place: Str, outline: Str, buttons: List<Text>) {
   expect tab.texts(css("tbody tr > :last-child")) == [place]
 }
 
-test "a wide door is the tightest place, since lifting off and setting down don't count" {
+test "a wide door is the tightest place, since the pane's own rack and wall don't count" {
   expect_tightest(
     wide_door_job(),
     "Door D1, with 750 mm to spare.",
