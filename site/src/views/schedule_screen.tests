@@ -182,3 +182,25 @@ test "using the nearest racks leaves no pane of the sample unplaced" {
   expect ["A", "B", "C"].has(tab.value("Rack for P16"))
   expect totals(tab).starts_with("22, 21, 1, 0,") and tab.is_visible("Every pane is on a rack.")
 }
+
+const rename_it = "Rename it if it's the glass alone."
+
+test "the hole's size and a unit's thickness are refused, even with no other beside them" {
+  tab = paste_into_sample("Mark,Opening,Opening width,Window height,Thickness\nW1,1,1200,1400,8")
+  expect tab.texts(css(".mistakes li")) == [
+    "Line 1: “Opening width” may not be the width of the glass. {rename_it}",
+    "Line 1: “Window height” may not be the height of the glass. {rename_it}",
+  ]
+
+  expect tab.is_disabled("Take 0 panes")
+  tab.type(css("textarea"), "Mark,Opening,Width,Height,Unit thickness\nW1,1,1200,1400,8")
+  expect tab.texts(css(".mistakes li"))
+    == ["Line 1: “Unit thickness” may not be the thickness of the glass. {rename_it}"]
+  expect tab.is_disabled("Take 0 panes")
+  tab.type(
+    css("textarea"),
+    "Mark,Opening ref,Unit width,Window glass height,Glass thickness\nW1,1,1200,1400,8",
+  )
+  tab.click("Take 1 pane")
+  expect column_of(tab, 4) == ["1200 × 1400 × 8"]
+}
