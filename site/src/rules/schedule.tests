@@ -108,22 +108,42 @@ test "ditto marks can't hide a pane inside a note" {
 }
 
 // A heading, the column that it could be, and a cell to go under it.
-data Sample { heading: Text, column: Column?, cell: Text }
+data Sample { heading: Text, column: Column?, cell: Text, is_not_glass: Bool }
 
 const samples: List<Sample> = [
   samples_of(:mark, ["Mark", "Pane ref", "ID"], "W", 1),
   samples_of(:opening, ["Opening", "Window type", "Opening ref"], "", 1),
-  samples_of(:width, ["W", "Glass width", "Opening width", "Width of opening"], "", 1100),
-  samples_of(:height, ["H", "Height mm", "Window height", "Pane height"], "", 1400),
-  samples_of(:thickness, ["Thickness", "Unit thickness", "Glass thickness"], "", 4),
+  samples_of(
+    :width,
+    ["W", "Glass width", "Unit width", "Opening width", "Width of opening"],
+    "",
+    1100,
+  ),
+  samples_of(
+    :height,
+    ["H", "Height mm", "Window height", "Pane height", "Window glass height"],
+    "",
+    1400,
+  ),
+  samples_of(:thickness, ["Thickness", "Unit thickness", "Glass thickness", "T"], "", 4),
   samples_of(:rack, ["Rack", "Stillage ID"], "R", 1),
   samples_of(:quantity, ["Qty", "Pane count", "Quantity per opening"], "", 2),
   samples_of(none, ["Room", "No. off", "Notes", "U-value W/m²K", "Don't order", "#"], "", 7),
 ].flat_map(it => it)
 
+// These are the sizes of something that's larger than the glass.
+const not_the_glass: List<Text> = [
+  "Opening width", "Width of opening", "Window height", "Unit thickness",
+]
+
 fn samples_of(column: Column?, headings: [Str], prefix: Str, first: Int) -> List<Sample> {
   List.filled_by(headings.size, at => {
-    Sample { heading: headings[at], column, cell: "{prefix}{first + at}" }
+    Sample {
+      heading: headings[at],
+      column,
+      cell: "{prefix}{first + at}",
+      is_not_glass: not_the_glass.has(headings[at]),
+    }
   })
 }
 
@@ -153,15 +173,16 @@ test "each headed column is read, listed as not read, or the reason for a refusa
   lines = [chosen.map(it => it.heading), chosen.map(it => it.cell)]
   found = read_schedule(lines.map(it => it.join(separator)).join("\n"), Job {})
 
-  var has_rivals = false
+  var is_refused = false
   for sample in chosen {
     is_rival = sample.column is not none and chosen.count(it => it.column == sample.column) > 1
-    expect found.mistakes.any(it => it.message.contains("“{sample.heading}”")) == is_rival
+    is_at_fault = is_rival or sample.is_not_glass
+    expect found.mistakes.any(it => it.message.contains("“{sample.heading}”")) == is_at_fault
     expect found.unread.has(sample.heading) == (sample.column is none)
-    has_rivals = has_rivals or is_rival
+    is_refused = is_refused or is_at_fault
   }
 
-  expect found.panes.is_empty() == has_rivals and found.mistakes.is_empty() != has_rivals
+  expect found.panes.is_empty() == is_refused and found.mistakes.is_empty() != is_refused
   pane = found.panes.first() else return
   for sample in chosen {
     taken: Text = match sample.column else continue {
@@ -176,6 +197,39 @@ test "each headed column is read, listed as not read, or the reason for a refusa
 
     expect taken == sample.cell
   }
+}
+
+test "whatever a size's heading says that it measures, it's read only if that's the glass" {
+  (size, at) = each(("width", 2), ("H", 3), ("Thickness", 4))
+  (thing, is_a_hole, is_a_unit) = each(
+    ("Opening", true, false),
+    ("WINDOW", true, false),
+    ("unit", false, true),
+    ("Overall", false, true),
+    ("Pane", false, false),
+    ("Unitized", false, false),
+  )
+
+  glazing = each("", " glass", " (Glass)")
+  var headings: List<Text> = ["Mark", "Opening", "Width", "Height", "Thickness"]
+  headings[at] =
+    each("{thing}{glazing} {size}", "{size} of {thing}{glazing}:", "{size} ({thing}){glazing}")
+  found = read_schedule("{headings.join(",")}\nP1,1,900,1200,10", Job {})
+  if glazing.is_empty() and (is_a_hole or (is_a_unit and size == "Thickness")) {
+    expect found.panes.is_empty() and found.mistakes.size == 1
+    expect found.mistakes[0].message.starts_with("“{headings[at]}”")
+    expect found.mistakes[0].message.ends_with("Rename it if it's the glass alone.")
+  } else {
+    expect found == Schedule { panes: [Pane { ..glass("P1", 900, 1200), rack: none }] }
+  }
+}
+
+// Renaming it for either reason alone would hide the other.
+test "a heading that's the hole's size in centimeters is refused for both" {
+  expect messages("Mark,Opening,Opening width (cm),Height,Thickness\nP1,1,180,1200,8") == [
+    "“Opening width (cm)” may not be the width of the glass. Rename it if it's the glass alone.",
+    "“Opening width (cm)” isn't in millimeters. Convert that column, and rename it.",
+  ]
 }
 
 test "however a line is written, its panes are read rightly or the page says why not" {
