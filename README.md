@@ -69,8 +69,11 @@ round it. So "Qty:" and "Glass width (mm)" are both known.
 | Quantity, if you like | quantity, qty, count, pcs |
 
 - A heading with several of those words goes by the last that names a size or a quantity, or else
-  by the last that names an opening or a rack. So "Opening width" is a width, and "Opening ref" is
+  by the last that names an opening or a rack. So "Pane width" is a width, and "Opening ref" is
   the opening. A single letter doesn't count where it's joined to others, as in "W/m²K".
+- A width, height or thickness is refused if its heading has "opening" or "window", and so is a
+  thickness with "unit" or "overall", since those are larger than the glass. A heading that also has
+  "glass" is read.
 - If two headings could each be the same column, the paste is refused until one is renamed or
   removed.
 - A column whose heading isn't known is left out, and the page lists it before the panes are taken.

@@ -38,7 +38,7 @@ pub fn read_schedule(text: Str, job: Job) -> Schedule {
       if headings_in(Row { cells, columns }) is some(given) {
         headings = given
         columns = headings.map(it => it.column)
-        objections = Column.all.filter_map(column => objection_to(headings, column))
+        objections = Column.all.flat_map(column => objections_to(headings, column))
         are_headings_refused = not objections.is_empty()
         found.mistakes.append(objections.map(message => Mistake { line: record.line, message }))
         for heading in headings {
@@ -157,15 +157,38 @@ fn words_of(heading: Str) -> List<Text> {
   })
 }
 
-fn objection_to(headings: [Heading], column: Column) -> Text? {
+fn objections_to(headings: [Heading], column: Column) -> List<Text> {
   quoted = headings.filter(it => it.column == column).map(it => "“{it.text}”")
   match quoted.size {
-    0 if column is :width | :height => "None of the headings is the {column.name}."
-    1 if column is :width | :height | :thickness and names_another_unit(quoted[0]) =>
-      "{quoted[0]} isn't in millimeters. Convert that column, and rename it."
-    0 | 1 => none
-    else => "{quoted.join(" and ")} could each be the {column.name}. Rename or remove one."
+    0 if column is :width | :height => ["None of the headings is the {column.name}."]
+    1 if column is :width | :height | :thickness => objections_to_size(quoted[0], column)
+    0 | 1 => []
+    else => ["{quoted.join(" and ")} could each be the {column.name}. Rename or remove one."]
   }
+}
+
+// Both are given at once, since renaming the heading for one could hide the other.
+fn objections_to_size(quoted: Str, column: Column) -> List<Text> {
+  var found = List<Text>()
+  if names_more_than_glass(quoted, column) {
+    found.push(
+      "{quoted} may not be the {column.name} of the glass. Rename it if it's the glass alone."
+    )
+  }
+
+  if names_another_unit(quoted) {
+    found.push("{quoted} isn't in millimeters. Convert that column, and rename it.")
+  }
+
+  found
+}
+
+// A hole is larger than its glass. A sealed unit is as wide and as high, but has a gap inside it.
+fn names_more_than_glass(heading: Str, column: Column) -> Bool {
+  words = words_of(heading)
+  not words.has("glass") and words.any(word => {
+    word is "opening" | "window" or (column == :thickness and word is "unit" | "overall")
+  })
 }
 
 // Sizes in meters or feet need no such test, since they're too small to pass for millimeters.
