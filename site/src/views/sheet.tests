@@ -1,4 +1,4 @@
-import test_tabs { BrowserTab, css }
+import test_tabs { BrowserTab, css, open_tab }
 import ../rules/hut { glass }
 import ../rules/job { Job }
 import ../rules/loading { Rack }
@@ -78,4 +78,19 @@ test "a floor's sheet also draws the carries that only pass through it" {
     it => tab.attribute(css("[aria-label='{it}'] .faint"), "d") else ""
   )
   expect lines == ["M5000 12250L5000 6500", "M5000 6500L5000 1500"]
+}
+
+test "the CSV begins with one byte-order mark, and has its accents in UTF-8" {
+  set_time_limit(120s)
+  tab = open_tab("/")
+  tab.click("Schedule")
+  tab.click("Paste a schedule")
+  tab.paste(css("textarea"), "Pé1,1,1200,900,6,A")
+  tab.click("Take 1 pane")
+  tab.click("Loading sheets")
+  tab.click("Download CSV")
+  [file] = tab.downloads() else panic("it downloads one file")
+  expect file.body[..3] == [0xef, 0xbb, 0xbf]
+  expect file.body[3..].utf8()
+    == "Rack,Load order,Pane,Opening,Width,Height,Thickness\r\nA,1,Pé1,1,1200,900,6\r\n"
 }
