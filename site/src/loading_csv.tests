@@ -42,3 +42,16 @@ test "racks that are loaded from the file give the fitter each pane in its turn"
 
   expect unplaced.is_empty() and stacks.all((_, stack) => stack.is_empty())
 }
+
+// Without a byte-order mark, Excel takes each byte for a letter of its own.
+fn as_excel_reads(file: [u8]) -> Text {
+  if file.strip_prefix([0xef, 0xbb, 0xbf]) is some(rest) { return rest.utf8_lossy() }
+  file.map(byte => "{Char(byte)}").join("")
+}
+
+test "Excel shows a pane's mark as it was written, in any alphabet" (letters: List<Char>) {
+  mark = "P" + letters.map(it => "{it}").join("")
+  file = loading_csv(Plan(Job { panes: [glass(mark, 500, 500)] }))
+  rows = csv.rows(as_excel_reads(file), ',')
+  expect rows.map(row => row[..3].join("|")) == ["Rack|Load order|Pane", "Unplaced||{mark}"]
+}
