@@ -45,7 +45,8 @@ It opens on a two-story school, where one pane is too long for the landing and o
   keys" gives a crosshair that works every tool.
 - **Schedule.** Paste panes from a spreadsheet, change them, and choose their racks or have the
   nearest ones chosen.
-- **Loading sheets** and **Floor sheets** are for printing. The loading order also downloads as CSV.
+- **Loading sheets** and **Floor sheets** are for printing. The loading order also downloads as CSV,
+  in UTF-8 with the byte-order mark that Excel needs.
 - **Settings** has the lifting limits and the clearances. The ones that it starts with are examples,
   and not a safety standard.
 - **Job** adds floors, saves and opens files, and starts afresh. It can reopen the last ten jobs

@@ -3,6 +3,9 @@ import csv
 import ./rules/plan { Carry, Plan }
 import ./wording
 
+// Excel needs this to show accents.
+const byte_order_mark = "\u{feff}"
+
 pub fn loading_csv(plan: Plan) -> Text {
   var out = csv.Writer.for_people(',')
   out.write_row(["Rack", "Load order", "Pane", "Opening", "Width", "Height", "Thickness"])
@@ -14,7 +17,7 @@ pub fn loading_csv(plan: Plan) -> Text {
     if carry.outcome is :unplaced(_) { out.write_row(row("Unplaced", "", carry)) }
   }
 
-  out.take_text()
+  byte_order_mark + out.take_text()
 }
 
 fn row(rack: Str, order: Str, carry: Carry) -> List<Text> {
