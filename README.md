@@ -10,28 +10,14 @@ experimental, and it has been tried only in Chromium.
     stet test           # runs the tests, some of which need Chromium
     stet release        # writes the site to site/dist
 
-## Open questions
+## Limits
 
-The first four can each call a carry clear that couldn't be made, or make it look easier than it is.
-
-1. **Should a wall across the far half of a flight stop a pane?** A route changes floors halfway up,
-   so a short pane passes a lower floor's wall near the head, or an upper floor's near the foot.
-   That's right for a cupboard under the stairs, and wrong for a wall of full height. Closing both
-   would be safe, and would block the cupboard's stairs too.
-2. **Does lifting gear need limits of its own?** It has only a person's room, so a pane of 240 kg is
-   clear through a 500 mm door and up the stairs. It could have a width, and be kept off stairs.
-3. **Should a gap near the rack or the opening count as the tightest place?** It doesn't, so a route
-   with 5 mm to spare a meter from its opening is given as 480 mm. Nor does a pane get its side room
-   as it comes off its rack. Counting all but the pane's own rack and wall would show these.
-4. **Is a courtyard floor, upstairs?** All that the walls enclose is, so a pane can cross one that
-   has an upstairs door onto it. A tool to mark a void would stop that.
-5. **Should one flight be allowed straight over another,** as in a stair tower? A floor here has only
-   one level, so it couldn't check the walk round between them. To be safe, flights are closed where
-   they overlap, and the page says so. Draw them side by side.
-6. **Should "Opening width" or "Unit thickness" be taken for the glass's,** when there's no other?
-   They are, so the supplier could be sent the size of the hole. They could be refused.
-7. **Must the job outlast a browser's crash?** One that's killed can lose the last minute's changes.
-   Stet's `:unsent` storage would keep them, but the jobs that are saved would have to be moved.
+- A wall across the far half of a flight is taken to be under it or over it. To close a flight, draw
+  a wall across its foot on the lower floor.
+- All that an upper floor's walls enclose is floor, so a courtyard or a void needs a wall round it,
+  with no door.
+- Flights stay closed where they overlap, and the page says so. Draw them side by side.
+- A browser that's killed may lose the last minute's changes.
 
 ## Using it
 

@@ -140,7 +140,8 @@ fn overlap_note(job: Job) -> Text {
   for upper in job.parts {
     lower = job.parts.first_where(part => upper.is_over_well_of(part)) else continue
     numbers = [lower, upper].filter_map(part => part.number())
-    return " Flights are closed where they overlap, as {numbers.join(" and ")} do."
+    return " Flights are closed where they overlap, as {numbers.join(" and ")} do. "
+      + "Draw them side by side."
   }
 
   ""

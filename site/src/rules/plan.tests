@@ -289,8 +289,15 @@ test "a flight is closed by one that's drawn over it, but not by one beside it" 
   stacked = tower(6000, 6000, each(:north, :south))
   expect wording.problem(stacked, Plan(stacked).carries[0])
     == "No door or stairs lead there from Rack A, or that floor's outer walls have a gap. "
-      + "Flights are closed where they overlap, as S1 and S2 do."
+      + "Flights are closed where they overlap, as S1 and S2 do. Draw them side by side."
   expect Plan(tower(7000, 6000, :south)).carries[0].outcome is :clear(_)
+}
+
+test "a wall across the foot of a flight closes it, even to the shortest pane" {
+  var job = Job { ..hut.tall_hut(), panes: [glass("P1", 100, 100, opening: "2")] }
+  expect Plan(job).carries[0].outcome is :clear(_)
+  put(edit job, 0, 4250, 8000, :east, :wall(1500))
+  expect Plan(job).carries[0].is_blocked()
 }
 
 test "wherever the second flight is, a pane comes to the head of the first" (seed: u64) {
