@@ -95,8 +95,8 @@ tested.
 
 **Choosing racks for you never unloads a pane.** That's checked on every call, by a check that's
 proved to let through only a choice that changes nothing but racks and keeps every loaded pane
-loaded. That the choice passes it, and is the one below, is only tested, against a slow model that
-tries every way of loading a small job.
+loaded. That the choice passes it, and is the one that's described above, is only tested, against a
+slow model that tries every way of loading a small job.
 
 **No pane is buried behind one that's fitted later.** That's proved of each rack's stack, and of the
 supplier's lists.
@@ -127,9 +127,9 @@ A planner that called everything blocked would keep those claims too. These are 
 
 **No rack is said to be in the way of a pane that the building would stop anyway.** A rack is named
 only if the pane would have a clear route with no rack in its path. Otherwise the page names the part
-of the building that stops it, and draws the pane there. If several racks, or several low doors and
-flights, stop it together, the first that it can't get round is named. That's tested in random
-buildings, and not proved.
+of the building that stops it, and draws the pane there, unless it's too heavy for stairs that it
+needs. If several racks, or several low doors and flights, stop it together, the first that it can't
+get round is named. That's tested in random buildings, and not proved.
 
 **From end to end, a clear route never has less room than its tightest place,** but for its own rack
 as it's lifted off, and its opening's wall and what's behind that as it's set down. That's tested
@@ -141,10 +141,11 @@ is a pane's weight. The limits for stairs are proved to apply just when a clear 
 floors, or takes the pane's middle onto a flight. A pane with no clear route goes by the floors of
 its rack and its opening.
 
-**No carry is clear if it needs lifting gear on stairs.** That's proved. A pane that no crew may take
-on stairs goes by a route without them, with the crew or the gear for the level. It's blocked as too
-heavy if its opening is on another floor than its rack, or if only stairs lead there or would give it
-a clear route. Finding the level route, and giving that reason, are only tested.
+**No carry is clear if it needs lifting gear on stairs,** in that same sense. That's proved. A pane
+that no crew may take on stairs goes by a route without them, with the crew or the gear for the
+level. It's blocked as too heavy if its opening is on another floor than its rack, or if only stairs
+lead there or would give it a clear route. Finding the level route, and giving that reason, are only
+tested.
 
 **Each headed column of a pasted schedule is read, listed as not read, or the reason for a refusal.**
 That's tested with random headings, and not proved.

@@ -43,7 +43,14 @@ pub fn rooms_along(
 }
 
 // The room that's left if the glass also covers the line from `a` to `b`.
-fn Room.narrowed(self, obstacles: [Obstacle], floor: Int, a: Point, b: Point, counts: fn(Obstacle) -> Bool) -> Room {
+fn Room.narrowed(
+  self,
+  obstacles: [Obstacle],
+  floor: Int,
+  a: Point,
+  b: Point,
+  counts: fn(Obstacle) -> Bool,
+) -> Room {
   var least = self, within = Rect.between(a, b).grown(@distance)
   for obstacle in obstacles {
     if obstacle.floor != floor or not obstacle.rect.overlaps(within) { continue }
