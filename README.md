@@ -81,10 +81,49 @@ round it. So "Qty:" and "Glass width (mm)" are both known.
 - The search for the later panes' places gives up after 500 dead ends. So where many racks are nearly
   full, a pane may go further than it strictly had to, or stay unplaced if it was.
 
+## Deliveries
+
+Deliveries are numbered from 1, and each is an unbroken run of the fitting order. Each has its own
+racks and a "Due" note, and they share the building and the settings. The sample has one delivery,
+and so has a job that was saved before there were any.
+
+- "Start a delivery here" splits before any pane but a delivery's first. The new delivery gets
+  copies of the racks, and no note.
+- "Join to the one before" keeps the earlier one's racks and note. Panes keep their rack letters, and
+  any that no longer fit are unplaced.
+- A pane that's moved joins the delivery of the pane whose place it takes, and keeps its letter.
+- A delivery that loses its last pane goes, with its racks and note, unless it's the only one.
+- Pasted panes join the last delivery. Replacing the schedule leaves only the first.
+- Adding, moving, turning, resizing or removing a rack changes its own delivery alone. A new rack gets
+  the first letter that's free in its delivery.
+- "Place unplaced panes" and "Use the nearest racks" work within every delivery, and move no pane to
+  another.
+
+"Plan the deliveries" refills each delivery's racks in fitting order, as one change:
+
+- A pane keeps its own rack if that could take it when empty, even if it's blocked there. Any other
+  takes the nearest rack with room and a clear route.
+- If a pane finds no room that way, but would on empty racks, a new delivery starts at it. If even
+  that wouldn't help, it stays unplaced, keeps its letter and starts nothing.
+- It never joins deliveries, reorders panes or leaves a loaded pane unplaced.
+
+Sheets are shown, printed and downloaded for all deliveries or for one, and each gives its delivery
+and note. "Fit" is always a pane's place in the whole job.
+
+- A rack with panes has a loading sheet, with a small plan of where it stands and which way it faces.
+  An empty rack has none, though it's still in the way on its delivery's routes. Each delivery's
+  unplaced panes come after its racks.
+- With several deliveries, a floor has no sheet for one that has no rack, route or pane there.
+- The CSV goes delivery by delivery, and ends with the columns Delivery and Due.
+
 ## The rules that it keeps
 
 The proofs are about the plan that the page draws from, for any job that's planned without a panic.
 What the screens, the sheets and the CSV then show is only tested.
+
+**Each delivery's loading, routes and crews are what they'd be if it were the whole job.**
+
+**Every pane is in exactly one delivery, and none is fitted before a pane of an earlier one.**
 
 **Every pane is on exactly one rack, or is listed as unplaced.** That's proved of each plan, for its
 own job's panes and racks. It's proved that each rack has one list for the supplier, that a loaded
@@ -150,11 +189,12 @@ tested.
 **Each headed column of a pasted schedule is read, listed as not read, or the reason for a refusal.**
 That's tested with random headings, and not proved.
 
-**Undo restores positions, routes and loading order together.** Only the job is stored, and the
-routes and the loading are worked out from it. That's tested, and not proved. The tests make random
-runs of changes with the page's own controls, and take them back and forward. After each step, they
-compare the saved job with a plain list of versions, and the racks, routes and loading order on show
-with a fresh plan. There are eight short runs, and one long one that has every kind of change.
+**Undo restores the deliveries, their racks, routes and loading order together.** Only the job is
+stored, and the routes and the loading are worked out from it. That's tested, and not proved. The
+tests make random runs of changes with the page's own controls, and take them back and forward. After
+each step, they compare the saved job with a plain list of versions, and the racks, routes and loading
+order on show with a fresh plan. There are eight short runs, and one long one that has every kind of
+change.
 
 ## The clearance model
 
