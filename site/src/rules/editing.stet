@@ -10,8 +10,6 @@ const wall_reach = 900.0
 
 fn grid_point(job: Job, point: Point) -> Point { job.sheet().nearest_to(point).snapped() }
 
-fn next_id(job: Job) -> Int { (job.parts.map(part => part.id).max() else -1) + 1 }
-
 fn replace_part(edit job: Job, take part: Part) {
   if job.parts.find_where(it => it.id == part.id) is some(at) { job.parts[at] = part }
 }
@@ -21,7 +19,7 @@ pub type Kind = door | opening | stairs | room | rack
 // Returns the new part's id, or none if it needs a wall and there's none near.
 pub fn add_part(edit job: Job, kind: Kind, floor: Int, point: Point) -> Int? {
   var part = Part {
-    id: next_id(job),
+    id: job.next_part_id(),
     floor,
     at: grid_point(job, point),
     facing: :north,
@@ -142,7 +140,7 @@ fn wall_between(id: Int, floor: Int, from: Point, to: Point) -> Part? {
 
 pub fn add_wall(edit job: Job, floor: Int, from: Point, to: Point) {
   job.parts.push(
-    wall_between(next_id(job), floor, grid_point(job, from), grid_point(job, to)) else return
+    wall_between(job.next_part_id(), floor, grid_point(job, from), grid_point(job, to)) else return
   )
 }
 
@@ -198,7 +196,7 @@ pub fn add_floor(edit job: Job) {
   floor = job.floor_count
   job.floor_count = FloorCount.of(floor + 1) else return
   for wall in job.parts.filter(it => it.floor == floor - 1 and it.shape is :wall(_)) {
-    job.parts.push(Part { ..wall, id: next_id(job), floor })
+    job.parts.push(Part { ..wall, id: job.next_part_id(), floor })
   }
 }
 

@@ -26,14 +26,20 @@ pub data Clearance is Json {
   beside_gear: SideRoom = 300,
 }
 
+// A run of the fitting order, from the pane whose turn is `start` up to the next delivery. Its id
+// stays the same when the deliveries are renumbered.
+pub data Delivery is Json { key id: Int = 0, start: Int = 0, due: Text = "" }
+
 pub data Job is Json {
   name: Text = "New job",
   width_m: Meters = 36,
   depth_m: Meters = 22,
   floor_count: FloorCount = 1,
+  // These include every delivery's racks.
   parts: List<Part> = [],
   // These are in fitting order.
   panes: List<Pane> = [],
+  deliveries: List<Delivery> = [Delivery {}],
   limits: Limits = Limits {},
   clearance: Clearance = Clearance {},
 }
@@ -41,6 +47,40 @@ pub data Job is Json {
 pub fn Job.sheet(self) -> Rect {
   Rect { left: 0, top: 0, right: @width_m * 1000, bottom: @depth_m * 1000 }
 }
+
+// The deliveries share out the whole fitting order, and only a job with no panes has an empty one.
+pub fn Job.has_unbroken_runs(self) -> Bool {
+  @deliveries.first()?.start == 0 and every at in 1..@deliveries.size {
+    @deliveries[at - 1].start < @deliveries[at].start < @panes.size
+  }
+}
+
+// The turn after the last of the delivery at this position.
+pub fn Job.end_of(self, at: Int) -> Int { @deliveries.get(at + 1)?.start else @panes.size }
+
+// The position of the delivery that has this turn's pane.
+pub fn Job.delivery_at(self, turn: Int) -> Int {
+  @deliveries.find_last_where(it => it.start <= turn) else panic("the first delivery starts at 0")
+}
+
+// The job as it would be if this delivery's panes and racks were the whole of it.
+pub fn Job.only(self, at: Int) -> Job {
+  delivery = @deliveries[at]
+  Job {
+    ..self,
+    parts: @parts_for(delivery.id),
+    panes: @panes[delivery.start..@end_of(at)],
+    deliveries: [Delivery { ..delivery, start: 0 }],
+  }
+}
+
+pub fn Job.each_delivery(self) -> List<Job> { List.filled_by(@deliveries.size, at => @only(at)) }
+
+pub fn Job.parts_for(self, delivery_id: Int) -> List<Part> {
+  @parts.filter(part => part.is_there_for(delivery_id))
+}
+
+pub fn Job.next_part_id(self) -> Int { (@parts.map(part => part.id).max() else -1) + 1 }
 
 pub fn Job.part(self, id: Int) -> Part? { @parts.first_where(part => part.id == id) }
 

@@ -16,18 +16,25 @@ pub fn read_job(text: Str) -> Job? {
 }
 
 pub fn is_sound(job: Job) -> Bool {
-  job.parts.all(part => fits(job, part))
-    and Set.of(job.parts.map(part => part.id)).size == job.parts.size
-    and are_distinct(job.parts.filter_map(part => part.number()))
+  job.has_unbroken_runs()
+    and are_ids(job.deliveries.map(delivery => delivery.id))
+    and are_ids(job.parts.map(part => part.id))
+    and job.parts.all(part => fits(job, part))
+    and job.each_delivery().all(it => are_distinct(it.parts.filter_map(part => part.number())))
     and are_distinct(job.panes.map(pane => pane.mark))
 }
+
+fn is_id(id: Int) -> Bool { 0 <= id < 1_000_000_000 }
+
+fn are_ids(ids: [Int]) -> Bool { ids.all(is_id) and Set.of(ids).size == ids.size }
 
 fn are_distinct(names: [Text]) -> Bool {
   Set.of(names.map(it => unicode.lower(it))).size == names.size
 }
 
 pub fn fits(job: Job, part: Part) -> Bool {
-  0 <= part.id < 1_000_000_000
+  is_id(part.id)
+    and job.deliveries.any(delivery => part.is_there_for(delivery.id))
     and 0 <= part.floor < job.floor_count
     and not part.is_on(job.floor_count)
     and is_grid_point(job, part.at)

@@ -1,3 +1,4 @@
+import ./deliveries
 import ./school { sample_school }
 
 expect read_job(json.encode(sample_school())) == sample_school()
@@ -14,4 +15,29 @@ test "a job that has been damaged is refused" {
   )
 
   expect read_job(json.encode(sample_school()).replace(good, bad)) is none
+}
+
+test "a job that was saved before there were deliveries has one, with no note" {
+  saved = json.encode(sample_school())
+    .replace(`"deliveries":[{"id":0,"start":0,"due":""}],`, "")
+    .replace(`,"delivery":0`, "")
+  expect not saved.contains("deliver") and read_job(saved) == sample_school()
+}
+
+test "deliveries that don't share out the panes and the racks are refused" {
+  var job = sample_school()
+  for turn in [9, 18] { deliveries.start_at(edit job, turn) }
+  expect read_job(json.encode(job)) == job
+  (good, bad) = each(
+    (`"start":0`, `"start":1`),
+    (`"start":9`, `"start":18`),
+    (`"start":9`, `"start":-1`),
+    (`"start":18`, `"start":22`),
+    (`"id":2,"start"`, `"id":1,"start"`),
+    (`"delivery":2`, `"delivery":3`),
+    (`"delivery":2`, `"delivery":1`),
+    (`"deliveries":[`, `"deliveries":[],"others":[`),
+  )
+
+  expect read_job(json.encode(job).replace(good, bad)) is none
 }

@@ -12,6 +12,8 @@ pub data Rack is Json {
   length: RackLength = 2500,
   slots: Slots = 12,
   safe_load_kg: SafeLoad = 600,
+  // The id of the delivery that it comes with.
+  delivery: Int = 0,
 }
 
 pub type Refusal = no_rack | too_long | no_slot | too_heavy

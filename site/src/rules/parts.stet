@@ -78,6 +78,11 @@ pub fn Part.is_on(self, floor: Int) -> Bool {
   floor == @floor or (@shape is :stairs(_) and floor == @floor + 1)
 }
 
+// The building is there for every delivery, and a rack only for its own.
+pub fn Part.is_there_for(self, delivery_id: Int) -> Bool {
+  if @shape is :rack(rack) { rack.delivery == delivery_id } else { true }
+}
+
 // Whether this is a flight that's drawn over one from the floor below.
 pub fn Part.is_over_well_of(self, lower: Part) -> Bool {
   @shape is :stairs(_)
