@@ -132,6 +132,6 @@ fn Gesture.apply(self, edit job: Job, to: Point) -> Int? {
       editing.add_wall(edit job, @floor, @from, to)
       none
     }
-    :adding(kind) => editing.add_part(edit job, kind, @floor, to)
+    :adding(kind) => editing.add_part(edit job, kind, job.deliveries[0].id, @floor, to)
   }
 }

@@ -16,14 +16,15 @@ fn replace_part(edit job: Job, take part: Part) {
 
 pub type Kind = door | opening | stairs | room | rack
 
-// Returns the new part's id, or none if it needs a wall and there's none near.
-pub fn add_part(edit job: Job, kind: Kind, floor: Int, point: Point) -> Int? {
+// Returns the new part's id, or none if it needs a wall and there's none near. Only a rack belongs
+// to the delivery.
+pub fn add_part(edit job: Job, kind: Kind, delivery_id: Int, floor: Int, point: Point) -> Int? {
   var part = Part {
     id: job.next_part_id(),
     floor,
     at: grid_point(job, point),
     facing: :north,
-    shape: new_shape(job, kind, floor),
+    shape: new_shape(job, kind, delivery_id, floor),
   }
 
   if part.needs_wall() { part = try set_in_wall(job, part, point) }
@@ -32,22 +33,23 @@ pub fn add_part(edit job: Job, kind: Kind, floor: Int, point: Point) -> Int? {
   part.id
 }
 
-fn new_shape(job: Job, kind: Kind, floor: Int) -> Shape {
+fn new_shape(job: Job, kind: Kind, delivery_id: Int, floor: Int) -> Shape {
   match kind {
     :door => :door(Door { number: job.next_number("D", 1) })
     :opening => :opening(job.next_opening_number(floor))
     :stairs => :stairs(Stairs { number: job.next_number("S", 1) })
     :room => :room("Room")
-    :rack => :rack(Rack { letter: next_letter(job) })
+    :rack => :rack(Rack { letter: next_letter(job, delivery_id), delivery: delivery_id })
   }
 }
 
-fn next_letter(job: Job) -> Text {
+fn next_letter(job: Job, delivery_id: Int) -> Text {
+  drawn = Job { ..job, parts: job.parts_for(delivery_id) }
   for letter in "ABCDEFGHJKLMNPQRSTUVWXYZ".chars {
-    if not job.has_number("{letter}") { return "{letter}" }
+    if not drawn.has_number("{letter}") { return "{letter}" }
   }
 
-  job.next_number("R", 1)
+  drawn.next_number("R", 1)
 }
 
 // Puts the part in the nearest wall, facing the side that the point is on. Two can't share a spot.
@@ -186,8 +188,9 @@ pub fn remove_part(edit job: Job, id: Int) {
   job.parts.retain(it => it.id != id)
   job.parts = job.parts.filter(it => not it.is_set_in(part) or is_in_a_wall(job, it))
   :rack(rack) = part.shape else return
-  for edit pane in job.panes {
-    if pane.rack == rack.letter { pane.rack = none }
+  at = job.position_of(rack.delivery) else panic("a rack comes with a delivery")
+  for turn in job.deliveries[at].start..job.end_of(at) {
+    if job.panes[turn].rack == rack.letter { job.panes[turn].rack = none }
   }
 }
 

@@ -1,4 +1,5 @@
 import random { Rng }
+import ./deliveries
 import ./hut { door_id, glass, opening_id, rack_id }
 import ./job_file { is_sound }
 import ./plan { Plan }
@@ -8,11 +9,11 @@ fn at(x: Int, y: Int) -> Point { Point { x, y } }
 
 test "an opening goes into the nearest wall, and faces the side that was clicked" {
   var job = hut.hut()
-  id = add_part(edit job, :opening, 0, at(10_700, 4090)) else panic("there's a wall")
+  id = add_part(edit job, :opening, 0, 0, at(10_700, 4090)) else panic("there's a wall")
   expect job.part(id)
     == Part { id, floor: 0, at: at(11_000, 4000), facing: :west, shape: :opening("2") }
-  expect add_part(edit job, :opening, 0, at(10_700, 4090)) is none
-  expect add_part(edit job, :door, 0, at(5000, 5000)) is none
+  expect add_part(edit job, :opening, 0, 0, at(10_700, 4090)) is none
+  expect add_part(edit job, :door, 0, 0, at(5000, 5000)) is none
 }
 
 test "a wall takes its door along, and the room stays closed" {
@@ -67,6 +68,48 @@ test "removing a floor takes the stairs up to it" {
   expect job == hut.hut()
 }
 
+// P1 comes in one delivery and P2 in the next, whose id is 1. Both are on a Rack A.
+fn in_two_deliveries() -> Job {
+  var job = Job { ..hut.tall_hut(), panes: [glass("P1", 500, 500), glass("P2", 500, 500)] }
+  deliveries.start_at(edit job, 1)
+  job
+}
+
+test "a change to a rack leaves the other delivery as it was" {
+  var job = in_two_deliveries()
+  changed = each(0, 1)
+  id = job.only(changed).rack_part("A")?.id else panic("each has one")
+  match each(0..5) {
+    0 => _ = add_part(edit job, :rack, changed, 0, at(15_000, 5000))
+    1 => move_part(edit job, id, at(500, 0))
+    2 => turn_part(edit job, id)
+    3 => reshape_part(edit job, id, :rack(Rack { ..job.only(changed).racks()[0], slots: 1 }))
+    else => remove_part(edit job, id)
+  }
+
+  expect job.only(changed) != in_two_deliveries().only(changed) and is_sound(job)
+  expect job.only(1 - changed) == in_two_deliveries().only(1 - changed)
+}
+
+test "each delivery letters its own racks" {
+  var job = in_two_deliveries()
+  for delivery_id in [1, 1, 0] {
+    _ = add_part(edit job, :rack, delivery_id, 0, at(15_000, 5000))
+  }
+
+  expect job.each_delivery().map(own => own.racks().map(it => it.letter).join("")) == ["AB", "ABC"]
+}
+
+test "a change to the building is for every delivery" {
+  var job = in_two_deliveries()
+  _ = add_part(edit job, :rack, 1, 1, at(8000, 4000))
+  job.panes[1].rack = "B"
+  reshape_part(edit job, opening_id, :opening("W4"))
+  remove_top_floor(edit job)
+  expect job.panes.map(it => "{it.opening} {it.rack else "-"}") == ["W4 A", "W4 -"]
+  expect job.racks().size == 2 and is_sound(job)
+}
+
 type Tenths = Int where -20 <= it <= 220
 data Spot { x: Tenths, y: Tenths }
 
@@ -87,7 +130,7 @@ test "whatever is drawn can be saved, read back and planned" (edits: List<Edit>)
   for change in edits {
     match change {
       :add(kind, floor, spot) =>
-        _ = add_part(edit job, kind, Int(floor) % job.floor_count, spot.point())
+        _ = add_part(edit job, kind, 0, Int(floor) % job.floor_count, spot.point())
       :draw(floor, from, to) =>
         add_wall(edit job, Int(floor) % job.floor_count, from.point(), to.point())
       :move(id, spot) => move_part(edit job, id % 16, spot.point().minus(at(10_000, 10_000)))
@@ -111,6 +154,7 @@ test "doors and openings stay in a wall, and go only with their last one" (seed:
     _ = add_part(
       edit job,
       if rng.chance(0.5) { :door } else { :opening },
+      0,
       0,
       random_point(edit rng),
     )

@@ -55,6 +55,10 @@ pub fn Job.has_unbroken_runs(self) -> Bool {
   }
 }
 
+pub fn Job.position_of(self, delivery_id: Int) -> Int? {
+  @deliveries.find_where(it => it.id == delivery_id)
+}
+
 // The turn after the last of the delivery at this position.
 pub fn Job.end_of(self, at: Int) -> Int { @deliveries.get(at + 1)?.start else @panes.size }
 
