@@ -2,6 +2,7 @@
 import ./desk
 import ./rules/clearance { Pose }
 import ./rules/job { is_same_name }
+import ./rules/job_plan { DeliveryPlan }
 import ./rules/plan { Carry }
 
 pub table Screen | label: Str {
@@ -14,14 +15,26 @@ pub table Screen | label: Str {
 
 pub var screen = Screen.planner
 var chosen_floor = 0
+
+// The id of the delivery that Plan shows, or none if it's to be the chosen pane's.
+var chosen_delivery: Int? = 0
 var chosen_mark: Text = "P10"
 var chosen_part: Int? = none
 var chosen_step: Int? = none
 
 pub live floor = min(@chosen_floor, desk.open_job.floor_count - 1)
-pub live part = desk.open_job.parts.first_where(it => it.id == @chosen_part and it.is_on(@floor))
-pub live carry: Carry? = desk.open_plan.carry(@chosen_mark)
-pub live pinches = if @carry is some(carry) { desk.open_plan.pinches(carry) } else { [] }
+
+live wanted_delivery = @chosen_delivery else desk.open_plan.delivery_of(@chosen_mark)?.delivery.id
+
+pub live shown: DeliveryPlan = desk.open_plan.deliveries.first_where(
+  it => it.delivery.id == @wanted_delivery
+) else desk.open_plan.deliveries[0]
+
+// The building and that delivery's racks. In a drag, these run ahead of its plan.
+pub live parts = desk.open_job.parts_for(@shown.delivery.id)
+pub live part = @parts.first_where(it => it.id == @chosen_part and it.is_on(@floor))
+pub live carry: Carry? = @shown.plan.carry(@chosen_mark)
+pub live pinches = if @carry is some(carry) { @shown.plan.pinches(carry) } else { [] }
 pub live tightest = @pinches.min_by(pinch => pinch.spare())
 
 pub live step = @chosen_step else @tightest?.step else 0
@@ -42,17 +55,25 @@ pub fn show_carry(mark: Str) {
 
 pub fn show_floor(level: Int) { @chosen_floor = level }
 
+pub fn show_delivery(id: Int) { @chosen_delivery = id }
+
 pub fn choose_pane(mark: Str) {
-  @chosen_mark = mark
+  (@chosen_mark, @chosen_delivery) = (mark, none)
   @chosen_step = none
   follow_outline()
 }
 
-// An opening may take several panes, so each press on it goes on to the next.
+// An opening may take several panes, so each press on it goes on to the next. The first press keeps
+// to the delivery that's on show, if that has any.
 pub fn choose_next_pane_for(opening: Str) {
   marks = desk.open_job.panes.filter(it => is_same_name(it.opening, opening)).map(it => it.mark)
   if marks.is_empty() { return }
-  @chosen_mark = marks[((marks.find(@chosen_mark) else -1) + 1) % marks.size]
+  next = match marks.find_where(it => it == @carry?.pane.mark) {
+    some(at) => (at + 1) % marks.size
+    none => marks.find_where(it => @shown.plan.carry(it) is not none) else 0
+  }
+
+  (@chosen_mark, @chosen_delivery) = (marks[next], none)
 }
 
 pub fn choose_part(id: Int?) { @chosen_part = id }

@@ -5,7 +5,7 @@ import storage
 import extra/undo { History }
 import ./rules/job { Job }
 import ./rules/job_file { is_sound, read_job }
-import ./rules/plan { Effect, Plan }
+import ./rules/job_plan { Effect, JobPlan }
 import ./rules/school { sample_school }
 
 live saved =
@@ -16,13 +16,15 @@ live saved =
 live replaced = storage.slot("replaced jobs", List<Job>(), from_text: read_jobs)
 const most_replaced = 10
 
-live saved_plan = Plan(@saved.value)
+// The plan from before the latest change, which saves planning the deliveries that it left alone.
+var earlier_plan: JobPlan? = none
+live saved_plan = JobPlan(@saved.value, @earlier_plan)
 var history = History<Job>.new(max_steps: 200)
 var last_effect = Effect {}
 
 // A drag shows its result as a draft, which is neither saved nor a step until it's let go.
 var draft: Job? = none
-var draft_plan: Plan? = none
+var draft_plan: JobPlan? = none
 
 pub live saved_job = @saved.value
 pub live open_job = @draft else @saved.value
@@ -39,7 +41,7 @@ task plan_draft {
   restart on @draft
 
   await sleep(60ms + 3ms * @open_job.panes.size)
-  @draft_plan = @draft.map(it => Plan(it))
+  @draft_plan = @draft.map(it => JobPlan(it, @saved_plan))
 }
 
 pub fn show_draft(take next: Job) { @draft = next }
@@ -87,6 +89,7 @@ fn keep(next: Job) {
   // Saving a job that couldn't be read back would lose all of it.
   if not is_sound(next) { panic("a change left the job unsound") }
   before = @saved_plan
+  @earlier_plan = before
   @saved.set(next)
   @last_effect = @saved_plan.effect_since(before)
 }

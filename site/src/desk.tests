@@ -9,6 +9,7 @@ import ./rules/sketch { put }
 import ./views/routes { line_of }
 import ./visits { open_with, pull }
 import ./wording
+import ./rules/plan { Plan }
 
 with test_tabs
 

@@ -35,7 +35,7 @@ type Grip =
   | walling
   | adding(Kind)
 
-data Gesture { pointer: Int, grip: Grip, floor: Int, from: Point }
+data Gesture { pointer: Int, grip: Grip, delivery_id: Int, floor: Int, from: Point }
 
 pub var tool = Tool.plan
 var gesture: Gesture? = none
@@ -58,7 +58,8 @@ pub fn pick_up(chosen: Tool) {
 // Returns false if the press means nothing here.
 pub fn press(pointer: Int, point: Point, reach: F64) -> Bool {
   if @is_busy { return true }
-  here = desk.saved_job.parts.filter(part => {
+  delivery_id = attention.shown.delivery.id
+  here = desk.saved_job.parts_for(delivery_id).filter(part => {
     part.is_on(attention.floor) and (@tool != :plan or part.shape is :rack(_) | :opening(_))
   })
 
@@ -69,7 +70,7 @@ pub fn press(pointer: Int, point: Point, reach: F64) -> Bool {
   }
 
   @gesture = take_hold(pressed?.id, point, reach)
-    .map(grip => Gesture { pointer, grip, floor: attention.floor, from: point })
+    .map(grip => Gesture { pointer, grip, delivery_id, floor: attention.floor, from: point })
   drag(pointer, point)
   @is_busy
 }
@@ -132,6 +133,6 @@ fn Gesture.apply(self, edit job: Job, to: Point) -> Int? {
       editing.add_wall(edit job, @floor, @from, to)
       none
     }
-    :adding(kind) => editing.add_part(edit job, kind, job.deliveries[0].id, @floor, to)
+    :adding(kind) => editing.add_part(edit job, kind, @delivery_id, @floor, to)
   }
 }

@@ -25,7 +25,7 @@ pub fn place_all() {
 }
 
 fn report_placing() {
-  left = desk.open_plan.loading.unplaced.size
+  left = desk.open_plan.unplaced_count()
   if left == 0 {
     return toasts.show("Every pane is on a rack.", kind: :success)
   }

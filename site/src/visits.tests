@@ -1,8 +1,10 @@
 // What the page tests share.
 import json
 import test_tabs { BrowserTab, css, open_blank_tab }
+import ./rules/deliveries
 import ./rules/hut { glass }
 import ./rules/job { Job }
+import ./rules/school { sample_school }
 
 pub fn open_with(job: Job) -> BrowserTab {
   tab = open_blank_tab()
@@ -17,6 +19,22 @@ pub fn hut_job() -> Job {
     ..hut.hut(),
     panes: [glass("P1", 2000, 1000), glass("P2", 500, 1000), glass("P3", 1000, 1000)],
   }
+}
+
+// The sample, with deliveries that start at P10 and at P19.
+pub fn split_school() -> Job {
+  var job = sample_school()
+  for turn in [9, 18] { deliveries.start_at(edit job, turn) }
+  job.deliveries[1].due = "Tue 13 April, 7 am"
+  job
+}
+
+pub fn show_delivery(tab: BrowserTab, number: Int) {
+  tab.type("Delivery on the drawing", "Delivery {number}")
+}
+
+pub fn rack_place(tab: BrowserTab, letter: Str, drawing: Str = "#board") -> Text? {
+  tab.attribute(css("{drawing} [data-rack={letter}] path"), "transform")
 }
 
 pub fn walks(tab: BrowserTab) -> List<Text> { tab.texts(css(".order .walk")) }

@@ -55,6 +55,8 @@ pub fn Job.has_unbroken_runs(self) -> Bool {
   }
 }
 
+pub fn Job.turn_of(self, mark: Str) -> Int? { @panes.find_where(it => it.mark == mark) }
+
 pub fn Job.position_of(self, delivery_id: Int) -> Int? {
   @deliveries.find_where(it => it.id == delivery_id)
 }

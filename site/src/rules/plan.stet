@@ -1,4 +1,4 @@
-// Everything that follows from a job: the loading, and each pane's carry.
+// Everything that follows from a job of one delivery: the loading, and each pane's carry.
 import ./clearance { Course, Load, Pose, Route }
 import ./fabric { is_on_flight }
 import ./job { Job }
@@ -96,6 +96,7 @@ spec fn takes_stairs(walk: Walk, pane: Pane, job: Job) -> Bool {
 }
 
 pub fn Plan.new(job: Job) -> Plan {
+  require job.deliveries.size == 1
   claim result.job == job
 
   loaded = loading.load(job.panes, job.racks())
@@ -151,6 +152,8 @@ pub fn Carry.distance_dm(self) -> Int? {
 }
 
 pub fn Carry.is_blocked(self) -> Bool { @outcome is :blocked(_) | :no_opening }
+
+pub fn Carry.is_unplaced(self) -> Bool { @outcome is :unplaced(_) }
 
 // The route if it's clear, or else the way that the pane would have gone.
 pub fn Carry.poses(self) -> List<Pose> {
@@ -234,22 +237,3 @@ fn Plan.supplier_order(self, at: Size) -> List<Carry> {
 }
 
 pub fn total_dm(carries: [Carry]) -> Int { carries.sum(carry => carry.distance_dm() else 0) }
-
-// What a change has done to the carries. The walking compares only those that were clear both
-// before and after, so that blocking a route doesn't count as a saving.
-pub data Effect { now_blocked: List<Text> = [], now_clear: List<Text> = [], extra_dm: Int = 0 }
-
-pub fn Plan.effect_since(self, before: Plan) -> Effect {
-  var effect = Effect {}
-  for carry in @carries {
-    was = before.carries.first_where(it => it.pane.mark == carry.pane.mark) else continue
-    match (was.distance_dm(), carry.distance_dm()) {
-      (some(old_dm), some(new_dm)) => effect.extra_dm += new_dm - old_dm
-      (some(_), none) if carry.is_blocked() => effect.now_blocked.push(carry.pane.mark)
-      (none, some(_)) if was.is_blocked() => effect.now_clear.push(carry.pane.mark)
-      else => {}
-    }
-  }
-
-  effect
-}

@@ -2,7 +2,7 @@ import random
 import ../wording
 import ./buildings { any_thickness, random_job, random_jumble, tower }
 import ./geometry { Facing, Point }
-import ./hut { glass, rack_id }
+import ./hut { glass }
 import ./loading { Rack }
 import ./parts { Door, Stairs }
 import ./school { sample_school }
@@ -39,16 +39,6 @@ test "the same pane takes a second person if its route has stairs" {
   plan = Plan(Job { ..hut.tall_hut(), panes })
   expect plan.carries[0].crew == :people(1) and plan.carries[1].crew == :people(2)
   expect plan.carries[2].outcome is :no_opening
-}
-
-test "a change's effect is the extra walking, and the routes that it blocks or clears" {
-  var job = Job { ..hut.hut(), panes: [glass("P1", 1000, 1000), glass("P2", 1000, 1000)] }
-  start = Plan(job)
-  job.parts[rack_id].at = Point { x: 5000, y: 14_000 }
-  expect Plan(job).effect_since(start) == Effect { extra_dm: 20 }
-  put(edit job, 0, 5000, 8500, :north, :rack(Rack { letter: "B" }))
-  expect Plan(job).effect_since(start) == Effect { now_blocked: ["P1", "P2"] }
-  expect start.effect_since(Plan(job)) == Effect { now_clear: ["P1", "P2"] }
 }
 
 // Panes of one length share their searches, and a blocked one has racks and heads imagined away.

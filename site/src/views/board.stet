@@ -8,7 +8,7 @@ import ../desk
 import ../hand
 import ../picking { reach_at }
 import ../rules/geometry { Point, Rect }
-import ../rules/job { floor_names }
+import ../rules/job { Job, floor_names }
 import ../rules/parts { Part }
 import ./drawing { FloorDrawing, outline_of }
 import ./routes { AllRoutes, PaneOutline, Trace }
@@ -26,6 +26,7 @@ pub view Board() {
   var keys = shortcuts.Listener()
   var zoom = Zoom.new()
   live sheet = desk.open_job.sheet()
+  live drawn = Job { ..desk.open_job, parts: attention.parts }
 
   task keep_crosshair_in_view {
     run while crosshair.is_shown
@@ -70,9 +71,9 @@ pub view Board() {
         on.keydown={use_key(event)}
         on.blur={crosshair.put_away()}
       >
-        <FloorDrawing job={desk.open_job} floor={attention.floor}>
+        <FloorDrawing job={@drawn} floor={attention.floor}>
           if hand.tool != :plan { <MeterGrid sheet={@sheet}/> }
-          <AllRoutes carries={desk.open_plan.carries} floor={attention.floor}/>
+          <AllRoutes carries={attention.shown.plan.carries} floor={attention.floor}/>
           <ChosenCarry/>
         </FloorDrawing>
         if (hand.new_wall else attention.part) is some(part) { <Selection part={part}/> }

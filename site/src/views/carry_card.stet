@@ -25,7 +25,10 @@ view Card(carry: Carry) {
       <span class="muted">"{wording.full_size(pane)} mm"</span>
     </header>
     <dl>
-      <div><dt class="caption">"Rack"</dt><dd><RackChoice pane={pane}/></dd></div>
+      <div>
+        <dt class="caption">"Rack"</dt>
+        <dd><RackChoice pane={pane} racks={attention.shown.plan.job.racks()}/></dd>
+      </div>
       <div>
         <dt class="caption">"Weight"</dt><dd class="figure">{wording.kilograms(pane.grams())}</dd>
       </div>
@@ -39,7 +42,7 @@ view Card(carry: Carry) {
 }
 
 view Finding(carry: Carry) {
-  if wording.problem(desk.open_plan.job, carry) is some(problem) {
+  if wording.problem(attention.shown.plan.job, carry) is some(problem) {
     <p class="finding danger">{problem}</p>
   } else if attention.tightest is some(pinch) {
     <p class="finding"><b>"Tightest: "</b>{wording.room_at(pinch)}</p>
@@ -60,7 +63,7 @@ view CloseUp(carry: Carry, pose: Pose) {
     role="img"
     aria-label="Close-up of {carry.pane.mark}"
   >
-    <FloorDrawing job={desk.open_plan.job} floor={pose.floor}>
+    <FloorDrawing job={attention.shown.plan.job} floor={pose.floor}>
       <Trace carry={carry} floor={pose.floor}/>
       if carry.outcome is :clear(walk) {
         poses = walk.route.poses

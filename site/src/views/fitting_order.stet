@@ -19,13 +19,13 @@ pub view FittingOrder() {
   <section class="order">
     <header>
       <h2 class="caption">"Fitting order"</h2>
-      if not desk.open_plan.loading.unplaced.is_empty() {
+      if desk.open_plan.unplaced_count() > 0 {
         <button class="link" on.click={pane_changes.place_unplaced()}>
           "Place unplaced panes"
         </button>
       }
     </header>
-    if desk.open_plan.carries.is_empty() {
+    if desk.open_plan.job.panes.is_empty() {
       <p class="muted">"There are no panes yet. Paste them in under Schedule."</p>
     } else {
       <Sortable
@@ -37,7 +37,8 @@ pub view FittingOrder() {
         on.move={pane_changes.reorder(value)}
       >
         view row(pane) {
-          if desk.open_plan.carry(pane.mark) is some(carry) { <PaneButton carry={carry}/> }
+          own = desk.open_plan.delivery_of(pane.mark) else return
+          if own.plan.carry(pane.mark) is some(carry) { <PaneButton carry={carry}/> }
         }
       </Sortable>
     }

@@ -1,5 +1,5 @@
 // The crew's sheets, one for each floor.
-import ../desk
+import ../attention
 import ../rules/job { Job, floor_names }
 import ../rules/plan { Carry, total_dm }
 import ../wording
@@ -16,8 +16,8 @@ pub view FloorSheets() {
     </p>
     <button class="primary" on.click={Window.print()}>"Print"</button>
   </div>
-  for floor in 0..desk.open_plan.job.floor_count {
-    <FloorSheet job={desk.open_plan.job} floor={floor}/>
+  for floor in 0..attention.shown.plan.job.floor_count {
+    <FloorSheet job={attention.shown.plan.job} floor={floor}/>
   }
   if not @homeless.is_empty() {
     <Sheet kind="Floor sheet" title="Not on any floor" summary={@homeless.size.with_noun("pane")}>
@@ -27,8 +27,8 @@ pub view FloorSheets() {
 }
 
 fn carries_to(floor: Int?) -> List<Carry> {
-  desk.open_plan.carries.filter(
-    it => desk.open_plan.job.opening_part(it.pane.opening)?.floor == floor
+  attention.shown.plan.carries.filter(
+    it => attention.shown.plan.job.opening_part(it.pane.opening)?.floor == floor
   )
 }
 
@@ -46,7 +46,7 @@ view FloorSheet(job: Job, floor: Int) {
       aria-label="{floor_names[floor]} plan"
     >
       <FloorDrawing job={job} floor={floor}>
-        <AllRoutes carries={desk.open_plan.carries} floor={floor}/>
+        <AllRoutes carries={attention.shown.plan.carries} floor={floor}/>
       </FloorDrawing>
     </svg>
     <p class="notes">
@@ -83,6 +83,6 @@ view Carries(label: Str, carries: [Carry]) {
 }
 
 fn what_to_watch(carry: Carry) -> Text {
-  tightest = desk.open_plan.pinches(carry).min_by(pinch => pinch.spare())
-  wording.problem(desk.open_plan.job, carry) else tightest.map(wording.room_at) else "None."
+  tightest = attention.shown.plan.pinches(carry).min_by(pinch => pinch.spare())
+  wording.problem(attention.shown.plan.job, carry) else tightest.map(wording.room_at) else "None."
 }

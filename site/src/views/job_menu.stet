@@ -68,6 +68,7 @@ fn start(next: Job) {
   hand.pick_up(if next.parts.is_empty() { :wall } else { :plan })
   attention.show_screen(:planner)
   attention.show_floor(0)
+  attention.show_delivery(next.deliveries[0].id)
   toasts.show("Opened {next.name}. Undo brings back the job before it.")
 }
 

@@ -1,5 +1,6 @@
 // The supplier's sheets, one for each rack.
 import browser
+import ../attention
 import ../desk
 import ../loading_csv { loading_csv }
 import ../rules/plan { LoadedRack }
@@ -7,18 +8,20 @@ import ../wording
 import ./sheet { Entries, Sheet, entries_of, fixed, problem_of }
 
 pub view LoadingSheets() {
-  live unplaced = desk.open_plan.carries.filter(carry => carry.outcome is :unplaced(_))
+  live unplaced = attention.shown.plan.carries.filter(carry => carry.outcome is :unplaced(_))
 
   <div class="sheet-tools">
     <p class="muted">
       "Each rack is loaded in reverse, so that the next pane to fit is always at the front."
     </p>
-    <button on.click={Files.download(File([loading_csv(desk.open_plan)], "loading-order.csv"))}>
+    <button
+      on.click={Files.download(File([loading_csv(attention.shown.plan)], "loading-order.csv"))}
+    >
       "Download CSV"
     </button>
     <button class="primary" on.click={Window.print()}>"Print"</button>
   </div>
-  for loaded in desk.open_plan.racks() key loaded.part.id { <RackSheet loaded={loaded}/> }
+  for loaded in attention.shown.plan.racks() key loaded.part.id { <RackSheet loaded={loaded}/> }
   if not @unplaced.is_empty() {
     <Sheet
       kind="Loading sheet"

@@ -7,7 +7,8 @@
 
 .floor { display: grid; grid-template-columns: minmax(0, 1fr); gap: 0.5rem; }
 .toolbar { display: flex; flex-wrap: wrap; gap: 0.5rem; }
-.toolbar > :first-child { margin-inline-end: auto; }
+.toolbar > select { width: auto; }
+.toolbar > :nth-last-child(3) { margin-inline-end: auto; }
 
 .remarks { display: flex; flex-wrap: wrap; gap: 0 1rem; justify-content: space-between; }
 .remarks p { margin: 0; }

@@ -28,6 +28,7 @@ pub view Planner() {
     <div class="floor">
       <div class="toolbar">
         <FloorChooser/>
+        if desk.open_job.deliveries.size > 1 { <DeliveryChooser/> }
         <Tools label="Racks" tools={Tool.all[..2]}/>
         <Tools label="Building" tools={Tool.all[2..]}/>
       </div>
@@ -54,6 +55,18 @@ view FloorChooser() {
       </button>
     }
   </div>
+}
+
+view DeliveryChooser() {
+  <select
+    aria-label="Delivery on the drawing"
+    value={attention.shown.delivery.id}
+    on.change={attention.show_delivery(value)}
+  >
+    for one in desk.open_plan.deliveries key one.delivery.id {
+      <option value={one.delivery.id}>"Delivery {one.number}"</option>
+    }
+  </select>
 }
 
 view Tools(label: Str, tools: [Tool]) {
@@ -83,6 +96,9 @@ view EffectLine() {
   <p class="effect" role="status">
     if not effect.now_blocked.is_empty() {
       <b class="danger">"Now blocked: {effect.now_blocked.join(", ")}. "</b>
+    }
+    if not effect.now_unplaced.is_empty() {
+      <b class="warning">"Now unplaced: {effect.now_unplaced.join(", ")}. "</b>
     }
     if not effect.now_clear.is_empty() {
       <b class="success">"Now clear: {effect.now_clear.join(", ")}. "</b>

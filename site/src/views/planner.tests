@@ -1,7 +1,10 @@
-import test_tabs { css }
+import test_tabs { css, wait }
+import ../rules/deliveries
 import ../rules/hut { glass }
 import ../rules/job { Job }
-import ../visits { hut_job, open_with, trace_line, walks }
+import ../visits {
+  click_at, effect, hut_job, open_with, rack_place, show_delivery, totals, trace_line, walks,
+}
 
 with test_tabs
 
@@ -37,4 +40,55 @@ test "the fitting order can be changed" {
   tab.press("down")
   tab.press("space")
   expect tab.texts(css(".order b")) == ["P2", "P1", "P3"]
+}
+
+// P1 comes first. P2 and P3 come later, when Rack A stands a meter further off.
+fn two_deliveries() -> Job {
+  var job = hut_job()
+  deliveries.start_at(edit job, 1)
+  job.parts[job.parts.size - 1].at.y = 14_000
+  job
+}
+
+test "the drawing has one delivery's racks and routes, and choosing a pane shows its own" {
+  tab = open_with(two_deliveries())
+  expect totals(tab) == "3, 3, 0, 0, 34.4 m" and walks(tab) == ["10.8 m", "11.8 m", "11.8 m"]
+  expect rack_place(tab, "A") == "translate(5000 13000) rotate(270)"
+  expect tab.attribute(css("#board .faint"), "d") == "M5000 12250L5000 1500"
+  tab.click("Trace P3")
+  expect rack_place(tab, "A") == "translate(5000 14000) rotate(270)"
+  expect tab.attribute(css("#board .faint"), "d") == "M5000 13250L5000 1500".repeat(2)
+  expect tab.texts(css(".racks button")) == ["Rack A 23.6 m carried 2 of 12 panes, 37.5 kg"]
+  expect trace_line(tab) == "M5000 13250L5000 1500"
+  show_delivery(tab, 1)
+  expect rack_place(tab, "A") == "translate(5000 13000) rotate(270)"
+  expect tab.count(css("#board .trace")) == 0
+}
+
+test "a rack that's out of sight isn't removed, and a pane is offered only its own delivery's" {
+  tab = open_with(two_deliveries())
+  tab.click("Add rack")
+  click_at(tab, 15_000, 13_000)
+  tab.click("Trace P1")
+  expect tab.texts(css(".carry option")) == ["None", "A", "B"]
+  tab.click("Trace P2")
+  expect tab.texts(css(".carry option")) == ["None", "A"] and tab.count(css(".inspector")) == 0
+  click_at(tab, 15_000, 13_000)
+  tab.press("delete")
+  show_delivery(tab, 1)
+  expect tab.texts(css("#board .rack")) == ["A", "B"]
+  click_at(tab, 5000, 13_000)
+  tab.press("delete")
+  expect effect(tab) == "Now unplaced: P1." and totals(tab) == "3, 2, 0, 1, 23.6 m"
+}
+
+test "pressing an opening starts with the delivery on show, and goes on to the others" {
+  tab = open_with(two_deliveries())
+  show_delivery(tab, 2)
+  for (mark, y) in [("P2", 14_000), ("P3", 14_000), ("P1", 13_000)] {
+    click_at(tab, 5000, 300)
+    expect tab.is_visible("{mark} to opening 1")
+    expect rack_place(tab, "A") == "translate(5000 {y}) rotate(270)"
+    wait(1s)
+  }
 }

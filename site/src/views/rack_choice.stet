@@ -1,10 +1,10 @@
-// Chooses the rack that a pane is meant for.
-import ../desk
+// Chooses the rack that a pane is meant for, among those of its delivery.
 import ../pane_changes
+import ../rules/loading { Rack }
 import ../rules/pane { Pane }
 
-pub view RackChoice(pane: Pane) {
-  live letters = desk.open_job.racks().map(rack => rack.letter)
+pub view RackChoice(pane: Pane, racks: [Rack]) {
+  live letters = racks.map(rack => rack.letter)
 
   <select
     key={pane.mark}

@@ -1,7 +1,6 @@
 // What each rack holds, and how far it's all carried. Pressing one selects it on the drawing, which
 // is how a rack is reached without a pointer.
 import ../attention
-import ../desk
 import ../hand
 import ../rules/parts { Part }
 import ../rules/plan { total_dm }
@@ -9,7 +8,7 @@ import ../wording
 
 pub view RackTotals() {
   <div class="racks">
-    for loaded in desk.open_plan.racks() key loaded.part.id {
+    for loaded in attention.shown.plan.racks() key loaded.part.id {
       blocked = loaded.carries.count(carry => carry.is_blocked())
       <button
         class="plain"

@@ -5,6 +5,8 @@ import extra/data_table { DataTable, column }
 import ../attention
 import ../desk
 import ../pane_changes
+import ../rules/job { Job }
+import ../rules/job_plan { DeliveryPlan }
 import ../rules/plan { Carry }
 import ../wording
 import ./pane_dialog { PaneDialog }
@@ -19,19 +21,21 @@ data Line is fields.Fields {
   size: Text,
   grams: Int,
   lift: Text,
+  delivery: Int,
   rack: Text,
   distance: Int?,
   status: Text,
 }
 
-fn line_of(carry: Carry) -> Line {
+fn line_of(own: DeliveryPlan, carry: Carry) -> Line {
   Line {
-    turn: carry.turn + 1,
+    turn: own.place_of(carry),
     mark: carry.pane.mark,
     opening: carry.pane.opening,
     size: wording.full_size(carry.pane),
     grams: carry.pane.grams(),
     lift: wording.lift(carry.crew),
+    delivery: own.number,
     rack: carry.pane.rack else "None",
     distance: carry.distance_dm(),
     status: if carry.outcome is :clear(_) { "Clear" } else { wording.walk(carry) },
@@ -48,13 +52,16 @@ pub view ScheduleScreen() {
     column("size", "Size, mm"),
     column("grams", "Weight", searchable: false),
     column("lift", "Lift"),
+    column("delivery", "Delivery", filter: true, searchable: false),
     column("rack", "Rack", filter: true),
     column("distance", "Walk", searchable: false),
     column("status", "Route", filter: true, cell_class: "wrap"),
     data_table.actions_column("Change"),
   ]
 
-  live table = data_table.table(desk.open_plan.carries.map(line_of), line => line.mark, @columns)
+  live lines =
+    desk.open_plan.deliveries.flat_map(own => own.plan.carries.map(it => line_of(own, it)))
+  live table = data_table.table(@lines, line => line.mark, @columns)
 
   <DataTable
     table={@table}
@@ -68,15 +75,16 @@ pub view ScheduleScreen() {
       <button class="primary" on.click={@is_pasting = true}>"Paste a schedule"</button>
     }
     view cell(line, field) {
-      carry = desk.open_plan.carry(line.mark) else return
+      own = desk.open_plan.delivery_of(line.mark) else return
+      carry = own.plan.carry(line.mark) else return
       match field {
         "mark" => <button class="link" on.click={attention.show_carry(line.mark)}>
           {line.mark}
         </button>
         "grams" => "{wording.kilograms(line.grams)}"
-        "rack" => <RackChoice pane={carry.pane}/>
+        "rack" => <RackChoice pane={carry.pane} racks={own.plan.job.racks()}/>
         "distance" => "{line.distance.map(wording.meters) else "–"}"
-        "status" => <Status carry={carry}/>
+        "status" => <Status job={own.plan.job} carry={carry}/>
         "actions" => {
           <button
             class="ghost icon small"
@@ -91,13 +99,18 @@ pub view ScheduleScreen() {
     }
   </DataTable>
   if @is_pasting { <PasteDialog on.close={@is_pasting = false}/> }
-  if @edited_mark is some(mark) and desk.open_plan.carry(mark) is some(carry) {
-    <PaneDialog key={mark} pane={carry.pane} turn={carry.turn} on.close={@edited_mark = none}/>
+  if @edited_mark is some(mark) and desk.open_job.turn_of(mark) is some(turn) {
+    <PaneDialog
+      key={mark}
+      pane={desk.open_job.panes[turn]}
+      turn={turn}
+      on.close={@edited_mark = none}
+    />
   }
 }
 
-view Status(carry: Carry) {
-  if wording.problem(desk.open_plan.job, carry) is some(problem) {
+view Status(job: Job, carry: Carry) {
+  if wording.problem(job, carry) is some(problem) {
     <span>
       <b class={if carry.is_blocked() { "danger" } else { "warning" }}>
         "{wording.walk(carry)}. "

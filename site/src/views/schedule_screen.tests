@@ -25,8 +25,8 @@ test "a pasted schedule replaces the old one, in one step" {
   expect column_of(tab, 4) == ["1600 × 500 × 6.4", "400 × 500 × 4"]
   expect column_of(tab, 5) == ["12.8 kg", "2.0 kg"]
   expect column_of(tab, 6) == ["2 people", "1 person"]
-  expect column_of(tab, 8) == ["10.8 m", "–"]
-  expect column_of(tab, 9) == ["Clear", "Unplaced. Opening 7 isn't on the drawing."]
+  expect column_of(tab, 9) == ["10.8 m", "–"]
+  expect column_of(tab, 10) == ["Clear", "Unplaced. Opening 7 isn't on the drawing."]
   expect totals(tab) == "2, 1, 0, 1, 10.8 m"
   tab.click("Undo")
   expect column_of(tab, 2) == ["P1", "P2", "P3"] and tab.is_disabled("Undo")
@@ -178,7 +178,7 @@ test "using the nearest racks leaves no pane of the sample unplaced" {
   tab = open_with(job)
   tab.click("Schedule")
   tab.click("Use the nearest racks")
-  expect tab.value("Rack for P07") == "B" and column_of(tab, 9)[6].starts_with("Blocked.")
+  expect tab.value("Rack for P07") == "B" and column_of(tab, 10)[6].starts_with("Blocked.")
   expect ["A", "B", "C"].has(tab.value("Rack for P16"))
   expect totals(tab).starts_with("22, 21, 1, 0,") and tab.is_visible("Every pane is on a rack.")
 }

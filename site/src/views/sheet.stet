@@ -2,6 +2,7 @@
 import fields
 import locale
 import extra/data_table { Column, Query }
+import ../attention
 import ../desk
 import ../rules/plan { Carry }
 import ../wording
@@ -55,7 +56,7 @@ pub fn entries_of(carries: [Carry], remark: fn(Carry) -> Text) -> List<Entry> {
   })
 }
 
-pub fn problem_of(carry: Carry) -> Text { wording.problem(desk.open_plan.job, carry) else "" }
+pub fn problem_of(carry: Carry) -> Text { wording.problem(attention.shown.plan.job, carry) else "" }
 
 // A sheet's order is an instruction, so its columns can't be sorted.
 pub fn fixed(field: Str, label: Str) -> Column {

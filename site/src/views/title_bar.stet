@@ -16,9 +16,9 @@ pub view TitleBar() {
 }
 
 view Totals() {
-  carries = desk.open_plan.carries
+  carries = desk.open_plan.carries()
   blocked = carries.count(carry => carry.is_blocked())
-  unplaced = desk.open_plan.loading.unplaced.size
+  unplaced = desk.open_plan.unplaced_count()
 
   <dl class="totals">
     <div><dt class="caption">"Panes"</dt><dd>{carries.size}</dd></div>
