@@ -17,15 +17,25 @@ spec fn loses_none(before: Job, after: Job) -> Bool {
     }
 }
 
+// Its own delivery's racks don't take it.
 spec fn is_unplaced(job: Job, turn: Int) -> Bool {
-  load(job.panes, job.racks()).unplaced.any(it => it.turn == turn)
+  any at in 0..job.deliveries.size {
+    own = job.only(at)
+    load(own.panes, own.racks()).unplaced.any(it => job.deliveries[at].start + it.turn == turn)
+  }
 }
 
-// Each goes on the rack with the shortest clear carry, of those that have room for it. A pane that
-// no rack can serve stays unplaced, and none that's on a rack already is moved or pushed off.
+// Each goes on the rack with the shortest clear carry, of those in its delivery that have room for
+// it. A pane that no rack can serve stays unplaced, and none that's on a rack already is moved or
+// pushed off.
 pub fn place_unplaced(edit job: Job) {
+  require job.has_unbroken_runs()
   claim loses_none(old job, job)
 
+  assign(edit job, job.each_delivery().flat_map(letters_for_unplaced))
+}
+
+fn letters_for_unplaced(job: Job) -> List<Text?> {
   racks = job.racks()
   loaded = load(job.panes, racks)
   var stacks = copy loaded.stacks, letters = job.panes.map(pane => pane.rack)
@@ -37,13 +47,19 @@ pub fn place_unplaced(edit job: Job) {
     letters[turn] = racks[nearest].letter
   }
 
-  assign(edit job, letters)
+  letters
 }
 
-// Chooses every pane's rack afresh. One that's loaded can keep its own, even if it's blocked there.
+// Chooses every pane's rack afresh, in its own delivery. One that's loaded can keep its own, even
+// if it's blocked there.
 pub fn place_all(edit job: Job) {
+  require job.has_unbroken_runs()
   claim loses_none(old job, job)
 
+  assign(edit job, job.each_delivery().flat_map(nearest_letters))
+}
+
+fn nearest_letters(job: Job) -> List<Text?> {
   racks = job.racks()
   held = load(job.panes, racks).stacks
   var choices = choices_of(job, _ => true)
@@ -61,22 +77,45 @@ pub fn place_all(edit job: Job) {
     stacks = yard.share_out(held)
   }
 
-  letters =
-    List.filled_by(job.panes.size, turn => rack_of(stacks, turn).map(at => racks[at].letter))
-  assign(edit job, letters)
+  List.filled_by(job.panes.size, turn => rack_of(stacks, turn).map(at => racks[at].letter))
 }
 
-// Gives each pane its rack. Whatever chose them, it's the loading itself that says none is lost.
 fn assign(edit job: Job, letters: [Text?]) {
+  require job.has_unbroken_runs()
   claim loses_none(old job, job)
 
+  next = with_letters(job, letters)
+  check_none_lost(job, next)
+  job = next
+}
+
+fn with_letters(job: Job, letters: [Text?]) -> Job {
   panes = List.filled_by(job.panes.size, turn => Pane { ..job.panes[turn], rack: letters[turn] })
-  (before, after) = (load(job.panes, job.racks()), load(panes, job.racks()))
-  if after.unplaced.any(left => before.unplaced.all(it => it.turn != left.turn)) {
+  Job { ..job, panes }
+}
+
+// Whatever chose the racks, it's the loading itself that says none is lost.
+fn check_none_lost(before: Job, after: Job) {
+  require before.has_unbroken_runs() and after.has_unbroken_runs()
+  claim every turn: Int { is_unplaced(before, turn) or not is_unplaced(after, turn) }
+
+  were_unplaced = unplaced_turns(before)
+  if unplaced_turns(after).any(turn => not were_unplaced.has(turn)) {
     panic("a pane that was loaded has lost its place")
   }
+}
 
-  job.panes = panes
+fn unplaced_turns(job: Job) -> List<Int> {
+  require job.has_unbroken_runs()
+  claim every turn: Int { result.has(turn) == is_unplaced(job, turn) }
+
+  var turns = List<Int>()
+  for at, delivery in job.deliveries {
+    own = job.only(at)
+    turns.append(load(own.panes, own.racks()).unplaced.map(it => delivery.start + it.turn))
+  }
+
+  turns
 }
 
 // The racks that each pane could go on, if it's one that's to be placed.

@@ -1,4 +1,5 @@
 import random { Rng }
+import ./deliveries
 import ./hut { glass }
 import ./loading { Rack }
 import ./plan { Plan }
@@ -116,4 +117,31 @@ test "choosing racks unloads no pane, and blocks none that was clear" (seed: u64
     expect was is :unplaced(_) or carry.outcome is not :unplaced(_)
     expect was is not :clear(_) or carry.outcome is :clear(_)
   }
+}
+
+// The same, cut into deliveries at random. Their racks differ in their room.
+fn crowded_deliveries(edit rng: Rng) -> Job {
+  var job = crowded_job(edit rng)
+  for turn in 0..job.panes.size {
+    if rng.chance(0.3) { deliveries.start_at(edit job, turn) }
+  }
+
+  for edit part in job.parts {
+    if edit part.shape is :rack(rack) { rack.slots = rng.between(1, 2) }
+  }
+
+  for edit delivery in job.deliveries { delivery.due = "Day {delivery.id}" }
+  job
+}
+
+test "racks are chosen in every delivery as if it were the whole job" (seed: u64, is_afresh: Bool) {
+  set_time_limit(120s)
+  var rng = random.new(seed)
+  var job = crowded_deliveries(edit rng), apart = job.each_delivery()
+  for edit own in apart {
+    if is_afresh { place_all(edit own) } else { place_unplaced(edit own) }
+  }
+
+  if is_afresh { place_all(edit job) } else { place_unplaced(edit job) }
+  expect job.each_delivery() == apart
 }
