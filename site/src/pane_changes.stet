@@ -3,6 +3,7 @@ import extra/sortable { Move }
 import widgets/toasts
 import ./desk
 import ./rules/allotting
+import ./rules/deliveries
 
 pub fn set_rack(mark: Str, rack: Text?) {
   desk.change(job => {
@@ -11,7 +12,12 @@ pub fn set_rack(mark: Str, rack: Text?) {
 }
 
 pub fn reorder(move: Move<Text>) {
-  desk.change(job => move.apply(edit job.panes, pane => pane.mark))
+  desk.change(job => {
+    var moved = copy job.panes
+    move.apply(edit moved, pane => pane.mark)
+    to = moved.find_where(it => it.mark == move.id) else return
+    deliveries.move_pane(edit job, job.turn_of(move.id) else return, to)
+  })
 }
 
 pub fn place_unplaced() {

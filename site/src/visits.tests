@@ -88,3 +88,11 @@ pub fn enter(tab: BrowserTab, field: Str, text: Str) {
   tab.type(field, text)
   tab.press("enter")
 }
+
+// P1 comes first. P2 and P3 come later, when Rack A stands a meter further off.
+pub fn two_deliveries() -> Job {
+  var job = hut_job()
+  deliveries.start_at(edit job, 1)
+  job.parts[job.parts.size - 1].at.y = 14_000
+  job
+}

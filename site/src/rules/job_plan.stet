@@ -51,6 +51,8 @@ pub fn JobPlan.delivery_of(self, mark: Str) -> read DeliveryPlan? {
   @deliveries.first_where(it => it.plan.job.panes.any(pane => pane.mark == mark))
 }
 
+pub fn DeliveryPlan.title(self) -> Text { "Delivery {@number}" }
+
 // The pane's place in the whole job's fitting order, from 1.
 pub fn DeliveryPlan.place_of(self, carry: Carry) -> Int { @delivery.start + carry.turn + 1 }
 

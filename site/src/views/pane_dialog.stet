@@ -2,6 +2,7 @@
 import unicode
 import widgets/dialog
 import ../desk
+import ../rules/deliveries
 import ../rules/pane { Pane }
 
 // Another tab may have changed the pane since the dialog opened, so only what was altered counts.
@@ -17,16 +18,18 @@ pub view PaneDialog(pane: Pane, turn: Int, on.close) {
 
   fn save() {
     desk.change(job => {
-      at = job.panes.find_where(it => it.mark == pane.mark) else return
-      saved = job.panes.remove(at)
-      wanted = latest(@opened_place, @place, at + 1)
-      job.panes.insert(wanted.clamp(1, job.panes.size + 1) - 1, Pane {
+      at = job.turn_of(pane.mark) else return
+      saved = job.panes[at]
+      job.panes[at] = Pane {
         ..saved,
         opening: latest(@opened.opening, Text(unicode.trim(@draft.opening)), saved.opening),
         width: latest(@opened.width, @draft.width, saved.width),
         height: latest(@opened.height, @draft.height, saved.height),
         thickness: latest(@opened.thickness, @draft.thickness, saved.thickness),
-      })
+      }
+
+      wanted = latest(@opened_place, @place, at + 1)
+      deliveries.move_pane(edit job, at, wanted.clamp(1, job.panes.size) - 1)
     })
 
     on.close()
@@ -34,7 +37,7 @@ pub view PaneDialog(pane: Pane, turn: Int, on.close) {
 
   fn remove() {
     on.close()
-    desk.change(job => job.panes.retain(it => it.mark != pane.mark))
+    desk.change(job => deliveries.remove_pane(edit job, job.turn_of(pane.mark) else return))
   }
 
   <dialog.Dialog aria-label="Pane {pane.mark}" on.close={on.close()}>

@@ -2,4 +2,4 @@
 textarea { min-height: 9rem; max-height: 35dvh; font-family: ui-monospace, monospace; white-space: pre; }
 
 .mistakes { max-height: 7rem; margin: 0; padding: 0; overflow-y: auto; color: var(--stop); list-style: none; }
-.unread { margin: 0; overflow-wrap: anywhere; }
+.unread, .deliveries { margin: 0; overflow-wrap: anywhere; }

@@ -3,6 +3,7 @@ import widgets/dialog
 import widgets/toasts
 import ../desk
 import ../rules/allotting
+import ../rules/deliveries { without_schedule }
 import ../rules/job { Job }
 import ../rules/schedule { read_schedule }
 
@@ -12,14 +13,16 @@ var replaces = true
 var finds_racks = true
 
 pub view PasteDialog(on.close) {
-  live kept = if @replaces { [] } else { desk.open_job.panes }
-  live found = read_schedule(@text, Job { ..desk.open_job, panes: @kept })
+  live kept = if @replaces { without_schedule(desk.open_job) } else { desk.open_job }
+
+  // The panes join the last delivery, so the racks that they name are its own.
+  live found = read_schedule(@text, Job { ..@kept.only(@kept.deliveries.size - 1), panes: @kept.panes })
   live is_ready = @found.mistakes.is_empty() and not @found.panes.is_empty()
 
   fn accept() {
-    (panes, count, should_place) = (@kept + @found.panes, @found.panes.size, @finds_racks)
+    (next, count, should_place) = (Job { ..@kept, panes: @kept.panes + @found.panes }, @found.panes.size, @finds_racks)
     desk.change(job => {
-      job.panes = panes
+      job = next
       if should_place { allotting.place_unplaced(edit job) }
     })
 
@@ -62,6 +65,7 @@ pub view PasteDialog(on.close) {
         }
       </div>
       <label><input type="checkbox" checked={edit @replaces}/>"Replace the present schedule"</label>
+      <div aria-live="polite"><DeliveryNote count={desk.open_job.deliveries.size}/></div>
       <label>
         <input type="checkbox" checked={edit @finds_racks}/>"Put unplaced panes on the nearest rack"
       </label>
@@ -73,4 +77,15 @@ pub view PasteDialog(on.close) {
       </footer>
     </form>
   </dialog.AlertDialog>
+}
+
+view DeliveryNote(count: Int) {
+  if count == 1 { return }
+  if @replaces {
+    <p class="deliveries alert warning">
+      "Replacing it leaves only the first of the {count} deliveries. The racks and notes of the rest will go."
+    </p>
+  } else {
+    <p class="deliveries muted">"These panes will join delivery {count}."</p>
+  }
 }

@@ -64,7 +64,7 @@ view DeliveryChooser() {
     on.change={attention.show_delivery(value)}
   >
     for one in desk.open_plan.deliveries key one.delivery.id {
-      <option value={one.delivery.id}>"Delivery {one.number}"</option>
+      <option value={one.delivery.id}>{one.title()}</option>
     }
   </select>
 }

@@ -1,9 +1,9 @@
 import test_tabs { css, wait }
-import ../rules/deliveries
 import ../rules/hut { glass }
 import ../rules/job { Job }
 import ../visits {
-  click_at, effect, hut_job, open_with, rack_place, show_delivery, totals, trace_line, walks,
+  click_at, effect, hut_job, open_with, rack_place, show_delivery, totals, trace_line,
+  two_deliveries, walks,
 }
 
 with test_tabs
@@ -40,14 +40,6 @@ test "the fitting order can be changed" {
   tab.press("down")
   tab.press("space")
   expect tab.texts(css(".order b")) == ["P2", "P1", "P3"]
-}
-
-// P1 comes first. P2 and P3 come later, when Rack A stands a meter further off.
-fn two_deliveries() -> Job {
-  var job = hut_job()
-  deliveries.start_at(edit job, 1)
-  job.parts[job.parts.size - 1].at.y = 14_000
-  job
 }
 
 test "the drawing has one delivery's racks and routes, and choosing a pane shows its own" {
@@ -91,4 +83,20 @@ test "pressing an opening starts with the delivery on show, and goes on to the o
     expect rack_place(tab, "A") == "translate(5000 {y}) rotate(270)"
     wait(1s)
   }
+}
+
+test "a pane that's moved past the end of its delivery joins the next, and an empty one goes" {
+  tab = open_with(two_deliveries())
+  tab.press_in("Move P2", "space")
+  tab.press("up")
+  tab.press("space")
+  expect tab.texts(css(".order b")) == ["P2", "P1", "P3"]
+    and walks(tab) == ["10.8 m", "10.8 m", "11.8 m"]
+  tab.click("Undo")
+  tab.press_in("Move P1", "space")
+  tab.press("down")
+  tab.press("space")
+  expect tab.texts(css(".order b")) == ["P2", "P1", "P3"]
+    and walks(tab) == ["11.8 m", "11.8 m", "11.8 m"]
+  expect rack_place(tab, "A") == "translate(5000 14000) rotate(270)"
 }

@@ -1,7 +1,7 @@
 // The pane schedule, as a table to search and change.
 import fields
 import icons { Icon }
-import extra/data_table { DataTable, column }
+import extra/data_table { DataTable, FilterOption, column }
 import ../attention
 import ../desk
 import ../pane_changes
@@ -45,6 +45,8 @@ fn line_of(own: DeliveryPlan, carry: Carry) -> Line {
 pub view ScheduleScreen() {
   var is_pasting = false
   var edited_mark: Text? = none
+  live deliveries =
+    desk.open_plan.deliveries.map(it => FilterOption { value: "{it.number}", label: it.title() })
   live columns = [
     column("turn", "Fit", searchable: false),
     column("mark", "Pane"),
@@ -52,7 +54,7 @@ pub view ScheduleScreen() {
     column("size", "Size, mm"),
     column("grams", "Weight", searchable: false),
     column("lift", "Lift"),
-    column("delivery", "Delivery", filter: true, searchable: false),
+    column("delivery", "Delivery", options: @deliveries, searchable: false),
     column("rack", "Rack", filter: true),
     column("distance", "Walk", searchable: false),
     column("status", "Route", filter: true, cell_class: "wrap"),
@@ -82,6 +84,7 @@ pub view ScheduleScreen() {
           {line.mark}
         </button>
         "grams" => "{wording.kilograms(line.grams)}"
+        "delivery" => "{line.delivery}"
         "rack" => <RackChoice pane={carry.pane} racks={own.plan.job.racks()}/>
         "distance" => "{line.distance.map(wording.meters) else "–"}"
         "status" => <Status job={own.plan.job} carry={carry}/>

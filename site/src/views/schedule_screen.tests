@@ -1,6 +1,7 @@
 import test_tabs { BrowserTab, css, open_tab }
+import ../rules/job_file { read_job }
 import ../rules/school { sample_school }
-import ../visits { hut_job, open_with, totals }
+import ../visits { hut_job, open_with, totals, two_deliveries }
 
 with test_tabs
 
@@ -203,4 +204,38 @@ test "the hole's size and a unit's thickness are refused, even with no other bes
   )
   tab.click("Take 1 pane")
   expect column_of(tab, 4) == ["1200 × 1400 × 8"]
+}
+
+test "pasted panes join the last delivery, and replacing the schedule leaves only the first" {
+  var job = two_deliveries()
+  job.deliveries[0].due = "Monday"
+  tab = open_with(job)
+  tab.click("Schedule")
+  tab.click("Paste a schedule")
+  tab.click("Replace the present schedule")
+  expect tab.texts(css(".deliveries")) == ["These panes will join delivery 2."]
+  tab.type(css("textarea"), "P1 1 900 700 6")
+  expect tab.is_visible("Line 1: There's already a pane P1.")
+  tab.type(css("textarea"), "G1 1 900 700 6")
+  tab.click("Take 1 pane")
+  expect column_of(tab, 7) == ["1", "2", "2", "2"] and column_of(tab, 9)[3] == "11.8 m"
+  tab.click("Paste a schedule")
+  expect tab.texts(css(".deliveries")) == [
+    "Replacing it leaves only the first of the 2 deliveries. The racks and notes of the rest will go.",
+  ]
+
+  tab.type(css("textarea"), "G2 1 900 700 6")
+  tab.click("Take 1 pane")
+  expect column_of(tab, 7) == ["1"] and column_of(tab, 9) == ["10.8 m"]
+  expect read_job(tab.stored(:local, "job") else "")?.deliveries == job.deliveries[..1]
+  tab.click("Paste a schedule")
+  expect tab.count(css(".deliveries")) == 0
+}
+
+test "the schedule can be filtered by delivery, and keeps each pane's place in the whole job" {
+  tab = open_with(two_deliveries())
+  tab.click("Schedule")
+  tab.click("Filter by Delivery")
+  tab.click("Delivery 2")
+  expect column_of(tab, 1) == ["2", "3"] and column_of(tab, 2) == ["P2", "P3"]
 }
