@@ -1,5 +1,6 @@
 import test_tabs { css, open_blank_tab, open_tab }
-import ./visits { hut_job, open_with }
+import ./rules/school { sample_school }
+import ./visits { hut_job, open_with, split_school }
 
 with test_tabs
 
@@ -14,7 +15,7 @@ test "each floor of the sample school has its own openings and racks" {
 
 test "every screen fits a phone" {
   set_time_limit(120s)
-  tab = open_tab("/")
+  tab = open_with(each(sample_school(), split_school()))
   tab.resize(390, 800)
   for screen in Screen.all {
     tab.click(screen.label)

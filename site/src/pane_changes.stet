@@ -4,6 +4,7 @@ import widgets/toasts
 import ./desk
 import ./rules/allotting
 import ./rules/deliveries
+import ./rules/job { Job }
 
 pub fn set_rack(mark: Str, rack: Text?) {
   desk.change(job => {
@@ -11,13 +12,16 @@ pub fn set_rack(mark: Str, rack: Text?) {
   })
 }
 
-pub fn reorder(move: Move<Text>) {
-  desk.change(job => {
-    var moved = copy job.panes
-    move.apply(edit moved, pane => pane.mark)
-    to = moved.find_where(it => it.mark == move.id) else return
-    deliveries.move_pane(edit job, job.turn_of(move.id) else return, to)
-  })
+pub fn reorder(move: Move<Text>) { desk.change(job => job = reordered(job, move)) }
+
+pub fn reordered(take job: Job, move: Move<Text>) -> Job {
+  var moved = copy job.panes
+  move.apply(edit moved, pane => pane.mark)
+  if job.turn_of(move.id) is some(from) and moved.find(job.panes[from]) is some(to) {
+    deliveries.move_pane(edit job, from, to)
+  }
+
+  job
 }
 
 pub fn place_unplaced() {

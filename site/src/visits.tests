@@ -96,3 +96,26 @@ pub fn two_deliveries() -> Job {
   job.parts[job.parts.size - 1].at.y = 14_000
   job
 }
+
+pub fn start_delivery(tab: BrowserTab, mark: Str) {
+  tab.click("Trace {mark}")
+  tab.click("Start a delivery here")
+}
+
+pub fn set_due(tab: BrowserTab, number: Int, due: Str) {
+  tab.type("Delivery {number} due", due)
+  tab.press("enter")
+}
+
+pub fn join_delivery(tab: BrowserTab, number: Int) {
+  tab.click(css(".summaries tbody tr:nth-child({number}) > :last-child button"))
+}
+
+// Each delivery's panes, blocked, unplaced, weight loaded, carrying and crew.
+pub fn summaries(tab: BrowserTab) -> List<Text> {
+  cells = tab.texts(css(".summaries tbody tr > :nth-child(n+3):nth-child(-n+8)"))
+  cells.chunks(6).map(row => row.join(", "))
+}
+
+// The pane under each heading of the fitting order.
+pub fn first_panes(tab: BrowserTab) -> List<Text> { tab.texts(css(".order li:has(h3) b")) }

@@ -1,5 +1,6 @@
 // How figures and findings are put into words, so that the screen and the sheets agree.
 import ./rules/job { Job, floor_names }
+import ./rules/job_plan { Summary }
 import ./rules/lifting { Crew }
 import ./rules/loading { Refusal }
 import ./rules/pane { Pane }
@@ -39,6 +40,16 @@ pub fn lift(crew: Crew) -> Text {
   match crew {
     :people(count) => count.with_noun("person", "people")
     :lifting_gear => "Lifting gear"
+  }
+}
+
+// As in "4 people and lifting gear".
+pub fn labor(summary: Summary) -> Text {
+  match (summary.largest_crew, summary.needs_gear) {
+    (some(count), true) => "{lift(:people(count))} and lifting gear"
+    (some(count), false) => lift(:people(count))
+    (none, true) => lift(:lifting_gear)
+    (none, false) => "–"
   }
 }
 

@@ -3,6 +3,8 @@
 header { display: flex; flex-wrap: wrap; gap: 0 0.5rem; align-items: baseline; justify-content: space-between; }
 h2 { margin: 0; font-size: 1rem; overflow-wrap: anywhere; }
 
+.delivery { display: flex; justify-content: space-between; margin: -0.4rem 0 0; }
+
 dl { display: flex; gap: 0.75rem; justify-content: space-between; margin: 0; }
 dd { margin: 0; line-height: 1.9rem; }
 .figure { font-size: 1rem; font-weight: 600; white-space: nowrap; }

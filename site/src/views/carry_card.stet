@@ -1,5 +1,6 @@
 // All about the chosen pane's carry.
 import ../attention
+import ../delivery_changes
 import ../desk
 import ../rules/clearance { Pose }
 import ../rules/plan { Carry }
@@ -24,6 +25,14 @@ view Card(carry: Carry) {
       <h2>"{pane.mark} to opening {pane.opening}"</h2>
       <span class="muted">"{wording.full_size(pane)} mm"</span>
     </header>
+    <p class="delivery">
+      <span class="muted">{attention.shown.title()}</span>
+      if carry.turn > 0 {
+        <button class="link" on.click={delivery_changes.start_at(pane.mark)}>
+          "Start a delivery here"
+        </button>
+      }
+    </p>
     <dl>
       <div>
         <dt class="caption">"Rack"</dt>

@@ -12,6 +12,7 @@ header { display: flex; align-items: center; justify-content: space-between; min
 .order :global(li) {
   display: flex;
   flex: none;
+  flex-wrap: wrap;
   align-items: center;
   gap: 0;
   min-height: 0;
@@ -26,6 +27,21 @@ header { display: flex; align-items: center; justify-content: space-between; min
 }
 
 .order :global(li > button) { min-height: 0; max-height: 1.75rem; }
+
+h3 {
+  order: -1;
+  flex: 100%;
+  margin: 0;
+  padding: 0.2rem 0.5rem;
+  overflow: hidden;
+  background: var(--yard);
+  font-size: 0.82rem;
+  font-weight: 400;
+  text-overflow: ellipsis;
+  white-space: nowrap;
+}
+
+h3 .caption { margin-inline-end: 0.25rem; color: var(--ink); }
 
 .pane {
   display: grid;

@@ -1,12 +1,32 @@
 // The panes in the order that they're fitted, each with its walk.
-import extra/sortable { Sortable }
+import extra/sortable
 import ../pane_changes
 import ../attention
 import ../desk
+import ../rules/job { Delivery }
+import ../rules/pane { Pane }
 import ../rules/plan { Carry }
 import ../wording
 
 pub view FittingOrder() {
+  live lists: List<List<Pane>> = [desk.saved_job.panes]
+  live list = sortable.board(
+    @lists,
+    pane => pane.mark,
+    pane => pane.mark,
+    on.move: pane_changes.reorder(value),
+  )
+
+  // A heading is drawn in the row of its delivery's first pane. While a pane is held, the headings
+  // are where they'd be if it were dropped.
+  live previewed = if @list.planned is some(move) {
+    pane_changes.reordered(desk.saved_job, move)
+  } else {
+    desk.saved_job
+  }
+
+  live firsts = @previewed.deliveries.filter_map(it => @previewed.panes.get(it.start)?.mark)
+
   // A pane can be chosen on the drawing too, where its row may be out of sight. On a narrow screen
   // the list is under the drawing, and showing the row would scroll that away.
   task reveal_chosen {
@@ -28,21 +48,23 @@ pub view FittingOrder() {
     if desk.open_plan.job.panes.is_empty() {
       <p class="muted">"There are no panes yet. Paste them in under Schedule."</p>
     } else {
-      <Sortable
-        items={desk.open_plan.job.panes}
-        id={pane => pane.mark}
-        name={pane => pane.mark}
-        label="Fitting order"
-        by_handle_only
-        on.move={pane_changes.reorder(value)}
-      >
+      <sortable.Column board={@list} index={0} label="Fitting order" by_handle_only>
         view row(pane) {
+          if @firsts.find(pane.mark) is some(at) {
+            <Heading number={at + 1} delivery={@previewed.deliveries[at]}/>
+          }
           own = desk.open_plan.delivery_of(pane.mark) else return
           if own.plan.carry(pane.mark) is some(carry) { <PaneButton carry={carry}/> }
         }
-      </Sortable>
+      </sortable.Column>
     }
   </section>
+}
+
+view Heading(number: Int, delivery: Delivery) {
+  <h3>
+    <span class="caption">"Delivery {number}"</span>" " <span class="muted">{delivery.due}</span>
+  </h3>
 }
 
 view PaneButton(carry: Carry) {

@@ -16,11 +16,13 @@ pub view PasteDialog(on.close) {
   live kept = if @replaces { without_schedule(desk.open_job) } else { desk.open_job }
 
   // The panes join the last delivery, so the racks that they name are its own.
-  live found = read_schedule(@text, Job { ..@kept.only(@kept.deliveries.size - 1), panes: @kept.panes })
+  live found =
+    read_schedule(@text, Job { ..@kept.only(@kept.deliveries.size - 1), panes: @kept.panes })
   live is_ready = @found.mistakes.is_empty() and not @found.panes.is_empty()
 
   fn accept() {
-    (next, count, should_place) = (Job { ..@kept, panes: @kept.panes + @found.panes }, @found.panes.size, @finds_racks)
+    (next, count, should_place) =
+      (Job { ..@kept, panes: @kept.panes + @found.panes }, @found.panes.size, @finds_racks)
     desk.change(job => {
       job = next
       if should_place { allotting.place_unplaced(edit job) }

@@ -1,7 +1,7 @@
 .planner {
   display: grid;
   grid-template-columns: minmax(0, 1fr) 23rem;
-  gap: 1.25rem;
+  gap: 0.75rem 1.25rem;
   align-items: start;
 }
 
@@ -15,10 +15,10 @@
 
 aside {
   display: grid;
-  grid-template: max(13rem, 100dvh - 34.5rem) auto / minmax(0, 1fr);
+  grid-template: max(13rem, 100dvh - 36rem) auto / minmax(0, 1fr);
   gap: 0.75rem;
 }
 
 @media (width < 62rem) {
-  .planner { grid-template-columns: minmax(0, 1fr); }
+  .planner { grid-template-columns: minmax(0, 1fr); gap: 1.25rem; }
 }

@@ -9,6 +9,7 @@ import ../rules/job { floor_names }
 import ../wording
 import ./board { Board }
 import ./carry_card { CarryCard }
+import ./delivery_table { DeliveryTable }
 import ./fitting_order { FittingOrder }
 
 pub view Planner() {
@@ -44,6 +45,7 @@ pub view Planner() {
       <FittingOrder/>
       <CarryCard/>
     </aside>
+    <DeliveryTable/>
   </div>
 }
 

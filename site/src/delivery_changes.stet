@@ -1,0 +1,24 @@
+// The changes to the deliveries that the page offers.
+import ./attention
+import ./desk
+import ./rules/deliveries
+
+pub fn start_at(mark: Str) {
+  desk.change(job => deliveries.start_at(edit job, job.turn_of(mark) else return))
+  attention.choose_pane(mark)
+}
+
+// If the delivery was on show, the one that it has joined is shown in its place.
+pub fn join_to_previous(id: Int) {
+  at = desk.saved_job.position_of(id) else return
+  if at == 0 { return }
+  if attention.shown.delivery.id == id {
+    attention.show_delivery(desk.saved_job.deliveries[at - 1].id)
+  }
+
+  desk.change(job => deliveries.join_to_previous(edit job, at))
+}
+
+pub fn set_due(id: Int, due: Str) {
+  desk.change(job => job.deliveries[job.position_of(id) else return].due = due)
+}

@@ -1,0 +1,85 @@
+// Each delivery's note and summary, for booking labor.
+import fields
+import extra/data_table { Column, Query }
+import ../attention
+import ../delivery_changes
+import ../desk
+import ../rules/job_plan { DeliveryPlan }
+import ../wording
+
+data Line is fields.Fields {
+  id: Int,
+  title: Text,
+  due: Text,
+  panes: Int,
+  blocked: Int,
+  unplaced: Int,
+  loaded: Text,
+  carrying: Text,
+  labor: Text,
+}
+
+fn line_of(own: DeliveryPlan) -> Line {
+  summary = own.summary()
+  Line {
+    id: own.delivery.id,
+    title: own.title(),
+    due: own.delivery.due,
+    panes: summary.panes,
+    blocked: summary.blocked,
+    unplaced: summary.unplaced,
+    loaded: wording.kilograms(summary.loaded_grams),
+    carrying: wording.meters(summary.distance_dm),
+    labor: wording.labor(summary),
+  }
+}
+
+fn column(field: Str, label: Str) -> Column {
+  data_table.column(field, label, sortable: false, numeric: field is "loaded" | "carrying")
+}
+
+pub view DeliveryTable() {
+  live lines = desk.open_plan.deliveries.map(line_of)
+  live columns = [
+    column("title", "Delivery"),
+    column("due", "Due"),
+    column("panes", "Panes"),
+    column("blocked", "Blocked"),
+    column("unplaced", "Unplaced"),
+    column("loaded", "Loaded"),
+    column("carrying", "Carrying"),
+    column("labor", "Largest crew"),
+    data_table.column("join", "Join", has_data: false),
+  ]
+
+  live table = data_table.table(@lines, it => "{it.id}", @columns, Query { page_size: @lines.size })
+
+  <section class="summaries">
+    <data_table.Table table={@table} label="Deliveries" cards={false}>
+      view cell(line, field) {
+        match field {
+          "title" => <button
+            class="link"
+            aria-current={line.id == attention.shown.delivery.id}
+            on.click={attention.show_delivery(line.id)}
+          >
+            {line.title}
+          </button>
+          "due" => <input
+            aria-label="{line.title} due"
+            value={line.due}
+            on.change={delivery_changes.set_due(line.id, value)}
+          />
+          "blocked" => <span class.danger={line.blocked > 0}>{line.blocked}</span>
+          "unplaced" => <span class.warning={line.unplaced > 0}>{line.unplaced}</span>
+          "join" => if line.id != @lines[0].id {
+            <button class="link" on.click={delivery_changes.join_to_previous(line.id)}>
+              "Join to the one before"
+            </button>
+          }
+          else => "{@table.cell_text(line, field)}"
+        }
+      }
+    </data_table.Table>
+  </section>
+}
