@@ -34,14 +34,20 @@ pub fn place_all() {
   report_placing()
 }
 
-fn report_placing() {
+pub fn plan_deliveries() {
+  desk.change(allotting.plan_deliveries)
+  count = desk.saved_job.deliveries.size.with_noun("delivery", "deliveries")
+  report_placing("The job has {count}. ")
+}
+
+fn report_placing(preface: Str = "") {
   left = desk.open_plan.unplaced_count()
   if left == 0 {
-    return toasts.show("Every pane is on a rack.", kind: :success)
+    return toasts.show("{preface}Every pane is on a rack.", kind: :success)
   }
 
   toasts.show(
-    "{left.with_noun("pane")} still unplaced: no rack has both room and a clear route.",
+    "{preface}{left.with_noun("pane")} still unplaced: no rack has both room and a clear route.",
     kind: :warning,
   )
 }

@@ -1,5 +1,7 @@
-// Chooses racks for the foreman, either for the panes that are unplaced or for all of them.
+// Chooses racks for the foreman, either for the panes that are unplaced or for all of them, and
+// plans the deliveries that they need.
 import ./clearance { Load }
+import ./deliveries
 import ./job { Job }
 import ./loading { load }
 import ./pane { Pane }
@@ -9,12 +11,15 @@ import ./sharing { Yard, rack_of }
 
 // Only the panes' racks have changed, and every pane that was loaded still is.
 spec fn loses_none(before: Job, after: Job) -> Bool {
-  Job { ..after, panes: before.panes } == before
-    and after.panes.size == before.panes.size
-    and every turn in 0..before.panes.size {
-      Pane { ..after.panes[turn], rack: before.panes[turn].rack } == before.panes[turn]
-        and (is_unplaced(before, turn) or not is_unplaced(after, turn))
-    }
+  Job { ..after, panes: before.panes } == before and keeps_every_pane(before, after)
+}
+
+// The panes are in the same order, and differ only in their racks. None has become unplaced.
+spec fn keeps_every_pane(before: Job, after: Job) -> Bool {
+  after.panes.size == before.panes.size and every turn in 0..before.panes.size {
+    Pane { ..after.panes[turn], rack: before.panes[turn].rack } == before.panes[turn]
+      and (is_unplaced(before, turn) or not is_unplaced(after, turn))
+  }
 }
 
 // Its own delivery's racks don't take it.
@@ -78,6 +83,50 @@ fn nearest_letters(job: Job) -> List<Text?> {
   }
 
   List.filled_by(job.panes.size, turn => rack_of(stacks, turn).map(at => racks[at].letter))
+}
+
+// Refills each delivery's racks in fitting order, and starts another wherever they run out.
+pub fn plan_deliveries(edit job: Job) {
+  require job.has_unbroken_runs()
+  claim job.has_unbroken_runs() and keeps_every_pane(old job, job)
+  claim every delivery in old job.deliveries { job.deliveries.has(delivery) }
+
+  berths = job.each_delivery().flat_map(refill)
+  var next = with_letters(job, berths.map(it => it.letter))
+  for turn in 0..job.panes.size {
+    if berths[turn].starts_delivery { deliveries.start_at(edit next, turn) }
+  }
+
+  check_none_lost(job, next)
+  job = next
+}
+
+data Berth { letter: Text?, starts_delivery: Bool = false }
+
+// A new delivery has copies of the racks, so a pane's choices are the same whichever it ends up in.
+fn refill(job: Job) -> List<Berth> {
+  racks = job.racks()
+  kept = job.panes.map(pane => {
+    racks.find_where(rack => pane.rack == rack.letter and rack.refusal([], [], pane) is none)
+  })
+
+  var stacks = List.filled(racks.size, List<Int>()), berths = List<Berth>()
+  for turn, nearest in choices_of(job, turn => kept[turn] is none) {
+    pane = job.panes[turn]
+    choices: List<Int> = if kept[turn] is some(own) { [own] } else { nearest }
+    if choices.is_empty() {
+      berths.push(Berth { letter: pane.rack })
+      continue
+    }
+
+    with_room = choices.first_where(at => racks[at].refusal(stacks[at], job.panes, pane) is none)
+    if with_room is none { stacks.fill([]) }
+    chosen = with_room else choices[0]
+    stacks[chosen].push(turn)
+    berths.push(Berth { letter: racks[chosen].letter, starts_delivery: with_room is none })
+  }
+
+  berths
 }
 
 fn assign(edit job: Job, letters: [Text?]) {

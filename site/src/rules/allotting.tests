@@ -1,6 +1,7 @@
 import random { Rng }
 import ./deliveries
 import ./hut { glass }
+import ./job_plan { JobPlan }
 import ./loading { Rack }
 import ./plan { Plan }
 import ./sketch { put }
@@ -144,4 +145,70 @@ test "racks are chosen in every delivery as if it were the whole job" (seed: u64
 
   if is_afresh { place_all(edit job) } else { place_unplaced(edit job) }
   expect job.each_delivery() == apart
+}
+
+// A slow model, from README.md's words. It asks the planner about each rack with the pane on it.
+fn letter_with_room(empty: Job, loaded: List<Pane>, pane: Pane) -> Text? {
+  may_keep = load([pane], empty.racks()).unplaced.is_empty()
+  offers = empty.racks().filter_map(rack => {
+    tried = Plan(Job { ..empty, panes: loaded + [Pane { ..pane, rack: rack.letter }] })
+    carry = tried.carries[loaded.size]
+    if carry.is_unplaced() or (may_keep and pane.rack != rack.letter) { return none }
+    (if may_keep { 0 } else { try carry.distance_dm() }, rack.letter)
+  })
+
+  offers.sorted().first()?.1
+}
+
+// The panes of each delivery that this one becomes.
+fn slow_refill(own: Job) -> List<List<Pane>> {
+  var done = List<List<Pane>>(), loaded = List<Pane>()
+  for pane in own.panes {
+    if letter_with_room(own, loaded, pane) is some(rack) {
+      loaded.push(Pane { ..pane, rack })
+    } else if letter_with_room(own, [], pane) is some(rack) {
+      done.push(replace(edit loaded, [Pane { ..pane, rack }]))
+    } else {
+      loaded.push(pane)
+    }
+  }
+
+  done + [loaded]
+}
+
+test "the deliveries are planned as a slow model plans them, and once is enough" (seed: u64) {
+  set_time_limit(120s)
+  var rng = random.new(seed)
+  var job = crowded_deliveries(edit rng), expected = List<(Text, List<Pane>)>()
+  for own in job.each_delivery() {
+    for at, panes in slow_refill(own) {
+      expected.push((if at == 0 { own.deliveries[0].due } else { "" }, panes))
+    }
+  }
+
+  plan_deliveries(edit job)
+  expect job.each_delivery().map(it => (it.deliveries[0].due, it.panes)) == expected
+  planned = copy job
+  plan_deliveries(edit job)
+  expect job == planned
+}
+
+test "planning the deliveries changes no loaded pane's carry, and chooses no blocked rack" (
+  seed: u64,
+) {
+  set_time_limit(120s)
+  var rng = random.new(seed)
+  var job = crowded_deliveries(edit rng)
+  before = JobPlan(job).carries()
+  plan_deliveries(edit job)
+  for turn, carry in JobPlan(job).carries() {
+    was = before[turn]
+    if not was.is_unplaced() {
+      expect carry.pane == was.pane
+        and not carry.is_unplaced()
+        and carry.distance_dm() == was.distance_dm()
+    }
+
+    expect carry.pane == was.pane or carry.outcome is :clear(_)
+  }
 }

@@ -9,6 +9,7 @@ import ./parts { Part }
 pub fn start_at(edit job: Job, turn: Int) {
   require job.has_unbroken_runs() and 0 <= turn < job.panes.size
   claim job.has_unbroken_runs() and job.panes == old job.panes
+  claim every delivery in old job.deliveries { job.deliveries.has(delivery) }
 
   at = job.delivery_at(turn)
   earlier = job.deliveries[at]

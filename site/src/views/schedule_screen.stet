@@ -74,6 +74,9 @@ pub view ScheduleScreen() {
       <button disabled={desk.open_job.panes.is_empty()} on.click={pane_changes.place_all()}>
         "Use the nearest racks"
       </button>
+      <button disabled={desk.open_job.panes.is_empty()} on.click={pane_changes.plan_deliveries()}>
+        "Plan the deliveries"
+      </button>
       <button class="primary" on.click={@is_pasting = true}>"Paste a schedule"</button>
     }
     view cell(line, field) {

@@ -1,7 +1,9 @@
 import test_tabs { BrowserTab, css, open_tab }
 import ../rules/job_file { read_job }
 import ../rules/school { sample_school }
-import ../visits { hut_job, open_with, totals, two_deliveries }
+import ../visits {
+  first_panes, hut_job, join_delivery, open_with, show_delivery, summaries, totals, two_deliveries,
+}
 
 with test_tabs
 
@@ -238,4 +240,67 @@ test "the schedule can be filtered by delivery, and keeps each pane's place in t
   tab.click("Filter by Delivery")
   tab.click("Delivery 2")
   expect column_of(tab, 1) == ["2", "3"] and column_of(tab, 2) == ["P2", "P3"]
+}
+
+test "planning the sample's deliveries only puts P16 on Rack B" {
+  set_time_limit(120s)
+  tab = open_tab("/")
+  tab.click("Schedule")
+  tab.click("Plan the deliveries")
+  var wanted = sample_school()
+  wanted.panes[15].rack = "B"
+  expect read_job(tab.stored(:local, "job") else "") == wanted
+  expect totals(tab) == "22, 21, 1, 0, 585.0 m"
+  expect tab.is_visible("The job has 1 delivery. Every pane is on a rack.")
+}
+
+// What Racks A, B and C hold in this delivery.
+fn holdings(tab: BrowserTab, delivery: Int) -> List<Text> {
+  show_delivery(tab, delivery)
+  tab.texts(css(".racks .muted"))
+}
+
+test "seventy panes take three deliveries, and each step of that can be undone" {
+  set_time_limit(120s)
+  tab = paste_into_sample("W,1,1200,900,8,,70")
+  tab.click("Take 70 panes")
+  expect totals(tab).starts_with("70, 30, 0, 40,")
+  for button in ["Plan the deliveries", "Plan the deliveries", "Plan"] { tab.click(button) }
+  expect first_panes(tab) == ["W/1", "W/31", "W/61"]
+  full = "30, 0, 0, 648.0 kg, 904.8 m, 1 person"
+  expect summaries(tab) == [full, full, "10, 0, 0, 216.0 kg, 277.0 m, 1 person"]
+  for delivery in [1, 2] {
+    expect holdings(tab, delivery)
+      == ["12 of 12 panes, 259.2 kg", "12 of 12 panes, 259.2 kg", "6 of 6 panes, 129.6 kg"]
+  }
+
+  expect holdings(tab, 3)[1] == "10 of 12 panes, 216.0 kg"
+  join_delivery(tab, 2)
+  expect first_panes(tab) == ["W/1", "W/61"]
+  expect tab.texts(css(".order li:has(.warning) b")) == List.filled_by(30, at => "W/{at + 31}")
+  tab.click("Trace W/31")
+  expect tab.texts(css(".finding")) == ["Rack B is full."]
+  tab.click("Undo")
+  expect first_panes(tab) == ["W/1", "W/31", "W/61"] and totals(tab).starts_with("70, 70, 0, 0,")
+  tab.click("Undo")
+  expect first_panes(tab) == ["W/1"] and totals(tab).starts_with("70, 30, 0, 40,")
+}
+
+test "panes keep their own rack to its last gram, and one that no rack can take starts nothing" {
+  set_time_limit(120s)
+  tab = paste_into_sample("H,10,2000,1500,10,A,8\nX,10,3500,1000,6,A\nK,10,2000,1500,10,A,9")
+  for button in [
+    "Put unplaced panes on the nearest rack",
+    "Take 18 panes",
+    "Plan the deliveries",
+    "Plan",
+  ] {
+    tab.click(button)
+  }
+
+  expect first_panes(tab) == ["H/1", "K/1", "K/9"] and totals(tab).starts_with("18, 17, 0, 1,")
+  expect [1, 2, 3].map(it => holdings(tab, it)[0])
+    == ["8 of 12 panes, 600.0 kg", "8 of 12 panes, 600.0 kg", "1 of 12 panes, 75.0 kg"]
+  tab.click("Trace X")
+  expect tab.texts(css(".finding")) == ["It's longer than Rack A."]
 }
