@@ -37,6 +37,7 @@
   margin: auto;
 }
 
+.sheet-tools select { width: auto; }
 .sheet-tools p { flex: 1 1 20rem; margin: 0; }
 
 @page { margin: 12mm; }

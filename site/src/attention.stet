@@ -18,6 +18,9 @@ var chosen_floor = 0
 
 // The id of the delivery that Plan shows, or none if it's to be the chosen pane's.
 var chosen_delivery: Int? = 0
+
+// The id of the one delivery whose sheets are wanted.
+var chosen_sheets: Int? = none
 var chosen_mark: Text = "P10"
 var chosen_part: Int? = none
 var chosen_step: Int? = none
@@ -36,6 +39,10 @@ pub live part = @parts.first_where(it => it.id == @chosen_part and it.is_on(@flo
 pub live carry: Carry? = @shown.plan.carry(@chosen_mark)
 pub live pinches = if @carry is some(carry) { @shown.plan.pinches(carry) } else { [] }
 pub live tightest = @pinches.min_by(pinch => pinch.spare())
+
+// If that delivery has gone, it's all of them again.
+pub live sheets_for: Int? = desk.open_job.deliveries.first_where(it => it.id == @chosen_sheets)?.id
+pub live on_sheets = desk.open_plan.deliveries.filter(it => @sheets_for is none or it.delivery.id == @sheets_for)
 
 pub live step = @chosen_step else @tightest?.step else 0
 
@@ -56,6 +63,8 @@ pub fn show_carry(mark: Str) {
 pub fn show_floor(level: Int) { @chosen_floor = level }
 
 pub fn show_delivery(id: Int) { @chosen_delivery = id }
+
+pub fn choose_sheets(id: Int?) { @chosen_sheets = id }
 
 pub fn choose_pane(mark: Str) {
   (@chosen_mark, @chosen_delivery) = (mark, none)

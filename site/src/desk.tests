@@ -50,7 +50,7 @@ fn expect_shown(tab: BrowserTab, job: Job) {
   }
 
   tab.click("Loading sheets")
-  expect tab.count(css("figure")) == job.racks().size
+  expect tab.count(css("figure")) == fresh.racks().count(it => not it.carries.is_empty())
   for loaded in fresh.racks() {
     expect tab.texts(css("article[aria-label='{loaded.part.title()}'] tbody tr > :nth-child(2)"))
       == loaded.carries.map(it => it.pane.mark)

@@ -1,26 +1,43 @@
 // The loading sheets as one table, for the supplier's spreadsheet.
 import csv
-import ./rules/plan { Carry, Plan }
+import ./rules/job_plan { DeliveryPlan }
+import ./rules/plan { Carry }
 import ./wording
 
 // Excel needs this to show accents.
 const byte_order_mark = "\u{feff}"
 
-pub fn loading_csv(plan: Plan) -> Text {
+pub fn loading_csv(deliveries: [DeliveryPlan]) -> Text {
   var out = csv.Writer.for_people(',')
-  out.write_row(["Rack", "Load order", "Pane", "Opening", "Width", "Height", "Thickness"])
-  for loaded in plan.racks() {
-    for at, carry in loaded.carries { out.write_row(row(loaded.rack.letter, "{at + 1}", carry)) }
-  }
+  out.write_row([
+    "Rack", "Load order", "Pane", "Opening", "Width", "Height", "Thickness", "Delivery", "Due",
+  ])
+  for own in deliveries {
+    for loaded in own.plan.racks() {
+      for at, carry in loaded.carries {
+        out.write_row(row(own, loaded.rack.letter, "{at + 1}", carry))
+      }
+    }
 
-  for carry in plan.carries {
-    if carry.outcome is :unplaced(_) { out.write_row(row("Unplaced", "", carry)) }
+    for carry in own.plan.carries {
+      if carry.is_unplaced() { out.write_row(row(own, "Unplaced", "", carry)) }
+    }
   }
 
   byte_order_mark + out.take_text()
 }
 
-fn row(rack: Str, order: Str, carry: Carry) -> List<Text> {
+fn row(own: DeliveryPlan, rack: Str, order: Str, carry: Carry) -> List<Text> {
   pane = carry.pane
-  [rack, order, pane.mark, pane.opening, "{pane.width}", "{pane.height}", wording.thickness(pane)]
+  [
+    rack,
+    order,
+    pane.mark,
+    pane.opening,
+    "{pane.width}",
+    "{pane.height}",
+    wording.thickness(pane),
+    "{own.number}",
+    own.delivery.due,
+  ]
 }

@@ -166,6 +166,18 @@ pub fn Carry.poses(self) -> List<Pose> {
 
 pub fn Plan.carry(self, mark: Str) -> Carry? { @carries.first_where(it => it.pane.mark == mark) }
 
+// The carries whose openings are on this floor, or else aren't on the drawing.
+pub fn Plan.carries_to(self, floor: Int?) -> List<Carry> {
+  @carries.filter(it => @job.opening_part(it.pane.opening)?.floor == floor)
+}
+
+// Whether any of the racks, the routes or the panes are on this floor.
+pub fn Plan.uses_floor(self, floor: Int) -> Bool {
+  @job.parts.any(part => part.shape is :rack(_) and part.floor == floor)
+    or @carries.any(carry => carry.poses().any(pose => pose.floor == floor))
+    or not @carries_to(floor).is_empty()
+}
+
 pub fn Plan.pinches(self, carry: Carry) -> List<Pinch> {
   :clear(walk) = carry.outcome else return []
   rack = @job.rack_for(carry.pane) else panic("a clear carry has a rack")

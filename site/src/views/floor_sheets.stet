@@ -1,41 +1,44 @@
-// The crew's sheets, one for each floor.
+// The crew's sheets, one for each floor of each delivery.
 import ../attention
-import ../rules/job { Job, floor_names }
-import ../rules/plan { Carry, total_dm }
+import ../desk
+import ../rules/job { floor_names }
+import ../rules/job_plan { DeliveryPlan }
+import ../rules/plan { Carry, Plan, total_dm }
 import ../wording
 import ./drawing { FloorDrawing }
 import ./routes { AllRoutes }
-import ./sheet { Entries, Sheet, entries_of, fixed }
+import ./sheet { Entries, Sheet, SheetChooser, entries_of, fixed }
 
 pub view FloorSheets() {
-  live homeless = carries_to(none)
-
   <div class="sheet-tools">
     <p class="muted">
       "Each floor's sheet has its racks and routes, and its panes in fitting order."
     </p>
+    <SheetChooser/>
     <button class="primary" on.click={Window.print()}>"Print"</button>
   </div>
-  for floor in 0..attention.shown.plan.job.floor_count {
-    <FloorSheet job={attention.shown.plan.job} floor={floor}/>
+  for own in attention.on_sheets { <DeliverySheets own={own}/> }
+}
+
+view DeliverySheets(own: DeliveryPlan) {
+  live homeless = own.plan.carries_to(none)
+
+  for floor in 0..own.plan.job.floor_count {
+    if desk.open_job.deliveries.size == 1 or own.plan.uses_floor(floor) { <FloorSheet own={own} floor={floor}/> }
   }
   if not @homeless.is_empty() {
-    <Sheet kind="Floor sheet" title="Not on any floor" summary={@homeless.size.with_noun("pane")}>
-      <Carries label="Panes with no opening" carries={@homeless}/>
+    <Sheet own={own} kind="Floor sheet" title="Not on any floor" summary={@homeless.size.with_noun("pane")}>
+      <Carries own={own} label="Panes with no opening" carries={@homeless}/>
     </Sheet>
   }
 }
 
-fn carries_to(floor: Int?) -> List<Carry> {
-  attention.shown.plan.carries.filter(
-    it => attention.shown.plan.job.opening_part(it.pane.opening)?.floor == floor
-  )
-}
-
-view FloorSheet(job: Job, floor: Int) {
-  live carries = carries_to(floor)
+view FloorSheet(own: DeliveryPlan, floor: Int) {
+  live carries = own.plan.carries_to(floor)
+  job = own.plan.job
 
   <Sheet
+    own={own}
     kind="Floor sheet"
     title={floor_names[floor]}
     summary="{@carries.size.with_noun("pane")}, {wording.meters(total_dm(@carries))} of carrying"
@@ -46,14 +49,14 @@ view FloorSheet(job: Job, floor: Int) {
       aria-label="{floor_names[floor]} plan"
     >
       <FloorDrawing job={job} floor={floor}>
-        <AllRoutes carries={attention.shown.plan.carries} floor={floor}/>
+        <AllRoutes carries={own.plan.carries} floor={floor}/>
       </FloorDrawing>
     </svg>
     <p class="notes">
       "A solid line is a clear carry. A dashed one is blocked at its stop sign. "
       "Panes come off the pointed side of a rack. North is up the sheet."
     </p>
-    <Carries label="{floor_names[floor]} panes" carries={@carries}/>
+    <Carries own={own} label="{floor_names[floor]} panes" carries={@carries}/>
     <p class="notes basis">
       "Panes go upright on their long edge, with {job.clearance.beside} mm all round, or "
       "{max(job.clearance.beside, job.clearance.beside_gear)} mm with lifting gear, and "
@@ -64,10 +67,10 @@ view FloorSheet(job: Job, floor: Int) {
   </Sheet>
 }
 
-view Carries(label: Str, carries: [Carry]) {
+view Carries(own: DeliveryPlan, label: Str, carries: [Carry]) {
   <Entries
     label={label}
-    entries={entries_of(carries, what_to_watch)}
+    entries={entries_of(own, carries, carry => what_to_watch(own.plan, carry))}
     columns={[
       fixed("turn", "Fit"),
       fixed("mark", "Pane"),
@@ -82,7 +85,7 @@ view Carries(label: Str, carries: [Carry]) {
   />
 }
 
-fn what_to_watch(carry: Carry) -> Text {
-  tightest = attention.shown.plan.pinches(carry).min_by(pinch => pinch.spare())
-  wording.problem(attention.shown.plan.job, carry) else tightest.map(wording.room_at) else "None."
+fn what_to_watch(plan: Plan, carry: Carry) -> Text {
+  tightest = plan.pinches(carry).min_by(pinch => pinch.spare())
+  wording.problem(plan.job, carry) else tightest.map(wording.room_at) else "None."
 }

@@ -69,6 +69,7 @@ fn start(next: Job) {
   attention.show_screen(:planner)
   attention.show_floor(0)
   attention.show_delivery(next.deliveries[0].id)
+  attention.choose_sheets(none)
   toasts.show("Opened {next.name}. Undo brings back the job before it.")
 }
 

@@ -1,49 +1,71 @@
-// The supplier's sheets, one for each rack.
+// The supplier's sheets, one for each rack that has panes.
 import browser
 import ../attention
 import ../desk
 import ../loading_csv { loading_csv }
+import ../rules/job_plan { DeliveryPlan }
 import ../rules/plan { LoadedRack }
 import ../wording
-import ./sheet { Entries, Sheet, entries_of, fixed, problem_of }
+import ./sheet { Entries, Sheet, SheetChooser, entries_of, fixed }
 
 pub view LoadingSheets() {
-  live unplaced = attention.shown.plan.carries.filter(carry => carry.outcome is :unplaced(_))
-
   <div class="sheet-tools">
     <p class="muted">
       "Each rack is loaded in reverse, so that the next pane to fit is always at the front."
     </p>
-    <button
-      on.click={Files.download(File([loading_csv(attention.shown.plan)], "loading-order.csv"))}
-    >
-      "Download CSV"
-    </button>
+    <SheetChooser/>
+    <button on.click={download()}>"Download CSV"</button>
     <button class="primary" on.click={Window.print()}>"Print"</button>
   </div>
-  for loaded in attention.shown.plan.racks() key loaded.part.id { <RackSheet loaded={loaded}/> }
+  for own in attention.on_sheets { <DeliverySheets own={own}/> }
+  if desk.open_job.panes.is_empty() {
+    <p class="empty">
+      if desk.open_job.racks().is_empty() {
+        "There are no racks yet. Add one under Plan."
+      } else {
+        "There are no panes to load yet. Paste them in under Schedule."
+      }
+    </p>
+  }
+}
+
+fn download() {
+  name = match attention.on_sheets {
+    [own] if attention.sheets_for is not none => "loading-order-delivery-{own.number}.csv"
+    else => "loading-order.csv"
+  }
+
+  Files.download(File([loading_csv(attention.on_sheets)], name))
+}
+
+view DeliverySheets(own: DeliveryPlan) {
+  live unplaced = own.plan.carries.filter(carry => carry.is_unplaced())
+
+  for loaded in own.plan.racks() key loaded.part.id {
+    if not loaded.carries.is_empty() { <RackSheet own={own} loaded={loaded}/> }
+  }
   if not @unplaced.is_empty() {
     <Sheet
+      own={own}
       kind="Loading sheet"
       title="Unplaced panes"
       summary="{@unplaced.size.with_noun("pane")} on no rack"
     >
       <Entries
         label="Panes on no rack"
-        entries={entries_of(@unplaced, problem_of)}
+        entries={entries_of(own, @unplaced, carry => wording.problem(own.plan.job, carry) else "")}
         columns={[
           fixed("mark", "Pane"), fixed("size", "Size, mm"), fixed("weight", "Weight"),
           fixed("remark", "Why"),
         ]}
       />
     </Sheet>
-  } else if desk.open_job.racks().is_empty() {
-    <p class="empty">"There are no racks yet. Add one under Plan."</p>
   }
 }
 
-view RackSheet(loaded: LoadedRack) {
+view RackSheet(own: DeliveryPlan, loaded: LoadedRack) {
   <Sheet
+    own={own}
     kind="Loading sheet"
     title={loaded.part.title()}
     summary="{wording.holding(loaded)} of {loaded.rack.safe_load_kg} kg"
@@ -51,7 +73,7 @@ view RackSheet(loaded: LoadedRack) {
     <Stack loaded={loaded}/>
     <Entries
       label="Loading order for {loaded.part.title()}"
-      entries={entries_of(loaded.carries, carry => if carry.is_blocked() {
+      entries={entries_of(own, loaded.carries, carry => if carry.is_blocked() {
         "No clear route yet"
       } else {
         ""

@@ -4,13 +4,34 @@ import locale
 import extra/data_table { Column, Query }
 import ../attention
 import ../desk
+import ../rules/job_plan { DeliveryPlan }
 import ../rules/plan { Carry }
 import ../wording
 
-pub view Sheet(kind: Str, title: Str, summary: Str, children: view()) {
-  var today = locale.local_date(Clock.now())
+// Says whose sheets are shown, printed and downloaded.
+pub view SheetChooser() {
+  if desk.open_job.deliveries.size == 1 { return }
 
-  <article class="sheet light" aria-label={title}>
+  <select
+    aria-label="Sheets for"
+    value={attention.sheets_for.map(id => "{id}") else "all"}
+    on.change={attention.choose_sheets(value.to_int())}
+  >
+    <option value="all">"All deliveries"</option>
+    for one in desk.open_plan.deliveries key one.delivery.id {
+      <option value={one.delivery.id}>{one.title()}</option>
+    }
+  </select>
+}
+
+pub view Sheet(own: DeliveryPlan, kind: Str, title: Str, summary: Str, children: view()) {
+  var today = locale.local_date(Clock.now())
+  count = desk.open_job.deliveries.size
+
+  <article
+    class="sheet light"
+    aria-label={if count == 1 { title } else { "{title}, delivery {own.number}" }}
+  >
     <header>
       <div><p class="caption">{kind}</p><h2>{title}</h2></div>
       <div><p class="caption">"Job"</p><p>{desk.open_job.name}</p></div>
@@ -18,6 +39,12 @@ pub view Sheet(kind: Str, title: Str, summary: Str, children: view()) {
       if @today is some(day) {
         <div><p class="caption">"Date"</p><p>{locale.date(day)}</p></div>
       }
+      <div class="delivery">
+        <div><p class="caption">"Delivery"</p><p>"{own.number} of {count}"</p></div>
+        if not own.delivery.due.is_blank() {
+          <div><p class="caption">"Due"</p><p>{own.delivery.due}</p></div>
+        }
+      </div>
     </header>
     children()
   </article>
@@ -38,12 +65,12 @@ pub data Entry {
 
 pub Entry is fields.Fields
 
-pub fn entries_of(carries: [Carry], remark: fn(Carry) -> Text) -> List<Entry> {
+pub fn entries_of(own: DeliveryPlan, carries: [Carry], remark: fn(Carry) -> Text) -> List<Entry> {
   List.filled_by(carries.size, at => {
     carry = carries[at]
     Entry {
       number: at + 1,
-      turn: carry.turn + 1,
+      turn: own.place_of(carry),
       mark: carry.pane.mark,
       opening: carry.pane.opening,
       size: wording.full_size(carry.pane),
@@ -55,8 +82,6 @@ pub fn entries_of(carries: [Carry], remark: fn(Carry) -> Text) -> List<Entry> {
     }
   })
 }
-
-pub fn problem_of(carry: Carry) -> Text { wording.problem(attention.shown.plan.job, carry) else "" }
 
 // A sheet's order is an instruction, so its columns can't be sorted.
 pub fn fixed(field: Str, label: Str) -> Column {

@@ -1,10 +1,12 @@
 import test_tabs { BrowserTab, css, open_tab }
+import ../rules/buildings { tower }
+import ../rules/deliveries
 import ../rules/hut { glass }
 import ../rules/job { Job }
 import ../rules/loading { Rack }
 import ../rules/pane { Pane }
 import ../rules/sketch { put }
-import ../visits { hut_job, open_with }
+import ../visits { hut_job, join_delivery, open_with, split_school, two_deliveries }
 
 with test_tabs
 
@@ -92,5 +94,101 @@ test "the CSV begins with one byte-order mark, and has its accents in UTF-8" {
   [file] = tab.downloads() else panic("it downloads one file")
   expect file.body[..3] == [0xef, 0xbb, 0xbf]
   expect file.body[3..].utf8()
-    == "Rack,Load order,Pane,Opening,Width,Height,Thickness\r\nA,1,Pé1,1,1200,900,6\r\n"
+    == "Rack,Load order,Pane,Opening,Width,Height,Thickness,Delivery,Due\r\nA,1,Pé1,1,1200,900,6,1,\r\n"
+}
+
+// Each sheet's title, with the delivery and the note from its title block.
+fn titles(tab: BrowserTab) -> List<Text> {
+  blocks = tab.texts(css("article .delivery"))
+  names = tab.texts(css("article h2"))
+  List.filled_by(names.size, at => "{names[at]}: {blocks[at]}")
+}
+
+const tuesday = "Delivery 2 of 3 Due Tue 13 April, 7 am"
+
+test "each delivery has sheets for the racks that it loads and the floors that it uses" {
+  set_time_limit(120s)
+  tab = open_with(split_school())
+  tab.click("Loading sheets")
+  expect titles(tab) == [
+    "Rack B: Delivery 1 of 3",
+    "Rack A: {tuesday}",
+    "Unplaced panes: {tuesday}",
+    "Rack C: Delivery 3 of 3",
+  ]
+  expect rows(tab, "Rack C, delivery 3")[0] == "1 P22 1200 × 2800 × 8.8 74.0 kg 13 22"
+  expect rows(tab, "Unplaced panes, delivery 2")
+    == ["P16 900 × 1200 × 6.4 17.3 kg It hasn't been given a rack."]
+  tab.click("Floor sheets")
+  expect titles(tab) == [
+    "Ground floor: Delivery 1 of 3",
+    "First floor: Delivery 1 of 3",
+    "Ground floor: {tuesday}",
+    "Ground floor: Delivery 3 of 3",
+  ]
+  expect tab.texts(css(".summary")) == [
+    "0 panes, 0.0 m of carrying",
+    "9 panes, 306.0 m of carrying",
+    "9 panes, 206.7 m of carrying",
+    "4 panes, 50.6 m of carrying",
+  ]
+  expect rows(tab, "Ground floor, delivery 3")[0].starts_with("19 P19 10 ")
+}
+
+test "one delivery's sheets can be shown, printed and downloaded alone" {
+  set_time_limit(120s)
+  tab = open_with(split_school())
+  tab.click("Loading sheets")
+  tab.type("Sheets for", "Delivery 3")
+  expect titles(tab) == ["Rack C: Delivery 3 of 3"]
+  tab.click("Download CSV")
+  tab.click("Floor sheets")
+  tab.set_printing(true)
+  expect tab.count(css("article")) == 1
+    and tab.is_visible("3 of 3")
+    and not tab.is_visible("Sheets for")
+  tab.set_printing(false)
+  tab.click("Loading sheets")
+  tab.type("Sheets for", "All deliveries")
+  tab.click("Download CSV")
+  expect tab.downloads().map(it => "{it.name} {it.body.utf8_lossy().lines().size - 1}")
+    == ["loading-order-delivery-3.csv 4", "loading-order.csv 22"]
+}
+
+test "when the chosen delivery goes, all the sheets are shown again" {
+  tab = open_with(two_deliveries())
+  tab.click("Loading sheets")
+  tab.type("Sheets for", "Delivery 2")
+  tab.click("Plan")
+  join_delivery(tab, 2)
+  tab.click("Loading sheets")
+  expect titles(tab) == ["Rack A: Delivery 1 of 1"] and rows(tab, "Rack A").size == 3
+}
+
+// Its rack is on the ground. P1 goes through the first floor, P2 is unplaced, and P3 has no
+// opening.
+test "a floor has a sheet for a delivery's empty rack, its route or its pane, and not otherwise" {
+  var job = tower(7000, 6000, :south)
+  job.panes += [Pane { ..glass("P2", 500, 500), rack: none }, glass("P3", 500, 500, opening: "9")]
+  for turn in [1, 2] { deliveries.start_at(edit job, turn) }
+  tab = open_with(job)
+  tab.click("Floor sheets")
+  expect titles(tab) == [
+    "Ground floor: Delivery 1 of 3",
+    "First floor: Delivery 1 of 3",
+    "Second floor: Delivery 1 of 3",
+    "Ground floor: Delivery 2 of 3",
+    "Second floor: Delivery 2 of 3",
+    "Ground floor: Delivery 3 of 3",
+    "Not on any floor: Delivery 3 of 3",
+  ]
+}
+
+test "with one delivery every floor has a sheet, but an empty rack has none" {
+  tab = open_with(hut.tall_hut())
+  tab.click("Floor sheets")
+  expect titles(tab) == ["Ground floor: Delivery 1 of 1", "First floor: Delivery 1 of 1"]
+  tab.click("Loading sheets")
+  expect titles(tab).is_empty()
+    and tab.is_visible("There are no panes to load yet. Paste them in under Schedule.")
 }
