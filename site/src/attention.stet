@@ -42,7 +42,9 @@ pub live tightest = @pinches.min_by(pinch => pinch.spare())
 
 // If that delivery has gone, it's all of them again.
 pub live sheets_for: Int? = desk.open_job.deliveries.first_where(it => it.id == @chosen_sheets)?.id
-pub live on_sheets = desk.open_plan.deliveries.filter(it => @sheets_for is none or it.delivery.id == @sheets_for)
+
+pub live on_sheets =
+  desk.open_plan.deliveries.filter(it => @sheets_for is none or it.delivery.id == @sheets_for)
 
 pub live step = @chosen_step else @tightest?.step else 0
 

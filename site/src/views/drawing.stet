@@ -14,7 +14,7 @@ pub fn outline_of(areas: [Rect]) -> Text {
 }
 
 // What's drawn inside this transform has the part at its origin, facing along x.
-fn placed(part: Part) -> Text {
+pub fn placed(part: Part) -> Text {
   "translate({part.at.x} {part.at.y}) rotate({Int(part.facing) * 90})"
 }
 

@@ -24,10 +24,17 @@ view DeliverySheets(own: DeliveryPlan) {
   live homeless = own.plan.carries_to(none)
 
   for floor in 0..own.plan.job.floor_count {
-    if desk.open_job.deliveries.size == 1 or own.plan.uses_floor(floor) { <FloorSheet own={own} floor={floor}/> }
+    if desk.open_job.deliveries.size == 1 or own.plan.uses_floor(floor) {
+      <FloorSheet own={own} floor={floor}/>
+    }
   }
   if not @homeless.is_empty() {
-    <Sheet own={own} kind="Floor sheet" title="Not on any floor" summary={@homeless.size.with_noun("pane")}>
+    <Sheet
+      own={own}
+      kind="Floor sheet"
+      title="Not on any floor"
+      summary={@homeless.size.with_noun("pane")}
+    >
       <Carries own={own} label="Panes with no opening" carries={@homeless}/>
     </Sheet>
   }

@@ -3,9 +3,13 @@ import browser
 import ../attention
 import ../desk
 import ../loading_csv { loading_csv }
+import ../rules/geometry { Rect }
+import ../rules/job { Job, floor_names }
 import ../rules/job_plan { DeliveryPlan }
+import ../rules/parts { Part }
 import ../rules/plan { LoadedRack }
 import ../wording
+import ./drawing { FloorDrawing, placed }
 import ./sheet { Entries, Sheet, SheetChooser, entries_of, fixed }
 
 pub view LoadingSheets() {
@@ -70,7 +74,10 @@ view RackSheet(own: DeliveryPlan, loaded: LoadedRack) {
     title={loaded.part.title()}
     summary="{wording.holding(loaded)} of {loaded.rack.safe_load_kg} kg"
   >
-    <Stack loaded={loaded}/>
+    <div class="pictures">
+      <Stack loaded={loaded}/>
+      <Standing job={own.plan.job} rack={loaded.part}/>
+    </div>
     <Entries
       label="Loading order for {loaded.part.title()}"
       entries={entries_of(own, loaded.carries, carry => if carry.is_blocked() {
@@ -104,4 +111,40 @@ view Stack(loaded: LoadedRack) {
     </ol>
     <p class="caption">"Front: comes off first"</p>
   </figure>
+}
+
+// Where the driver is to leave the rack. The others are left off, so that there's no mistaking it.
+view Standing(job: Job, rack: Part) {
+  live drawn = Job {
+    ..job,
+    parts: job.parts.filter(it => it.shape is not :rack(_) or it == rack),
+    panes: [],
+  }
+
+  sheet = job.sheet()
+
+  // The ring is the same size on paper whatever the size of the site, and has a margin to stand in.
+  radius = max(
+    max(sheet.right, sheet.bottom) / 18,
+    max(rack.footprint().width(), rack.footprint().height()) * 2 / 3,
+  )
+  shown = sheet.joined(Rect.between(rack.at, rack.at).grown(radius * 2))
+
+  <div class="standing">
+    <svg
+      viewBox="{shown.left} {shown.top} {shown.width()} {shown.height()}"
+      role="img"
+      aria-label="Where {rack.title()} stands"
+    >
+      <FloorDrawing job={@drawn} floor={rack.floor}></FloorDrawing>
+      <g class="pointer" transform="{placed(rack)} scale({F64(radius) / 100.0})">
+        <circle r="100"/>
+        <path d="M110 -40L180 0L110 40Z"/>
+      </g>
+    </svg>
+    <p>
+      "It stands in the ring on the {floor_names[rack.floor].lower_ascii()}, facing {rack.facing.name}. "
+      "North is up the sheet."
+    </p>
+  </div>
 }

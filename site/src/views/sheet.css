@@ -20,6 +20,9 @@ h2 { margin: 0; font-size: 1.1rem; }
 .sheet :global(:is(td, th)) { height: auto; padding: 0.22rem 0.45rem; font-size: inherit; }
 .sheet :global(td:not(.wrap)) { white-space: nowrap; }
 
+/* A figure that's set right would otherwise read as one with what starts the next column. */
+.sheet :global(.numeric) { padding-inline-end: 1.5rem; }
+
 @media print {
   .sheet { max-width: none; margin: 0; padding: 0; border: 0; }
   .sheet + .sheet { break-before: page; }

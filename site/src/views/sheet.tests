@@ -6,7 +6,9 @@ import ../rules/job { Job }
 import ../rules/loading { Rack }
 import ../rules/pane { Pane }
 import ../rules/sketch { put }
-import ../visits { hut_job, join_delivery, open_with, split_school, two_deliveries }
+import ../visits {
+  drag, hut_job, join_delivery, open_with, rack_place, split_school, two_deliveries,
+}
 
 with test_tabs
 
@@ -191,4 +193,45 @@ test "with one delivery every floor has a sheet, but an empty rack has none" {
   tab.click("Loading sheets")
   expect titles(tab).is_empty()
     and tab.is_visible("There are no panes to load yet. Paste them in under Schedule.")
+}
+
+test "a loading sheet's plan has just its rack, where that delivery has it" {
+  set_time_limit(120s)
+  tab = open_with(split_school())
+  tab.click("Delivery 3")
+  drag(tab, (29_500, 19_500), (29_500, 12_000))
+  tab.click("Loading sheets")
+  expect tab.texts(css(".standing .rack")) == ["B", "A", "C"]
+  expect rack_place(tab, "C", drawing: ".standing") == "translate(29500 12000) rotate(270)"
+  expect tab.texts(css(".standing p"))[2]
+    == "It stands in the ring on the ground floor, facing north. North is up the sheet."
+}
+
+test "a rack upstairs is shown on its own floor, with its arrow the way that it faces" {
+  var job = Job {
+    ..hut.tall_hut(),
+    panes: [Pane { ..glass("P1", 500, 500, opening: "2"), rack: "B" }],
+  }
+
+  put(edit job, 1, 8000, 4000, :west, :rack(Rack { letter: "B" }))
+  tab = open_with(job)
+  tab.click("Loading sheets")
+  expect tab.texts(css(".standing .opening")) == ["2"]
+    and tab.has_text(css(".standing p"), "on the first floor, facing west.")
+  (rack, arrow) = (tab.bounding_box(css(".standing .rack")), tab.bounding_box(css(".pointer path")))
+  expect arrow.x + arrow.width < rack.x and rack.y < arrow.y < rack.y + rack.height
+}
+
+test "a figure that's set right stands clear of the next column, and the table still fits A4" {
+  set_time_limit(120s)
+  tab = open_tab("/")
+  tab.click("Floor sheets")
+  tab.resize(700, 1000)
+  tab.set_printing(true)
+  labels = tab.bounding_boxes(css("[aria-label='Ground floor'] thead th span"))
+  expect labels.size == 9
+    and tab.bounding_box(css("[aria-label='Ground floor'] table")).width <= 700.0
+  for at in [0, 4, 7] {
+    expect labels[at + 1].x - (labels[at].x + labels[at].width) > 25.0
+  }
 }
