@@ -30,6 +30,10 @@ pub table Change  | needs_layout: Bool {
   choose_rack     | false
   place_unplaced  | false
   place_all       | false
+  start_delivery  | false
+  join_delivery   | false
+  set_due         | false
+  plan_deliveries | false
   change_pane     | false
   remove_pane     | false
   paste_panes     | false
@@ -48,9 +52,10 @@ pub table Change  | needs_layout: Bool {
 // This starts on the Plan screen, where `job` is what the page has open.
 pub fn make_change(tab: BrowserTab, change: Change, job: Job, edit rng: Rng) {
   walls = job.parts.filter(it => it.shape is :wall(_))
+  shown = show_any_delivery(tab, job, edit rng)
   match change {
     :move_rack | :move_other_part => {
-      choices = job.parts.filter(it => (it.shape is :rack(_)) == (change == :move_rack))
+      choices = shown.parts.filter(it => (it.shape is :rack(_)) == (change == :move_rack))
       part = rng.choice(choices) else return
       pick_up(tab, if change == :move_rack { :plan } else { :adjust }, part.floor)
       drag_away(tab, middle_of(part), edit rng)
@@ -74,12 +79,12 @@ pub fn make_change(tab: BrowserTab, change: Change, job: Job, edit rng: Rng) {
       click_at(tab, middle_of(wall).x, middle_of(wall).y)
     }
     :remove_part => {
-      select(tab, rng.choice(job.parts) else return)
+      select(tab, rng.choice(shown.parts) else return)
       tab.press("delete")
     }
-    :nudge_rack | :turn_rack | :limit_rack => change_rack(tab, change, job, edit rng)
+    :nudge_rack | :turn_rack | :limit_rack => change_rack(tab, change, shown, edit rng)
     :turn_part | :reshape_part => {
-      select(tab, rng.choice(job.parts.filter(it => it.shape is not :wall(_))) else return)
+      select(tab, rng.choice(shown.parts.filter(it => it.shape is not :wall(_))) else return)
       if change == :turn_part { return tab.press("r") }
       field = css(".inspector label:first-of-type input")
       if tab.count(field) == 1 { enter(tab, field, rng.between(1000, 2000)) }
@@ -89,10 +94,18 @@ pub fn make_change(tab: BrowserTab, change: Change, job: Job, edit rng: Rng) {
     :place_unplaced => if tab.is_visible("Place unplaced panes") {
       tab.click("Place unplaced panes")
     }
-    :place_all => {
+    :place_all | :plan_deliveries => {
       tab.click("Schedule")
-      if not job.panes.is_empty() { tab.click("Use the nearest racks") }
+      if job.panes.is_empty() { return }
+      tab.click(if change == :place_all { "Use the nearest racks" } else { "Plan the deliveries" })
     }
+    :start_delivery => if shown.panes.size > 1 {
+      visits.start_delivery(tab, shown.panes[rng.between(1, shown.panes.size - 1)].mark)
+    }
+    :join_delivery => if job.deliveries.size > 1 {
+      visits.join_delivery(tab, rng.between(2, job.deliveries.size))
+    }
+    :set_due => visits.set_due(tab, rng.between(1, job.deliveries.size), "Day {rng.below(1000)}")
     :paste_panes => paste_panes(tab, edit rng)
     :set_limit => set(tab, "Each person in a team, kg", rng.between(5, 19))
     :set_clearance => set(tab, "Room all round the glass, mm", rng.between(125, 500))
@@ -113,6 +126,13 @@ pub fn make_change(tab: BrowserTab, change: Change, job: Job, edit rng: Rng) {
       tab.drop_files(css(".drop-zone"), ["hut.json"])
     }
   }
+}
+
+// Returns that delivery as a job of its own.
+pub fn show_any_delivery(tab: BrowserTab, job: Job, edit rng: Rng) -> Job {
+  at = rng.below(job.deliveries.size)
+  if job.deliveries.size > 1 { visits.show_delivery(tab, at + 1) }
+  job.only(at)
 }
 
 table tool_for(change: Change) -> Tool {
@@ -171,7 +191,8 @@ fn change_pane(tab: BrowserTab, change: Change, job: Job, edit rng: Rng) {
   }
 
   if change == :choose_rack {
-    choices = job.racks().map(it => it.letter) + ["None"]
+    own = job.each_delivery().first_where(it => it.panes.has(pane)) else panic("it's in one")
+    choices = own.racks().map(it => it.letter) + ["None"]
     other = rng.choice(choices.filter(it => it != (pane.rack else "None"))) else return
     tab.click("Trace {pane.mark}")
     return tab.type("Rack for {pane.mark}", other)

@@ -1,6 +1,7 @@
 import random { Rng }
 import test_tabs { BrowserTab, css, wait }
-import ./changes { Change, make_change, pick_up }
+import ./changes { Change, make_change, pick_up, show_any_delivery }
+import ./rules/deliveries
 import ./rules/hut { glass }
 import ./rules/job { floor_names }
 import ./rules/loading { Rack }
@@ -22,8 +23,11 @@ fn busy_job() -> Job {
     Pane { ..glass("P2", 500, 1000), rack: "B" },
     glass("P3", 1000, 1000),
     Pane { ..glass("P4", 600, 600, opening: "2"), rack: none },
+    glass("P5", 800, 600),
+    Pane { ..glass("P6", 700, 600), rack: none },
   ]
 
+  deliveries.start_at(edit job, 4)
   job
 }
 
@@ -31,38 +35,57 @@ fn stored_job(tab: BrowserTab) -> Job {
   read_job(tab.stored(:local, "job") else "") else panic("the page saves only what it can read")
 }
 
-// The positions, the routes and the loading order that the page shows are all this job's. They're
-// compared with a plan that's made afresh, outside the page.
+// The deliveries, the positions, the routes and the loading order that the page shows are all this
+// job's. They're compared with a plan for each delivery that's made afresh, outside the page.
 fn expect_shown(tab: BrowserTab, job: Job) {
   expect stored_job(tab) == job
-  fresh = Plan(job)
+  plans = job.each_delivery().map(own => Plan(own))
 
   // Changing screens drops a draft, and would hide one that was left behind. So this looks first.
   if tab.count(css("#board")) == 0 { tab.click("Plan") }
-  shown = floor_names.find_where(it => tab.name_of(css("#board")) == "{it} plan")
-  expect_drawn(tab, "#board", fresh, shown else panic("the drawing is named for its floor"))
+  floor = floor_names.find_where(it => tab.name_of(css("#board")) == "{it} plan")
+    else panic("the drawing is named for its floor")
+  shown = tab.texts(css(".summaries tbody tr > :first-child button"))
+      .find(tab.texts(css(".summaries [aria-current=true]"))[0])
+    else panic("one is on show")
+  expect_drawn(tab, "#board", plans[shown], floor)
   expect tab.texts(css(".order b")) == job.panes.map(it => it.mark)
-  expect visits.walks(tab) == fresh.carries.map(wording.walk)
+  expect visits.walks(tab) == plans.flat_map(it => it.carries.map(wording.walk))
+  expect visits.first_panes(tab) == plans.filter_map(it => it.job.panes.first()?.mark)
+  for at, delivery in job.deliveries { expect tab.value("Delivery {at + 1} due") == delivery.due }
 
   tab.click("Floor sheets")
-  for floor in 0..job.floor_count {
-    expect_drawn(tab, "article[aria-label='{floor_names[floor]}']", fresh, floor)
+  for at, fresh in plans {
+    for level in 0..job.floor_count {
+      if plans.size == 1 or fresh.uses_floor(level) {
+        expect_drawn(tab, sheet(job, at, floor_names[level]), fresh, level)
+      }
+    }
   }
 
   tab.click("Loading sheets")
-  expect tab.count(css("figure")) == fresh.racks().count(it => not it.carries.is_empty())
-  for loaded in fresh.racks() {
-    expect tab.texts(css("article[aria-label='{loaded.part.title()}'] tbody tr > :nth-child(2)"))
-      == loaded.carries.map(it => it.pane.mark)
+  expect tab.count(css("figure"))
+    == plans.sum(fresh => fresh.racks().count(it => not it.carries.is_empty()))
+  for at, fresh in plans {
+    for loaded in fresh.racks() {
+      expect tab.texts(css("{sheet(job, at, loaded.part.title())} tbody tr > :nth-child(2)"))
+        == loaded.carries.map(it => it.pane.mark)
+    }
   }
 
   tab.click("Plan")
+}
+
+fn sheet(job: Job, at: Int, title: Str) -> Text {
+  "article[aria-label='{title}{if job.deliveries.size > 1 { ", delivery {at + 1}" } else { "" }}']"
 }
 
 fn expect_drawn(tab: BrowserTab, drawing: Str, fresh: Plan, floor: Int) {
   clear = fresh.carries.filter(it => it.outcome is :clear(_))
   expect tab.attribute(css("{drawing} .faint"), "d")
     == clear.map(it => line_of(it.poses(), floor)).join("")
+  expect tab.count(css("{drawing} .rack"))
+    == fresh.job.parts.count(it => it.floor == floor and it.shape is :rack(_))
   for part in fresh.job.parts {
     if part.floor == floor and part.shape is :rack(rack) {
       expect tab.attribute(css("{drawing} [data-rack={rack.letter}] path"), "transform")
@@ -105,7 +128,8 @@ fn Versions.go_to(edit self, tab: BrowserTab, wanted: Int) {
 
 // Holds a rack somewhere else until its routes are drawn, and then thinks better of it.
 fn abandon_a_drag(tab: BrowserTab, job: Job, edit rng: Rng) {
-  rack = rng.choice(job.parts.filter(it => it.shape is :rack(_))) else return
+  shown = show_any_delivery(tab, job, edit rng)
+  rack = rng.choice(shown.parts.filter(it => it.shape is :rack(_))) else return
   pick_up(tab, :plan, rack.floor)
   pull(tab, (rack.at.x, rack.at.y), (5000, 8500))
   wait(200ms)
