@@ -71,6 +71,12 @@ pub fn Job.delivery_at(self, turn: Int) -> Int {
 
 // The job as it would be if this delivery's panes and racks were the whole of it.
 pub fn Job.only(self, at: Int) -> Job {
+  claim Job { ..result, parts: @parts, panes: @panes, deliveries: @deliveries } == self
+  claim every part in result.parts { @parts.has(part) }
+  claim every part in @parts {
+    result.parts.has(part) != (part.shape is :rack(rack) and rack.delivery != @deliveries[at].id)
+  }
+
   delivery = @deliveries[at]
   Job {
     ..self,

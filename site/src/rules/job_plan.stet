@@ -11,7 +11,11 @@ pub type JobPlan { pub readonly job: Job, pub readonly deliveries: List<Delivery
     @deliveries[at].number == at + 1 and @deliveries[at].delivery == @job.deliveries[at]
   }
   // So all that a Plan claims is true of each delivery, and no other delivery has any say in it.
-  claim every at in 0..@deliveries.size { @deliveries[at].plan == Plan(@job.only(at)) }
+  claim every at in 0..@deliveries.size { @deliveries[at].plan.job == @job.only(at) }
+  claim every own in @deliveries { own.plan == planned_afresh(own.plan.job) }
+
+// The result is optional so that a claim can name it without first proving that planning returns.
+fn planned_afresh(job: Job) -> Plan? { Plan(job) }
 
 // Planning is slow, so a delivery that's just as it was in `earlier` isn't planned again.
 pub fn JobPlan.new(job: Job, earlier: JobPlan? = none) -> JobPlan {
@@ -30,19 +34,34 @@ pub fn JobPlan.new(job: Job, earlier: JobPlan? = none) -> JobPlan {
 }
 
 fn plan_of(own: Job, earlier: JobPlan?) -> Plan {
-  require own.deliveries.size == 1
-  claim result == Plan(own)
+  claim result.job == own and result == planned_afresh(own)
 
   if earlier is some(known)
       and known.deliveries.first_where(it => it.plan.job == own) is some(same) {
     return same.plan
   }
 
-  Plan(own)
+  planned_afresh(own) else panic("every job has a plan")
 }
 
-// They're in fitting order.
-pub fn JobPlan.carries(self) -> List<Carry> { @deliveries.flat_map(it => it.plan.carries) }
+pub fn JobPlan.carries(self) -> List<Carry> {
+  // One delivery after another, they make up the fitting order. So each pane is in exactly one, and
+  // none is fitted before a pane of an earlier one.
+  claim result == @deliveries.flat_map(it => it.plan.carries)
+  claim result.size == @job.panes.size
+  claim every turn in 0..result.size { result[turn].pane == @job.panes[turn] }
+
+  var found = List<Carry>()
+  for at, own in @deliveries {
+    invariant found == @deliveries[..at].flat_map(it => it.plan.carries)
+    invariant found.size == (@job.deliveries.get(at)?.start else @job.panes.size)
+    invariant every turn in 0..found.size { found[turn].pane == @job.panes[turn] }
+
+    found.extend(own.plan.carries)
+  }
+
+  found
+}
 
 pub fn JobPlan.unplaced_count(self) -> Int { @deliveries.sum(it => it.plan.loading.unplaced.size) }
 
