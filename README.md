@@ -17,20 +17,24 @@ experimental, and it has been tried only in Chromium.
 - All that an upper floor's walls enclose is floor, so a courtyard or a void needs a wall round it,
   with no door.
 - Flights stay closed where they overlap, and the page says so. Draw them side by side.
+- Deliveries are planned apart, so a change to the building or the settings takes longer with more of
+  them. The times are under "The clearance model".
 - A browser that's killed may lose the last minute's changes.
 
 ## Using it
 
 It opens on a two-story school, where one pane is too long for the landing and one has no rack.
 
-- **Plan.** Drag a rack, and the line under the drawing says what that blocks, clears or adds to
-  the walking. Choose a pane to see its route, its crew, and its outline at the tightest place, and
-  use the slider to walk it there. Drag the handles in the list to change the fitting order. The
-  other tools draw and adjust walls, doors, openings and stairs. A wall can't be shortened past a
-  door or an opening that's in it, so move or remove that first. Without a mouse, "Point with the
-  keys" gives a crosshair that works every tool.
+- **Plan.** Drag a rack, and the line under the drawing says what that blocks, unplaces, clears or
+  adds to the walking in the whole job. Choose a pane to see its route, its crew, and its outline at
+  the tightest place, and use the slider to walk it there. Drag the handles in the list to change
+  the fitting order. The other tools draw and adjust walls, doors, openings and stairs. A wall can't
+  be shortened past a door or an opening that's in it, so move or remove that first. Without a
+  mouse, "Point with the keys" gives a crosshair that works every tool. The drawing shows one
+  delivery, and choosing a pane shows its own. A delivery is started from a pane's card. The table
+  at the foot has each one's note and summary, and joins it to the one before.
 - **Schedule.** Paste panes from a spreadsheet, change them, and choose their racks or have the
-  nearest ones chosen.
+  nearest ones chosen. "Plan the deliveries" is here too.
 - **Loading sheets** and **Floor sheets** are for printing. The loading order also downloads as CSV,
   in UTF-8 with the byte-order mark that Excel needs.
 - **Settings** has the lifting limits and the clearances. The ones that it starts with are examples,
@@ -98,6 +102,8 @@ and so has a job that was saved before there were any.
   the first letter that's free in its delivery.
 - "Place unplaced panes" and "Use the nearest racks" work within every delivery, and move no pane to
   another.
+- A summary's weight includes the blocked panes, since they're loaded. Its crew and its lifting gear
+  are for the clear carries alone.
 
 "Plan the deliveries" refills each delivery's racks in fitting order, as one change:
 
@@ -119,11 +125,19 @@ and note. "Fit" is always a pane's place in the whole job.
 ## The rules that it keeps
 
 The proofs are about the plan that the page draws from, for any job that's planned without a panic.
-What the screens, the sheets and the CSV then show is only tested.
+What the screens, the sheets and the CSV then show is only tested. After the first two rules, "plan"
+and "job" mean one delivery's.
 
-**Each delivery's loading, routes and crews are what they'd be if it were the whole job.**
+**Each delivery's loading, routes and crews are what they'd be if it were the whole job.** It's proved
+that each delivery's plan is the one that's made afresh for a job with the same building and settings
+and just its own panes and racks, even where an earlier plan is reused. That a change to a rack
+leaves the other deliveries alone is only tested.
 
-**Every pane is in exactly one delivery, and none is fitted before a pane of an earlier one.**
+**Every pane is in exactly one delivery, and none is fitted before a pane of an earlier one.** It's
+proved that the deliveries' panes, one delivery after another, are just the fitting order. It's also
+proved that splitting, joining, moving and removing leave unbroken runs, with none empty unless the
+job is. That's checked again on every change, and when a job is opened. Which delivery a pane joins,
+and which racks and note are kept, are only tested, against a slow model.
 
 **Every pane is on exactly one rack, or is listed as unplaced.** That's proved of each plan, for its
 own job's panes and racks. It's proved that each rack has one list for the supplier, that a loaded
@@ -136,6 +150,10 @@ tested.
 proved to let through only a choice that changes nothing but racks and keeps every loaded pane
 loaded. That the choice passes it, and is the one that's described above, is only tested, against a
 slow model that tries every way of loading a small job.
+
+**"Plan the deliveries" never joins deliveries, reorders panes or unloads one.** The first two are
+proved, and the third is checked on every call, by that same check of the loading. Which racks it
+chooses, and where it starts deliveries, are only tested, against a slow model.
 
 **No pane is buried behind one that's fitted later.** That's proved of each rack's stack, and of the
 supplier's lists.
@@ -192,9 +210,9 @@ That's tested with random headings, and not proved.
 **Undo restores the deliveries, their racks, routes and loading order together.** Only the job is
 stored, and the routes and the loading are worked out from it. That's tested, and not proved. The
 tests make random runs of changes with the page's own controls, and take them back and forward. After
-each step, they compare the saved job with a plain list of versions, and the racks, routes and loading
-order on show with a fresh plan. There are eight short runs, and one long one that has every kind of
-change.
+each step, they compare the saved job with a plain list of versions, and the deliveries, racks, routes
+and loading order on show with fresh plans. There are eight short runs, and one long one that has
+every kind of change.
 
 ## The clearance model
 
@@ -228,13 +246,17 @@ change.
   from where it ends. A door or a flight that's gone through has no exceptions, and nor has a turn.
   One within half the length plus 500 mm of either end is measured as a gap, and not as a turn.
 
-Each change plans the whole job again. That took about 0.15 s for the sample, 0.9 s for 132 panes of
-19 widths, and 2.3 s for those on the largest sheet, which is 100 m square.
+Each change plans again the deliveries that it touches. With one delivery, that took about 0.15 s for
+the sample, 0.9 s for 132 panes of 19 widths, and 2.3 s for those on the largest sheet, which is 100 m
+square. "Plan the deliveries" took 3 s for 132 such panes on the sample's three racks. Moving a rack
+then took 0.4 s, and changing a setting 1.8 s. On the largest sheet, with four floors, those were 18 s,
+2.3 s and 11 s.
 
 ## The code
 
-site/src/rules/ has the rules, with no state or views. Start at plan.stet, which puts them together,
-and at loading.stet and clearance.stet for the claims. no_harm.stet states what "clear" promises, in
+site/src/rules/ has the rules, with no state or views. Start at plan.stet, which puts them together
+for one delivery, and job_plan.stet, which does that for each. deliveries.stet splits and joins them.
+See loading.stet and clearance.stet for the claims. no_harm.stet states what "clear" promises, in
 the terms of fabric.stet and glass.stet, and those three hold only specs and proofs. In site/src/,
 desk.stet holds the job and its history, attention.stet what's chosen, hand.stet the tool and the
 drag, and crosshair.stet the keys' pointer. The screens are in site/src/views/. Add any new kind of

@@ -123,7 +123,7 @@ view Standing(job: Job, rack: Part) {
 
   sheet = job.sheet()
 
-  // The ring is the same size on paper whatever the size of the site, and has a margin to stand in.
+  // The ring grows with the site, so that it can still be seen on a large one.
   radius = max(
     max(sheet.right, sheet.bottom) / 18,
     max(rack.footprint().width(), rack.footprint().height()) * 2 / 3,
