@@ -10,8 +10,10 @@
 .toolbar > select { width: auto; }
 .toolbar > :nth-last-child(3) { margin-inline-end: auto; }
 
-.remarks { display: flex; flex-wrap: wrap; gap: 0 1rem; justify-content: space-between; }
-.remarks p { margin: 0; }
+.remarks p { min-height: 1lh; margin: 0; }
+.hint { display: grid; }
+.hint > span { grid-area: 1 / 1; }
+.unseen { visibility: hidden; }
 
 aside {
   display: grid;

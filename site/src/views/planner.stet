@@ -85,9 +85,19 @@ view Hint() {
     Window.focus("board")
   }
 
-  <p class="muted">
-    if crosshair.is_shown { "{crosshair.hint} " } else { "{hand.hint_for(hand.tool)} " }
-    <button class="link" on.click={point_with_keys()}>"Point with the keys"</button>
+  (for_keys, for_tool) = (crosshair.hint, hand.hint_for(hand.tool))
+
+  // A press elsewhere puts the crosshair away. Room is kept for both hints, or what's being pressed
+  // would move.
+  <p class="hint muted">
+    <span>
+      "{if crosshair.is_shown { for_keys } else { for_tool }} "
+      <button class="link" on.click={point_with_keys()}>"Point with the keys"</button>
+    </span>
+    <span class="unseen" aria-hidden="true">
+      "{if crosshair.is_shown { for_tool } else { for_keys }} "
+      <button class="link" disabled>"Point with the keys"</button>
+    </span>
   </p>
 }
 

@@ -100,3 +100,19 @@ test "a pane that's moved past the end of its delivery joins the next, and an em
     and walks(tab) == ["11.8 m", "11.8 m", "11.8 m"]
   expect rack_place(tab, "A") == "translate(5000 14000) rotate(270)"
 }
+
+test "leaving the crosshair or typing a note doesn't move the deliveries from under the pointer" {
+  tab = open_with(two_deliveries())
+  tab.resize(each(390, 1100, 1440), 900)
+  height = tab.bounding_box(css(".remarks")).height
+  tab.click("Point with the keys")
+  expect tab.bounding_box(css(".remarks")).height == height
+  tab.click("Delivery 2")
+  tab.click(css(".racks button"))
+  tab.press("down")
+  expect effect(tab) == "0.4 m more carrying."
+    and tab.bounding_box(css(".remarks")).height == height
+  tab.type("Delivery 2 due", "Friday")
+  tab.click("Delivery 1")
+  expect rack_place(tab, "A") == "translate(5000 13000) rotate(270)" and effect(tab) == ""
+}
