@@ -32,7 +32,9 @@ It opens on a two-story school, where one pane is too long for the landing and o
   be shortened past a door or an opening that's in it, so move or remove that first. Without a
   mouse, "Point with the keys" gives a crosshair that works every tool. The drawing shows one
   delivery, and choosing a pane shows its own. A delivery is started from a pane's card. The table
-  at the foot has each one's note and summary, and joins it to the one before.
+  at the foot has each one's note, "Sent" box and summary, and joins it to the one before. Picking a
+  delivery, there or above the drawing, scrolls the fitting order to its heading. Starting one keeps
+  the chosen pane's row in view.
 - **Schedule.** Paste panes from a spreadsheet, change them, and choose their racks or have the
   nearest ones chosen. "Plan the deliveries" is here too.
 - **Loading sheets** and **Floor sheets** are for printing. The loading order also downloads as CSV,
@@ -97,11 +99,11 @@ and so has a job that was saved before there were any.
   any that no longer fit are unplaced.
 - A pane that's moved joins the delivery of the pane whose place it takes, and keeps its letter.
 - A delivery that loses its last pane goes, with its racks and note, unless it's the only one.
-- Pasted panes join the last delivery. Replacing the schedule leaves only the first.
+- Pasted panes join the last delivery, unless it's sent. Replacing the schedule leaves only the first.
 - Adding, moving, turning, resizing or removing a rack changes its own delivery alone. A new rack gets
   the first letter that's free in its delivery.
-- "Place unplaced panes" and "Use the nearest racks" work within every delivery, and move no pane to
-  another.
+- "Place unplaced panes" and "Use the nearest racks" work within every delivery that isn't sent, and
+  move no pane to another.
 - A summary's weight includes the blocked panes, since they're loaded. Its crew and its lifting gear
   are for the clear carries alone.
 
@@ -121,6 +123,30 @@ and note. "Fit" is always a pane's place in the whole job.
   unplaced panes come after its racks.
 - With several deliveries, a floor has no sheet for one that has no rack, route or pane there.
 - The CSV goes delivery by delivery, and ends with the columns Delivery and Due.
+
+## Sent deliveries
+
+Tick "Sent" once the supplier has a delivery's sheets. Ticking or unticking is one change, and is saved
+with the job. New deliveries, the sample and jobs that were saved before there were ticks start
+unticked. While a delivery is ticked:
+
+- Its racks keep the panes that are on them, in the same loading order. A change that would alter that
+  is refused whole, with a message, and isn't a step for Undo. So a loaded pane can't be resized,
+  removed, given another rack, or moved to another delivery or past a pane on its own rack. No pane can
+  be added to a rack, even by making room for one that was meant for it. A loaded rack can't be
+  removed, and nor can the floor that it stands on.
+- Any other change is made as usual, and the routes and crews follow. That includes moving and turning
+  its racks, its note, the building, the settings, and which opening a pane goes to.
+- A pane that it left unplaced can go with a later delivery, by being given a place there.
+- "Place unplaced panes", "Use the nearest racks", "Plan the deliveries" and a paste's own placing leave
+  it alone. The three buttons' messages say which deliveries they skipped, and blame the racks only for
+  the others' unplaced panes.
+- It isn't offered for splitting, or for joining on either side.
+- A paste can't replace the schedule. If the last delivery is sent, the pasted panes start a new one,
+  with copies of its racks and no note. If that sent one has no panes at all, the new one takes its
+  place, since only a job with no panes has an empty delivery.
+- Its heading in the fitting order, its loading sheets and its floor sheets say "Sent". The CSV doesn't.
+- Another job can still be opened or started. The one that's left keeps its ticks.
 
 ## The rules that it keeps
 
