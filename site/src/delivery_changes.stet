@@ -22,3 +22,7 @@ pub fn join_to_previous(id: Int) {
 pub fn set_due(id: Int, due: Str) {
   desk.change(job => job.deliveries[job.position_of(id) else return].due = due)
 }
+
+pub fn set_sent(id: Int, is_sent: Bool) {
+  desk.change(job => job.deliveries[job.position_of(id) else return].is_sent = is_sent)
+}

@@ -107,13 +107,21 @@ pub fn set_due(tab: BrowserTab, number: Int, due: Str) {
   tab.press("enter")
 }
 
+pub fn toggle_sent(tab: BrowserTab, number: Int) { tab.click("Delivery {number} sent") }
+
+// The numbers of the deliveries that are ticked.
+pub fn ticked(tab: BrowserTab) -> List<Int> {
+  numbers = List.filled_by(tab.count(css(".summaries tbody tr")), at => at + 1)
+  numbers.filter(it => tab.is_checked("Delivery {it} sent"))
+}
+
 pub fn join_delivery(tab: BrowserTab, number: Int) {
   tab.click(css(".summaries tbody tr:nth-child({number}) > :last-child button"))
 }
 
 // Each delivery's panes, blocked, unplaced, weight loaded, carrying and crew.
 pub fn summaries(tab: BrowserTab) -> List<Text> {
-  cells = tab.texts(css(".summaries tbody tr > :nth-child(n+3):nth-child(-n+8)"))
+  cells = tab.texts(css(".summaries tbody tr > :nth-child(n+4):nth-child(-n+9)"))
   cells.chunks(6).map(row => row.join(", "))
 }
 

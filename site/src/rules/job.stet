@@ -28,7 +28,7 @@ pub data Clearance is Json {
 
 // A run of the fitting order, from the pane whose turn is `start` up to the next delivery. Its id
 // stays the same when the deliveries are renumbered.
-pub data Delivery is Json { key id: Int = 0, start: Int = 0, due: Text = "" }
+pub data Delivery is Json { key id: Int = 0, start: Int = 0, due: Text = "", is_sent: Bool = false }
 
 pub data Job is Json {
   name: Text = "New job",

@@ -19,9 +19,17 @@ test "a job that has been damaged is refused" {
 
 test "a job that was saved before there were deliveries has one, with no note" {
   saved = json.encode(sample_school())
-    .replace(`"deliveries":[{"id":0,"start":0,"due":""}],`, "")
+    .replace(`"deliveries":[{"id":0,"start":0,"due":"","is_sent":false}],`, "")
     .replace(`,"delivery":0`, "")
   expect not saved.contains("deliver") and read_job(saved) == sample_school()
+}
+
+test "a job that was saved before there were ticks has none" {
+  var job = sample_school()
+  deliveries.start_at(edit job, 9)
+  saved = json.encode(job).replace(`,"is_sent":false`, "")
+  expect not saved.contains("sent") and read_job(saved) == job
+  expect job.deliveries.all(it => not it.is_sent)
 }
 
 test "deliveries that don't share out the panes and the racks are refused" {

@@ -4,4 +4,4 @@
 .summaries :global(.numeric) { padding-inline-end: 1.5rem; }
 
 button { white-space: nowrap; }
-input { min-width: 9rem; height: 1.75rem; min-height: 0; padding-block: 0; font-size: inherit; font-weight: 400; }
+input:not([type="checkbox"]) { min-width: 9rem; height: 1.75rem; min-height: 0; padding-block: 0; font-size: inherit; font-weight: 400; }

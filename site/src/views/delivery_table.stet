@@ -1,4 +1,4 @@
-// Each delivery's note and summary, for booking labor.
+// Each delivery's note, tick and summary, for booking labor.
 import fields
 import extra/data_table { Column, Query }
 import ../attention
@@ -11,6 +11,7 @@ data Line is fields.Fields {
   id: Int,
   title: Text,
   due: Text,
+  is_sent: Bool,
   panes: Int,
   blocked: Int,
   unplaced: Int,
@@ -25,6 +26,7 @@ fn line_of(own: DeliveryPlan) -> Line {
     id: own.delivery.id,
     title: own.title(),
     due: own.delivery.due,
+    is_sent: own.delivery.is_sent,
     panes: summary.panes,
     blocked: summary.blocked,
     unplaced: summary.unplaced,
@@ -43,6 +45,7 @@ pub view DeliveryTable() {
   live columns = [
     column("title", "Delivery"),
     column("due", "Due"),
+    column("is_sent", "Sent"),
     column("panes", "Panes"),
     column("blocked", "Blocked"),
     column("unplaced", "Unplaced"),
@@ -69,6 +72,12 @@ pub view DeliveryTable() {
             aria-label="{line.title} due"
             value={line.due}
             on.change={delivery_changes.set_due(line.id, value)}
+          />
+          "is_sent" => <input
+            type="checkbox"
+            aria-label="{line.title} sent"
+            checked={line.is_sent}
+            on.change={delivery_changes.set_sent(line.id, checked)}
           />
           "blocked" => <span class.danger={line.blocked > 0}>{line.blocked}</span>
           "unplaced" => <span class.warning={line.unplaced > 0}>{line.unplaced}</span>

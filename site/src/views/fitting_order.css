@@ -42,6 +42,7 @@ h3 {
 }
 
 h3 .caption { margin-inline-end: 0.25rem; color: var(--ink); }
+.sent { margin-inline-end: 0.25rem; font-weight: 600; }
 
 .pane {
   display: grid;

@@ -63,7 +63,9 @@ pub view FittingOrder() {
 
 view Heading(number: Int, delivery: Delivery) {
   <h3>
-    <span class="caption">"Delivery {number}"</span>" " <span class="muted">{delivery.due}</span>
+    <span class="caption">"Delivery {number}"</span>" "
+    if delivery.is_sent { <span class="sent">"Sent"</span>" " }
+    <span class="muted">{delivery.due}</span>
   </h3>
 }
 

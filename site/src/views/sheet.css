@@ -11,7 +11,7 @@
 header { display: flex; flex-wrap: wrap; margin-bottom: 0.75rem; border: 1.5px solid var(--ink); }
 header > div:not(.delivery), .delivery > div { flex: auto; padding: 0.35rem 0.6rem; outline: 0.5px solid var(--ink); }
 .delivery { display: flex; flex: 100%; min-width: 0; font-weight: 600; }
-.delivery > :first-child { flex: none; }
+.delivery > :is(:first-child, .sent) { flex: none; }
 .delivery > :last-child { flex: 1; overflow-wrap: anywhere; }
 header p { margin: 0; }
 h2 { margin: 0; font-size: 1.1rem; }

@@ -41,6 +41,9 @@ pub view Sheet(own: DeliveryPlan, kind: Str, title: Str, summary: Str, children:
       }
       <div class="delivery">
         <div><p class="caption">"Delivery"</p><p>"{own.number} of {count}"</p></div>
+        if own.delivery.is_sent {
+          <div class="sent"><p class="caption">"Status"</p><p>"Sent"</p></div>
+        }
         if not own.delivery.due.is_blank() {
           <div><p class="caption">"Due"</p><p>{own.delivery.due}</p></div>
         }
