@@ -5,6 +5,7 @@ import ./desk
 import ./rules/allotting
 import ./rules/deliveries
 import ./rules/job { Job }
+import ./wording
 
 pub fn set_rack(mark: Str, rack: Text?) {
   desk.change(job => {
@@ -41,13 +42,8 @@ pub fn plan_deliveries() {
 }
 
 fn report_placing(preface: Str = "") {
-  left = desk.open_plan.unplaced_count()
-  if left == 0 {
-    return toasts.show("{preface}Every pane is on a rack.", kind: :success)
-  }
-
   toasts.show(
-    "{preface}{left.with_noun("pane")} still unplaced: no rack has both room and a clear route.",
-    kind: :warning,
+    preface + wording.placing(desk.open_plan),
+    kind: if desk.open_plan.unplaced_count() == 0 { :success } else { :warning },
   )
 }

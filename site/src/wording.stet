@@ -1,6 +1,6 @@
 // How figures and findings are put into words, so that the screen and the sheets agree.
 import ./rules/job { Job, floor_names }
-import ./rules/job_plan { Summary }
+import ./rules/job_plan { JobPlan, Summary }
 import ./rules/lifting { Crew }
 import ./rules/loading { Refusal }
 import ./rules/pane { Pane }
@@ -56,6 +56,30 @@ pub fn labor(summary: Summary) -> Text {
 pub fn holding(loaded: LoadedRack) -> Text {
   grams = loaded.carries.sum(carry => carry.pane.grams())
   "{loaded.carries.size} of {loaded.rack.slots.with_noun("pane")}, {kilograms(grams)}"
+}
+
+// How things stand once racks have been chosen. No rack was tried for a sent delivery's panes.
+pub fn placing(plan: JobPlan) -> Text {
+  sent = plan.deliveries.filter(it => it.delivery.is_sent)
+  left_by_sent = sent.sum(it => it.plan.loading.unplaced.size)
+  left = plan.unplaced_count() - left_by_sent
+  other = if left_by_sent > 0 { "other " } else { "" }
+  outcome = if left == 0 {
+    "Every {other}pane is on a rack."
+  } else {
+    "{left.with_noun("{other}pane")} still unplaced: no rack has both room and a clear route."
+  }
+
+  if sent.is_empty() { return outcome }
+  unplaced = if left_by_sent > 0 { ", with {left_by_sent.with_noun("pane")} unplaced" } else { "" }
+  "{subject(sent.map(it => it.number))} skipped as sent{unplaced}. {outcome}"
+}
+
+// As in "Deliveries 1, 2 and 4 were".
+fn subject(numbers: [Int]) -> Text {
+  last = numbers.size - 1
+  if last == 0 { return "Delivery {numbers[0]} was" }
+  "Deliveries {numbers[..last].map(it => "{it}").join(", ")} and {numbers[last]} were"
 }
 
 pub fn place_name(place: Place) -> Text {

@@ -1,5 +1,5 @@
 // Chooses racks for the foreman, either for the panes that are unplaced or for all of them, and
-// plans the deliveries that they need.
+// plans the deliveries that they need. A delivery that has been sent is left alone.
 import ./clearance { Load }
 import ./deliveries
 import ./job { Job }
@@ -41,6 +41,7 @@ pub fn place_unplaced(edit job: Job) {
 }
 
 fn letters_for_unplaced(job: Job) -> List<Text?> {
+  if job.has_sent_delivery() { return job.panes.map(pane => pane.rack) }
   racks = job.racks()
   loaded = load(job.panes, racks)
   var stacks = copy loaded.stacks, letters = job.panes.map(pane => pane.rack)
@@ -65,6 +66,7 @@ pub fn place_all(edit job: Job) {
 }
 
 fn nearest_letters(job: Job) -> List<Text?> {
+  if job.has_sent_delivery() { return job.panes.map(pane => pane.rack) }
   racks = job.racks()
   held = load(job.panes, racks).stacks
   var choices = choices_of(job, _ => true)
@@ -105,6 +107,7 @@ data Berth { letter: Text?, starts_delivery: Bool = false }
 
 // A new delivery has copies of the racks, so a pane's choices are the same whichever it ends up in.
 fn refill(job: Job) -> List<Berth> {
+  if job.has_sent_delivery() { return job.panes.map(pane => Berth { letter: pane.rack }) }
   racks = job.racks()
   kept = job.panes.map(pane => {
     racks.find_where(rack => pane.rack == rack.letter and rack.refusal([], [], pane) is none)

@@ -147,6 +147,38 @@ test "racks are chosen in every delivery as if it were the whole job" (seed: u64
   expect job.each_delivery() == apart
 }
 
+type Button = place_unplaced | place_all | plan_deliveries
+
+fn press(edit job: Job, button: Button) {
+  match button {
+    :place_unplaced => place_unplaced(edit job)
+    :place_all => place_all(edit job)
+    :plan_deliveries => plan_deliveries(edit job)
+  }
+}
+
+fn contents(job: Job) -> List<(Bool, List<Pane>)> {
+  job.each_delivery().map(it => (it.deliveries[0].is_sent, it.panes))
+}
+
+test "a sent delivery is left alone, and each other fares as it would by itself" (
+  seed: u64,
+  button: Button,
+) {
+  set_time_limit(120s)
+  var rng = random.new(seed)
+  var job = crowded_deliveries(edit rng), expected = List<(Bool, List<Pane>)>()
+  for edit delivery in job.deliveries { delivery.is_sent = rng.chance(0.5) }
+  for at, delivery in job.deliveries {
+    var own = job.only(at)
+    if not delivery.is_sent { press(edit own, button) }
+    expected.append(contents(own))
+  }
+
+  press(edit job, button)
+  expect contents(job) == expected
+}
+
 // A slow model, from README.md's words. It asks the planner about each rack with the pane on it.
 fn letter_with_room(empty: Job, loaded: List<Pane>, pane: Pane) -> Text? {
   may_keep = load([pane], empty.racks()).unplaced.is_empty()

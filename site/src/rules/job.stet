@@ -61,6 +61,8 @@ pub fn Job.position_of(self, delivery_id: Int) -> Int? {
   @deliveries.find_where(it => it.id == delivery_id)
 }
 
+pub fn Job.has_sent_delivery(self) -> Bool { @deliveries.any(it => it.is_sent) }
+
 // The turn after the last of the delivery at this position.
 pub fn Job.end_of(self, at: Int) -> Int { @deliveries.get(at + 1)?.start else @panes.size }
 
