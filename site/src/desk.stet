@@ -3,10 +3,12 @@
 import json
 import storage
 import extra/undo { History }
+import widgets/toasts
 import ./rules/job { Job }
 import ./rules/job_file { is_sound, read_job }
 import ./rules/job_plan { Effect, JobPlan }
 import ./rules/school { sample_school }
+import ./rules/sent { first_disturbed }
 
 live saved =
   storage.slot("job", sample_school(), from_text: read_job, on.outside_change: forget_history())
@@ -48,10 +50,25 @@ pub fn show_draft(take next: Job) { @draft = next }
 
 pub fn drop_draft() { (@draft, @draft_plan) = (none, none) }
 
-// Makes a change as one step for Undo.
-pub fn change(make_change: fn(edit Job)) {
+// Makes a change as one step for Undo. If it would alter what a sent delivery's racks hold, this
+// says so and returns false.
+pub fn change(make_change: fn(edit Job)) -> ignorable Bool {
   var next = copy @saved.value
-  @history.change(edit next, make_change)
+  make_change(edit next)
+  if first_disturbed(@saved.value, next) is some(at) {
+    toasts.show(
+      "Delivery {at + 1} has been sent, and that would change how its racks are loaded. Untick it first.",
+      kind: :error,
+    )
+    return false
+  }
+
+  step_to(next)
+  true
+}
+
+fn step_to(next: Job) {
+  if next != @saved.value { @history.record(@saved.value) }
   keep(next)
 }
 
@@ -65,7 +82,7 @@ pub fn replace_job(next: Job) {
     })
   }
 
-  change(it => it = next)
+  step_to(next)
 }
 
 fn read_jobs(text: Str) -> List<Job>? { json.try_decode<List<Job>>(text)?.filter(is_sound) }

@@ -101,7 +101,7 @@ pub fn release(pointer: Int, point: Point) {
   if ended.pointer != pointer { return }
   cancel()
   var held: Int? = none
-  desk.change(job => held = ended.apply(edit job, point))
+  if not desk.change(job => held = ended.apply(edit job, point)) { return }
   attention.choose_part(held)
   match ended.grip {
     :adding(:stairs) if held is none =>

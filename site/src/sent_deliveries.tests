@@ -1,10 +1,12 @@
 // What the page does about a delivery that has been sent to the supplier.
-import test_tabs { BrowserTab, css, wait }
+import test_tabs { BrowserTab, css, open_tab, wait }
 import ./rules/deliveries
 import ./rules/hut { glass }
 import ./rules/job { Job }
 import ./rules/job_file { read_job }
+import ./rules/loading { Rack }
 import ./rules/pane { Pane }
+import ./rules/sketch { put }
 import ./visits {
   choose, click_at, drag, effect, figures, open_with, rack_place, set_due, show_delivery,
   split_school, summaries, ticked, toggle_sent, totals,
@@ -20,7 +22,7 @@ fn with_sent(take job: Job, numbers: [Int]) -> Job {
 fn stored_job(tab: BrowserTab) -> Job? { read_job(tab.stored(:local, "job") else "") }
 
 // The marks on one of a delivery's loading sheets, in the order that they're loaded.
-fn loading(tab: BrowserTab, title: Str, number: Int) -> Text {
+fn load_order(tab: BrowserTab, title: Str, number: Int) -> Text {
   tab.click("Loading sheets")
   marks = tab.texts(css("[aria-label='{title}, delivery {number}'] tbody tr > :nth-child(2)"))
   tab.click("Plan")
@@ -85,7 +87,7 @@ test "the three buttons skip a sent delivery, say so, and still work on the othe
   expect tab.is_visible(skipped_second)
   tab.click("P01")
   expect tab.value("Rack for P01") == "B" and figures(tab)[2] == "43.8 m"
-  expect loading(tab, "Rack A", 2) == "P18 P17 P15 P14 P13 P12 P11 P10"
+  expect load_order(tab, "Rack A", 2) == "P18 P17 P15 P14 P13 P12 P11 P10"
   expect summaries(tab)[1] == "9, 0, 1, 328.4 kg, 206.7 m, 3 people"
   placed = stored_job(tab)
   for button in ["Schedule", "Plan the deliveries"] { tab.click(button) }
@@ -95,7 +97,7 @@ test "the three buttons skip a sent delivery, say so, and still work on the othe
   expect tab.is_visible(skipped_second) and stored_job(tab) == placed
   toggle_sent(tab, 2)
   for button in ["Schedule", "Use the nearest racks"] { tab.click(button) }
-  expect loading(tab, "Rack B", 2) == "P18 P17 P16 P15 P14 P13 P12 P11 P10"
+  expect load_order(tab, "Rack B", 2) == "P18 P17 P16 P15 P14 P13 P12 P11 P10"
   expect summaries(tab)[1] == "9, 0, 0, 345.6 kg, 214.2 m, 3 people"
 }
 
@@ -130,4 +132,150 @@ test "the racks are blamed only for the deliveries that weren't skipped" {
   tab = open_with(with_sent(job, numbers))
   tab.click("Place unplaced panes")
   expect tab.is_visible(message)
+}
+
+fn give_place(tab: BrowserTab, mark: Str, place: Int) {
+  for button in ["Schedule", "Change {mark}"] { tab.click(button) }
+  tab.type("Place in the fitting order", "{place}")
+  tab.click("Save")
+}
+
+test "a pane that a sent delivery left unplaced can go with a later one" {
+  set_time_limit(120s)
+  tab = open_with(with_sent(split_school(), [2]))
+  give_place(tab, "P16", 22)
+  for button in ["P16", "Place unplaced panes"] { tab.click(button) }
+  expect tab.texts(css(".carry .delivery span")) == ["Delivery 3"]
+  expect tab.value("Rack for P16") == "B" and figures(tab)[2] == "21.7 m" and ticked(tab) == [2]
+  expect summaries(tab)[1..] == [
+    "8, 0, 0, 328.4 kg, 206.7 m, 3 people",
+    "5, 0, 0, 390.3 kg, 72.3 m, 4 people and lifting gear",
+  ]
+}
+
+test "a sent delivery's routes follow the building and its racks, and its loading stays" {
+  set_time_limit(240s)
+  tab = open_with(with_sent(split_school(), [3]))
+  tab.click("Adjust")
+  click_at(tab, 29_500, 16_000)
+  tab.type("Clear height, mm", "2050")
+  tab.press("enter")
+  expect effect(tab) == "Now blocked: P19." and load_order(tab, "Rack C", 3) == "P22 P21 P20 P19"
+  show_delivery(tab, 3)
+  tab.click("Move racks")
+  drag(tab, (29_500, 19_500), (29_500, 12_000))
+  set_due(tab, 3, "Friday")
+  expect summaries(tab)[2] == "4, 0, 0, 373.0 kg, 25.1 m, 4 people and lifting gear"
+  expect tab.texts(css(".order h3"))[2] == "Delivery 3 Sent Friday" and ticked(tab) == [3]
+  expect load_order(tab, "Rack C", 3) == "P22 P21 P20 P19"
+  tab.click("Loading sheets")
+  expect rack_place(tab, "C", drawing: ".standing") == "translate(29500 12000) rotate(270)"
+}
+
+// Delivery 2 is sent with P2 and P3 on Rack A, which is then full, and P4 on Rack B upstairs. It
+// left P5 unplaced, and P6 is meant for a rack that it doesn't have.
+fn sent_hut() -> Job {
+  var job = hut.tall_hut()
+  job.parts[hut.rack_id].shape = :rack(Rack { letter: "A", slots: 2 })
+  put(edit job, 1, 8000, 4000, :north, :rack(Rack { letter: "B" }))
+  for at, rack in ["A", "A", "A", "B", "A", "C", "A"] {
+    job.panes.push(Pane { ..glass("P{at + 1}", 500, 500), rack })
+  }
+
+  for turn in [1, 6] { deliveries.start_at(edit job, turn) }
+  with_sent(job, [2])
+}
+
+const refusal =
+  "Delivery 2 has been sent, and that would change how its racks are loaded. Untick it first."
+
+fn expect_refused(tab: BrowserTab) {
+  expect tab.is_visible(refusal) and stored_job(tab) == sent_hut() and tab.is_disabled("Undo")
+}
+
+test "no pane is given another rack in a sent delivery, whether it's loaded or not" {
+  tab = open_with(sent_hut())
+  (mark, rack) = each(("P2", "B"), ("P2", "None"), ("P5", "B"))
+  tab.click("Trace {mark}")
+  tab.type("Rack for {mark}", rack)
+  expect_refused(tab)
+  expect tab.value("Rack for {mark}") == "A"
+}
+
+test "no pane is moved on to a sent rack, off it, or past another that's on it" {
+  tab = open_with(sent_hut())
+  (mark, place) = each(("P1", 2), ("P7", 2), ("P2", 1), ("P4", 7), ("P2", 3), ("P5", 3))
+  give_place(tab, mark, place)
+  expect tab.value("Place in the fitting order") == "{place}"
+  tab.click("Cancel")
+  expect_refused(tab)
+}
+
+test "a sent pane that's dropped past another on its rack goes back" {
+  tab = open_with(sent_hut())
+  tab.press_in("Move P2", "space")
+  for key in ["down", "space"] { tab.press(key) }
+  expect_refused(tab)
+  expect tab.texts(css(".order b"))[1..3] == ["P2", "P3"]
+}
+
+test "a sent pane isn't resized or removed" {
+  tab = open_with(sent_hut())
+  for button in ["Schedule", "Change P3"] { tab.click(button) }
+  field = each("Width, mm", "Height, mm", "Glass, mm")
+  tab.type(field, if field == "Glass, mm" { "6" } else { "600" })
+  for button in ["Save", "Remove pane"] { tab.click(button) }
+  expect_refused(tab)
+}
+
+test "a sent rack isn't made to hold more or fewer" {
+  tab = open_with(sent_hut())
+  show_delivery(tab, 2)
+  tab.click(css(".racks button:first-child"))
+  tab.type("Most panes", each("1", "3"))
+  tab.press("enter")
+  expect_refused(tab)
+  expect tab.value("Most panes") == "2"
+}
+
+test "a sent rack isn't removed, by itself or with its floor" {
+  tab = open_with(sent_hut())
+  show_delivery(tab, 2)
+  tab.click(css(".racks button:first-child"))
+  if each(true, false) { tab.click("Remove") } else { choose(tab, "Remove the top floor") }
+  expect_refused(tab)
+}
+
+test "no rack is added that would take on a pane that wasn't sent" {
+  tab = open_with(sent_hut())
+  show_delivery(tab, 2)
+  tab.click("Add rack")
+  click_at(tab, 15_000, 13_000)
+  expect_refused(tab)
+  expect tab.texts(css("#board .rack")) == ["A"]
+}
+
+test "what leaves a sent delivery's loading alone is done, and the rest once it's unticked" {
+  tab = open_with(sent_hut())
+  give_place(tab, "P4", 2)
+  give_place(tab, "P7", 1)
+  for button in ["Change P6", "Remove pane", "Change P2"] { tab.click(button) }
+  tab.type("Opening number", "2")
+  for button in ["Save", "Plan"] { tab.click(button) }
+  expect tab.texts(css(".order b")).join(" ") == "P7 P1 P4 P2 P3 P5" and ticked(tab) == [2]
+  expect tab.has_text("Trace P2", "to 2") and load_order(tab, "Rack A", 2) == "P3 P2"
+  toggle_sent(tab, 2)
+  give_place(tab, "P3", 4)
+  expect load_order(tab, "Rack A", 2) == "P2 P3" and not tab.is_visible(refusal)
+}
+
+test "a form that was open when another tab ticked the delivery is refused too" {
+  var job = sent_hut()
+  job.deliveries[1].is_sent = false
+  tab = open_with(job)
+  for button in ["Schedule", "Change P3"] { tab.click(button) }
+  tab.type("Width, mm", "600")
+  toggle_sent(open_tab("/"), 2)
+  for button in ["Save", "Cancel"] { tab.click(button) }
+  expect_refused(tab)
 }
