@@ -11,7 +11,7 @@ pub fn start_at(mark: Str) {
 // If the delivery was on show, the one that it has joined is shown in its place.
 pub fn join_to_previous(id: Int) {
   at = desk.saved_job.position_of(id) else return
-  if at == 0 { return }
+  if not deliveries.can_join(desk.saved_job, id) { return }
   if attention.shown.delivery.id == id {
     attention.show_delivery(desk.saved_job.deliveries[at - 1].id)
   }

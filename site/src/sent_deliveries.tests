@@ -9,7 +9,7 @@ import ./rules/pane { Pane }
 import ./rules/sketch { put }
 import ./visits {
   choose, click_at, drag, effect, figures, open_with, rack_place, set_due, show_delivery,
-  split_school, summaries, ticked, toggle_sent, totals,
+  split_school, start_delivery, first_panes, summaries, ticked, toggle_sent, totals,
 }
 
 with test_tabs
@@ -278,4 +278,75 @@ test "a form that was open when another tab ticked the delivery is refused too" 
   toggle_sent(open_tab("/"), 2)
   for button in ["Save", "Cancel"] { tab.click(button) }
   expect_refused(tab)
+}
+
+fn joinable(tab: BrowserTab) -> List<Text> {
+  tab.texts(css(".summaries tbody tr:has(> :last-child button) > :first-child button"))
+}
+
+test "a sent delivery isn't offered for splitting or joining, and its tick follows it" {
+  set_time_limit(120s)
+  tab = open_with(split_school())
+  tab.click("Trace P11")
+  expect joinable(tab) == ["Delivery 2", "Delivery 3"] and tab.is_visible("Start a delivery here")
+  toggle_sent(tab, 2)
+  expect joinable(tab).is_empty() and not tab.is_visible("Start a delivery here")
+  start_delivery(tab, "P02")
+  expect first_panes(tab) == ["P01", "P02", "P10", "P19"] and ticked(tab) == [3]
+  expect joinable(tab) == ["Delivery 2"]
+}
+
+fn start_paste(tab: BrowserTab, text: Str) {
+  for button in ["Schedule", "Paste a schedule"] { tab.click(button) }
+  tab.type(css("textarea"), text)
+}
+
+const replacing = "Replace the present schedule"
+
+test "a paste replaces nothing that's sent, and starts a delivery after a last one that is" {
+  set_time_limit(120s)
+  var job = with_sent(split_school(), [2, 3])
+  job.deliveries[2].due = "Friday"
+  tab = open_with(job)
+  start_paste(tab, "R1,11,1200,900,8")
+  expect tab.is_disabled(replacing) and not tab.is_checked(replacing)
+  expect tab.texts(css(".deliveries")) == [
+    "Deliveries 2 and 3 were sent, so the schedule can't be replaced. These panes will start delivery 4.",
+  ]
+
+  for button in ["Take 1 pane", "Plan", "Trace R1"] { tab.click(button) }
+  expect tab.value("Rack for R1") == "C" and tab.value("Delivery 4 due") == ""
+  expect ticked(tab) == [2, 3]
+    and summaries(tab)[1..] == [
+      "9, 0, 1, 328.4 kg, 206.7 m, 3 people",
+      "4, 0, 0, 373.0 kg, 50.6 m, 4 people and lifting gear",
+      "1, 0, 0, 21.6 kg, 15.3 m, 1 person",
+    ]
+
+  tab.click("Undo")
+  expect stored_job(tab) == job and ticked(tab) == [2, 3]
+}
+
+test "pasted panes join a last delivery that isn't sent, though another tab has only just ticked" {
+  var job = sent_hut()
+  job.deliveries[1].is_sent = false
+  tab = open_with(job)
+  start_paste(tab, "R1,1,500,500,8")
+  expect tab.is_checked(replacing)
+  toggle_sent(open_tab("/"), 2)
+  expect tab.texts(css(".deliveries"))
+    == ["Delivery 2 was sent, so the schedule can't be replaced. These panes will join delivery 3."]
+
+  tab.click("Take 1 pane")
+  pasted = stored_job(tab) else panic("it was saved")
+  expect pasted.only(1) == sent_hut().only(1)
+  expect pasted.only(2).panes.map(it => "{it.mark} {it.rack else "-"}") == ["P7 A", "R1 A"]
+}
+
+test "a sent delivery with no panes gives way to the pasted ones, and the dialog says so" {
+  tab = open_with(with_sent(hut.hut(), [1]))
+  start_paste(tab, "R1,1,500,500,8")
+  expect tab.has_text(css(".deliveries"), "these will start a new delivery in its place")
+  for button in ["Take 1 pane", "Plan"] { tab.click(button) }
+  expect ticked(tab).is_empty() and summaries(tab) == ["1, 0, 0, 5.0 kg, 10.8 m, 1 person"]
 }

@@ -72,14 +72,19 @@ pub fn placing(plan: JobPlan) -> Text {
 
   if sent.is_empty() { return outcome }
   unplaced = if left_by_sent > 0 { ", with {left_by_sent.with_noun("pane")} unplaced" } else { "" }
-  "{subject(sent.map(it => it.number))} skipped as sent{unplaced}. {outcome}"
+  "{sent_ones(plan.job)} skipped as sent{unplaced}. {outcome}"
 }
 
-// As in "Deliveries 1, 2 and 4 were".
-fn subject(numbers: [Int]) -> Text {
-  last = numbers.size - 1
-  if last == 0 { return "Delivery {numbers[0]} was" }
-  "Deliveries {numbers[..last].map(it => "{it}").join(", ")} and {numbers[last]} were"
+// As in "Deliveries 1, 2 and 4 were". At least one has to be sent.
+pub fn sent_ones(job: Job) -> Text {
+  var numbers = List<Text>()
+  for at, delivery in job.deliveries {
+    if delivery.is_sent { numbers.push("{at + 1}") }
+  }
+
+  last = numbers.pop() else panic("a delivery has been sent")
+  if numbers.is_empty() { return "Delivery {last} was" }
+  "Deliveries {numbers.join(", ")} and {last} were"
 }
 
 pub fn place_name(place: Place) -> Text {

@@ -2,6 +2,7 @@
 // a pane by its turn.
 import ./job { Delivery, Job }
 import ./loading { Rack }
+import ./pane { Pane }
 import ./parts { Part }
 
 // Splits a delivery before this pane, unless it's the first there. The new one has copies of the
@@ -12,11 +13,13 @@ pub fn start_at(edit job: Job, turn: Int) {
   claim every delivery in old job.deliveries { job.deliveries.has(delivery) }
 
   at = job.delivery_at(turn)
-  earlier = job.deliveries[at]
-  if earlier.start == turn { return }
+  if job.deliveries[at].start != turn { insert_after(edit job, at, turn) }
+}
+
+fn insert_after(edit job: Job, at: Int, start: Int) {
   id = (job.deliveries.map(it => it.id).max() else -1) + 1
-  job.parts = with_copied_racks(job, earlier.id, id)
-  job.deliveries.insert(at + 1, Delivery { id, start: turn })
+  job.parts = with_copied_racks(job, job.deliveries[at].id, id)
+  job.deliveries.insert(at + 1, Delivery { id, start })
 }
 
 fn with_copied_racks(job: Job, from_id: Int, to_id: Int) -> List<Part> {
@@ -28,6 +31,12 @@ fn with_copied_racks(job: Job, from_id: Int, to_id: Int) -> List<Part> {
   }
 
   parts
+}
+
+// Whether the delivery with this id has one before it, and neither has been sent.
+pub fn can_join(job: Job, id: Int) -> Bool {
+  at = job.position_of(id) else return false
+  at > 0 and not job.deliveries[at - 1].is_sent and not job.deliveries[at].is_sent
 }
 
 pub fn join_to_previous(edit job: Job, at: Int) {
@@ -74,6 +83,20 @@ pub fn remove_pane(edit job: Job, turn: Int) {
 
 fn drop_if_empty(edit job: Job, at: Int) {
   if job.deliveries.size > 1 and job.deliveries[at].start == job.end_of(at) { drop(edit job, at) }
+}
+
+// The panes join the last delivery, or start another if that's sent. An empty one can't stay beside
+// another, so a sent one with no panes gives way.
+pub fn add_panes(edit job: Job, panes: [Pane]) {
+  require job.has_unbroken_runs() and not panes.is_empty()
+  claim job.has_unbroken_runs() and job.panes == old job.panes + panes
+  claim not job.deliveries[job.deliveries.size - 1].is_sent
+
+  (last, turn) = (job.deliveries.size - 1, job.panes.size)
+  job.panes.extend(panes)
+  if not job.deliveries[last].is_sent { return }
+  insert_after(edit job, last, turn)
+  drop_if_empty(edit job, last)
 }
 
 // What a new schedule is added to: the first delivery's racks and note, and no panes.

@@ -1,15 +1,15 @@
 import ./hut { glass }
 import ./job_file { is_sound }
-import ./pane { Pane }
 import ./sketch { put }
 
 // A slow model, from README.md's words, in which each delivery has a list of its own.
-data Truck { due: Text, racks: List<Part>, panes: List<Pane> }
+data Truck { due: Text, is_sent: Bool, racks: List<Part>, panes: List<Pane> }
 
 // A rack's id and its delivery's mean nothing to the foreman.
 fn trucks_of(job: Job) -> List<Truck> {
   job.each_delivery().map(own => Truck {
     due: own.deliveries[0].due,
+    is_sent: own.deliveries[0].is_sent,
     racks: own.parts.filter_map(part => {
       :rack(rack) = part.shape else return none
       Part { ..part, id: 0, shape: :rack(Rack { ..rack, delivery: 0 }) }
@@ -24,7 +24,11 @@ fn find(trucks: [Truck], pane: Pane) -> (Int, Int) {
   (at, trucks[at].panes.find(pane) else panic("it was just found"))
 }
 
-type Step = start(u8) | join(u8) | move(u8, u8) | remove(u8) | alter(u8)
+fn successor(earlier: Truck, panes: [Pane]) -> Truck {
+  Truck { due: "", is_sent: false, racks: earlier.racks, panes }
+}
+
+type Step = start(u8) | join(u8) | move(u8, u8) | remove(u8) | alter(u8) | tick(u8) | paste
 
 fn take_step(edit job: Job, edit trucks: List<Truck>, step: Step) {
   panes = copy job.panes
@@ -33,7 +37,7 @@ fn take_step(edit job: Job, edit trucks: List<Truck>, step: Step) {
       (at, place) = find(trucks, panes[Int(pick) % panes.size])
       start_at(edit job, Int(pick) % panes.size)
       if place == 0 { return }
-      trucks.insert(at + 1, Truck { ..trucks[at], due: "", panes: trucks[at].panes[place..] })
+      trucks.insert(at + 1, successor(trucks[at], trucks[at].panes[place..]))
       trucks[at].panes.truncate(place)
     }
     :join(pick) => {
@@ -55,6 +59,21 @@ fn take_step(edit job: Job, edit trucks: List<Truck>, step: Step) {
       remove_pane(edit job, Int(pick) % panes.size)
       for edit truck in trucks {
         truck.panes.retain(it => it != panes[Int(pick) % panes.size])
+      }
+    }
+    :tick(pick) => {
+      at = Int(pick) % trucks.size
+      job.deliveries[at].is_sent = not job.deliveries[at].is_sent
+      trucks[at].is_sent = not trucks[at].is_sent
+    }
+    :paste => {
+      pane = glass("{panes.map(it => it.mark).max() else ""}x", 500, 500)
+      add_panes(edit job, [pane])
+      last = trucks.size - 1
+      if trucks[last].is_sent {
+        trucks.push(successor(trucks[last], [pane]))
+      } else {
+        trucks[last].panes.push(pane)
       }
     }
 

@@ -4,6 +4,7 @@ import extra/data_table { Column, Query }
 import ../attention
 import ../delivery_changes
 import ../desk
+import ../rules/deliveries
 import ../rules/job_plan { DeliveryPlan }
 import ../wording
 
@@ -81,7 +82,7 @@ pub view DeliveryTable() {
           />
           "blocked" => <span class.danger={line.blocked > 0}>{line.blocked}</span>
           "unplaced" => <span class.warning={line.unplaced > 0}>{line.unplaced}</span>
-          "join" => if line.id != @lines[0].id {
+          "join" => if deliveries.can_join(desk.open_job, line.id) {
             <button class="link" on.click={delivery_changes.join_to_previous(line.id)}>
               "Join to the one before"
             </button>

@@ -3,9 +3,10 @@ import widgets/dialog
 import widgets/toasts
 import ../desk
 import ../rules/allotting
-import ../rules/deliveries { without_schedule }
+import ../rules/deliveries { add_panes, without_schedule }
 import ../rules/job { Job }
 import ../rules/schedule { read_schedule }
+import ../wording
 
 // These outlast the dialog, so that a stray Escape doesn't lose a schedule that's being corrected.
 var text = ""
@@ -13,22 +14,24 @@ var replaces = true
 var finds_racks = true
 
 pub view PasteDialog(on.close) {
-  live kept = if @replaces { without_schedule(desk.open_job) } else { desk.open_job }
+  live can_replace = not desk.open_job.has_sent_delivery()
+  live is_replacing = @replaces and @can_replace
+  live kept = if @is_replacing { without_schedule(desk.open_job) } else { desk.open_job }
 
-  // The panes join the last delivery, so the racks that they name are its own.
+  // The panes join the last delivery or get copies of its racks, so those are the ones they name.
   live found =
     read_schedule(@text, Job { ..@kept.only(@kept.deliveries.size - 1), panes: @kept.panes })
   live is_ready = @found.mistakes.is_empty() and not @found.panes.is_empty()
 
   fn accept() {
-    (next, count, should_place) =
-      (Job { ..@kept, panes: @kept.panes + @found.panes }, @found.panes.size, @finds_racks)
+    (start, panes, should_place) = (@kept, @found.panes, @finds_racks)
     desk.change(job => {
-      job = next
+      job = start
+      add_panes(edit job, panes)
       if should_place { allotting.place_unplaced(edit job) }
     })
 
-    toasts.show("Took {count.with_noun("pane")}.", kind: :success)
+    toasts.show("Took {panes.size.with_noun("pane")}.", kind: :success)
     finish()
   }
 
@@ -66,8 +69,16 @@ pub view PasteDialog(on.close) {
           </p>
         }
       </div>
-      <label><input type="checkbox" checked={edit @replaces}/>"Replace the present schedule"</label>
-      <div aria-live="polite"><DeliveryNote count={desk.open_job.deliveries.size}/></div>
+      <label>
+        <input
+          type="checkbox"
+          checked={@is_replacing}
+          disabled={not @can_replace}
+          on.change={@replaces = checked}
+        />
+        "Replace the present schedule"
+      </label>
+      <div aria-live="polite"><DeliveryNote job={desk.open_job}/></div>
       <label>
         <input type="checkbox" checked={edit @finds_racks}/>"Put unplaced panes on the nearest rack"
       </label>
@@ -81,13 +92,27 @@ pub view PasteDialog(on.close) {
   </dialog.AlertDialog>
 }
 
-view DeliveryNote(count: Int) {
-  if count == 1 { return }
-  if @replaces {
+view DeliveryNote(job: Job) {
+  count = job.deliveries.size
+  if job.has_sent_delivery() {
+    <p class="deliveries muted">
+      "{wording.sent_ones(job)} sent, so the schedule can't be replaced. {destination(job)}"
+    </p>
+  } else if count > 1 and @replaces {
     <p class="deliveries alert warning">
       "Replacing it leaves only the first of the {count} deliveries. The racks and notes of the rest will go."
     </p>
-  } else {
-    <p class="deliveries muted">"These panes will join delivery {count}."</p>
+  } else if count > 1 {
+    <p class="deliveries muted">{destination(job)}</p>
   }
+}
+
+fn destination(job: Job) -> Text {
+  count = job.deliveries.size
+  if not job.deliveries[count - 1].is_sent { return "These panes will join delivery {count}." }
+  if job.panes.is_empty() {
+    return "It has no panes, so these will start a new delivery in its place, with no note."
+  }
+
+  "These panes will start delivery {count + 1}."
 }
