@@ -25,6 +25,10 @@ var chosen_mark: Text = "P10"
 var chosen_part: Int? = none
 var chosen_step: Int? = none
 
+// What the fitting order is to bring into view. It counts the requests, so that one can be repeated.
+pub data Sought { is_heading: Bool = false, requests: Int = 0 }
+pub var sought = Sought {}
+
 pub live floor = min(@chosen_floor, desk.open_job.floor_count - 1)
 
 live wanted_delivery = @chosen_delivery else desk.open_plan.delivery_of(@chosen_mark)?.delivery.id
@@ -64,12 +68,23 @@ pub fn show_carry(mark: Str) {
 
 pub fn show_floor(level: Int) { @chosen_floor = level }
 
-pub fn show_delivery(id: Int) { @chosen_delivery = id }
+pub fn show_delivery(id: Int) { (@chosen_delivery, @sought.is_heading) = (id, false) }
+
+// Shows the delivery, and its heading in the fitting order too.
+pub fn pick_delivery(id: Int) {
+  show_delivery(id)
+  @sought = Sought { is_heading: true, requests: @sought.requests + 1 }
+}
+
+fn set_pane(mark: Str) {
+  (@chosen_mark, @chosen_delivery) = (mark, none)
+  @sought = Sought { requests: @sought.requests + 1 }
+}
 
 pub fn choose_sheets(id: Int?) { @chosen_sheets = id }
 
 pub fn choose_pane(mark: Str) {
-  (@chosen_mark, @chosen_delivery) = (mark, none)
+  set_pane(mark)
   @chosen_step = none
   follow_outline()
 }
@@ -84,7 +99,7 @@ pub fn choose_next_pane_for(opening: Str) {
     none => marks.find_where(it => @shown.plan.carry(it) is not none) else 0
   }
 
-  (@chosen_mark, @chosen_delivery) = (marks[next], none)
+  set_pane(marks[next])
 }
 
 pub fn choose_part(id: Int?) { @chosen_part = id }

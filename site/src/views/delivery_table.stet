@@ -65,7 +65,7 @@ pub view DeliveryTable() {
           "title" => <button
             class="link"
             aria-current={line.id == attention.shown.delivery.id}
-            on.click={attention.show_delivery(line.id)}
+            on.click={attention.pick_delivery(line.id)}
           >
             {line.title}
           </button>

@@ -1,4 +1,5 @@
 // The panes in the order that they're fitted, each with its walk.
+import browser
 import extra/sortable
 import ../pane_changes
 import ../attention
@@ -28,12 +29,18 @@ pub view FittingOrder() {
   live firsts = @previewed.deliveries.filter_map(it => @previewed.panes.get(it.start)?.mark)
 
   // A pane can be chosen on the drawing too, where its row may be out of sight. On a narrow screen
-  // the list is under the drawing, and showing the row would scroll that away.
-  task reveal_chosen {
-    restart on attention.carry?.pane.mark
+  // the list is under the drawing, and moving the page would scroll that away.
+  task reveal_sought {
+    restart on attention.sought, attention.carry?.pane.mark
 
     await next_draw()
-    if Window.matches_media("(min-width: 62rem)") { Window.scroll_into_view("chosen-pane") }
+    if attention.sought.is_heading {
+      scroll_list_to("shown-delivery", :start)
+    } else if Window.matches_media("(min-width: 62rem)") {
+      Window.scroll_into_view("chosen-pane")
+    } else {
+      scroll_list_to("chosen-pane", :nearest)
+    }
   }
 
   <section class="order">
@@ -61,8 +68,16 @@ pub view FittingOrder() {
   </section>
 }
 
+// The browser scrolls the page along with the list, so this puts the page back.
+fn scroll_list_to(id: Str, block: ScrollLogicalPosition) {
+  element = document.get_element_by_id(id) else return
+  (left, top) = (window.scroll_x, window.scroll_y)
+  element.scroll_into_view(block: block)
+  window.scroll_to(left, top)
+}
+
 view Heading(number: Int, delivery: Delivery) {
-  <h3>
+  <h3 id={if delivery.id == attention.shown.delivery.id { "shown-delivery" } else { none }}>
     <span class="caption">"Delivery {number}"</span>" "
     if delivery.is_sent { <span class="sent">"Sent"</span>" " }
     <span class="muted">{delivery.due}</span>

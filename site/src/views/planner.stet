@@ -63,7 +63,7 @@ view DeliveryChooser() {
   <select
     aria-label="Delivery on the drawing"
     value={attention.shown.delivery.id}
-    on.change={attention.show_delivery(value)}
+    on.change={attention.pick_delivery(value)}
   >
     for one in desk.open_plan.deliveries key one.delivery.id {
       <option value={one.delivery.id}>{one.title()}</option>
