@@ -4,6 +4,7 @@ import json
 import random { Rng }
 import test_tabs { BrowserTab, css, wait }
 import ./hand { Tool }
+import ./rules/deliveries { can_join }
 import ./rules/geometry { Point }
 import ./rules/job { Job, floor_names }
 import ./rules/parts { Part }
@@ -33,6 +34,7 @@ pub table Change  | needs_layout: Bool {
   start_delivery  | false
   join_delivery   | false
   set_due         | false
+  toggle_sent     | false
   plan_deliveries | false
   change_pane     | false
   remove_pane     | false
@@ -99,14 +101,17 @@ pub fn make_change(tab: BrowserTab, change: Change, job: Job, edit rng: Rng) {
       if job.panes.is_empty() { return }
       tab.click(if change == :place_all { "Use the nearest racks" } else { "Plan the deliveries" })
     }
-    :start_delivery => if shown.panes.size > 1 {
+    :start_delivery => if shown.panes.size > 1 and not shown.has_sent_delivery() {
       visits.start_delivery(tab, shown.panes[rng.between(1, shown.panes.size - 1)].mark)
     }
-    :join_delivery => if job.deliveries.size > 1 {
-      visits.join_delivery(tab, rng.between(2, job.deliveries.size))
+    :join_delivery => {
+      joinable = job.deliveries.filter(it => can_join(job, it.id))
+      at = job.deliveries.find(rng.choice(joinable) else return) else panic("it's one of them")
+      visits.join_delivery(tab, at + 1)
     }
+    :toggle_sent => visits.toggle_sent(tab, rng.between(1, job.deliveries.size))
     :set_due => visits.set_due(tab, rng.between(1, job.deliveries.size), "Day {rng.below(1000)}")
-    :paste_panes => paste_panes(tab, edit rng)
+    :paste_panes => paste_panes(tab, job, edit rng)
     :set_limit => set(tab, "Each person in a team, kg", rng.between(5, 19))
     :set_clearance => set(tab, "Room all round the glass, mm", rng.between(125, 500))
     :set_gear_room => set(tab, "Room all round with lifting gear, mm", rng.between(125, 600))
@@ -206,12 +211,15 @@ fn change_pane(tab: BrowserTab, change: Change, job: Job, edit rng: Rng) {
   tab.type("Width, mm", "{rng.between(300, 2800)}")
   tab.type("Place in the fitting order", "{rng.between(1, job.panes.size)}")
   tab.click("Save")
+
+  // The form stays open if a sent delivery can't take the change.
+  if job.has_sent_delivery() and tab.is_visible("Cancel") { tab.click("Cancel") }
 }
 
-fn paste_panes(tab: BrowserTab, edit rng: Rng) {
+fn paste_panes(tab: BrowserTab, job: Job, edit rng: Rng) {
   tab.click("Schedule")
   tab.click("Paste a schedule")
-  if rng.chance(0.7) { tab.click("Replace the present schedule") }
+  if rng.chance(0.7) and not job.has_sent_delivery() { tab.click("Replace the present schedule") }
   batch = rng.below(1_000_000)
   tab.type(css("textarea"), "G{batch} 1 900 700 6\nH{batch} 2 1400 600 6")
   tab.click("Take 2 panes")

@@ -52,7 +52,10 @@ fn expect_shown(tab: BrowserTab, job: Job) {
   expect tab.texts(css(".order b")) == job.panes.map(it => it.mark)
   expect visits.walks(tab) == plans.flat_map(it => it.carries.map(wording.walk))
   expect visits.first_panes(tab) == plans.filter_map(it => it.job.panes.first()?.mark)
-  for at, delivery in job.deliveries { expect tab.value("Delivery {at + 1} due") == delivery.due }
+  for at, delivery in job.deliveries {
+    expect tab.value("Delivery {at + 1} due") == delivery.due
+    expect tab.is_checked("Delivery {at + 1} sent") == delivery.is_sent
+  }
 
   tab.click("Floor sheets")
   for at, fresh in plans {
@@ -189,6 +192,34 @@ test "a long run with every kind of change can be undone and redone" {
   expect versions.jobs.size > 10
   versions.go_to(tab, 0)
   versions.go_to(tab, versions.jobs.size - 1)
+}
+
+// What the loading sheets that say "Sent" tell the supplier: each rack, and its panes and sizes.
+fn sent_sheets(tab: BrowserTab) -> List<Text> {
+  tab.click("Loading sheets")
+  cells = tab.texts(css("article:has(.sent):has(figure) :is(h2, tbody tr > :nth-child(-n+3))"))
+  tab.click("Plan")
+  cells
+}
+
+test "while a delivery is ticked, no run of changes rewrites what the supplier was sent" {
+  set_time_limit(10m)
+  var rng = random.new(each(1..=3)), job = busy_job()
+  deliveries.start_at(edit job, 1)
+  job.deliveries[1].is_sent = true
+  tab = open_with(job)
+  sent = sent_sheets(tab)
+  expect sent.join(" ") == "Rack A 1 P3 1000 × 1000 × 10 Rack B 1 P2 500 × 1000 × 10"
+  var kinds = Change.all.filter(it => {
+    not it.needs_layout and it is not :toggle_sent | :start_blank | :load_sample | :reopen
+  })
+
+  kinds += [:choose_rack, :change_pane, :remove_pane, :limit_rack]
+  rng.shuffle(edit kinds)
+  for kind in kinds {
+    make_change(tab, kind, stored_job(tab), edit rng)
+    expect sent_sheets(tab) == sent
+  }
 }
 
 test "Undo goes back 200 changes, and a reload clears it" {
