@@ -25,7 +25,8 @@ var chosen_mark: Text = "P10"
 var chosen_part: Int? = none
 var chosen_step: Int? = none
 
-// What the fitting order is to bring into view. It counts the requests, so that one can be repeated.
+// What the fitting order is to bring into view. It counts the requests, so that one can be
+// repeated.
 pub data Sought { is_heading: Bool = false, requests: Int = 0 }
 pub var sought = Sought {}
 

@@ -5,19 +5,19 @@ import ./job { Job }
 import ./loading { load }
 import ./pane { Pane }
 
-// The glass on one of a delivery's racks, from the front to the back. There's none if the delivery
-// or the rack is missing. Which opening a pane goes to is no part of it.
-spec fn glass_on(job: Job, delivery_id: Int, letter: Text) -> [Pane] {
-  position = job.position_of(delivery_id) else return []
-  own = job.only(position)
+// The glass on a rack, from the front to the back, in a job of one delivery. Which opening a pane
+// goes to is no part of it.
+spec fn glass_on(own: Job, letter: Text) -> [Pane] {
   at = own.racks().find_where(it => it.letter == letter) else return []
   load(own.panes, own.racks()).stacks[at].map(turn => Pane { ..own.panes[turn], opening: "" })
 }
 
-spec fn holds_the_same(before: Job, after: Job, delivery_id: Int) -> Bool {
-  every letter: Text {
-    glass_on(after, delivery_id, letter) == glass_on(before, delivery_id, letter)
-  }
+spec fn holds_the_same(was: Job, now: Job) -> Bool {
+  every letter: Text { glass_on(now, letter) == glass_on(was, letter) }
+}
+
+spec fn is_kept(before: Job, after: Job, delivery_id: Int) -> Bool {
+  holds_the_same(alone(before, delivery_id), alone(after, delivery_id))
 }
 
 // The position in `before` of a sent delivery whose racks hold something else in `after`.
@@ -25,29 +25,44 @@ pub fn first_disturbed(before: Job, after: Job) -> Int? {
   require before.has_unbroken_runs() and after.has_unbroken_runs()
   claim if result is none {
     every delivery in before.deliveries {
-      if delivery.is_sent { holds_the_same(before, after, delivery.id) }
+      if delivery.is_sent { is_kept(before, after, delivery.id) }
     }
   }
 
   claim if result is some(at) {
     before.deliveries.get(at) is some(delivery)
       and delivery.is_sent
-      and not holds_the_same(before, after, delivery.id)
+      and not is_kept(before, after, delivery.id)
   }
 
-  before.deliveries.find_where(it => it.is_sent and is_disturbed(before, after, it.id))
+  before.deliveries.find_where(it => {
+    it.is_sent and differs(alone(before, it.id), alone(after, it.id))
+  })
 }
 
-fn is_disturbed(before: Job, after: Job, delivery_id: Int) -> Bool {
-  (was, now) = (delivery_alone(before, delivery_id), delivery_alone(after, delivery_id))
-  (was.racks() + now.racks()).any(rack => stack_on(was, rack.letter) != stack_on(now, rack.letter))
-}
+// A delivery that has gone has no racks, and so holds nothing.
+fn alone(job: Job, delivery_id: Int) -> Job {
+  require job.has_unbroken_runs()
+  claim every at, delivery in job.deliveries {
+    if delivery.id == delivery_id and job.deliveries[..at].all(it => it.id != delivery_id) {
+      result == job.only(at)
+    }
+  }
 
-fn delivery_alone(job: Job, delivery_id: Int) -> Job {
+  claim if job.deliveries.all(it => it.id != delivery_id) { result.racks().is_empty() }
+
   job.only(job.position_of(delivery_id) else return Job {})
 }
 
+fn differs(was: Job, now: Job) -> Bool {
+  claim result == not holds_the_same(was, now)
+
+  (was.racks() + now.racks()).any(rack => stack_on(was, rack.letter) != stack_on(now, rack.letter))
+}
+
 fn stack_on(own: Job, letter: Text) -> List<Pane> {
+  claim result == glass_on(own, letter)
+
   racks = own.racks()
   at = racks.find_where(it => it.letter == letter) else return []
   load(own.panes, racks).stacks[at].map(turn => Pane { ..own.panes[turn], opening: "" })

@@ -94,6 +94,7 @@ pub view PasteDialog(on.close) {
 
 view DeliveryNote(job: Job) {
   count = job.deliveries.size
+
   if job.has_sent_delivery() {
     <p class="deliveries muted">
       "{wording.sent_ones(job)} sent, so the schedule can't be replaced. {destination(job)}"
