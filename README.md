@@ -137,7 +137,8 @@ unticked. While a delivery is ticked:
   removed, and nor can the floor that it stands on.
 - Any other change is made as usual, and the routes and crews follow. That includes moving and turning
   its racks, its note, the building, the settings, and which opening a pane goes to.
-- A pane that it left unplaced can go with a later delivery, by being given a place there.
+- A pane that it left unplaced can go with a later delivery, by being given a place there. If there's
+  no later one yet, a paste starts one.
 - "Place unplaced panes", "Use the nearest racks", "Plan the deliveries" and a paste's own placing leave
   it alone. The three buttons' messages say which deliveries they skipped, and blame the racks only for
   the others' unplaced panes.
@@ -151,7 +152,7 @@ unticked. While a delivery is ticked:
 ## The rules that it keeps
 
 The proofs are about the plan that the page draws from, for any job that's planned without a panic.
-What the screens, the sheets and the CSV then show is only tested. After the first two rules, "plan"
+What the screens, the sheets and the CSV then show is only tested. After the first three rules, "plan"
 and "job" mean one delivery's.
 
 **Each delivery's loading, routes and crews are what they'd be if it were the whole job.** It's proved
@@ -161,9 +162,17 @@ leaves the other deliveries alone is only tested.
 
 **Every pane is in exactly one delivery, and none is fitted before a pane of an earlier one.** It's
 proved that the deliveries' panes, one delivery after another, are just the fitting order. It's also
-proved that splitting, joining, moving and removing leave unbroken runs, with none empty unless the
-job is. That's checked again on every change, and when a job is opened. Which delivery a pane joins,
-and which racks and note are kept, are only tested, against a slow model.
+proved that splitting, joining, moving, removing and pasting leave unbroken runs, with none empty
+unless the job is. That's checked again on every change, and when a job is opened. Which delivery a
+pane joins, and which racks, note and tick are kept, are only tested, against a slow model.
+
+**Until it's unticked, a sent delivery's racks hold the panes that were sent, in the order that was
+sent.** That's checked on every change. The check is proved to refuse a change just when one of a sent
+delivery's racks would hold other marks or sizes, or hold them in another order. It's also tested
+against the supplier's lists. That the page puts every change through it is only tested, with each
+control that could alter a rack and with random runs. Undo, Redo and opening another job bring back a
+whole job with its own ticks, and aren't checked. That the three buttons and a paste skip a sent
+delivery, and that it isn't offered for splitting or joining, are only tested.
 
 **Every pane is on exactly one rack, or is listed as unplaced.** That's proved of each plan, for its
 own job's panes and racks. It's proved that each rack has one list for the supplier, that a loaded
@@ -281,7 +290,8 @@ then took 0.4 s, and changing a setting 1.8 s. On the largest sheet, with four f
 ## The code
 
 site/src/rules/ has the rules, with no state or views. Start at plan.stet, which puts them together
-for one delivery, and job_plan.stet, which does that for each. deliveries.stet splits and joins them.
+for one delivery, and job_plan.stet, which does that for each. deliveries.stet splits and joins them,
+and sent.stet has the check that desk.stet makes for the sent ones.
 See loading.stet and clearance.stet for the claims. no_harm.stet states what "clear" promises, in
 the terms of fabric.stet and glass.stet, and those three hold only specs and proofs. In site/src/,
 desk.stet holds the job and its history, attention.stet what's chosen, hand.stet the tool and the
