@@ -151,14 +151,18 @@ unticked. While a delivery is ticked:
 
 ## The rules that it keeps
 
-The proofs are about the plan that the page draws from, for any job that's planned without a panic.
-What the screens, the sheets and the CSV then show is only tested. After the first three rules, "plan"
-and "job" mean one delivery's.
+The page works out a plan from the saved job: the loading, the routes and the crews. The proofs are
+about that plan, whenever planning finishes. These gaps apply to all the rules below:
 
-**Each delivery's loading, routes and crews are what they'd be if it were the whole job.** It's proved
-that each delivery's plan is the one that's made afresh for a job with the same building and settings
-and just its own panes and racks, even where an earlier plan is reused. That a change to a rack
-leaves the other deliveries alone is only tested.
+- That the job holds what you pasted, typed and drew is only tested. A pane with the wrong size or
+  opening is planned as it stands.
+- What the screens, the sheets and the CSV show of the plan is only tested.
+- A change is checked against the job as its own tab last saw it. It can overwrite what another tab
+  saved while it was being worked out, even a "Sent" tick.
+
+**Each delivery's loading, routes and crews are what they'd be if it were the whole job.** That's
+proved, even where an earlier plan is reused. That a change to a rack leaves the other deliveries
+alone is only tested.
 
 **Every pane is in exactly one delivery, and none is fitted before a pane of an earlier one.** It's
 proved that the deliveries' panes, one delivery after another, are just the fitting order. It's also
@@ -167,31 +171,32 @@ unless the job is. That's checked again on every change, and when a job is opene
 pane joins, and which racks, note and tick are kept, are only tested, against a slow model.
 
 **Until it's unticked, a sent delivery's racks hold the panes that were sent, in the order that was
-sent.** That's checked on every change. The check is proved to refuse a change just when one of a sent
-delivery's racks would hold other marks or sizes, or hold them in another order. It's also tested
-against the supplier's lists. That the page puts every change through it is only tested, with each
-control that could alter a rack and with random runs. Undo, Redo and opening another job bring back a
-whole job with its own ticks, and aren't checked. That the three buttons and a paste skip a sent
-delivery, and that it isn't offered for splitting or joining, are only tested.
+sent.** Each change is checked for that. The check is proved to refuse just the changes that would put
+other marks or sizes on a sent rack, or put them in another order. It doesn't cover the rest of a sent
+sheet, such as the delivery's number or a pane's opening. Undo, Redo and opening another job bring back
+a whole job with its own ticks, and aren't checked. These are only tested:
 
-**Every pane is on exactly one rack, or is listed as unplaced.** That's proved of each plan, for its
-own job's panes and racks. It's proved that each rack has one list for the supplier, that a loaded
-pane is on its own rack's list once and on no other, and that an unplaced pane is on none. It's also
-proved that no rack gets a pane that's too long for it, too many panes or too much weight, and that
-a pane is unplaced only if it has no rack or its rack can't take it. Which reason is given is only
-tested.
+- that every other change goes through the check
+- that choosing racks, planning the deliveries and pasting skip a sent delivery
+- that it isn't offered for splitting or joining
 
-**Choosing racks for you never unloads a pane.** That's checked on every call, by a check that's
-proved to let through only a choice that changes nothing but racks and keeps every loaded pane
-loaded. That the choice passes it, and is the one that's described above, is only tested, against a
-slow model that tries every way of loading a small job.
+**Every pane is on exactly one rack, or is listed as unplaced.** That's proved in each delivery. It's
+proved that each rack has one list for the supplier, that a loaded pane is on its own rack's list once
+and on no other, and that an unplaced pane is on none. It's also proved that no rack gets a pane
+that's too long for it, too many panes or too much weight, and that a pane is unplaced only if it has
+no rack or its rack can't take it. Which reason is given is only tested.
+
+**Choosing racks for you never unloads a pane.** That's checked each time, and the check is proved to
+pass only a choice that changes nothing but racks and keeps every loaded pane loaded. That a choice
+is always found, and follows "Choosing racks" above, is only tested, against a slow model that tries
+every way of loading a small job.
 
 **"Plan the deliveries" never joins deliveries, reorders panes or unloads one.** The first two are
-proved, and the third is checked on every call, by that same check of the loading. Which racks it
-chooses, and where it starts deliveries, are only tested, against a slow model.
+proved, and the third is checked each time, in the same way. Which racks it chooses, and where it
+starts deliveries, are only tested, against a slow model.
 
 **No pane is buried behind one that's fitted later.** That's proved of each rack's stack, and of the
-supplier's lists.
+supplier's lists. A blocked pane keeps its place there, in front of those that are fitted after it.
 
 **A route is clear only if the pane passes every door and corner.** A search proposes each route,
 and it's checked every time, by a check that's proved to accept just the clear ones. These are
@@ -200,12 +205,13 @@ proved of each carry that a plan calls clear:
 - It starts in front of the pane's own rack, and ends in front of its own opening.
 - Each step slides at most one square of the grid, turns one heading on the spot, or goes up or
   down one floor in the middle of one of the job's flights.
-- All through each step, the pane keeps the job's side room from every wall, jamb, rack and side of
-  a flight on the floor that it's on, and from every door or flight that's too low for it. A rack
-  on a flight counts on both floors. Nothing has been imagined away. That's to within a millimeter,
-  for a line that's never shorter than the glass.
+- All through each step, the pane keeps its side room, to within a millimeter, from every wall, jamb
+  and side of a flight on the floor that it's on. It keeps the same from its delivery's racks, and
+  from every door or flight that's too low for it. A rack on a flight counts on both floors.
+- The pane counts as a line that's at least as long as the glass. So the glass's own thickness comes
+  out of the side room.
 - If it's to be lifted by gear, it keeps the gear's room in the same way, where that's larger.
-- No other obstacle is between the rack and the start. The pane has no side room there.
+- Nothing stands between its rack and the start of the route, though it gets no side room there.
 
 A planner that called everything blocked would keep those claims too. These are only tested:
 
@@ -233,11 +239,11 @@ is a pane's weight. The limits for stairs are proved to apply just when a clear 
 floors, or takes the pane's middle onto a flight. A pane with no clear route goes by the floors of
 its rack and its opening.
 
-**No carry is clear if it needs lifting gear on stairs,** in that same sense. That's proved. A pane
-that no crew may take on stairs goes by a route without them, with the crew or the gear for the
-level. It's blocked as too heavy if its opening is on another floor than its rack, or if only stairs
-lead there or would give it a clear route. Finding the level route, and giving that reason, are only
-tested.
+**No carry is clear if it needs lifting gear on stairs.** That's proved: such a pane's route never
+changes floors, or takes its middle onto a flight. It goes by a level route, with the crew or the gear
+for the level. It's blocked as too heavy if its opening is on another floor than its rack, or if only
+stairs lead there or would give it a clear route. Finding the level route, and giving that reason, are
+only tested.
 
 **Each headed column of a pasted schedule is read, listed as not read, or the reason for a refusal.**
 That's tested with random headings, and not proved.
