@@ -8,7 +8,7 @@ import ./rules/loading { Rack }
 import ./rules/pane { Pane }
 import ./rules/sketch { put }
 import ./views/routes { line_of }
-import ./visits { open_with, pull }
+import ./visits { open_with, pull, stored_job }
 import ./wording
 import ./rules/plan { Plan }
 
@@ -29,10 +29,6 @@ fn busy_job() -> Job {
 
   deliveries.start_at(edit job, 4)
   job
-}
-
-fn stored_job(tab: BrowserTab) -> Job {
-  read_job(tab.stored(:local, "job") else "") else panic("the page saves only what it can read")
 }
 
 // The deliveries, the positions, the routes and the loading order that the page shows are all this

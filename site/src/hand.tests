@@ -1,7 +1,10 @@
 import random
 import test_tabs { BrowserTab, css, wait }
+import ./rules/geometry { Rect }
 import ./rules/hut { glass }
-import ./visits { click_at, hut_job, open_with, point, walks }
+import ./rules/outside
+import ./rules/school { sample_school }
+import ./visits { click_at, hut_job, open_with, point, stored_job, totals, walks }
 
 with test_tabs
 
@@ -136,4 +139,57 @@ test "a drag by the keys is dropped by Escape or by leaving the drawing" {
   tab.press(way_out)
   expect walks(tab)[0] == "10.8 m" and tab.is_disabled("Undo")
   expect tab.count(css(".crosshair")) == (if way_out == "escape" { 1 } else { 0 })
+}
+
+// Whether the ground floor is shaded as yard there.
+fn is_outdoors(job: Job, x: Int, y: Int) -> Bool {
+  outside.areas(job, 0).any(it => it.holds(Point { x, y }))
+}
+
+fn has_wall(job: Job, from: (Int, Int), to: (Int, Int)) -> Bool {
+  wanted = Rect.between(Point { x: from.0, y: from.1 }, Point { x: to.0, y: to.1 })
+  job.parts.any(it => it.floor == 0 and Rect.between(it.at, it.end()) == wanted)
+}
+
+test "moving the classrooms' south wall leaves the hall closed, and P19 blocked" {
+  set_time_limit(120s)
+  tab = open_with(sample_school())
+  tab.click("Adjust")
+  click_at(tab, 29_500, 16_000)
+  tab.type("Clear height, mm", "2050")
+  tab.press("enter")
+  visits.drag(tab, (10_750, 16_000), (10_750, 15_000))
+  moved = stored_job(tab)
+  expect has_wall(moved, (3000, 15_000), (26_000, 15_000))
+  expect has_wall(moved, (26_000, 2000), (26_000, 16_000)) and not is_outdoors(moved, 29_000, 9000)
+  expect totals(tab) == "22, 19, 2, 1, 535.0 m"
+  tab.click("Trace P19")
+  expect tab.has_text(css(".carry"), "There's too little headroom at Door D4.")
+}
+
+test "moving the hall's south wall leaves the staff room closed" {
+  set_time_limit(120s)
+  tab = open_with(sample_school())
+  tab.click("Adjust")
+  visits.drag(tab, (31_500, 16_000), (31_500, 15_000))
+  expect not is_outdoors(stored_job(tab), 24_000, 13_000)
+  expect walks(tab)[14] == "23.4 m" and totals(tab) == "22, 20, 1, 1, 563.7 m"
+  tab.click("Trace P15")
+  expect tab.has_text(css(".carry"), "D11")
+}
+
+test "moving one piece of a wall joins it to the other, in one step for Undo" {
+  set_time_limit(120s)
+  tab = open_with(Job {})
+  tab.click("Wall")
+  corners = [(4000, 4000), (12_000, 4000), (12_000, 10_000), (8000, 10_000), (4000, 10_000)]
+  for at in 0..5 { visits.drag(tab, corners[at], corners[(at + 1) % 5]) }
+  drawn = stored_job(tab)
+  tab.click("Adjust")
+  visits.drag(tab, (10_000, 10_000), (10_000, 11_000))
+  moved = stored_job(tab)
+  expect has_wall(moved, (8000, 10_000), (8000, 11_000)) and moved.parts.size == 6
+  expect not is_outdoors(moved, 10_000, 10_500)
+  tab.click("Undo")
+  expect stored_job(tab) == drawn
 }

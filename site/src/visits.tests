@@ -4,6 +4,7 @@ import test_tabs { BrowserTab, css, open_blank_tab }
 import ./rules/deliveries
 import ./rules/hut { glass }
 import ./rules/job { Job }
+import ./rules/job_file { read_job }
 import ./rules/school { sample_school }
 
 pub fn open_with(job: Job) -> BrowserTab {
@@ -11,6 +12,10 @@ pub fn open_with(job: Job) -> BrowserTab {
   tab.store(:local, "job", json.encode(job))
   tab.visit("/")
   tab
+}
+
+pub fn stored_job(tab: BrowserTab) -> Job {
+  read_job(tab.stored(:local, "job") else "") else panic("the page saves only what it can read")
 }
 
 // The panes weigh 50, 12.5 and 25 kg. Each walks 10.75 m, which shows as 10.8.
