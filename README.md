@@ -45,6 +45,17 @@ It opens on a two-story school, where one pane is too long for the landing and o
   that another took the place of. Undo goes back 200 changes, and is cleared by a reload or by a
   change in another tab.
 
+## Changing the building
+
+A wall that's moved takes along its doors and openings, and the ends of the walls that are square to
+it and end on it. Walls that met stay joined: none is cut back from another that it meets, and a new
+piece of wall closes any gap that's left. All of that is one change. Stretching or removing a wall
+closes no gap.
+
+- The wall stops at a door or an opening in a wall whose end it's taking along. It also stops 250 mm
+  short of lying where one of its own doors would go through another wall.
+- The floor that it passes over goes to the room that grows, along with any other door that's there.
+
 ## Pasting a schedule
 
 Without a line of headings, the columns are in the order below. With one, they can be in any order.
@@ -244,6 +255,10 @@ changes floors, or takes its middle onto a flight. It goes by a level route, wit
 for the level. It's blocked as too heavy if its opening is on another floor than its rack, or if only
 stairs lead there or would give it a clear route. Finding the level route, and giving that reason, are
 only tested.
+
+**Moving a wall never opens a way into a room.** Rooms that were apart stay apart, but for the floor
+that the wall passes over, and no wall that stays put gains a doorway. That's tested in random
+drawings, against a slow model, and not proved.
 
 **Each headed column of a pasted schedule is read, listed as not read, or the reason for a refusal.**
 That's tested with random headings, and not proved.

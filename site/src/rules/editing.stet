@@ -54,14 +54,13 @@ fn next_letter(job: Job, delivery_id: Int) -> Text {
 
 // Puts the part in the nearest wall, facing the side that the point is on. Two can't share a spot.
 fn set_in_wall(job: Job, part: Part, point: Point) -> Part? {
-  walls = job.parts.filter(it => it.floor == part.floor and it.shape is :wall(_))
-  wall = try walls.min_by(it => {
+  wall = try walls_on(job, part.floor).min_by(it => {
     // Where two walls meet, it goes in the one that doesn't turn it.
     would_turn = it.facing.is_east_west() == part.facing.is_east_west()
     (it.footprint().distance_to(point).to_int_clamped(), would_turn)
   })
 
-  at = Rect.between(wall.at, wall.end()).nearest_to(point.snapped())
+  at = wall.line().nearest_to(point.snapped())
   if wall.footprint().distance_to(point) > wall_reach { return none }
   if job.parts.any(it => it.id != part.id and it.is_set_in(wall) and it.at == at) { return none }
   side = wall.facing.turned()
@@ -90,19 +89,26 @@ fn move_wall(edit job: Job, wall: Part, to: Point) {
     Point { ..wall.at, x: to.x }
   }
 
-  pull(edit job, wall.at, wanted, (tried, at) => shift_wall(edit tried, wall, at.minus(wall.at)))
+  others = walls_on(job, wall.floor).filter(it => it.id != wall.id)
+  pull(edit job, wall.at, wanted, (tried, at) => {
+    shift_wall(edit tried, wall, at.minus(wall.at))
+    not has_door_through_another(tried, Part { ..wall, at })
+  })
+
+  moved = job.part(wall.id) else panic("a move removes nothing")
+  rejoin(edit job, wall, others, moved.at.minus(wall.at))
 }
 
-// Makes the change with `to`, or else with the nearest point on the way back to `from` that leaves
-// no door or opening without its wall. Both are on one line of the grid.
-fn pull(edit job: Job, from: Point, to: Point, make_change: fn(edit Job, Point)) {
+// Makes the change with `to`, or else with the nearest point on the way back to `from` where it
+// returns true and leaves no door or opening without its wall. Both are on one line of the grid.
+fn pull(edit job: Job, from: Point, to: Point, make_change: fn(edit Job, Point) -> Bool) {
   held = Set.of(job.parts.filter(part => is_in_a_wall(job, part)).map(part => part.id))
   step_back = Point { x: (from.x - to.x).sign() * grid, y: (from.y - to.y).sign() * grid }
   var point = to
   while point != from {
     var tried = copy job
-    make_change(edit tried, point)
-    if tried.parts.all(part => not held.has(part.id) or is_in_a_wall(tried, part)) {
+    if make_change(edit tried, point)
+        and tried.parts.all(part => not held.has(part.id) or is_in_a_wall(tried, part)) {
       job = tried
       return
     }
@@ -113,15 +119,26 @@ fn pull(edit job: Job, from: Point, to: Point, make_change: fn(edit Job, Point))
 
 fn is_in_a_wall(job: Job, part: Part) -> Bool { job.parts.any(wall => part.is_set_in(wall)) }
 
+fn walls_on(job: Job, floor: Int) -> List<Part> {
+  job.parts.filter(it => it.floor == floor and it.shape is :wall(_))
+}
+
+// A doorway goes through every wall that it lies on, and so would be a way into that wall's room.
+fn has_door_through_another(job: Job, wall: Part) -> Bool {
+  doors = job.parts.filter(it => it.shape is :door(_) and it.is_set_in(wall))
+  walls_on(job, wall.floor).any(other => {
+    other.id != wall.id
+      and other.facing.is_east_west() == wall.facing.is_east_west()
+      and doors.any(door => door.footprint().overlaps(other.footprint()))
+  })
+}
+
 fn shift_wall(edit job: Job, wall: Part, shift: Point) {
-  line = Rect.between(wall.at, wall.end())
   for edit part in job.parts {
     if part.id == wall.id or part.is_set_in(wall) {
       part.at = part.at.plus(shift)
-    } else if part.shape is :wall(_)
-        and part.floor == wall.floor
-        and part.facing.is_east_west() != wall.facing.is_east_west() {
-      [from, end] = [part.at, part.end()].map(it => if line.holds(it) {
+    } else if ends_on(part, wall) {
+      [from, end] = [part.at, part.end()].map(it => if wall.line().holds(it) {
         it.plus(shift)
       } else {
         it
@@ -130,6 +147,85 @@ fn shift_wall(edit job: Job, wall: Part, shift: Point) {
       if wall_between(part.id, part.floor, from, end) is some(stretched) { part = stretched }
     }
   }
+}
+
+// Whether the part is a wall that's square to this one, and has an end on it.
+fn ends_on(part: Part, wall: Part) -> Bool {
+  part.shape is :wall(_)
+    and part.floor == wall.floor
+    and part.facing.is_east_west() != wall.facing.is_east_west()
+    and (wall.line().holds(part.at) or wall.line().holds(part.end()))
+}
+
+// Where two walls meet. That's a point, unless one lies over the other.
+fn joint_of(a: Part, b: Part) -> Rect? {
+  shared = a.line().shared_with(b.line())
+  if shared.width() >= 0 and shared.height() >= 0 { shared } else { none }
+}
+
+// Walls that met stay joined, so that no room is left open. The wall and the others on its floor
+// are given as they were before the shift.
+fn rejoin(edit job: Job, wall: Part, others: [Part], shift: Point) {
+  staying = others.filter(it => not ends_on(it, wall))
+  for was in others.filter(it => ends_on(it, wall)) {
+    for joint in staying.filter_map(it => joint_of(it, was)) { reach(edit job, was.id, joint) }
+  }
+
+  // A long joint can be closed anywhere, so it waits to see what the others have closed.
+  joints = staying.filter_map(it => joint_of(it, wall))
+  for joint in joints.sorted_by(it => it.width() + it.height()) {
+    close_joint(edit job, wall, joint, shift)
+  }
+}
+
+// Lengthens the wall just as far as the joint, which is on its own line, if it falls short.
+fn reach(edit job: Job, id: Int, joint: Rect) {
+  wall = job.part(id) else return
+  point = joint.nearest_to(wall.at)
+  if wall.line().holds(point) { return }
+  is_past_end = wall.line().nearest_to(point) == wall.end()
+  (from, to) = if is_past_end { (wall.at, point) } else { (point, wall.end()) }
+  replace_part(edit job, wall_between(id, wall.floor, from, to) else return)
+}
+
+// Adds what's missing of a wall from the joint to where the moved wall now is. It goes where the
+// least is missing, and at that wall's end if it can, so that none of it is left sticking out.
+fn close_joint(edit job: Job, wall: Part, joint: Rect, shift: Point) {
+  walls = walls_on(job, wall.floor)
+  ends = [wall.at, wall.end()]
+  starts = Set.of((ends + walls.map(it => it.at)).map(it => joint.nearest_to(it)))
+  start = starts.keys().min_by(it => {
+    (gaps_along(walls, it, shift).sum(gap => gap.width() + gap.height()), not ends.has(it))
+  }) else panic("a wall has ends")
+
+  for gap in gaps_along(walls, start, shift) {
+    add_wall(
+      edit job,
+      wall.floor,
+      Point { x: gap.left, y: gap.top },
+      Point { x: gap.right, y: gap.bottom },
+    )
+  }
+}
+
+// The stretches that have no wall, on the way from `start` to where the shift takes it.
+fn gaps_along(walls: [Part], start: Point, shift: Point) -> List<Rect> {
+  step = Point { x: shift.x.sign() * grid, y: shift.y.sign() * grid }
+  var gaps = List<Rect>(), point = start
+  while point != start.plus(shift) {
+    stretch = Rect.between(point, point.plus(step))
+    if not walls.any(it => it.line().covers(stretch)) {
+      if edit gaps.last() is some(last) and last.holds(point) {
+        last = last.joined(stretch)
+      } else {
+        gaps.push(stretch)
+      }
+    }
+
+    point = point.plus(step)
+  }
+
+  gaps
 }
 
 // Walls are square to the sheet, so this one runs whichever way `to` mostly lies.
@@ -157,7 +253,11 @@ pub fn stretch_wall(edit job: Job, id: Int, fixed: Point, to: Point) {
 
   loose = if wall.at == fixed { wall.end() } else { wall.at }
   pull(edit job, loose, grid_point(job, end), (tried, at) => {
-    replace_part(edit tried, wall_between(id, wall.floor, fixed, at) else return)
+    if wall_between(id, wall.floor, fixed, at) is some(stretched) {
+      replace_part(edit tried, stretched)
+    }
+
+    true
   })
 }
 
@@ -198,7 +298,7 @@ pub fn remove_part(edit job: Job, id: Int) {
 pub fn add_floor(edit job: Job) {
   floor = job.floor_count
   job.floor_count = FloorCount.of(floor + 1) else return
-  for wall in job.parts.filter(it => it.floor == floor - 1 and it.shape is :wall(_)) {
+  for wall in walls_on(job, floor - 1) {
     job.parts.push(Part { ..wall, id: job.next_part_id(), floor })
   }
 }

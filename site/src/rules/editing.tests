@@ -3,7 +3,7 @@ import ./deliveries
 import ./hut { door_id, glass, opening_id, rack_id }
 import ./job_file { is_sound }
 import ./plan { Plan }
-import ./sketch { put }
+import ./sketch { put, put_box }
 
 fn at(x: Int, y: Int) -> Point { Point { x, y } }
 
@@ -31,6 +31,43 @@ test "a room isn't made so small that an opening is left out in the yard" {
   move_part(edit job, 1, at(0, -3000))
   expect Plan(job).carries[0].is_blocked()
   expect job.parts[1].at == at(1000, 8000)
+}
+
+test "a wall stops short of putting its door through another room's wall" {
+  var job = hut.hut()
+  put_box(edit job, 0, 2000, 10_000, 9000, 12_000)
+  move_part(edit job, 1, at(0, 1000))
+  expect job.parts[door_id].at == at(5000, 9750)
+}
+
+test "a wall that's moved past the end of one that it met is joined to it, by one piece" {
+  var job = Job {}
+  put(edit job, 0, 5000, 1000, :south, :wall(4000))
+  put(edit job, 0, 5000, 3000, :east, :wall(3000))
+  move_part(edit job, 1, at(0, 3000))
+  move_part(edit job, 1, at(0, 250))
+  expect job.parts.map(it => (it.at, it.end())) == [
+    (at(5000, 1000), at(5000, 5000)),
+    (at(5000, 6250), at(8000, 6250)),
+    (at(5000, 5000), at(5000, 6250)),
+  ]
+}
+
+test "a wall that's cut back stops at the last one that it meets" {
+  var job = hut.hut()
+  put(edit job, 0, 11_000, 8000, :east, :wall(3000))
+  move_part(edit job, 1, at(0, -3000))
+  expect job.parts[2].end() == at(1000, 6000) and job.parts[3].end() == at(11_000, 8000)
+  expect job.parts.size == hut.hut().parts.size + 1
+}
+
+test "a room isn't made so small that its door to the next one opens on the yard" {
+  var job = hut.hut()
+  put_box(edit job, 0, 11_000, 1000, 15_000, 9000)
+  put(edit job, 0, 11_000, 7000, :east, :door(Door { number: "D2" }))
+  job.parts.retain(it => it.id != 3)
+  move_part(edit job, 1, at(0, -4000))
+  expect job.parts[1].at == at(1000, 7000)
 }
 
 test "a wall is shortened only as far as its door" {

@@ -52,6 +52,9 @@ pub fn Part.end(self) -> Point {
   if @shape is :wall(length) { @at.toward(@facing, length) } else { @at }
 }
 
+// The middle of a wall, from end to end, with no thickness.
+pub fn Part.line(self) -> Rect { Rect.between(@at, @end()) }
+
 // An opening and a room's name take up no floor, so theirs is just the size of their symbol.
 pub fn Part.footprint(self) -> Rect {
   match @shape {
@@ -98,7 +101,7 @@ pub fn Part.is_set_in(self, wall: Part) -> Bool {
     and wall.shape is :wall(_)
     and wall.floor == @floor
     and wall.facing.is_east_west() != @facing.is_east_west()
-    and Rect.between(wall.at, wall.end()).holds(@at)
+    and wall.line().holds(@at)
 }
 
 // What a door, a flight, an opening or a rack is known by.
