@@ -1,8 +1,10 @@
 // The changes that can be made to a drawing. Points come from the pointer, so they may be anywhere.
+// Each change claims that it leaves the schedule alone, but for the panes of a rack that's removed.
 import ./geometry { Facing, Point, Rect, grid }
 import ./job { FloorCount, Job, is_same_name }
 import ./job_file { fits }
 import ./loading { Rack }
+import ./pane { Pane }
 import ./parts { Door, Part, Shape, Stairs }
 
 // How far from a wall a door or an opening can be put down, and still go into it.
@@ -19,6 +21,8 @@ pub type Kind = door | opening | stairs | room | rack
 // Returns the new part's id, or none if it needs a wall and there's none near. Only a rack belongs
 // to the delivery.
 pub fn add_part(edit job: Job, kind: Kind, delivery_id: Int, floor: Int, point: Point) -> Int? {
+  claim job.panes == old job.panes
+
   var part = Part {
     id: job.next_part_id(),
     floor,
@@ -69,6 +73,8 @@ fn set_in_wall(job: Job, part: Part, point: Point) -> Part? {
 }
 
 pub fn move_part(edit job: Job, id: Int, offset: Point) {
+  claim job.panes == old job.panes
+
   part = job.part(id) else return
   to = part.at.plus(offset)
   if part.shape is :wall(_) { return move_wall(edit job, part, grid_point(job, to)) }
@@ -237,6 +243,8 @@ fn wall_between(id: Int, floor: Int, from: Point, to: Point) -> Part? {
 }
 
 pub fn add_wall(edit job: Job, floor: Int, from: Point, to: Point) {
+  claim job.panes == old job.panes
+
   job.parts.push(
     wall_between(job.next_part_id(), floor, grid_point(job, from), grid_point(job, to)) else return
   )
@@ -244,6 +252,8 @@ pub fn add_wall(edit job: Job, floor: Int, from: Point, to: Point) {
 
 // Moves the end of the wall that isn't at `fixed`, along the wall's own line.
 pub fn stretch_wall(edit job: Job, id: Int, fixed: Point, to: Point) {
+  claim job.panes == old job.panes
+
   wall = job.part(id) else return
   end = if wall.facing.is_east_west() {
     Point { ..to, y: fixed.y }
@@ -263,6 +273,8 @@ pub fn stretch_wall(edit job: Job, id: Int, fixed: Point, to: Point) {
 
 // What's set in a wall can only face its other side.
 pub fn turn_part(edit job: Job, id: Int) {
+  claim job.panes == old job.panes
+
   part = job.part(id) else return
   if part.shape is :wall(_) | :room(_) { return }
   facing = if part.needs_wall() { part.facing.opposite() } else { part.facing.turned() }
@@ -271,6 +283,8 @@ pub fn turn_part(edit job: Job, id: Int) {
 
 // A renumbered opening keeps its panes.
 pub fn reshape_part(edit job: Job, id: Int, take shape: Shape) {
+  claim job.panes == old job.panes
+
   part = job.part(id) else return
   if part.shape is :opening(was) and shape is :opening(now) {
     for edit pane in job.panes {
@@ -281,9 +295,17 @@ pub fn reshape_part(edit job: Job, id: Int, take shape: Shape) {
   replace_part(edit job, Part { ..part, shape })
 }
 
+spec fn differ_only_in_racks(now: [Pane], was: [Pane]) -> Bool {
+  now.size == was.size and every turn in 0..now.size {
+    Pane { ..now[turn], rack: none } == Pane { ..was[turn], rack: none }
+  }
+}
+
 // A wall's doors and openings go with it, unless another wall has them too. A rack's panes stay,
 // and are unplaced.
 pub fn remove_part(edit job: Job, id: Int) {
+  claim differ_only_in_racks(job.panes, old job.panes)
+
   part = job.part(id) else return
   job.parts.retain(it => it.id != id)
   job.parts = job.parts.filter(it => not it.is_set_in(part) or is_in_a_wall(job, it))
@@ -296,6 +318,8 @@ pub fn remove_part(edit job: Job, id: Int) {
 
 // The new floor starts with the walls of the one below.
 pub fn add_floor(edit job: Job) {
+  claim job.panes == old job.panes
+
   floor = job.floor_count
   job.floor_count = FloorCount.of(floor + 1) else return
   for wall in walls_on(job, floor - 1) {
@@ -304,6 +328,8 @@ pub fn add_floor(edit job: Job) {
 }
 
 pub fn remove_top_floor(edit job: Job) {
+  claim differ_only_in_racks(job.panes, old job.panes)
+
   top = FloorCount.of(job.floor_count - 1) else return
   for part in job.parts.filter(it => it.is_on(top)) { remove_part(edit job, part.id) }
   job.floor_count = top
