@@ -56,6 +56,9 @@ closes no gap.
   short of lying where one of its own doors would go through another wall.
 - The floor that it passes over goes to the room that grows, along with any other door that's there.
 
+Changing an opening's number changes no pane. The panes for the old number have no opening, and count
+as blocked, until one has it again.
+
 ## Pasting a schedule
 
 Without a line of headings, the columns are in the order below. With one, they can be in any order.
@@ -259,6 +262,11 @@ only tested.
 **Moving a wall never opens a way into a room.** Rooms that were apart stay apart, but for the floor
 that the wall passes over, and no wall that stays put gains a doorway. That's tested in random
 drawings, against a slow model, and not proved.
+
+**Changing the building never changes the schedule's openings.** It's proved that adding, moving,
+stretching, turning, resizing or renumbering a part, or adding a floor, changes no pane. Removing a
+part or a floor is proved to change nothing about a pane but its rack. That the page's controls make
+just those changes is only tested.
 
 **Each headed column of a pasted schedule is read, listed as not read, or the reason for a refusal.**
 That's tested with random headings, and not proved.

@@ -1,7 +1,7 @@
 // The changes that can be made to a drawing. Points come from the pointer, so they may be anywhere.
 // Each change claims that it leaves the schedule alone, but for the panes of a rack that's removed.
 import ./geometry { Facing, Point, Rect, grid }
-import ./job { FloorCount, Job, is_same_name }
+import ./job { FloorCount, Job }
 import ./job_file { fits }
 import ./loading { Rack }
 import ./pane { Pane }
@@ -281,17 +281,10 @@ pub fn turn_part(edit job: Job, id: Int) {
   replace_part(edit job, Part { ..part, facing })
 }
 
-// A renumbered opening keeps its panes.
 pub fn reshape_part(edit job: Job, id: Int, take shape: Shape) {
   claim job.panes == old job.panes
 
   part = job.part(id) else return
-  if part.shape is :opening(was) and shape is :opening(now) {
-    for edit pane in job.panes {
-      if is_same_name(pane.opening, was) { pane.opening = now }
-    }
-  }
-
   replace_part(edit job, Part { ..part, shape })
 }
 

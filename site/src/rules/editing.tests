@@ -92,11 +92,11 @@ test "an opening that's nudged past a partition is still glazed from the same si
   expect job.parts[2].at == at(5250, 5000) and job.parts[2].facing == :north
 }
 
-test "panes outlast their rack, and follow their opening's number" {
+test "panes outlast their rack, and their opening's number" {
   var job = Job { ..hut.hut(), panes: [glass("P1", 500, 500)] }
   remove_part(edit job, rack_id)
   reshape_part(edit job, opening_id, :opening("W4"))
-  expect job.panes[0].rack is none and job.panes[0].opening == "W4"
+  expect job.panes[0].rack is none and job.panes[0].opening == "1"
 }
 
 test "removing a floor takes the stairs up to it" {
@@ -143,7 +143,8 @@ test "a change to the building is for every delivery" {
   job.panes[1].rack = "B"
   reshape_part(edit job, opening_id, :opening("W4"))
   remove_top_floor(edit job)
-  expect job.panes.map(it => "{it.opening} {it.rack else "-"}") == ["W4 A", "W4 -"]
+  expect job.panes.map(it => "{it.opening} {it.rack else "-"}") == ["1 A", "1 -"]
+  expect job.each_delivery().all(own => own.opening_part("W4") is not none)
   expect job.racks().size == 2 and is_sound(job)
 }
 

@@ -38,7 +38,8 @@ test "an opening can be renumbered, but not to a number that's taken" {
   expect tab.is_visible("Door D1 is already on the drawing.") and tab.value("Number") == "1"
   tab.type("Number", " W7")
   tab.click("Trace P1")
-  expect tab.is_visible("P1 to opening W7") and walks(tab)[0] == "10.8 m"
+  expect tab.texts(css("#board .opening")) == ["W7"]
+  expect tab.is_visible("P1 to opening 1") and walks(tab)[0] == "No opening"
 }
 
 fn give_number(tab: BrowserTab, number: Str) {
