@@ -72,6 +72,14 @@ pub fn choose(tab: BrowserTab, item: Str) {
   tab.click(item)
 }
 
+// The jobs that the Job menu offers to reopen.
+pub fn offered(tab: BrowserTab) -> List<Text> {
+  tab.click("Job")
+  items = tab.texts(css("[role=menuitem]"))
+  tab.press("escape")
+  items.filter_map(it => it.strip_prefix("Reopen "))
+}
+
 // Changes a pane's glass on the Schedule screen, and goes on to its carry.
 pub fn resize_pane(tab: BrowserTab, mark: Str, width: Int, height: Int, thickness: Int) {
   tab.click("Schedule")

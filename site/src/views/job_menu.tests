@@ -1,7 +1,7 @@
 import random
-import test_tabs { css, open_tab }
+import test_tabs { BrowserTab, css, open_tab }
 import ../changes { make_change }
-import ../visits { choose, hut_job, open_with, totals }
+import ../visits { choose, enter, hut_job, offered, open_with, set_due, totals }
 
 with test_tabs
 
@@ -72,4 +72,32 @@ test "the ten latest jobs are kept, and an untouched blank one isn't among them"
   tab.click("Job")
   expect tab.texts(css("[role=menuitem]")).filter(it => it.starts_with("Reopen"))
     == List.filled_by(10, at => "Reopen J{11 - at}, with 0 panes")
+}
+
+fn open_name(tab: BrowserTab) -> Text { tab.texts(css("h1"))[0] }
+
+test "switching between two jobs leaves one copy of each, and keeps a third" {
+  set_time_limit(5m)
+  tab = open_tab("/")
+  for name in ["Birch", "Cedar", "Dale"] {
+    if name != "Birch" { choose(tab, "Load the sample school") }
+    enter(tab, "Job name", name)
+  }
+
+  for day in 1..=12 {
+    choose(tab, "Reopen {if day % 2 == 1 { "Cedar" } else { "Dale" }}, with 22 panes")
+    set_due(tab, 1, "Day {day}")
+  }
+
+  tab.reload()
+  expect open_name(tab) == "Dale" and tab.value("Delivery 1 due") == "Day 12"
+  expect offered(tab) == ["Cedar, with 22 panes", "Birch, with 22 panes"]
+  choose(tab, "Reopen Cedar, with 22 panes")
+  expect tab.value("Delivery 1 due") == "Day 11"
+  choose(tab, "Reopen Dale, with 22 panes")
+  choose(tab, "Reopen Birch, with 22 panes")
+  tab.click("Undo")
+  tab.reload()
+  expect open_name(tab) == "Dale"
+  expect offered(tab) == ["Birch, with 22 panes", "Cedar, with 22 panes"]
 }
