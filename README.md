@@ -42,8 +42,10 @@ It opens on a two-story school, where one pane is too long for the landing and o
 - **Settings** has the lifting limits and the clearances. The ones that it starts with are examples,
   and not a safety standard.
 - **Job** adds floors, saves and opens files, and starts afresh. It can reopen the last ten jobs
-  that another took the place of. Undo goes back 200 changes, and is cleared by a reload or by a
-  change in another tab.
+  that were left for another, even by Undo or Redo. Each is offered once, as it was left, with the
+  latest first. An untouched blank job or sample isn't kept. Jobs with the same name are different
+  jobs, and opening a file always makes another. Undo goes back 200 changes, and is cleared by a
+  reload or by a change in another tab.
 
 ## Changing the building
 
@@ -268,6 +270,11 @@ stretching, turning, resizing or renumbering a part, or adding a floor, changes 
 part or a floor is proved to change nothing about a pane but its rack. That the page's controls make
 just those changes is only tested.
 
+**Switching jobs loses none but those past the tenth.** It's proved that the job that's left goes to
+the top of the list as it was, unless it's an untouched blank or sample, and that no older copy of it
+or of the opened job stays. It's also proved that no other job leaves a list that isn't full. The
+order of the rest, and that every switch goes that way, are only tested, against a slow model.
+
 **Each headed column of a pasted schedule is read, listed as not read, or the reason for a refusal.**
 That's tested with random headings, and not proved.
 
@@ -320,7 +327,8 @@ then took 0.4 s, and changing a setting 1.8 s. On the largest sheet, with four f
 
 site/src/rules/ has the rules, with no state or views. Start at plan.stet, which puts them together
 for one delivery, and job_plan.stet, which does that for each. deliveries.stet splits and joins them,
-and sent.stet has the check that desk.stet makes for the sent ones.
+and sent.stet has the check that desk.stet makes for the sent ones. kept_jobs.stet tells one saved
+job from another.
 See loading.stet and clearance.stet for the claims. no_harm.stet states what "clear" promises, in
 the terms of fabric.stet and glass.stet, and those three hold only specs and proofs. In site/src/,
 desk.stet holds the job and its history, attention.stet what's chosen, hand.stet the tool and the

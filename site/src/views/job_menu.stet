@@ -14,6 +14,7 @@ import ../hand
 import ../rules/editing
 import ../rules/job { Job, floor_names }
 import ../rules/job_file { read_job }
+import ../rules/kept_jobs { KeptJob }
 import ../rules/school { sample_school }
 
 const all_commands = commands.anywhere + commands.on_the_drawing
@@ -41,8 +42,8 @@ pub view JobMenu() {
     <MenuItem on.click={start(Job {})}>"Start a blank job"</MenuItem>
     <MenuItem on.click={start(sample_school())}>"Load the sample school"</MenuItem>
     for at, earlier in desk.earlier_jobs key at {
-      <MenuItem on.click={start(earlier)}>
-        "Reopen {earlier.name}, with {earlier.panes.size.with_noun("pane")}"
+      <MenuItem on.click={reopen(earlier)}>
+        "Reopen {earlier.job().name}, with {earlier.job().panes.size.with_noun("pane")}"
       </MenuItem>
     }
     <hr/>
@@ -64,7 +65,17 @@ fn add_floor() {
 }
 
 fn start(next: Job) {
-  desk.replace_job(next)
+  desk.start_job(next)
+  show_opened()
+}
+
+fn reopen(earlier: KeptJob) {
+  desk.reopen(earlier)
+  show_opened()
+}
+
+fn show_opened() {
+  next = desk.saved_job
   hand.pick_up(if next.parts.is_empty() { :wall } else { :plan })
   attention.show_screen(:planner)
   attention.show_floor(0)

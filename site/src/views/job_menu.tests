@@ -1,5 +1,6 @@
+import json
 import random
-import test_tabs { BrowserTab, css, open_tab }
+import test_tabs { BrowserTab, css, open_blank_tab, open_tab }
 import ../changes { make_change }
 import ../visits { choose, enter, hut_job, offered, open_with, set_due, totals }
 
@@ -100,4 +101,28 @@ test "switching between two jobs leaves one copy of each, and keeps a third" {
   tab.reload()
   expect open_name(tab) == "Dale"
   expect offered(tab) == ["Birch, with 22 panes", "Cedar, with 22 panes"]
+}
+
+test "jobs that were kept before they had ids stay listed, and the open one's copy doesn't appear" {
+  versions = List.filled_by(4, count => { Job { ..hut_job(), panes: hut_job().panes[..count] } })
+
+  tab = open_blank_tab()
+  tab.store(:local, "job", json.encode(versions[2]))
+  tab.store(:local, "replaced jobs", json.encode(versions))
+  tab.visit("/")
+  listed: List<Text> = ["Hut, with 0 panes", "Hut, with 1 pane", "Hut, with 3 panes"]
+  expect offered(tab) == listed
+  enter(tab, "Job name", "Shed")
+  tab.reload()
+  expect offered(tab) == listed
+  choose(tab, "Reopen Hut, with 1 pane")
+  expect offered(tab) == ["Shed, with 2 panes", "Hut, with 0 panes", "Hut, with 3 panes"]
+}
+
+test "reopening the oldest of ten jobs loses none" {
+  tab = open_with(hut_job())
+  ten = List.filled_by(10, at => Job { name: "J{at}" })
+  tab.store(:local, "replaced jobs", json.encode(ten))
+  choose(tab, "Reopen J9, with 0 panes")
+  expect offered(tab) == ["Hut, with 3 panes"] + ten[..9].map(it => "{it.name}, with 0 panes")
 }
