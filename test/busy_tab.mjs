@@ -5,6 +5,9 @@ import assert from "node:assert/strict";
 import { setTimeout as sleep } from "node:timers/promises";
 import { withBrowser } from "./chromium.mjs";
 
+const refusal =
+  "Another tab changed the job, so your change wasn't made. This is the job as it is now.";
+
 const storedJob = (tab) => tab.run(() => JSON.parse(localStorage.getItem("job")));
 
 const ticked = (tab) =>
@@ -24,12 +27,14 @@ await withBrowser(async (openTab) => {
 
   // The second tab ticks a delivery while the first is choosing racks.
   const second = await openTab();
+  while ((await first.texts(".toast")).length > 0) await sleep(200);
   const tick = await second.find("Delivery 2 sent");
   const choosing = first.press(await first.find("Use the nearest racks"));
   await sleep(300);
   await second.press(tick);
   await choosing;
   await first.settle();
+  assert.deepEqual(await first.texts(".toast"), [refusal]);
   await first.click("Plan");
   await second.settle();
   for (const tab of [first, second]) {
@@ -39,5 +44,21 @@ await withBrowser(async (openTab) => {
       panes.slice(deliveries[1].start, deliveries[2].start).map((it) => it.mark + it.rack),
       Array.from({ length: 12 }, (_, at) => `G${13 + at}A`),
     );
+  }
+
+  // Whatever it was that kept the first tab busy, a click that waited for it is judged the same way.
+  const other = await first.find("Delivery 5 sent");
+  for (const [number, expected] of [[3, [2, 3]], [null, [2, 3, 5]]]) {
+    const theirs = number && (await second.find(`Delivery ${number} sent`));
+    const busy = first.run(() => {
+      for (const start = performance.now(); performance.now() - start < 4000; );
+    });
+    await sleep(300);
+    if (theirs) await second.press(theirs);
+    await Promise.all([first.press(other), busy]);
+    for (const tab of [first, second]) await tab.settle();
+    for (const tab of [first, second]) {
+      assert.deepEqual(await ticked(tab), expected.map((it) => `Delivery ${it} sent`));
+    }
   }
 });

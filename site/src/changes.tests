@@ -6,8 +6,12 @@ import test_tabs { BrowserTab, css, wait }
 import ./hand { Tool }
 import ./rules/deliveries { can_join }
 import ./rules/geometry { Point }
+import ./rules/hut { glass }
 import ./rules/job { Job, floor_names }
+import ./rules/loading { Rack }
+import ./rules/pane { Pane }
 import ./rules/parts { Part }
+import ./rules/sketch { put }
 import ./visits { choose, click_at, drag, hut_job }
 
 pub table Change  | needs_layout: Bool {
@@ -49,6 +53,23 @@ pub table Change  | needs_layout: Bool {
   start_blank     | false
   load_sample     | false
   reopen          | false
+}
+
+// It has something for every kind of change to work on. Rack B is further off than Rack A.
+pub fn busy_job() -> Job {
+  var job = hut.tall_hut()
+  put(edit job, 0, 15_000, 12_000, :north, :rack(Rack { letter: "B" }))
+  job.panes = [
+    glass("P1", 1500, 1000, opening: "2"),
+    Pane { ..glass("P2", 500, 1000), rack: "B" },
+    glass("P3", 1000, 1000),
+    Pane { ..glass("P4", 600, 600, opening: "2"), rack: none },
+    glass("P5", 800, 600),
+    Pane { ..glass("P6", 700, 600), rack: none },
+  ]
+
+  deliveries.start_at(edit job, 4)
+  job
 }
 
 // This starts on the Plan screen, where `job` is what the page has open.

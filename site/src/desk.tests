@@ -1,35 +1,14 @@
 import random { Rng }
 import test_tabs { BrowserTab, css, wait }
-import ./changes { Change, make_change, pick_up, show_any_delivery }
+import ./changes { Change, busy_job, make_change, pick_up, show_any_delivery }
 import ./rules/deliveries
-import ./rules/hut { glass }
 import ./rules/job { floor_names }
-import ./rules/loading { Rack }
-import ./rules/pane { Pane }
-import ./rules/sketch { put }
 import ./views/routes { line_of }
 import ./visits { open_with, pull, stored_job }
 import ./wording
 import ./rules/plan { Plan }
 
 with test_tabs
-
-// It has something for every kind of change to work on. Rack B is further off than Rack A.
-fn busy_job() -> Job {
-  var job = hut.tall_hut()
-  put(edit job, 0, 15_000, 12_000, :north, :rack(Rack { letter: "B" }))
-  job.panes = [
-    glass("P1", 1500, 1000, opening: "2"),
-    Pane { ..glass("P2", 500, 1000), rack: "B" },
-    glass("P3", 1000, 1000),
-    Pane { ..glass("P4", 600, 600, opening: "2"), rack: none },
-    glass("P5", 800, 600),
-    Pane { ..glass("P6", 700, 600), rack: none },
-  ]
-
-  deliveries.start_at(edit job, 4)
-  job
-}
 
 // The deliveries, the positions, the routes and the loading order that the page shows are all this
 // job's. They're compared with a plan for each delivery that's made afresh, outside the page.
