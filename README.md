@@ -7,7 +7,7 @@ experimental, and it has been tried only in Chromium.
 
     stet run --watch    # serves it at http://127.0.0.1:8080, with Node 22.15 or later
     stet prove          # proves the claims
-    stet test           # runs the tests, some of which need Chromium
+    stet test           # runs the tests, some of which need Chromium. --scripts adds test/
     stet release        # writes the site to site/dist
 
 ## Limits
@@ -20,6 +20,7 @@ experimental, and it has been tried only in Chromium.
 - Deliveries are planned apart, so a change to the building or the settings takes longer with more of
   them. The times are under "The clearance model".
 - A browser that's killed may lose the last minute's changes.
+- If two tabs save within about 150 milliseconds of each other, one of the two changes may be lost.
 
 ## Using it
 
@@ -46,6 +47,11 @@ It opens on a two-story school, where one pane is too long for the landing and o
   latest first. An untouched blank job or sample isn't kept. Jobs with the same name are different
   jobs, and opening a file always makes another. Undo goes back 200 changes, and is cleared by a
   reload or by a change in another tab.
+
+Every tab has the same job. If another has saved since this one last heard, a change, Undo or Redo is
+refused, with a message, and the newer job is shown. A refused paste keeps its text. A tab that has
+been busy shows its change first, and saves it or takes it back a moment later, once it has heard from
+the others.
 
 ## Changing the building
 
@@ -173,8 +179,6 @@ about that plan, whenever planning finishes. These gaps apply to all the rules b
 - That the job holds what you pasted, typed and drew is only tested. A pane with the wrong size or
   opening is planned as it stands.
 - What the screens, the sheets and the CSV show of the plan is only tested.
-- A change is checked against the job as its own tab last saw it. It can overwrite what another tab
-  saved while it was being worked out, even a "Sent" tick.
 
 **Each delivery's loading, routes and crews are what they'd be if it were the whole job.** That's
 proved, even where an earlier plan is reused. That a change to a rack leaves the other deliveries
@@ -275,6 +279,10 @@ the top of the list as it was, unless it's an untouched blank or sample, and tha
 or of the opened job stays. It's also proved that no other job leaves a list that isn't full. The
 order of the rest, and that every switch goes that way, are only tested, against a slow model.
 
+**No change, Undo or Redo overwrites what another tab has saved,** within the limit above. That's
+checked at every save, and not proved. It's tested with every kind of change in a tab that's asleep,
+and by test/busy_tab.mjs in one that's busy.
+
 **Each headed column of a pasted schedule is read, listed as not read, or the reason for a refusal.**
 That's tested with random headings, and not proved.
 
@@ -331,9 +339,10 @@ and sent.stet has the check that desk.stet makes for the sent ones. kept_jobs.st
 job from another.
 See loading.stet and clearance.stet for the claims. no_harm.stet states what "clear" promises, in
 the terms of fabric.stet and glass.stet, and those three hold only specs and proofs. In site/src/,
-desk.stet holds the job and its history, attention.stet what's chosen, hand.stet the tool and the
+desk.stet holds the job and its history, hearing.stet whether the tab is behind with the others'
+saves, attention.stet what's chosen, hand.stet the tool and the
 drag, and crosshair.stet the keys' pointer. The screens are in site/src/views/. Add any new kind of
-change to changes.tests, so that the tests of Undo make it.
+change to changes.tests, so that the tests of Undo and of other tabs make it.
 
 The page uses Stet's look, data_table, sortable, zoomable, undo, uploads, icons, dialog, toasts,
 tabs, menus and shortcuts. It leaves out extra/panes, since the drawing sizes itself to the window

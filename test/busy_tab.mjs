@@ -34,7 +34,7 @@ await withBrowser(async (openTab) => {
   await second.press(tick);
   await choosing;
   await first.settle();
-  assert.deepEqual(await first.texts(".toast"), [refusal]);
+  assert.deepEqual(await first.texts(".toast"), [`${refusal}×`]);
   await first.click("Plan");
   await second.settle();
   for (const tab of [first, second]) {

@@ -1,6 +1,8 @@
 // Serves the built site, and drives its tabs in a real Chromium, with a real clock.
 import { spawn } from "node:child_process";
-import { mkdtempSync, readFileSync, rmSync } from "node:fs";
+import { once } from "node:events";
+import { mkdtempSync, readFileSync } from "node:fs";
+import { rm } from "node:fs/promises";
 import { createServer } from "node:http";
 import { tmpdir } from "node:os";
 import { extname, join } from "node:path";
@@ -20,25 +22,27 @@ function serve(request, response) {
 
 // Runs `steps` with a function that opens a tab, and stops everything afterward.
 export async function withBrowser(steps) {
-  const server = createServer(serve).listen(Number(process.env.PORT), "127.0.0.1");
+  const server = createServer(serve).listen(0, "127.0.0.1");
+  await once(server, "listening");
+  const url = `http://127.0.0.1:${server.address().port}/`;
   const profile = mkdtempSync(join(tmpdir(), "glass-"));
   const chromium = spawn(
     process.env.CHROME_PATH ?? process.env.CHROME ?? "chromium",
     ["--headless", "--no-sandbox", "--remote-debugging-pipe", `--user-data-dir=${profile}`],
     { stdio: ["ignore", "ignore", "ignore", "pipe", "pipe"] },
   );
-  const exited = new Promise((resolve) => chromium.on("exit", resolve));
+  const exited = once(chromium, "exit");
   const send = connect(chromium.stdio[3], chromium.stdio[4]);
   const timeUp = sleep(300_000, null, { ref: false }).then(() => {
     throw new Error("the script took five minutes");
   });
   try {
-    await Promise.race([steps(() => openTab(send)), timeUp]);
+    await Promise.race([steps(() => openTab(send, url)), timeUp]);
   } finally {
-    chromium.kill();
+    send("Browser.close").catch(() => chromium.kill());
     await exited;
     server.close();
-    rmSync(profile, { recursive: true, force: true, maxRetries: 10 });
+    await rm(profile, { recursive: true, force: true, maxRetries: 10 });
   }
 }
 
@@ -58,9 +62,9 @@ function connect(input, output) {
     });
 }
 
-async function openTab(sendToBrowser) {
+async function openTab(sendToBrowser, url) {
   const { targetId } = await sendToBrowser("Target.createTarget", {
-    url: `http://127.0.0.1:${process.env.PORT}/`,
+    url,
     newWindow: true,
     width: 1400,
     height: 2400,

@@ -100,6 +100,9 @@ pub fn release(pointer: Int, point: Point) {
   ended = @gesture else return
   if ended.pointer != pointer { return }
   cancel()
+
+  // A click on a part only selects it, so there's nothing that could be refused.
+  if point == ended.from and ended.grip is :moving(_) | :stretching(_, _, _) { return }
   var held: Int? = none
   if not desk.change(job => held = ended.apply(edit job, point)) { return }
   attention.choose_part(held)

@@ -9,8 +9,9 @@ import ./visits {
 
 with test_tabs
 
+// A toast's text ends with its button.
 const refusal =
-  "Another tab changed the job, so your change wasn't made. This is the job as it is now."
+  "Another tab changed the job, so your change wasn't made. This is the job as it is now. ×"
 
 // Has another tab take these steps, of which this one hears nothing.
 fn while_asleep(tab: BrowserTab, steps: fn(BrowserTab)) {
@@ -116,4 +117,19 @@ test "going back to a job doesn't lose what another tab did to it, and then left
   }
 
   expect stored_job(tab).deliveries[0].due == "Friday" and offered(tab) == ["Shed, with 0 panes"]
+}
+
+test "a refused paste keeps its text, and can be taken again" {
+  tab = open_with(hut_job())
+  for control in ["Schedule", "Paste a schedule"] { tab.click(control) }
+  tab.type(css("textarea"), "G1,1,900,700,6")
+  expect_refused(tab, () => tab.click("Take 1 pane"))
+  tab.click("Take 1 pane")
+  expect stored_job(tab).name == "Theirs" and stored_job(tab).panes.map(it => it.mark) == ["G1"]
+}
+
+test "a tab doesn't report on an old job that its change would have left as it was" {
+  tab = open_with(hut_job())
+  tab.click("Schedule")
+  expect_refused(tab, () => tab.click("Use the nearest racks"))
 }

@@ -26,22 +26,23 @@ pub fn reordered(take job: Job, move: Move<Text>) -> Job {
 }
 
 pub fn place_unplaced() {
-  desk.change(allotting.place_unplaced)
-  report_placing()
+  if desk.change(allotting.place_unplaced) { report_placing("") }
 }
 
 pub fn place_all() {
-  desk.change(allotting.place_all)
-  report_placing()
+  if desk.change(allotting.place_all) { report_placing("") }
 }
 
 pub fn plan_deliveries() {
-  desk.change(allotting.plan_deliveries)
+  if not desk.change(allotting.plan_deliveries) { return }
   count = desk.saved_job.deliveries.size.with_noun("delivery", "deliveries")
   report_placing("The job has {count}. ")
 }
 
-fn report_placing(preface: Str = "") {
+action report_placing(preface: Text) {
+  overlap if running
+
+  if not await desk.is_saved() { return }
   toasts.show(
     preface + wording.placing(desk.open_plan),
     kind: if desk.open_plan.unplaced_count() == 0 { :success } else { :warning },

@@ -60,28 +60,29 @@ pub view JobMenu() {
 }
 
 fn add_floor() {
-  desk.change(editing.add_floor)
-  attention.show_floor(desk.open_job.floor_count - 1)
+  if desk.change(editing.add_floor) { attention.show_floor(desk.open_job.floor_count - 1) }
 }
 
 fn start(next: Job) {
-  desk.start_job(next)
-  show_opened()
+  if desk.start_job(next) { show_opened() }
 }
 
 fn reopen(earlier: KeptJob) {
-  desk.reopen(earlier)
-  show_opened()
+  if desk.reopen(earlier) { show_opened() }
 }
 
-fn show_opened() {
+action show_opened() {
+  overlap if running
+
   next = desk.saved_job
   hand.pick_up(if next.parts.is_empty() { :wall } else { :plan })
   attention.show_screen(:planner)
   attention.show_floor(0)
   attention.show_delivery(next.deliveries[0].id)
   attention.choose_sheets(none)
-  toasts.show("Opened {next.name}. Undo brings back the job before it.")
+  if await desk.is_saved() {
+    toasts.show("Opened {next.name}. Undo brings back the job before it.")
+  }
 }
 
 view OpenDialog(on.close) {

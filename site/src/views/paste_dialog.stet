@@ -13,6 +13,17 @@ var text = ""
 var replaces = true
 var finds_racks = true
 
+fn start_afresh() { (@text, @replaces, @finds_racks) = ("", true, true) }
+
+// If the paste is refused after all, its text is still there to try again.
+action report_taken(count: Int) {
+  overlap if running
+
+  if not await desk.is_saved() { return }
+  toasts.show("Took {count.with_noun("pane")}.", kind: :success)
+  start_afresh()
+}
+
 pub view PasteDialog(on.close) {
   live can_replace = not desk.open_job.has_sent_delivery()
   live is_replacing = @replaces and @can_replace
@@ -25,18 +36,19 @@ pub view PasteDialog(on.close) {
 
   fn accept() {
     (start, panes, should_place) = (@kept, @found.panes, @finds_racks)
-    desk.change(job => {
+    is_taken = desk.change(job => {
       job = start
       add_panes(edit job, panes)
       if should_place { allotting.place_unplaced(edit job) }
     })
 
-    toasts.show("Took {panes.size.with_noun("pane")}.", kind: :success)
-    finish()
+    if not is_taken { return }
+    report_taken(panes.size)
+    on.close()
   }
 
-  fn finish() {
-    (@text, @replaces, @finds_racks) = ("", true, true)
+  fn cancel() {
+    start_afresh()
     on.close()
   }
 
@@ -83,7 +95,7 @@ pub view PasteDialog(on.close) {
         <input type="checkbox" checked={edit @finds_racks}/>"Put unplaced panes on the nearest rack"
       </label>
       <footer>
-        <button type="button" on.click={finish()}>"Cancel"</button>
+        <button type="button" on.click={cancel()}>"Cancel"</button>
         <button class="primary" disabled={not @is_ready}>
           "Take {@found.panes.size.with_noun("pane")}"
         </button>
