@@ -45,8 +45,9 @@ It opens on a two-story school, where one pane is too long for the landing and o
 - **Job** adds floors, saves and opens files, and starts afresh. It can reopen the last ten jobs
   that were left for another, even by Undo or Redo. Each is offered once, as it was left, with the
   latest first. An untouched blank job or sample isn't kept. Jobs with the same name are different
-  jobs, and opening a file always makes another. Undo goes back 200 changes, and is cleared by a
-  reload or by a change in another tab.
+  jobs, and opening a file always makes another. If the browser has no room to keep a job that's left,
+  the page says so. Undo goes back 200 changes, and is cleared by a reload or by a change in another
+  tab.
 
 Every tab has the same job. If another has saved since this one last heard, a change, Undo or Redo is
 refused, with a message, and the newer job is shown. A refused paste keeps its text. A tab that has

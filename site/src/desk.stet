@@ -145,7 +145,7 @@ task save_on_leaving {
   }
 }
 
-// This is all that writes to the storage. It returns false if another tab got there first.
+// Every save goes through here. It returns false if another tab got there first.
 fn save_waiting() -> ignorable Bool {
   for next in copy @waiting {
     left = copy @saved.value
@@ -160,15 +160,23 @@ fn save_waiting() -> ignorable Bool {
       return false
     }
 
-    if is_switch {
-      @replaced.change(jobs => jobs = after_switch(jobs, left, next))
-    }
-
+    if is_switch { put_by(left, next) }
     if next != left { @saved.set(next) }
   }
 
   @waiting.clear()
   true
+}
+
+fn put_by(left: KeptJob, opened: KeptJob) {
+  @replaced.change(jobs => jobs = after_switch(jobs, left, opened))
+  if @replaced.has_failed and not is_untouched(left.job()) {
+    toasts.show(
+      "This browser couldn't keep {left.job().name}. Undo, and save it to a file.",
+      kind: :error,
+      duration: 0s,
+    )
+  }
 }
 
 // Another tab has changed the job, and an Undo here would erase that. So would what's waiting.

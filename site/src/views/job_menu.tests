@@ -1,6 +1,6 @@
 import json
 import random
-import test_tabs { BrowserTab, css, open_blank_tab, open_tab }
+import test_tabs { BrowserTab, css, open_blank_tab, open_tab, wait }
 import ../changes { make_change }
 import ../visits { choose, enter, hut_job, offered, open_with, set_due, totals }
 
@@ -125,4 +125,14 @@ test "reopening the oldest of ten jobs loses none" {
   tab.store(:local, "replaced jobs", json.encode(ten))
   choose(tab, "Reopen J9, with 0 panes")
   expect offered(tab) == ["Hut, with 3 panes"] + ten[..9].map(it => "{it.name}, with 0 panes")
+}
+
+test "if there's no room to keep the job that's left, the page says how to rescue it" {
+  tab = open_with(hut_job())
+  tab.set_storage_full(true)
+  choose(tab, "Start a blank job")
+  wait(1m)
+  expect tab.is_visible("This browser couldn't keep Hut. Undo, and save it to a file.")
+  tab.click("Undo")
+  expect open_name(tab) == "Hut" and tab.count(css(".toast")) == 1
 }
