@@ -1,6 +1,13 @@
+import random { Rng }
 import test_tabs { BoundingBox, BrowserTab, css }
+import ../rules/geometry { Facing, Point }
+import ../rules/hut { glass }
 import ../rules/job { Job }
+import ../rules/loading { Rack }
+import ../rules/pane { Pane }
+import ../rules/parts { Door }
 import ../rules/school { sample_school }
+import ../rules/sketch { put, put_box }
 import ../visits { open_with }
 
 with test_tabs
@@ -60,4 +67,51 @@ test "the sample has one plan for each floor, which can be read on A4" {
   tab = print_on_a4(sample_school())
   expect tab.count(css("article svg[role=img]")) == 2
   expect_readable(tab, "Ground floor", "1 13 D1 S1 A")
+}
+
+// Up to six huts, each with a door, an opening and a pane, and two racks that may be far from them.
+fn scattered_site(width_m: Int, depth_m: Int, edit rng: Rng) -> Job {
+  var job = Job { width_m, depth_m }, plots = List<Point>()
+  for x in 5000..=width_m * 1000 - 5000 by 9000 {
+    for y in 5000..=depth_m * 1000 - 5000 by 9000 { plots.push(Point { x, y }) }
+  }
+
+  rng.shuffle(edit plots)
+  for at, plot in plots[..min(plots.size, 8)] {
+    facing = Facing.all[rng.below(4)]
+    if at < 2 {
+      put(edit job, 0, plot.x, plot.y, facing, :rack(Rack { letter: ["A", "B"][at] }))
+      continue
+    }
+
+    put_box(edit job, 0, plot.x - 2500, plot.y - 2500, plot.x + 2500, plot.y + 2500)
+    (front, back) = (plot.toward(facing, 2500), plot.toward(facing, -2500))
+    door = Door { number: "D{at}", width: rng.between(900, 3000) }
+    put(edit job, 0, front.x, front.y, facing, :door(door))
+    put(edit job, 0, back.x, back.y, facing, :opening("{at}"))
+    job.panes.push(Pane { ..glass("P{at}", 900, 900, opening: "{at}"), rack: ["A", "B"][at % 2] })
+  }
+
+  job
+}
+
+test "whatever a site's size, its racks, routes, doors and openings can be read on A4" {
+  set_time_limit(5m)
+  (width_m, depth_m) =
+    each((39, 30), (41, 20), (30, 32), (100, 10), (10, 100), (70, 45), (100, 100))
+  var rng = random.new(u64(width_m + depth_m))
+  job = scattered_site(width_m, depth_m, edit rng)
+  tab = print_on_a4(job)
+  expect_readable(tab, "Ground floor", job.parts.filter_map(it => it.number()).join(" "))
+
+  frames = tab.bounding_boxes(css("article svg[role=img]"))
+  yards = tab.bounding_boxes(css("article .outdoors"))
+  for pose in Plan(job).carries.flat_map(it => it.poses()) {
+    expect any at in 0..frames.size {
+      scale = yards[at].width / F64(job.sheet().right)
+      (x, y) = (yards[at].x + F64(pose.at.x) * scale, yards[at].y + F64(pose.at.y) * scale)
+      380.0 * scale * 0.75 >= 5.0
+        and holds(frames[at], BoundingBox { x, y, width: 0.0, height: 0.0 })
+    }
+  }
 }
