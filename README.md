@@ -145,6 +145,11 @@ and note. "Fit" is always a pane's place in the whole job.
   An empty rack has none, though it's still in the way on its delivery's routes. Each delivery's
   unplaced panes come after its racks.
 - With several deliveries, a floor has no sheet for one that has no rack, route or pane there.
+- On a drawing that's over 39 m wide or 30 m deep, the whole plan's labels would print at about 5 pt or
+  less on A4. So a floor's sheet ends with enlarged parts, at the sample's scale, which are marked on
+  the whole plan. They cover that sheet's racks, its routes with their doors and flights, and its
+  panes' openings, and a sheet with none of those has no parts. Each is up to 36 × 21 m, overlaps its
+  neighbors by 3 m, names its job, floor and delivery, and stays on one page.
 - The CSV goes delivery by delivery, and ends with the columns Delivery and Due.
 
 ## Sent deliveries
@@ -283,6 +288,10 @@ order of the rest, and that every switch goes that way, are only tested, against
 **No change, Undo or Redo overwrites what another tab has saved,** within the limit above. That's
 checked at every save, and not proved. It's tested with every kind of change in a tab that's asleep,
 and by test/busy_tab.mjs in one that's busy.
+
+**On A4, the labels of a sheet's racks, its panes' openings, and the doors and flights on its routes
+print at 5 pt or more,** on the whole plan or on a part. That's tested by measuring sites of several
+sizes in Chromium, and not proved. That a part stays on one page was only seen in a PDF.
 
 **Each headed column of a pasted schedule is read, listed as not read, or the reason for a refusal.**
 That's tested with random headings, and not proved.

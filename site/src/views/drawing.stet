@@ -18,14 +18,17 @@ pub fn placed(part: Part) -> Text {
   "translate({part.at.x} {part.at.y}) rotate({Int(part.facing) * 90})"
 }
 
-// `children` are drawn on the floor, under the racks and the numbers.
-pub view FloorDrawing(job: Job, floor: Int, children: view()) {
+pub fn outdoors_of(job: Job, floor: Int) -> Text { outline_of(outside.areas(job, floor)) }
+
+// `children` are drawn on the floor, under the racks and the numbers. Several drawings of one floor
+// can share their `known_outdoors`.
+pub view FloorDrawing(job: Job, floor: Int, known_outdoors: Text? = none, children: view()) {
   live here = job.parts.filter(part => part.is_on(floor))
   live walls = @here.filter(part => part.shape is :wall(_)).flat_map(wall => wall_pieces(job, wall))
 
   // Finding the outdoors is slow, so it follows the walls alone, and not a rack that's dragged.
   live shell = Job { ..job, parts: @here.filter(part => part.shape is :wall(_)), panes: [] }
-  live outdoors = outline_of(outside.areas(@shell, floor))
+  live outdoors = known_outdoors else outdoors_of(@shell, floor)
 
   <path class="outdoors" d={outline_of([job.sheet()])}/>
   if floor > 0 {
@@ -70,19 +73,25 @@ view StairsSymbol(stairs: Stairs) {
   <path class="arrow" d="M400 0H{end - 200}m-300 -200l300 200l-300 200"/>
 }
 
+// The middle of the part's number or name.
+pub fn label_point(part: Part) -> Point {
+  match part.shape {
+    :door(door) =>
+      part.at.toward(part.facing, 480).toward(part.facing.turned(), -door.width / 2 - 480)
+    :opening(_) => bubble_of(part)
+    else => part.at
+  }
+}
+
 view Tag(part: Part) {
+  at = label_point(part)
+
   match part.shape {
     :wall(_) => {}
-    :door(door) => {
-      at = part.at.toward(part.facing, 480).toward(part.facing.turned(), -door.width / 2 - 480)
-      <text class="note" x={at.x} y={at.y}>{door.number}</text>
-    }
-    :stairs(stairs) => <text class="note on-treads" x={part.at.x} y={part.at.y}>
-      {stairs.number}
-    </text>
-    :room(name) => <text class="room" x={part.at.x} y={part.at.y}>{name}</text>
+    :door(door) => <text class="note" x={at.x} y={at.y}>{door.number}</text>
+    :stairs(stairs) => <text class="note on-treads" x={at.x} y={at.y}>{stairs.number}</text>
+    :room(name) => <text class="room" x={at.x} y={at.y}>{name}</text>
     :opening(number) => {
-      at = bubble_of(part)
       <g class="opening">
         <circle cx={at.x} cy={at.y} r="470"/><text x={at.x} y={at.y}>{number}</text>
       </g>

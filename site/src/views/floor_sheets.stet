@@ -1,11 +1,13 @@
 // The crew's sheets, one for each floor of each delivery.
 import ../attention
 import ../desk
+import ../rules/geometry { Rect }
 import ../rules/job { floor_names }
 import ../rules/job_plan { DeliveryPlan }
 import ../rules/plan { Carry, Plan, total_dm }
 import ../wording
-import ./drawing { FloorDrawing }
+import ./drawing { FloorDrawing, outdoors_of, outline_of }
+import ./enlargements { enlargements, part_width }
 import ./routes { AllRoutes }
 import ./sheet { Entries, Sheet, SheetChooser, entries_of, fixed }
 
@@ -42,6 +44,8 @@ view DeliverySheets(own: DeliveryPlan) {
 
 view FloorSheet(own: DeliveryPlan, floor: Int) {
   live carries = own.plan.carries_to(floor)
+  live outdoors = outdoors_of(own.plan.job, floor)
+  live enlarged = enlargements(own.plan, floor)
   job = own.plan.job
 
   <Sheet
@@ -55,13 +59,17 @@ view FloorSheet(own: DeliveryPlan, floor: Int) {
       role="img"
       aria-label="{floor_names[floor]} plan"
     >
-      <FloorDrawing job={job} floor={floor}>
+      <FloorDrawing job={job} floor={floor} known_outdoors={@outdoors}>
         <AllRoutes carries={own.plan.carries} floor={floor}/>
       </FloorDrawing>
+      for at, area in @enlarged key at {
+        <Mark number={at + 1} area={area} sheet={job.sheet()}/>
+      }
     </svg>
     <p class="notes">
       "A solid line is a clear carry. A dashed one is blocked at its stop sign. "
       "Panes come off the pointed side of a rack. North is up the sheet."
+      if not @enlarged.is_empty() { " Each part that's marked is enlarged after the table." }
     </p>
     <Carries own={own} label="{floor_names[floor]} panes" carries={@carries}/>
     <p class="notes basis">
@@ -71,7 +79,54 @@ view FloorSheet(own: DeliveryPlan, floor: Int) {
       "{job.limits.alone_kg} kg alone or {job.limits.each_in_team_kg} kg each in a team, and "
       "{job.limits.on_stairs_percent}% of that with stairs. Check tight places on site."
     </p>
+    for at, area in @enlarged key at {
+      <Enlargement
+        own={own}
+        floor={floor}
+        outdoors={@outdoors}
+        title="Part {at + 1} of {@enlarged.size}"
+        area={area}
+      />
+    }
   </Sheet>
+}
+
+// It grows with the site, so that it prints at the same size on any.
+view Mark(number: Int, area: Rect, sheet: Rect) {
+  unit = max(sheet.width() / 130, sheet.height() / 100)
+  shown = area.shared_with(sheet)
+
+  <g class="mark">
+    <path d={outline_of([shown])} stroke-width={unit / 5}/>
+    <text
+      x={shown.left + unit / 2}
+      y={shown.top + unit * 2}
+      font-size={unit * 2}
+      stroke-width={unit / 2}
+    >
+      "Part {number}"
+    </text>
+  </g>
+}
+
+// It may be on another page than the title block, so it says whose it is.
+view Enlargement(own: DeliveryPlan, floor: Int, outdoors: Text, title: Str, area: Rect) {
+  <section class="enlargement">
+    <h3>
+      "{title} · {own.plan.job.name} · {floor_names[floor]} · "
+      "{own.title()} of {desk.open_job.deliveries.size}"
+    </h3>
+    <svg
+      viewBox="{area.left} {area.top} {area.width()} {area.height()}"
+      style.width="{F64(area.width()) * 100.0 / F64(part_width)}%"
+      role="img"
+      aria-label="{floor_names[floor]} plan, {title.lower_ascii()}"
+    >
+      <FloorDrawing job={own.plan.job} floor={floor} known_outdoors={outdoors}>
+        <AllRoutes carries={own.plan.carries} floor={floor}/>
+      </FloorDrawing>
+    </svg>
+  </section>
 }
 
 view Carries(own: DeliveryPlan, label: Str, carries: [Carry]) {

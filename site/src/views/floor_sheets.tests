@@ -37,6 +37,7 @@ fn readable(tab: BrowserTab, title: Str) -> List<Text> {
   sheet_mm = F64(visits.stored_job(tab).sheet().right)
   var found = List<Text>()
   for (kind, size_mm) in [(".opening text", 420.0), (".note", 380.0), (".rack text", 480.0)] {
+    if tab.count(css("{svg} {kind}")) == 0 { continue }
     (labels, boxes) = (tab.texts(css("{svg} {kind}")), tab.bounding_boxes(css("{svg} {kind}")))
     for at, label in labels {
       drawing = at * frames.size / labels.size
@@ -60,6 +61,24 @@ test "the school's numbers can be read on A4, on a drawing of 100 by 60 m" {
   expect_readable(tab, "Ground floor", "D1 D2 D4 D6 D7 D8 D9 D11")
   expect_readable(tab, "First floor", "101 102 103 104 105 106 107 108 109 S1")
   expect_readable(tab, "First floor", "D12 D13 D14 D15 D16 D17")
+}
+
+test "each enlarged part says whose it is, and is marked on the whole plan" {
+  set_time_limit(120s)
+  var job = Job { ..visits.two_deliveries(), width_m: 100, depth_m: 60 }
+  job.parts[job.parts.size - 1].at.x = 60_000
+  tab = print_on_a4(job)
+  expect tab.texts(css(".enlargement h3")) == [
+    "Part 1 of 1 · Hut · Ground floor · Delivery 1 of 2",
+    "Part 1 of 2 · Hut · Ground floor · Delivery 2 of 2",
+    "Part 2 of 2 · Hut · Ground floor · Delivery 2 of 2",
+  ]
+
+  expect tab.texts(css(".mark")) == ["Part 1", "Part 1", "Part 2"]
+  expect tab.bounding_boxes(css(".enlargement")).all(it => it.height < 1031.0 / 2.0)
+  first = "[aria-label='Ground floor, delivery 1']"
+  expect tab.attribute(css("{first} .enlargement svg"), "viewBox") == "0 -200 36000 21000"
+  expect tab.attribute(css("{first} .mark path"), "d") == "M0 0H36000V20800H0Z"
 }
 
 test "the sample has one plan for each floor, which can be read on A4" {
