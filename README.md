@@ -12,8 +12,9 @@ experimental, and it has been tried only in Chromium.
 
 ## Limits
 
-- A wall across the far half of a flight is taken to be under it or over it. To close a flight, draw
-  a wall across its foot on the lower floor.
+- A wall under or over a flight's far half still blocks panes that reach it from the flight's middle,
+  so leave it out. To close a flight, draw a wall across its foot on the lower floor.
+- A pasted line with no sizes can be taken for headings, so check the count of panes.
 - All that an upper floor's walls enclose is floor, so a courtyard or a void needs a wall round it,
   with no door.
 - Flights stay closed where they overlap, and the page says so. Draw them side by side.
