@@ -65,6 +65,8 @@ closes no gap.
 - The wall stops at a door or an opening in a wall whose end it's taking along. It also stops 250 mm
   short of lying where one of its own doors would go through another wall.
 - The floor that it passes over goes to the room that grows, along with any other door that's there.
+- A move removes no wall. One that would be cut back to nothing is left whole, so use Undo to take back
+  a move that added a piece.
 
 Changing an opening's number changes no pane. The panes for the old number have no opening, and count
 as blocked, until one has it again.
@@ -284,7 +286,8 @@ just those changes is only tested.
 **Switching jobs loses none but those past the tenth.** It's proved that the job that's left goes to
 the top of the list as it was, unless it's an untouched blank or sample, and that no older copy of it
 or of the opened job stays. It's also proved that no other job leaves a list that isn't full. The
-order of the rest, and that every switch goes that way, are only tested, against a slow model.
+limit of ten, the order of the rest, which jobs count as untouched, and that every switch goes that
+way, are only tested, against a slow model.
 
 **No change, Undo or Redo overwrites what another tab has saved,** within the limit above. That's
 checked at every save, and not proved. It's tested with every kind of change in a tab that's asleep,
@@ -346,14 +349,13 @@ then took 0.4 s, and changing a setting 1.8 s. On the largest sheet, with four f
 
 site/src/rules/ has the rules, with no state or views. Start at plan.stet, which puts them together
 for one delivery, and job_plan.stet, which does that for each. deliveries.stet splits and joins them,
-and sent.stet has the check that desk.stet makes for the sent ones. kept_jobs.stet tells one saved
-job from another.
-See loading.stet and clearance.stet for the claims. no_harm.stet states what "clear" promises, in
-the terms of fabric.stet and glass.stet, and those three hold only specs and proofs. In site/src/,
-desk.stet holds the job and its history, hearing.stet whether the tab is behind with the others'
-saves, attention.stet what's chosen, hand.stet the tool and the
-drag, and crosshair.stet the keys' pointer. The screens are in site/src/views/. Add any new kind of
-change to changes.tests, so that the tests of Undo and of other tabs make it.
+and sent.stet has the check that desk.stet makes for the sent ones. kept_jobs.stet tells one saved job
+from another. See loading.stet and clearance.stet for the claims. no_harm.stet states what "clear"
+promises, in the terms of fabric.stet and glass.stet, and those three hold only specs and proofs. In
+site/src/, desk.stet holds the job and its history, hearing.stet whether the tab is behind with the
+others' saves, attention.stet what's chosen, hand.stet the tool and the drag, and crosshair.stet the
+keys' pointer. The screens are in site/src/views/. Add any new kind of change to changes.tests, so
+that the tests of Undo and of other tabs make it.
 
 The page uses Stet's look, data_table, sortable, zoomable, undo, uploads, icons, dialog, toasts,
 tabs, menus and shortcuts. It leaves out extra/panes, since the drawing sizes itself to the window

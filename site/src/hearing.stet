@@ -2,6 +2,7 @@
 // piece of work and the next. So while it's busy, even reading the storage again gives old news,
 // and a click that has waited for it is handled before the news.
 
+// The tab notes each time that it's free, and does so more often while it's behind.
 const beat = 50ms
 const quick_beat = 10ms
 
