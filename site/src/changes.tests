@@ -12,7 +12,7 @@ import ./rules/loading { Rack }
 import ./rules/pane { Pane }
 import ./rules/parts { Part }
 import ./rules/sketch { put }
-import ./visits { choose, click_at, drag, hut_job }
+import ./visits { change_pane, change_setting, choose, click_at, drag, enter, hut_job }
 
 pub table Change  | needs_layout: Bool {
   move_rack       | true
@@ -105,15 +105,15 @@ pub fn make_change(tab: BrowserTab, change: Change, job: Job, edit rng: Rng) {
       select(tab, rng.choice(shown.parts) else return)
       tab.press("delete")
     }
-    :nudge_rack | :turn_rack | :limit_rack => change_rack(tab, change, shown, edit rng)
+    :nudge_rack | :turn_rack | :limit_rack => change_any_rack(tab, change, shown, edit rng)
     :turn_part | :reshape_part => {
       select(tab, rng.choice(shown.parts.filter(it => it.shape is not :wall(_))) else return)
       if change == :turn_part { return tab.press("r") }
       field = css(".inspector label:first-of-type input")
-      if tab.count(field) == 1 { enter(tab, field, rng.between(1000, 2000)) }
+      if tab.count(field) == 1 { enter(tab, field, "{rng.between(1000, 2000)}") }
     }
     :choose_rack | :reorder_panes | :change_pane | :remove_pane =>
-      change_pane(tab, change, job, edit rng)
+      change_any_pane(tab, change, job, edit rng)
     :place_unplaced => if tab.is_visible("Place unplaced panes") {
       tab.click("Place unplaced panes")
     }
@@ -133,11 +133,12 @@ pub fn make_change(tab: BrowserTab, change: Change, job: Job, edit rng: Rng) {
     :toggle_sent => visits.toggle_sent(tab, rng.between(1, job.deliveries.size))
     :set_due => visits.set_due(tab, rng.between(1, job.deliveries.size), "Day {rng.below(1000)}")
     :paste_panes => paste_panes(tab, job, edit rng)
-    :set_limit => set(tab, "Each person in a team, kg", rng.between(5, 19))
-    :set_clearance => set(tab, "Room all round the glass, mm", rng.between(125, 500))
-    :set_gear_room => set(tab, "Room all round with lifting gear, mm", rng.between(125, 600))
-    :rename_job => set(tab, "Job name", rng.below(1000))
-    :resize_sheet => set(tab, "Drawing width, m", rng.between(21, 30))
+    :set_limit => change_setting(tab, "Each person in a team, kg", "{rng.between(5, 19)}")
+    :set_clearance => change_setting(tab, "Room all round the glass, mm", "{rng.between(125, 500)}")
+    :set_gear_room =>
+      change_setting(tab, "Room all round with lifting gear, mm", "{rng.between(125, 600)}")
+    :rename_job => change_setting(tab, "Job name", "{rng.below(1000)}")
+    :resize_sheet => change_setting(tab, "Drawing width, m", "{rng.between(21, 30)}")
     :add_floor => if job.floor_count < floor_names.size { choose(tab, "Add a floor") }
     :remove_floor => if job.floor_count > 1 { choose(tab, "Remove the top floor") }
     :start_blank => choose(tab, "Start a blank job")
@@ -188,27 +189,17 @@ fn drag_away(tab: BrowserTab, from: Point, edit rng: Rng) {
   drag(tab, (from.x, from.y), (from.x + shifts[rng.below(4)], from.y + shifts[rng.below(4)]))
 }
 
-fn set(tab: BrowserTab, field: Str, value: Int) {
-  tab.click("Settings")
-  enter(tab, field, value)
-}
-
-fn enter(tab: BrowserTab, field: Str, value: Int) {
-  tab.type(field, "{value}")
-  tab.press("enter")
-}
-
-fn change_rack(tab: BrowserTab, change: Change, job: Job, edit rng: Rng) {
+fn change_any_rack(tab: BrowserTab, change: Change, job: Job, edit rng: Rng) {
   if job.racks().is_empty() { return }
   tab.click(css(".racks button:nth-child({rng.between(1, job.racks().size)})"))
   match change {
     :nudge_rack => tab.press(["left", "right", "up", "down"][rng.below(4)])
     :turn_rack => tab.click("Turn")
-    else => enter(tab, "Most panes", rng.between(1, 3))
+    else => enter(tab, "Most panes", "{rng.between(1, 3)}")
   }
 }
 
-fn change_pane(tab: BrowserTab, change: Change, job: Job, edit rng: Rng) {
+fn change_any_pane(tab: BrowserTab, change: Change, job: Job, edit rng: Rng) {
   pane = rng.choice(job.panes) else return
   if change == :reorder_panes {
     tab.press_in("Move {pane.mark}", "space")
@@ -226,12 +217,12 @@ fn change_pane(tab: BrowserTab, change: Change, job: Job, edit rng: Rng) {
 
   // An earlier change's toast may cover the button for this long.
   wait(6s)
-  tab.click("Schedule")
-  tab.click("Change {pane.mark}")
-  if change == :remove_pane { return tab.click("Remove pane") }
-  tab.type("Width, mm", "{rng.between(300, 2800)}")
-  tab.type("Place in the fitting order", "{rng.between(1, job.panes.size)}")
-  tab.click("Save")
+  if change == :remove_pane {
+    for button in ["Schedule", "Change {pane.mark}", "Remove pane"] { tab.click(button) }
+    return
+  }
+
+  change_pane(tab, pane.mark, width: rng.between(300, 2800), place: rng.between(1, job.panes.size))
 
   // The form stays open if a sent delivery can't take the change.
   if job.has_sent_delivery() and tab.is_visible("Cancel") { tab.click("Cancel") }

@@ -4,7 +4,7 @@ import ./changes { Change, busy_job, make_change, pick_up, show_any_delivery }
 import ./rules/deliveries
 import ./rules/job { floor_names }
 import ./views/routes { line_of }
-import ./visits { open_with, pull, stored_job }
+import ./visits { enter, open_with, pull, stored_job }
 import ./wording
 import ./rules/plan { Plan }
 
@@ -201,11 +201,7 @@ test "Undo goes back 200 changes, and a reload clears it" {
   set_time_limit(120s)
   tab = open_with(Job {})
   tab.click("Settings")
-  for count in 1..=201 {
-    tab.type("Job name", "Version {count}")
-    tab.press("enter")
-  }
-
+  for count in 1..=201 { enter(tab, "Job name", "Version {count}") }
   for _ in 0..200 { tab.click("Undo") }
   expect tab.texts(css("h1")) == ["Version 1"] and tab.is_disabled("Undo")
   tab.click("Redo")

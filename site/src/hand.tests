@@ -4,7 +4,7 @@ import ./rules/geometry { Rect }
 import ./rules/hut { glass }
 import ./rules/outside
 import ./rules/school { sample_school }
-import ./visits { click_at, hut_job, open_with, point, stored_job, totals, walks }
+import ./visits { click_at, enter, hut_job, open_with, point, stored_job, totals, walks }
 
 with test_tabs
 
@@ -89,8 +89,7 @@ test "a door's size can be read and changed with only the keys" {
   aim(tab, first_aim, (5000, 9000))
   tab.press("enter")
   expect tab.value("Clear height, mm") == "2050"
-  tab.type("Clear height, mm", "1200")
-  tab.press("enter")
+  enter(tab, "Clear height, mm", "1200")
   expect walks(tab) == ["Blocked", "10.8 m", "Blocked"]
 }
 
@@ -156,8 +155,7 @@ test "moving the classrooms' south wall leaves the hall closed, and P19 blocked"
   tab = open_with(sample_school())
   tab.click("Adjust")
   click_at(tab, 29_500, 16_000)
-  tab.type("Clear height, mm", "2050")
-  tab.press("enter")
+  enter(tab, "Clear height, mm", "2050")
   visits.drag(tab, (10_750, 16_000), (10_750, 15_000))
   moved = stored_job(tab)
   expect has_wall(moved, (3000, 15_000), (26_000, 15_000))

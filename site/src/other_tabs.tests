@@ -3,8 +3,8 @@ import random
 import test_tabs { BrowserTab, css, open_blank_tab, open_tab, wait }
 import ./changes { Change, busy_job, make_change }
 import ./visits {
-  choose, enter, hut_job, offered, open_with, set_due, start_delivery, stored_job, summaries,
-  ticked, toggle_sent,
+  change_setting, choose, hut_job, offered, open_with, set_due, start_delivery, stored_job,
+  summaries, ticked, toggle_sent,
 }
 
 with test_tabs
@@ -50,7 +50,7 @@ test "a tab that slept through a tick keeps the tick and the loading" {
 
 // The other tab's job is still saved, and this one shows it and says nothing but why.
 fn expect_refused(tab: BrowserTab, steps: fn()) {
-  while_asleep(tab, other => enter(other, "Job name", "Theirs"))
+  while_asleep(tab, other => change_setting(other, "Job name", "Theirs"))
   theirs = tab.stored(:local, "job")
   steps()
   expect tab.stored(:local, "job") == theirs and tab.texts(css("h1")) == ["Theirs"]
@@ -81,7 +81,7 @@ test "nor does any that needs a pointer" {
 fn between_huts() -> BrowserTab {
   tab = open_with(hut_job())
   choose(tab, "Start a blank job")
-  enter(tab, "Job name", "Shed")
+  change_setting(tab, "Job name", "Shed")
   choose(tab, "Reopen Hut, with 3 panes")
   choose(tab, "Reopen Shed, with 0 panes")
   choose(tab, "Reopen Hut, with 3 panes")

@@ -3,13 +3,13 @@ import test_tabs { BrowserTab, css, open_tab, wait }
 import ./rules/deliveries
 import ./rules/hut { glass }
 import ./rules/job { Job }
-import ./rules/job_file { read_job }
 import ./rules/loading { Rack }
 import ./rules/pane { Pane }
 import ./rules/sketch { put }
 import ./visits {
-  choose, click_at, drag, effect, figures, open_with, rack_place, set_due, show_delivery,
-  split_school, start_delivery, first_panes, summaries, ticked, toggle_sent, totals,
+  change_pane, choose, click_at, drag, effect, enter, figures, first_panes, open_with, rack_place,
+  set_due, show_delivery, split_school, start_delivery, stored_job, summaries, ticked, toggle_sent,
+  totals,
 }
 
 with test_tabs
@@ -18,8 +18,6 @@ fn with_sent(take job: Job, numbers: [Int]) -> Job {
   for number in numbers { job.deliveries[number - 1].is_sent = true }
   job
 }
-
-fn stored_job(tab: BrowserTab) -> Job? { read_job(tab.stored(:local, "job") else "") }
 
 // The marks on one of a delivery's loading sheets, in the order that they're loaded.
 fn load_order(tab: BrowserTab, title: Str, number: Int) -> Text {
@@ -134,16 +132,10 @@ test "the racks are blamed only for the deliveries that weren't skipped" {
   expect tab.is_visible(message)
 }
 
-fn give_place(tab: BrowserTab, mark: Str, place: Int) {
-  for button in ["Schedule", "Change {mark}"] { tab.click(button) }
-  tab.type("Place in the fitting order", "{place}")
-  tab.click("Save")
-}
-
 test "a pane that a sent delivery left unplaced can go with a later one" {
   set_time_limit(120s)
   tab = open_with(with_sent(split_school(), [2]))
-  give_place(tab, "P16", 22)
+  change_pane(tab, "P16", place: 22)
   for button in ["P16", "Place unplaced panes"] { tab.click(button) }
   expect tab.texts(css(".carry .delivery span")) == ["Delivery 3"]
   expect tab.value("Rack for P16") == "B" and figures(tab)[2] == "21.7 m" and ticked(tab) == [2]
@@ -158,8 +150,7 @@ test "a sent delivery's routes follow the building and its racks, and its loadin
   tab = open_with(with_sent(split_school(), [3]))
   tab.click("Adjust")
   click_at(tab, 29_500, 16_000)
-  tab.type("Clear height, mm", "2050")
-  tab.press("enter")
+  enter(tab, "Clear height, mm", "2050")
   expect effect(tab) == "Now blocked: P19." and load_order(tab, "Rack C", 3) == "P22 P21 P20 P19"
   show_delivery(tab, 3)
   tab.click("Move racks")
@@ -205,7 +196,7 @@ test "no pane is given another rack in a sent delivery, whether it's loaded or n
 test "no pane is moved on to a sent rack, off it, or past another that's on it" {
   tab = open_with(sent_hut())
   (mark, place) = each(("P1", 2), ("P7", 2), ("P2", 1), ("P4", 7), ("P2", 3), ("P5", 3))
-  give_place(tab, mark, place)
+  change_pane(tab, mark, place: place)
   expect tab.value("Place in the fitting order") == "{place}"
   tab.click("Cancel")
   expect_refused(tab)
@@ -232,8 +223,7 @@ test "a sent rack isn't made to hold more or fewer" {
   tab = open_with(sent_hut())
   show_delivery(tab, 2)
   tab.click(css(".racks button:first-child"))
-  tab.type("Most panes", each("1", "3"))
-  tab.press("enter")
+  enter(tab, "Most panes", each("1", "3"))
   expect_refused(tab)
   expect tab.value("Most panes") == "2"
 }
@@ -257,15 +247,15 @@ test "no rack is added that would take on a pane that wasn't sent" {
 
 test "what leaves a sent delivery's loading alone is done, and the rest once it's unticked" {
   tab = open_with(sent_hut())
-  give_place(tab, "P4", 2)
-  give_place(tab, "P7", 1)
+  change_pane(tab, "P4", place: 2)
+  change_pane(tab, "P7", place: 1)
   for button in ["Change P6", "Remove pane", "Change P2"] { tab.click(button) }
   tab.type("Opening number", "2")
   for button in ["Save", "Plan"] { tab.click(button) }
   expect tab.texts(css(".order b")).join(" ") == "P7 P1 P4 P2 P3 P5" and ticked(tab) == [2]
   expect tab.has_text("Trace P2", "to 2") and load_order(tab, "Rack A", 2) == "P3 P2"
   toggle_sent(tab, 2)
-  give_place(tab, "P3", 4)
+  change_pane(tab, "P3", place: 4)
   expect load_order(tab, "Rack A", 2) == "P2 P3" and not tab.is_visible(refusal)
 }
 
@@ -338,7 +328,7 @@ test "pasted panes join a last delivery that isn't sent, though another tab has 
     == ["Delivery 2 was sent, so the schedule can't be replaced. These panes will join delivery 3."]
 
   tab.click("Take 1 pane")
-  pasted = stored_job(tab) else panic("it was saved")
+  pasted = stored_job(tab)
   expect pasted.only(1) == sent_hut().only(1)
   expect pasted.only(2).panes.map(it => "{it.mark} {it.rack else "-"}") == ["P7 A", "R1 A"]
 }

@@ -80,26 +80,40 @@ pub fn offered(tab: BrowserTab) -> List<Text> {
   items.filter_map(it => it.strip_prefix("Reopen "))
 }
 
-// Changes a pane's glass on the Schedule screen, and goes on to its carry.
-pub fn resize_pane(tab: BrowserTab, mark: Str, width: Int, height: Int, thickness: Int) {
-  tab.click("Schedule")
-  tab.click("Change {mark}")
-  for (field, mm) in [("Width, mm", width), ("Height, mm", height), ("Glass, mm", thickness)] {
-    tab.type(field, "{mm}")
+// Opens the pane's dialog on the Schedule screen, fills in the fields that are given, and saves.
+pub fn change_pane(
+  tab: BrowserTab,
+  mark: Str,
+  width: Int? = none,
+  height: Int? = none,
+  thickness: Int? = none,
+  place: Int? = none,
+) {
+  for button in ["Schedule", "Change {mark}"] { tab.click(button) }
+  for (field, given) in [
+    ("Width, mm", width),
+    ("Height, mm", height),
+    ("Glass, mm", thickness),
+    ("Place in the fitting order", place),
+  ] {
+    if given is some(number) { tab.type(field, "{number}") }
   }
 
   tab.click("Save")
-  tab.click(mark)
 }
 
 // The chosen pane's weight, crew and walk.
 pub fn figures(tab: BrowserTab) -> List<Text> { tab.texts(css(".carry .figure")) }
 
-// Changes one of the settings.
+// Types in a field, and presses Enter.
 pub fn enter(tab: BrowserTab, field: Str, text: Str) {
-  tab.click("Settings")
   tab.type(field, text)
   tab.press("enter")
+}
+
+pub fn change_setting(tab: BrowserTab, field: Str, text: Str) {
+  tab.click("Settings")
+  enter(tab, field, text)
 }
 
 // P1 comes first. P2 and P3 come later, when Rack A stands a meter further off.
@@ -115,10 +129,7 @@ pub fn start_delivery(tab: BrowserTab, mark: Str) {
   tab.click("Start a delivery here")
 }
 
-pub fn set_due(tab: BrowserTab, number: Int, due: Str) {
-  tab.type("Delivery {number} due", due)
-  tab.press("enter")
-}
+pub fn set_due(tab: BrowserTab, number: Int, due: Str) { enter(tab, "Delivery {number} due", due) }
 
 pub fn toggle_sent(tab: BrowserTab, number: Int) { tab.click("Delivery {number} sent") }
 

@@ -6,7 +6,7 @@ import ../rules/pane { Pane }
 import ../rules/parts { Door }
 import ../rules/school { sample_school }
 import ../rules/sketch { put }
-import ../visits { drag, hut_job, open_with, walks }
+import ../visits { change_pane, drag, hut_job, open_with, walks }
 
 with test_tabs
 
@@ -54,19 +54,12 @@ test "a pane with no clear route says why" {
   ]
 }
 
-fn change_height(tab: BrowserTab, mark: Str, height: Int) {
-  tab.click("Schedule")
-  tab.click("Change {mark}")
-  tab.type("Height, mm", "{height}")
-  tab.click("Save")
-  tab.click(mark)
-}
-
 // Door D1 is at (17750, 16000). The pane comes in aslant, and stops with its end at (17750, 16250).
 test "a pane that's too tall for the doors is stopped at a door, and not at a rack" {
   set_time_limit(120s)
   tab = open_tab("/")
-  change_height(tab, "P01", 1760)
+  change_pane(tab, "P01", height: 1760)
+  tab.click("P01")
   expect tab.texts(css(".finding")) == ["There's too little headroom at Door D1."]
   expect tab.attribute(css("#board .outline"), "transform")
     == "translate(18500 16750) rotate(33.75)"
@@ -84,7 +77,8 @@ test "a rack across the stairs is blamed only while the stairs would take the pa
   drag(tab, (29_500, 19_500), (17_750, 8500))
   tab.click("Trace P01")
   expect tab.texts(css(".finding")) == ["Rack C is in the way."]
-  change_height(tab, "P01", 1700)
+  change_pane(tab, "P01", height: 1700)
+  tab.click("P01")
   expect tab.texts(css(".finding")) == ["There's too little headroom at Stairs S1."]
 }
 

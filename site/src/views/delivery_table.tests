@@ -1,7 +1,8 @@
 import test_tabs { BrowserTab, css, open_tab }
 import ../visits {
-  choose, click_at, drag, effect, enter, figures, first_panes, join_delivery, open_with, rack_place,
-  set_due, show_delivery, split_school, start_delivery, summaries, totals, two_deliveries, walks,
+  change_pane, change_setting, choose, click_at, drag, effect, enter, figures, first_panes,
+  join_delivery, open_with, rack_place, set_due, show_delivery, split_school, start_delivery,
+  summaries, totals, two_deliveries, walks,
 }
 
 with test_tabs
@@ -52,10 +53,7 @@ test "a rack is in the way of its own delivery alone, and stays where it's put" 
 test "a pane that's given a later place goes on that delivery's rack of the same letter" {
   set_time_limit(120s)
   tab = open_with(split_school())
-  tab.click("Schedule")
-  tab.click("Change P09")
-  tab.type("Place in the fitting order", "19")
-  tab.click("Save")
+  change_pane(tab, "P09", place: 19)
   tab.click("P09")
   expect tab.texts(css(".order b"))[17..19] == ["P19", "P09"]
     and first_panes(tab) == ["P01", "P10", "P19"]
@@ -90,15 +88,14 @@ test "a change to the building or the sheet is judged by the deliveries that are
   tab = open_with(split_school())
   tab.click("Adjust")
   click_at(tab, 29_500, 16_000)
-  tab.type("Clear height, mm", "2050")
-  tab.press("enter")
+  enter(tab, "Clear height, mm", "2050")
   expect tab.texts(css(".carry h2")).is_empty() and effect(tab) == "Now blocked: P19."
   expect summaries(tab) == [first, second, "4, 1, 0, 373.0 kg, 34.1 m, 4 people"]
   show_delivery(tab, 3)
   tab.click("Move racks")
   drag(tab, (29_500, 19_500), (35_000, 19_500))
   show_delivery(tab, 1)
-  enter(tab, "Drawing width, m", "34")
+  change_setting(tab, "Drawing width, m", "34")
   expect tab.is_visible("That would cut off part of the drawing.")
     and tab.value("Drawing width, m") == "36"
 }

@@ -1,9 +1,8 @@
 import test_tabs { BrowserTab, css }
 import ../rules/hut
 import ../rules/job { Job }
-import ../rules/job_file { read_job }
 import ../rules/school { sample_school }
-import ../visits { click_at, effect, hut_job, open_with, totals, walks }
+import ../visits { click_at, effect, enter, hut_job, open_with, stored_job, totals, walks }
 
 with test_tabs
 
@@ -20,8 +19,7 @@ test "a size that's left half entered goes to its own door, and not to the next 
 test "a rack's limits unplace what doesn't fit, and nonsense is turned down" {
   tab = open_with(hut_job())
   tab.click(css(".racks button"))
-  tab.type("Safe load, kg", "70")
-  tab.press("enter")
+  enter(tab, "Safe load, kg", "70")
   expect walks(tab) == ["10.8 m", "10.8 m", "Unplaced"]
   tab.type("Length, mm", "1500")
   tab.type("Most panes", each("0", "many", ""))
@@ -33,18 +31,12 @@ test "an opening can be renumbered, but not to a number that's taken" {
   tab = open_with(hut_job())
   tab.click("Adjust")
   click_at(tab, 5000, 1000)
-  tab.type("Number", "d1")
-  tab.press("enter")
+  enter(tab, "Number", "d1")
   expect tab.is_visible("Door D1 is already on the drawing.") and tab.value("Number") == "1"
   tab.type("Number", " W7")
   tab.click("Trace P1")
   expect tab.texts(css("#board .opening")) == ["W7"]
   expect tab.is_visible("P1 to opening 1") and walks(tab)[0] == "No opening"
-}
-
-fn give_number(tab: BrowserTab, number: Str) {
-  tab.type("Number", number)
-  tab.press("enter")
 }
 
 // The opening that a rack's loading sheet gives for a pane.
@@ -67,7 +59,7 @@ test "openings can be drawn in any order and numbered afterward" {
   for control in ["Take 2 panes", "Plan", "Opening"] { tab.click(control) }
   click_at(tab, 32_700, 3000)
   expect tab.value("Number") == "14"
-  give_number(tab, "15")
+  enter(tab, "Number", "15")
   tab.click("Trace N1")
   expect tab.is_visible("N1 to opening 14") and tab.is_visible("Opening 14 isn't on the drawing.")
   tab.click("Opening")
@@ -84,11 +76,11 @@ test "a renumbered opening's pane has no opening until one has its number again"
   tab = open_with(sample_school())
   tab.click("Adjust")
   click_at(tab, 5000, 2000)
-  give_number(tab, "77")
+  enter(tab, "Number", "77")
   expect effect(tab) == "Now blocked: P10." and totals(tab) == "22, 19, 2, 1, 533.7 m"
   expect opening_on_sheet(tab, "A", "P10") == "1"
   tab.click("Plan")
-  give_number(tab, "1")
+  enter(tab, "Number", "1")
   expect walks(tab)[9] == "29.6 m"
 }
 
@@ -100,8 +92,7 @@ test "a flight that's made too low, too short or too narrow blocks the pane" {
   click_at(tab, 5000, 6500)
   expect walks(tab) == ["13.8 m"]
   (field, size) = each(("Headroom, mm", "1620"), ("Length, mm", "2200"), ("Clear width, mm", "590"))
-  tab.type(field, size)
-  tab.press("enter")
+  enter(tab, field, size)
   expect walks(tab) == ["Blocked"]
 }
 
@@ -131,5 +122,5 @@ test "a typed size goes to its own door, whatever is pressed next, by mouse or b
 
   var wanted = hut_job()
   wanted.parts[hut.door_id].shape = :door(Door { number: "D1", height: 1200 })
-  expect read_job(tab.stored(:local, "job") else "") == wanted
+  expect stored_job(tab) == wanted
 }

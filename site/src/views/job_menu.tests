@@ -2,7 +2,9 @@ import json
 import random
 import test_tabs { BrowserTab, css, open_blank_tab, open_tab, wait }
 import ../changes { make_change }
-import ../visits { choose, enter, hut_job, offered, open_with, set_due, totals }
+import ../visits {
+  change_setting, choose, hut_job, offered, open_with, set_due, stored_job, totals,
+}
 
 with test_tabs
 
@@ -58,7 +60,7 @@ test "however a job is replaced, and in whichever tab, it can be reopened as it 
   choose(other, "Start a blank job")
   other.close()
   choose(tab, "Reopen Mine, with 3 panes")
-  expect read_job(tab.stored(:local, "job") else "") == mine
+  expect stored_job(tab) == mine
 }
 
 test "the ten latest jobs are kept, and an untouched blank one isn't among them" {
@@ -82,7 +84,7 @@ test "switching between two jobs leaves one copy of each, and keeps a third" {
   tab = open_tab("/")
   for name in ["Birch", "Cedar", "Dale"] {
     if name != "Birch" { choose(tab, "Load the sample school") }
-    enter(tab, "Job name", name)
+    change_setting(tab, "Job name", name)
   }
 
   for day in 1..=12 {
@@ -112,7 +114,7 @@ test "jobs that were kept before they had ids stay listed, and the open one's co
   tab.visit("/")
   listed: List<Text> = ["Hut, with 0 panes", "Hut, with 1 pane", "Hut, with 3 panes"]
   expect offered(tab) == listed
-  enter(tab, "Job name", "Shed")
+  change_setting(tab, "Job name", "Shed")
   tab.reload()
   expect offered(tab) == listed
   choose(tab, "Reopen Hut, with 1 pane")

@@ -1,8 +1,8 @@
 import test_tabs { BrowserTab, css, open_tab }
-import ../rules/job_file { read_job }
 import ../rules/school { sample_school }
 import ../visits {
-  first_panes, hut_job, join_delivery, open_with, show_delivery, summaries, totals, two_deliveries,
+  first_panes, hut_job, join_delivery, open_with, show_delivery, stored_job, summaries, totals,
+  two_deliveries,
 }
 
 with test_tabs
@@ -229,7 +229,7 @@ test "pasted panes join the last delivery, and replacing the schedule leaves onl
   tab.type(css("textarea"), "G2 1 900 700 6")
   tab.click("Take 1 pane")
   expect column_of(tab, 7) == ["1"] and column_of(tab, 9) == ["10.8 m"]
-  expect read_job(tab.stored(:local, "job") else "")?.deliveries == job.deliveries[..1]
+  expect stored_job(tab).deliveries == job.deliveries[..1]
   tab.click("Paste a schedule")
   expect tab.count(css(".deliveries")) == 0
 }
@@ -249,7 +249,7 @@ test "planning the sample's deliveries only puts P16 on Rack B" {
   tab.click("Plan the deliveries")
   var wanted = sample_school()
   wanted.panes[15].rack = "B"
-  expect read_job(tab.stored(:local, "job") else "") == wanted
+  expect stored_job(tab) == wanted
   expect totals(tab) == "22, 21, 1, 0, 585.0 m"
   expect tab.is_visible("The job has 1 delivery. Every pane is on a rack.")
 }
