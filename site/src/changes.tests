@@ -12,7 +12,7 @@ import ./rules/loading { Rack }
 import ./rules/pane { Pane }
 import ./rules/parts { Part }
 import ./rules/sketch { put }
-import ./visits { change_pane, change_setting, choose, click_at, drag, enter, hut_job }
+import ./visits { change_pane, change_setting, choose, click_at, drag, enter, hut_job, start_paste }
 
 pub table Change  | needs_layout: Bool {
   move_rack       | true
@@ -229,10 +229,9 @@ fn change_any_pane(tab: BrowserTab, change: Change, job: Job, edit rng: Rng) {
 }
 
 fn paste_panes(tab: BrowserTab, job: Job, edit rng: Rng) {
-  tab.click("Schedule")
-  tab.click("Paste a schedule")
-  if rng.chance(0.7) and not job.has_sent_delivery() { tab.click("Replace the present schedule") }
+  keeps_schedule = rng.chance(0.7)
   batch = rng.below(1_000_000)
-  tab.type(css("textarea"), "G{batch} 1 900 700 6\nH{batch} 2 1400 600 6")
+  start_paste(tab, "G{batch} 1 900 700 6\nH{batch} 2 1400 600 6")
+  if keeps_schedule and not job.has_sent_delivery() { tab.click("Replace the present schedule") }
   tab.click("Take 2 panes")
 }

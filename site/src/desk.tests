@@ -4,6 +4,7 @@ import ./changes { Change, busy_job, make_change, pick_up, show_any_delivery }
 import ./rules/deliveries
 import ./rules/job { floor_names }
 import ./views/routes { line_of }
+import ./sheet_reading { marks_on_sheet, sheet_selector }
 import ./visits { enter, open_with, pull, stored_job }
 import ./wording
 import ./rules/plan { Plan }
@@ -32,11 +33,12 @@ fn expect_shown(tab: BrowserTab, job: Job) {
     expect tab.is_checked("Delivery {at + 1} sent") == delivery.is_sent
   }
 
+  numbers = List.filled_by(plans.size, at => if plans.size > 1 { some(at + 1) } else { none })
   tab.click("Floor sheets")
   for at, fresh in plans {
     for level in 0..job.floor_count {
       if plans.size == 1 or fresh.uses_floor(level) {
-        expect_drawn(tab, sheet(job, at, floor_names[level]), fresh, level)
+        expect_drawn(tab, sheet_selector(floor_names[level], numbers[at]), fresh, level)
       }
     }
   }
@@ -46,16 +48,12 @@ fn expect_shown(tab: BrowserTab, job: Job) {
     == plans.sum(fresh => fresh.racks().count(it => not it.carries.is_empty()))
   for at, fresh in plans {
     for loaded in fresh.racks() {
-      expect tab.texts(css("{sheet(job, at, loaded.part.title())} tbody tr > :nth-child(2)"))
+      expect marks_on_sheet(tab, loaded.part.title(), numbers[at])
         == loaded.carries.map(it => it.pane.mark)
     }
   }
 
   tab.click("Plan")
-}
-
-fn sheet(job: Job, at: Int, title: Str) -> Text {
-  "article[aria-label='{title}{if job.deliveries.size > 1 { ", delivery {at + 1}" } else { "" }}']"
 }
 
 fn expect_drawn(tab: BrowserTab, drawing: Str, fresh: Plan, floor: Int) {

@@ -2,9 +2,10 @@
 import random
 import test_tabs { BrowserTab, css, open_blank_tab, open_tab, wait }
 import ./changes { Change, busy_job, make_change }
+import ./sheet_reading { load_order }
 import ./visits {
-  change_setting, choose, hut_job, offered, open_with, set_due, start_delivery, stored_job,
-  summaries, ticked, toggle_sent,
+  change_setting, choose, hut_job, offered, open_with, set_due, start_delivery, start_paste,
+  stored_job, summaries, ticked, toggle_sent,
 }
 
 with test_tabs
@@ -30,9 +31,7 @@ fn while_asleep(tab: BrowserTab, steps: fn(BrowserTab)) {
 fn expect_second_sent(tab: BrowserTab) {
   tab.click("Plan")
   expect ticked(tab) == [2] and summaries(tab)[1].contains("206.7 m")
-  tab.click("Loading sheets")
-  expect tab.texts(css("[aria-label='Rack A, delivery 2'] tbody tr > :nth-child(2)")).join(" ")
-    == "P18 P17 P15 P14 P13 P12 P11 P10"
+  expect load_order(tab, "Rack A", delivery: 2) == "P18 P17 P15 P14 P13 P12 P11 P10"
 }
 
 test "a tab that slept through a tick keeps the tick and the loading" {
@@ -121,8 +120,7 @@ test "going back to a job doesn't lose what another tab did to it, and then left
 
 test "a refused paste keeps its text, and can be taken again" {
   tab = open_with(hut_job())
-  for control in ["Schedule", "Paste a schedule"] { tab.click(control) }
-  tab.type(css("textarea"), "G1,1,900,700,6")
+  start_paste(tab, "G1,1,900,700,6")
   expect_refused(tab, () => tab.click("Take 1 pane"))
   tab.click("Take 1 pane")
   expect stored_job(tab).name == "Theirs" and stored_job(tab).panes.map(it => it.mark) == ["G1"]

@@ -6,10 +6,11 @@ import ./rules/job { Job }
 import ./rules/loading { Rack }
 import ./rules/pane { Pane }
 import ./rules/sketch { put }
+import ./sheet_reading { load_order, titles }
 import ./visits {
   change_pane, choose, click_at, drag, effect, enter, figures, first_panes, open_with, rack_place,
-  set_due, show_delivery, split_school, start_delivery, stored_job, summaries, ticked, toggle_sent,
-  totals,
+  set_due, show_delivery, split_school, start_delivery, start_paste, stored_job, summaries, ticked,
+  toggle_sent, totals,
 }
 
 with test_tabs
@@ -19,25 +20,11 @@ fn with_sent(take job: Job, numbers: [Int]) -> Job {
   job
 }
 
-// The marks on one of a delivery's loading sheets, in the order that they're loaded.
-fn load_order(tab: BrowserTab, title: Str, number: Int) -> Text {
-  tab.click("Loading sheets")
-  marks = tab.texts(css("[aria-label='{title}, delivery {number}'] tbody tr > :nth-child(2)"))
-  tab.click("Plan")
-  marks.join(" ")
-}
-
 fn csv_of(tab: BrowserTab) -> Text {
   tab.click("Loading sheets")
   tab.click("Download CSV")
   tab.click("Plan")
   tab.downloads().last()?.text() else panic("it downloads a file")
-}
-
-fn sheets_that_say_sent(tab: BrowserTab, screen: Str) -> List<Text> {
-  tab.click(screen)
-  (titles, blocks) = (tab.texts(css("article h2")), tab.texts(css("article .delivery")))
-  List.filled_by(titles.size, at => "{titles[at]}: {blocks[at]}").filter(it => it.contains("Sent"))
 }
 
 test "a tick shows on its own delivery's heading and sheets, and changes no total and no CSV" {
@@ -50,9 +37,11 @@ test "a tick shows on its own delivery's heading and sheets, and changes no tota
   expect tab.texts(css(".order h3"))
     == ["Delivery 1", "Delivery 2 Sent Tue 13 April, 7 am", "Delivery 3"]
   block = "Delivery 2 of 3 Status Sent Due Tue 13 April, 7 am"
-  expect sheets_that_say_sent(tab, "Loading sheets")
+  tab.click("Loading sheets")
+  expect titles(tab).filter(it => it.contains("Sent"))
     == ["Rack A: {block}", "Unplaced panes: {block}"]
-  expect sheets_that_say_sent(tab, "Floor sheets") == ["Ground floor: {block}"]
+  tab.click("Floor sheets")
+  expect titles(tab).filter(it => it.contains("Sent")) == ["Ground floor: {block}"]
 }
 
 test "a tick is one change, and is saved with the job" {
@@ -85,7 +74,7 @@ test "the three buttons skip a sent delivery, say so, and still work on the othe
   expect tab.is_visible(skipped_second)
   tab.click("P01")
   expect tab.value("Rack for P01") == "B" and figures(tab)[2] == "43.8 m"
-  expect load_order(tab, "Rack A", 2) == "P18 P17 P15 P14 P13 P12 P11 P10"
+  expect load_order(tab, "Rack A", delivery: 2) == "P18 P17 P15 P14 P13 P12 P11 P10"
   expect summaries(tab)[1] == "9, 0, 1, 328.4 kg, 206.7 m, 3 people"
   placed = stored_job(tab)
   for button in ["Schedule", "Plan the deliveries"] { tab.click(button) }
@@ -95,7 +84,7 @@ test "the three buttons skip a sent delivery, say so, and still work on the othe
   expect tab.is_visible(skipped_second) and stored_job(tab) == placed
   toggle_sent(tab, 2)
   for button in ["Schedule", "Use the nearest racks"] { tab.click(button) }
-  expect load_order(tab, "Rack B", 2) == "P18 P17 P16 P15 P14 P13 P12 P11 P10"
+  expect load_order(tab, "Rack B", delivery: 2) == "P18 P17 P16 P15 P14 P13 P12 P11 P10"
   expect summaries(tab)[1] == "9, 0, 0, 345.6 kg, 214.2 m, 3 people"
 }
 
@@ -151,14 +140,15 @@ test "a sent delivery's routes follow the building and its racks, and its loadin
   tab.click("Adjust")
   click_at(tab, 29_500, 16_000)
   enter(tab, "Clear height, mm", "2050")
-  expect effect(tab) == "Now blocked: P19." and load_order(tab, "Rack C", 3) == "P22 P21 P20 P19"
+  expect effect(tab) == "Now blocked: P19."
+    and load_order(tab, "Rack C", delivery: 3) == "P22 P21 P20 P19"
   show_delivery(tab, 3)
   tab.click("Move racks")
   drag(tab, (29_500, 19_500), (29_500, 12_000))
   set_due(tab, 3, "Friday")
   expect summaries(tab)[2] == "4, 0, 0, 373.0 kg, 25.1 m, 4 people and lifting gear"
   expect tab.texts(css(".order h3"))[2] == "Delivery 3 Sent Friday" and ticked(tab) == [3]
-  expect load_order(tab, "Rack C", 3) == "P22 P21 P20 P19"
+  expect load_order(tab, "Rack C", delivery: 3) == "P22 P21 P20 P19"
   tab.click("Loading sheets")
   expect rack_place(tab, "C", drawing: ".standing") == "translate(29500 12000) rotate(270)"
 }
@@ -253,10 +243,10 @@ test "what leaves a sent delivery's loading alone is done, and the rest once it'
   tab.type("Opening number", "2")
   for button in ["Save", "Plan"] { tab.click(button) }
   expect tab.texts(css(".order b")).join(" ") == "P7 P1 P4 P2 P3 P5" and ticked(tab) == [2]
-  expect tab.has_text("Trace P2", "to 2") and load_order(tab, "Rack A", 2) == "P3 P2"
+  expect tab.has_text("Trace P2", "to 2") and load_order(tab, "Rack A", delivery: 2) == "P3 P2"
   toggle_sent(tab, 2)
   change_pane(tab, "P3", place: 4)
-  expect load_order(tab, "Rack A", 2) == "P2 P3" and not tab.is_visible(refusal)
+  expect load_order(tab, "Rack A", delivery: 2) == "P2 P3" and not tab.is_visible(refusal)
 }
 
 test "a form that was open when another tab ticked the delivery is refused too" {
@@ -284,11 +274,6 @@ test "a sent delivery isn't offered for splitting or joining, and its tick follo
   start_delivery(tab, "P02")
   expect first_panes(tab) == ["P01", "P02", "P10", "P19"] and ticked(tab) == [3]
   expect joinable(tab) == ["Delivery 2"]
-}
-
-fn start_paste(tab: BrowserTab, text: Str) {
-  for button in ["Schedule", "Paste a schedule"] { tab.click(button) }
-  tab.type(css("textarea"), text)
 }
 
 const replacing = "Replace the present schedule"

@@ -102,6 +102,12 @@ pub fn change_pane(
   tab.click("Save")
 }
 
+// Pastes a schedule into its dialog, which is left open.
+pub fn start_paste(tab: BrowserTab, text: Str) {
+  for button in ["Schedule", "Paste a schedule"] { tab.click(button) }
+  tab.paste(css("textarea"), text)
+}
+
 // The chosen pane's weight, crew and walk.
 pub fn figures(tab: BrowserTab) -> List<Text> { tab.texts(css(".carry .figure")) }
 

@@ -6,7 +6,8 @@ import ../rules/pane { Pane }
 import ../rules/parts { Door }
 import ../rules/school { sample_school }
 import ../rules/sketch { put }
-import ../visits { change_pane, drag, hut_job, open_with, walks }
+import ../sheet_reading { sheet_selector }
+import ../visits { change_pane, drag, hut_job, open_with, start_paste, walks }
 
 with test_tabs
 
@@ -64,7 +65,7 @@ test "a pane that's too tall for the doors is stopped at a door, and not at a ra
   expect tab.attribute(css("#board .outline"), "transform")
     == "translate(18500 16750) rotate(33.75)"
   tab.click("Floor sheets")
-  expect tab.attribute(css("[aria-label='Ground floor'] .stop"), "transform")
+  expect tab.attribute(css("{sheet_selector("Ground floor")} .stop"), "transform")
     == "translate(18500 16750)"
   tab.click("Undo")
   tab.click("Plan")
@@ -85,9 +86,7 @@ test "a rack across the stairs is blamed only while the stairs would take the pa
 test "a pasted pane that's too tall isn't blamed on a rack that it would pass" {
   set_time_limit(120s)
   tab = open_tab("/")
-  tab.click("Schedule")
-  tab.click("Paste a schedule")
-  tab.paste(css("textarea"), "T1, 1, 1800, 1800, 4, C")
+  start_paste(tab, "T1, 1, 1800, 1800, 4, C")
   tab.click("Take 1 pane")
   tab.click("T1")
 

@@ -8,6 +8,7 @@ import ../rules/pane { Pane }
 import ../rules/parts { Door }
 import ../rules/school { sample_school }
 import ../rules/sketch { put, put_box }
+import ../sheet_reading { sheet_selector }
 import ../visits { open_with }
 
 with test_tabs
@@ -31,7 +32,7 @@ fn holds(outer: BoundingBox, inner: BoundingBox) -> Bool {
 // The labels that one of the sheet's drawings shows whole, at 5 pt or more. The sizes of their
 // letters are those in drawing.css, and a pixel is three quarters of a point.
 fn readable(tab: BrowserTab, title: Str) -> List<Text> {
-  svg = "article[aria-label='{title}'] svg[role=img]"
+  svg = "{sheet_selector(title)} svg[role=img]"
   frames = tab.bounding_boxes(css(svg))
   yards = tab.bounding_boxes(css("{svg} .outdoors"))
   sheet_mm = F64(visits.stored_job(tab).sheet().right)
@@ -76,7 +77,7 @@ test "each enlarged part says whose it is, and is marked on the whole plan" {
 
   expect tab.texts(css(".mark")) == ["Part 1", "Part 1", "Part 2"]
   expect tab.bounding_boxes(css(".enlargement")).all(it => it.height < 1031.0 / 2.0)
-  first = "[aria-label='Ground floor, delivery 1']"
+  first = sheet_selector("Ground floor", delivery: 1)
   expect tab.attribute(css("{first} .enlargement svg"), "viewBox") == "0 -200 36000 21000"
   expect tab.attribute(css("{first} .mark path"), "d") == "M0 0H36000V20800H0Z"
 }

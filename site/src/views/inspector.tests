@@ -2,7 +2,10 @@ import test_tabs { BrowserTab, css }
 import ../rules/hut
 import ../rules/job { Job }
 import ../rules/school { sample_school }
-import ../visits { click_at, effect, enter, hut_job, open_with, stored_job, totals, walks }
+import ../sheet_reading { opening_on_sheet }
+import ../visits {
+  click_at, effect, enter, hut_job, open_with, start_paste, stored_job, totals, walks,
+}
 
 with test_tabs
 
@@ -39,23 +42,12 @@ test "an opening can be renumbered, but not to a number that's taken" {
   expect tab.is_visible("P1 to opening 1") and walks(tab)[0] == "No opening"
 }
 
-// The opening that a rack's loading sheet gives for a pane.
-fn opening_on_sheet(tab: BrowserTab, rack: Str, mark: Str) -> Text {
-  tab.click("Loading sheets")
-  cells = "[aria-label='Rack {rack}'] tbody tr > "
-  at = tab.texts(css("{cells}:nth-child(2)")).find(mark) else panic("it's on that rack")
-  tab.texts(css("{cells}:nth-child(5)"))[at]
-}
-
 test "openings can be drawn in any order and numbered afterward" {
   set_time_limit(120s)
   tab = open_with(sample_school())
-  for control in ["Schedule", "Paste a schedule", "Replace the present schedule"] {
-    tab.click(control)
-  }
-
+  start_paste(tab, "N1,14,1200,900,6,C\nN2,15,600,900,6,C")
+  tab.click("Replace the present schedule")
   tab.click("Put unplaced panes on the nearest rack")
-  tab.type(css("textarea"), "N1,14,1200,900,6,C\nN2,15,600,900,6,C")
   for control in ["Take 2 panes", "Plan", "Opening"] { tab.click(control) }
   click_at(tab, 32_700, 3000)
   expect tab.value("Number") == "14"
@@ -65,7 +57,8 @@ test "openings can be drawn in any order and numbered afterward" {
   tab.click("Opening")
   click_at(tab, 31_500, 2300)
   expect tab.value("Number") == "14" and walks(tab)[22..] == ["17.6 m", "17.3 m"]
-  expect opening_on_sheet(tab, "C", "N1") == "14" and opening_on_sheet(tab, "C", "N2") == "15"
+  expect opening_on_sheet(tab, "Rack C", "N1") == "14"
+    and opening_on_sheet(tab, "Rack C", "N2") == "15"
   tab.click("Download CSV")
   csv = tab.downloads()[0].text()
   expect csv.contains(",N1,14,") and csv.contains(",N2,15,")
@@ -78,7 +71,7 @@ test "a renumbered opening's pane has no opening until one has its number again"
   click_at(tab, 5000, 2000)
   enter(tab, "Number", "77")
   expect effect(tab) == "Now blocked: P10." and totals(tab) == "22, 19, 2, 1, 533.7 m"
-  expect opening_on_sheet(tab, "A", "P10") == "1"
+  expect opening_on_sheet(tab, "Rack A", "P10") == "1"
   tab.click("Plan")
   enter(tab, "Number", "1")
   expect walks(tab)[9] == "29.6 m"

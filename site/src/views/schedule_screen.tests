@@ -1,8 +1,8 @@
 import test_tabs { BrowserTab, css, open_tab }
 import ../rules/school { sample_school }
 import ../visits {
-  first_panes, hut_job, join_delivery, open_with, show_delivery, stored_job, summaries, totals,
-  two_deliveries,
+  first_panes, hut_job, join_delivery, open_with, show_delivery, start_paste, stored_job, summaries,
+  totals, two_deliveries,
 }
 
 with test_tabs
@@ -18,10 +18,9 @@ fn column_of(tab: BrowserTab, number: Int) -> List<Text> {
 }
 
 test "a pasted schedule replaces the old one, in one step" {
-  tab = open_schedule()
-  tab.click("Paste a schedule")
-  tab.paste(
-    css("textarea"),
+  tab = open_with(hut_job())
+  start_paste(
+    tab,
     "Mark\tOpening\tWidth\tHeight\tThickness\nG1\t1\t1600\t500\t6.4\nG2\t7\t400\t500\t4",
   )
   tab.click("Take 2 panes")
@@ -70,9 +69,7 @@ test "a pane can be changed or removed, and a form that's abandoned changes noth
 
 fn paste_into_sample(text: Str) -> BrowserTab {
   tab = open_tab("/")
-  tab.click("Schedule")
-  tab.click("Paste a schedule")
-  tab.paste(css("textarea"), text)
+  start_paste(tab, text)
   tab
 }
 
@@ -87,8 +84,7 @@ test "a schedule with the opening's size beside the glass's is refused until one
   expect tab.is_disabled("Take 0 panes")
   tab.click("Cancel")
   expect column_of(tab, 2).size == 22 and tab.is_disabled("Undo")
-  tab.click("Paste a schedule")
-  tab.paste(css("textarea"), "Mark,Opening,Glass width,Glass height,Thickness\nW1,1,1150,1400,6")
+  start_paste(tab, "Mark,Opening,Glass width,Glass height,Thickness\nW1,1,1150,1400,6")
   tab.click("Take 1 pane")
   expect [2, 4, 5].flat_map(it => column_of(tab, it)) == ["W1", "1150 × 1400 × 6", "24.2 kg"]
 }
@@ -110,18 +106,16 @@ test "the headings that aren't read are listed before the panes are taken" {
 }
 
 test "Escape doesn't lose a schedule that's being corrected" {
-  tab = open_schedule()
-  tab.click("Paste a schedule")
-  tab.type(css("textarea"), "G1 1 900 700 6")
+  tab = open_with(hut_job())
+  start_paste(tab, "G1 1 900 700 6")
   tab.press("escape")
   tab.click("Paste a schedule")
   expect tab.value(css("textarea")) == "G1 1 900 700 6"
 }
 
 test "a paste and its choices are kept, across screens too, until it's taken or canceled" {
-  tab = open_schedule()
-  tab.click("Paste a schedule")
-  tab.type(css("textarea"), "G1 1 900 700 6")
+  tab = open_with(hut_job())
+  start_paste(tab, "G1 1 900 700 6")
   tab.click("Replace the present schedule")
   way_out = each("escape", "Cancel", "Take 1 pane")
   is_kept = way_out == "escape"

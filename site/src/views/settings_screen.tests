@@ -2,6 +2,7 @@ import json
 import test_tabs { css, open_blank_tab, open_tab }
 import ../rules/hut
 import ../rules/school { sample_school }
+import ../sheet_reading { rows }
 import ../visits { change_pane, change_setting, figures, hut_job, open_with, totals }
 
 with test_tabs
@@ -54,8 +55,7 @@ test "a pane that's too heavy for the largest team on stairs stays on its own fl
   expect figures(tab) == ["70.2 kg", "Lifting gear", "Blocked"]
   expect tab.texts(css(".finding")) == ["It's too heavy for any crew on stairs."]
   tab.click("Loading sheets")
-  expect tab.texts(css("article[aria-label='Rack B'] tbody tr")).last()
-    == "9 P01 1800 × 1300 × 12 70.2 kg 101 1 No clear route yet"
+  expect rows(tab, "Rack B").last() == "9 P01 1800 × 1300 × 12 70.2 kg 101 1 No clear route yet"
   change_setting(tab, "Largest team", "5")
   tab.click("Plan")
   expect figures(tab) == ["70.2 kg", "5 people", "43.8 m"]

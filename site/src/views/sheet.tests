@@ -6,15 +6,12 @@ import ../rules/job { Job }
 import ../rules/loading { Rack }
 import ../rules/pane { Pane }
 import ../rules/sketch { put }
+import ../sheet_reading { rows, sheet_selector, titles }
 import ../visits {
-  drag, hut_job, join_delivery, open_with, rack_place, split_school, two_deliveries,
+  drag, hut_job, join_delivery, open_with, rack_place, split_school, start_paste, two_deliveries,
 }
 
 with test_tabs
-
-fn rows(tab: BrowserTab, title: Str) -> List<Text> {
-  tab.texts(css("article[aria-label='{title}'] tbody tr"))
-}
 
 test "every pane is on one loading sheet, with the first to be fitted at the front" {
   var job = hut_job()
@@ -79,7 +76,7 @@ test "a floor's sheet also draws the carries that only pass through it" {
   tab = open_with(Job { ..hut.tall_hut(), panes: [glass("P1", 1000, 1000, opening: "2")] })
   tab.click("Floor sheets")
   lines = ["Ground floor", "First floor"].map(
-    it => tab.attribute(css("[aria-label='{it}'] .faint"), "d") else ""
+    it => tab.attribute(css("{sheet_selector(it)} .faint"), "d") else ""
   )
   expect lines == ["M5000 12250L5000 6500", "M5000 6500L5000 1500"]
 }
@@ -87,9 +84,7 @@ test "a floor's sheet also draws the carries that only pass through it" {
 test "the CSV begins with one byte-order mark, and has its accents in UTF-8" {
   set_time_limit(120s)
   tab = open_tab("/")
-  tab.click("Schedule")
-  tab.click("Paste a schedule")
-  tab.paste(css("textarea"), "Pé1,1,1200,900,6,A")
+  start_paste(tab, "Pé1,1,1200,900,6,A")
   tab.click("Take 1 pane")
   tab.click("Loading sheets")
   tab.click("Download CSV")
@@ -97,13 +92,6 @@ test "the CSV begins with one byte-order mark, and has its accents in UTF-8" {
   expect file.body[..3] == [0xef, 0xbb, 0xbf]
   expect file.body[3..].utf8()
     == "Rack,Load order,Pane,Opening,Width,Height,Thickness,Delivery,Due\r\nA,1,Pé1,1,1200,900,6,1,\r\n"
-}
-
-// Each sheet's title, with the delivery and the note from its title block.
-fn titles(tab: BrowserTab) -> List<Text> {
-  blocks = tab.texts(css("article .delivery"))
-  names = tab.texts(css("article h2"))
-  List.filled_by(names.size, at => "{names[at]}: {blocks[at]}")
 }
 
 const tuesday = "Delivery 2 of 3 Due Tue 13 April, 7 am"
@@ -118,8 +106,8 @@ test "each delivery has sheets for the racks that it loads and the floors that i
     "Unplaced panes: {tuesday}",
     "Rack C: Delivery 3 of 3",
   ]
-  expect rows(tab, "Rack C, delivery 3")[0] == "1 P22 1200 × 2800 × 8.8 74.0 kg 13 22"
-  expect rows(tab, "Unplaced panes, delivery 2")
+  expect rows(tab, "Rack C", delivery: 3)[0] == "1 P22 1200 × 2800 × 8.8 74.0 kg 13 22"
+  expect rows(tab, "Unplaced panes", delivery: 2)
     == ["P16 900 × 1200 × 6.4 17.3 kg It hasn't been given a rack."]
   tab.click("Floor sheets")
   expect titles(tab) == [
@@ -134,7 +122,7 @@ test "each delivery has sheets for the racks that it loads and the floors that i
     "9 panes, 206.7 m of carrying",
     "4 panes, 50.6 m of carrying",
   ]
-  expect rows(tab, "Ground floor, delivery 3")[0].starts_with("19 P19 10 ")
+  expect rows(tab, "Ground floor", delivery: 3)[0].starts_with("19 P19 10 ")
 }
 
 test "one delivery's sheets can be shown, printed and downloaded alone" {
@@ -228,9 +216,9 @@ test "a figure that's set right stands clear of the next column, and the table s
   tab.click("Floor sheets")
   tab.resize(700, 1000)
   tab.set_printing(true)
-  labels = tab.bounding_boxes(css("[aria-label='Ground floor'] thead th span"))
-  expect labels.size == 9
-    and tab.bounding_box(css("[aria-label='Ground floor'] table")).width <= 700.0
+  ground = sheet_selector("Ground floor")
+  labels = tab.bounding_boxes(css("{ground} thead th span"))
+  expect labels.size == 9 and tab.bounding_box(css("{ground} table")).width <= 700.0
   for at in [0, 4, 7] {
     expect labels[at + 1].x - (labels[at].x + labels[at].width) > 25.0
   }
