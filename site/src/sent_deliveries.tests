@@ -1,5 +1,5 @@
 // What the page does about a delivery that has been sent to the supplier.
-import test_tabs { BrowserTab, css, open_tab, wait }
+import test_tabs { BrowserTab, css, wait }
 import ./rules/deliveries
 import ./rules/hut { glass }
 import ./rules/job { Job }
@@ -155,7 +155,7 @@ test "a sent delivery's routes follow the building and its racks, and its loadin
 
 // Delivery 2 is sent with P2 and P3 on Rack A, which is then full, and P4 on Rack B upstairs. It
 // left P5 unplaced, and P6 is meant for a rack that it doesn't have.
-fn sent_hut() -> Job {
+pub fn sent_hut() -> Job {
   var job = hut.tall_hut()
   job.parts[hut.rack_id].shape = :rack(Rack { letter: "A", slots: 2 })
   put(edit job, 1, 8000, 4000, :north, :rack(Rack { letter: "B" }))
@@ -167,11 +167,11 @@ fn sent_hut() -> Job {
   with_sent(job, [2])
 }
 
-const refusal =
+const sent_refusal =
   "Delivery 2 has been sent, and that would change how its racks are loaded. Untick it first."
 
-fn expect_refused(tab: BrowserTab) {
-  expect tab.is_visible(refusal) and stored_job(tab) == sent_hut() and tab.is_disabled("Undo")
+pub fn expect_refused_as_sent(tab: BrowserTab) {
+  expect tab.is_visible(sent_refusal) and stored_job(tab) == sent_hut() and tab.is_disabled("Undo")
 }
 
 test "no pane is given another rack in a sent delivery, whether it's loaded or not" {
@@ -179,7 +179,7 @@ test "no pane is given another rack in a sent delivery, whether it's loaded or n
   (mark, rack) = each(("P2", "B"), ("P2", "None"), ("P5", "B"))
   tab.click("Trace {mark}")
   tab.type("Rack for {mark}", rack)
-  expect_refused(tab)
+  expect_refused_as_sent(tab)
   expect tab.value("Rack for {mark}") == "A"
 }
 
@@ -189,14 +189,14 @@ test "no pane is moved on to a sent rack, off it, or past another that's on it" 
   change_pane(tab, mark, place: place)
   expect tab.value("Place in the fitting order") == "{place}"
   tab.click("Cancel")
-  expect_refused(tab)
+  expect_refused_as_sent(tab)
 }
 
 test "a sent pane that's dropped past another on its rack goes back" {
   tab = open_with(sent_hut())
   tab.press_in("Move P2", "space")
   for key in ["down", "space"] { tab.press(key) }
-  expect_refused(tab)
+  expect_refused_as_sent(tab)
   expect tab.texts(css(".order b"))[1..3] == ["P2", "P3"]
 }
 
@@ -206,7 +206,7 @@ test "a sent pane isn't resized or removed" {
   field = each("Width, mm", "Height, mm", "Glass, mm")
   tab.type(field, if field == "Glass, mm" { "6" } else { "600" })
   for button in ["Save", "Remove pane"] { tab.click(button) }
-  expect_refused(tab)
+  expect_refused_as_sent(tab)
 }
 
 test "a sent rack isn't made to hold more or fewer" {
@@ -214,7 +214,7 @@ test "a sent rack isn't made to hold more or fewer" {
   show_delivery(tab, 2)
   tab.click(css(".racks button:first-child"))
   enter(tab, "Most panes", each("1", "3"))
-  expect_refused(tab)
+  expect_refused_as_sent(tab)
   expect tab.value("Most panes") == "2"
 }
 
@@ -223,7 +223,7 @@ test "a sent rack isn't removed, by itself or with its floor" {
   show_delivery(tab, 2)
   tab.click(css(".racks button:first-child"))
   if each(true, false) { tab.click("Remove") } else { choose(tab, "Remove the top floor") }
-  expect_refused(tab)
+  expect_refused_as_sent(tab)
 }
 
 test "no rack is added that would take on a pane that wasn't sent" {
@@ -231,7 +231,7 @@ test "no rack is added that would take on a pane that wasn't sent" {
   show_delivery(tab, 2)
   tab.click("Add rack")
   click_at(tab, 15_000, 13_000)
-  expect_refused(tab)
+  expect_refused_as_sent(tab)
   expect tab.texts(css("#board .rack")) == ["A"]
 }
 
@@ -246,18 +246,7 @@ test "what leaves a sent delivery's loading alone is done, and the rest once it'
   expect tab.has_text("Trace P2", "to 2") and load_order(tab, "Rack A", delivery: 2) == "P3 P2"
   toggle_sent(tab, 2)
   change_pane(tab, "P3", place: 4)
-  expect load_order(tab, "Rack A", delivery: 2) == "P2 P3" and not tab.is_visible(refusal)
-}
-
-test "a form that was open when another tab ticked the delivery is refused too" {
-  var job = sent_hut()
-  job.deliveries[1].is_sent = false
-  tab = open_with(job)
-  for button in ["Schedule", "Change P3"] { tab.click(button) }
-  tab.type("Width, mm", "600")
-  toggle_sent(open_tab("/"), 2)
-  for button in ["Save", "Cancel"] { tab.click(button) }
-  expect_refused(tab)
+  expect load_order(tab, "Rack A", delivery: 2) == "P2 P3" and not tab.is_visible(sent_refusal)
 }
 
 fn joinable(tab: BrowserTab) -> List<Text> {
@@ -300,22 +289,6 @@ test "a paste replaces nothing that's sent, and starts a delivery after a last o
 
   tab.click("Undo")
   expect stored_job(tab) == job and ticked(tab) == [2, 3]
-}
-
-test "pasted panes join a last delivery that isn't sent, though another tab has only just ticked" {
-  var job = sent_hut()
-  job.deliveries[1].is_sent = false
-  tab = open_with(job)
-  start_paste(tab, "R1,1,500,500,8")
-  expect tab.is_checked(replacing)
-  toggle_sent(open_tab("/"), 2)
-  expect tab.texts(css(".deliveries"))
-    == ["Delivery 2 was sent, so the schedule can't be replaced. These panes will join delivery 3."]
-
-  tab.click("Take 1 pane")
-  pasted = stored_job(tab)
-  expect pasted.only(1) == sent_hut().only(1)
-  expect pasted.only(2).panes.map(it => "{it.mark} {it.rack else "-"}") == ["P7 A", "R1 A"]
 }
 
 test "a sent delivery with no panes gives way to the pasted ones, and the dialog says so" {

@@ -1,4 +1,4 @@
-import test_tabs { css, open_tab, wait }
+import test_tabs { css, wait }
 import ../rules/job { Job }
 import ../rules/loading { Rack }
 import ../rules/sketch { put }
@@ -90,13 +90,6 @@ test "pressing an opening goes through its panes" {
     expect tab.is_visible("{mark} to opening 1")
     wait(1s)
   }
-}
-
-test "Undo can't erase what another tab has done" {
-  tab = open_with(hut_job())
-  drag(tab, (5000, 13_000), (5000, 14_000))
-  drag(open_tab("/"), (5000, 14_000), (5000, 13_500))
-  expect totals(tab) == "3, 3, 0, 0, 33.9 m" and tab.is_disabled("Undo")
 }
 
 test "on a phone, a finger that just misses a rack still takes it" {

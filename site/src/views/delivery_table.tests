@@ -131,13 +131,3 @@ test "while a pane is held, the headings show which delivery it would join" {
   tab.press("escape")
   expect headings(tab) == ["Delivery 1", "Delivery 2", ""] and tab.is_disabled("Undo")
 }
-
-test "a note that's being typed goes to its own delivery, though another tab renumbers them" {
-  tab = open_with(two_deliveries())
-  start_delivery(tab, "P3")
-  tab.type("Delivery 3 due", "Friday")
-  join_delivery(open_tab("/"), 2)
-  tab.press("enter")
-  expect tab.texts(css(".order h3")) == ["Delivery 1", "Delivery 2 Friday"]
-  expect first_panes(tab) == ["P1", "P3"]
-}

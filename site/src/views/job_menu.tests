@@ -1,10 +1,6 @@
 import json
-import random
 import test_tabs { BrowserTab, css, open_blank_tab, open_tab, wait }
-import ../changes { make_change }
-import ../visits {
-  change_setting, choose, hut_job, offered, open_with, set_due, stored_job, totals,
-}
+import ../visits { change_setting, choose, hut_job, offered, open_with, set_due, totals }
 
 with test_tabs
 
@@ -48,19 +44,6 @@ test "a look at the sample, and then a reload, doesn't lose the job" {
   tab.reload()
   choose(tab, "Reopen Hut, with 3 panes")
   expect totals(tab) == "3, 3, 0, 0, 32.4 m"
-}
-
-test "however a job is replaced, and in whichever tab, it can be reopened as it was" {
-  set_time_limit(5m)
-  mine = Job { ..hut_job(), name: "Mine" }
-  tab = open_with(mine)
-  other = open_tab("/")
-  var rng = random.new(1)
-  make_change(other, each(:start_blank, :load_sample, :reopen, :open_file), mine, edit rng)
-  choose(other, "Start a blank job")
-  other.close()
-  choose(tab, "Reopen Mine, with 3 panes")
-  expect stored_job(tab) == mine
 }
 
 test "the ten latest jobs are kept, and an untouched blank one isn't among them" {

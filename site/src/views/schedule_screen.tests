@@ -125,44 +125,6 @@ test "a paste and its choices are kept, across screens too, until it's taken or 
   expect tab.is_checked("Replace the present schedule") != is_kept
 }
 
-// Both tabs have the dialog for P1 open.
-fn open_twice() -> (BrowserTab, BrowserTab) {
-  (tab, other) = (open_schedule(), open_tab("/"))
-  other.click("Schedule")
-  for either in [tab, other] { either.click("Change P1") }
-  (tab, other)
-}
-
-fn save(tab: BrowserTab, field: Str, value: Str) {
-  tab.type(field, value)
-  tab.click("Save")
-}
-
-test "saving a pane's height doesn't put back a width that another tab has corrected" {
-  (tab, other) = open_twice()
-  save(other, "Width, mm", "1234")
-  save(tab, "Height, mm", "777")
-  expect tab.is_visible("1234 × 777 × 10")
-}
-
-test "two tabs that change different things about a pane both have their way" {
-  set_time_limit(5m)
-  entries = [
-    ("Opening number", "7"),
-    ("Width, mm", "1234"),
-    ("Height, mm", "777"),
-    ("Glass, mm", "8.25"),
-    ("Place in the fitting order", "3"),
-  ]
-  first = each(0..5)
-  (theirs, ours) = (entries[first], entries[(first + 1) % 5])
-  (tab, other) = open_twice()
-  save(other, theirs.0, theirs.1)
-  save(tab, ours.0, ours.1)
-  other.click("Change P1")
-  expect other.value(theirs.0) == theirs.1 and other.value(ours.0) == ours.1
-}
-
 // P07 has no clear route from any rack, and P19 to P22 are too long for Rack A.
 test "using the nearest racks leaves no pane of the sample unplaced" {
   set_time_limit(120s)
