@@ -1,6 +1,7 @@
 import test_tabs { css, open_blank_tab, open_tab }
 import ./rules/school { sample_school }
-import ./visits { hut_job, open_with, split_school }
+import ./sheet_reading { load_order, titles }
+import ./visits { figures, hut_job, open_with, split_school, start_paste, totals }
 
 with test_tabs
 
@@ -35,4 +36,31 @@ test "nothing that's pressed or typed breaks the page" {
   tab = open_with(hut_job())
   tab.run_random_steps(80)
   expect tab.count(css("h1")) == 1
+}
+
+test "README.md's example runs as it's shown" {
+  set_time_limit(120s)
+  tab = open_tab("/")
+  lines = """
+    Mark,Opening,Width,Height,Thickness,Qty
+    W1,1,1200,900,6,2
+    W2,101,1800,1200,8,1
+    W3,10,2800,2000,10.8,1
+    """
+  start_paste(tab, lines)
+  tab.click("Take 4 panes")
+  expect totals(tab) == "4, 4, 0, 0, 115.7 m"
+  tab.click("Plan")
+  carries = ["W1/1", "W1/2", "W2", "W3"].map(mark => {
+    tab.click("Trace {mark}")
+    figures(tab)[1..].join(", ")
+  })
+
+  expect carries
+    == ["1 person, 27.7 m", "1 person, 27.7 m", "3 people, 43.8 m", "Lifting gear, 16.5 m"]
+  expect load_order(tab, "Rack B") == "W2 W1/2 W1/1" and load_order(tab, "Rack C") == "W3"
+  tab.click("Loading sheets")
+  expect titles(tab) == ["Rack B: Delivery 1 of 1", "Rack C: Delivery 1 of 1"]
+  tab.click("Floor sheets")
+  expect titles(tab) == ["Ground floor: Delivery 1 of 1", "First floor: Delivery 1 of 1"]
 }

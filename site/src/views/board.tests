@@ -1,6 +1,7 @@
 import test_tabs { css, wait }
 import ../rules/job { Job }
 import ../rules/loading { Rack }
+import ../rules/school { sample_school }
 import ../rules/sketch { put }
 import ../visits { click_at, drag, effect, hut_job, open_with, pull, totals, trace_line, walks }
 
@@ -109,4 +110,13 @@ test "each rack has its own total, which falls as it's brought nearer" {
     "Rack A 30.9 m carried 3 of 12 panes, 87.5 kg",
     "Rack B 0.0 m carried 0 of 12 panes, 0.0 kg",
   ]
+}
+
+test "a rack that's dragged into a wall blocks its panes" {
+  set_time_limit(120s)
+  tab = open_with(sample_school())
+  drag(tab, (12_500, 19_000), (12_500, 16_000))
+  tab.click("Trace P10")
+  expect tab.texts(css(".finding")) == ["Rack A overlaps a wall."]
+  expect totals(tab) == "22, 12, 9, 1, 356.6 m"
 }

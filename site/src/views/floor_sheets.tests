@@ -9,7 +9,7 @@ import ../rules/parts { Door }
 import ../rules/school { sample_school }
 import ../rules/sketch { put, put_box }
 import ../sheet_reading { sheet_selector }
-import ../visits { open_with }
+import ../visits { change_setting, open_with }
 
 with test_tabs
 
@@ -134,4 +134,19 @@ test "whatever a site's size, its racks, routes, doors and openings can be read 
         and holds(frames[at], BoundingBox { x, y, width: 0.0, height: 0.0 })
     }
   }
+}
+
+test "the sample's floors are enlarged on a drawing of 40 by 30 m, and not on one of 39 by 30" {
+  set_time_limit(120s)
+  tab = open_with(sample_school())
+  change_setting(tab, "Drawing depth, m", "30")
+  change_setting(tab, "Drawing width, m", "39")
+  tab.click("Floor sheets")
+  expect tab.count(css("article")) == 2 and tab.count(css(".enlargement")) == 0
+  change_setting(tab, "Drawing width, m", "40")
+  tab.click("Floor sheets")
+  expect tab.texts(css(".enlargement h3")) == [
+    "Part 1 of 1 · Alder Road Primary School · Ground floor · Delivery 1 of 1",
+    "Part 1 of 1 · Alder Road Primary School · First floor · Delivery 1 of 1",
+  ]
 }

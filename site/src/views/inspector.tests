@@ -117,3 +117,24 @@ test "a typed size goes to its own door, whatever is pressed next, by mouse or b
   wanted.parts[hut.door_id].shape = :door(Door { number: "D1", height: 1200 })
   expect stored_job(tab) == wanted
 }
+
+test "a lower safe load unplaces the pane that would overload the rack" {
+  set_time_limit(120s)
+  tab = open_with(sample_school())
+  tab.click(css(".racks button:nth-child(3)"))
+  enter(tab, "Safe load, kg", "300")
+  expect effect(tab) == "Now unplaced: P22." and totals(tab).ends_with(", 555.8 m")
+  expect tab.texts(css(".racks .muted"))[2] == "3 of 6 panes, 299.1 kg"
+  tab.click("Trace P22")
+  expect tab.texts(css(".finding")) == ["It would overload Rack C."]
+}
+
+test "an opening's number can't be blank" {
+  set_time_limit(120s)
+  tab = open_with(sample_school())
+  tab.click("Adjust")
+  click_at(tab, 5000, 2000)
+  enter(tab, "Number", "  ")
+  expect tab.is_visible("An opening needs a number.")
+  expect tab.value("Number") == "1" and tab.is_disabled("Undo")
+}

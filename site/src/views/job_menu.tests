@@ -1,6 +1,9 @@
 import json
 import test_tabs { BrowserTab, css, open_blank_tab, open_tab, wait }
-import ../visits { change_setting, choose, hut_job, offered, open_with, set_due, totals }
+import ../sheet_reading { titles }
+import ../visits {
+  change_setting, choose, click_at, effect, hut_job, offered, open_with, set_due, totals,
+}
 
 with test_tabs
 
@@ -120,4 +123,27 @@ test "if there's no room to keep the job that's left, the page says how to rescu
   expect tab.is_visible("This browser couldn't keep Hut. Undo, and save it to a file.")
   tab.click("Undo")
   expect open_name(tab) == "Hut" and tab.count(css(".toast")) == 1
+}
+
+test "removing the top floor blocks its panes, which are then on no floor" {
+  set_time_limit(120s)
+  tab = open_tab("/")
+  choose(tab, "Remove the top floor")
+  expect effect(tab) == "Now blocked: P01, P02, P03, P04, P05, P06, P08, P09."
+  tab.click("Floor sheets")
+  expect titles(tab) == ["Ground floor: Delivery 1 of 1", "Not on any floor: Delivery 1 of 1"]
+  expect tab.texts(css(".summary")) == ["13 panes, 257.3 m of carrying", "9 panes"]
+}
+
+test "the third floor is the last that can be added, and its openings count from 301" {
+  set_time_limit(120s)
+  tab = open_tab("/")
+  for _ in 0..2 { choose(tab, "Add a floor") }
+  expect tab.name_of(css("#board")) == "Third floor plan"
+  tab.click("Job")
+  expect tab.is_disabled("Add a floor")
+  tab.press("escape")
+  tab.click("Opening")
+  click_at(tab, 5000, 2300)
+  expect tab.texts(css("#board .opening")) == ["301"] and totals(tab).ends_with(", 563.3 m")
 }

@@ -109,3 +109,21 @@ test "a job that was saved with no room for lifting gear opens with 300 mm" {
   tab.click("Settings")
   expect tab.value("Job name") == "Hut" and tab.value(gear_room) == "300"
 }
+
+test "a pane that's too long for one person takes two, and has the same walk" {
+  set_time_limit(120s)
+  tab = open_tab("/")
+  tab.click("Trace P05")
+  for (longest, crew) in [("1100", "2 people"), ("1200", "1 person")] {
+    change_setting(tab, "Longest pane for one, mm", longest)
+    tab.click("Plan")
+    expect figures(tab) == ["17.3 kg", crew, "33.9 m"]
+  }
+}
+
+test "a job's name can't be blank" {
+  tab = open_tab("/")
+  change_setting(tab, "Job name", "  ")
+  expect tab.texts(css("h1")) == ["Alder Road Primary School"] and tab.is_disabled("Undo")
+  expect tab.value("Job name") == "Alder Road Primary School"
+}
