@@ -2,10 +2,10 @@
 // plans the deliveries that they need. A delivery that has been sent is left alone.
 import ./clearance { Load }
 import ./deliveries
+import ./distance { walk_dm }
 import ./job { Job }
 import ./loading { load }
 import ./pane { Pane }
-import ./pinches { walk_dm }
 import ./router { Router, by_length }
 import ./sharing { Yard, rack_of }
 

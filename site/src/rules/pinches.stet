@@ -1,25 +1,11 @@
-// Measures a clear route: how long it is, and how much room is left at each door, flight and turn,
-// and at any other place that's tighter than all of those.
+// Measures how much room a clear route leaves at each door, flight and turn, and at any other place
+// that's tighter than all of those.
 import ./clearance { Load, Pose }
 import ./geometry { Point, Rect }
 import ./job { Job }
 import ./obstacles { Obstacle }
 import ./parts { Part, wall_thickness }
 import ./room { Room, rooms_along }
-
-// A flight counts for this much more than its length on the plan.
-pub const climb_mm = 3000
-
-// In tenths of a meter, as the page shows it, so that its totals add up.
-pub fn walk_dm(poses: [Pose]) -> Int {
-  var total = 0.0
-  for at in 1..poses.size {
-    (from, to) = (poses[at - 1], poses[at])
-    total += if from.floor == to.floor { from.at.distance_to(to.at) } else { F64(climb_mm) }
-  }
-
-  (total / 100.0).round().to_int_clamped()
-}
 
 // A turn is known by the nearest door or stairs, if the floor has any. A gap is anywhere else, and
 // is known by the part that it's beside, unless that's the drop from an upper floor.

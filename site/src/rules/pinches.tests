@@ -1,5 +1,6 @@
 import ../wording
 import ./clearance { Heading }
+import ./distance { walk_dm }
 import ./geometry { Facing }
 import ./hut { door_id, rack_id }
 import ./loading { Rack }

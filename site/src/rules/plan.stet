@@ -1,5 +1,6 @@
 // Everything that follows from a job of one delivery: the loading, and each pane's carry.
 import ./clearance { Course, Load, Pose, Route }
+import ./distance { walk_dm }
 import ./fabric { is_on_flight }
 import ./job { Job }
 import ./lifting { Crew }
@@ -7,7 +8,7 @@ import ./loading { Loading, Rack, Refusal, times_stacked }
 import ./parts { Part }
 import ./obstacles { stand_for }
 import ./pane { Pane }
-import ./pinches { Pinch, pinches_along, walk_dm }
+import ./pinches { Pinch, pinches_along }
 import ./router { Blockage, Router, Trip, by_length, course_of }
 
 pub data Walk { route: Route, distance_dm: Int }

@@ -1,10 +1,10 @@
 // The job's own limits, beside the rules that use them.
 import widgets/toasts
 import ../desk
+import ../rules/distance { climb_mm }
 import ../rules/job { Job }
 import ../rules/job_file { is_sound }
 import ../rules/lifting { Limits }
-import ../rules/pinches { climb_mm }
 import ../wording
 
 pub view SettingsScreen() {
