@@ -48,6 +48,8 @@ pub fn Load.of(pane: Pane, job: Job) -> Load {
   }
 }
 
+pub fn Load.allowed_on_stairs(self) -> Load { Load { ..self, may_use_stairs: true } }
+
 // The direction of each heading, where 10,000 is a whole. They're 0.6% too long, so that the
 // straight line between two of them lies outside the arc that the end of a turning pane follows.
 const directions: List<Point> = List.filled_by(headings, heading => {

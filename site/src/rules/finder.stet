@@ -21,7 +21,7 @@ pub fn Finder.route(edit self, job: Job, load: Load, start: Pose, ends: [Pose]) 
   }
 
   // A heavy load shares the light ones' search, and needs its own only if that takes it on stairs.
-  usual = try @propose(job, Load { ..load, may_use_stairs: true }, start, ends)
+  usual = try @propose(job, load.allowed_on_stairs(), start, ends)
   if clearance.check(@course, load, usual, start, ends) is some(route) { return route }
   detour = try @propose(job, load, start, ends)
   clearance.check(@course, load, detour, start, ends)

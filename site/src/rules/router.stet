@@ -2,6 +2,7 @@
 import ./clearance { Course, Load, Pose, Route, heading_along, joins, passes }
 import ./ends { is_end_on, lift_off, set_downs }
 import ./finder { Finder }
+import ./geometry { grid }
 import ./job { Job }
 import ./obstacles { Obstacle, obstacles_of }
 import ./pane { Pane }
@@ -108,33 +109,60 @@ pub fn Router.verdict(edit self, load: Load, rack: Part, opening: Part) -> Verdi
   claim if result is :clear(route) { Trip(load, rack, opening).is_clear(@course, route.poses) }
 
   if @route(load, rack, opening) is some(route) { return :clear(route) }
-  trip = Trip(load, rack, opening)
-  if not load.may_use_stairs {
-    way = @route(Load { ..load, may_use_stairs: true }, rack, opening)?.poses else []
-    if rack.floor != opening.floor or not way.is_empty() {
-      foot = way.find_where(pose => @course.is_on_stairs(pose)) else 0
-      stop = way[..foot].last() else trip.start
-      return :blocked(Blockage { cause: :too_heavy_for_stairs, stop, way })
+  :blocked(
+    if load.may_use_stairs {
+      @find_hindrance(Trip(load, rack, opening), rack)
+    } else {
+      @explain_heavy_load(load, rack, opening)
     }
+  )
+}
+
+// Why a load that may not use stairs has no route. Its weight comes ahead of any other cause if it
+// has to change floors, since then nothing else would help. So it does if stairs would give it a
+// clear route, since then nothing else has to change.
+fn Router.explain_heavy_load(edit self, load: Load, rack: Part, opening: Part) -> Blockage {
+  claim @course == old @course
+
+  trip = Trip(load, rack, opening)
+  way = @route(load.allowed_on_stairs(), rack, opening)?.poses else []
+  if rack.floor != opening.floor or not way.is_empty() {
+    foot = way.find_where(pose => @course.is_on_stairs(pose)) else 0
+    return Blockage { cause: :too_heavy_for_stairs, stop: way[..foot].last() else trip.start, way }
   }
 
+  // Its opening is on its own floor, but it may be that only stairs lead there, even on foot.
+  hindrance = @find_hindrance(trip, rack)
+  if hindrance.cause is not :no_way { return hindrance }
+  walk = @walk_on_foot(Trip { ..trip, load: load.allowed_on_stairs() }) else return hindrance
+  @stop_along(walk, trip, :too_heavy_for_stairs)
+}
+
+// What's in the way of a load that has no route. It looks at the load's own rack, then at the racks
+// along the way, then at the headroom, and last at the walls.
+fn Router.find_hindrance(edit self, trip: Trip, rack: Part) -> Blockage {
+  claim @course == old @course
+
   if @fouling(rack) is some(obstacle) {
-    return :blocked(Blockage { cause: :rack_fouled(@part_of(obstacle)), stop: trip.start })
+    return Blockage { cause: :rack_fouled(@part_of(obstacle)), stop: trip.start }
   }
 
   if @is_penned_in(trip) {
-    return :blocked(Blockage { cause: :no_room_at_rack, stop: trip.start })
+    return Blockage { cause: :no_room_at_rack, stop: trip.start }
   }
 
-  racks = @job.parts.filter(part => part.shape is :rack(_)).map(part => part.id)
-  too_low = @course.obstacles.filter(it => 0 < it.headroom < load.height).filter_map(it => it.part)
-
   // If it's still blocked with every rack gone, only the building can be to blame.
-  :blocked(
-    @blame(racks, trip)
-      else @blame(too_low, trip, gone: racks)
-      else @find_jam(racks + too_low, trip)
-  )
+  racks = @rack_ids()
+  @blame(racks, trip) else @blame(@too_low_ids(trip.load), trip, gone: racks) else @find_jam(trip)
+}
+
+fn Router.rack_ids(self) -> List<Int> {
+  @job.parts.filter(part => part.shape is :rack(_)).map(part => part.id)
+}
+
+// The doors and flights that the load is too tall for.
+fn Router.too_low_ids(self, load: Load) -> List<Int> {
+  @course.obstacles.filter(it => 0 < it.headroom < load.height).filter_map(it => it.part)
 }
 
 fn Router.part_of(self, obstacle: Obstacle) -> Part? { @job.part(try obstacle.part) }
@@ -163,13 +191,15 @@ fn Router.is_removed(self, obstacle: Obstacle, ids: [Int]) -> Bool {
     and (obstacle.headroom > 0 or @job.part(id)?.shape is some(:rack(_)))
 }
 
+fn Router.imagine_away(edit self, ids: List<Int>) {
+  if @imagined.has(ids) { return }
+  obstacles = @course.obstacles.filter(it => not @is_removed(it, ids))
+  @imagined[ids] = Finder(Course { ..@course, obstacles })
+}
+
 // The way that the load would go without those parts. It isn't clear, so it isn't given as a Route.
 fn Router.way_without(edit self, ids: List<Int>, trip: Trip) -> List<Pose>? {
-  if not @imagined.has(ids) {
-    obstacles = @course.obstacles.filter(it => not @is_removed(it, ids))
-    @imagined[ids] = Finder(Course { ..@course, obstacles })
-  }
-
+  @imagine_away(ids)
   @imagined[ids].route(@job, trip.load, trip.start, trip.ends)?.poses
 }
 
@@ -212,19 +242,33 @@ fn Router.hits(self, suspects: [Int], load: Load, way: [Pose]) -> Map<Int, Pose>
 }
 
 // The walls themselves stop the load. This follows someone who walks there empty-handed, to see
-// how far along their way it can be brought. They take stairs that it may not only if they have to.
-fn Router.find_jam(edit self, ids: List<Int>, trip: Trip) -> Blockage {
-  walker = Load { ..trip.load, length: 0, height: 1, beside: 125 }
-  on_foot = Trip { ..trip, load: walker, ends: [trip.ends[0]] }
-  by_stairs = Trip { ..on_foot, load: Load { ..walker, may_use_stairs: true } }
-  (cause, way): (Cause, List<Pose>) = if @way_without(ids, on_foot) is some(walk) {
-    (:too_tight, walk)
-  } else if @way_without(ids, by_stairs) is some(walk) {
-    (:too_heavy_for_stairs, walk)
-  } else {
-    (:no_way, [trip.start])
+// how far along their way it can be brought.
+fn Router.find_jam(edit self, trip: Trip) -> Blockage {
+  match @walk_on_foot(trip) {
+    some(walk) => @stop_along(walk, trip, :too_tight)
+    none => @stop_along([trip.start], trip, :no_way)
   }
+}
 
+// With these imagined away, only the walls are left to stop the load.
+fn Router.all_but_walls(self, load: Load) -> List<Int> { @rack_ids() + @too_low_ids(load) }
+
+// Someone on foot is the smallest load that the search can take. A wall has a headroom of 0, so
+// with no height at all they'd pass under it. With less side room than half a square of the grid,
+// they could step from one side of a thin obstacle to the other.
+const walker_height = 1
+const walker_side_room = grid / 2
+
+// The way that someone would go between the walls, taking stairs only if the trip's load may.
+fn Router.walk_on_foot(edit self, trip: Trip) -> List<Pose>? {
+  walker = Load { ..trip.load, length: 0, height: walker_height, beside: walker_side_room }
+  @way_without(@all_but_walls(trip.load), Trip { ..trip, load: walker, ends: [trip.ends[0]] })
+}
+
+// Stops the load as far along a walker's way as the walls let it be brought.
+fn Router.stop_along(edit self, way: List<Pose>, trip: Trip, cause: Cause) -> Blockage {
+  ids = @all_but_walls(trip.load)
+  @imagine_away(ids)
   match @imagined[ids].furthest(@job, trip.load, trip.start, way) {
     some(stop) => Blockage { cause, stop, way }
     none => Blockage { cause: :no_room_at_rack, stop: trip.start }
