@@ -6,6 +6,7 @@ import ./picking { part_at }
 import ./rules/editing { Kind }
 import ./rules/geometry { Point }
 import ./rules/job { Job }
+import ./rules/walls
 
 pub table Tool | label: Str   | adds: Kind? {
   plan         | "Move racks" | none
@@ -129,11 +130,11 @@ fn Gesture.apply(self, edit job: Job, to: Point) -> Int? {
       id
     }
     :stretching(id, fixed, loose) => {
-      editing.stretch_wall(edit job, id, fixed, loose.plus(to.minus(@from)))
+      walls.stretch_wall(edit job, id, fixed, loose.plus(to.minus(@from)))
       id
     }
     :walling => {
-      editing.add_wall(edit job, @floor, @from, to)
+      walls.add_wall(edit job, @floor, @from, to)
       none
     }
     :adding(kind) => editing.add_part(edit job, kind, @delivery_id, @floor, to)

@@ -4,6 +4,7 @@ import ./hut { door_id, glass, opening_id, rack_id }
 import ./job_file { is_sound }
 import ./plan { Plan }
 import ./sketch { put, put_box }
+import ./walls { add_wall, stretch_wall }
 
 fn at(x: Int, y: Int) -> Point { Point { x, y } }
 

@@ -2,7 +2,7 @@
 // never stored, so bringing back a Job brings them back with it.
 import json { Json }
 import unicode
-import ./geometry { Rect }
+import ./geometry { Point, Rect }
 import ./lifting { Limits }
 import ./loading { Rack }
 import ./pane { Pane }
@@ -47,6 +47,9 @@ pub data Job is Json {
 pub fn Job.sheet(self) -> Rect {
   Rect { left: 0, top: 0, right: @width_m * 1000, bottom: @depth_m * 1000 }
 }
+
+// The nearest point of the grid that's on the sheet.
+pub fn Job.grid_point(self, point: Point) -> Point { @sheet().nearest_to(point).snapped() }
 
 // The deliveries share out the whole fitting order, and only a job with no panes has an empty one.
 pub fn Job.has_unbroken_runs(self) -> Bool {
@@ -97,6 +100,16 @@ pub fn Job.parts_for(self, delivery_id: Int) -> List<Part> {
 pub fn Job.next_part_id(self) -> Int { (@parts.map(part => part.id).max() else -1) + 1 }
 
 pub fn Job.part(self, id: Int) -> Part? { @parts.first_where(part => part.id == id) }
+
+pub fn Job.replace_part(edit self, take part: Part) {
+  if @parts.find_where(it => it.id == part.id) is some(at) { @parts[at] = part }
+}
+
+pub fn Job.walls_on(self, floor: Int) -> List<Part> {
+  @parts.filter(it => it.floor == floor and it.shape is :wall(_))
+}
+
+pub fn Job.is_in_a_wall(self, part: Part) -> Bool { @parts.any(wall => part.is_set_in(wall)) }
 
 pub fn Job.racks(self) -> List<Rack> {
   @parts.filter_map(part => if part.shape is :rack(rack) { some(rack) } else { none })

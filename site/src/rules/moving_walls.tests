@@ -1,11 +1,12 @@
 // Moves walls in random drawings, and judges the rooms by a slow model that reads only the walls.
 import random { Rng }
-import ./editing { add_part, add_wall, move_part }
+import ./editing { add_part, move_part }
 import ./geometry { Facing, Point, Rect, grid }
 import ./job { Job }
 import ./job_file { is_sound }
 import ./obstacles { wall_pieces }
 import ./parts { Part }
+import ./walls { add_wall }
 
 fn line_of(wall: Part) -> Rect { Rect.between(wall.at, wall.end()) }
 
