@@ -126,9 +126,8 @@ pub fn make_change(tab: BrowserTab, change: Change, job: Job, edit rng: Rng) {
       visits.start_delivery(tab, shown.panes[rng.between(1, shown.panes.size - 1)].mark)
     }
     :join_delivery => {
-      joinable = job.deliveries.filter(it => can_join(job, it.id))
-      at = job.deliveries.find(rng.choice(joinable) else return) else panic("it's one of them")
-      visits.join_delivery(tab, at + 1)
+      joinable = List.filled_by(job.deliveries.size, at => Int(at)).filter(at => can_join(job, at))
+      visits.join_delivery(tab, (rng.choice(joinable) else return) + 1)
     }
     :toggle_sent => visits.toggle_sent(tab, rng.between(1, job.deliveries.size))
     :set_due => visits.set_due(tab, rng.between(1, job.deliveries.size), "Day {rng.below(1000)}")

@@ -1,17 +1,18 @@
-// The changes to the deliveries that the page offers.
+// The changes to the deliveries that the page offers. A delivery is known here by its id, since
+// another tab may have changed its position since it was drawn.
 import ./attention
 import ./desk
 import ./rules/deliveries
 
-pub fn start_at(mark: Str) {
+pub fn start_from(mark: Str) {
   desk.change(job => deliveries.start_at(edit job, job.turn_of(mark) else return))
   attention.choose_pane(mark)
 }
 
 // If the delivery was on show, the one that it has joined is shown in its place.
-pub fn join_to_previous(id: Int) {
+pub fn join(id: Int) {
   at = desk.saved_job.position_of(id) else return
-  if not deliveries.can_join(desk.saved_job, id) { return }
+  if not deliveries.can_join(desk.saved_job, at) { return }
   if attention.shown.delivery.id == id {
     attention.show_delivery(desk.saved_job.deliveries[at - 1].id)
   }

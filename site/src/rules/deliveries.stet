@@ -33,9 +33,8 @@ fn with_copied_racks(job: Job, from_id: Int, to_id: Int) -> List<Part> {
   parts
 }
 
-// Whether the delivery with this id has one before it, and neither has been sent.
-pub fn can_join(job: Job, id: Int) -> Bool {
-  at = job.position_of(id) else return false
+// Whether the delivery has one before it, and neither has been sent.
+pub fn can_join(job: Job, at: Int) -> Bool {
   at > 0 and not job.deliveries[at - 1].is_sent and not job.deliveries[at].is_sent
 }
 

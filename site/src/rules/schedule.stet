@@ -1,7 +1,8 @@
 // Reads a pane schedule that's pasted from a spreadsheet, a CSV file or a message.
 import csv
 import unicode
-import ./job { Job, is_same_name }
+import ./job { is_same_name }
+import ./loading { Rack }
 import ./pane { Edge, Hundredths, Pane, Thickness, longest_edge, shortest_edge }
 
 pub data Mistake { line: Int, message: Text }
@@ -27,8 +28,9 @@ const most_of_one_mark = 100
 
 data Unreadable { message: Text }
 
-// The panes are read as additions to the job, so they can't reuse its marks.
-pub fn read_schedule(text: Str, job: Job) -> Schedule {
+// The panes are added to those that are `scheduled` already, so they can't reuse those marks. A
+// letter that's one of `racks` is spelled as that rack has it.
+pub fn read_schedule(text: Str, scheduled: [Pane] = [], racks: [Rack] = []) -> Schedule {
   var found = Schedule {}, columns: List<Column?> = Column.all.map(it => some(it))
   var headings = List<Heading>(), are_headings_refused = false
   for record in records_of(text) {
@@ -52,9 +54,9 @@ pub fn read_schedule(text: Str, job: Job) -> Schedule {
 
       if are_headings_refused { continue }
       found.account_for_unheaded(cells, headings)
-      panes = read_row(Row { cells, columns }, job)
+      panes = read_row(Row { cells, columns }, racks)
       for pane in panes {
-        if has_mark(job.panes, pane.mark) or has_mark(found.panes, pane.mark) {
+        if has_mark(scheduled, pane.mark) or has_mark(found.panes, pane.mark) {
           fail Unreadable { message: "There's already a pane {pane.mark}." }
         }
       }
@@ -243,14 +245,14 @@ fn Row.thickness(self) -> Thickness {
   fail @complaint(:thickness, "the glass alone, from 2 to 80 mm")
 }
 
-fn read_row(row: Row, job: Job) -> List<Pane> {
+fn read_row(row: Row, racks: [Rack]) -> List<Pane> {
   pane = Pane {
     mark: row.required(:mark),
     opening: row.required(:opening),
     width: row.edge(:width),
     height: row.edge(:height),
     thickness: row.thickness(),
-    rack: read_rack(row.cell(:rack), job),
+    rack: read_rack(row.cell(:rack), racks),
   }
 
   if row.cell(:quantity) is "" | "1" { return [pane] }
@@ -262,7 +264,7 @@ fn read_row(row: Row, job: Job) -> List<Pane> {
 }
 
 // The rack may be one that's still to be drawn.
-fn read_rack(letter: Str, job: Job) -> Text? {
+fn read_rack(letter: Str, racks: [Rack]) -> Text? {
   if letter.is_empty() { return none }
-  job.racks().first_where(it => is_same_name(it.letter, letter))?.letter else letter.upper_ascii()
+  racks.first_where(it => is_same_name(it.letter, letter))?.letter else letter.upper_ascii()
 }

@@ -8,19 +8,19 @@ test "a line reads the same, whatever divides its cells" {
     "P1;1;900;1200;6,4;A\r\n;;;\r\n",
     "\n P1  1 900 1200 6.40 A",
   )
-  expect read_schedule(line, hut.hut())
+  expect read_schedule(line, racks: hut.hut().racks())
     == Schedule { panes: [Pane { ..glass("P1", 900, 1200), thickness: 6.4 }] }
 }
 
 test "headings put the columns in any order, and a quantity makes several panes" {
   text = "Qty,Height (mm),Pane width,Notes,Opening ref,Ref.,Glass thickness\n2,1200,900,\"low, left\",1,P1,10"
-  expect read_schedule(text, Job {}).panes
+  expect read_schedule(text).panes
     == ["P1/1", "P1/2"].map(mark => Pane { ..glass(mark, 900, 1200), rack: none })
 }
 
 test "each bad line is reported by its number" {
   text = "p1 1 900 900 4\n\nP2 1 90 900 4\nP3 1 900 900 4/16/4\nP4 1 900\nP5 1 900 900 4\nP5 1 900 900 4\nP6 1 900 900 1"
-  found = read_schedule(text, Job { panes: [glass("P1", 500, 500)] })
+  found = read_schedule(text, scheduled: [glass("P1", 500, 500)])
   expect found.panes.size == 1
   expect found.mistakes.map(it => "{it.line}: {it.message}") == [
     "1: There's already a pane p1.",
@@ -33,11 +33,11 @@ test "each bad line is reported by its number" {
 }
 
 test "a line is never dropped in silence" (rest: Text) {
-  found = read_schedule("P1,1,{rest}", Job {})
+  found = read_schedule("P1,1,{rest}")
   expect found.panes.size + found.mistakes.size > 0
 }
 
-fn messages(text: Str) -> List<Text> { read_schedule(text, Job {}).mistakes.map(it => it.message) }
+fn messages(text: Str) -> List<Text> { read_schedule(text).mistakes.map(it => it.message) }
 
 test "two headings that could be the same column are both quoted" {
   expect messages(
@@ -57,19 +57,19 @@ test "punctuation and a unit don't hide a heading" {
 test "headings with no height are refused, and the one that wasn't known is listed" {
   text = "Mark,Opening,Width,Length,Thickness\nW1,1,900,1200,6"
   expect messages(text) == ["None of the headings is the height."]
-  expect read_schedule(text, Job {}).unread == ["Length"]
+  expect read_schedule(text).unread == ["Length"]
 }
 
 test "each line of headings adds those that aren't read, once each" {
   text =
     "Mark,Opening,W,H,T,Room,,1st fix\nP1,1,900,900,4\nMark,Opening,W,H,T,Room,Tint\nP2,1,900,900,4"
-  found = read_schedule(text, Job {})
+  found = read_schedule(text)
   expect found.unread == ["Room", "1st fix", "Tint"] and found.panes.size == 2
 }
 
 test "a pane whose names look like headings is still a pane" {
   mark = each("W.1", "W-1", "P1 (W)")
-  expect read_schedule("{mark},1,900,1200,6,H", Job {}).panes.map(it => it.mark) == [mark]
+  expect read_schedule("{mark},1,900,1200,6,H").panes.map(it => it.mark) == [mark]
   expect messages("Pane 1,Window 3,900mm,1200mm,6mm")[0].starts_with("The width is “900mm”")
 }
 
@@ -84,8 +84,8 @@ test "a pane whose sizes are labeled isn't taken for headings" {
 }
 
 test "a cell with no heading isn't dropped in silence" {
-  expect read_schedule("Mark,Opening,W,H,T,\nP1,1,900,1200,6,4", Job {}).unread == ["Column 6"]
-  expect read_schedule("P1,1,900,1200,6,A,1,tinted", Job {}).unread == ["Column 8"]
+  expect read_schedule("Mark,Opening,W,H,T,\nP1,1,900,1200,6,4").unread == ["Column 6"]
+  expect read_schedule("P1,1,900,1200,6,A,1,tinted").unread == ["Column 8"]
   expect messages("Mark,Opening,W,H,T\nP1,1,900,1200,6,8")
     == ["It has more cells than there are headings."]
 }
@@ -98,7 +98,7 @@ test "a wrapped heading, an inch mark or a semicolon in a note doesn't stop the 
     "Mark, Opening, W, H, T, Notes\nP1, 1, 900, 1200, 10, \"low, left\"",
   )
 
-  found = read_schedule(text, Job {})
+  found = read_schedule(text)
   expect found.mistakes.is_empty()
     and found.panes == [Pane { ..glass("P1", 900, 1200), rack: none }]
 }
@@ -171,7 +171,7 @@ test "each headed column is read, listed as not read, or the reason for a refusa
   chosen = random_columns(edit rng)
   separator = [",", ";", "\t"][rng.below(3)]
   lines = [chosen.map(it => it.heading), chosen.map(it => it.cell)]
-  found = read_schedule(lines.map(it => it.join(separator)).join("\n"), Job {})
+  found = read_schedule(lines.map(it => it.join(separator)).join("\n"))
 
   var is_refused = false
   for sample in chosen {
@@ -214,7 +214,7 @@ test "whatever a size's heading says that it measures, it's read only if that's 
   var headings: List<Text> = ["Mark", "Opening", "Width", "Height", "Thickness"]
   headings[at] =
     each("{thing}{glazing} {size}", "{size} of {thing}{glazing}:", "{size} ({thing}){glazing}")
-  found = read_schedule("{headings.join(",")}\nP1,1,900,1200,10", Job {})
+  found = read_schedule("{headings.join(",")}\nP1,1,900,1200,10")
   if glazing.is_empty() and (is_a_hole or (is_a_unit and size == "Thickness")) {
     expect found.panes.is_empty() and found.mistakes.size == 1
     expect found.mistakes[0].message.starts_with("“{headings[at]}”")
@@ -240,7 +240,7 @@ test "however a line is written, its panes are read rightly or the page says why
   (thickness, last_heading) = (each("6.8", "6,8", "6.8 thick"), each(",Qty", ",", ""))
   headings = "Mark,Opening,Width{unit},Height{unit},Thickness{last_heading}"
   cells = "{sizes},{thickness},{each("4", "4 pcs")}"
-  found = read_schedule("{headings}\nPane 2,Window 2,{cells}", Job {})
+  found = read_schedule("{headings}\nPane 2,Window 2,{cells}")
 
   is_plain = mm_each == 1 and cells == "3000,2500,6.8,4" and last_heading == ",Qty"
   expect (found.mistakes.is_empty() and found.unread.is_empty()) == is_plain
@@ -263,7 +263,7 @@ test "a spreadsheet's notes change neither its panes nor the numbers of its line
   }
 
   text = out.take_text() + "P3"
-  found = read_schedule(text, Job {})
+  found = read_schedule(text)
   expect found.panes == ["P1", "P2"].map(mark => Pane { ..glass(mark, 900, 1200), rack: none })
   expect found.mistakes == [Mistake { line: text.lines().size, message: "It has no opening." }]
 }

@@ -28,7 +28,7 @@ view Card(carry: Carry) {
     <p class="delivery">
       <span class="muted">{attention.shown.title()}</span>
       if carry.turn > 0 and not attention.shown.delivery.is_sent {
-        <button class="link" on.click={delivery_changes.start_at(pane.mark)}>
+        <button class="link" on.click={delivery_changes.start_from(pane.mark)}>
           "Start a delivery here"
         </button>
       }

@@ -5,7 +5,7 @@ import ../attention
 import ../delivery_changes
 import ../desk
 import ../rules/deliveries
-import ../rules/job_plan { DeliveryPlan }
+import ../rules/job_plan { JobPlan }
 import ../wording
 
 data Line is fields.Fields {
@@ -19,9 +19,11 @@ data Line is fields.Fields {
   loaded: Text,
   carrying: Text,
   labor: Text,
+  can_join: Bool,
 }
 
-fn line_of(own: DeliveryPlan) -> Line {
+fn line_of(plan: JobPlan, at: Int) -> Line {
+  own = plan.deliveries[at]
   summary = own.summary()
   Line {
     id: own.delivery.id,
@@ -34,6 +36,7 @@ fn line_of(own: DeliveryPlan) -> Line {
     loaded: wording.kilograms(summary.loaded_grams),
     carrying: wording.meters(summary.distance_dm),
     labor: wording.labor(summary),
+    can_join: deliveries.can_join(plan.job, at),
   }
 }
 
@@ -42,7 +45,7 @@ fn column(field: Str, label: Str) -> Column {
 }
 
 pub view DeliveryTable() {
-  live lines = desk.open_plan.deliveries.map(line_of)
+  live lines = List.filled_by(desk.open_plan.deliveries.size, at => line_of(desk.open_plan, at))
   live columns = [
     column("title", "Delivery"),
     column("due", "Due"),
@@ -82,8 +85,8 @@ pub view DeliveryTable() {
           />
           "blocked" => <span class.danger={line.blocked > 0}>{line.blocked}</span>
           "unplaced" => <span class.warning={line.unplaced > 0}>{line.unplaced}</span>
-          "join" => if deliveries.can_join(desk.open_job, line.id) {
-            <button class="link" on.click={delivery_changes.join_to_previous(line.id)}>
+          "join" => if line.can_join {
+            <button class="link" on.click={delivery_changes.join(line.id)}>
               "Join to the one before"
             </button>
           }

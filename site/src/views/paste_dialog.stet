@@ -27,15 +27,17 @@ action report_taken(count: Int) {
 pub view PasteDialog(on.close) {
   live can_replace = not desk.open_job.has_sent_delivery()
   live is_replacing = @replaces and @can_replace
-  live kept = if @is_replacing { without_schedule(desk.open_job) } else { desk.open_job }
+
+  // The job that the panes will be added to.
+  live base = if @is_replacing { without_schedule(desk.open_job) } else { desk.open_job }
 
   // The panes join the last delivery or get copies of its racks, so those are the ones they name.
-  live found =
-    read_schedule(@text, Job { ..@kept.only(@kept.deliveries.size - 1), panes: @kept.panes })
+  live racks = @base.only(@base.deliveries.size - 1).racks()
+  live found = read_schedule(@text, scheduled: @base.panes, racks: @racks)
   live is_ready = @found.mistakes.is_empty() and not @found.panes.is_empty()
 
   fn accept() {
-    (start, panes, should_place) = (@kept, @found.panes, @finds_racks)
+    (start, panes, should_place) = (@base, @found.panes, @finds_racks)
     is_taken = desk.change(job => {
       job = start
       add_panes(edit job, panes)
