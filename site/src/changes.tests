@@ -7,7 +7,7 @@ import ./hand { Tool }
 import ./rules/deliveries { can_join }
 import ./rules/geometry { Point }
 import ./rules/hut { glass }
-import ./rules/job { Job, floor_names }
+import ./rules/job { DeliveryJob, Job, floor_names }
 import ./rules/loading { Rack }
 import ./rules/pane { Pane }
 import ./rules/parts { Part }
@@ -122,7 +122,7 @@ pub fn make_change(tab: BrowserTab, change: Change, job: Job, edit rng: Rng) {
       if job.panes.is_empty() { return }
       tab.click(if change == :place_all { "Use the nearest racks" } else { "Plan the deliveries" })
     }
-    :start_delivery => if shown.panes.size > 1 and not shown.has_sent_delivery() {
+    :start_delivery => if shown.panes.size > 1 and not shown.deliveries[0].is_sent {
       visits.start_delivery(tab, shown.panes[rng.between(1, shown.panes.size - 1)].mark)
     }
     :join_delivery => {
@@ -155,7 +155,7 @@ pub fn make_change(tab: BrowserTab, change: Change, job: Job, edit rng: Rng) {
 }
 
 // Returns that delivery as a job of its own.
-pub fn show_any_delivery(tab: BrowserTab, job: Job, edit rng: Rng) -> Job {
+pub fn show_any_delivery(tab: BrowserTab, job: Job, edit rng: Rng) -> DeliveryJob {
   at = rng.below(job.deliveries.size)
   if job.deliveries.size > 1 { visits.show_delivery(tab, at + 1) }
   job.only(at)
@@ -188,9 +188,9 @@ fn drag_away(tab: BrowserTab, from: Point, edit rng: Rng) {
   drag(tab, (from.x, from.y), (from.x + shifts[rng.below(4)], from.y + shifts[rng.below(4)]))
 }
 
-fn change_any_rack(tab: BrowserTab, change: Change, job: Job, edit rng: Rng) {
-  if job.racks().is_empty() { return }
-  tab.click(css(".racks button:nth-child({rng.between(1, job.racks().size)})"))
+fn change_any_rack(tab: BrowserTab, change: Change, shown: DeliveryJob, edit rng: Rng) {
+  if shown.racks().is_empty() { return }
+  tab.click(css(".racks button:nth-child({rng.between(1, shown.racks().size)})"))
   match change {
     :nudge_rack => tab.press(["left", "right", "up", "down"][rng.below(4)])
     :turn_rack => tab.click("Turn")
@@ -207,8 +207,8 @@ fn change_any_pane(tab: BrowserTab, change: Change, job: Job, edit rng: Rng) {
   }
 
   if change == :choose_rack {
-    own = job.each_delivery().first_where(it => it.panes.has(pane)) else panic("it's in one")
-    choices = own.racks().map(it => it.letter) + ["None"]
+    alone = job.each_delivery().first_where(it => it.panes.has(pane)) else panic("it's in one")
+    choices = alone.racks().map(it => it.letter) + ["None"]
     other = rng.choice(choices.filter(it => it != (pane.rack else "None"))) else return
     tab.click("Trace {pane.mark}")
     return tab.type("Rack for {pane.mark}", other)

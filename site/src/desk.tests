@@ -15,7 +15,7 @@ with test_tabs
 // job's. They're compared with a plan for each delivery that's made afresh, outside the page.
 fn expect_shown(tab: BrowserTab, job: Job) {
   expect stored_job(tab) == job
-  plans = job.each_delivery().map(own => Plan(own))
+  plans = job.each_delivery().map(alone => Plan(alone))
 
   // Changing screens drops a draft, and would hide one that was left behind. So this looks first.
   if tab.count(css("#board")) == 0 { tab.click("Plan") }

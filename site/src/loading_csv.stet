@@ -12,22 +12,22 @@ pub fn loading_csv(deliveries: [DeliveryPlan]) -> Text {
   out.write_row([
     "Rack", "Load order", "Pane", "Opening", "Width", "Height", "Thickness", "Delivery", "Due",
   ])
-  for own in deliveries {
-    for loaded in own.plan.racks() {
+  for planned in deliveries {
+    for loaded in planned.plan.racks() {
       for at, carry in loaded.carries {
-        out.write_row(row(own, loaded.rack.letter, "{at + 1}", carry))
+        out.write_row(row(planned, loaded.rack.letter, "{at + 1}", carry))
       }
     }
 
-    for carry in own.plan.carries {
-      if carry.is_unplaced() { out.write_row(row(own, "Unplaced", "", carry)) }
+    for carry in planned.plan.carries {
+      if carry.is_unplaced() { out.write_row(row(planned, "Unplaced", "", carry)) }
     }
   }
 
   byte_order_mark + out.take_text()
 }
 
-fn row(own: DeliveryPlan, rack: Str, order: Str, carry: Carry) -> List<Text> {
+fn row(planned: DeliveryPlan, rack: Str, order: Str, carry: Carry) -> List<Text> {
   pane = carry.pane
   [
     rack,
@@ -37,7 +37,7 @@ fn row(own: DeliveryPlan, rack: Str, order: Str, carry: Carry) -> List<Text> {
     "{pane.width}",
     "{pane.height}",
     wording.thickness(pane),
-    "{own.number}",
-    own.delivery.due,
+    "{planned.number}",
+    planned.delivery.due,
   ]
 }

@@ -1,5 +1,5 @@
 // How figures and findings are put into words, so that the screen and the sheets agree.
-import ./rules/job { Job, floor_names }
+import ./rules/job { DeliveryJob, Job, floor_names }
 import ./rules/job_plan { JobPlan, Summary }
 import ./rules/lifting { Crew }
 import ./rules/loading { Refusal }
@@ -134,7 +134,7 @@ fn leg(mm: Int, back: Str, forth: Str) -> Text? {
 }
 
 // A sentence on why the pane has no clear route, or none if it has one.
-pub fn problem(job: Job, carry: Carry) -> Text? {
+pub fn problem(job: DeliveryJob, carry: Carry) -> Text? {
   match carry.outcome {
     :clear(_) => none
     :blocked(blockage) => why_blocked(job, carry, blockage)
@@ -155,7 +155,7 @@ fn why_unplaced(reason: Refusal, rack: Text?) -> Text {
   }
 }
 
-fn why_blocked(job: Job, carry: Carry, blockage: Blockage) -> Text {
+fn why_blocked(job: DeliveryJob, carry: Carry, blockage: Blockage) -> Text {
   rack = "Rack {carry.pane.rack else ""}"
   match blockage.cause {
     :rack_in_the_way(part) => "{part.title()} is in the way."

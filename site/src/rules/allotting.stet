@@ -3,7 +3,7 @@
 import ./clearance { Load }
 import ./deliveries
 import ./distance { walk_dm }
-import ./job { Job }
+import ./job { DeliveryJob, Job }
 import ./loading { load }
 import ./pane { Pane }
 import ./router { Router, by_length }
@@ -25,9 +25,25 @@ spec fn keeps_every_pane(before: Job, after: Job) -> Bool {
 // Its own delivery's racks don't take it.
 spec fn is_unplaced(job: Job, turn: Int) -> Bool {
   any at in 0..job.deliveries.size {
-    own = job.only(at)
-    load(own.panes, own.racks()).unplaced.any(it => job.deliveries[at].start + it.turn == turn)
+    alone = job.only(at)
+    load(alone.panes, alone.racks()).unplaced.any(it => job.deliveries[at].start + it.turn == turn)
   }
+}
+
+// What's been chosen for a pane.
+data Berth { letter: Text?, starts_delivery: Bool = false }
+
+fn present_berths(panes: [Pane]) -> List<Berth> { panes.map(pane => Berth { letter: pane.rack }) }
+
+// A berth for every pane of the job. Each delivery's are chosen apart, unless it's been sent.
+fn choose_berths(job: Job, choose: fn(DeliveryJob) -> List<Berth>) -> List<Berth> {
+  var berths = List<Berth>()
+  for at, delivery in job.deliveries {
+    alone = job.only(at)
+    berths.append(if delivery.is_sent { present_berths(alone.panes) } else { choose(alone) })
+  }
+
+  berths
 }
 
 // Each goes on the rack with the shortest clear carry, of those in its delivery that have room for
@@ -37,23 +53,22 @@ pub fn place_unplaced(edit job: Job) {
   require job.has_unbroken_runs()
   claim loses_none(old job, job)
 
-  assign(edit job, job.each_delivery().flat_map(letters_for_unplaced))
+  assign(edit job, choose_berths(job, berths_for_unplaced))
 }
 
-fn letters_for_unplaced(job: Job) -> List<Text?> {
-  if job.has_sent_delivery() { return job.panes.map(pane => pane.rack) }
-  racks = job.racks()
-  loaded = load(job.panes, racks)
-  var stacks = copy loaded.stacks, letters = job.panes.map(pane => pane.rack)
-  for turn, choices in choices_of(job, turn => rack_of(loaded.stacks, turn) is none) {
-    pane = job.panes[turn]
-    nearest = choices.first_where(at => racks[at].refusal(stacks[at], job.panes, pane) is none)
+fn berths_for_unplaced(alone: DeliveryJob) -> List<Berth> {
+  racks = alone.racks()
+  loaded = load(alone.panes, racks)
+  var stacks = copy loaded.stacks, berths = present_berths(alone.panes)
+  for turn, choices in choices_of(alone, turn => rack_of(loaded.stacks, turn) is none) {
+    pane = alone.panes[turn]
+    nearest = choices.first_where(at => racks[at].refusal(stacks[at], alone.panes, pane) is none)
       else continue
     stacks[nearest].push(turn)
-    letters[turn] = racks[nearest].letter
+    berths[turn].letter = racks[nearest].letter
   }
 
-  letters
+  berths
 }
 
 // Chooses every pane's rack afresh, in its own delivery. One that's loaded can keep its own, even
@@ -62,29 +77,30 @@ pub fn place_all(edit job: Job) {
   require job.has_unbroken_runs()
   claim loses_none(old job, job)
 
-  assign(edit job, job.each_delivery().flat_map(nearest_letters))
+  assign(edit job, choose_berths(job, nearest_berths))
 }
 
-fn nearest_letters(job: Job) -> List<Text?> {
-  if job.has_sent_delivery() { return job.panes.map(pane => pane.rack) }
-  racks = job.racks()
-  held = load(job.panes, racks).stacks
-  var choices = choices_of(job, _ => true)
-  for own, stack in held {
+fn nearest_berths(alone: DeliveryJob) -> List<Berth> {
+  racks = alone.racks()
+  held = load(alone.panes, racks).stacks
+  var choices = choices_of(alone, _ => true)
+  for at, stack in held {
     for turn in stack {
-      if not choices[turn].has(own) { choices[turn].push(own) }
+      if not choices[turn].has(at) { choices[turn].push(at) }
     }
   }
 
   // It's usually enough to hold the places of those that have no other choice. That's quicker, and
   // the search for other places can't then miss one.
-  yard = Yard { racks, panes: job.panes, choices }
+  yard = Yard { racks, panes: alone.panes, choices }
   var stacks = yard.share_out(held.map(stack => stack.filter(it => yard.choices[it].size == 1)))
   if held.any(stack => stack.any(it => rack_of(stacks, it) is none)) {
     stacks = yard.share_out(held)
   }
 
-  List.filled_by(job.panes.size, turn => rack_of(stacks, turn).map(at => racks[at].letter))
+  List.filled_by(alone.panes.size, turn => {
+    Berth { letter: rack_of(stacks, turn).map(at => racks[at].letter) }
+  })
 }
 
 // Refills each delivery's racks in fitting order, and starts another wherever they run out.
@@ -93,8 +109,8 @@ pub fn plan_deliveries(edit job: Job) {
   claim job.has_unbroken_runs() and keeps_every_pane(old job, job)
   claim every delivery in old job.deliveries { job.deliveries.has(delivery) }
 
-  berths = job.each_delivery().flat_map(refill)
-  var next = with_letters(job, berths.map(it => it.letter))
+  berths = choose_berths(job, refill)
+  var next = with_letters(job, berths)
   for turn in 0..job.panes.size {
     if berths[turn].starts_delivery { deliveries.start_at(edit next, turn) }
   }
@@ -103,26 +119,23 @@ pub fn plan_deliveries(edit job: Job) {
   job = next
 }
 
-data Berth { letter: Text?, starts_delivery: Bool = false }
-
 // A new delivery has copies of the racks, so a pane's choices are the same whichever it ends up in.
-fn refill(job: Job) -> List<Berth> {
-  if job.has_sent_delivery() { return job.panes.map(pane => Berth { letter: pane.rack }) }
-  racks = job.racks()
-  kept = job.panes.map(pane => {
+fn refill(alone: DeliveryJob) -> List<Berth> {
+  racks = alone.racks()
+  kept = alone.panes.map(pane => {
     racks.find_where(rack => pane.rack == rack.letter and rack.refusal([], [], pane) is none)
   })
 
   var stacks = List.filled(racks.size, List<Int>()), berths = List<Berth>()
-  for turn, nearest in choices_of(job, turn => kept[turn] is none) {
-    pane = job.panes[turn]
-    choices: List<Int> = if kept[turn] is some(own) { [own] } else { nearest }
+  for turn, nearest in choices_of(alone, turn => kept[turn] is none) {
+    pane = alone.panes[turn]
+    choices: List<Int> = if kept[turn] is some(at) { [at] } else { nearest }
     if choices.is_empty() {
       berths.push(Berth { letter: pane.rack })
       continue
     }
 
-    with_room = choices.first_where(at => racks[at].refusal(stacks[at], job.panes, pane) is none)
+    with_room = choices.first_where(at => racks[at].refusal(stacks[at], alone.panes, pane) is none)
     if with_room is none { stacks.fill([]) }
     chosen = with_room else choices[0]
     stacks[chosen].push(turn)
@@ -132,17 +145,20 @@ fn refill(job: Job) -> List<Berth> {
   berths
 }
 
-fn assign(edit job: Job, letters: [Text?]) {
+fn assign(edit job: Job, berths: [Berth]) {
   require job.has_unbroken_runs()
   claim loses_none(old job, job)
 
-  next = with_letters(job, letters)
+  next = with_letters(job, berths)
   check_none_lost(job, next)
   job = next
 }
 
-fn with_letters(job: Job, letters: [Text?]) -> Job {
-  panes = List.filled_by(job.panes.size, turn => Pane { ..job.panes[turn], rack: letters[turn] })
+fn with_letters(job: Job, berths: [Berth]) -> Job {
+  panes = List.filled_by(job.panes.size, turn => {
+    Pane { ..job.panes[turn], rack: berths[turn].letter }
+  })
+
   Job { ..job, panes }
 }
 
@@ -163,33 +179,33 @@ fn unplaced_turns(job: Job) -> List<Int> {
 
   var turns = List<Int>()
   for at, delivery in job.deliveries {
-    own = job.only(at)
-    turns.append(load(own.panes, own.racks()).unplaced.map(it => delivery.start + it.turn))
+    alone = job.only(at)
+    turns.append(load(alone.panes, alone.racks()).unplaced.map(it => delivery.start + it.turn))
   }
 
   turns
 }
 
 // The racks that each pane could go on, if it's one that's to be placed.
-fn choices_of(job: Job, is_to_be_placed: fn(Int) -> Bool) -> List<List<Int>> {
-  var router = Router(job), choices = List.filled(job.panes.size, List<Int>())
-  for turn in by_length(job.panes) {
+fn choices_of(alone: DeliveryJob, is_to_be_placed: fn(Int) -> Bool) -> List<List<Int>> {
+  var router = Router(alone), choices = List.filled(alone.panes.size, List<Int>())
+  for turn in by_length(alone.panes) {
     if not is_to_be_placed(turn) { continue }
 
     // allow(lost-edit): The router only changes its own store of searches.
-    choices[turn] = racks_by_distance(edit router, job, job.panes[turn])
+    choices[turn] = racks_by_distance(edit router, alone, alone.panes[turn])
   }
 
   choices
 }
 
 // The positions of the racks that could take the pane and give it a clear route, nearest first.
-fn racks_by_distance(edit router: Router, job: Job, pane: Pane) -> List<Int> {
-  opening = job.opening_part(pane.opening) else return []
+fn racks_by_distance(edit router: Router, alone: DeliveryJob, pane: Pane) -> List<Int> {
+  opening = alone.opening_part(pane.opening) else return []
   var offers = List<(Int, Int)>()
-  for at, part in job.parts.filter(it => it.shape is :rack(_)) {
+  for at, part in alone.parts.filter(it => it.shape is :rack(_)) {
     if part.shape is :rack(rack) and rack.refusal([], [], pane) is not none { continue }
-    route = router.route(Load.of(pane, job), part, opening) else continue
+    route = router.route(Load.of(pane, alone), part, opening) else continue
     offers.push((walk_dm(route.poses), at))
   }
 

@@ -139,8 +139,8 @@ test "racks are chosen in every delivery as if it were the whole job" (seed: u64
   set_time_limit(120s)
   var rng = random.new(seed)
   var job = crowded_deliveries(edit rng), apart = job.each_delivery()
-  for edit own in apart {
-    if is_afresh { place_all(edit own) } else { place_unplaced(edit own) }
+  for edit alone in apart {
+    if is_afresh { place_all(edit alone) } else { place_unplaced(edit alone) }
   }
 
   if is_afresh { place_all(edit job) } else { place_unplaced(edit job) }
@@ -170,9 +170,9 @@ test "a sent delivery is left alone, and each other fares as it would by itself"
   var job = crowded_deliveries(edit rng), expected = List<(Bool, List<Pane>)>()
   for edit delivery in job.deliveries { delivery.is_sent = rng.chance(0.5) }
   for at, delivery in job.deliveries {
-    var own = job.only(at)
-    if not delivery.is_sent { press(edit own, button) }
-    expected.append(contents(own))
+    var alone = job.only(at)
+    if not delivery.is_sent { press(edit alone, button) }
+    expected.append(contents(alone))
   }
 
   press(edit job, button)
@@ -193,12 +193,12 @@ fn letter_with_room(empty: Job, loaded: List<Pane>, pane: Pane) -> Text? {
 }
 
 // The panes of each delivery that this one becomes.
-fn slow_refill(own: Job) -> List<List<Pane>> {
+fn slow_refill(alone: DeliveryJob) -> List<List<Pane>> {
   var done = List<List<Pane>>(), loaded = List<Pane>()
-  for pane in own.panes {
-    if letter_with_room(own, loaded, pane) is some(rack) {
+  for pane in alone.panes {
+    if letter_with_room(alone, loaded, pane) is some(rack) {
       loaded.push(Pane { ..pane, rack })
-    } else if letter_with_room(own, [], pane) is some(rack) {
+    } else if letter_with_room(alone, [], pane) is some(rack) {
       done.push(replace(edit loaded, [Pane { ..pane, rack }]))
     } else {
       loaded.push(pane)
@@ -212,9 +212,9 @@ test "the deliveries are planned as a slow model plans them, and once is enough"
   set_time_limit(120s)
   var rng = random.new(seed)
   var job = crowded_deliveries(edit rng), expected = List<(Text, List<Pane>)>()
-  for own in job.each_delivery() {
-    for at, panes in slow_refill(own) {
-      expected.push((if at == 0 { own.deliveries[0].due } else { "" }, panes))
+  for alone in job.each_delivery() {
+    for at, panes in slow_refill(alone) {
+      expected.push((if at == 0 { alone.deliveries[0].due } else { "" }, panes))
     }
   }
 

@@ -7,14 +7,14 @@ data Truck { due: Text, is_sent: Bool, racks: List<Part>, panes: List<Pane> }
 
 // A rack's id and its delivery's mean nothing to the foreman.
 fn trucks_of(job: Job) -> List<Truck> {
-  job.each_delivery().map(own => Truck {
-    due: own.deliveries[0].due,
-    is_sent: own.deliveries[0].is_sent,
-    racks: own.parts.filter_map(part => {
+  job.each_delivery().map(alone => Truck {
+    due: alone.deliveries[0].due,
+    is_sent: alone.deliveries[0].is_sent,
+    racks: alone.parts.filter_map(part => {
       :rack(rack) = part.shape else return none
       Part { ..part, id: 0, shape: :rack(Rack { ..rack, delivery: 0 }) }
     }),
-    panes: own.panes,
+    panes: alone.panes,
   })
 }
 

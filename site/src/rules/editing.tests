@@ -135,7 +135,8 @@ test "each delivery letters its own racks" {
     _ = add_part(edit job, :rack, delivery_id, 0, at(15_000, 5000))
   }
 
-  expect job.each_delivery().map(own => own.racks().map(it => it.letter).join("")) == ["AB", "ABC"]
+  expect job.each_delivery().map(alone => alone.racks().map(it => it.letter).join(""))
+    == ["AB", "ABC"]
 }
 
 test "a change to the building is for every delivery" {
@@ -145,7 +146,7 @@ test "a change to the building is for every delivery" {
   reshape_part(edit job, opening_id, :opening("W4"))
   remove_top_floor(edit job)
   expect job.panes.map(it => "{it.opening} {it.rack else "-"}") == ["1 A", "1 -"]
-  expect job.each_delivery().all(own => own.opening_part("W4") is not none)
+  expect job.each_delivery().all(alone => alone.opening_part("W4") is not none)
   expect job.racks().size == 2 and is_sound(job)
 }
 

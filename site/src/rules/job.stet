@@ -44,6 +44,10 @@ pub data Job is Json {
   clearance: Clearance = Clearance {},
 }
 
+// One delivery's panes and racks, with the building and the settings, which is what's planned. A
+// rack's letter means something only in one of these, since each delivery has its own Rack A.
+pub type DeliveryJob = Job where it.deliveries.size == 1
+
 pub fn Job.sheet(self) -> Rect {
   Rect { left: 0, top: 0, right: @width_m * 1000, bottom: @depth_m * 1000 }
 }
@@ -75,7 +79,7 @@ pub fn Job.delivery_at(self, turn: Int) -> Int {
 }
 
 // The job as it would be if this delivery's panes and racks were the whole of it.
-pub fn Job.only(self, at: Int) -> Job {
+pub fn Job.only(self, at: Int) -> DeliveryJob {
   claim Job { ..result, parts: @parts, panes: @panes, deliveries: @deliveries } == self
   claim every part in result.parts { @parts.has(part) }
   claim every part in @parts {
@@ -91,7 +95,9 @@ pub fn Job.only(self, at: Int) -> Job {
   }
 }
 
-pub fn Job.each_delivery(self) -> List<Job> { List.filled_by(@deliveries.size, at => @only(at)) }
+pub fn Job.each_delivery(self) -> List<DeliveryJob> {
+  List.filled_by(@deliveries.size, at => @only(at))
+}
 
 pub fn Job.parts_for(self, delivery_id: Int) -> List<Part> {
   @parts.filter(part => part.is_there_for(delivery_id))
@@ -115,12 +121,12 @@ pub fn Job.racks(self) -> List<Rack> {
   @parts.filter_map(part => if part.shape is :rack(rack) { some(rack) } else { none })
 }
 
-pub fn Job.rack_part(self, letter: Str) -> Part? {
+pub fn DeliveryJob.rack_part(self, letter: Str) -> Part? {
   @parts.first_where(part => part.shape is :rack(rack) and rack.letter == letter)
 }
 
 // The rack that the pane is meant for.
-pub fn Job.rack_for(self, pane: Pane) -> Part? {
+pub fn DeliveryJob.rack_for(self, pane: Pane) -> Part? {
   claim if result is some(part) {
     @parts.has(part) and part.shape is :rack(rack) and pane.rack == rack.letter
   }
@@ -134,22 +140,22 @@ pub fn Job.rack_for(self, pane: Pane) -> Part? {
 
 pub fn Job.opening_part(self, number: Str) -> Part? {
   claim if result is some(part) {
-    @parts.has(part) and part.shape is :opening(own) and is_same_name(own, number)
+    @parts.has(part) and part.shape is :opening(drawn) and is_same_name(drawn, number)
   }
 
   claim if result is none {
     every part in @parts {
-      not (part.shape is :opening(own) and is_same_name(own, number))
+      not (part.shape is :opening(drawn) and is_same_name(drawn, number))
     }
   }
 
-  @parts.first_where(part => part.shape is :opening(own) and is_same_name(own, number))
+  @parts.first_where(part => part.shape is :opening(drawn) and is_same_name(drawn, number))
 }
 
 pub fn is_same_name(a: Str, b: Str) -> Bool { unicode.lower(a) == unicode.lower(b) }
 
 pub fn Job.has_number(self, number: Str) -> Bool {
-  @parts.any(part => part.number() is some(own) and is_same_name(own, number))
+  @parts.any(part => part.number() is some(drawn) and is_same_name(drawn, number))
 }
 
 pub fn Job.next_number(self, prefix: Str, first: Int) -> Text {

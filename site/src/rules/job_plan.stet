@@ -1,5 +1,5 @@
 // The plan of the whole job, in which each delivery is planned as a job of its own.
-import ./job { Delivery, Job }
+import ./job { Delivery, DeliveryJob, Job }
 import ./plan { Carry, Plan, total_dm }
 
 // The turns in its plan count from the delivery's own first pane.
@@ -12,10 +12,10 @@ pub type JobPlan { pub readonly job: Job, pub readonly deliveries: List<Delivery
   }
   // So all that a Plan claims is true of each delivery, and no other delivery has any say in it.
   claim every at in 0..@deliveries.size { @deliveries[at].plan.job == @job.only(at) }
-  claim every own in @deliveries { own.plan == planned_afresh(own.plan.job) }
+  claim every planned in @deliveries { planned.plan == planned_afresh(planned.plan.job) }
 
 // The result is optional so that a claim can name it without first proving that planning returns.
-fn planned_afresh(job: Job) -> Plan? { Plan(job) }
+fn planned_afresh(alone: DeliveryJob) -> Plan? { Plan(alone) }
 
 // Planning is slow, so a delivery that's just as it was in `earlier` isn't planned again.
 pub fn JobPlan.new(job: Job, earlier: JobPlan? = none) -> JobPlan {
@@ -33,15 +33,15 @@ pub fn JobPlan.new(job: Job, earlier: JobPlan? = none) -> JobPlan {
   JobPlan { job, deliveries }
 }
 
-fn plan_of(own: Job, earlier: JobPlan?) -> Plan {
-  claim result.job == own and result == planned_afresh(own)
+fn plan_of(alone: DeliveryJob, earlier: JobPlan?) -> Plan {
+  claim result.job == alone and result == planned_afresh(alone)
 
   if earlier is some(known)
-      and known.deliveries.first_where(it => it.plan.job == own) is some(same) {
+      and known.deliveries.first_where(it => it.plan.job == alone) is some(same) {
     return same.plan
   }
 
-  planned_afresh(own) else panic("every job has a plan")
+  planned_afresh(alone) else panic("every job has a plan")
 }
 
 pub fn JobPlan.carries(self) -> List<Carry> {
@@ -52,12 +52,12 @@ pub fn JobPlan.carries(self) -> List<Carry> {
   claim every turn in 0..result.size { result[turn].pane == @job.panes[turn] }
 
   var found = List<Carry>()
-  for at, own in @deliveries {
+  for at, planned in @deliveries {
     invariant found == @deliveries[..at].flat_map(it => it.plan.carries)
     invariant found.size == (@job.deliveries.get(at)?.start else @job.panes.size)
     invariant every turn in 0..found.size { found[turn].pane == @job.panes[turn] }
 
-    found.extend(own.plan.carries)
+    found.extend(planned.plan.carries)
   }
 
   found

@@ -76,7 +76,7 @@ test "each delivery is planned as it would be alone, whatever was planned before
   earlier = JobPlan(job)
   for edit part in job.parts {
     if part.shape is :rack(rack) and rack.delivery == 1 {
-      part.at = second.rack_part(rack.letter)?.at else panic("it has the same letters")
+      part.at = second.only(0).rack_part(rack.letter)?.at else panic("it has the same letters")
     }
   }
 

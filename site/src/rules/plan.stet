@@ -1,8 +1,8 @@
-// Everything that follows from a job of one delivery: the loading, and each pane's carry.
+// Everything that follows from one delivery's job: the loading, and each pane's carry.
 import ./clearance { Course, Load, Pose, Route }
 import ./distance { walk_dm }
 import ./fabric { is_on_flight }
-import ./job { Job }
+import ./job { DeliveryJob, Job }
 import ./lifting { Crew }
 import ./loading { Loading, Rack, Refusal, times_stacked }
 import ./parts { Part }
@@ -17,7 +17,7 @@ pub data Carry { turn: Int, pane: Pane, load: Load, crew: Crew, outcome: Outcome
 
 // It has the job that it was made from, so that a sheet can't mix one job with another's routes.
 pub type Plan {
-  pub readonly job: Job,
+  pub readonly job: DeliveryJob,
   pub readonly loading: Loading,
   pub readonly carries: List<Carry>,
   pub readonly course: Course,
@@ -39,11 +39,11 @@ pub type Plan {
   claim every carry in @carries { is_true(carry.outcome, carry.pane, @job, @course) }
 
 // The trip that a pane has to make, at its own size, from its own rack to its own opening.
-fn trip_of(pane: Pane, job: Job) -> Trip? {
+fn trip_of(pane: Pane, job: DeliveryJob) -> Trip? {
   Trip(Load.of(pane, job), try job.rack_for(pane), try job.opening_part(pane.opening))
 }
 
-spec fn is_true(outcome: Outcome, pane: Pane, job: Job, course: Course) -> Bool {
+spec fn is_true(outcome: Outcome, pane: Pane, job: DeliveryJob, course: Course) -> Bool {
   match outcome {
     :clear(walk) => trip_of(pane, job) is some(trip)
       and trip.is_clear(course, walk.route.poses)
@@ -63,41 +63,40 @@ spec fn agrees_with_loading(outcome: Outcome, turn: Int, loaded: Loading) -> Boo
 }
 
 // So all that `crew_for` claims is true of this pane, by this job's limits.
-spec fn has_its_crew(carry: Carry, job: Job) -> Bool {
+spec fn has_its_crew(carry: Carry, job: DeliveryJob) -> Bool {
   carry.crew == job.limits.crew_for(carry.pane, uses_stairs(carry, job))
 }
 
-spec fn keeps_gear_off_stairs(carry: Carry, job: Job) -> Bool {
+spec fn keeps_gear_off_stairs(carry: Carry, job: DeliveryJob) -> Bool {
   if carry.outcome is :clear(_) and uses_stairs(carry, job) { carry.crew is :people(_) }
 }
 
 // The side room that's owed to whatever the page says will lift the pane.
-pub spec fn Carry.room_needed(self, job: Job) -> Int {
+pub spec fn Carry.room_needed(self, job: DeliveryJob) -> Int {
   match @crew {
     :people(_) => job.clearance.beside
     :lifting_gear => max(job.clearance.beside, job.clearance.beside_gear)
   }
 }
 
-spec fn has_its_room(carry: Carry, job: Job) -> Bool {
+spec fn has_its_room(carry: Carry, job: DeliveryJob) -> Bool {
   if carry.outcome is :clear(_) { carry.load.beside == carry.room_needed(job) }
 }
 
-spec fn uses_stairs(carry: Carry, job: Job) -> Bool {
+spec fn uses_stairs(carry: Carry, job: DeliveryJob) -> Bool {
   if carry.outcome is :clear(walk) { return takes_stairs(walk, carry.pane, job) }
   start = job.rack_for(carry.pane)?.floor else 0
   job.opening_part(carry.pane.opening) is some(opening) and opening.floor != start
 }
 
-spec fn takes_stairs(walk: Walk, pane: Pane, job: Job) -> Bool {
+spec fn takes_stairs(walk: Walk, pane: Pane, job: DeliveryJob) -> Bool {
   start = job.rack_for(pane)?.floor else 0
   any pose in walk.route.poses {
     pose.floor != start or any part in job.parts { is_on_flight(part, pose.floor, pose.at) }
   }
 }
 
-pub fn Plan.new(job: Job) -> Plan {
-  require job.deliveries.size == 1
+pub fn Plan.new(job: DeliveryJob) -> Plan {
   claim result.job == job
 
   loaded = loading.load(job.panes, job.racks())
@@ -125,7 +124,7 @@ pub fn Plan.new(job: Job) -> Plan {
   Plan { job, loading: loaded, carries, course: router.course }
 }
 
-fn route_pane(edit router: Router, job: Job, pane: Pane) -> Outcome {
+fn route_pane(edit router: Router, job: DeliveryJob, pane: Pane) -> Outcome {
   proved require router.course.stairs == job.parts.filter(part => part.shape is :stairs(_))
   claim router.course == old router.course
   claim result is not :unplaced(_) and is_true(result, pane, job, router.course)
@@ -139,7 +138,7 @@ fn route_pane(edit router: Router, job: Job, pane: Pane) -> Outcome {
 }
 
 // A pane that has no rack yet is taken to start on the ground.
-fn has_stairs(job: Job, course: Course, pane: Pane, outcome: Outcome) -> Bool {
+fn has_stairs(job: DeliveryJob, course: Course, pane: Pane, outcome: Outcome) -> Bool {
   start = job.rack_for(pane)?.floor else 0
   if outcome is :clear(walk) {
     return walk.route.poses.any(pose => pose.floor != start or course.is_on_stairs(pose))

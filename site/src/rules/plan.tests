@@ -188,7 +188,7 @@ fn expect_true_tightest(plan: Plan, carry: Carry, obstacles: [Obstacle]) {
 
 // Its own rack counts once it's lifted off. What comes no further than the face of its opening's
 // wall counts until it's being set down. Anything else counts all the way.
-fn steps_that_count(job: Job, carry: Carry, obstacle: Obstacle) -> (Int, Int) {
+fn steps_that_count(job: DeliveryJob, carry: Carry, obstacle: Obstacle) -> (Int, Int) {
   poses = carry.poses()
   opening = job.opening_part(carry.pane.opening) else panic("a clear carry has one")
   face = point_from(opening, 75)
@@ -406,7 +406,7 @@ test "in any drawing, a heavy pane goes as a light one does, unless that's by st
   pane = heavy_glass(rng.between(1000, 2300))
   job.panes = [Pane { ..pane, mark: "Light", thickness: 4 }, pane]
   [light, heavy] = Plan(job).carries else panic("it has two panes")
-  if job.rack_for(pane)?.floor != job.opening_part("1")?.floor {
+  if job.only(0).rack_for(pane)?.floor != job.opening_part("1")?.floor {
     expect wording.problem(job, heavy) == too_heavy
   } else if light.is_blocked() {
     expect heavy.is_blocked()

@@ -3,7 +3,7 @@ import ./clearance { Course, Load, Pose, Route, heading_along, joins, passes }
 import ./ends { is_end_on, lift_off, set_downs }
 import ./finder { Finder }
 import ./geometry { grid }
-import ./job { Job }
+import ./job { DeliveryJob, Job }
 import ./obstacles { Obstacle, obstacles_of }
 import ./pane { Pane }
 import ./parts { Part }
@@ -25,7 +25,7 @@ pub type Verdict = clear(Route) | blocked(Blockage)
 // Searches take a lot of memory, so a router keeps only those for the latest length of load. Give
 // it the panes in the order of `by_length`.
 pub type Router {
-  job: Job,
+  job: DeliveryJob,
   pub readonly course: Course,
   real: Finder,
   // There's one for each list of parts that has been imagined away, to see what's to blame.
@@ -63,7 +63,7 @@ pub spec fn Trip.is_clear(self, course: Course, poses: [Pose]) -> Bool {
     }
 }
 
-pub fn Router.new(take job: Job) -> Router {
+pub fn Router.new(take job: DeliveryJob) -> Router {
   course = course_of(job)
   Router { job, real: Finder(course), course }
 }

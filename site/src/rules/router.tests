@@ -107,7 +107,7 @@ fn is_clear_without(job: Job, hindrances: [Part]) -> Bool {
   finder.route(job, load, lift_off(rack, load), set_downs(opening, load)) is not none
 }
 
-fn errand_of(job: Job) -> (Load, Part, Part) {
+fn errand_of(job: DeliveryJob) -> (Load, Part, Part) {
   rack = job.rack_part("A") else panic("a random job has it")
   opening = job.opening_part("1") else panic("a random job has it")
   (Load.of(job.panes[0], job), rack, opening)

@@ -1,23 +1,22 @@
 // Tells whether a change would alter what a sent delivery's racks hold. It goes by the loading
 // itself and not by the kind of change, so it covers the roundabout ways too, such as lengthening a
 // rack that an unplaced pane was meant for.
-import ./job { Job }
+import ./job { DeliveryJob, Job }
 import ./loading { load }
 import ./pane { Pane }
 
-// The glass on a rack, from the front to the back, in a job of one delivery. Which opening a pane
-// goes to is no part of it.
-spec fn glass_on(own: Job, letter: Text) -> [Pane] {
-  at = own.racks().find_where(it => it.letter == letter) else return []
-  load(own.panes, own.racks()).stacks[at].map(turn => Pane { ..own.panes[turn], opening: "" })
+// The glass on a rack, from the front to the back. Which opening a pane goes to is no part of it.
+spec fn glass_on(alone: DeliveryJob, letter: Text) -> [Pane] {
+  at = alone.racks().find_where(it => it.letter == letter) else return []
+  load(alone.panes, alone.racks()).stacks[at].map(turn => Pane { ..alone.panes[turn], opening: "" })
 }
 
-spec fn holds_the_same(was: Job, now: Job) -> Bool {
+spec fn holds_the_same(was: DeliveryJob, now: DeliveryJob) -> Bool {
   every letter: Text { glass_on(now, letter) == glass_on(was, letter) }
 }
 
 spec fn is_kept(before: Job, after: Job, delivery_id: Int) -> Bool {
-  holds_the_same(alone(before, delivery_id), alone(after, delivery_id))
+  holds_the_same(delivery_job(before, delivery_id), delivery_job(after, delivery_id))
 }
 
 // The position in `before` of a sent delivery whose racks hold something else in `after`.
@@ -36,12 +35,12 @@ pub fn first_disturbed(before: Job, after: Job) -> Int? {
   }
 
   before.deliveries.find_where(it => {
-    it.is_sent and differs(alone(before, it.id), alone(after, it.id))
+    it.is_sent and differs(delivery_job(before, it.id), delivery_job(after, it.id))
   })
 }
 
 // A delivery that has gone has no racks, and so holds nothing.
-fn alone(job: Job, delivery_id: Int) -> Job {
+fn delivery_job(job: Job, delivery_id: Int) -> DeliveryJob {
   require job.has_unbroken_runs()
   claim every at, delivery in job.deliveries {
     if delivery.id == delivery_id and job.deliveries[..at].all(it => it.id != delivery_id) {
@@ -54,16 +53,16 @@ fn alone(job: Job, delivery_id: Int) -> Job {
   job.only(job.position_of(delivery_id) else return Job {})
 }
 
-fn differs(was: Job, now: Job) -> Bool {
+fn differs(was: DeliveryJob, now: DeliveryJob) -> Bool {
   claim result == not holds_the_same(was, now)
 
   (was.racks() + now.racks()).any(rack => stack_on(was, rack.letter) != stack_on(now, rack.letter))
 }
 
-fn stack_on(own: Job, letter: Text) -> List<Pane> {
-  claim result == glass_on(own, letter)
+fn stack_on(alone: DeliveryJob, letter: Text) -> List<Pane> {
+  claim result == glass_on(alone, letter)
 
-  racks = own.racks()
+  racks = alone.racks()
   at = racks.find_where(it => it.letter == letter) else return []
-  load(own.panes, racks).stacks[at].map(turn => Pane { ..own.panes[turn], opening: "" })
+  load(alone.panes, racks).stacks[at].map(turn => Pane { ..alone.panes[turn], opening: "" })
 }

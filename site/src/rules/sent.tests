@@ -76,8 +76,8 @@ fn make(edit job: Job, kind: Edit, edit rng: Rng) {
 
 // A slow model, which reads the lines that the supplier was given off a whole plan.
 fn supplier_lines(job: Job, delivery_id: Int) -> List<Text> {
-  own = job.each_delivery().first_where(it => it.deliveries[0].id == delivery_id) else return []
-  Plan(own).racks().flat_map(loaded => loaded.carries.map(it => {
+  alone = job.each_delivery().first_where(it => it.deliveries[0].id == delivery_id) else return []
+  Plan(alone).racks().flat_map(loaded => loaded.carries.map(it => {
     "{loaded.rack.letter} {it.pane.mark} {it.pane.width} {it.pane.height} {it.pane.thickness}"
   }))
 }

@@ -45,9 +45,9 @@ fn Yard.squeezed_in(self, stacks: Stacks, turn: Int, at: Int) -> Stacks? {
   settled[at].push(turn)
 
   var movers = List<Mover>()
-  for own, stack in stacks {
+  for present, stack in stacks {
     for later in stack.filter(it => it > turn) {
-      movers.push(Mover { turn: later, racks: @choices[later].sorted_by(it => it != own) })
+      movers.push(Mover { turn: later, racks: @choices[later].sorted_by(it => it != present) })
     }
   }
 

@@ -23,13 +23,13 @@ data Line is fields.Fields {
 }
 
 fn line_of(plan: JobPlan, at: Int) -> Line {
-  own = plan.deliveries[at]
-  summary = own.summary()
+  planned = plan.deliveries[at]
+  summary = planned.summary()
   Line {
-    id: own.delivery.id,
-    title: own.title(),
-    due: own.delivery.due,
-    is_sent: own.delivery.is_sent,
+    id: planned.delivery.id,
+    title: planned.title(),
+    due: planned.delivery.due,
+    is_sent: planned.delivery.is_sent,
     panes: summary.panes,
     blocked: summary.blocked,
     unplaced: summary.unplaced,

@@ -60,8 +60,8 @@ pub view FittingOrder() {
           if @firsts.find(pane.mark) is some(at) {
             <Heading number={at + 1} delivery={@previewed.deliveries[at]}/>
           }
-          own = desk.open_plan.delivery_of(pane.mark) else return
-          if own.plan.carry(pane.mark) is some(carry) { <PaneButton carry={carry}/> }
+          planned = desk.open_plan.delivery_of(pane.mark) else return
+          if planned.plan.carry(pane.mark) is some(carry) { <PaneButton carry={carry}/> }
         }
       </sortable.Column>
     }

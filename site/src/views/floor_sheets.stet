@@ -19,37 +19,37 @@ pub view FloorSheets() {
     <SheetChooser/>
     <button class="primary" on.click={Window.print()}>"Print"</button>
   </div>
-  for own in attention.on_sheets { <DeliverySheets own={own}/> }
+  for planned in attention.on_sheets { <DeliverySheets planned={planned}/> }
 }
 
-view DeliverySheets(own: DeliveryPlan) {
-  live homeless = own.plan.carries_to(none)
+view DeliverySheets(planned: DeliveryPlan) {
+  live homeless = planned.plan.carries_to(none)
 
-  for floor in 0..own.plan.job.floor_count {
-    if desk.open_job.deliveries.size == 1 or own.plan.uses_floor(floor) {
-      <FloorSheet own={own} floor={floor}/>
+  for floor in 0..planned.plan.job.floor_count {
+    if desk.open_job.deliveries.size == 1 or planned.plan.uses_floor(floor) {
+      <FloorSheet planned={planned} floor={floor}/>
     }
   }
   if not @homeless.is_empty() {
     <Sheet
-      own={own}
+      planned={planned}
       kind="Floor sheet"
       title="Not on any floor"
       summary={@homeless.size.with_noun("pane")}
     >
-      <Carries own={own} label="Panes with no opening" carries={@homeless}/>
+      <Carries planned={planned} label="Panes with no opening" carries={@homeless}/>
     </Sheet>
   }
 }
 
-view FloorSheet(own: DeliveryPlan, floor: Int) {
-  live carries = own.plan.carries_to(floor)
-  live outdoors = outdoors_of(own.plan.job, floor)
-  live enlarged = enlargements(own.plan, floor)
-  job = own.plan.job
+view FloorSheet(planned: DeliveryPlan, floor: Int) {
+  live carries = planned.plan.carries_to(floor)
+  live outdoors = outdoors_of(planned.plan.job, floor)
+  live enlarged = enlargements(planned.plan, floor)
+  job = planned.plan.job
 
   <Sheet
-    own={own}
+    planned={planned}
     kind="Floor sheet"
     title={floor_names[floor]}
     summary="{@carries.size.with_noun("pane")}, {wording.meters(total_dm(@carries))} of carrying"
@@ -60,7 +60,7 @@ view FloorSheet(own: DeliveryPlan, floor: Int) {
       aria-label="{floor_names[floor]} plan"
     >
       <FloorDrawing job={job} floor={floor} known_outdoors={@outdoors}>
-        <AllRoutes carries={own.plan.carries} floor={floor}/>
+        <AllRoutes carries={planned.plan.carries} floor={floor}/>
       </FloorDrawing>
       for at, area in @enlarged key at {
         <Mark number={at + 1} area={area} sheet={job.sheet()}/>
@@ -71,7 +71,7 @@ view FloorSheet(own: DeliveryPlan, floor: Int) {
       "Panes come off the pointed side of a rack. North is up the sheet."
       if not @enlarged.is_empty() { " Each part that's marked is enlarged after the table." }
     </p>
-    <Carries own={own} label="{floor_names[floor]} panes" carries={@carries}/>
+    <Carries planned={planned} label="{floor_names[floor]} panes" carries={@carries}/>
     <p class="notes basis">
       "Panes go upright on their long edge, with {job.clearance.beside} mm all round, or "
       "{max(job.clearance.beside, job.clearance.beside_gear)} mm with lifting gear, and "
@@ -81,7 +81,7 @@ view FloorSheet(own: DeliveryPlan, floor: Int) {
     </p>
     for at, area in @enlarged key at {
       <Enlargement
-        own={own}
+        planned={planned}
         floor={floor}
         outdoors={@outdoors}
         title="Part {at + 1} of {@enlarged.size}"
@@ -110,11 +110,11 @@ view Mark(number: Int, area: Rect, sheet: Rect) {
 }
 
 // It may be on another page than the title block, so it says whose it is.
-view Enlargement(own: DeliveryPlan, floor: Int, outdoors: Text, title: Str, area: Rect) {
+view Enlargement(planned: DeliveryPlan, floor: Int, outdoors: Text, title: Str, area: Rect) {
   <section class="enlargement">
     <h3>
-      "{title} · {own.plan.job.name} · {floor_names[floor]} · "
-      "{own.title()} of {desk.open_job.deliveries.size}"
+      "{title} · {planned.plan.job.name} · {floor_names[floor]} · "
+      "{planned.title()} of {desk.open_job.deliveries.size}"
     </h3>
     <svg
       viewBox="{area.left} {area.top} {area.width()} {area.height()}"
@@ -122,17 +122,17 @@ view Enlargement(own: DeliveryPlan, floor: Int, outdoors: Text, title: Str, area
       role="img"
       aria-label="{floor_names[floor]} plan, {title.lower_ascii()}"
     >
-      <FloorDrawing job={own.plan.job} floor={floor} known_outdoors={outdoors}>
-        <AllRoutes carries={own.plan.carries} floor={floor}/>
+      <FloorDrawing job={planned.plan.job} floor={floor} known_outdoors={outdoors}>
+        <AllRoutes carries={planned.plan.carries} floor={floor}/>
       </FloorDrawing>
     </svg>
   </section>
 }
 
-view Carries(own: DeliveryPlan, label: Str, carries: [Carry]) {
+view Carries(planned: DeliveryPlan, label: Str, carries: [Carry]) {
   <Entries
     label={label}
-    entries={entries_of(own, carries, carry => what_to_watch(own.plan, carry))}
+    entries={entries_of(planned, carries, carry => what_to_watch(planned.plan, carry))}
     columns={[
       fixed("turn", "Fit"),
       fixed("mark", "Pane"),

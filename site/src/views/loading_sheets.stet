@@ -21,7 +21,7 @@ pub view LoadingSheets() {
     <button on.click={download()}>"Download CSV"</button>
     <button class="primary" on.click={Window.print()}>"Print"</button>
   </div>
-  for own in attention.on_sheets { <DeliverySheets own={own}/> }
+  for planned in attention.on_sheets { <DeliverySheets planned={planned}/> }
   if desk.open_job.panes.is_empty() {
     <p class="empty">
       if desk.open_job.racks().is_empty() {
@@ -35,29 +35,33 @@ pub view LoadingSheets() {
 
 fn download() {
   name = match attention.on_sheets {
-    [own] if attention.sheets_for is not none => "loading-order-delivery-{own.number}.csv"
+    [planned] if attention.sheets_for is not none => "loading-order-delivery-{planned.number}.csv"
     else => "loading-order.csv"
   }
 
   Files.download(File([loading_csv(attention.on_sheets)], name))
 }
 
-view DeliverySheets(own: DeliveryPlan) {
-  live unplaced = own.plan.carries.filter(carry => carry.is_unplaced())
+view DeliverySheets(planned: DeliveryPlan) {
+  live unplaced = planned.plan.carries.filter(carry => carry.is_unplaced())
 
-  for loaded in own.plan.racks() key loaded.part.id {
-    if not loaded.carries.is_empty() { <RackSheet own={own} loaded={loaded}/> }
+  for loaded in planned.plan.racks() key loaded.part.id {
+    if not loaded.carries.is_empty() { <RackSheet planned={planned} loaded={loaded}/> }
   }
   if not @unplaced.is_empty() {
     <Sheet
-      own={own}
+      planned={planned}
       kind="Loading sheet"
       title="Unplaced panes"
       summary="{@unplaced.size.with_noun("pane")} on no rack"
     >
       <Entries
         label="Panes on no rack"
-        entries={entries_of(own, @unplaced, carry => wording.problem(own.plan.job, carry) else "")}
+        entries={entries_of(
+          planned,
+          @unplaced,
+          carry => wording.problem(planned.plan.job, carry) else "",
+        )}
         columns={[
           fixed("mark", "Pane"), fixed("size", "Size, mm"), fixed("weight", "Weight"),
           fixed("remark", "Why"),
@@ -67,20 +71,20 @@ view DeliverySheets(own: DeliveryPlan) {
   }
 }
 
-view RackSheet(own: DeliveryPlan, loaded: LoadedRack) {
+view RackSheet(planned: DeliveryPlan, loaded: LoadedRack) {
   <Sheet
-    own={own}
+    planned={planned}
     kind="Loading sheet"
     title={loaded.part.title()}
     summary="{wording.holding(loaded)} of {loaded.rack.safe_load_kg} kg"
   >
     <div class="pictures">
       <Stack loaded={loaded}/>
-      <Standing job={own.plan.job} rack={loaded.part}/>
+      <Standing job={planned.plan.job} rack={loaded.part}/>
     </div>
     <Entries
       label="Loading order for {loaded.part.title()}"
-      entries={entries_of(own, loaded.carries, carry => if carry.is_blocked() {
+      entries={entries_of(planned, loaded.carries, carry => if carry.is_blocked() {
         "No clear route yet"
       } else {
         ""

@@ -65,8 +65,8 @@ view DeliveryChooser() {
     value={attention.shown.delivery.id}
     on.change={attention.pick_delivery(value)}
   >
-    for one in desk.open_plan.deliveries key one.delivery.id {
-      <option value={one.delivery.id}>{one.title()}</option>
+    for planned in desk.open_plan.deliveries key planned.delivery.id {
+      <option value={planned.delivery.id}>{planned.title()}</option>
     }
   </select>
 }

@@ -5,7 +5,7 @@ import extra/data_table { DataTable, FilterOption, column }
 import ../attention
 import ../desk
 import ../pane_changes
-import ../rules/job { Job }
+import ../rules/job { DeliveryJob }
 import ../rules/job_plan { DeliveryPlan }
 import ../rules/plan { Carry }
 import ../wording
@@ -27,15 +27,15 @@ data Line is fields.Fields {
   status: Text,
 }
 
-fn line_of(own: DeliveryPlan, carry: Carry) -> Line {
+fn line_of(planned: DeliveryPlan, carry: Carry) -> Line {
   Line {
-    turn: own.place_of(carry),
+    turn: planned.place_of(carry),
     mark: carry.pane.mark,
     opening: carry.pane.opening,
     size: wording.full_size(carry.pane),
     grams: carry.pane.grams(),
     lift: wording.lift(carry.crew),
-    delivery: own.number,
+    delivery: planned.number,
     rack: carry.pane.rack else "None",
     distance: carry.distance_dm(),
     status: if carry.outcome is :clear(_) { "Clear" } else { wording.walk(carry) },
@@ -61,8 +61,9 @@ pub view ScheduleScreen() {
     data_table.actions_column("Change"),
   ]
 
-  live lines =
-    desk.open_plan.deliveries.flat_map(own => own.plan.carries.map(it => line_of(own, it)))
+  live lines = desk.open_plan.deliveries.flat_map(
+    planned => planned.plan.carries.map(it => line_of(planned, it))
+  )
   live table = data_table.table(@lines, line => line.mark, @columns)
 
   <DataTable
@@ -80,17 +81,17 @@ pub view ScheduleScreen() {
       <button class="primary" on.click={@is_pasting = true}>"Paste a schedule"</button>
     }
     view cell(line, field) {
-      own = desk.open_plan.delivery_of(line.mark) else return
-      carry = own.plan.carry(line.mark) else return
+      planned = desk.open_plan.delivery_of(line.mark) else return
+      carry = planned.plan.carry(line.mark) else return
       match field {
         "mark" => <button class="link" on.click={attention.show_carry(line.mark)}>
           {line.mark}
         </button>
         "grams" => "{wording.kilograms(line.grams)}"
         "delivery" => "{line.delivery}"
-        "rack" => <RackChoice pane={carry.pane} racks={own.plan.job.racks()}/>
+        "rack" => <RackChoice pane={carry.pane} racks={planned.plan.job.racks()}/>
         "distance" => "{line.distance.map(wording.meters) else "–"}"
-        "status" => <Status job={own.plan.job} carry={carry}/>
+        "status" => <Status job={planned.plan.job} carry={carry}/>
         "actions" => {
           <button
             class="ghost icon small"
@@ -115,7 +116,7 @@ pub view ScheduleScreen() {
   }
 }
 
-view Status(job: Job, carry: Carry) {
+view Status(job: DeliveryJob, carry: Carry) {
   if wording.problem(job, carry) is some(problem) {
     <span>
       <b class={if carry.is_blocked() { "danger" } else { "warning" }}>

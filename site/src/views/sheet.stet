@@ -18,19 +18,19 @@ pub view SheetChooser() {
     on.change={attention.choose_sheets(value.to_int())}
   >
     <option value="all">"All deliveries"</option>
-    for one in desk.open_plan.deliveries key one.delivery.id {
-      <option value={one.delivery.id}>{one.title()}</option>
+    for planned in desk.open_plan.deliveries key planned.delivery.id {
+      <option value={planned.delivery.id}>{planned.title()}</option>
     }
   </select>
 }
 
-pub view Sheet(own: DeliveryPlan, kind: Str, title: Str, summary: Str, children: view()) {
+pub view Sheet(planned: DeliveryPlan, kind: Str, title: Str, summary: Str, children: view()) {
   var today = locale.local_date(Clock.now())
   count = desk.open_job.deliveries.size
 
   <article
     class="sheet light"
-    aria-label={if count == 1 { title } else { "{title}, delivery {own.number}" }}
+    aria-label={if count == 1 { title } else { "{title}, delivery {planned.number}" }}
   >
     <header>
       <div><p class="caption">{kind}</p><h2>{title}</h2></div>
@@ -40,12 +40,12 @@ pub view Sheet(own: DeliveryPlan, kind: Str, title: Str, summary: Str, children:
         <div><p class="caption">"Date"</p><p>{locale.date(day)}</p></div>
       }
       <div class="delivery">
-        <div><p class="caption">"Delivery"</p><p>"{own.number} of {count}"</p></div>
-        if own.delivery.is_sent {
+        <div><p class="caption">"Delivery"</p><p>"{planned.number} of {count}"</p></div>
+        if planned.delivery.is_sent {
           <div class="sent"><p class="caption">"Status"</p><p>"Sent"</p></div>
         }
-        if not own.delivery.due.is_blank() {
-          <div><p class="caption">"Due"</p><p>{own.delivery.due}</p></div>
+        if not planned.delivery.due.is_blank() {
+          <div><p class="caption">"Due"</p><p>{planned.delivery.due}</p></div>
         }
       </div>
     </header>
@@ -68,12 +68,16 @@ pub data Entry {
 
 pub Entry is fields.Fields
 
-pub fn entries_of(own: DeliveryPlan, carries: [Carry], remark: fn(Carry) -> Text) -> List<Entry> {
+pub fn entries_of(
+  planned: DeliveryPlan,
+  carries: [Carry],
+  remark: fn(Carry) -> Text,
+) -> List<Entry> {
   List.filled_by(carries.size, at => {
     carry = carries[at]
     Entry {
       number: at + 1,
-      turn: own.place_of(carry),
+      turn: planned.place_of(carry),
       mark: carry.pane.mark,
       opening: carry.pane.opening,
       size: wording.full_size(carry.pane),
