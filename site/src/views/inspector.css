@@ -9,6 +9,6 @@
 
 h2 { min-width: 5rem; margin: 0; font-size: 1rem; }
 p { margin: 0; }
-label { gap: 0.1rem; width: 7.5rem; font-size: 0.75rem; }
+.inspector :global(label) { gap: 0.1rem; width: 7.5rem; font-size: 0.75rem; }
 
 .buttons { display: flex; gap: 0.4rem; margin-inline-start: auto; }

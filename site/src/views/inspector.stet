@@ -8,6 +8,7 @@ import ../rules/editing
 import ../rules/job { is_same_name }
 import ../rules/loading { Rack }
 import ../rules/parts { Door, Part, Shape, Stairs }
+import ./number_field { NumberField }
 
 pub view Inspector(part: Part) {
   <section class="inspector" aria-label="Selected item">
@@ -58,74 +59,50 @@ fn renumber(id: Int, number: Str) {
 }
 
 view DoorFields(door: Door, on.set: Door) {
-  <label>
-    "Clear width, mm"
-    <input
-      inputmode="numeric"
-      value={door.width}
-      on.change={on.set(Door { ..door, width: value })}
-    />
-  </label>
-  <label>
-    "Clear height, mm"
-    <input
-      inputmode="numeric"
-      value={door.height}
-      on.change={on.set(Door { ..door, height: value })}
-    />
-  </label>
+  <NumberField
+    label="Clear width, mm"
+    value={door.width}
+    on.change={on.set(Door { ..door, width: value })}
+  />
+  <NumberField
+    label="Clear height, mm"
+    value={door.height}
+    on.change={on.set(Door { ..door, height: value })}
+  />
 }
 
 view StairsFields(stairs: Stairs, on.set: Stairs) {
-  <label>
-    "Clear width, mm"
-    <input
-      inputmode="numeric"
-      value={stairs.width}
-      on.change={on.set(Stairs { ..stairs, width: value })}
-    />
-  </label>
-  <label>
-    "Length, mm"
-    <input
-      inputmode="numeric"
-      value={stairs.length}
-      on.change={on.set(Stairs { ..stairs, length: value })}
-    />
-  </label>
-  <label>
-    "Headroom, mm"
-    <input
-      inputmode="numeric"
-      value={stairs.headroom}
-      on.change={on.set(Stairs { ..stairs, headroom: value })}
-    />
-  </label>
+  <NumberField
+    label="Clear width, mm"
+    value={stairs.width}
+    on.change={on.set(Stairs { ..stairs, width: value })}
+  />
+  <NumberField
+    label="Length, mm"
+    value={stairs.length}
+    on.change={on.set(Stairs { ..stairs, length: value })}
+  />
+  <NumberField
+    label="Headroom, mm"
+    value={stairs.headroom}
+    on.change={on.set(Stairs { ..stairs, headroom: value })}
+  />
 }
 
 view RackFields(rack: Rack, on.set: Rack) {
-  <label>
-    "Length, mm"
-    <input
-      inputmode="numeric"
-      value={rack.length}
-      on.change={on.set(Rack { ..rack, length: value })}
-    />
-  </label>
-  <label>
-    "Most panes"
-    <input
-      inputmode="numeric"
-      value={rack.slots}
-      on.change={on.set(Rack { ..rack, slots: value })}
-    />
-  </label>
-  <label>
-    "Safe load, kg"
-    <input
-      inputmode="numeric"
-      value={rack.safe_load_kg}
-      on.change={on.set(Rack { ..rack, safe_load_kg: value })}
-    />
-  </label>
+  <NumberField
+    label="Length, mm"
+    value={rack.length}
+    on.change={on.set(Rack { ..rack, length: value })}
+  />
+  <NumberField
+    label="Most panes"
+    value={rack.slots}
+    on.change={on.set(Rack { ..rack, slots: value })}
+  />
+  <NumberField
+    label="Safe load, kg"
+    value={rack.safe_load_kg}
+    on.change={on.set(Rack { ..rack, safe_load_kg: value })}
+  />
 }

@@ -6,6 +6,7 @@ import ../rules/job { Job }
 import ../rules/job_file { is_sound }
 import ../rules/lifting { Limits }
 import ../wording
+import ./number_field { NumberField }
 
 pub view SettingsScreen() {
   <div class="settings">
@@ -18,46 +19,31 @@ pub view SettingsScreen() {
 view Lifting(limits: Limits) {
   <section>
     <h2>"Lifting limits"</h2>
-    <label>
-      "One person alone, kg"
-      <input
-        inputmode="numeric"
-        value={limits.alone_kg}
-        on.change={desk.change(it => it.limits.alone_kg = value)}
-      />
-    </label>
-    <label>
-      "Each person in a team, kg"
-      <input
-        inputmode="numeric"
-        value={limits.each_in_team_kg}
-        on.change={desk.change(it => it.limits.each_in_team_kg = value)}
-      />
-    </label>
-    <label>
-      "Share allowed with stairs, %"
-      <input
-        inputmode="numeric"
-        value={limits.on_stairs_percent}
-        on.change={desk.change(it => it.limits.on_stairs_percent = value)}
-      />
-    </label>
-    <label>
-      "Longest pane for one, mm"
-      <input
-        inputmode="numeric"
-        value={limits.longest_alone}
-        on.change={desk.change(it => it.limits.longest_alone = value)}
-      />
-    </label>
-    <label>
-      "Largest team"
-      <input
-        inputmode="numeric"
-        value={limits.largest_team}
-        on.change={desk.change(it => it.limits.largest_team = value)}
-      />
-    </label>
+    <NumberField
+      label="One person alone, kg"
+      value={limits.alone_kg}
+      on.change={desk.change(it => it.limits.alone_kg = value)}
+    />
+    <NumberField
+      label="Each person in a team, kg"
+      value={limits.each_in_team_kg}
+      on.change={desk.change(it => it.limits.each_in_team_kg = value)}
+    />
+    <NumberField
+      label="Share allowed with stairs, %"
+      value={limits.on_stairs_percent}
+      on.change={desk.change(it => it.limits.on_stairs_percent = value)}
+    />
+    <NumberField
+      label="Longest pane for one, mm"
+      value={limits.longest_alone}
+      on.change={desk.change(it => it.limits.longest_alone = value)}
+    />
+    <NumberField
+      label="Largest team"
+      value={limits.largest_team}
+      on.change={desk.change(it => it.limits.largest_team = value)}
+    />
     <ul class="crews">
       for count in 1..=limits.largest_team {
         <li>
@@ -79,30 +65,21 @@ view Clearances() {
 
   <section>
     <h2>"Clearance"</h2>
-    <label>
-      "Room all round the glass, mm"
-      <input
-        inputmode="numeric"
-        value={clearance.beside}
-        on.change={desk.change(it => it.clearance.beside = value)}
-      />
-    </label>
-    <label>
-      "Room all round with lifting gear, mm"
-      <input
-        inputmode="numeric"
-        value={clearance.beside_gear}
-        on.change={desk.change(it => it.clearance.beside_gear = value)}
-      />
-    </label>
-    <label>
-      "Extra height when carried, mm"
-      <input
-        inputmode="numeric"
-        value={clearance.above}
-        on.change={desk.change(it => it.clearance.above = value)}
-      />
-    </label>
+    <NumberField
+      label="Room all round the glass, mm"
+      value={clearance.beside}
+      on.change={desk.change(it => it.clearance.beside = value)}
+    />
+    <NumberField
+      label="Room all round with lifting gear, mm"
+      value={clearance.beside_gear}
+      on.change={desk.change(it => it.clearance.beside_gear = value)}
+    />
+    <NumberField
+      label="Extra height when carried, mm"
+      value={clearance.above}
+      on.change={desk.change(it => it.clearance.above = value)}
+    />
     <p class="muted">
       "A pane is carried upright on its long edge. A route is clear only if the pane keeps this room from "
       "every wall, jamb, stair and rack, all through each step and turn. Doors are taken to be wedged open. "
@@ -129,22 +106,16 @@ view Site() {
         on.change={if not value.is_blank() { desk.change(it => it.name = value) }}
       />
     </label>
-    <label>
-      "Drawing width, m"
-      <input
-        inputmode="numeric"
-        value={desk.open_job.width_m}
-        on.change={resize(Job { ..desk.open_job, width_m: value })}
-      />
-    </label>
-    <label>
-      "Drawing depth, m"
-      <input
-        inputmode="numeric"
-        value={desk.open_job.depth_m}
-        on.change={resize(Job { ..desk.open_job, depth_m: value })}
-      />
-    </label>
+    <NumberField
+      label="Drawing width, m"
+      value={desk.open_job.width_m}
+      on.change={resize(Job { ..desk.open_job, width_m: value })}
+    />
+    <NumberField
+      label="Drawing depth, m"
+      value={desk.open_job.depth_m}
+      on.change={resize(Job { ..desk.open_job, depth_m: value })}
+    />
   </section>
 }
 
