@@ -3,6 +3,7 @@ import ./desk
 import ./rules/clearance { Pose }
 import ./rules/job { is_same_name }
 import ./rules/job_plan { DeliveryPlan }
+import ./rules/pinches { tightest_of }
 import ./rules/plan { Carry }
 
 pub table Screen | label: Str {
@@ -43,7 +44,7 @@ pub live parts = desk.open_job.parts_for(@shown.delivery.id)
 pub live part = @parts.first_where(it => it.id == @chosen_part and it.is_on(@floor))
 pub live carry: Carry? = @shown.plan.carry(@chosen_mark)
 pub live pinches = if @carry is some(carry) { @shown.plan.pinches(carry) } else { [] }
-pub live tightest = @pinches.min_by(pinch => pinch.spare())
+pub live tightest = tightest_of(@pinches)
 
 // If that delivery has gone, it's all of them again.
 pub live sheets_for: Int? = desk.open_job.deliveries.first_where(it => it.id == @chosen_sheets)?.id

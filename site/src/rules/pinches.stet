@@ -26,6 +26,9 @@ pub data Pinch {
 
 pub fn Pinch.spare(self) -> Int { min(@spare_beside, @spare_above else @spare_beside) }
 
+// Of several that are equally tight, it's the first.
+pub fn tightest_of(pinches: [Pinch]) -> Pinch? { pinches.min_by(pinch => pinch.spare()) }
+
 // Lifting off and setting down reach this far, plus half of the pane's length, from the ends of the
 // route. By then its rack and its opening's wall leave more room than a double door does.
 const handling_reach_mm = 750
@@ -119,7 +122,7 @@ fn Survey.tightest_below(self, limit: Int, handling: Handling) -> Pinch? {
   var found =
     heads.filter_map(head => @pinch_under(head, steps.filter(it => handling.counts(head, it))))
   found.push(try @narrowest_gap(steps))
-  found.filter(pinch => pinch.spare() < limit).min_by(pinch => pinch.spare())
+  tightest_of(found.filter(pinch => pinch.spare() < limit))
 }
 
 fn Survey.pinch_under(self, head: Obstacle, steps: [Int]) -> Pinch? {

@@ -1,4 +1,5 @@
-// Which parts of a large floor are printed again, at a size that can be read.
+// Which areas of a large floor are printed again, at a size that can be read. The sheets call each
+// one "Part 1" and so on, but in the code a part is always something that's drawn.
 import ../rules/geometry { Point, Rect }
 import ../rules/parts { Part }
 import ../rules/plan { Plan }
@@ -8,12 +9,24 @@ import ./drawing { label_point }
 const widest_whole = 39_000
 const deepest_whole = 30_000
 
-// A part is as large as the sample's drawing, and two fit on a page.
-pub const part_width = 36_000
-const part_depth = 21_000
+// An area is as large as the sample's drawing, and two fit on a page.
+pub const area_width = 36_000
+const area_depth = 21_000
 
-// Whatever is no larger than this is whole in one part or the next.
+// Whatever is no larger than this is whole in one area or the next.
 const overlap = 3000
+
+// A point is shown with this much round it, which is enough for a stop sign of 260 mm in radius.
+const spot_margin = 300
+
+// A door or a flight is shown if a route comes this near, since a blocked pane may stop short of
+// it.
+const near_route = 1000
+
+// A label is given a square that holds an opening's bubble, which is 940 mm across. A long one gets
+// this much for each letter, which is about 0.7 of the largest label's height of 480 mm.
+const label_size = 1000
+const letter_width = 340
 
 // They're in reading order, and there are none if the whole plan can be read.
 pub fn enlargements(plan: Plan, floor: Int) -> List<Rect> {
@@ -37,7 +50,7 @@ fn needed_on(plan: Plan, floor: Int) -> List<Rect> {
     part => part.is_on(floor) and match part.shape {
       :rack(_) => true
       :opening(_) => openings.has(part.id)
-      :door(_) | :stairs(_) => points.any(it => part.footprint().grown(1000).holds(it))
+      :door(_) | :stairs(_) => points.any(it => part.footprint().grown(near_route).holds(it))
       :wall(_) | :room(_) => false
     }
   )
@@ -45,34 +58,34 @@ fn needed_on(plan: Plan, floor: Int) -> List<Rect> {
   points.map(spot) + parts.flat_map(label_and_corners)
 }
 
-fn spot(point: Point) -> Rect { Rect.between(point, point).grown(300) }
+fn spot(point: Point) -> Rect { Rect.between(point, point).grown(spot_margin) }
 
 fn label_and_corners(part: Part) -> List<Rect> {
   Rect { left, top, right, bottom } = part.footprint()
   corners = [(left, top), (right, top), (left, bottom), (right, bottom)]
-  label_width = (340 * (part.number() else "").char_count()).clamp(1000, overlap)
+  label_width = (letter_width * (part.number() else "").char_count()).clamp(label_size, overlap)
   corners.map(((x, y)) => spot(Point { x, y }))
-    + [Rect.around(label_point(part), :south, label_width, 1000)]
+    + [Rect.around(label_point(part), :south, label_width, label_size)]
 }
 
-// Lays a grid of parts over all that's needed, and leaves out any that the rest make unnecessary.
+// Lays a grid of areas over all that's needed, and leaves out any that the rest make unnecessary.
 fn covering(sheet: Rect, needed: [Rect]) -> List<Rect> {
   var all = needed.first() else return []
   for one in needed { all = all.joined(one) }
   bounds = sheet.joined(all)
-  var parts = List<Rect>()
-  for (top, bottom) in spans(all.top, all.bottom, part_depth, bounds.top, bounds.bottom) {
-    for (left, right) in spans(all.left, all.right, part_width, bounds.left, bounds.right) {
-      parts.push(Rect { left, top, right, bottom })
+  var areas = List<Rect>()
+  for (top, bottom) in spans(all.top, all.bottom, area_depth, bounds.top, bounds.bottom) {
+    for (left, right) in spans(all.left, all.right, area_width, bounds.left, bounds.right) {
+      areas.push(Rect { left, top, right, bottom })
     }
   }
 
-  for part in parts.reversed() {
-    rest = parts.filter(it => it != part)
-    if needed.all(one => rest.any(it => it.covers(one))) { parts = rest }
+  for area in areas.reversed() {
+    rest = areas.filter(it => it != area)
+    if needed.all(one => rest.any(it => it.covers(one))) { areas = rest }
   }
 
-  parts
+  areas
 }
 
 // The fewest overlapping spans that reach from `from` to `to`, kept between `low` and `high`.

@@ -4,7 +4,7 @@ import ../rules/job { Job }
 import ../rules/pane { Pane }
 import ../rules/sketch { put }
 
-test "the parts show all that's needed, each has something of its own, and they overlap a little" (
+test "the areas show all that's needed, each has something of its own, and they overlap a little" (
   seed: u64,
 ) {
   var rng = random.new(seed)
@@ -20,13 +20,13 @@ test "the parts show all that's needed, each has something of its own, and they 
     Rect.around(middle, :south, rng.between(600, 3000), rng.between(600, 3000))
   })
 
-  parts = covering(sheet, needed)
-  expect needed.all(one => parts.any(it => it.covers(one)))
-  for part in parts {
-    expect part.width() <= 36_000 and part.height() <= 21_000
-    expect needed.any(one => parts.filter(it => it.covers(one)) == [part])
-    for other in parts.filter(it => it != part and it.grown(1).overlaps(part)) {
-      expect min(part.shared_with(other).width(), part.shared_with(other).height()) == 3000
+  areas = covering(sheet, needed)
+  expect needed.all(one => areas.any(it => it.covers(one)))
+  for area in areas {
+    expect area.width() <= 36_000 and area.height() <= 21_000
+    expect needed.any(one => areas.filter(it => it.covers(one)) == [area])
+    for other in areas.filter(it => it != area and it.grown(1).overlaps(area)) {
+      expect min(area.shared_with(other).width(), area.shared_with(other).height()) == 3000
     }
   }
 }

@@ -4,10 +4,11 @@ import ../desk
 import ../rules/geometry { Rect }
 import ../rules/job { floor_names }
 import ../rules/job_plan { DeliveryPlan }
+import ../rules/pinches { tightest_of }
 import ../rules/plan { Carry, Plan, total_dm }
 import ../wording
 import ./drawing { FloorDrawing, outdoors_of, outline_of }
-import ./enlargements { enlargements, part_width }
+import ./enlargements { enlargements, area_width }
 import ./routes { AllRoutes }
 import ./sheet { Entries, Sheet, SheetChooser, entries_of, fixed }
 
@@ -63,7 +64,7 @@ view FloorSheet(planned: DeliveryPlan, floor: Int) {
         <AllRoutes carries={planned.plan.carries} floor={floor}/>
       </FloorDrawing>
       for at, area in @enlarged key at {
-        <Mark number={at + 1} area={area} sheet={job.sheet()}/>
+        <AreaOutline number={at + 1} area={area} sheet={job.sheet()}/>
       }
     </svg>
     <p class="notes">
@@ -91,12 +92,13 @@ view FloorSheet(planned: DeliveryPlan, floor: Int) {
   </Sheet>
 }
 
-// It grows with the site, so that it prints at the same size on any.
-view Mark(number: Int, area: Rect, sheet: Rect) {
+// Shows an enlarged area on the whole plan. Its line and its label grow with the site, so that they
+// print at the same size on any.
+view AreaOutline(number: Int, area: Rect, sheet: Rect) {
   unit = max(sheet.width() / 130, sheet.height() / 100)
   shown = area.shared_with(sheet)
 
-  <g class="mark">
+  <g class="area-outline">
     <path d={outline_of([shown])} stroke-width={unit / 5}/>
     <text
       x={shown.left + unit / 2}
@@ -118,7 +120,7 @@ view Enlargement(planned: DeliveryPlan, floor: Int, outdoors: Text, title: Str, 
     </h3>
     <svg
       viewBox="{area.left} {area.top} {area.width()} {area.height()}"
-      style.width="{F64(area.width()) * 100.0 / F64(part_width)}%"
+      style.width="{F64(area.width()) * 100.0 / F64(area_width)}%"
       role="img"
       aria-label="{floor_names[floor]} plan, {title.lower_ascii()}"
     >
@@ -148,6 +150,6 @@ view Carries(planned: DeliveryPlan, label: Str, carries: [Carry]) {
 }
 
 fn what_to_watch(plan: Plan, carry: Carry) -> Text {
-  tightest = plan.pinches(carry).min_by(pinch => pinch.spare())
+  tightest = tightest_of(plan.pinches(carry))
   wording.problem(plan.job, carry) else tightest.map(wording.room_at) else "None."
 }

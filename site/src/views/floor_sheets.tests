@@ -75,11 +75,11 @@ test "each enlarged part says whose it is, and is marked on the whole plan" {
     "Part 2 of 2 · Hut · Ground floor · Delivery 2 of 2",
   ]
 
-  expect tab.texts(css(".mark")) == ["Part 1", "Part 1", "Part 2"]
+  expect tab.texts(css(".area-outline")) == ["Part 1", "Part 1", "Part 2"]
   expect tab.bounding_boxes(css(".enlargement")).all(it => it.height < 1031.0 / 2.0)
   first = sheet_selector("Ground floor", delivery: 1)
   expect tab.attribute(css("{first} .enlargement svg"), "viewBox") == "0 -200 36000 21000"
-  expect tab.attribute(css("{first} .mark path"), "d") == "M0 0H36000V20800H0Z"
+  expect tab.attribute(css("{first} .area-outline path"), "d") == "M0 0H36000V20800H0Z"
 }
 
 test "the sample has one plan for each floor, which can be read on A4" {
