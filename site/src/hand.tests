@@ -142,7 +142,7 @@ test "a drag by the keys is dropped by Escape or by leaving the drawing" {
 
 // Whether the ground floor is shaded as yard there.
 fn is_outdoors(job: Job, x: Int, y: Int) -> Bool {
-  outside.areas(job, 0).any(it => it.holds(Point { x, y }))
+  outside.areas(job.sheet(), job.walls_on(0)).any(it => it.holds(Point { x, y }))
 }
 
 fn has_wall(job: Job, from: (Int, Int), to: (Int, Int)) -> Bool {

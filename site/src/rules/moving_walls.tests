@@ -103,8 +103,8 @@ test "no move of a wall puts a doorway through one that stayed where it was" (se
   for _ in 0..3 { _ = add_part(edit job, :door, 0, 0, any_point(edit rng)) }
   for move in some_moves(job, edit rng) {
     for wall in walls_of(move.before).filter(it => move.after.parts.has(it)) {
-      pieces = wall_pieces(move.after, wall)
-      expect wall_pieces(move.before, wall).all(piece => pieces.any(it => it.covers(piece)))
+      pieces = wall_pieces(move.after.parts, wall)
+      expect wall_pieces(move.before.parts, wall).all(piece => pieces.any(it => it.covers(piece)))
     }
   }
 }

@@ -42,7 +42,7 @@ pub fn obstacles_of(job: Job) -> List<Obstacle> {
 
   var found = job.parts.flat_map(part => obstacles_of_part(job, part))
   for floor in 1..job.floor_count {
-    drop = outside.areas(job, floor) + outside.beyond_sheet(job)
+    drop = outside.areas(job.sheet(), job.walls_on(floor)) + outside.beyond_sheet(job.sheet())
     found.append(drop.map(rect => Obstacle { floor, rect }))
   }
 
@@ -54,7 +54,7 @@ fn obstacles_of_part(job: Job, part: Part) -> List<Obstacle> {
 
   whole = Obstacle { floor: part.floor, rect: part.footprint(), part: part.id }
   match part.shape {
-    :wall(_) => wall_pieces(job, part).map(rect => Obstacle { ..whole, rect })
+    :wall(_) => wall_pieces(job.parts, part).map(rect => Obstacle { ..whole, rect })
     :door(door) => [
       Obstacle { ..whole, headroom: door.height },
       // These keep a door to its clear width, even where there's no wall beside it.
@@ -71,15 +71,15 @@ fn obstacles_of_part(job: Job, part: Part) -> List<Obstacle> {
 }
 
 // What's left of a wall between its doorways.
-pub fn wall_pieces(job: Job, wall: Part) -> List<Rect> {
+pub fn wall_pieces(parts: [Part], wall: Part) -> List<Rect> {
   claim every point: Point {
-    if is_masonry(job.parts, wall, point) {
+    if is_masonry(parts, wall, point) {
       any piece in result { piece.holds(point) }
     }
   }
 
   var pieces: List<Rect> = [wall.footprint()]
-  for part in job.parts {
+  for part in parts {
     invariant every piece in pieces { is_part_of(piece, wall.footprint()) }
 
     if part.shape is not :door(_) or part.floor != wall.floor { continue }

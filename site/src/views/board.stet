@@ -8,9 +8,9 @@ import ../desk
 import ../hand
 import ../picking { reach_at }
 import ../rules/geometry { Point, Rect }
-import ../rules/job { Job, floor_names }
+import ../rules/job { floor_names }
 import ../rules/parts { Part }
-import ./drawing { FloorDrawing, outline_of }
+import ./drawing { FloorDrawing, floor_contents, outline_of }
 import ./routes { AllRoutes, PaneOutline, Trace }
 
 fn point_under(event: PointerEvent, sheet: Rect) -> Point {
@@ -26,7 +26,7 @@ pub view Board() {
   var keys = shortcuts.Listener()
   var zoom = Zoom.new()
   live sheet = desk.open_job.sheet()
-  live drawn = Job { ..desk.open_job, parts: attention.parts }
+  live contents = floor_contents(@sheet, attention.parts, attention.floor)
 
   task keep_crosshair_in_view {
     run while crosshair.is_shown
@@ -71,7 +71,7 @@ pub view Board() {
         on.keydown={use_key(event)}
         on.blur={crosshair.put_away()}
       >
-        <FloorDrawing job={@drawn} floor={attention.floor}>
+        <FloorDrawing contents={@contents}>
           if hand.tool != :plan { <MeterGrid sheet={@sheet}/> }
           <AllRoutes carries={attention.shown.plan.carries} floor={attention.floor}/>
           <ChosenCarry/>

@@ -5,7 +5,7 @@ import ../desk
 import ../rules/clearance { Pose }
 import ../rules/plan { Carry }
 import ../wording
-import ./drawing { FloorDrawing }
+import ./drawing { FloorDrawing, floor_contents }
 import ./rack_choice { RackChoice }
 import ./routes { PaneOutline, Trace }
 
@@ -64,6 +64,8 @@ view Finding(carry: Carry) {
 const ghost_steps = 12
 
 view CloseUp(carry: Carry, pose: Pose) {
+  live job = attention.shown.plan.job
+  live contents = floor_contents(@job.sheet(), @job.parts, pose.floor)
   height = max(carry.load.length + 1400, 3400)
 
   <svg
@@ -72,7 +74,7 @@ view CloseUp(carry: Carry, pose: Pose) {
     role="img"
     aria-label="Close-up of {carry.pane.mark}"
   >
-    <FloorDrawing job={attention.shown.plan.job} floor={pose.floor}>
+    <FloorDrawing contents={@contents}>
       <Trace carry={carry} floor={pose.floor}/>
       if carry.outcome is :clear(walk) {
         poses = walk.route.poses

@@ -2,7 +2,6 @@
 import markup
 import ../picking { bubble_of }
 import ../rules/geometry { Point, Rect }
-import ../rules/job { Job }
 import ../rules/loading { Rack }
 import ../rules/obstacles { wall_pieces }
 import ../rules/outside
@@ -18,26 +17,33 @@ pub fn placed(part: Part) -> Text {
   "translate({part.at.x} {part.at.y}) rotate({Int(part.facing) * 90})"
 }
 
-pub fn outdoors_of(job: Job, floor: Int) -> Text { outline_of(outside.areas(job, floor)) }
+// What's drawn on one floor, out of all the parts that are given. Several drawings can share this.
+pub helper floor_contents(site: Rect, parts: [Part], floor: Int) {
+  pub live sheet = site
+  pub live here = parts.filter(part => part.is_on(floor))
 
-// `children` are drawn on the floor, under the racks and the numbers. Several drawings of one floor
-// can share their `known_outdoors`.
-pub view FloorDrawing(job: Job, floor: Int, known_outdoors: Text? = none, children: view()) {
-  live here = job.parts.filter(part => part.is_on(floor))
-  live walls = @here.filter(part => part.shape is :wall(_)).flat_map(wall => wall_pieces(job, wall))
+  pub live below: List<Part>? = if floor == 0 {
+    none
+  } else {
+    parts.filter(part => part.floor == floor - 1 and part.shape is :wall(_) | :rack(_))
+  }
+
+  live walls = @here.filter(part => part.shape is :wall(_))
+  pub live masonry = outline_of(@walls.flat_map(wall => wall_pieces(@here, wall)))
 
   // Finding the outdoors is slow, so it follows the walls alone, and not a rack that's dragged.
-  live shell = Job { ..job, parts: @here.filter(part => part.shape is :wall(_)), panes: [] }
-  live outdoors = known_outdoors else outdoors_of(@shell, floor)
+  pub live outdoors = outline_of(outside.areas(@sheet, @walls))
+}
 
-  <path class="outdoors" d={outline_of([job.sheet()])}/>
-  if floor > 0 {
-    below = job.parts.filter(part => part.floor == floor - 1 and part.shape is :wall(_) | :rack(_))
+// `children` are drawn on the floor, under the racks and the numbers.
+pub view FloorDrawing(contents: floor_contents, children: view()) {
+  <path class="outdoors" d={outline_of([contents.sheet])}/>
+  if contents.below is some(below) {
     <path class="below" d={outline_of(below.map(part => part.footprint()))}/>
   }
-  <path class="indoors" fill-rule="evenodd" d={outline_of([job.sheet()]) + @outdoors}/>
-  <path class="walls" d={outline_of(@walls)}/>
-  for part in @here {
+  <path class="indoors" fill-rule="evenodd" d={outline_of([contents.sheet]) + contents.outdoors}/>
+  <path class="walls" d={contents.masonry}/>
+  for part in contents.here {
     <g class="symbol" transform={placed(part)}>
       match part.shape {
         :door(door) => <DoorSymbol door={door}/>
@@ -48,8 +54,8 @@ pub view FloorDrawing(job: Job, floor: Int, known_outdoors: Text? = none, childr
     </g>
   }
   children()
-  for part in @here { <Tag part={part}/> }
-  <ScaleBar at={Point { x: 700, y: job.sheet().bottom - 600 }}/>
+  for part in contents.here { <Tag part={part}/> }
+  <ScaleBar at={Point { x: 700, y: contents.sheet.bottom - 600 }}/>
 }
 
 const widest_leaf = 1200

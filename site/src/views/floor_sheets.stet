@@ -7,7 +7,7 @@ import ../rules/job_plan { DeliveryPlan }
 import ../rules/pinches { tightest_of }
 import ../rules/plan { Carry, Plan, total_dm }
 import ../wording
-import ./drawing { FloorDrawing, outdoors_of, outline_of }
+import ./drawing { FloorDrawing, floor_contents, outline_of }
 import ./enlargements { enlargements, area_width }
 import ./routes { AllRoutes }
 import ./sheet { Entries, Sheet, SheetChooser, entries_of, fixed }
@@ -45,7 +45,7 @@ view DeliverySheets(planned: DeliveryPlan) {
 
 view FloorSheet(planned: DeliveryPlan, floor: Int) {
   live carries = planned.plan.carries_to(floor)
-  live outdoors = outdoors_of(planned.plan.job, floor)
+  live contents = floor_contents(planned.plan.job.sheet(), planned.plan.job.parts, floor)
   live enlarged = enlargements(planned.plan, floor)
   job = planned.plan.job
 
@@ -60,7 +60,7 @@ view FloorSheet(planned: DeliveryPlan, floor: Int) {
       role="img"
       aria-label="{floor_names[floor]} plan"
     >
-      <FloorDrawing job={job} floor={floor} known_outdoors={@outdoors}>
+      <FloorDrawing contents={@contents}>
         <AllRoutes carries={planned.plan.carries} floor={floor}/>
       </FloorDrawing>
       for at, area in @enlarged key at {
@@ -84,7 +84,7 @@ view FloorSheet(planned: DeliveryPlan, floor: Int) {
       <Enlargement
         planned={planned}
         floor={floor}
-        outdoors={@outdoors}
+        contents={@contents}
         title="Part {at + 1} of {@enlarged.size}"
         area={area}
       />
@@ -112,7 +112,13 @@ view AreaOutline(number: Int, area: Rect, sheet: Rect) {
 }
 
 // It may be on another page than the title block, so it says whose it is.
-view Enlargement(planned: DeliveryPlan, floor: Int, outdoors: Text, title: Str, area: Rect) {
+view Enlargement(
+  planned: DeliveryPlan,
+  floor: Int,
+  contents: floor_contents,
+  title: Str,
+  area: Rect,
+) {
   <section class="enlargement">
     <h3>
       "{title} · {planned.plan.job.name} · {floor_names[floor]} · "
@@ -124,7 +130,7 @@ view Enlargement(planned: DeliveryPlan, floor: Int, outdoors: Text, title: Str, 
       role="img"
       aria-label="{floor_names[floor]} plan, {title.lower_ascii()}"
     >
-      <FloorDrawing job={planned.plan.job} floor={floor} known_outdoors={outdoors}>
+      <FloorDrawing contents={contents}>
         <AllRoutes carries={planned.plan.carries} floor={floor}/>
       </FloorDrawing>
     </svg>

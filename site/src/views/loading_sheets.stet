@@ -4,12 +4,12 @@ import ../attention
 import ../desk
 import ../loading_csv { loading_csv }
 import ../rules/geometry { Rect }
-import ../rules/job { Job, floor_names }
+import ../rules/job { DeliveryJob, floor_names }
 import ../rules/job_plan { DeliveryPlan }
 import ../rules/parts { Part }
 import ../rules/plan { LoadedRack }
 import ../wording
-import ./drawing { FloorDrawing, placed }
+import ./drawing { FloorDrawing, floor_contents, placed }
 import ./sheet { Entries, Sheet, SheetChooser, entries_of, fixed }
 
 pub view LoadingSheets() {
@@ -118,13 +118,9 @@ view Stack(loaded: LoadedRack) {
 }
 
 // Where the driver is to leave the rack. The others are left off, so that there's no mistaking it.
-view Standing(job: Job, rack: Part) {
-  live drawn = Job {
-    ..job,
-    parts: job.parts.filter(it => it.shape is not :rack(_) or it == rack),
-    panes: [],
-  }
-
+view Standing(job: DeliveryJob, rack: Part) {
+  live parts = job.parts.filter(it => it.shape is not :rack(_) or it == rack)
+  live contents = floor_contents(job.sheet(), @parts, rack.floor)
   sheet = job.sheet()
 
   // The ring grows with the site, so that it can still be seen on a large one.
@@ -140,7 +136,7 @@ view Standing(job: Job, rack: Part) {
       role="img"
       aria-label="Where {rack.title()} stands"
     >
-      <FloorDrawing job={@drawn} floor={rack.floor}></FloorDrawing>
+      <FloorDrawing contents={@contents}></FloorDrawing>
       <g class="pointer" transform="{placed(rack)} scale({F64(radius) / 100.0})">
         <circle r="100"/>
         <path d="M110 -40L180 0L110 40Z"/>
