@@ -6,7 +6,7 @@ import ./attention { Screen }
 import ./hand
 import ./views/schedule_screen { ScheduleScreen }
 import ./commands
-import ./desk
+import ./saving
 import ./views/floor_sheets { FloorSheets }
 import ./views/loading_sheets { LoadingSheets }
 import ./views/job_menu { JobMenu }
@@ -22,7 +22,7 @@ view Page() {
   >
     <main>
       <TitleBar/>
-      if desk.is_unreadable {
+      if saving.is_unreadable {
         <p class="alert warning">
           "The job that was saved here couldn't be read, so this is the sample."
         </p>

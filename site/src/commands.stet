@@ -29,8 +29,8 @@ pub fn run(action: Action) {
   if hand.is_busy { return hand.cancel() }
   id = attention.part?.id
   match action {
-    :undo => desk.step_back()
-    :redo => desk.step_forward()
+    :undo => desk.undo()
+    :redo => desk.redo()
     :let_go => hand.pick_up(:plan)
     :turn => desk.change(job => editing.turn_part(edit job, id else return))
     :remove => desk.change(job => editing.remove_part(edit job, id else return))

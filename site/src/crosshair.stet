@@ -29,7 +29,7 @@ const pointer = -2
 pub var is_shown = false
 var aimed: Point? = none
 
-live sheet = desk.saved_job.sheet()
+live sheet = desk.latest_job.sheet()
 live middle = Point { x: @sheet.right / 2, y: @sheet.bottom / 2 }
 pub live at = @sheet.nearest_to(@aimed else @middle)
 

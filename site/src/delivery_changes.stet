@@ -11,10 +11,10 @@ pub fn start_from(mark: Str) {
 
 // If the delivery was on show, the one that it has joined is shown in its place.
 pub fn join(id: Int) {
-  at = desk.saved_job.position_of(id) else return
-  if not deliveries.can_join(desk.saved_job, at) { return }
+  at = desk.latest_job.position_of(id) else return
+  if not deliveries.can_join(desk.latest_job, at) { return }
   if attention.shown.delivery.id == id {
-    attention.show_delivery(desk.saved_job.deliveries[at - 1].id)
+    attention.show_delivery(desk.latest_job.deliveries[at - 1].id)
   }
 
   desk.change(job => deliveries.join_to_previous(edit job, at))

@@ -2,6 +2,7 @@
 import widgets/toasts
 import ./attention
 import ./desk
+import ./draft
 import ./picking { part_at }
 import ./rules/editing { Kind }
 import ./rules/geometry { Point }
@@ -45,7 +46,7 @@ pub live is_busy = @gesture is not none
 
 // The wall that's being drawn, so that its length can be shown.
 pub live new_wall = if @gesture?.grip is some(:walling) {
-  desk.open_job.parts.get(desk.saved_job.parts.size)
+  desk.open_job.parts.get(desk.latest_job.parts.size)
 } else {
   none
 }
@@ -60,7 +61,7 @@ pub fn pick_up(chosen: Tool) {
 pub fn press(pointer: Int, point: Point, reach: F64) -> Bool {
   if @is_busy { return true }
   delivery_id = attention.shown.delivery.id
-  here = desk.saved_job.parts_for(delivery_id).filter(part => {
+  here = desk.latest_job.parts_for(delivery_id).filter(part => {
     part.is_on(attention.floor) and (@tool != :plan or part.shape is :rack(_) | :opening(_))
   })
 
@@ -91,9 +92,9 @@ fn take_hold(pressed: Int?, point: Point, reach: F64) -> Grip? {
 
 pub fn drag(pointer: Int, point: Point) {
   if @gesture is some(gesture) and gesture.pointer == pointer {
-    var draft = copy desk.saved_job
-    _ = gesture.apply(edit draft, point)
-    desk.show_draft(draft)
+    var job = copy desk.latest_job
+    _ = gesture.apply(edit job, point)
+    draft.show(job)
   }
 }
 
@@ -119,7 +120,7 @@ pub fn release(pointer: Int, point: Point) {
 
 pub fn cancel() {
   @gesture = none
-  desk.drop_draft()
+  draft.drop()
 }
 
 // Returns the part that's to be selected afterward.

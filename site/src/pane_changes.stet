@@ -5,6 +5,7 @@ import ./desk
 import ./rules/allotting
 import ./rules/deliveries
 import ./rules/job { Job }
+import ./saving
 import ./wording
 
 pub fn set_rack(mark: Str, rack: Text?) {
@@ -35,14 +36,14 @@ pub fn place_all() {
 
 pub fn plan_deliveries() {
   if not desk.change(allotting.plan_deliveries) { return }
-  count = desk.saved_job.deliveries.size.with_noun("delivery", "deliveries")
+  count = desk.latest_job.deliveries.size.with_noun("delivery", "deliveries")
   report_placing("The job has {count}. ")
 }
 
 action report_placing(preface: Text) {
   overlap if running
 
-  if not await desk.is_saved() { return }
+  if not await saving.is_saved() { return }
   toasts.show(
     preface + wording.placing(desk.open_plan),
     kind: if desk.open_plan.unplaced_count() == 0 { :success } else { :warning },

@@ -10,7 +10,7 @@ import ../rules/plan { Carry }
 import ../wording
 
 pub view FittingOrder() {
-  live lists: List<List<Pane>> = [desk.saved_job.panes]
+  live lists: List<List<Pane>> = [desk.latest_job.panes]
   live list = sortable.board(
     @lists,
     pane => pane.mark,
@@ -21,9 +21,9 @@ pub view FittingOrder() {
   // A heading is drawn in the row of its delivery's first pane. While a pane is held, the headings
   // are where they'd be if it were dropped.
   live previewed = if @list.planned is some(move) {
-    pane_changes.reordered(desk.saved_job, move)
+    pane_changes.reordered(desk.latest_job, move)
   } else {
-    desk.saved_job
+    desk.latest_job
   }
 
   live firsts = @previewed.deliveries.filter_map(it => @previewed.panes.get(it.start)?.mark)

@@ -51,7 +51,7 @@ fn renumber(id: Int, number: Str) {
     return toasts.show("An opening needs a number.", kind: :error)
   }
 
-  others = desk.saved_job.parts.filter(part => part.id != id)
+  others = desk.latest_job.parts.filter(part => part.id != id)
   match others.first_where(part => is_same_name(part.number() else "", number)) {
     some(other) => toasts.show("{other.title()} is already on the drawing.", kind: :error)
     none => reshape(id, :opening(number))

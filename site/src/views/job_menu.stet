@@ -11,11 +11,13 @@ import ../attention
 import ../commands
 import ../desk
 import ../hand
+import ../replaced_jobs
 import ../rules/editing
 import ../rules/job { Job, floor_names }
 import ../rules/job_file { read_job }
-import ../rules/kept_jobs { KeptJob }
+import ../rules/job_versions { JobVersion }
 import ../rules/school { sample_school }
+import ../saving
 
 const all_commands = commands.anywhere + commands.on_the_drawing
 
@@ -35,15 +37,15 @@ pub view JobMenu() {
       "Remove the top floor"
     </MenuItem>
     <hr/>
-    <MenuItem on.click={Files.download(File([json.encode(desk.saved_job)], "glass-plan.json"))}>
+    <MenuItem on.click={Files.download(File([json.encode(desk.latest_job)], "glass-plan.json"))}>
       "Save to a file"
     </MenuItem>
     <MenuItem on.click={@is_opening = true}>"Open a file…"</MenuItem>
     <MenuItem on.click={start(Job {})}>"Start a blank job"</MenuItem>
     <MenuItem on.click={start(sample_school())}>"Load the sample school"</MenuItem>
-    for at, earlier in desk.earlier_jobs key at {
-      <MenuItem on.click={reopen(earlier)}>
-        "Reopen {earlier.job().name}, with {earlier.job().panes.size.with_noun("pane")}"
+    for at, replaced in replaced_jobs.all.filter(it => it.id != saving.latest.id) key at {
+      <MenuItem on.click={reopen(replaced)}>
+        "Reopen {replaced.job().name}, with {replaced.job().panes.size.with_noun("pane")}"
       </MenuItem>
     }
     <hr/>
@@ -67,20 +69,20 @@ fn start(next: Job) {
   if desk.start_job(next) { show_opened() }
 }
 
-fn reopen(earlier: KeptJob) {
-  if desk.reopen(earlier) { show_opened() }
+fn reopen(replaced: JobVersion) {
+  if desk.reopen(replaced) { show_opened() }
 }
 
 action show_opened() {
   overlap if running
 
-  next = desk.saved_job
+  next = desk.latest_job
   hand.pick_up(if next.parts.is_empty() { :wall } else { :plan })
   attention.show_screen(:planner)
   attention.show_floor(0)
   attention.show_delivery(next.deliveries[0].id)
   attention.choose_sheets(none)
-  if await desk.is_saved() {
+  if await saving.is_saved() {
     toasts.show("Opened {next.name}. Undo brings back the job before it.")
   }
 }

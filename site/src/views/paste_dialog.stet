@@ -6,6 +6,7 @@ import ../rules/allotting
 import ../rules/deliveries { add_panes, without_schedule }
 import ../rules/job { Job }
 import ../rules/schedule { read_schedule }
+import ../saving
 import ../wording
 
 // These outlast the dialog, so that a stray Escape doesn't lose a schedule that's being corrected.
@@ -19,7 +20,7 @@ fn start_afresh() { (@text, @replaces, @finds_racks) = ("", true, true) }
 action report_taken(count: Int) {
   overlap if running
 
-  if not await desk.is_saved() { return }
+  if not await saving.is_saved() { return }
   toasts.show("Took {count.with_noun("pane")}.", kind: :success)
   start_afresh()
 }

@@ -2,6 +2,7 @@
 import icons { Icon }
 import ../commands
 import ../desk
+import ../history
 import ../rules/plan { total_dm }
 import ../wording
 
@@ -32,10 +33,10 @@ view Totals() {
 }
 
 pub view UndoButtons() {
-  <button class="ghost" disabled={not desk.can_undo} on.click={commands.run(:undo)}>
+  <button class="ghost" disabled={not history.can_undo} on.click={commands.run(:undo)}>
     <Icon name={icons.undo_2}/>"Undo"
   </button>
-  <button class="ghost" disabled={not desk.can_redo} on.click={commands.run(:redo)}>
+  <button class="ghost" disabled={not history.can_redo} on.click={commands.run(:redo)}>
     <Icon name={icons.redo_2}/>"Redo"
   </button>
 }
