@@ -1,13 +1,11 @@
 // The job that's open and its plan, and the one way to change them.
-import page
 import widgets/toasts
 import ./draft
 import ./history
 import ./planning
-import ./replaced_jobs
 import ./rules/job { Job }
 import ./rules/job_file { is_sound }
-import ./rules/job_versions { JobVersion, is_untouched }
+import ./rules/job_versions { JobVersion }
 import ./rules/sent { first_disturbed }
 import ./saving
 
@@ -19,9 +17,15 @@ pub live open_job = draft.job else @latest_job
 pub live open_plan = draft.plan else planning.latest
 pub live effect = draft.plan?.effect_since(planning.latest) else history.last_effect
 
-// Makes a change as one step for Undo. If it would alter what a sent delivery's racks hold, or
-// another tab has changed the job, this says so and returns false. See `saving.is_saved` too.
-pub fn change(make_change: fn(edit Job)) -> ignorable Bool {
+// Makes a change as one step for Undo, and returns whether it's on show. If it would alter what a
+// sent delivery's racks hold, or another tab has changed the job, this says so instead.
+//
+// A tab that has been busy may still have to take the change back. So whatever calls it done goes
+// in `once_saved`, which is given the job as the change left it.
+pub fn change(
+  make_change: fn(edit Job),
+  once_saved: (later nonblocking fn(Job))? = none,
+) -> ignorable Bool {
   var next = copy @latest_job
   make_change(edit next)
   if first_disturbed(@latest_job, next) is some(at) {
@@ -32,24 +36,15 @@ pub fn change(make_change: fn(edit Job)) -> ignorable Bool {
     return false
   }
 
-  step_to(JobVersion(saving.latest.id, next))
+  step_to(JobVersion(saving.latest.id, next), once_saved)
 }
 
-fn step_to(next: JobVersion) -> Bool {
+// As `change`, but for a version of any job, and with no check on the sent deliveries.
+pub fn step_to(next: JobVersion, once_saved: (later nonblocking fn(Job))?) -> Bool {
   if next != saving.latest { history.record(saving.latest) }
-  show_and_save(next)
-}
-
-// Opens this as another job, even if it's just like one of the replaced jobs.
-pub fn start_job(next: Job) -> Bool {
-  is_open_already = next == @latest_job and is_untouched(next)
-  step_to(JobVersion(if is_open_already { saving.latest.id } else { page.uuid() }, next))
-}
-
-// Another tab may have worked on it since the menu was drawn.
-pub fn reopen(offered: JobVersion) -> Bool {
-  replaced_jobs.read_again()
-  step_to(replaced_jobs.version_of(offered.id) else offered)
+  if not show_and_save(next) { return false }
+  if once_saved is some(report) { saving.after_saving(next, report) }
+  true
 }
 
 pub fn undo() { show_and_save(history.step_back(saving.latest)) }

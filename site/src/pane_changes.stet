@@ -5,7 +5,6 @@ import ./desk
 import ./rules/allotting
 import ./rules/deliveries
 import ./rules/job { Job }
-import ./saving
 import ./wording
 
 pub fn set_rack(mark: Str, rack: Text?) {
@@ -27,23 +26,20 @@ pub fn reordered(take job: Job, move: Move<Text>) -> Job {
 }
 
 pub fn place_unplaced() {
-  if desk.change(allotting.place_unplaced) { report_placing("") }
+  desk.change(allotting.place_unplaced, once_saved: _ => report_placing(""))
 }
 
 pub fn place_all() {
-  if desk.change(allotting.place_all) { report_placing("") }
+  desk.change(allotting.place_all, once_saved: _ => report_placing(""))
 }
 
 pub fn plan_deliveries() {
-  if not desk.change(allotting.plan_deliveries) { return }
-  count = desk.latest_job.deliveries.size.with_noun("delivery", "deliveries")
-  report_placing("The job has {count}. ")
+  desk.change(allotting.plan_deliveries, once_saved: job => {
+    report_placing("The job has {job.deliveries.size.with_noun("delivery", "deliveries")}. ")
+  })
 }
 
-action report_placing(preface: Text) {
-  overlap if running
-
-  if not await saving.is_saved() { return }
+fn report_placing(preface: Str) {
   toasts.show(
     preface + wording.placing(desk.open_plan),
     kind: if desk.open_plan.unplaced_count() == 0 { :success } else { :warning },

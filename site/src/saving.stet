@@ -5,6 +5,7 @@ import widgets/toasts
 import ./hearing
 import ./history
 import ./replaced_jobs
+import ./rules/job { Job }
 import ./rules/job_versions { JobVersion, read_version }
 import ./rules/school { sample_school }
 
@@ -35,11 +36,13 @@ pub fn submit(next: JobVersion) -> Bool {
   true
 }
 
-// A change that has been made may yet be refused, so wait for this before calling it done.
-pub fn is_saved() -> Bool {
+// Calls `report` once all that's waiting has been saved, and never if it's refused.
+pub action after_saving(version: JobVersion, report: later nonblocking fn(Job)) {
+  overlap if running
+
   count = @refusal_count
   while not @waiting.is_empty() { await sleep(10ms) }
-  @refusal_count == count
+  if @refusal_count == count { report(version.job()) }
 }
 
 action save_once_caught_up() {

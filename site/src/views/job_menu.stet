@@ -6,18 +6,14 @@ import uploads
 import widgets/dialog
 import widgets/menus { Menu, MenuItem }
 import widgets/shortcuts
-import widgets/toasts
 import ../attention
 import ../commands
 import ../desk
-import ../hand
-import ../replaced_jobs
 import ../rules/editing
 import ../rules/job { Job, floor_names }
 import ../rules/job_file { read_job }
-import ../rules/job_versions { JobVersion }
 import ../rules/school { sample_school }
-import ../saving
+import ../switching
 
 const all_commands = commands.anywhere + commands.on_the_drawing
 
@@ -41,10 +37,10 @@ pub view JobMenu() {
       "Save to a file"
     </MenuItem>
     <MenuItem on.click={@is_opening = true}>"Open a file…"</MenuItem>
-    <MenuItem on.click={start(Job {})}>"Start a blank job"</MenuItem>
-    <MenuItem on.click={start(sample_school())}>"Load the sample school"</MenuItem>
-    for at, replaced in replaced_jobs.all.filter(it => it.id != saving.latest.id) key at {
-      <MenuItem on.click={reopen(replaced)}>
+    <MenuItem on.click={switching.start(Job {})}>"Start a blank job"</MenuItem>
+    <MenuItem on.click={switching.start(sample_school())}>"Load the sample school"</MenuItem>
+    for at, replaced in switching.offered key at {
+      <MenuItem on.click={switching.reopen(replaced)}>
         "Reopen {replaced.job().name}, with {replaced.job().panes.size.with_noun("pane")}"
       </MenuItem>
     }
@@ -65,28 +61,6 @@ fn add_floor() {
   if desk.change(editing.add_floor) { attention.show_floor(desk.open_job.floor_count - 1) }
 }
 
-fn start(next: Job) {
-  if desk.start_job(next) { show_opened() }
-}
-
-fn reopen(replaced: JobVersion) {
-  if desk.reopen(replaced) { show_opened() }
-}
-
-action show_opened() {
-  overlap if running
-
-  next = desk.latest_job
-  hand.pick_up(if next.parts.is_empty() { :wall } else { :plan })
-  attention.show_screen(:planner)
-  attention.show_floor(0)
-  attention.show_delivery(next.deliveries[0].id)
-  attention.choose_sheets(none)
-  if await saving.is_saved() {
-    toasts.show("Opened {next.name}. Undo brings back the job before it.")
-  }
-}
-
 view OpenDialog(on.close) {
   var has_failed = false
 
@@ -95,7 +69,7 @@ view OpenDialog(on.close) {
 
     found = read_job((await Files.read_text(file)) else "")
     @has_failed = found is none
-    start(found else return)
+    switching.start(found else return)
     await on.close()
   }
 

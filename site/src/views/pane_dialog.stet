@@ -17,7 +17,7 @@ pub view PaneDialog(pane: Pane, turn: Int, on.close) {
   var place = turn + 1
 
   fn save() {
-    is_taken = desk.change(job => {
+    is_shown = desk.change(job => {
       at = job.turn_of(pane.mark) else return
       saved = job.panes[at]
       job.panes[at] = Pane {
@@ -32,7 +32,7 @@ pub view PaneDialog(pane: Pane, turn: Int, on.close) {
       deliveries.move_pane(edit job, at, wanted.clamp(1, job.panes.size) - 1)
     })
 
-    if is_taken { on.close() }
+    if is_shown { on.close() }
   }
 
   fn remove() {

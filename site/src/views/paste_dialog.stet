@@ -6,7 +6,6 @@ import ../rules/allotting
 import ../rules/deliveries { add_panes, without_schedule }
 import ../rules/job { Job }
 import ../rules/schedule { read_schedule }
-import ../saving
 import ../wording
 
 // These outlast the dialog, so that a stray Escape doesn't lose a schedule that's being corrected.
@@ -16,11 +15,8 @@ var finds_racks = true
 
 fn start_afresh() { (@text, @replaces, @finds_racks) = ("", true, true) }
 
-// If the paste is refused after all, its text is still there to try again.
-action report_taken(count: Int) {
-  overlap if running
-
-  if not await saving.is_saved() { return }
+// This waits for the save, so that the text of a paste that's refused is still there to try again.
+fn report_taken(count: Int) {
   toasts.show("Took {count.with_noun("pane")}.", kind: :success)
   start_afresh()
 }
@@ -39,15 +35,14 @@ pub view PasteDialog(on.close) {
 
   fn accept() {
     (start, panes, should_place) = (@base, @found.panes, @finds_racks)
-    is_taken = desk.change(job => {
+    count = panes.size
+    is_shown = desk.change(job => {
       job = start
       add_panes(edit job, panes)
       if should_place { allotting.place_unplaced(edit job) }
-    })
+    }, once_saved: _ => report_taken(count))
 
-    if not is_taken { return }
-    report_taken(panes.size)
-    on.close()
+    if is_shown { on.close() }
   }
 
   fn cancel() {
