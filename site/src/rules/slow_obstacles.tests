@@ -1,4 +1,4 @@
-// A slow model of what stands in a pane's way, written from README.md's clearance model. It reads
+// A slow model of what stands in a pane's way, written from README.md's words. It reads
 // only the drawing, and has its own sizes, so it would still have a wall that the program had lost.
 import ./geometry { Point, Rect }
 import ./job { Job }
